@@ -14,3 +14,40 @@ pub fn shuffled(degree: Size, edit rng: random.Rng) -> Images {
   rng.shuffle(edit images)
   images
 }
+
+// Sends each point in start..end to the next, and the last of them back to the first.
+pub fn rotation(degree: Size, start: Int, end: Int) -> Images {
+  var images = identity(degree)
+  for point in start..end {
+    images[point] = if point + 1 == end { start } else { point + 1 }
+  }
+
+  images
+}
+
+// Returns up to three permutations that move the same few points, so that their group stays small
+// whatever the degree.
+pub fn small_generators(degree: Size, edit rng: random.Rng) -> List<Images> {
+  points = copy shuffled(degree, edit rng).first_items(5)
+  List.filled_by(rng.below(4), _ => {
+    var images = identity(degree)
+    for from, to in shuffled(points.size, edit rng) { images[points[from]] = points[to] }
+    images
+  })
+}
+
+// Returns every product of the moves, with the fewest moves that make it.
+pub fn distances(degree: Size, moves: [Images]) -> Map<Images, Int> {
+  var fewest = Map.of_pairs([(identity(degree), 0)]), queue = Deque<(Images, Int)>()
+  queue.push_back((identity(degree), 0))
+  while queue.pop_front() is some((element, distance)) {
+    for move in moves {
+      next = product(element, move)
+      if fewest.has(next) { continue }
+      fewest[next] = distance + 1
+      queue.push_back((next, distance + 1))
+    }
+  }
+
+  fewest
+}

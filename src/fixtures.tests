@@ -1,0 +1,27 @@
+// Carries the model's permutations to and from the program's.
+import ./elements { Capacity }
+import ./model { Images }
+import ./rows { Degree, Layout, Row }
+import ./search { Search }
+
+// Degrees that between them take each path through the code, apart from 32-bit fields.
+pub table Width | degree: Degree {
+  no_points     | 0
+  tiny          | 4
+  one_word      | 16
+  several_words | 64
+  many_words    | 70
+  wide_fields   | 257
+}
+
+pub fn pack(images: [Int]) -> Row { Layout(images.size).pack(point => images[point]) }
+
+pub fn unpack(layout: Layout, row: [u64]) -> Images {
+  List.filled_by(layout.degree, point => Int(layout.image(row, point)))
+}
+
+pub fn finished_search(degree: Degree, moves: [Images], capacity: Capacity) -> Search {
+  var search = Search(Layout(degree), moves.map(move => pack(move)), capacity)
+  search.run(_ => {})
+  search
+}

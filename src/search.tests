@@ -1,0 +1,40 @@
+import random
+import ./fixtures { Width, finished_search, pack, unpack }
+import ./model { Images }
+
+fn check_against_model(degree: Size, moves: [Images], capacity: Capacity) {
+  layout = Layout(degree)
+  var unseen = model.distances(degree, moves)
+  group_size = unseen.size
+  var search = Search(layout, moves.map(move => pack(move)), capacity)
+  search.run(so_far => {
+    for index in so_far.level_start..so_far.elements.size {
+      expect unseen.swap_remove(unpack(layout, so_far.elements.row(index))) == so_far.depth
+    }
+  })
+
+  expect search.elements.size == min(group_size, capacity)
+  expect unseen.size == group_size - search.elements.size
+  expect unseen.all((_, distance) => distance >= search.depth)
+  expect search.progress == if group_size <= capacity { :complete } else { :out_of_memory }
+}
+
+test "each element is found once, at the model's depth" (width: Width, seed: u32, extra: u8) {
+  var rng = random.new(seed)
+  check_against_model(width.degree, model.small_generators(width.degree, edit rng), Int(extra) + 1)
+}
+
+test "the search is complete exactly when the group fits" {
+  check_against_model(4, [model.rotation(4, 0, 2), model.rotation(4, 0, 4)], each(1..26))
+}
+
+test "rows with 32-bit fields" {
+  degree = 65_540
+  moves = [model.rotation(degree, 65_535, 65_537), model.rotation(degree, 65_535, 65_538)]
+  check_against_model(degree, moves, 100)
+}
+
+test "swaps of neighbors make all 7! orders, and take 21 moves to reverse one" {
+  search = finished_search(7, List.filled_by(6, at => model.rotation(7, at, at + 2)), 10_000)
+  expect search.elements.size == 5040 and search.depth == 21
+}
