@@ -51,3 +51,14 @@ pub fn distances(degree: Size, moves: [Images]) -> Map<Images, Int> {
 
   fewest
 }
+
+pub fn repetitions_to_undo(element: [Int]) -> Int {
+  start = identity(element.size)
+  var power = copy element, count = 1
+  while power != start {
+    power = product(power, element)
+    count += 1
+  }
+
+  count
+}
