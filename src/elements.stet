@@ -37,7 +37,7 @@ type Probe = found(Size) | shares_key_with(Size) | vacant_slot(Size)
 pub type Addition = added | known | full
 
 // Returns how many elements fit in that much memory, or none if not even one does.
-pub fn capacity_within(layout: Layout, bytes: Size) -> Capacity? {
+pub fn capacity_within(layout: Layout, bytes: Int) -> Capacity? {
   claim if result is some(count) { table_bytes(layout, count) <= bytes }
   claim result == max_elements or table_bytes(layout, (result else 0) + 1) > bytes
 

@@ -1,0 +1,73 @@
+// The permutations that the user gave, which are the moves that recipes are made of.
+import scan
+import ./notation { Numbering, Permutation }
+import ./rows { Row }
+
+// names[i] is the name of rows[i].
+pub type Moves {
+  pub readonly numbering: Numbering,
+  pub readonly names: List<Text>,
+  pub readonly rows: List<Row>,
+}
+
+pub data BadArgument { message: Text }
+
+// Each argument is a permutation, which may have a name, as in r=(1 2 3).
+pub fn Moves.parse(arguments: [Text]) -> Moves {
+  var chosen = List<Text?>(), permutations = List<Permutation>()
+  for argument in arguments {
+    (before, after) = argument.cut('=')
+    var name: Text? = none
+    if after is not none {
+      name = before.trim()
+      if not is_name(before.trim()) {
+        fail bad_argument(argument, "a name is a letter, and then letters, digits or _")
+      }
+
+      if chosen.has(name) { fail bad_argument(argument, "that name is already used") }
+    }
+
+    chosen.push(name)
+    permutations.push(parse_argument(after else before))
+  }
+
+  numbering = Numbering(permutations)
+  rows = permutations.map(given => numbering.pack(given) else panic("its points are numbered"))
+  Moves { numbering, names: fill_in_names(chosen), rows }
+}
+
+pub fn parse_argument(text: Str) -> Permutation {
+  notation.parse(text) catch scan.ParseError(error) { fail bad_argument(text, error.message) }
+}
+
+fn bad_argument(text: Str, problem: Str) -> BadArgument {
+  BadArgument { message: "in '{text}': {problem}" }
+}
+
+// Anything outside ASCII counts as a letter, so that σ and τ are names.
+fn is_name(text: Str) -> Bool {
+  first = text.get(0) else return false
+  (first.is_letter() or first >= 128)
+    and text.bytes.all(byte => byte.is_letter() or byte.is_digit() or byte == '_' or byte >= 128)
+}
+
+// A move with no name gets the first free one of a to z, and then of g27, g28 and so on.
+fn fill_in_names(chosen: [Text?]) -> List<Text> {
+  var names = List<Text>(), next = 0
+  for choice in chosen {
+    if choice is some(name) {
+      names.push(name)
+      continue
+    }
+
+    while chosen.has(default_name(next)) { next += 1 }
+    names.push(default_name(next))
+    next += 1
+  }
+
+  names
+}
+
+fn default_name(index: Size) -> Text {
+  if index < 26 { "{Char(u8(index) + 'a')}" } else { "g{index + 1}" }
+}

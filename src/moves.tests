@@ -1,0 +1,11 @@
+test "a move with no name gets one that isn't taken" {
+  expect Moves.parse(["(1 2)", "a=(2 3)", " σ_1 = (3 4)", "()"]).names == ["b", "a", "σ_1", "c"]
+  expect Moves.parse(List.filled(27, "(1 2)")).names[25..] == ["z", "g27"]
+}
+
+test "a name that would make a recipe unclear is refused" {
+  expect Moves.parse(["{each("", "2", "a b", "a^2")}=(1 2)"]) fails BadArgument { .. }
+  expect Moves.parse(["r=(1 2)", "r=(2 3)"]) fails BadArgument {
+    message: "in 'r=(2 3)': that name is already used",
+  }
+}

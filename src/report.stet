@@ -1,0 +1,51 @@
+// The words that the command prints.
+import ./moves { Moves }
+import ./orders
+import ./search { Search }
+
+pub fn moves_text(moves: Moves) -> Text {
+  var text = "Moves, applied from left to right:\n"
+  for at, row in moves.rows {
+    text.add("  {moves.names[at]} = {moves.numbering.cycles_text(row)}\n")
+  }
+
+  text
+}
+
+pub fn summary(moves: Moves, search: Search) -> Text {
+  labels = search.elements.key.points.map(point => "{moves.numbering.labels[point]}")
+  key_points = if labels.is_empty() { "none" } else { labels.join(" ") }
+  at_least = if search.progress is :complete { "" } else { "at least " }
+  size_line(search)
+    + "Farthest element: {at_least}{search.depth.with_noun("move", "moves")}\n"
+    + "Key points: {key_points}\n"
+}
+
+fn size_line(search: Search) -> Text {
+  claim if search.progress is not :complete { result.starts_with("Size (lower bound)") }
+
+  count = search.elements.size.with_commas()
+  if search.progress is :complete { return "Size: {count}\n" }
+  "Size (lower bound): at least {count}, since the memory limit was reached\n"
+}
+
+pub fn order_table(search: Search) -> Text {
+  var lines: List<(Text, Text)> = [("order", "elements")]
+  for entry in orders.census(search.elements) {
+    lines.push((entry.order.decimal(), entry.count.with_commas()))
+  }
+
+  var order_width = 0, count_width = 0
+  for (order, count) in lines {
+    order_width = max(order_width, order.size)
+    count_width = max(count_width, count.size)
+  }
+
+  scope = if search.progress is :complete { "" } else { ", among those found" }
+  var text = "Repetitions that undo each element{scope}:\n"
+  for (order, count) in lines {
+    text.add("  {order.pad_start(order_width)}  {count.pad_start(count_width)}\n")
+  }
+
+  text
+}
