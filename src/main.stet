@@ -5,6 +5,7 @@ import settings
 import system
 import ./elements
 import ./moves { BadArgument, Moves }
+import ./recipes
 import ./report
 import ./search { Search }
 
@@ -14,12 +15,19 @@ data Options {
   // cycles, as in '(1 2 3)(4 5)', or where each point goes, as in '[2 3 1 5 4]', after an optional
   // NAME=
   permutations: Arguments,
+  targets: List<Text>,  // find a shortest recipe for this
+  inverses: Bool,       // count undoing a given permutation as one move
   memory: Text = "1G",  // the most that the table may take, such as 500M or 8G
 }
 
 type Arguments = List<Text> where it.size > 0
 
-Options is cli.Cli { permutations as "PERMUTATION", memory as "-m --memory SIZE" }
+Options is cli.Cli {
+  permutations as "PERMUTATION",
+  targets as "-t --target PERMUTATION",
+  inverses as "-i --inverses",
+  memory as "-m --memory SIZE"
+}
 
 fn start_search(moves: Moves, memory: Str) -> Search {
   bytes = settings.SizeBase.binary.parse_size(memory)
@@ -30,12 +38,20 @@ fn start_search(moves: Moves, memory: Str) -> Search {
 }
 
 fn explore(options: Options) {
-  given = Moves.parse(options.permutations)
+  var given = Moves.parse(options.permutations)
+  if options.inverses { given.add_inverses() }
+  targets = options.targets.map(target => moves.parse_argument(target))
   var search = start_search(given, options.memory)
   io.with_stdout(print => {
     print(report.moves_text(given))
     search.run(_ => {})
     print("\n{report.summary(given, search)}\n{report.order_table(search)}")
+
+    if not targets.is_empty() { print("\nShortest recipes:\n") }
+    for target in targets {
+      answer = recipes.answer(search, given.rows, given.numbering.pack(target))
+      print("  {target.cycles_text()}: {report.answer_text(given, answer)}\n")
+    }
   })
 }
 

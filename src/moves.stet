@@ -36,6 +36,26 @@ pub fn Moves.parse(arguments: [Text]) -> Moves {
   Moves { numbering, names: fill_in_names(chosen), rows }
 }
 
+const inverse_suffix = "^-1"
+
+// Makes undoing each move a move too, unless there's one that does so already.
+pub fn Moves.add_inverses(edit self) {
+  given_count = @rows.size
+  for at in 0..given_count {
+    inverse = @numbering.layout.inverse(@rows[at])
+    if @rows.has(inverse) { continue }
+    @rows.push(inverse)
+    @names.push("{@names[at]}{inverse_suffix}")
+  }
+}
+
+// Returns how a recipe writes a move that's made several times in a row: a, a^3, a^-1 or a^-3.
+pub fn Moves.power_text(self, move: Size, times: Int) -> Text {
+  name = @names[move]
+  if name.strip_suffix(inverse_suffix) is some(undone) { return "{undone}^-{times}" }
+  if times == 1 { name } else { "{name}^{times}" }
+}
+
 pub fn parse_argument(text: Str) -> Permutation {
   notation.parse(text) catch scan.ParseError(error) { fail bad_argument(text, error.message) }
 }

@@ -9,3 +9,10 @@ test "a name that would make a recipe unclear is refused" {
     message: "in 'r=(2 3)': that name is already used",
   }
 }
+
+test "an inverse is added only where it's new" {
+  var moves = Moves.parse(["(1 2)", "(1 2 3)", "(3 2 1)", "(1 2 3 4)"])
+  moves.add_inverses()
+  expect moves.names == ["a", "b", "c", "d", "d^-1"]
+  expect moves.numbering.cycles_text(moves.rows[4]) == "(1 4 3 2)"
+}

@@ -1,6 +1,7 @@
 // The words that the command prints.
 import ./moves { Moves }
 import ./orders
+import ./recipes { Answer, Recipe }
 import ./search { Search }
 
 pub fn moves_text(moves: Moves) -> Text {
@@ -48,4 +49,22 @@ pub fn order_table(search: Search) -> Text {
   }
 
   text
+}
+
+pub fn answer_text(moves: Moves, answer: Answer) -> Text {
+  match answer {
+    :reached(recipe) => "{recipe_text(moves, recipe)} ({recipe.size.with_noun("move", "moves")})"
+    :unreachable => "unreachable"
+    :undecided => "unknown, since the memory limit was reached before it was found"
+  }
+}
+
+fn recipe_text(moves: Moves, recipe: Recipe) -> Text {
+  var text = ""
+  for run in recipe.chunks_by(move => move) {
+    if not text.is_empty() { text.push(' ') }
+    text.add(moves.power_text(run[0], run.size))
+  }
+
+  if text.is_empty() { "do nothing" } else { text }
 }
