@@ -17,6 +17,7 @@ data Options {
   permutations: Arguments,
   targets: List<Text>,  // find a shortest recipe for this
   inverses: Bool,       // count undoing a given permutation as one move
+  list: Bool,           // write out every element, with its fewest moves and its order
   memory: Text = "1G",  // the most that the table may take, such as 500M or 8G
 }
 
@@ -26,6 +27,7 @@ Options is cli.Cli {
   permutations as "PERMUTATION",
   targets as "-t --target PERMUTATION",
   inverses as "-i --inverses",
+  list as "-l --list",
   memory as "-m --memory SIZE"
 }
 
@@ -44,7 +46,13 @@ fn explore(options: Options) {
   var search = start_search(given, options.memory)
   io.with_stdout(print => {
     print(report.moves_text(given))
-    search.run(_ => {})
+    if options.list { print("\n{report.list_heading}") }
+    search.run(so_far => {
+      if options.list {
+        report.list_deepest_level(given, so_far, line => print(line))
+      }
+    })
+
     print("\n{report.summary(given, search)}\n{report.order_table(search)}")
 
     if not targets.is_empty() { print("\nShortest recipes:\n") }

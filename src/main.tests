@@ -1,5 +1,5 @@
 // These tests run the real main on a simulated machine.
-import server/scenarios { CommandResult, run_command }
+import server/scenarios { CommandResult, run_command, start_command }
 
 fn expect_output(arguments: Str, check: fn(Str) -> Bool) {
   scenarios.run(main, autostart: false, () => {
@@ -109,4 +109,27 @@ test "a bad target is refused before the search" with scenarios {
     "'(1 2)' -t '(1 1)'",
     "in '(1 1)': 1 appears twice, but cycles have to be disjoint",
   )
+}
+
+test "--list writes out each element, nearest first" with scenarios {
+  expected = """
+    moves  order  element
+        0      1  ()
+        1      2  (5 10)
+        1      2  (10 20)
+        2      3  (5 20 10)
+        2      3  (5 10 20)
+        3      2  (5 20)
+
+    Size: 6
+    """
+  expect_output("--list '(5 10)' '(10 20)'", output => output.contains(expected))
+}
+
+test "a reader that goes away ends the tool with 141" with scenarios {
+  scenarios.run(main, autostart: false, () => {
+    process = start_command("--list '(1 2)'")
+    process.close_output()
+    expect process.wait_for_exit(1m) == 141
+  })
 }

@@ -13,6 +13,17 @@ pub fn moves_text(moves: Moves) -> Text {
   text
 }
 
+pub const list_heading = "moves  order  element\n"
+
+pub fn list_deepest_level<E>(moves: Moves, search: Search, print: fn(Str) fails E) {
+  depth = "{search.depth}".pad_start(5)
+  for index in search.level_start..search.elements.size {
+    row = search.elements.row(index)
+    order = orders.order_of(search.elements.layout, row).decimal()
+    print("{depth}  {order.pad_start(5)}  {moves.numbering.cycles_text(row)}\n")
+  }
+}
+
 pub fn summary(moves: Moves, search: Search) -> Text {
   labels = search.elements.key.points.map(point => "{moves.numbering.labels[point]}")
   key_points = if labels.is_empty() { "none" } else { labels.join(" ") }
