@@ -19,6 +19,9 @@ const word_bytes = 8
 const max_elements = (1 << 32) - 1
 const initial_room = 64
 
+// A large table isn't in the cache, so its lookups are started this many items before they're used.
+const lookahead = 32
+
 pub type Capacity = Int where 1 <= it <= max_elements
 
 pub type Elements {
@@ -98,6 +101,62 @@ pub inline fn Elements.add(edit self, row: [u64]) -> Addition {
   }
 }
 
+// Rows that are looked up together, so that their cache misses overlap. `hashes` is scratch space.
+pub data Batch { words: List<u64> = [], hashes: List<u64> = [] }
+
+// Leaves the batch with only the rows that aren't in the table, in the same order.
+pub simd fn Elements.drop_known(self, edit batch: Batch) {
+  width = @layout.words
+  count = batch.words.size / width
+  batch.hashes.clear()
+  for row in batch.words.chunks(width) { batch.hashes.push(@key.hash(row)) }
+
+  var kept = 0
+  for at in 0..count {
+    if batch.hashes.get(at + 2 * lookahead) is some(later) { @prefetch_slot(later) }
+    if batch.hashes.get(at + lookahead) is some(later) { @prefetch_row(later) }
+
+    hash = batch.hashes[at]
+    if @probe(batch.words[at * width..][..width], hash) is :found(_) { continue }
+    for word in 0..width {
+      batch.words[kept * width + word] = batch.words[at * width + word]
+    }
+
+    batch.hashes[kept] = hash
+    kept += 1
+  }
+
+  batch.words.truncate(kept * width)
+  batch.hashes.truncate(kept)
+}
+
+// Adds the rows in order, and returns false if one doesn't fit. The batch's hashes only guide the
+// prefetching, since they go stale when the key gains a point.
+pub simd fn Elements.add_batch(edit self, batch: Batch) -> Bool {
+  for at, row in batch.words.chunks(@layout.words) {
+    if batch.hashes.get(at + lookahead) is some(later) { @prefetch_slot(later) }
+    if @add(row) is :full { return false }
+  }
+
+  true
+}
+
+inline fn Elements.prefetch_slot(self, hash: u64) { @slots.prefetch(home_slot(hash, @slots.size)) }
+
+// Fetches the first row that a probe would compare with.
+inline fn Elements.prefetch_row(self, hash: u64) {
+  var slot = home_slot(hash, @slots.size)
+  while @slots[slot] != vacant {
+    if @candidate(@slots[slot], hash) is some(index) {
+      @words.prefetch(index * @layout.words)
+      @words.prefetch((index + 1) * @layout.words - 1)
+      return
+    }
+
+    slot = next_slot(slot, @slots.size)
+  }
+}
+
 inline fn Elements.probe(self, row: [u64], hash: u64) -> Probe {
   claim if result is :found(index) { @row(index) == row }
 
@@ -129,6 +188,7 @@ fn Elements.rehash(edit self) {
   @slots = List.filled(slots_per_element * @room, vacant)
   @index_mask = u32((1 << u32(@room).bit_width()) - 1)
   for index in 0..@size {
+    if index + lookahead < @size { @prefetch_slot(@key.hash(@row(index + lookahead))) }
     hash = @key.hash(@row(index))
     var slot = home_slot(hash, @slots.size)
     while @slots[slot] != vacant { slot = next_slot(slot, @slots.size) }

@@ -2,8 +2,12 @@
 //
 // The table is also the queue. A level is all the elements whose shortest recipes have the same
 // length, and each level follows the one before it in the table.
-import ./elements { Capacity, Elements }
+import ./elements { Batch, Capacity, Elements }
 import ./rows { Layout, Multiplier, Row }
+
+// A batch's rows should stay in a core's cache, and a round should have several for each core.
+const batch_words = 4096
+const batches_per_round = 16
 
 pub type Progress = searching | complete | out_of_memory
 
@@ -15,12 +19,17 @@ pub type Search {
   pub readonly depth: Size = 0,
   pub readonly level_start: Size = 0,
   multipliers: List<Multiplier>,
+  batches: List<Batch>,
 }
 
 pub fn Search.new(layout: Layout, moves: [Row], capacity: Capacity) -> Search {
   var elements = Elements(layout, capacity)
   _ = elements.add(layout.identity())
-  Search { elements, multipliers: moves.map(move => layout.multiplier(move)) }
+  Search {
+    elements,
+    multipliers: moves.map(move => layout.multiplier(move)),
+    batches: List.filled(batches_per_round, Batch {}),
+  }
 }
 
 // Searches until there's nothing new or no room for it. It calls on_level once for each level, when
@@ -44,13 +53,45 @@ pub fn Search.run<E>(edit self, on_level: fn(Search) fails E) {
 }
 
 // Adds the product of each element in the range with each move. Returns false if one doesn't fit.
+//
+// In each round, all cores make products and drop the known ones, which only reads the table. Then
+// one core adds the rest in order, so the result is that of adding every product in turn.
 fn Search.add_products(edit self, start: Size, end: Size) -> Bool {
-  for index in start..end {
-    for multiplier in @multipliers {
-      product = @elements.row(index).map(word => multiplier.apply(word))
-      if @elements.add(product) is :full { return false }
+  batch_size = batch_words.ceil_div(@elements.layout.words)
+  last = end * @multipliers.size
+  var next = start * @multipliers.size
+  while next < last {
+    count = min((last - next).ceil_div(batch_size), batches_per_round)
+    @batches[..count].parallel_each((at, edit batch) => {
+      first = next + at * batch_size
+      make_products(@elements, @multipliers, first, min(first + batch_size, last), edit batch.words)
+      @elements.drop_known(edit batch)
+    })
+
+    for batch in @batches[..count] {
+      if not @elements.add_batch(batch) { return false }
     }
+
+    next += count * batch_size
   }
 
   true
+}
+
+// Makes the products that are numbered start..end, counting by element and then by move.
+simd fn make_products(
+  elements: Elements,
+  multipliers: [Multiplier],
+  start: Size,
+  end: Size,
+  edit products: List<u64>,
+) {
+  products.clear()
+  var index = start / multipliers.size, move = start % multipliers.size
+  for _ in start..end {
+    multiplier = multipliers[move]
+    for word in elements.row(index) { products.push(multiplier.apply(word)) }
+    move += 1
+    if move == multipliers.size { (index, move) = (index + 1, 0) }
+  }
 }

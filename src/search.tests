@@ -38,3 +38,13 @@ test "swaps of neighbors make all 7! orders, and take 21 moves to reverse one" {
   search = finished_search(7, List.filled_by(6, at => model.rotation(7, at, at + 2)), 10_000)
   expect search.elements.size == 5040 and search.depth == 21
 }
+
+// Rows this wide fill a round with few products, and keys gain points in the middle of rounds.
+test "levels that take several rounds" {
+  degree = 1000
+  check_against_model(
+    degree,
+    List.filled_by(8, at => model.rotation(degree, 99 * at, 99 * at + 2)),
+    each(200, 256),
+  )
+}
