@@ -1,38 +1,27 @@
 // The table of the permutations that have been found.
 //
 // Their rows lie end to end in one list, in the order they were found, and an element is known by
-// its index there. A flat hash table with linear probing leads from a key to that index. No two
+// its index there. The slots lead from a key to that index. No two
 // elements have the same key: when a new one would, the key gains a point and the slots are
 // rebuilt.
 import ./key { KeyPoints }
 import ./rows { Layout }
+import ./slots { Slots, lookahead }
 
-// A slot holds an element's index plus one in its low bits. The bits that this doesn't need hold
-// some of the hash, so that most probes can pass another element without fetching its row.
-const vacant: u32 = 0
-
-// At least half of the slots are vacant, so a probe soon reaches one.
-const slots_per_element = 2
-
-const slot_bytes = 4
 const word_bytes = 8
-const max_elements = (1 << 32) - 1
-const initial_room = 64
 
-// A large table isn't in the cache, so its lookups are started this many items before they're used.
-const lookahead = 32
+// Doubling this stays just under each power of two, which leaves a slot one more bit of hash.
+const initial_room = 63
 
-pub type Capacity = Int where 1 <= it <= max_elements
+pub type Capacity = slots.Room
 
 pub type Elements {
   pub readonly layout: Layout,
   pub readonly key: KeyPoints,
   pub readonly size: Size = 0,
   pub readonly capacity: Capacity,
-  room: Capacity,  // How many elements the slots can take before they have to grow.
   words: List<u64> = [],
-  slots: List<u32> = [],
-  index_mask: u32 = 0,
+  slots: Slots,
 }
 
 type Probe = found(Size) | shares_key_with(Size) | vacant_slot(Size)
@@ -42,24 +31,16 @@ pub type Addition = added | known | full
 // Returns how many elements fit in that much memory, or none if not even one does.
 pub fn capacity_within(layout: Layout, bytes: Int) -> Capacity? {
   claim if result is some(count) { table_bytes(layout, count) <= bytes }
-  claim result == max_elements or table_bytes(layout, (result else 0) + 1) > bytes
+  claim result == slots.max_room or table_bytes(layout, (result else 0) + 1) > bytes
 
-  count = bytes / (word_bytes * layout.words + slots_per_element * slot_bytes)
-  Capacity.of(min(count, max_elements))
+  count = bytes / (word_bytes * layout.words + slots.bytes_per_element)
+  Capacity.of(min(count, slots.max_room))
 }
 
 spec fn table_bytes(layout: Layout, count: Int) -> Int { 8 * layout.words * count + 4 * 2 * count }
 
 pub fn Elements.new(layout: Layout, capacity: Capacity) -> Elements {
-  var elements = Elements {
-    layout,
-    key: KeyPoints(layout),
-    capacity,
-    room: min(initial_room, capacity),
-  }
-
-  elements.rehash()
-  elements
+  Elements { layout, key: KeyPoints(layout), capacity, slots: Slots(min(initial_room, capacity)) }
 }
 
 pub inline fn Elements.row(self, index: Size) -> [u64] {
@@ -87,18 +68,22 @@ pub inline fn Elements.add(edit self, row: [u64]) -> Addition {
         point =
           @layout.first_difference(row, @row(other)) else panic("different rows differ at a point")
         @key.add(@layout, point)
+        @rehash(@slots.room)
       }
-      :vacant_slot(_) if @size == @room => @room = min(2 * @room, @capacity)
+      :vacant_slot(_) if @size == @slots.room => @rehash(min(2 * @size, @capacity))
       :vacant_slot(slot) => {
-        @slots[slot] = entry_for(@size, hash, @index_mask)
-        for word in row { @words.push(word) }
+        @slots.fill(slot, @size, hash)
+        @words.extend(row)
         @size += 1
         return :added
       }
     }
-
-    @rehash()
   }
+}
+
+fn Elements.rehash(edit self, room: Capacity) {
+  width = @layout.words
+  @slots.rebuild(room, @size, index => @key.hash(@words[index * width..][..width]))
 }
 
 // Rows that are looked up together, so that their cache misses overlap. `hashes` is scratch space.
@@ -113,7 +98,7 @@ pub simd fn Elements.drop_known(self, edit batch: Batch) {
 
   var kept = 0
   for at in 0..count {
-    if batch.hashes.get(at + 2 * lookahead) is some(later) { @prefetch_slot(later) }
+    if batch.hashes.get(at + 2 * lookahead) is some(later) { @slots.prefetch(later) }
     if batch.hashes.get(at + lookahead) is some(later) { @prefetch_row(later) }
 
     hash = batch.hashes[at]
@@ -134,75 +119,32 @@ pub simd fn Elements.drop_known(self, edit batch: Batch) {
 // prefetching, since they go stale when the key gains a point.
 pub simd fn Elements.add_batch(edit self, batch: Batch) -> Bool {
   for at, row in batch.words.chunks(@layout.words) {
-    if batch.hashes.get(at + lookahead) is some(later) { @prefetch_slot(later) }
+    if batch.hashes.get(at + lookahead) is some(later) { @slots.prefetch(later) }
     if @add(row) is :full { return false }
   }
 
   true
 }
 
-inline fn Elements.prefetch_slot(self, hash: u64) { @slots.prefetch(home_slot(hash, @slots.size)) }
-
 // Fetches the first row that a probe would compare with.
 inline fn Elements.prefetch_row(self, hash: u64) {
-  var slot = home_slot(hash, @slots.size)
-  while @slots[slot] != vacant {
-    if @candidate(@slots[slot], hash) is some(index) {
-      @words.prefetch(index * @layout.words)
-      @words.prefetch((index + 1) * @layout.words - 1)
-      return
-    }
-
-    slot = next_slot(slot, @slots.size)
-  }
+  var slot = @slots.home(hash)
+  index = @slots.next_candidate(edit slot, hash) else return
+  @words.prefetch(index * @layout.words)
+  @words.prefetch((index + 1) * @layout.words - 1)
 }
 
 inline fn Elements.probe(self, row: [u64], hash: u64) -> Probe {
   claim if result is :found(index) { @row(index) == row }
 
-  var slot = home_slot(hash, @slots.size)
-  while @slots[slot] != vacant {
-    if @candidate(@slots[slot], hash) is some(index) {
-      match @key.compare(@row(index), row) {
-        :same => return :found(index)
-        :same_key_only => return :shares_key_with(index)
-        :different => {}
-      }
+  var slot = @slots.home(hash)
+  while @slots.next_candidate(edit slot, hash) is some(index) {
+    match @key.compare(@row(index), row) {
+      :same => return :found(index)
+      :same_key_only => return :shares_key_with(index)
+      :different => {}
     }
-
-    slot = next_slot(slot, @slots.size)
   }
 
   :vacant_slot(slot)
-}
-
-// Returns the index in an occupied slot's entry, unless its bits of the hash rule that element out.
-inline fn Elements.candidate(self, entry: u32, hash: u64) -> Size? {
-  if (entry ^ u32.wrap(hash)) > @index_mask { return none }
-  Int(entry & @index_mask) - 1
-}
-
-// Rebuilds the slots from the rows, for the current key and room.
-fn Elements.rehash(edit self) {
-  @slots = []  // Freeing these first keeps the old and new slots from being in memory together.
-  @slots = List.filled(slots_per_element * @room, vacant)
-  @index_mask = u32((1 << u32(@room).bit_width()) - 1)
-  for index in 0..@size {
-    if index + lookahead < @size { @prefetch_slot(@key.hash(@row(index + lookahead))) }
-    hash = @key.hash(@row(index))
-    var slot = home_slot(hash, @slots.size)
-    while @slots[slot] != vacant { slot = next_slot(slot, @slots.size) }
-    @slots[slot] = entry_for(index, hash, @index_mask)
-  }
-}
-
-inline fn entry_for(index: Size, hash: u64, index_mask: u32) -> u32 {
-  (u32.wrap(hash) & ~index_mask) | u32(index + 1)
-}
-
-// Scaling the hash allows any number of slots, so the table can use all of a memory limit.
-inline fn home_slot(hash: u64, slot_count: Size) -> Size { Int(hash.mul_high(u64(slot_count))) }
-
-inline fn next_slot(slot: Size, slot_count: Size) -> Size {
-  if slot + 1 == slot_count { 0 } else { slot + 1 }
 }

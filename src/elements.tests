@@ -57,5 +57,5 @@ test "an element costs its row and two slots" {
   expect capacity_within(Layout(16), 15) is none
   expect capacity_within(Layout(16), 16) == 1
   expect capacity_within(Layout(17), 100) == 3
-  expect capacity_within(Layout(16), 1 << 50) == max_elements
+  expect capacity_within(Layout(16), 1 << 50) == slots.max_room
 }

@@ -21,6 +21,7 @@ pub fn KeyPoints.add(edit self, layout: Layout, point: Degree) {
 pub inline fn KeyPoints.hash(self, row: [u64]) -> u64 {
   var hash = hash_factor
   for at, mask in @masks {
+    if mask == 0 { continue }
     mixed = hash ^ (row[at] & mask)
     hash = (mixed *% hash_factor) ^ mixed.mul_high(hash_factor)
   }
