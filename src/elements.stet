@@ -1,9 +1,8 @@
 // The table of the permutations that have been found.
 //
 // Their rows lie end to end in one list, in the order they were found, and an element is known by
-// its index there. The slots lead from a key to that index. No two
-// elements have the same key: when a new one would, the key gains a point and the slots are
-// rebuilt.
+// its index there. The slots lead from a key to that index. No two elements have the same key: when
+// a new one would, the key gains a point and the slots are rebuilt.
 import ./key { KeyPoints }
 import ./rows { Layout }
 import ./slots { Slots, lookahead }
@@ -23,6 +22,7 @@ pub type Elements {
   words: List<u64> = [],
   slots: Slots,
 }
+  claim @size <= @capacity
 
 type Probe = found(Size) | shares_key_with(Size) | vacant_slot(Size)
 
@@ -58,6 +58,11 @@ pub fn Elements.find(self, row: [u64]) -> Size? {
 
 // Adds the row unless it's already there. Only a new row can find the table full.
 pub inline fn Elements.add(edit self, row: [u64]) -> Addition {
+  claim if result is :known { @find(row) is some(index) and @row(index) == row }
+  claim if result is :full { @size == @capacity }
+  claim @words == if result is :added { old @words + row } else { old @words }
+  claim @size == old @size + Int(result is :added)
+
   loop {
     hash = @key.hash(row)
     probe = @probe(row, hash)
