@@ -12,3 +12,13 @@
 4. An element's order is the fewest repetitions that put every point back.
 5. If the memory limit is reached, the count is labeled a lower bound, and no target is called unreachable.
 6. The table stays within the memory limit.
+
+## Other rules
+- The memory limit covers the table. The moves, scratch space and the report come on top, and took up to 65 MB more in runs that filled 1G. K, M and G are powers of 1,024.
+- The limit is only reached when a new element doesn't fit, so a group that just fits has an exact size.
+- Slots are 32 bits, so the table holds at most 4,294,967,295 elements, which takes at least 64G. Reaching that counts as reaching the memory limit.
+- After the limit, even a target that moves a point which no move touches is "unknown".
+- Only adding an element can give the key a point. Looking up a target compares whole rows, and leaves the key alone.
+- In cycles, a point is any whole number from 0 to 2^63 - 1. Cycles that overlap are refused, and so are `(123)` and `(01)`, which could mean one point or several.
+- Moves without names are called a to z, and then g27, g28 and so on, skipping names that are taken.
+- The exit code is 0 for any report, even a lower bound, and 2 for bad arguments or a limit too small for one element.

@@ -12,8 +12,8 @@ import ./search { Search }
 // Explores the group of all rearrangements that the given permutations can make.
 // Quote each one, as in: permgroup '(1 2)' 'r=(1 2 3 4)'
 data Options {
-  // cycles, as in '(1 2 3)(4 5)', or where each point goes, as in '[2 3 1 5 4]', after an optional
-  // NAME=
+  // cycles, as in '(1 2 3)(4 5)', or where each point goes,
+  // as in '[2 3 1 5 4]'. Put NAME= in front to name it
   permutations: Arguments,
   targets: List<Text>,  // find a shortest recipe for this
   inverses: Bool,       // count undoing a given permutation as one move
