@@ -9,6 +9,12 @@ pub fn identity(degree: Size) -> Images { List.filled_by(degree, point => point)
 
 pub fn product(first: [Int], second: [Int]) -> Images { first.map(point => second[point]) }
 
+pub fn inverse(element: [Int]) -> Images {
+  var sources = identity(element.size)
+  for point, image in element { sources[image] = point }
+  sources
+}
+
 pub fn shuffled(degree: Size, edit rng: random.Rng) -> Images {
   var images = identity(degree)
   rng.shuffle(edit images)

@@ -1,12 +1,14 @@
 import random
 import ./fixtures { Width, finished_search, pack }
 import ./model
+import ./plain { PlainSearch }
 
 test "each recipe makes its target in the fewest moves" (width: Width, seed: u32, extra: u8) {
   var rng = random.new(seed)
   moves = model.small_generators(width.degree, edit rng)
   rows = moves.map(move => pack(move))
   search = finished_search(width.degree, moves, Int(extra) + 1)
+  expected = PlainSearch(width.degree, moves, Int(extra) + 1)
   var reached = 0
   for target, distance in model.distances(width.degree, moves) {
     outcome = answer(search, rows, pack(target))
@@ -15,6 +17,7 @@ test "each recipe makes its target in the fewest moves" (width: Width, seed: u32
     var made = model.identity(width.degree)
     for move in recipe { made = model.product(made, moves[move]) }
     expect made == target and recipe.size == distance
+    expect recipe.map(move => Int(move)) == expected.recipe(moves, target)
     reached += 1
   }
 

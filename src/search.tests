@@ -1,15 +1,19 @@
 import random
 import ./fixtures { Width, finished_search, pack, unpack }
 import ./model { Images }
+import ./plain { PlainSearch }
 
 fn check_against_model(degree: Size, moves: [Images], capacity: Capacity) {
   layout = Layout(degree)
   var unseen = model.distances(degree, moves)
   group_size = unseen.size
   var search = Search(layout, moves.map(move => pack(move)), capacity)
+  var found = List<Images>()
   search.run(so_far => {
     for index in so_far.level_start..so_far.elements.size {
-      expect unseen.swap_remove(unpack(layout, so_far.elements.row(index))) == so_far.depth
+      element = unpack(layout, so_far.elements.row(index))
+      expect unseen.swap_remove(element) == so_far.depth
+      found.push(element)
     }
   })
 
@@ -17,6 +21,10 @@ fn check_against_model(degree: Size, moves: [Images], capacity: Capacity) {
   expect unseen.size == group_size - search.elements.size
   expect unseen.all((_, distance) => distance >= search.depth)
   expect search.progress == if group_size <= capacity { :complete } else { :out_of_memory }
+
+  expected = PlainSearch(degree, moves, capacity)
+  expect found == expected.elements
+  expect search.elements.key.points.map(point => Int(point)) == expected.key_points
 }
 
 test "each element is found once, at the model's depth" (width: Width, seed: u32, extra: u8) {
