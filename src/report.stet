@@ -43,7 +43,7 @@ fn size_line(search: Search) -> Text {
 
 pub fn order_table(search: Search) -> Text {
   var lines: List<(Text, Text)> = [("order", "elements")]
-  for entry in orders.census(search.elements) {
+  for entry in search.census() {
     lines.push((entry.order.decimal(), entry.count.with_commas()))
   }
 

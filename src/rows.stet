@@ -3,6 +3,7 @@
 // A row has a field for each point, which says where that point goes. Fields are 4, 8, 16 or 32
 // bits wide, so a permutation of up to 16 points is a single word. Spare fields in the last word
 // stand for extra points that never move, so a word can always be handled whole.
+import ./lanes { Lanes }
 
 pub type Row = List<u64>
 
@@ -51,6 +52,27 @@ pub fn Layout.pack(self, image_of: fn(Degree) -> Int) -> Row {
   }
 
   row
+}
+
+pub inline fn Layout.to_lanes(self, row: [u64]) -> Lanes {
+  require @degree <= lanes.max_degree
+
+  var images = lanes.identity<64>()
+  if @width_log == 2 {
+    images.store_le64(0, spread_nibbles(row[0] & 0xffff_ffff))
+    images.store_le64(8, spread_nibbles(row[0] >> 32))
+  } else {
+    for at, word in row { images.store_le64(8 * at, word) }
+  }
+
+  images
+}
+
+// Gives each of the low eight 4-bit fields a byte of its own.
+inline fn spread_nibbles(fields: u64) -> u64 {
+  halves = (fields | (fields <<% 16)) & 0x0000_ffff_0000_ffff
+  pairs = (halves | (halves <<% 8)) & 0x00ff_00ff_00ff_00ff
+  (pairs | (pairs <<% 4)) & 0x0f0f_0f0f_0f0f_0f0f
 }
 
 pub fn Layout.identity(self) -> Row { @pack(point => point) }

@@ -3,6 +3,8 @@
 // The table is also the queue. A level is all the elements whose shortest recipes have the same
 // length, and each level follows the one before it in the table.
 import ./elements { Batch, Capacity, Elements }
+import ./lanes
+import ./orders { OrderCount }
 import ./rows { Layout, Multiplier, Row }
 
 // A batch's rows should stay in a core's cache, and a round should have several for each core.
@@ -18,6 +20,7 @@ pub type Search {
   // The deepest level runs from level_start to the end of the table, and is never empty.
   pub readonly depth: Size = 0,
   pub readonly level_start: Size = 0,
+  moves: List<Row>,
   multipliers: List<Multiplier>,
   batches: List<Batch>,
 }
@@ -27,6 +30,7 @@ pub fn Search.new(layout: Layout, moves: [Row], capacity: Capacity) -> Search {
   _ = elements.add(layout.identity())
   Search {
     elements,
+    moves,
     multipliers: moves.map(move => layout.multiplier(move)),
     batches: List.filled(batches_per_round, Batch {}),
   }
@@ -50,6 +54,21 @@ pub fn Search.run<E>(edit self, on_level: fn(Search) fails E) {
       on_level(self)
     }
   }
+}
+
+// Returns how many of the elements that were found have each order.
+pub fn Search.census(self) -> List<OrderCount> {
+  layout = @elements.layout
+  orders.census(layout, @moves, @elements.size.ceil_div(batch_words), (edit census, job) => {
+    for index in job * batch_words..min((job + 1) * batch_words, @elements.size) {
+      row = @elements.row(index)
+      if layout.degree <= lanes.max_degree {
+        census.add_lanes(1, layout.to_lanes(row))
+      } else {
+        census.add(1, point => layout.image(row, point))
+      }
+    }
+  })
 }
 
 // Adds the product of each element in the range with each move. Returns false if one doesn't fit.
