@@ -1,34 +1,40 @@
 // The table of the permutations that have been found.
 //
-// Their rows lie end to end in one list, in the order they were found, and an element is known by
-// its index there. The slots lead from a key to that index. No two elements have the same key: when
-// a new one would, the key gains a point and the slots are rebuilt.
+// The slots lead from a key to an element's number. No two elements have the same key: when a new
+// one would, the key gains a point and the slots are rebuilt.
+//
+// Products are added in rounds, on all cores. The result is that of adding each one in turn.
+import hint
+import parallel
+import ./found { Brood, Found, Litter, Number, brood_size }
 import ./key { KeyPoints }
-import ./rows { Layout }
-import ./slots { Slots, lookahead }
+import ./rows { Layout, Row }
+import ./slots { Arrivals, Clash, Likeness, Outcome, Slots }
 
 const word_bytes = 8
+const initial_room = 64
 
-// Doubling this stays just under each power of two, which leaves a slot one more bit of hash.
-const initial_room = 63
+// A round has several batches for each core.
+const batches_per_round = 32
 
 pub type Capacity = slots.Room
 
+// The products of the first `multiplied` elements have been added. A round may enter a few more in
+// the slots than fit in the table, and `first_refused` is the first of those.
 pub type Elements {
-  pub readonly layout: Layout,
+  pub readonly found: Found,
   pub readonly key: KeyPoints,
-  pub readonly size: Size = 0,
   pub readonly capacity: Capacity,
-  words: List<u64> = [],
+  multiplied: Size = 0,
+  first_refused: Number? = none,
   slots: Slots,
+  batches: List<Litter>,
+  arrivals: List<Arrivals>,
 }
-  claim @size <= @capacity
+  tested claim @found.size <= @capacity
 
-type Probe = found(Size) | shares_key_with(Size) | vacant_slot(Size)
-
-pub type Addition = added | known | full
-
-// Returns how many elements fit in that much memory, or none if not even one does.
+// Returns how many elements fit in that much memory, or none if not even one does. Each may come to
+// need a row.
 pub fn capacity_within(layout: Layout, bytes: Int) -> Capacity? {
   claim if result is some(count) { table_bytes(layout, count) <= bytes }
   claim result == slots.max_room or table_bytes(layout, (result else 0) + 1) > bytes
@@ -39,117 +45,198 @@ pub fn capacity_within(layout: Layout, bytes: Int) -> Capacity? {
 
 spec fn table_bytes(layout: Layout, count: Int) -> Int { 8 * layout.words * count + 4 * 2 * count }
 
-pub fn Elements.new(layout: Layout, capacity: Capacity) -> Elements {
-  Elements { layout, key: KeyPoints(layout), capacity, slots: Slots(min(initial_room, capacity)) }
-}
-
-pub inline fn Elements.row(self, index: Size) -> [u64] {
-  start = index * @layout.words
-  @words[start..start + @layout.words]
-}
-
-// Returns the index of the element that equals the row.
-pub fn Elements.find(self, row: [u64]) -> Size? {
-  claim if result is some(index) { @row(index) == row }
-
-  :found(index) = @probe(row, @key.hash(row)) else return none
-  index
-}
-
-// Adds the row unless it's already there. Only a new row can find the table full.
-pub inline fn Elements.add(edit self, row: [u64]) -> Addition {
-  claim if result is :known { @find(row) is some(index) and @row(index) == row }
-  claim if result is :full { @size == @capacity }
-  claim @words == if result is :added { old @words + row } else { old @words }
-  claim @size == old @size + Int(result is :added)
-
-  loop {
-    hash = @key.hash(row)
-    probe = @probe(row, hash)
-    match probe {
-      :found(_) => return :known
-      _ if @size == @capacity => return :full
-      :shares_key_with(other) => {
-        point =
-          @layout.first_difference(row, @row(other)) else panic("different rows differ at a point")
-        @key.add(@layout, point)
-        @rehash(@slots.room)
-      }
-      :vacant_slot(_) if @size == @slots.room => @rehash(min(2 * @size, @capacity))
-      :vacant_slot(slot) => {
-        @slots.fill(slot, @size, hash)
-        @words.extend(row)
-        @size += 1
-        return :added
-      }
-    }
+// Starts with the identity.
+pub fn Elements.new(layout: Layout, moves: [Row], capacity: Capacity) -> Elements {
+  var elements = Elements {
+    found: Found(layout, moves),
+    key: KeyPoints(layout, moves),
+    capacity,
+    slots: Slots(1, 0, 0),
+    batches: List.filled(batches_per_round, Litter {}),
+    arrivals: List.filled(batches_per_round, Arrivals()),
   }
+
+  elements.resize(min(initial_room, capacity))
+  elements
 }
 
-fn Elements.rehash(edit self, room: Capacity) {
-  width = @layout.words
-  @slots.rebuild(room, @size, index => @key.hash(@words[index * width..][..width]))
+// Returns the number of the element that equals the row. Earlier elements have lower numbers.
+pub fn Elements.find(self, row: [u64]) -> Number? {
+  tested claim if result is some(number) { @found.permutation(number) == row }
+
+  number = try @slots.find(@key.hash(row), number => @found.permutation(number) == row)
+  if @first_refused is some(refused) and number >= refused { none } else { number }
 }
 
-// Rows that are looked up together, so that their cache misses overlap. `hashes` is scratch space.
-pub data Batch { words: List<u64> = [], hashes: List<u64> = [] }
+// Adds the products of the elements that haven't been multiplied yet, and expects about that many
+// to be new. Returns false if a new one doesn't fit.
+pub fn Elements.add_level(edit self, expected: Size) -> Bool {
+  end = @found.size
+  while @multiplied < end and @first_refused is none {
+    @make_room(max(end + expected, @found.size + 1))
+    @add_round(end)
+  }
 
-// Leaves the batch with only the rows that aren't in the table, in the same order.
-pub simd fn Elements.drop_known(self, edit batch: Batch) {
-  width = @layout.words
-  count = batch.words.size / width
-  batch.hashes.clear()
-  for row in batch.words.chunks(width) { batch.hashes.push(@key.hash(row)) }
+  @first_refused is none
+}
 
-  var kept = 0
+fn Elements.add_round(edit self, level_end: Size) {
+  move_count = max(@found.moves.size, 1)
+  batch_size = @found.rows_per_job().ceil_div(move_count)
+
+  // Even if every product is new, the slots only go a little past their room.
+  vacancies = @slots.room + @slots.room / 16 - @found.size
+  start = @multiplied
+  end = min(start + (vacancies / move_count).clamp(1, batch_size * batches_per_round), level_end)
+  count = (end - start).ceil_div(batch_size)
+  if @found.stored < end {
+    @found.store(min(end + @found.rows_per_job() * batches_per_round / 4, level_end))
+  }
+
+  edit batches = @batches[..]
+  edit arrivals = @arrivals[..]
+  parallel.each_index(count, at => {
+    first = start + at * batch_size
+    list_products(edit batches[at], first, min(first + batch_size, end), @found.moves.size)
+    hash_products(@found, @key, @slots, batches[at], edit arrivals[at])
+  })
+
+  outcomes = @slots.enter(@arrivals[..count], (a, b) => compare(@found, @key, a, b))
+  clash = outcomes.filter_map(outcome => outcome.clash).min_by(clash => clash.number)
+  @batches[..count].parallel_each((_, edit batch) => drop_repeats(@found, outcomes, edit batch))
   for at in 0..count {
-    if batch.hashes.get(at + 2 * lookahead) is some(later) { @slots.prefetch(later) }
-    if batch.hashes.get(at + lookahead) is some(later) { @prefetch_row(later) }
-
-    hash = batch.hashes[at]
-    if @probe(batch.words[at * width..][..width], hash) is :found(_) { continue }
-    for word in 0..width {
-      batch.words[kept * width + word] = batch.words[at * width + word]
-    }
-
-    batch.hashes[kept] = hash
-    kept += 1
+    if not @add_batch(at, clash?.number) { return }
   }
 
-  batch.words.truncate(kept * width)
-  batch.hashes.truncate(kept)
+  if clash is some(first) { @separate(first) } else { @multiplied = end }
 }
 
-// Adds the rows in order, and returns false if one doesn't fit. The batch's hashes only guide the
-// prefetching, since they go stale when the key gains a point.
-pub simd fn Elements.add_batch(edit self, batch: Batch) -> Bool {
-  for at, row in batch.words.chunks(@layout.words) {
-    if batch.hashes.get(at + lookahead) is some(later) { @slots.prefetch(later) }
-    if @add(row) is :full { return false }
+fn compare(found: Found, key: KeyPoints, a: Number, b: Number) -> Likeness {
+  tested claim (result is :same) == (found.permutation(a) == found.permutation(b))
+
+  hint.no_inline()
+  if found.is_same(a, b) { return :same }
+  if key.is_shared(found.permutation(a), found.permutation(b)) {
+    :same_key_only
+  } else {
+    :different
   }
-
-  true
 }
 
-// Fetches the first row that a probe would compare with.
-inline fn Elements.prefetch_row(self, hash: u64) {
-  var slot = @slots.home(hash)
-  index = @slots.next_candidate(edit slot, hash) else return
-  @words.prefetch(index * @layout.words)
-  @words.prefetch((index + 1) * @layout.words - 1)
-}
-
-inline fn Elements.probe(self, row: [u64], hash: u64) -> Probe {
-  claim if result is :found(index) { @row(index) == row }
-
-  var slot = @slots.home(hash)
-  while @slots.next_candidate(edit slot, hash) is some(index) {
-    match @key.compare(@row(index), row) {
-      :same => return :found(index)
-      :same_key_only => return :shares_key_with(index)
-      :different => {}
+// Gives the batch a brood for each parent in the range and each group of moves.
+fn list_products(edit batch: Litter, start: Size, end: Size, move_count: Size) {
+  batch.first_parent = start
+  batch.broods.clear()
+  for parent in 0..end - start {
+    for group in 0..move_count.ceil_div(brood_size) {
+      moves = u16((1 << min(move_count - brood_size * group, brood_size)) - 1)
+      batch.broods.push(Brood { parent: u16(parent), group: u16(group), moves })
     }
   }
+}
 
-  :vacant_slot(slot)
+simd fn hash_products(
+  found: Found,
+  key: KeyPoints,
+  slots: Slots,
+  litter: Litter,
+  edit arrivals: Arrivals,
+) {
+  arrivals.restart(slots, found.products_start(litter.first_parent))
+  if found.moves.size <= 4 {
+    hash_broods<4>(found, key, litter, edit arrivals)
+  } else {
+    hash_broods<16>(found, key, litter, edit arrivals)
+  }
+}
+
+inline fn hash_broods<n>(found: Found, key: KeyPoints, litter: Litter, edit arrivals: Arrivals) {
+  for brood in litter.broods {
+    first_move = brood_size * u32(brood.group)
+    hashes = key.product_hashes<n>(found.row(litter.first_parent + brood.parent), first_move)
+    offset = found.stride * brood.parent + first_move
+    brood.each_bit(bit => arrivals.add(offset + bit, hashes[bit]))
+  }
+}
+
+// The batch still has every brood that list_products gave it, so each number has its bit there.
+simd fn drop_repeats(found: Found, outcomes: [Outcome], edit batch: Litter) {
+  first = found.products_start(batch.first_parent)
+  for outcome in outcomes {
+    for number in outcome.repeats[outcome.repeats.partition_point(number => number < first)..] {
+      edit brood = batch.broods.get((number - first) / brood_size) else break
+      brood.moves &= ~(u16(1) << ((number - first) % brood_size))
+    }
+  }
+
+  batch.broods.retain(brood => brood.moves != 0)
+  batch.size = batch.broods.sum(brood => brood.moves.count_ones())
+}
+
+// Adds a batch's new products, as far as the one that clashed. Returns false if one doesn't fit.
+fn Elements.add_batch(edit self, at: Size, clashed: Number?) -> Bool {
+  var litter = @batches[at]
+  if clashed is some(last) { _ = @found.cut(edit litter, (_, number) => number > last) }
+  vacancies = @capacity - @found.size
+  if litter.size > vacancies {
+    @first_refused = @found.cut(edit litter, (count, _) => count == vacancies)
+  }
+
+  @found.add(litter)
+  @first_refused is none
+}
+
+// The rest of the round is done again, from the parent of the product that clashed.
+fn Elements.separate(edit self, clash: Clash) {
+  (a, b) = (@found.permutation(clash.number), @found.permutation(clash.earlier))
+  @key.add(@found.layout.first_difference(a, b) else panic("different rows differ at a point"))
+  @multiplied = (clash.number - @found.products_start(0)) / @found.stride
+  @slots.clear()
+  @rehash()
+}
+
+// The room grows in long steps, since each of them costs a rehash.
+fn Elements.make_room(edit self, needed: Size) {
+  if needed <= @slots.room or @slots.room == @capacity { return }
+  @resize(if 4 * needed >= @capacity { @capacity } else { min(3 * needed, @capacity / 3) })
+}
+
+fn Elements.resize(edit self, room: Capacity) {
+  @slots = Slots(1, 0, 0)  // This keeps the old and new slots from being in memory together.
+  @found.make_room(room)
+  @slots = Slots(room, @found.moves.size, room * (@found.stride + 1))
+  @rehash()
+}
+
+// Enters every element in the slots, which are empty.
+fn Elements.rehash(edit self) {
+  @found.renumber()
+  row_jobs = @found.stored.ceil_div(@found.rows_per_job())
+  jobs = row_jobs + @found.waiting.size
+  for first in 0..jobs by batches_per_round {
+    count = min(jobs - first, batches_per_round)
+    @arrivals[..count].parallel_each((at, edit arrivals) => {
+      job = first + at
+      if job < row_jobs {
+        hash_rows(@found, @key, @slots, job * @found.rows_per_job(), edit arrivals)
+      } else {
+        hash_products(@found, @key, @slots, @found.waiting[job - row_jobs], edit arrivals)
+      }
+    })
+
+    _ = @slots.enter(@arrivals[..count], (_, _) => :different)
+  }
+}
+
+simd fn hash_rows(
+  found: Found,
+  key: KeyPoints,
+  slots: Slots,
+  start: Size,
+  edit arrivals: Arrivals,
+) {
+  arrivals.restart(slots, start)
+  for offset in 0..min(found.rows_per_job(), found.stored - start) {
+    arrivals.add(offset, key.hash(found.row(start + offset)))
+  }
 }

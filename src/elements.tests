@@ -1,59 +1,62 @@
 import random
 import ./model
-import ./rows { Row }
 
 fn swap_row(layout: Layout, a: Int, b: Int) -> Row {
   layout.pack(point => if point == a { b } else if point == b { a } else { point })
 }
 
+// The first level adds each of the moves in turn.
+fn table_of(layout: Layout, moves: [Row], capacity: Capacity) -> (Elements, Bool) {
+  var elements = Elements(layout, moves, capacity)
+  did_fit = elements.add_level(0)
+  (elements, did_fit)
+}
+
 test "a shared key gains a point, and both permutations are kept" {
   layout = Layout(each(8, 40, 300))
   last = layout.degree - 1
-  var elements = Elements(layout, 10)
-  expect elements.add(layout.identity()) == :added and elements.key.points.is_empty()
-  expect elements.add(swap_row(layout, 0, 1)) == :added and elements.key.points == [0]
-  expect elements.add(swap_row(layout, 0, 2)) == :added and elements.key.points == [0]
-
   lookalike = swap_row(layout, last - 1, last)
-  expect elements.find(lookalike) is none
-  expect elements.add(lookalike) == :added and elements.key.points == [0, last - 1]
+  moves: List<Row> = [swap_row(layout, 0, 1), swap_row(layout, 0, 2), lookalike]
+  expect table_of(layout, [], 10).0.key.points.is_empty()
+  expect table_of(layout, moves[..each(1, 2)], 10).0.key.points == [0]
+
+  (elements, _) = table_of(layout, moves, 10)
+  expect elements.key.points == [0, last - 1] and elements.found.size == 4
   expect elements.find(layout.identity()) == 0 and elements.find(lookalike) == 3
 }
 
 test "a full table still knows its elements" {
   layout = Layout(3)
-  var elements = Elements(layout, 1)
-  expect elements.add(layout.identity()) == :added
-  expect elements.add(swap_row(layout, 0, 1)) == :full
-  expect elements.add(layout.identity()) == :known and elements.size == 1
+  expect table_of(layout, [layout.identity()], 1).1
+  (elements, did_fit) = table_of(layout, [swap_row(layout, 0, 1)], 1)
+  expect not did_fit and elements.found.size == 1
+  expect elements.find(layout.identity()) == 0 and elements.find(swap_row(layout, 0, 1)) is none
 }
 
 test "the table agrees with a plain list, and no two keys are the same" (seed: u32, extra: u8) {
   var rng = random.new(seed)
   layout = Layout([5, 19][seed % 2])
   fixed = layout.degree - 5
-  var elements = Elements(layout, Int(extra) + 1), expected = List<Row>()
-  for _ in 0..200 {
+  moves = List.filled_by(200, _ => {
     images = model.shuffled(5, edit rng)
-    row = layout.pack(point => if point < fixed { point } else { fixed + images[point - fixed] })
-    expect elements.find(row) == expected.find(row)
-    outcome: Addition = if expected.has(row) {
-      :known
-    } else if expected.size > extra {
-      :full
-    } else {
-      :added
-    }
+    layout.pack(point => if point < fixed { point } else { fixed + images[point - fixed] })
+  })
 
-    expect elements.add(row) == outcome
-    if outcome is :added { expected.push(row) }
-  }
+  var expected: List<Row> = [layout.identity()], listed = List<Row>()
+  for row in moves { expected.push_unique(row) }
+  (elements, did_fit) = table_of(layout, moves, Int(extra) + 1)
+  expect did_fit == (expected.size <= Int(extra) + 1)
+  expected.truncate(Int(extra) + 1)
+  elements.found.each_from(0, row => listed.push(row))
+  expect listed == expected and elements.found.size == expected.size
 
+  for row in moves { expect (elements.find(row) is not none) == expected.has(row) }
+  expect expected.filter_map(row => elements.find(row)).is_sorted()
   keys = expected.map(row => elements.key.points.map(point => layout.image(row, point)))
-  expect elements.size == expected.size and Set.of(keys).size == expected.size
+  expect Set.of(keys).size == expected.size
 }
 
-test "an element costs its row and two slots" {
+test "an element costs its row and 8 bytes of slots" {
   expect capacity_within(Layout(16), 15) is none
   expect capacity_within(Layout(16), 16) == 1
   expect capacity_within(Layout(17), 100) == 3

@@ -22,6 +22,6 @@ pub fn unpack(layout: Layout, row: [u64]) -> Images {
 
 pub fn finished_search(degree: Degree, moves: [Images], capacity: Capacity) -> Search {
   var search = Search(Layout(degree), moves.map(move => pack(move)), capacity)
-  search.run(_ => {})
+  search.run()
   search
 }

@@ -46,12 +46,12 @@ fn explore(options: Options) {
   var search = start_search(given, options.memory)
   io.with_stdout(print => {
     print(report.moves_text(given))
-    if options.list { print("\n{report.list_heading}") }
-    search.run(so_far => {
-      if options.list {
-        report.list_deepest_level(given, so_far, line => print(line))
-      }
-    })
+    if options.list {
+      print("\n{report.list_heading}")
+      search.run_and_visit((depth, row) => print(report.list_line(given, depth, row)))
+    } else {
+      search.run()
+    }
 
     print("\n{report.summary(given, search)}\n{report.order_table(search)}")
 

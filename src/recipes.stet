@@ -1,5 +1,4 @@
 // Shortest recipes, worked out from the order of the table, so that elements need no parent links.
-import ./elements { Elements }
 import ./rows { Layout, Row }
 import ./search { Search }
 
@@ -13,11 +12,11 @@ pub type Answer = reached(Recipe) | unreachable | undecided
 pub fn answer(search: Search, moves: [Row], target: Row?) -> Answer {
   claim if result is :unreachable { search.progress is :complete }
   claim if result is :undecided { search.progress is not :complete }
-  claim if result is :reached(recipe) { follow(search.elements.layout, moves, recipe) == target }
+  claim if result is :reached(recipe) { follow(search.layout, moves, recipe) == target }
 
-  if target is some(row) and search.elements.find(row) is some(index) {
-    recipe = shortest_recipe(search.elements, moves, index)
-    if follow(search.elements.layout, moves, recipe) != row { panic("a recipe missed its target") }
+  if target is some(row) and search.position(row) is not none {
+    recipe = shortest_recipe(search, moves, row)
+    if follow(search.layout, moves, recipe) != row { panic("a recipe missed its target") }
     return :reached(recipe)
   }
 
@@ -27,21 +26,24 @@ pub fn answer(search: Search, moves: [Row], target: Row?) -> Answer {
 // Each possible first move leaves some element still to be made. The table is in order of depth, so
 // the earliest of those is one move closer to the identity. That holds after the memory limit too,
 // since only the deepest level can be incomplete.
-fn shortest_recipe(elements: Elements, moves: [Row], target: Size) -> Recipe {
-  layout = elements.layout
+fn shortest_recipe(search: Search, moves: [Row], target: Row) -> Recipe {
+  layout = search.layout
   inverses = moves.map(move => layout.inverse(move))
+  identity = layout.identity()
   var recipe: Recipe = [], remaining = target
-  while remaining != 0 {
-    row = elements.row(remaining)
-    var first_move: Size? = none
+  while remaining != identity {
+    var earliest: (Size, Size, Row)? = none
     for move, inverse in inverses {
-      if elements.find(layout.product(inverse, row)) is some(rest) and rest < remaining {
-        remaining = rest
-        first_move = move
-      }
+      rest = layout.product(inverse, remaining)
+      position = search.position(rest) else continue
+      if earliest is some(best) and best.0 <= position { continue }
+      earliest = (position, move, rest)
     }
 
-    recipe.push(first_move else panic("every element but the identity comes from an earlier one"))
+    (_, move, rest) =
+      earliest else panic("every element but the identity comes from an earlier one")
+    recipe.push(move)
+    remaining = rest
   }
 
   recipe

@@ -21,7 +21,7 @@ test "each recipe makes its target in the fewest moves" (width: Width, seed: u32
     reached += 1
   }
 
-  expect reached == search.elements.size
+  expect reached == search.size
 }
 
 test "a target outside the group is unreachable only if the whole group fit" {

@@ -15,17 +15,13 @@ pub fn moves_text(moves: Moves) -> Text {
 
 pub const list_heading = "moves  order  element\n"
 
-pub fn list_deepest_level<E>(moves: Moves, search: Search, print: fn(Str) fails E) {
-  depth = "{search.depth}".pad_start(5)
-  for index in search.level_start..search.elements.size {
-    row = search.elements.row(index)
-    order = orders.order_of(search.elements.layout, row).decimal()
-    print("{depth}  {order.pad_start(5)}  {moves.numbering.cycles_text(row)}\n")
-  }
+pub fn list_line(moves: Moves, depth: Size, row: [u64]) -> Text {
+  order = orders.order_of(moves.numbering.layout, row).decimal()
+  "{"{depth}".pad_start(5)}  {order.pad_start(5)}  {moves.numbering.cycles_text(row)}\n"
 }
 
 pub fn summary(moves: Moves, search: Search) -> Text {
-  labels = search.elements.key.points.map(point => "{moves.numbering.labels[point]}")
+  labels = search.key_points().map(point => "{moves.numbering.labels[point]}")
   key_points = if labels.is_empty() { "none" } else { labels.join(" ") }
   at_least = if search.progress is :complete { "" } else { "at least " }
   size_line(search)
@@ -36,7 +32,7 @@ pub fn summary(moves: Moves, search: Search) -> Text {
 fn size_line(search: Search) -> Text {
   claim if search.progress is not :complete { result.starts_with("Size (lower bound)") }
 
-  count = search.elements.size.with_commas()
+  count = search.size.with_commas()
   if search.progress is :complete { return "Size: {count}\n" }
   "Size (lower bound): at least {count}, since the memory limit was reached\n"
 }

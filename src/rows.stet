@@ -35,12 +35,6 @@ pub inline fn Layout.image(self, row: [u64], point: Degree) -> Degree {
   Int((row[bit / 64] >> (bit % 64)) & @field_mask())
 }
 
-// Returns which word holds a point's field, and a mask of that field.
-pub fn Layout.field_of(self, point: Degree) -> (Size, u64) {
-  bit = point << @width_log
-  (bit / 64, @field_mask() << (bit % 64))
-}
-
 inline fn Layout.field_mask(self) -> u64 { (u64(1) << (1 << @width_log)) - 1 }
 
 pub fn Layout.pack(self, image_of: fn(Degree) -> Int) -> Row {
@@ -137,4 +131,10 @@ pub inline fn Multiplier.apply(self, word: u64) -> u64 {
   }
 
   product
+}
+
+pub inline fn Multiplier.multiply(self, first: [u64], edit product: [u64]) {
+  require product.size == first.size
+
+  for at, word in first { product[at] = @apply(word) }
 }

@@ -1,116 +1,61 @@
 // Composes the moves breadth first, starting from the identity.
 //
-// The table is also the queue. A level is all the elements whose shortest recipes have the same
-// length, and each level follows the one before it in the table.
-import ./elements { Batch, Capacity, Elements }
-import ./lanes
+// A level is all the elements whose shortest recipes have the same length. Elements are in the
+// order of those recipes: by length, and then as in a dictionary. The memory limit cuts that order
+// short.
+import ./elements { Capacity, Elements }
 import ./orders { OrderCount }
-import ./rows { Layout, Multiplier, Row }
-
-// A batch's rows should stay in a core's cache, and a round should have several for each core.
-const batch_words = 4096
-const batches_per_round = 16
+import ./rows { Degree, Layout, Row }
 
 pub type Progress = searching | complete | out_of_memory
 
 pub type Search {
-  pub readonly elements: Elements,
+  pub readonly layout: Layout,
   pub readonly progress: Progress = :searching,
+  pub readonly size: Size = 1,
 
-  // The deepest level runs from level_start to the end of the table, and is never empty.
+  // The deepest level has `width` elements, and the one before it had `last_width`.
   pub readonly depth: Size = 0,
-  pub readonly level_start: Size = 0,
-  moves: List<Row>,
-  multipliers: List<Multiplier>,
-  batches: List<Batch>,
+  width: Size = 1,
+  last_width: Size = 1,
+  elements: Elements,
 }
 
 pub fn Search.new(layout: Layout, moves: [Row], capacity: Capacity) -> Search {
-  var elements = Elements(layout, capacity)
-  _ = elements.add(layout.identity())
-  Search {
-    elements,
-    moves,
-    multipliers: moves.map(move => layout.multiplier(move)),
-    batches: List.filled(batches_per_round, Batch {}),
-  }
+  Search { layout, elements: Elements(layout, moves, capacity) }
 }
 
-// Searches until there's nothing new or no room for it. It calls on_level once for each level, when
-// that is the deepest. If memory runs out, the last of them may be only part of a level.
-pub fn Search.run<E>(edit self, on_level: fn(Search) fails E) {
-  on_level(self)
+// Searches until there's nothing new or no room for it.
+pub fn Search.run(edit self) {
+  while @progress is :searching { @add_level() }
+}
+
+// Does the same, and visits each element in order, with its depth.
+pub fn Search.run_and_visit<E>(edit self, visit: fn(Size, [u64]) fails E) {
+  visit(0, @layout.identity())
   while @progress is :searching {
-    level_end = @elements.size
-    if not @add_products(@level_start, level_end) {
-      @progress = :out_of_memory
-    } else if @elements.size == level_end {
-      @progress = :complete
-    }
-
-    if @elements.size > level_end {
-      @level_start = level_end
-      @depth += 1
-      on_level(self)
-    }
+    level_start = @size
+    @add_level()
+    @elements.found.each_from(level_start, row => visit(@depth, row))
   }
 }
+
+fn Search.add_level(edit self) {
+  did_fit = @elements.add_level(@width * (16 * @width / @last_width) / 16)
+  added = @elements.found.size - @size
+  if not did_fit { @progress = :out_of_memory } else if added == 0 { @progress = :complete }
+
+  if added > 0 {
+    (@last_width, @width) = (@width, added)
+    @size += added
+    @depth += 1
+  }
+}
+
+pub fn Search.key_points(self) -> [Degree] { @elements.key.points }
+
+// Returns something that sorts the element among those that were found, or none if it wasn't.
+pub fn Search.position(self, row: [u64]) -> Size? { @elements.find(row) }
 
 // Returns how many of the elements that were found have each order.
-pub fn Search.census(self) -> List<OrderCount> {
-  layout = @elements.layout
-  orders.census(layout, @moves, @elements.size.ceil_div(batch_words), (edit census, job) => {
-    for index in job * batch_words..min((job + 1) * batch_words, @elements.size) {
-      row = @elements.row(index)
-      if layout.degree <= lanes.max_degree {
-        census.add_lanes(1, layout.to_lanes(row))
-      } else {
-        census.add(1, point => layout.image(row, point))
-      }
-    }
-  })
-}
-
-// Adds the product of each element in the range with each move. Returns false if one doesn't fit.
-//
-// In each round, all cores make products and drop the known ones, which only reads the table. Then
-// one core adds the rest in order, so the result is that of adding every product in turn.
-fn Search.add_products(edit self, start: Size, end: Size) -> Bool {
-  batch_size = batch_words.ceil_div(@elements.layout.words)
-  last = end * @multipliers.size
-  var next = start * @multipliers.size
-  while next < last {
-    count = min((last - next).ceil_div(batch_size), batches_per_round)
-    @batches[..count].parallel_each((at, edit batch) => {
-      first = next + at * batch_size
-      make_products(@elements, @multipliers, first, min(first + batch_size, last), edit batch.words)
-      @elements.drop_known(edit batch)
-    })
-
-    for batch in @batches[..count] {
-      if not @elements.add_batch(batch) { return false }
-    }
-
-    next += count * batch_size
-  }
-
-  true
-}
-
-// Makes the products that are numbered start..end, counting by element and then by move.
-simd fn make_products(
-  elements: Elements,
-  multipliers: [Multiplier],
-  start: Size,
-  end: Size,
-  edit products: List<u64>,
-) {
-  products.clear()
-  var index = start / multipliers.size, move = start % multipliers.size
-  for _ in start..end {
-    multiplier = multipliers[move]
-    for word in elements.row(index) { products.push(multiplier.apply(word)) }
-    move += 1
-    if move == multipliers.size { (index, move) = (index + 1, 0) }
-  }
-}
+pub fn Search.census(self) -> List<OrderCount> { @elements.found.census() }

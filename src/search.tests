@@ -9,22 +9,19 @@ fn check_against_model(degree: Size, moves: [Images], capacity: Capacity) {
   group_size = unseen.size
   var search = Search(layout, moves.map(move => pack(move)), capacity)
   var found = List<Images>()
-  search.run(so_far => {
-    for index in so_far.level_start..so_far.elements.size {
-      element = unpack(layout, so_far.elements.row(index))
-      expect unseen.swap_remove(element) == so_far.depth
-      found.push(element)
-    }
+  search.run_and_visit((depth, row) => {
+    expect unseen.swap_remove(unpack(layout, row)) == depth
+    found.push(unpack(layout, row))
   })
 
-  expect search.elements.size == min(group_size, capacity)
-  expect unseen.size == group_size - search.elements.size
+  expect search.size == min(group_size, capacity)
+  expect unseen.size == group_size - search.size
   expect unseen.all((_, distance) => distance >= search.depth)
   expect search.progress == if group_size <= capacity { :complete } else { :out_of_memory }
 
   expected = PlainSearch(degree, moves, capacity)
   expect found == expected.elements
-  expect search.elements.key.points.map(point => Int(point)) == expected.key_points
+  expect search.key_points().map(point => Int(point)) == expected.key_points
 }
 
 test "each element is found once, at the model's depth" (width: Width, seed: u32, extra: u8) {
@@ -44,7 +41,7 @@ test "rows with 32-bit fields" {
 
 test "swaps of neighbors make all 7! orders, and take 21 moves to reverse one" {
   search = finished_search(7, List.filled_by(6, at => model.rotation(7, at, at + 2)), 10_000)
-  expect search.elements.size == 5040 and search.depth == 21
+  expect search.size == 5040 and search.depth == 21
 }
 
 // Rows this wide fill a round with few products, and keys gain points in the middle of rounds.

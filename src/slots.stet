@@ -1,139 +1,205 @@
-// A flat hash table with linear probing, which leads from a hash to the indexes that may have it.
+// A flat hash table, which leads from a hash to the numbers that may have it.
+//
+// A large one is cut into shards, and a probe never leaves its own. So each core can fill a shard
+// with no lock, and in the same order as one core would.
 import parallel
-
-// A slot holds an index plus one in its low bits. The bits that this doesn't need hold some of the
-// hash, so that most probes can pass another element without fetching its row.
-const vacant: u32 = 0
 
 pub const max_room = (1 << 32) - 1
 
-// At least half of the slots are vacant, so a probe soon reaches one.
-const slots_per_element = 2
-
-pub const bytes_per_element = 4 * slots_per_element
-
-// A large table isn't in the cache, so its lookups are started this many items before they're used.
-pub const lookahead = 32
-
-// A rebuild takes this many hashes at a time, and splits a large table among the cores.
-const block_size = 1 << 16
-const max_parts = 4
-
 pub type Room = Int where 1 <= it <= max_room
 
-pub type Slots { pub readonly room: Room, entries: List<u32>, index_mask: u32 }
+// A bucket is one cache line. In a full table, eight of its ten slots are in use on average.
+const bucket_slots = 10
+const bucket_load = 8
 
-pub fn Slots.new(room: Room) -> Slots {
-  index_mask = u32((1 << u32(room).bit_width()) - 1)
-  Slots { room, entries: List.filled(slots_per_element * room, vacant), index_mask }
-}
+pub const bytes_per_element = 64 / bucket_load
 
-pub inline fn Slots.home(self, hash: u64) -> Size { home_slot(hash, @entries.size) }
+// A slot has 48 bits, split between `highs` and `lows`. The bits that its number doesn't need hold
+// some of the hash, so that a probe can pass other elements without looking at them.
+//
+// `fill` is the count of slots in use plus the table's `floor`. Raising that empties every bucket.
+type Bucket { highs: [u16; bucket_slots], fill: u32, lows: [u32; bucket_slots] }
 
-pub inline fn Slots.prefetch(self, hash: u64) { prefetch_probe(@entries, @home(hash)) }
+// Shards are so large that chance can't send one a quarter more than its share, and fill it.
+const min_shard_buckets = 2048
+const max_shards = 16
 
-// Moves a probe past the next entry that may have the hash, and returns that entry's index. If
-// there's no such entry, it leaves the probe at a vacant slot.
-pub inline fn Slots.next_candidate(self, edit slot: Size, hash: u64) -> Size? {
-  loop {
-    entry = @entries[slot]
-    if entry == vacant { return none }
-    slot = if slot + 1 == @entries.size { 0 } else { slot + 1 }
-    if (entry ^ u32.wrap(hash)) <= @index_mask { return Int(entry & @index_mask) - 1 }
+// A large table isn't in the cache, so its lookups are started this many items before they're used.
+const lookahead = 24
+
+pub type Slots { pub readonly room: Room, shape: Shape, bounds: List<Int>, buckets: List<Bucket> }
+
+// `tag_mask` covers the bits of a slot's high part that come from the hash.
+type Shape { shards: u64, tag_mask: u16, floor: u32 }
+
+// Numbers on their way into the table, in rising order for each shard. An entry is a hash whose low
+// bits are replaced by how far its number is past `first`.
+pub type Arrivals { first: Size = 0, by_shard: List<List<u64>> = [] }
+
+const offset_bits = 20
+const offset_mask: u64 = (1 << offset_bits) - 1
+
+pub type Offset = Int where 0 <= it < 1 << offset_bits
+
+pub type Likeness = same | same_key_only | different
+
+// A number whose key an earlier one has, though they're different permutations.
+pub data Clash { number: Size, earlier: Size }
+
+// What a shard did. `repeats` are the numbers that were the same as an earlier one, in rising
+// order. It entered the others, as far as its first clash.
+pub data Outcome { repeats: List<Size> = [], clash: Clash? = none }
+
+// It has space for `spare` entries beyond its room, and all numbers are below `number_limit`.
+pub fn Slots.new(room: Room, spare: Size, number_limit: Size) -> Slots {
+  count = (room + spare).ceil_div(bucket_load)
+  shards = (count / min_shard_buckets).clamp(1, max_shards)
+  tag_mask = u16.wrap(u64.max_value() <<% u64(number_limit >> 32).bit_width())
+  Slots {
+    room,
+    shape: Shape { shards: u64(shards), tag_mask, floor: 0 },
+    bounds: List.filled_by(shards + 1, shard => count * shard / shards),
+    buckets: List.filled(count, Bucket {
+      highs: [0; bucket_slots],
+      fill: 0,
+      lows: [0; bucket_slots],
+    }),
   }
 }
 
-// Fills the vacant slot at which a probe for the hash has ended.
-pub inline fn Slots.fill(edit self, slot: Size, index: Size, hash: u64) {
-  require index < @room
+pub fn Slots.clear(edit self) { @shape.floor += bucket_slots }
 
-  @entries[slot] = entry_for(index, hash, @index_mask)
-}
+// Returns a number that may have the hash, and passes the test.
+pub fn Slots.find(self, hash: u64, is_wanted: pure fn(Size) -> Bool) -> Size? {
+  tested claim if result is some(number) { is_wanted(number) }
 
-// Replaces the table with one of the given room, which holds the indexes 0..count.
-pub fn Slots.rebuild(edit self, room: Room, count: Size, hash_of: pure fn(Size) -> u64) {
-  require count <= room
-
-  @entries = []  // Freeing these first keeps the old and new slots from being in memory together.
-  self = Slots(room)
-  slot_count = @entries.size
-  parts = min(slot_count.ceil_div(block_size), max_parts)
-  bounds = List.filled_by(parts + 1, part => slot_count * part / parts)
-  var hashes = List.filled(min(count, block_size), u64(0))
-  for first in 0..count by block_size {
-    hashes.truncate(count - first)
-    hashes.parallel_chunks(4096, (start, edit chunk) => {
-      for at in 0..chunk.size { chunk[at] = hash_of(first + start + at) }
-    })
-
-    block = Block { hashes, first, slot_count, index_mask: @index_mask }
-    spills = parallel.map_parts(
-      edit @entries,
-      bounds,
-      (part, edit own) => block.fill_part(edit own, bounds[part]),
-    )
-    for spilled in spills {
-      for at in spilled { @insert(first + at, hashes[at]) }
-    }
-  }
-}
-
-fn Slots.insert(edit self, index: Size, hash: u64) {
-  var slot = @home(hash)
-  while @next_candidate(edit slot, hash) is not none {}
-  @fill(slot, index, hash)
-}
-
-// The hashes of the indexes from `first` on, and the shape of the table that they're going into.
-type Block { hashes: [u64], first: Size, slot_count: Size, index_mask: u32 }
-
-// Enters the hashes whose homes are in the part that begins at slot `start`. Returns the positions
-// of those whose probes ran off its end.
-simd fn Block.fill_part(self, edit part: [u32], start: Size) -> List<Size> {
-  // Each position is stored, and only counted if it belongs here, which avoids a random branch.
-  var own = List.filled(@hashes.size, u32(0)), own_count = 0
-  for at, hash in @hashes {
-    own[own_count] = u32(at)
-    own_count += Int(u64.wrap(home_slot(hash, @slot_count) - start) < u64(part.size))
-  }
-
-  own.truncate(own_count)
-  var spilled = List<Size>()
-  for turn, at in own {
-    if own.get(turn + lookahead) is some(later) {
-      prefetch_probe(part, home_slot(@hashes[later], @slot_count) - start)
+  at = shard_of(hash, @shape.shards)
+  shard = @buckets[@bounds[at]..@bounds[at + 1]]
+  home = @shape.home(hash, shard.size)
+  for step in 0..shard.size {
+    bucket = shard[(home + step) % shard.size]
+    for slot in 0..@shape.used(bucket) {
+      number = @shape.number(bucket, slot)
+      if @shape.is_tagged(bucket, slot, hash) and is_wanted(number) { return number }
     }
 
-    if first_vacant(part, home_slot(@hashes[at], @slot_count) - start) is some(slot) {
-      part[slot] = entry_for(@first + at, @hashes[at], @index_mask)
-    } else {
-      spilled.push(at)
+    if @shape.used(bucket) < bucket_slots { break }
+  }
+
+  none
+}
+
+pub fn Arrivals.new() -> Arrivals { Arrivals {} }
+
+pub fn Arrivals.restart(edit self, slots: Slots, first: Size) {
+  @first = first
+  @by_shard.grow_to(Int(slots.shape.shards), [])
+  for edit entries in @by_shard { entries.clear() }
+}
+
+pub inline fn Arrivals.add(edit self, offset: Offset, hash: u64) {
+  @by_shard[shard_of(hash, u64(@by_shard.size))].push((hash & ~offset_mask) | u64(offset))
+}
+
+// Enters the numbers in order, on all cores. `compare` gets a number, and then an earlier one.
+pub fn Slots.enter(
+  edit self,
+  arrivals: [Arrivals],
+  compare: pure fn(Size, Size) -> Likeness,
+) -> List<Outcome> {
+  shape = @shape
+  parallel.map_parts(edit @buckets, @bounds, (at, edit shard) => {
+    shape.enter_shard(edit shard, at, arrivals, compare)
+  })
+}
+
+simd fn Shape.enter_shard(
+  self,
+  edit shard: [Bucket],
+  at: Size,
+  arrivals: [Arrivals],
+  compare: pure fn(Size, Size) -> Likeness,
+) -> Outcome {
+  var outcome = Outcome {}
+  for batch in arrivals {
+    entries = batch.by_shard[at]
+    for entry in entries.first_items(lookahead) { shard.prefetch(@home(entry, shard.size)) }
+    for turn, entry in entries {
+      if entries.get(turn + lookahead) is some(later) { shard.prefetch(@home(later, shard.size)) }
+      number = batch.first + Int(entry & offset_mask)
+      match @enter_one(edit shard, entry, number, compare) {
+        :entered => {}
+        :repeat_of(_) => outcome.repeats.push(number)
+        :shares_key_with(earlier) => {
+          outcome.clash = Clash { number, earlier }
+          return outcome
+        }
+      }
     }
   }
 
-  spilled
+  outcome
 }
 
-// A counted loop would be vectorized, and would then wait for a cache line that it seldom needs.
-inline fn first_vacant(part: [u32], home: Size) -> Size? {
-  var slot = home
-  while part[slot] != vacant {
-    slot += 1
-    if slot == part.size { return none }
+type Probe = entered | repeat_of(Size) | shares_key_with(Size)
+
+inline fn Shape.enter_one(
+  self,
+  edit shard: [Bucket],
+  hash: u64,
+  number: Size,
+  compare: pure fn(Size, Size) -> Likeness,
+) -> Probe {
+  tested claim if result is :repeat_of(earlier) { compare(number, earlier) is :same }
+
+  var at = @home(hash, shard.size)
+  for _ in 0..shard.size {
+    edit bucket = shard[at]
+    used = @used(bucket)
+    var tagged: u32 = 0
+    for slot in 0..bucket_slots {
+      tagged |= if @is_tagged(bucket, slot, hash) { u32(1) << slot } else { 0 }
+    }
+
+    tagged &= (u32(1) << used) - 1
+    while tagged != 0 {
+      earlier = @number(bucket, tagged.trailing_zeros())
+      match compare(number, earlier) {
+        :same => return :repeat_of(earlier)
+        :same_key_only => return :shares_key_with(earlier)
+        :different => tagged &= tagged - 1
+      }
+    }
+
+    if used < bucket_slots {
+      bucket.highs[used] = @tag(hash) | u16(number >> 32)
+      bucket.lows[used] = u32.wrap(number)
+      bucket.fill = @floor + u32(used) + 1
+      return :entered
+    }
+
+    at = if at + 1 == shard.size { 0 } else { at + 1 }
   }
 
-  slot
+  panic("a shard always has a vacant slot")
 }
 
-// A probe often goes a few slots past its home, which may be in the next cache line.
-inline fn prefetch_probe(entries: [u32], home: Int) {
-  entries.prefetch(home)
-  entries.prefetch(home + 4)
+inline fn Shape.used(self, bucket: Bucket) -> Size { bucket.fill.saturating_sub(@floor) }
+
+inline fn Shape.tag(self, hash: u64) -> u16 { u16.wrap(hash >> offset_bits) & @tag_mask }
+
+inline fn Shape.is_tagged(self, bucket: Bucket, slot: Size, hash: u64) -> Bool {
+  bucket.highs[slot] & @tag_mask == @tag(hash)
 }
 
-inline fn entry_for(index: Size, hash: u64, index_mask: u32) -> u32 {
-  (u32.wrap(hash) & ~index_mask) | u32(index + 1)
+inline fn Shape.number(self, bucket: Bucket, slot: Size) -> Size {
+  (Int(bucket.highs[slot] & ~@tag_mask) << 32) + bucket.lows[slot]
 }
 
-// Scaling the hash allows any number of slots, so the table can use all of a memory limit.
-inline fn home_slot(hash: u64, slot_count: Size) -> Size { Int(hash.mul_high(u64(slot_count))) }
+// Scaling the hash allows any number of shards and buckets. The whole part of its product with the
+// count of shards picks one, and the fraction picks a bucket there.
+inline fn shard_of(hash: u64, shards: u64) -> Size { Int((hash & ~offset_mask).mul_high(shards)) }
+
+inline fn Shape.home(self, hash: u64, shard_size: Size) -> Size {
+  Int(((hash & ~offset_mask) *% @shards).mul_high(u64(shard_size)))
+}

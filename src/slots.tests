@@ -1,29 +1,47 @@
-fn leads_to(slots: Slots, hash: u64, index: Size) -> Bool {
-  var slot = slots.home(hash), times = 0
-  while slots.next_candidate(edit slot, hash) is some(candidate) {
-    times += Int(candidate == index)
+// Numbers count from `first`, and two are the same if their hashes are.
+fn check_entering(room: Room, first: Size, hashes: [u64]) {
+  var slots = Slots(room, 0, first + hashes.size), arrivals = Arrivals()
+  var expected = Map<u64, Int>(), repeats = List<Size>()
+  arrivals.restart(slots, first)
+  for offset, hash in hashes {
+    arrivals.add(offset, hash)
+    if expected.has(hash) { repeats.push(first + offset) } else { expected[hash] = first + offset }
   }
 
-  times == 1
+  for _ in 0..2 {
+    outcomes = slots.enter([arrivals], (a, b) => {
+      if hashes[a - first] == hashes[b - first] { :same } else { :different }
+    })
+
+    expect outcomes.flat_map(outcome => outcome.repeats).sorted() == repeats
+    expect slots.buckets.sum(bucket => slots.shape.used(bucket)) == expected.size
+    for hash, number in expected {
+      expect slots.find(hash, other => hashes[other - first] == hash) == number
+    }
+
+    slots.clear()
+  }
 }
 
-fn check_rebuild(room: Room, hashes: [u64]) {
-  var slots = Slots(1)
-  slots.rebuild(room, hashes.size, index => hashes[index])
-  expect slots.entries.count(entry => entry != vacant) == hashes.size
-  for index, hash in hashes { expect leads_to(slots, hash, index) }
+test "a full table leads from each hash to its first number" (hashes: List<u64>) {
+  check_entering(max(hashes.size, 1), each(0, (1 << 32) - 2, 1 << 47), hashes + hashes)
 }
 
-test "a full table leads from each hash to its index" (hashes: List<u64>) {
-  check_rebuild(max(hashes.size, 1), hashes)
+test "probes that run past a bucket, or around the end of a shard" {
+  last_of_shard = each(u64.max_value() / 4, u64.max_value())
+  room = 4 * min_shard_buckets * bucket_load
+  check_entering(room, 0, List.filled_by(50, at => (last_of_shard - 24) +% u64(at)))
 }
 
-test "probes that run into the next part, or around the end of the table" {
-  last_of_part = each(u64.max_value() / 4, u64.max_value())
-  check_rebuild(2 * block_size, List.filled_by(8, at => (last_of_part - 3) +% u64(at)))
+test "a full table of several shards" {
+  count = 3 * min_shard_buckets * bucket_load + 5
+  check_entering(count, 0, List.filled_by(count, at => u64(at * at) *% 0x9e37_79b9_7f4a_7c15))
 }
 
-test "a rebuild of more than one block" {
-  count = block_size + 5
-  check_rebuild(count, List.filled_by(count, index => u64(index * index) *% 0x9e37_79b9_7f4a_7c15))
+test "a shard stops at its first clash" {
+  var slots = Slots(10, 0, 10), arrivals = Arrivals()
+  arrivals.restart(slots, 5)
+  for offset in 0..3 { arrivals.add(offset, 0) }
+  expect slots.enter([arrivals], (_, _) => :same_key_only)
+    == [Outcome { clash: Clash { number: 6, earlier: 5 } }]
 }

@@ -1,0 +1,233 @@
+// The elements that have been found, in that order, which makes this the search's queue too.
+//
+// An element only gets a row when its turn to be multiplied is near. Until then it waits as one
+// bit, which says that a certain row times a certain move was new. Most elements of a group that
+// grows quickly are still waiting when the search ends.
+import parallel
+import ./lanes
+import ./orders { Census, OrderCount }
+import ./rows { Layout, Multiplier, Row }
+
+pub const brood_size = 16
+
+// About this many words of rows are a job for one core.
+const job_words = 1 << 16
+
+// Some products of one parent, which is counted from its litter's first. Bit b of `moves` stands
+// for move brood_size * group + b. This is no larger than a row, so waiting costs no extra memory.
+pub data Brood { parent: u16, group: u16, moves: u16 }
+
+// Products of neighboring parents, in order. `size` counts them.
+pub data Litter { first_parent: Size = 0, size: Size = 0, broods: List<Brood> = [] }
+
+pub inline fn Brood.each_bit<E>(self, visit: fn(Int) fails E) {
+  var left = @moves
+  while left != 0 {
+    visit(left.trailing_zeros())
+    left &= left - 1
+  }
+}
+
+pub inline fn Brood.each_move<E>(self, visit: fn(Int) fails E) {
+  @each_bit(bit => visit(brood_size * Int(@group) + bit))
+}
+
+// A number names a permutation that can be worked out from the rows. Below `first_product`, it's
+// the index of a row. From there on it counts products, by parent and then by move, with `stride`
+// numbers for each parent.
+pub type Number = Size
+
+// The first `stored` elements have rows, end to end in `words`, and the others are `waiting`.
+pub type Found {
+  pub readonly layout: Layout,
+  pub readonly moves: List<Row>,
+  pub readonly stride: Size,
+  pub readonly size: Size = 1,
+  pub readonly stored: Size = 1,
+  pub readonly waiting: Deque<Litter> = Deque(),
+  multipliers: List<Multiplier>,
+  words: List<u64>,
+  first_product: Number = 1,
+}
+
+// Starts with the identity.
+pub fn Found.new(layout: Layout, moves: [Row]) -> Found {
+  Found {
+    layout,
+    moves,
+    stride: max(moves.size, 1).round_up(brood_size),
+    multipliers: moves.map(move => layout.multiplier(move)),
+    words: layout.identity(),
+  }
+}
+
+pub inline fn Found.row(self, index: Size) -> [u64] {
+  @words[index * @layout.words..][..@layout.words]
+}
+
+pub fn Found.rows_per_job(self) -> Size { job_words.ceil_div(max(@layout.words, 8)) }
+
+// Returns the number of the parent's product with the first move.
+pub fn Found.products_start(self, parent: Size) -> Number { @first_product + parent * @stride }
+
+// Makes each row's index its number. Numbers from before this mean nothing.
+pub fn Found.renumber(edit self) { @first_product = @stored }
+
+pub fn Found.permutation(self, number: Number) -> Row {
+  List.filled_by(@layout.words, at => @word(number, at))
+}
+
+pub inline fn Found.is_same(self, a: Number, b: Number) -> Bool {
+  tested claim result == (@permutation(a) == @permutation(b))
+
+  for at in 0..@layout.words {
+    if @word(a, at) != @word(b, at) { return false }
+  }
+
+  true
+}
+
+inline fn Found.word(self, number: Number, at: Size) -> u64 {
+  if number < @first_product { return @row(number)[at] }
+  product = number - @first_product
+  @multipliers[product % @stride].apply(@row(product / @stride)[at])
+}
+
+// Ends the litter before the first product that passes the test, and returns that one's number. The
+// test gets how many come before a product, and its number.
+pub fn Found.cut(self, edit litter: Litter, is_past_end: fn(Size, Number) -> Bool) -> Number? {
+  var first_dropped: Number? = none, size = 0
+  for edit brood in litter.broods {
+    first = @products_start(litter.first_parent + brood.parent) + brood_size * Int(brood.group)
+    var kept: u16 = 0
+    brood.each_bit(bit => {
+      if first_dropped is none and is_past_end(size, first + bit) { first_dropped = first + bit }
+      if first_dropped is none { (kept, size) = (kept | (u16(1) << bit), size + 1) }
+    })
+
+    brood.moves = kept
+  }
+
+  litter.broods.retain(brood => brood.moves != 0)
+  litter.size = size
+  first_dropped
+}
+
+pub fn Found.add(edit self, take litter: Litter) {
+  @size += litter.size
+  if litter.size > 0 { @waiting.push_back(litter) }
+}
+
+// The new list takes no memory until it's written to.
+pub fn Found.make_room(edit self, room: Size) {
+  used = @stored * @layout.words
+  var words = List.filled(room * @layout.words, u64(0))
+  words[..used].parallel_chunks(job_words, (start, edit part) => {
+    part.copy_from(@words[start..][..part.size])
+  })
+
+  @words = words
+}
+
+// Gives rows to at least the first `count` elements.
+pub fn Found.store(edit self, count: Size) {
+  width = @layout.words
+  used = @stored * width
+  var bounds: List<Int> = [0]
+  while @stored < count {
+    @stored += @waiting[bounds.size - 1].size
+    bounds.push(@stored * width - used)
+  }
+
+  multiply_litters(@waiting, @multipliers, width, bounds, @words[..used], edit @words[used..])
+  for _ in 1..bounds.size { @waiting.pop_front() }
+}
+
+fn multiply_litters(
+  litters: Deque<Litter>,
+  multipliers: [Multiplier],
+  width: Size,
+  bounds: [Int],
+  parents: [u64],
+  edit products: [u64],
+) {
+  parallel.parts(edit products, bounds, (at, edit part) => {
+    litter = litters[at]
+    var next = 0
+    for brood in litter.broods {
+      parent = parents.chunk(litter.first_parent + brood.parent, width)
+      brood.each_move(move => {
+        multipliers[move].multiply(parent, edit part.chunk(next, width))
+        next += 1
+      })
+    }
+  })
+}
+
+// Visits the elements from the given index on.
+pub fn Found.each_from<E>(self, start: Size, visit: fn([u64]) fails E) {
+  for index in start..@stored { visit(@row(index)) }
+  var index = @stored
+  for litter in @waiting {
+    for brood in litter.broods {
+      first = @products_start(litter.first_parent + brood.parent)
+      brood.each_move(move => {
+        if index >= start { visit(@permutation(first + move)) }
+        index += 1
+      })
+    }
+  }
+}
+
+pub fn Found.census(self) -> List<OrderCount> {
+  is_small = @layout.degree <= lanes.max_degree
+  small_moves: List<lanes.Lanes> = if is_small {
+    @moves.map(move => @layout.to_lanes(move))
+  } else {
+    []
+  }
+
+  row_jobs = @stored.ceil_div(@rows_per_job())
+  orders.census(@layout, @moves, row_jobs + @waiting.size, (edit census, job) => {
+    if job < row_jobs {
+      @count_rows(edit census, job * @rows_per_job())
+    } else if is_small {
+      @count_small_products(edit census, @waiting[job - row_jobs], small_moves)
+    } else {
+      @count_products(edit census, @waiting[job - row_jobs])
+    }
+  })
+}
+
+simd fn Found.count_rows(self, edit census: Census, start: Size) {
+  for index in start..min(start + @rows_per_job(), @stored) {
+    row = @row(index)
+    if @layout.degree <= lanes.max_degree {
+      census.add_lanes(1, @layout.to_lanes(row))
+    } else {
+      census.add(1, point => @layout.image(row, point))
+    }
+  }
+}
+
+simd fn Found.count_small_products(
+  self,
+  edit census: Census,
+  litter: Litter,
+  moves: [lanes.Lanes],
+) {
+  for brood in litter.broods {
+    parent = @layout.to_lanes(@row(litter.first_parent + brood.parent))
+    brood.each_move(move => census.add_lanes(1, lanes.look_up(parent, moves[move])))
+  }
+}
+
+fn Found.count_products(self, edit census: Census, litter: Litter) {
+  var product = @layout.identity()
+  for brood in litter.broods {
+    brood.each_move(move => {
+      @multipliers[move].multiply(@row(litter.first_parent + brood.parent), edit product)
+      census.add(1, point => @layout.image(product, point))
+    })
+  }
+}
