@@ -6,7 +6,7 @@
 // Products are added in rounds, on all cores. The result is that of adding each one in turn.
 import hint
 import parallel
-import ./found { Brood, Found, Litter, Number, brood_size }
+import ./found { Found, Litter, Number, brood_size }
 import ./key { KeyPoints }
 import ./rows { Layout, Row }
 import ./slots { Arrivals, Clash, Likeness, Outcome, Slots }
@@ -19,13 +19,12 @@ const batches_per_round = 32
 
 pub type Capacity = slots.Room
 
-// The products of the first `multiplied` elements have been added. A round may enter a few more in
+// A round may enter a few more in
 // the slots than fit in the table, and `first_refused` is the first of those.
 pub type Elements {
   pub readonly found: Found,
   pub readonly key: KeyPoints,
   pub readonly capacity: Capacity,
-  multiplied: Size = 0,
   first_refused: Number? = none,
   slots: Slots,
   batches: List<Litter>,
@@ -72,7 +71,7 @@ pub fn Elements.find(self, row: [u64]) -> Number? {
 // to be new. Returns false if a new one doesn't fit.
 pub fn Elements.add_level(edit self, expected: Size) -> Bool {
   end = @found.size
-  while @multiplied < end and @first_refused is none {
+  while @found.multiplied < end and @first_refused is none {
     @make_room(max(end + expected, @found.size + 1))
     @add_round(end)
   }
@@ -86,7 +85,7 @@ fn Elements.add_round(edit self, level_end: Size) {
 
   // Even if every product is new, the slots only go a little past their room.
   vacancies = @slots.room + @slots.room / 16 - @found.size
-  start = @multiplied
+  start = @found.multiplied
   end = min(start + (vacancies / move_count).clamp(1, batch_size * batches_per_round), level_end)
   count = (end - start).ceil_div(batch_size)
   if @found.stored < end {
@@ -97,7 +96,7 @@ fn Elements.add_round(edit self, level_end: Size) {
   edit arrivals = @arrivals[..]
   parallel.each_index(count, at => {
     first = start + at * batch_size
-    list_products(edit batches[at], first, min(first + batch_size, end), @found.moves.size)
+    @found.list_products(first, min(first + batch_size, end), edit batches[at])
     hash_products(@found, @key, @slots, batches[at], edit arrivals[at])
   })
 
@@ -108,7 +107,7 @@ fn Elements.add_round(edit self, level_end: Size) {
     if not @add_batch(at, clash?.number) { return }
   }
 
-  if clash is some(first) { @separate(first) } else { @multiplied = end }
+  if clash is some(first) { @separate(first) } else { @found.mark_multiplied(end) }
 }
 
 fn compare(found: Found, key: KeyPoints, a: Number, b: Number) -> Likeness {
@@ -120,18 +119,6 @@ fn compare(found: Found, key: KeyPoints, a: Number, b: Number) -> Likeness {
     :same_key_only
   } else {
     :different
-  }
-}
-
-// Gives the batch a brood for each parent in the range and each group of moves.
-fn list_products(edit batch: Litter, start: Size, end: Size, move_count: Size) {
-  batch.first_parent = start
-  batch.broods.clear()
-  for parent in 0..end - start {
-    for group in 0..move_count.ceil_div(brood_size) {
-      moves = u16((1 << min(move_count - brood_size * group, brood_size)) - 1)
-      batch.broods.push(Brood { parent: u16(parent), group: u16(group), moves })
-    }
   }
 }
 
@@ -190,7 +177,7 @@ fn Elements.add_batch(edit self, at: Size, clashed: Number?) -> Bool {
 fn Elements.separate(edit self, clash: Clash) {
   (a, b) = (@found.permutation(clash.number), @found.permutation(clash.earlier))
   @key.add(@found.layout.first_difference(a, b) else panic("different rows differ at a point"))
-  @multiplied = (clash.number - @found.products_start(0)) / @found.stride
+  @found.mark_multiplied((clash.number - @found.products_start(0)) / @found.stride)
   @slots.clear()
   @rehash()
 }

@@ -4,7 +4,8 @@
 // bit, which says that a certain row times a certain move was new. Most elements of a group that
 // grows quickly are still waiting when the search ends.
 import parallel
-import ./lanes
+import ./endings { Ending, Endings }
+import ./lanes { Lanes }
 import ./orders { Census, OrderCount }
 import ./rows { Layout, Multiplier, Row }
 
@@ -15,7 +16,7 @@ const job_words = 1 << 16
 
 // Some products of one parent, which is counted from its litter's first. Bit b of `moves` stands
 // for move brood_size * group + b. This is no larger than a row, so waiting costs no extra memory.
-pub data Brood { parent: u16, group: u16, moves: u16 }
+pub data Brood { parent: u16, group: u16, moves: u16, parent_ending: Ending }
 
 // Products of neighboring parents, in order. `size` counts them.
 pub data Litter { first_parent: Size = 0, size: Size = 0, broods: List<Brood> = [] }
@@ -37,16 +38,21 @@ pub inline fn Brood.each_move<E>(self, visit: fn(Int) fails E) {
 // numbers for each parent.
 pub type Number = Size
 
-// The first `stored` elements have rows, end to end in `words`, and the others are `waiting`.
+// The first `stored` elements have rows, end to end in `words`, and the others are `waiting`. The
+// first `multiplied` have had their turn. `upcoming` has the endings of the last rows, as far back
+// as that at least.
 pub type Found {
   pub readonly layout: Layout,
   pub readonly moves: List<Row>,
   pub readonly stride: Size,
   pub readonly size: Size = 1,
   pub readonly stored: Size = 1,
+  pub readonly multiplied: Size = 0,
   pub readonly waiting: Deque<Litter> = Deque(),
   multipliers: List<Multiplier>,
+  endings: Endings,
   words: List<u64>,
+  upcoming: List<Ending> = [endings.empty],
   first_product: Number = 1,
 }
 
@@ -57,6 +63,7 @@ pub fn Found.new(layout: Layout, moves: [Row]) -> Found {
     moves,
     stride: max(moves.size, 1).round_up(brood_size),
     multipliers: moves.map(move => layout.multiplier(move)),
+    endings: Endings(layout, moves),
     words: layout.identity(),
   }
 }
@@ -129,39 +136,61 @@ pub fn Found.make_room(edit self, room: Size) {
   @words = words
 }
 
-// Gives rows to at least the first `count` elements.
-pub fn Found.store(edit self, count: Size) {
-  width = @layout.words
-  used = @stored * width
-  var bounds: List<Int> = [0]
-  while @stored < count {
-    @stored += @waiting[bounds.size - 1].size
-    bounds.push(@stored * width - used)
+// Gives the batch a brood for each parent in the range and each group of moves, even an empty one.
+pub fn Found.list_products(self, start: Size, end: Size, edit batch: Litter) {
+  batch.first_parent = start
+  batch.broods.clear()
+  for parent, parent_ending in @upcoming.last_items(@stored - start)[..end - start] {
+    for group, moves in @endings.fresh_moves(parent_ending) {
+      batch.broods.push(Brood { parent: u16(parent), group: u16(group), moves, parent_ending })
+    }
   }
-
-  multiply_litters(@waiting, @multipliers, width, bounds, @words[..used], edit @words[used..])
-  for _ in 1..bounds.size { @waiting.pop_front() }
 }
 
-fn multiply_litters(
-  litters: Deque<Litter>,
-  multipliers: [Multiplier],
-  width: Size,
-  bounds: [Int],
-  parents: [u64],
-  edit products: [u64],
-) {
-  parallel.parts(edit products, bounds, (at, edit part) => {
-    litter = litters[at]
-    var next = 0
-    for brood in litter.broods {
-      parent = parents.chunk(litter.first_parent + brood.parent, width)
-      brood.each_move(move => {
-        multipliers[move].multiply(parent, edit part.chunk(next, width))
-        next += 1
-      })
-    }
+pub fn Found.mark_multiplied(edit self, count: Size) { @multiplied = count }
+
+// Gives rows to at least the first `count` elements.
+pub fn Found.store(edit self, count: Size) {
+  @upcoming.remove_range(0, @upcoming.size - (@stored - @multiplied))
+  width = @layout.words
+  used = @stored * width
+  var litters = List<Litter>(), bounds: List<Int> = [0]
+  while @stored < count {
+    litter = @waiting.pop_front() else panic("each element is stored or waiting")
+    @stored += litter.size
+    bounds.push(@stored * width - used)
+    litters.push(litter)
+  }
+
+  new_endings = @words.edit_split(used, (edit parents, edit products) => {
+    parallel.map_parts(edit products, bounds, (at, edit part) => {
+      litters[at].multiply(parents, @multipliers, @endings, edit part)
+    })
   })
+
+  for part in new_endings { @upcoming.extend(part) }
+}
+
+// Writes the products' rows, and returns their endings.
+simd fn Litter.multiply(
+  self,
+  parents: [u64],
+  multipliers: [Multiplier],
+  known: Endings,
+  edit products: [u64],
+) -> List<Ending> {
+  width = products.size / @size
+  var reached = List.filled(@size, endings.empty), next = 0
+  for brood in @broods {
+    parent = parents.chunk(@first_parent + brood.parent, width)
+    brood.each_move(move => {
+      multipliers[move].multiply(parent, edit products.chunk(next, width))
+      reached[next] = known.after(brood.parent_ending, move)
+      next += 1
+    })
+  }
+
+  reached
 }
 
 // Visits the elements from the given index on.
@@ -181,11 +210,7 @@ pub fn Found.each_from<E>(self, start: Size, visit: fn([u64]) fails E) {
 
 pub fn Found.census(self) -> List<OrderCount> {
   is_small = @layout.degree <= lanes.max_degree
-  small_moves: List<lanes.Lanes> = if is_small {
-    @moves.map(move => @layout.to_lanes(move))
-  } else {
-    []
-  }
+  small_moves: List<Lanes> = if is_small { @moves.map(move => @layout.to_lanes(move)) } else { [] }
 
   row_jobs = @stored.ceil_div(@rows_per_job())
   orders.census(@layout, @moves, row_jobs + @waiting.size, (edit census, job) => {
@@ -210,12 +235,7 @@ simd fn Found.count_rows(self, edit census: Census, start: Size) {
   }
 }
 
-simd fn Found.count_small_products(
-  self,
-  edit census: Census,
-  litter: Litter,
-  moves: [lanes.Lanes],
-) {
+simd fn Found.count_small_products(self, edit census: Census, litter: Litter, moves: [Lanes]) {
   for brood in litter.broods {
     parent = @layout.to_lanes(@row(litter.first_parent + brood.parent))
     brood.each_move(move => census.add_lanes(1, lanes.look_up(parent, moves[move])))
