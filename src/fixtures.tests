@@ -1,6 +1,8 @@
 // Carries the model's permutations to and from the program's.
+import ./chain { Budget, Chain }
 import ./elements { Capacity }
 import ./model { Images }
+import ./plain { PlainSearch }
 import ./rows { Degree, Layout, Row }
 import ./search { Search }
 
@@ -24,4 +26,14 @@ pub fn finished_search(degree: Degree, moves: [Images], capacity: Capacity) -> S
   var search = Search(Layout(degree), moves.map(move => pack(move)), capacity)
   search.run()
   search
+}
+
+pub fn narrow(points: [Int]) -> List<u16> { points.map(point => u16(point)) }
+
+// A search that has found the whole group has a settled key.
+pub fn settled_chain(degree: Degree, moves: [Images]) -> Chain {
+  key_points = narrow(PlainSearch(degree, moves, 10_000).key_points)
+  budget = Budget { elements: 10_000, senders: 10_000 }
+  Chain.of(u16(degree), moves.map(move => narrow(move)), key_points, budget)
+    else panic("the key is settled")
 }
