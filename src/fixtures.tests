@@ -1,7 +1,9 @@
 // Carries the model's permutations to and from the program's.
+import big { Nat }
 import ./chain { Budget, Chain }
 import ./elements { Capacity }
 import ./model { Images }
+import ./orders { OrderCount }
 import ./plain { PlainSearch }
 import ./rows { Degree, Layout, Row }
 import ./search { Search }
@@ -36,4 +38,12 @@ pub fn settled_chain(degree: Degree, moves: [Images]) -> Chain {
   budget = Budget { elements: 10_000, senders: 10_000 }
   Chain.of(u16(degree), moves.map(move => narrow(move)), key_points, budget)
     else panic("the key is settled")
+}
+
+pub fn plain_census(elements: [Images]) -> List<OrderCount> {
+  elements
+    .map(element => model.repetitions_to_undo(element))
+    .sorted()
+    .chunks_by(order => order)
+    .map(run => OrderCount { order: Nat.from_u64(u64(run[0])), count: run.size })
 }

@@ -11,6 +11,14 @@ pub inline fn identity<n>() -> [u8; n] {
   points
 }
 
+// Returns none if the permutation has too many points.
+pub fn of(images: [u16]) -> Lanes? {
+  if images.size > max_degree { return none }
+  var permutation = identity<64>()
+  for point, image in images { permutation[point] = u8(image) }
+  permutation
+}
+
 // Looks each of the points up in `values`. For two permutations, that's their product.
 pub inline fn look_up<n>(points: [u8; n], values: [u8; n]) -> [u8; n] {
   var found = [u8(0); n]

@@ -1,7 +1,9 @@
 import random
-import ./fixtures { Width, narrow, settled_chain }
+import ./conjugates
+import ./fixtures { Width, narrow, pack, settled_chain }
 import ./model
 import ./plain { PlainSearch }
+import ./rows { Layout }
 
 fn check_against_plain(degree: Size, moves: [model.Images], capacity: Size, block_size: Size) {
   group = settled_chain(degree, moves)
@@ -29,6 +31,8 @@ fn check_against_plain(degree: Size, moves: [model.Images], capacity: Size, bloc
   }
 
   expect marked == ranked.size and recipes.is_sorted()
+  expect conjugates.census(ranked, Layout(degree), moves.map(move => pack(move)))
+    == fixtures.plain_census(expected.elements)
 }
 
 test "it finds the plain search's elements, and its recipes sort them" (width: Width, seed: u32) {
