@@ -38,8 +38,12 @@ pub fn capacity_within(layout: Layout, bytes: Int) -> Capacity? {
   claim if result is some(count) { table_bytes(layout, count) <= bytes }
   claim result == slots.max_room or table_bytes(layout, (result else 0) + 1) > bytes
 
-  count = bytes / (word_bytes * layout.words + slots.bytes_per_element)
+  count = bytes / bytes_per_element(layout)
   Capacity.of(min(count, slots.max_room))
+}
+
+pub fn bytes_per_element(layout: Layout) -> Size {
+  word_bytes * layout.words + slots.bytes_per_element
 }
 
 spec fn table_bytes(layout: Layout, count: Int) -> Int { 8 * layout.words * count + 4 * 2 * count }

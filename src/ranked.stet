@@ -7,7 +7,7 @@
 // side, so each element is filed under its inverse's key.
 import parallel
 import ./blocks { Blocks, Member, Place, Steps }
-import ./chain { Images }
+import ./chain { Chain, Images }
 
 pub const max_moves = 255
 
@@ -70,7 +70,18 @@ pub fn Ranked.new(take blocks: Blocks, moves: [Images], capacity: Size) -> Ranke
   }
 }
 
-pub fn block_bytes(block_size: Size, move_count: Size) -> Size {
+// Returns a generous estimate of the memory that a table and its census would take.
+pub fn most_bytes(group: Chain, split: Size, move_count: Size, capacity: Size) -> Int {
+  block_size = group.size_fixing(split)
+  member_generators = group.links.get(split)?.generators.size else 0
+
+  // A block has a step and perhaps a sheet for each move, a step for each generator, a tie and a
+  // relative. An element is listed while it's in one of the last two levels.
+  per_block = block_bytes(block_size, move_count) + 12 * move_count + 8 * member_generators + 32
+  group.size_fixing(0) / block_size * per_block + 8 * min(group.size_fixing(0), capacity)
+}
+
+fn block_bytes(block_size: Size, move_count: Size) -> Size {
   8 * (block_size << mark_log_for(move_count)).ceil_div(64)
 }
 

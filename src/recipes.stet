@@ -1,6 +1,6 @@
 // Shortest recipes, worked out from the order of the table, so that elements need no parent links.
 import ./rows { Layout, Row }
-import ./search { Search }
+import ./search { Position, Search }
 
 // Indexes into the list of moves, in the order that they're made.
 pub type Recipe = List<Size>
@@ -32,7 +32,7 @@ fn shortest_recipe(search: Search, moves: [Row], target: Row) -> Recipe {
   identity = layout.identity()
   var recipe: Recipe = [], remaining = target
   while remaining != identity {
-    var earliest: (Size, Size, Row)? = none
+    var earliest: (Position, Size, Row)? = none
     for move, inverse in inverses {
       rest = layout.product(inverse, remaining)
       position = search.position(rest) else continue

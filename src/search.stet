@@ -3,11 +3,33 @@
 // A level is all the elements whose shortest recipes have the same length. Elements are in the
 // order of those recipes: by length, and then as in a dictionary. The memory limit cuts that order
 // short.
+//
+// Every search starts in the table of src/elements.stet, where the key gains its points. A large
+// one moves to the far quicker table of src/ranked.stet when it can. No answer depends on whether
+// it does.
+import ./blocks { Blocks }
+import ./chain { Budget, Chain }
+import ./conjugates
 import ./elements { Capacity, Elements }
 import ./orders { OrderCount }
+import ./ranked { Ranked }
 import ./rows { Degree, Layout, Row }
 
+// The search first tries to move at this size, and again whenever it has doubled.
+const first_try_size = 4096
+
+// These keep a chain, and the members of its blocks, to a few megabytes.
+const max_ranked_degree = 4096
+const max_chain_images = 1 << 22
+
+// A ranked table visits every block at each level, and follows a recipe to compare two elements. So
+// it only pays if levels are wide and few.
+const max_blocks_per_word = 64
+const max_levels = 4096
+
 pub type Progress = searching | complete | out_of_memory
+
+type Table = hashed(Elements) | ranked(Ranked)
 
 pub type Search {
   pub readonly layout: Layout,
@@ -18,16 +40,26 @@ pub type Search {
   pub readonly depth: Size = 0,
   width: Size = 1,
   last_width: Size = 1,
-  elements: Elements,
+  moves: List<Row>,
+  capacity: Capacity,
+  current: Table,
 }
 
 pub fn Search.new(layout: Layout, moves: [Row], capacity: Capacity) -> Search {
-  Search { layout, elements: Elements(layout, moves, capacity) }
+  Search { layout, moves, capacity, current: :hashed(Elements(layout, moves, capacity)) }
 }
 
 // Searches until there's nothing new or no room for it.
 pub fn Search.run(edit self) {
-  while @progress is :searching { @add_level() }
+  var next_try = first_try_size
+  while @progress is :searching {
+    if @size >= next_try {
+      next_try = 2 * @size
+      if @blocks_to_move_to() is some(chosen) { @restart_ranked(chosen) }
+    }
+
+    @add_level()
+  }
 }
 
 // Does the same, and visits each element in order, with its depth.
@@ -36,26 +68,91 @@ pub fn Search.run_and_visit<E>(edit self, visit: fn(Size, [u64]) fails E) {
   while @progress is :searching {
     level_start = @size
     @add_level()
-    @elements.found.each_from(level_start, row => visit(@depth, row))
+    :hashed(elements) = @current else panic("only `run` changes tables")
+    elements.found.each_from(level_start, row => visit(@depth, row))
   }
 }
 
-fn Search.add_level(edit self) {
-  did_fit = @elements.add_level(@width * (16 * @width / @last_width) / 16)
-  added = @elements.found.size - @size
-  if not did_fit { @progress = :out_of_memory } else if added == 0 { @progress = :complete }
+// Returns the blocks for a ranked table, if the key is settled, and one would fit and be quicker.
+fn Search.blocks_to_move_to(self) -> Blocks? {
+  :hashed(hashed) = @current else return none
+  if @layout.degree > max_ranked_degree or @moves.size > ranked.max_moves { return none }
 
-  if added > 0 {
-    (@last_width, @width) = (@width, added)
-    @size += added
+  bytes = @capacity * elements.bytes_per_element(@layout)
+  budget = Budget {
+    elements: 8 * bytes,
+    senders: min(@size / 4, max_chain_images / @layout.degree),
+  }
+
+  moves = @moves.map(move => images_of(@layout, move))
+  key_points = hashed.key.points.map(point => u16(point))
+  group = try Chain.of(u16(@layout.degree), moves, key_points, budget)
+
+  split = blocks.split_for(group, blocks.max_members)
+  block_size = group.size_fixing(split)
+  block_count = group.size_fixing(0) / block_size
+  final_size = min(group.size_fixing(0), @capacity)
+  if block_count > min(max_blocks_per_word * @width * @layout.words, final_size / 2)
+      or final_size > max_levels * @width
+      or ranked.most_bytes(group, split, @moves.size, @capacity) > bytes {
+    return none
+  }
+
+  Blocks(group, split)
+}
+
+fn Search.restart_ranked(edit self, take chosen: Blocks) {
+  @current = :hashed(Elements(@layout, [], 1))  // Both tables might not fit in memory together.
+  @current = :ranked(Ranked(chosen, @moves.map(move => images_of(@layout, move)), @capacity))
+  (@size, @depth, @width, @last_width) = (1, 0, 1, 1)
+}
+
+fn images_of(layout: Layout, row: [u64]) -> chain.Images {
+  List.filled_by(layout.degree, point => u16(layout.image(row, point)))
+}
+
+fn Search.add_level(edit self) {
+  // The next level will probably grow as this one did.
+  expected = @width * (16 * @width / @last_width) / 16
+  (did_fit, size) = match edit @current {
+    :hashed(hashed) => (hashed.add_level(expected), hashed.found.size)
+    :ranked(marked) => (marked.add_level(), marked.size)
+  }
+
+  if not did_fit { @progress = :out_of_memory } else if size == @size { @progress = :complete }
+
+  if size > @size {
+    (@last_width, @width, @size) = (@width, size - @size, size)
     @depth += 1
   }
 }
 
-pub fn Search.key_points(self) -> [Degree] { @elements.key.points }
+pub fn Search.key_points(self) -> List<Degree> {
+  match @current {
+    :hashed(hashed) => hashed.key.points
+    :ranked(marked) => marked.blocks.chain.links.map(link => Degree(link.point))
+  }
+}
 
-// Returns something that sorts the element among those that were found, or none if it wasn't.
-pub fn Search.position(self, row: [u64]) -> Size? { @elements.find(row) }
+// Sorts the elements that were found into their order: a number, or else a first recipe after its
+// length.
+pub type Position = (Size, List<Size>)
+
+// Returns none if the permutation wasn't found.
+pub fn Search.position(self, row: [u64]) -> Position? {
+  match @current {
+    :hashed(hashed) => (try hashed.find(row), [])
+    :ranked(marked) => {
+      recipe = try marked.first_recipe(images_of(@layout, row))
+      (recipe.size, recipe)
+    }
+  }
+}
 
 // Returns how many of the elements that were found have each order.
-pub fn Search.census(self) -> List<OrderCount> { @elements.found.census() }
+pub fn Search.census(self) -> List<OrderCount> {
+  match @current {
+    :hashed(hashed) => hashed.found.census()
+    :ranked(marked) => conjugates.census(marked, @layout, @moves)
+  }
+}

@@ -2,6 +2,7 @@ import random
 import ./fixtures { Width, finished_search, pack, unpack }
 import ./model { Images }
 import ./plain { PlainSearch }
+import ./recipes
 
 fn check_against_model(degree: Size, moves: [Images], capacity: Capacity) {
   layout = Layout(degree)
@@ -52,4 +53,28 @@ test "levels that take several rounds" {
     List.filled_by(8, at => model.rotation(degree, 99 * at, 99 * at + 2)),
     each(200, 256),
   )
+}
+
+test "a search that moves to a ranked table gives the plain one's answers" {
+  moves = [model.rotation(8, 0, 3), model.rotation(8, 1, 8)]
+  rows = moves.map(move => pack(move))
+  capacity = each(12_345, 20_160)
+  search = finished_search(8, moves, capacity)
+  expected = PlainSearch(8, moves, capacity)
+  expect search.current is :ranked(_)
+  expect search.size == capacity and search.depth == expected.depths.last()
+  expect (search.progress is :complete) == expected.is_complete
+  expect search.key_points().map(point => Int(point)) == expected.key_points
+  expect search.census() == fixtures.plain_census(expected.elements)
+
+  var rng = random.new(1)
+  for _ in 0..40 {
+    target = model.shuffled(8, edit rng)
+    answer = recipes.answer(search, rows, pack(target))
+    if expected.recipe(moves, target) is some(recipe) {
+      expect answer == :reached(recipe.map(move => Size(move)))
+    } else {
+      expect answer == if expected.is_complete { :unreachable } else { :undecided }
+    }
+  }
 }
