@@ -66,6 +66,11 @@ fn Blocks.fill_products(edit self) {
 // Returns each member's product with this one.
 pub inline fn Blocks.times(self, second: Member) -> [Member] { @products.chunk(second, @size) }
 
+pub inline fn Blocks.prefetch_times(self, second: Member) {
+  row = @times(second)
+  for member in 0..row.size by 32 { row.prefetch(member) }
+}
+
 // Returns where a permutation is, or none if it isn't in the group.
 pub fn Blocks.place(self, images: [u16]) -> Place? {
   tested claim if result is some(place) { @element(place) == images }

@@ -63,7 +63,12 @@ simd fn count_found(found: Ranked, family: [Relative]) -> List<Int> {
 
   // Products are stored by their second factor, so this works out the inverse of `before m after`.
   var by_inverse = List.filled(blocks.size, 0)
-  for relative in family {
+  for turn, relative in family {
+    if family.get(turn + 1) is some(next) {
+      found.prefetch(next.block)
+      blocks.prefetch_times(blocks.inverses[next.before])
+    }
+
     times_after = blocks.times(relative.after)
     undo_before = blocks.times(blocks.inverses[relative.before])
     found.each_found(relative.block, member => {

@@ -5,6 +5,7 @@
 // move of its first recipe. The search puts each move in turn before the last level's recipes, so
 // the first mark is the right one, whatever order the level is in. Blocks multiply on the other
 // side, so each element is filed under its inverse's key.
+import hint
 import parallel
 import ./blocks { Blocks, Member, Place, Steps }
 import ./chain { Chain, Images }
@@ -17,6 +18,8 @@ const max_parts = 64
 // A mark is 2 to this power bits wide.
 type MarkLog = Int where 0 <= it <= 3
 
+type BlockWords = Int where 1 <= it <= blocks.max_members / 8
+
 table mark_log_for(move_count: Size) -> MarkLog {
   0..=1  => 0
   2..=3  => 1
@@ -24,8 +27,15 @@ table mark_log_for(move_count: Size) -> MarkLog {
   else   => 3
 }
 
-// A part has 2^part_log blocks.
-type Shape { mark_log: MarkLog, block_bytes: Size, part_log: Int where 0 <= it <= 32 }
+// `mask` covers the lowest mark in a word, and `units` has a 1 in each. A part has 2^part_log
+// blocks.
+type Shape {
+  mark_log: MarkLog,
+  mask: u64,
+  units: u64,
+  block_words: BlockWords,
+  part_log: Int where 0 <= it <= 32,
+}
 
 // The elements of a level that begin with some range of moves, by part.
 type Sheet { parts: List<Part>, size: Size }
@@ -40,7 +50,7 @@ pub type Ranked {
   pub readonly capacity: Size,
   steps: Steps,
   shape: Shape,
-  marks: List<u8>,
+  marks: List<u64>,
   level: List<Sheet>,
 }
   tested claim @size <= @capacity
@@ -51,8 +61,16 @@ pub fn Ranked.new(take blocks: Blocks, moves: [Images], capacity: Size) -> Ranke
 
   mark_log = mark_log_for(moves.size)
   part_log = u32((blocks.count - 1) / max_parts).bit_width()
-  shape = Shape { mark_log, block_bytes: block_bytes(blocks.size, moves.size), part_log }
-  var marks = List.filled(blocks.count * shape.block_bytes, u8(0))
+  mask = (u64(1) << (1 << mark_log)) - 1
+  shape = Shape {
+    mark_log,
+    mask,
+    units: u64.max_value() / mask,
+    block_words: block_words(blocks.size, moves.size),
+    part_log,
+  }
+
+  var marks = List.filled(blocks.count * shape.block_words, u64(0))
   marks[0] = 1
   parts = List.filled_by(blocks.count.ceil_div(1 << part_log), at => {
     var part = Part { starts: [0], members: List.filled(Int(at == 0), Member(0)) }
@@ -77,31 +95,38 @@ pub fn most_bytes(group: Chain, split: Size, move_count: Size, capacity: Size) -
 
   // A block has a step and perhaps a sheet for each move, a step for each generator, a tie and a
   // relative. An element is listed while it's in one of the last two levels.
-  per_block = block_bytes(block_size, move_count) + 12 * move_count + 8 * member_generators + 32
+  per_block = 8 * block_words(block_size, move_count) + 12 * move_count + 8 * member_generators + 32
   group.size_fixing(0) / block_size * per_block + 8 * min(group.size_fixing(0), capacity)
 }
 
-fn block_bytes(block_size: Size, move_count: Size) -> Size {
-  8 * (block_size << mark_log_for(move_count)).ceil_div(64)
+fn block_words(block_size: Size, move_count: Size) -> Size {
+  (block_size << mark_log_for(move_count)).ceil_div(64)
 }
 
-inline fn Shape.mark(self, block: [u8], member: Member) -> u8 {
+inline fn Shape.mark(self, block: [u64], member: Member) -> u8 {
   bit = Int(member) << @mark_log
-  (block[bit / 8] >> (bit % 8)) & @mask()
+  u8.wrap((block[bit / 64] >> (bit % 64)) & @mask)
 }
 
-inline fn Shape.toggle(self, edit block: [u8], member: Member, mark: u8) {
+// Returns which of a block's words has the member's mark, and a mask of it.
+inline fn Shape.field(self, member: Member) -> (Size, u64) {
   bit = Int(member) << @mark_log
-  block[bit / 8] ^= mark <<% (bit % 8)
+  (bit / 64, @mask <<% (bit % 64))
 }
 
-inline fn Shape.mask(self) -> u8 { u8((1 << (1 << @mark_log)) - 1) }
+pub inline fn Ranked.prefetch(self, block: Size) {
+  prefetch_block(@marks, block, @shape.block_words)
+}
 
-inline fn Ranked.marks_of(self, block: Size) -> [u8] { @marks.chunk(block, @shape.block_bytes) }
+inline fn prefetch_block(marks: [u64], block: Size, block_words: BlockWords) {
+  for word in 0..Int(block_words) + 7 by 8 { marks.prefetch(block * block_words + word) }
+}
+
+inline fn Ranked.marks_of(self, block: Size) -> [u64] { @marks.chunk(block, @shape.block_words) }
 
 fn Ranked.part_bounds(self) -> List<Int> {
-  part_bytes = @shape.block_bytes << @shape.part_log
-  List.filled_by(@marks.size.ceil_div(part_bytes) + 1, at => min(at * part_bytes, @marks.size))
+  part_words = @shape.block_words << @shape.part_log
+  List.filled_by(@marks.size.ceil_div(part_words) + 1, at => min(at * part_words, @marks.size))
 }
 
 // Returns the permutation's first recipe, or none if it hasn't been found.
@@ -118,7 +143,7 @@ pub fn Ranked.first_recipe(self, images: [u16]) -> List<Size>? {
 
 // Adds the next level, or as much of it as fits. Returns false if that isn't all of it.
 pub fn Ranked.add_level(edit self) -> Bool {
-  sources = @level.take()
+  var sources = @level.take()
   width = max(sources.sum(sheet => sheet.size), 1)
   var first_move = 0
   while first_move < @steps.factors {
@@ -127,7 +152,8 @@ pub fn Ranked.add_level(edit self) -> Bool {
     end_move = min(first_move + max(vacancies / width, 1), @steps.factors)
     sheet = @mark_sheet(sources, first_move, end_move)
     if sheet.size > vacancies {
-      @unmark_after(sheet, u8(first_move + 1), vacancies)
+      sources = []  // This makes room for the work below.
+      @unmark_after(sheet, first_move, vacancies)
       @size = @capacity
       return false
     }
@@ -165,8 +191,8 @@ type Delivery { members: [Member], block: u32, factor: Member, mark: u8 }
 const blocks_per_turn = 64
 
 // Each block fetches what lands in it, so no two cores write to the same marks.
-simd fn Pass.mark_part(self, at: Size, edit marks: [u8]) -> Part {
-  count = marks.size / @shape.block_bytes
+simd fn Pass.mark_part(self, at: Size, edit marks: [u64]) -> Part {
+  count = marks.size / @shape.block_words
   var starts = List.filled(count + 1, u32(0)), members = List<Member>(), size = 0
   var deliveries = List<Delivery>()
   for first in 0..count by blocks_per_turn {
@@ -191,11 +217,15 @@ simd fn Pass.mark_part(self, at: Size, edit marks: [u8]) -> Part {
     }
 
     members.grow_to(size + deliveries.sum(delivery => delivery.members.size), 0)
-    for delivery in deliveries {
+    for turn, delivery in deliveries {
+      if deliveries.get(turn + 3) is some(later) {
+        prefetch_block(marks, later.block, @shape.block_words)
+      }
+
       size += @shape.deliver(
         delivery,
         @blocks.times(delivery.factor),
-        edit marks.chunk(delivery.block, @shape.block_bytes),
+        edit marks.chunk(delivery.block, @shape.block_words),
         edit members[size..],
       )
       starts[delivery.block + 1] = u32(size)
@@ -204,6 +234,7 @@ simd fn Pass.mark_part(self, at: Size, edit marks: [u8]) -> Part {
 
   for block in 0..count { starts[block + 1] = max(starts[block + 1], starts[block]) }
   members.truncate(size)
+  members.shrink_to_fit()
   Part { starts, members }
 }
 
@@ -215,18 +246,21 @@ inline fn Sheet.members(self, shape: Shape, block: u32) -> [Member] {
 
 // Marks the products that are new, lists them in `added`, and returns how many there are. There's
 // no branch on whether one is new, since that can't be predicted.
-inline fn Shape.deliver(
+simd fn Shape.deliver(
   self,
   delivery: Delivery,
   times_factor: [Member],
-  edit block: [u8],
+  edit block: [u64],
   edit added: [Member],
 ) -> Size {
+  hint.no_inline()  // Its caller has no registers to spare.
+  marks = @units *% u64(delivery.mark)
   var count = 0
   for member in delivery.members {
     product = times_factor[member]
-    is_new = Int(@mark(block, product) == 0)
-    @toggle(edit block, product, delivery.mark & u8.wrap(-is_new))
+    (at, field) = @field(product)
+    is_new = Int(block[at] & field == 0)
+    block[at] |= marks & field & u64.wrap(-is_new)
     added[count] = product
     count += is_new
   }
@@ -246,12 +280,12 @@ type Tied {
   counts: List<Int> = [],
 }
 
-// Unmarks all but the first `count` elements of a sheet, which all have the given mark.
+// Unmarks all but the first `count` elements of a sheet, which all begin with the given move.
 //
 // It compares their recipes a move at a time. Only those that tie with the first one to go need
 // another look, so few are left after a few moves.
-fn Ranked.unmark_after(edit self, take sheet: Sheet, mark: u8, count: Size) {
-  var parts = List<Tied>(), to_keep = count, move = Int(mark) - 1
+fn Ranked.unmark_after(edit self, take sheet: Sheet, first_move: Size, count: Size) {
+  var parts = List<Tied>(), to_keep = count, move: Int = first_move
   for at, part in take sheet.parts { parts.push(Tied(part, at << @shape.part_log)) }
   loop {
     parts.parallel_each((_, edit tied) => @read_next_marks(move, edit tied))
@@ -268,9 +302,9 @@ fn Ranked.unmark_after(edit self, take sheet: Sheet, mark: u8, count: Size) {
     is_decided = to_keep == 0
     shape = @shape
     edit marks = @marks[..]
-    part_bytes = shape.block_bytes << shape.part_log
+    part_words = shape.block_words << shape.part_log
     parallel.each_index(parts.size, at => {
-      parts[at].narrow(shape, edit marks.chunk_up_to(at, part_bytes), mark, u8(pivot))
+      parts[at].narrow(shape, edit marks.chunk_up_to(at, part_words), u8(pivot))
     })
 
     if is_decided { return }
@@ -294,9 +328,7 @@ simd fn Ranked.read_next_marks(self, move: Size, edit tied: Tied) {
   for edit tie in tied.ties { tie.rest = @blocks.follow(tie.rest, @steps, move) }
   var start = 0
   for turn, tie in tied.ties {
-    if tied.ties.get(turn + 4) is some(later) {
-      for byte in 0..@shape.block_bytes + 63 by 64 { @marks_of(later.rest.block).prefetch(byte) }
-    }
+    if tied.ties.get(turn + 4) is some(later) { @prefetch(later.rest.block) }
 
     (marks, times_rest) = (@marks_of(tie.rest.block), @blocks.times(tie.rest.member))
     edit next_marks = tied.next_marks[start..][..tie.size]
@@ -313,16 +345,23 @@ simd fn Ranked.read_next_marks(self, move: Size, edit tied: Tied) {
 
 // Unmarks the elements whose next mark is above the pivot, and leaves only those that have it tied.
 // A pivot of 0 unmarks them all.
-simd fn Tied.narrow(edit self, shape: Shape, edit marks: [u8], mark: u8, pivot: u8) {
-  var start = 0, kept = 0
+simd fn Tied.narrow(edit self, shape: Shape, edit marks: [u64], pivot: u8) {
+  var start = 0, kept = 0, dropped = [Member(0); blocks.max_members]
+  edit members = @members[..]
   for edit tie in @ties {
-    edit block = marks.chunk(tie.block, shape.block_bytes)
+    edit block = marks.chunk(tie.block, shape.block_words)
     kept_before = kept
-    for at in start..start + tie.size {
-      (member, next) = (@members[at], @next_marks[at])
-      shape.toggle(edit block, member, mark & u8.wrap(-Int(max(next, 1) > pivot)))
-      @members[kept] = member
+    var dropped_count = 0
+    for at, next in @next_marks[start..][..tie.size] {
+      member = members[start + at]
+      (members[kept], dropped[dropped_count]) = (member, member)
       kept += Int(next == pivot)
+      dropped_count += Int(next > pivot)
+    }
+
+    for member in dropped[..dropped_count] {
+      (at, field) = shape.field(member)
+      block[at] &= ~field
     }
 
     start += tie.size
@@ -335,12 +374,10 @@ simd fn Tied.narrow(edit self, shape: Shape, edit marks: [u8], mark: u8, pivot: 
 
 // Visits the members of a block that have been found.
 pub inline fn Ranked.each_found(self, block: Size, visit: fn(Size)) {
-  marks = @marks_of(block)
-  lowest_bits = u64.max_value() / @shape.mask()
-  for word in 0..marks.size / 8 {
-    var bits = marks.load_le64(8 * word)
-    for halving in 0..@shape.mark_log { bits |= bits >> (1 << halving) }
-    bits &= lowest_bits
+  // Adding ones to the lower bits of a mark carries into its top bit, unless they're all 0.
+  top_bits = @shape.units * (@shape.mask - @shape.mask / 2)
+  for word, marks in @marks_of(block) {
+    var bits = (marks | ((marks & ~top_bits) +% ~top_bits)) & top_bits
     while bits != 0 {
       visit((64 * word + bits.trailing_zeros()) >> @shape.mark_log)
       bits &= bits - 1
