@@ -5,8 +5,8 @@
 //
 // Products are added in rounds, on all cores. The result is that of adding each one in turn.
 import hint
-import parallel
 import ./found { Found, Litter, Number, brood_size }
+import ./jobs
 import ./key { KeyPoints }
 import ./rows { Layout, Row }
 import ./slots { Arrivals, Clash, Likeness, Outcome, Slots }
@@ -19,8 +19,8 @@ const batches_per_round = 32
 
 pub type Capacity = slots.Room
 
-// A round may enter a few more in
-// the slots than fit in the table, and `first_refused` is the first of those.
+// A round may enter a few more products in the slots than fit in the table, and `first_refused` is
+// the first of those.
 pub type Elements {
   pub readonly found: Found,
   pub readonly key: KeyPoints,
@@ -96,22 +96,23 @@ fn Elements.add_round(edit self, level_end: Size) {
     @found.store(min(end + @found.rows_per_job() * batches_per_round / 4, level_end))
   }
 
-  edit batches = @batches[..]
-  edit arrivals = @arrivals[..]
-  parallel.each_index(count, at => {
+  jobs.each(edit @batches[..count], (at, edit batch) => {
     first = start + at * batch_size
-    @found.list_products(first, min(first + batch_size, end), edit batches[at])
-    hash_products(@found, @key, @slots, batches[at], edit arrivals[at])
+    @found.list_products(first, min(first + batch_size, end), edit batch)
+  })
+
+  jobs.each(edit @arrivals[..count], (at, edit arrivals) => {
+    hash_products(@found, @key, @slots, @batches[at], edit arrivals)
   })
 
   outcomes = @slots.enter(@arrivals[..count], (a, b) => compare(@found, @key, a, b))
   clash = outcomes.filter_map(outcome => outcome.clash).min_by(clash => clash.number)
-  @batches[..count].parallel_each((_, edit batch) => drop_repeats(@found, outcomes, edit batch))
+  jobs.each(edit @batches[..count], (_, edit batch) => drop_repeats(@found, outcomes, edit batch))
   for at in 0..count {
     if not @add_batch(at, clash?.number) { return }
   }
 
-  if clash is some(first) { @separate(first) } else { @found.mark_multiplied(end) }
+  if clash is some(first) { @separate(first) } else { @found.resume_at(@found.products_start(end)) }
 }
 
 fn compare(found: Found, key: KeyPoints, a: Number, b: Number) -> Likeness {
@@ -134,19 +135,19 @@ simd fn hash_products(
   edit arrivals: Arrivals,
 ) {
   arrivals.restart(slots, found.products_start(litter.first_parent))
-  if found.moves.size <= 4 {
-    hash_broods<4>(found, key, litter, edit arrivals)
+  if found.moves.size <= 8 {
+    hash_broods<1>(found, key, litter, edit arrivals)
   } else {
-    hash_broods<16>(found, key, litter, edit arrivals)
+    hash_broods<2>(found, key, litter, edit arrivals)
   }
 }
 
 inline fn hash_broods<n>(found: Found, key: KeyPoints, litter: Litter, edit arrivals: Arrivals) {
   for brood in litter.broods {
     first_move = brood_size * u32(brood.group)
-    hashes = key.product_hashes<n>(found.row(litter.first_parent + brood.parent), first_move)
+    hashes = key.product_hashes<n>(found.row(litter.first_parent + brood.parent), first_move / 8)
     offset = found.stride * brood.parent + first_move
-    brood.each_bit(bit => arrivals.add(offset + bit, hashes[bit]))
+    brood.each_bit(bit => arrivals.add(offset + bit, hashes[bit / 8][bit % 8]))
   }
 }
 
@@ -177,11 +178,11 @@ fn Elements.add_batch(edit self, at: Size, clashed: Number?) -> Bool {
   @first_refused is none
 }
 
-// The rest of the round is done again, from the parent of the product that clashed.
+// The rest of the round will be done again, with the longer key.
 fn Elements.separate(edit self, clash: Clash) {
   (a, b) = (@found.permutation(clash.number), @found.permutation(clash.earlier))
   @key.add(@found.layout.first_difference(a, b) else panic("different rows differ at a point"))
-  @found.mark_multiplied((clash.number - @found.products_start(0)) / @found.stride)
+  @found.resume_at(clash.number + 1)
   @slots.clear()
   @rehash()
 }
@@ -203,10 +204,10 @@ fn Elements.resize(edit self, room: Capacity) {
 fn Elements.rehash(edit self) {
   @found.renumber()
   row_jobs = @found.stored.ceil_div(@found.rows_per_job())
-  jobs = row_jobs + @found.waiting.size
-  for first in 0..jobs by batches_per_round {
-    count = min(jobs - first, batches_per_round)
-    @arrivals[..count].parallel_each((at, edit arrivals) => {
+  job_count = row_jobs + @found.waiting.size
+  for first in 0..job_count by batches_per_round {
+    count = min(job_count - first, batches_per_round)
+    jobs.each(edit @arrivals[..count], (at, edit arrivals) => {
       job = first + at
       if job < row_jobs {
         hash_rows(@found, @key, @slots, job * @found.rows_per_job(), edit arrivals)

@@ -3,8 +3,8 @@
 // An element only gets a row when its turn to be multiplied is near. Until then it waits as one
 // bit, which says that a certain row times a certain move was new. Most elements of a group that
 // grows quickly are still waiting when the search ends.
-import parallel
 import ./endings { Ending, Endings }
+import ./jobs
 import ./lanes { Lanes }
 import ./orders { Census, OrderCount }
 import ./rows { Layout, Multiplier, Row }
@@ -54,6 +54,7 @@ pub type Found {
   words: List<u64>,
   upcoming: List<Ending> = [endings.empty],
   first_product: Number = 1,
+  moves_done: Size = 0,  // How far the next element's turn had got when it was interrupted.
 }
 
 // Starts with the identity.
@@ -145,9 +146,18 @@ pub fn Found.list_products(self, start: Size, end: Size, edit batch: Litter) {
       batch.broods.push(Brood { parent: u16(parent), group: u16(group), moves, parent_ending })
     }
   }
+
+  if start != @multiplied { return }
+  for move in 0..@moves_done {
+    batch.broods[move / brood_size].moves &= ~(u16(1) << (move % brood_size))
+  }
 }
 
-pub fn Found.mark_multiplied(edit self, count: Size) { @multiplied = count }
+// Records that every product before this one has had its turn.
+pub fn Found.resume_at(edit self, next: Number) {
+  @multiplied = (next - @first_product) / @stride
+  @moves_done = (next - @first_product) % @stride
+}
 
 // Gives rows to at least the first `count` elements.
 pub fn Found.store(edit self, count: Size) {
@@ -163,7 +173,7 @@ pub fn Found.store(edit self, count: Size) {
   }
 
   new_endings = @words.edit_split(used, (edit parents, edit products) => {
-    parallel.map_parts(edit products, bounds, (at, edit part) => {
+    jobs.map_parts(edit products, bounds, litters.size == 1, (at, edit part) => {
       litters[at].multiply(parents, @multipliers, @endings, edit part)
     })
   })

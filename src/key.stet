@@ -10,20 +10,23 @@ const hash_factor: u64 = 0x9e37_79b9_7f4a_7c15
 pub type KeyPoints {
   pub readonly points: List<Degree> = [],
   layout: Layout,
-  move_count: u32,
-  codes: List<u64>,
+  octets: Int where 0 <= it < 1 << 24,
+  codes: List<Octet>,
 }
 
-pub const max_side_by_side = 16
+// A number for each of eight moves.
+pub type Octet = [u64; 8]
 
 pub fn KeyPoints.new(layout: Layout, moves: [Row]) -> KeyPoints {
-  var codes = List<u64>()
-  for point in 0..layout.degree {
-    for move in moves { codes.push(code(layout.image(move, point))) }
+  octets = moves.size.ceil_div(8)
+  var codes = List.filled(layout.degree * octets + 1, [u64(0); 8])
+  for move, row in moves {
+    for point in 0..layout.degree {
+      codes[point * octets + move / 8][move % 8] = code(layout.image(row, point))
+    }
   }
 
-  codes.grow_by(max_side_by_side, 0)
-  KeyPoints { layout, move_count: u32(moves.size), codes }
+  KeyPoints { layout, octets, codes }
 }
 
 pub fn KeyPoints.add(edit self, point: Degree) { @points.push(point) }
@@ -38,18 +41,23 @@ pub inline fn KeyPoints.hash(self, row: [u64]) -> u64 {
   sum *% hash_factor
 }
 
-// Returns the hashes of the row's products with n moves in a row. Any that are past the last move
-// mean nothing.
-pub inline fn KeyPoints.product_hashes<n>(self, row: [u64], first_move: u32) -> [u64; n] {
-  var sums = [u64(0); n]
+// Returns the hashes of the row's products with one or two octets of moves. Any that are past the
+// last move mean nothing.
+pub inline fn KeyPoints.product_hashes<n>(self, row: [u64], first_octet: u32) -> [Octet; n] {
+  var sums = [[u64(0); 8]; n]
   for point in @points {
-    codes = @codes[@layout.image(row, point) * @move_count + first_move..][..n]
-    for move in 0..n { sums[move] = fold(sums[move], codes[move]) }
+    first = @layout.image(row, point) * @octets + first_octet
+    for octet in 0..n {
+      codes = @codes[first + octet]
+      for move in 0..8 { sums[octet][move] = fold(sums[octet][move], codes[move]) }
+    }
   }
 
-  var hashes = [u64(0); n]
-  for move in 0..n { hashes[move] = sums[move] *% hash_factor }
-  hashes
+  for octet in 0..n {
+    for move in 0..8 { sums[octet][move] *%= hash_factor }
+  }
+
+  sums
 }
 
 inline fn code(point: Degree) -> u64 {

@@ -2,7 +2,7 @@
 //
 // A large one is cut into shards, and a probe never leaves its own. So each core can fill a shard
 // with no lock, and in the same order as one core would.
-import parallel
+import ./jobs
 
 pub const max_room = (1 << 32) - 1
 
@@ -24,8 +24,10 @@ type Bucket { highs: [u16; bucket_slots], fill: u32, lows: [u32; bucket_slots] }
 const min_shard_buckets = 2048
 const max_shards = 16
 
+const min_parallel_entries = 64
+
 // A large table isn't in the cache, so its lookups are started this many items before they're used.
-const lookahead = 24
+const lookahead = 16
 
 pub type Slots { pub readonly room: Room, shape: Shape, bounds: List<Int>, buckets: List<Bucket> }
 
@@ -80,7 +82,7 @@ pub fn Slots.find(self, hash: u64, is_wanted: pure fn(Size) -> Bool) -> Size? {
     bucket = shard[(home + step) % shard.size]
     for slot in 0..@shape.used(bucket) {
       number = @shape.number(bucket, slot)
-      if @shape.is_tagged(bucket, slot, hash) and is_wanted(number) { return number }
+      if @shape.is_tagged(bucket, slot, @shape.tag(hash)) and is_wanted(number) { return number }
     }
 
     if @shape.used(bucket) < bucket_slots { break }
@@ -108,7 +110,8 @@ pub fn Slots.enter(
   compare: pure fn(Size, Size) -> Likeness,
 ) -> List<Outcome> {
   shape = @shape
-  parallel.map_parts(edit @buckets, @bounds, (at, edit shard) => {
+  count = arrivals.sum(batch => batch.by_shard.sum(entries => entries.size))
+  jobs.map_parts(edit @buckets, @bounds, count < min_parallel_entries, (at, edit shard) => {
     shape.enter_shard(edit shard, at, arrivals, compare)
   })
 }
@@ -120,20 +123,38 @@ simd fn Shape.enter_shard(
   arrivals: [Arrivals],
   compare: pure fn(Size, Size) -> Likeness,
 ) -> Outcome {
+  count = arrivals.sum(batch => batch.by_shard[at].size)
+  if count == 0 { return Outcome {} }
+
+  // With all of the batches in one list, the prefetching needn't start again for each.
+  var entries = List<Entry>()
+  entries.reserve_exact(count)
+  for turn, batch in arrivals {
+    if arrivals.get(turn + 1) is some(next) {
+      for line in 0..min(next.by_shard[at].size, 128) by 8 { next.by_shard[at].prefetch(line) }
+    }
+
+    for hash in batch.by_shard[at] {
+      number = batch.first + Int(hash & offset_mask)
+      entries.push(Entry { number, home: u32(@home(hash, shard.size)), tag: @tag(hash) })
+    }
+  }
+
   var outcome = Outcome {}
-  for batch in arrivals {
-    entries = batch.by_shard[at]
-    for entry in entries.first_items(lookahead) { shard.prefetch(@home(entry, shard.size)) }
-    for turn, entry in entries {
-      if entries.get(turn + lookahead) is some(later) { shard.prefetch(@home(later, shard.size)) }
-      number = batch.first + Int(entry & offset_mask)
-      match @enter_one(edit shard, entry, number, compare) {
-        :entered => {}
-        :repeat_of(_) => outcome.repeats.push(number)
-        :shares_key_with(earlier) => {
-          outcome.clash = Clash { number, earlier }
-          return outcome
-        }
+  for turn, entry in entries {
+    if entries.get(turn + 2 * lookahead) is some(later) { shard.prefetch(later.home) }
+
+    // If the home bucket is full, a probe goes on to the next.
+    if entries.get(turn + lookahead) is some(later) {
+      shard.prefetch(later.home + Int(@used(shard[later.home]) == bucket_slots))
+    }
+
+    match @enter_one(edit shard, entry, compare) {
+      :entered => {}
+      :repeat_of(_) => outcome.repeats.push(entry.number)
+      :shares_key_with(earlier) => {
+        outcome.clash = Clash { number: entry.number, earlier }
+        break
       }
     }
   }
@@ -141,30 +162,31 @@ simd fn Shape.enter_shard(
   outcome
 }
 
+type Entry { number: Size, home: u32, tag: u16 }
+
 type Probe = entered | repeat_of(Size) | shares_key_with(Size)
 
 inline fn Shape.enter_one(
   self,
   edit shard: [Bucket],
-  hash: u64,
-  number: Size,
+  entry: Entry,
   compare: pure fn(Size, Size) -> Likeness,
 ) -> Probe {
-  tested claim if result is :repeat_of(earlier) { compare(number, earlier) is :same }
+  tested claim if result is :repeat_of(earlier) { compare(entry.number, earlier) is :same }
 
-  var at = @home(hash, shard.size)
+  var at = Int(entry.home)
   for _ in 0..shard.size {
     edit bucket = shard[at]
     used = @used(bucket)
     var tagged: u32 = 0
     for slot in 0..bucket_slots {
-      tagged |= if @is_tagged(bucket, slot, hash) { u32(1) << slot } else { 0 }
+      tagged |= if @is_tagged(bucket, slot, entry.tag) { u32(1) << slot } else { 0 }
     }
 
     tagged &= (u32(1) << used) - 1
     while tagged != 0 {
       earlier = @number(bucket, tagged.trailing_zeros())
-      match compare(number, earlier) {
+      match compare(entry.number, earlier) {
         :same => return :repeat_of(earlier)
         :same_key_only => return :shares_key_with(earlier)
         :different => tagged &= tagged - 1
@@ -172,8 +194,8 @@ inline fn Shape.enter_one(
     }
 
     if used < bucket_slots {
-      bucket.highs[used] = @tag(hash) | u16(number >> 32)
-      bucket.lows[used] = u32.wrap(number)
+      bucket.highs[used] = entry.tag | u16(entry.number >> 32)
+      bucket.lows[used] = u32.wrap(entry.number)
       bucket.fill = @floor + u32(used) + 1
       return :entered
     }
@@ -188,8 +210,8 @@ inline fn Shape.used(self, bucket: Bucket) -> Size { bucket.fill.saturating_sub(
 
 inline fn Shape.tag(self, hash: u64) -> u16 { u16.wrap(hash >> offset_bits) & @tag_mask }
 
-inline fn Shape.is_tagged(self, bucket: Bucket, slot: Size, hash: u64) -> Bool {
-  bucket.highs[slot] & @tag_mask == @tag(hash)
+inline fn Shape.is_tagged(self, bucket: Bucket, slot: Size, tag: u16) -> Bool {
+  bucket.highs[slot] & @tag_mask == tag
 }
 
 inline fn Shape.number(self, bucket: Bucket, slot: Size) -> Size {
