@@ -73,7 +73,7 @@ pub inline fn Blocks.prefetch_times(self, second: Member) {
 
 // Returns where a permutation is, or none if it isn't in the group.
 pub fn Blocks.place(self, images: [u16]) -> Place? {
-  tested claim if result is some(place) { @element(place) == images }
+  claim if result is some(place) { @element(place) == images }
 
   @place_of_rank(try @chain.rank(images))
 }

@@ -30,7 +30,7 @@ pub type Elements {
   batches: List<Litter>,
   arrivals: List<Arrivals>,
 }
-  tested claim @found.size <= @capacity
+  claim @found.size <= @capacity
 
 // Returns how many elements fit in that much memory, or none if not even one does. Each may come to
 // need a row.
@@ -65,7 +65,7 @@ pub fn Elements.new(layout: Layout, moves: [Row], capacity: Capacity) -> Element
 
 // Returns the number of the element that equals the row. Earlier elements have lower numbers.
 pub fn Elements.find(self, row: [u64]) -> Number? {
-  tested claim if result is some(number) { @found.permutation(number) == row }
+  claim if result is some(number) { @found.permutation(number) == row }
 
   number = try @slots.find(@key.hash(row), number => @found.permutation(number) == row)
   if @first_refused is some(refused) and number >= refused { none } else { number }
@@ -116,7 +116,8 @@ fn Elements.add_round(edit self, level_end: Size) {
 }
 
 fn compare(found: Found, key: KeyPoints, a: Number, b: Number) -> Likeness {
-  tested claim (result is :same) == (found.permutation(a) == found.permutation(b))
+  claim (result is :same)
+    == every at in 0..found.layout.words { found.word(a, at) == found.word(b, at) }
 
   hint.no_inline()
   if found.is_same(a, b) { return :same }

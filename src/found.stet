@@ -82,11 +82,14 @@ pub fn Found.products_start(self, parent: Size) -> Number { @first_product + par
 pub fn Found.renumber(edit self) { @first_product = @stored }
 
 pub fn Found.permutation(self, number: Number) -> Row {
+  claim result.size == @layout.words
+  claim every at in 0..result.size { result[at] == @word(number, at) }
+
   List.filled_by(@layout.words, at => @word(number, at))
 }
 
 pub inline fn Found.is_same(self, a: Number, b: Number) -> Bool {
-  tested claim result == (@permutation(a) == @permutation(b))
+  claim result == every at in 0..@layout.words { @word(a, at) == @word(b, at) }
 
   for at in 0..@layout.words {
     if @word(a, at) != @word(b, at) { return false }
@@ -95,7 +98,7 @@ pub inline fn Found.is_same(self, a: Number, b: Number) -> Bool {
   true
 }
 
-inline fn Found.word(self, number: Number, at: Size) -> u64 {
+pub inline fn Found.word(self, number: Number, at: Size) -> u64 {
   if number < @first_product { return @row(number)[at] }
   product = number - @first_product
   @multipliers[product % @stride].apply(@row(product / @stride)[at])

@@ -53,7 +53,7 @@ pub type Ranked {
   marks: List<u64>,
   level: List<Sheet>,
 }
-  tested claim @size <= @capacity
+  claim @size <= @capacity
 
 // Starts with the identity.
 pub fn Ranked.new(take blocks: Blocks, moves: [Images], capacity: Size) -> Ranked {

@@ -73,7 +73,7 @@ pub fn Slots.clear(edit self) { @shape.floor += bucket_slots }
 
 // Returns a number that may have the hash, and passes the test.
 pub fn Slots.find(self, hash: u64, is_wanted: pure fn(Size) -> Bool) -> Size? {
-  tested claim if result is some(number) { is_wanted(number) }
+  claim if result is some(number) { is_wanted(number) }
 
   at = shard_of(hash, @shape.shards)
   shard = @buckets[@bounds[at]..@bounds[at + 1]]
@@ -172,7 +172,7 @@ inline fn Shape.enter_one(
   entry: Entry,
   compare: pure fn(Size, Size) -> Likeness,
 ) -> Probe {
-  tested claim if result is :repeat_of(earlier) { compare(entry.number, earlier) is :same }
+  claim if result is :repeat_of(earlier) { compare(entry.number, earlier) is :same }
 
   var at = Int(entry.home)
   for _ in 0..shard.size {
