@@ -1,6 +1,7 @@
 # Notes
 
 ## Open questions
+- Should the memory limit count what the table really takes? It charges every element for a whole row and its slots, which keeps every report as it was before tuning. But M24 and PSL(2,307) then stop at the default limit, though all of them would take only 390 MB and 28 MB. Counting real bytes would finish those, and make groups that never fit run longer.
 - Is undoing a given permutation one move? The spec doesn't say. Here it isn't, unless the user passes `--inverses`.
 - Textbooks disagree on the order of a product. Here `a b` means a first, and then b.
 - The spec says that the command lists every element, but also that the groups are too large to write out. Here it counts the elements of each order, and writes them all out only with `--list`.
@@ -14,9 +15,9 @@
 6. The table stays within the memory limit.
 
 ## Other rules
-- The memory limit covers the table. The moves, scratch space and the report come on top, and took up to 65 MB more in runs that filled 1G. K, M and G are powers of 1,024.
-- The limit is only reached when a new element doesn't fit, so a group that just fits has an exact size.
-- Slots are 32 bits, so the table holds at most 4,294,967,295 elements, which takes at least 64G. Reaching that counts as reaching the memory limit.
+- The memory limit covers the table. The moves, scratch space and the report come on top, and took up to 20 MB more in runs that filled it. K, M and G are powers of 1,024.
+- The limit is only reached when a new element doesn't fit at the price that README.md gives, so a group that just fits has an exact size.
+- The table holds at most 4,294,967,295 elements, which needs a limit of at least 64G. Reaching that counts as reaching the memory limit.
 - After the limit, even a target that moves a point which no move touches is "unknown".
 - Only adding an element can give the key a point. Looking up a target compares whole rows, and leaves the key alone.
 - In cycles, a point is any whole number from 0 to 2^63 - 1. Cycles that overlap are refused, and so are `(123)` and `(01)`, which could mean one point or several.

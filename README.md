@@ -41,17 +41,37 @@ This finds all 3,674,160 positions of the 2×2×2 Rubik's cube, and the quickest
         'F=(17 19 24 22)(6 25 43 16)(8 30 41 11)' \
         'R=(25 27 32 30)(3 38 43 19)(8 33 48 24)'
 
-## How it works
-Each element is a row of packed words (src/rows.stet) in one flat list (src/elements.stet). A hash table (src/slots.stet) finds it by its key, which is where it sends the *key points* (src/key.stet). When keys agree, the whole rows are compared. If those differ, a point at which they do joins the key, and the table is rehashed. The list is also the search's queue (src/search.stet), and its order is enough to recover recipes (src/recipes.stet).
+## Time and memory
+The limit charges each element for the most that it may need. That's 16 bytes if up to 16 points move. Beyond that it's 8 bytes, and about one more for each point, or two past 256 points. Most groups really take far less, so all of M24 needs `--memory 8G`, but is found in 0.8 seconds and 390 MB.
 
-An element takes 16 bytes if up to 16 points move. Beyond that it takes 8 bytes, and about one more for each point, or two past 256 points. On four cores, the 40 million permutations of 11 points take 6 seconds, and the 479 million of 12 points take 71 seconds with `--memory 8G`.
+On four cores with AVX-512, and with the default limit:
+
+| Group | Elements found | Seconds | MB |
+|-|-|-|-|
+| S11, from a swap and a cycle | 39,916,800 | 0.13 | 32 |
+| S10, from swaps of neighbors | 3,628,800 | 0.04 | 11 |
+| M23 | 10,200,960 | 0.03 | 20 |
+| The 2×2×2 cube | 3,674,160 | 0.03 | 14 |
+| PSL(2,199) | 3,940,200 | 0.04 | 11 |
+| M24, to the limit | 33,554,432 | 0.28 | 151 |
+| PSL(2,307), to the limit | 1,720,740 | 0.07 | 16 |
+| The 3×3×3 cube, to the limit | 19,173,961 | 0.4 | 275 |
+
+With only AVX2, the last takes 0.9 seconds, and the others are much the same.
+
+## How it works
+A search (src/search.stet) starts in a flat hash table (src/elements.stet and src/slots.stet), which finds an element by its key: where it sends the *key points* (src/key.stet). When keys agree, the whole permutations are compared. If those differ, a point at which they do joins the key, and the table is rehashed. An element is only written out as a row (src/rows.stet) when its turn to be multiplied is near (src/found.stet), and products that are sure to be repeats are skipped (src/endings.stet).
+
+In many groups the key soon has all the points that it will ever need. Once that has been shown (src/chain.stet), no two elements can share a key, and it can be hashed perfectly. If there's room, the search then starts again in a table with a few bits for each element (src/ranked.stet), where a product is one lookup (src/blocks.stet), and few elements' orders need measuring (src/conjugates.stet). It doesn't with `--list`, or for a small group.
+
+The report is the same from either table, and on any number of cores.
 
 ## What's proved, and what isn't
 Proved:
-- A lookup in the table only ever matches an element that's equal in full, whatever the keys are. Adding a permutation stores it unless such a match is found or the table is full, and changes no other element. The batches that feed the table are only tested.
+- The hash table only calls a product a repeat if the comparison says that it's the same as an earlier one, and the comparison only says so if they're equal in full, whatever the keys are. Looking up a target there only matches an element that's equal in full. The rounds that feed the table and store what's new are only tested.
 - Unless the search ended as complete, the size is labeled a lower bound and no target gets the answer "unreachable". That it ends as complete exactly when the group fits is only tested.
-- The table never holds more elements than its capacity, and the capacity that's worked out for a memory limit fits it, counting rows and slots. The process's real memory was only measured by hand.
+- Neither table ever counts more elements than its capacity, and the capacity that's worked out for a memory limit fits it, at a row and 8 bytes of slots for each element. The process's real memory was only measured by hand.
 
-Checked on every run: each recipe is multiplied out and compared with its target before it's printed.
+Checked on every run: each recipe is multiplied out and compared with its target before it's printed, and a lookup in the ranked table compares the whole permutation with the one that its slot stands for.
 
-Only tested, against a slow model and against groups whose figures are known: that every element is found exactly once, that recipes are shortest, the orders, the multiplication itself, and reading and printing.
+Only tested, against a slow model, a plain version of the search (src/plain.tests) and groups whose figures are known: that every element is found exactly once, that the ranked table never merges two permutations, that recipes are shortest, the orders, the multiplication itself, and reading and printing.
