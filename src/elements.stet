@@ -4,7 +4,6 @@
 // one would, the key gains a point and the slots are rebuilt.
 //
 // Products are added in rounds, on all cores. The result is that of adding each one in turn.
-import hint
 import ./found { Found, Litter, Number, brood_size }
 import ./jobs
 import ./key { KeyPoints }
@@ -119,7 +118,6 @@ fn compare(found: Found, key: KeyPoints, a: Number, b: Number) -> Likeness {
   claim (result is :same)
     == every at in 0..found.layout.words { found.word(a, at) == found.word(b, at) }
 
-  hint.no_inline()
   if found.is_same(a, b) { return :same }
   if key.is_shared(found.permutation(a), found.permutation(b)) {
     :same_key_only

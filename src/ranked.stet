@@ -5,7 +5,6 @@
 // move of its first recipe. The search puts each move in turn before the last level's recipes, so
 // the first mark is the right one, whatever order the level is in. Blocks multiply on the other
 // side, so each element is filed under its inverse's key.
-import hint
 import parallel
 import ./blocks { Blocks, Member, Place, Steps }
 import ./chain { Chain, Images }
@@ -253,7 +252,6 @@ simd fn Shape.deliver(
   edit block: [u64],
   edit added: [Member],
 ) -> Size {
-  hint.no_inline()  // Its caller has no registers to spare.
   marks = @units *% u64(delivery.mark)
   var count = 0
   for member in delivery.members {
