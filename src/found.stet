@@ -129,15 +129,10 @@ pub fn Found.add(edit self, take litter: Litter) {
   if litter.size > 0 { @waiting.push_back(litter) }
 }
 
-// The new list takes no memory until it's written to.
+// The spare room takes no memory until it's written to. The list grows in place, since the runtime
+// may keep the pages of one that's replaced, which could take a third of the limit again.
 pub fn Found.make_room(edit self, room: Size) {
-  used = @stored * @layout.words
-  var words = List.filled(room * @layout.words, u64(0))
-  words[..used].parallel_chunks(job_words, (start, edit part) => {
-    part.copy_from(@words[start..][..part.size])
-  })
-
-  @words = words
+  @words.reserve_exact(room * @layout.words - @words.size)
 }
 
 // Gives the batch a brood for each parent in the range and each group of moves, even an empty one.
@@ -175,6 +170,7 @@ pub fn Found.store(edit self, count: Size) {
     litters.push(litter)
   }
 
+  @words.grow_to(@stored * width, 0)
   new_endings = @words.edit_split(used, (edit parents, edit products) => {
     jobs.map_parts(edit products, bounds, litters.size == 1, (at, edit part) => {
       litters[at].multiply(parents, @multipliers, @endings, edit part)
