@@ -1,5 +1,7 @@
 import random
+import ./fixtures
 import ./model
+import ./plain { PlainSearch }
 
 fn swap_row(layout: Layout, a: Int, b: Int) -> Row {
   layout.pack(point => if point == a { b } else if point == b { a } else { point })
@@ -61,4 +63,17 @@ test "an element costs its row and 8 bytes of slots" {
   expect capacity_within(Layout(16), 16) == 1
   expect capacity_within(Layout(17), 100) == 3
   expect capacity_within(Layout(16), 1 << 50) == slots.max_room
+}
+
+// A batch has only three parents here, and finds about four new elements.
+test "waiting elements share litters, even if nearly every product is a repeat" {
+  generators = [model.rotation(16, 0, 2), model.rotation(16, 0, 16)]
+  var elements =
+    Elements(Layout(16), List.filled_by(3000, at => fixtures.pack(generators[at % 2])), 3000)
+  while elements.add_level(0) {}
+  expect elements.found.size - elements.found.stored > 400 and elements.found.waiting.size <= 5
+
+  var listed = List<Row>()
+  elements.found.each_from(0, row => listed.push(row))
+  expect listed == PlainSearch(16, generators, 3000).elements.map(element => fixtures.pack(element))
 }

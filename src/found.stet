@@ -8,6 +8,7 @@ import ./jobs
 import ./lanes { Lanes }
 import ./orders { Census, OrderCount }
 import ./rows { Layout, Multiplier, Row }
+import ./slots
 
 pub const brood_size = 16
 
@@ -125,8 +126,29 @@ pub fn Found.cut(self, edit litter: Litter, is_past_end: fn(Size, Number) -> Boo
 }
 
 pub fn Found.add(edit self, take litter: Litter) {
+  if litter.size == 0 { return }
   @size += litter.size
-  if litter.size > 0 { @waiting.push_back(litter) }
+  if @waiting.last() is some(last) and @should_join(last, litter) {
+    @waiting[@waiting.size - 1].append(litter)
+  } else {
+    @waiting.push_back(litter)
+  }
+}
+
+// If nearly all products are repeats, a litter may have so few that it would cost more than their
+// rows. But it has to stay one job, and its numbers have to stay close enough to enter together.
+fn Found.should_join(self, first: Litter, second: Litter) -> Bool {
+  last_parent = second.first_parent + second.broods[second.broods.size - 1].parent
+  first.size + second.size <= @rows_per_job() / 8
+    and (last_parent + 1 - first.first_parent) * @stride <= slots.offset_limit
+}
+
+fn Litter.append(edit self, later: Litter) {
+  @size += later.size
+  @broods.reserve_exact(later.broods.size)
+  for brood in later.broods {
+    @broods.push(Brood { ..brood, parent: u16(later.first_parent + brood.parent - @first_parent) })
+  }
 }
 
 // The spare room takes no memory until it's written to. The list grows in place, since the runtime

@@ -41,7 +41,9 @@ pub type Arrivals { first: Size = 0, by_shard: List<List<u64>> = [] }
 const offset_bits = 20
 const offset_mask: u64 = (1 << offset_bits) - 1
 
-pub type Offset = Int where 0 <= it < 1 << offset_bits
+pub const offset_limit = 1 << offset_bits
+
+pub type Offset = Int where 0 <= it < offset_limit
 
 pub type Likeness = same | same_key_only | different
 
