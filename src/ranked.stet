@@ -14,6 +14,9 @@ pub const max_moves = 255
 // Blocks are shared out among the cores in at most this many parts.
 const max_parts = 64
 
+// About what a list costs, apart from its items.
+const list_bytes = 48
+
 // A mark is 2 to this power bits wide.
 type MarkLog = Int where 0 <= it <= 3
 
@@ -87,15 +90,25 @@ pub fn Ranked.new(take blocks: Blocks, moves: [Images], capacity: Size) -> Ranke
   }
 }
 
-// Returns a generous estimate of the memory that a table and its census would take.
+// Returns a generous estimate of the memory that a table, its chain and its census would take. It
+// leaves out scratch space, which is a few megabytes however large the group is.
 pub fn most_bytes(group: Chain, split: Size, move_count: Size, capacity: Size) -> Int {
   block_size = group.size_fixing(split)
   member_generators = group.links.get(split)?.generators.size else 0
 
-  // A block has a step and perhaps a sheet for each move, a step for each generator, a tie and a
-  // relative. An element is listed while it's in one of the last two levels.
-  per_block = 8 * block_words(block_size, move_count) + 12 * move_count + 8 * member_generators + 32
-  group.size_fixing(0) / block_size * per_block + 8 * min(group.size_fixing(0), capacity)
+  // Each move may have a sheet in both of the last two levels. So a block has a step and two starts
+  // for each move, as well as a step for each generator, a tie and a relative.
+  per_block = 8 * block_words(block_size, move_count) + 16 * move_count + 8 * member_generators + 32
+  parts = 2 * move_count * max_parts
+
+  // The census writes out the members, and each sender has a returner.
+  written_out = block_size + group.links.sum(link => 2 * link.senders.size + link.generators.size)
+
+  // An element is listed while it's in one of the last two levels.
+  group.size_fixing(0) / block_size * per_block
+    + 8 * min(group.size_fixing(0), capacity)
+    + parts * 2 * list_bytes
+    + written_out * (2 * Int(group.degree) + list_bytes)
 }
 
 fn block_words(block_size: Size, move_count: Size) -> Size {
@@ -187,13 +200,16 @@ type Pass {
 type Delivery { members: [Member], block: u32, factor: Member, mark: u8 }
 
 // Deliveries are listed for this many blocks at a time, so that their members can be prefetched.
-const blocks_per_turn = 64
+// Each delivery needs scratch space for all of its members, so many moves make a turn shorter.
+const max_blocks_per_turn = 64
+const max_steps_per_turn = 1024
 
 // Each block fetches what lands in it, so no two cores write to the same marks.
 simd fn Pass.mark_part(self, at: Size, edit marks: [u64]) -> Part {
   count = marks.size / @shape.block_words
   var starts = List.filled(count + 1, u32(0)), members = List<Member>(), size = 0
   var deliveries = List<Delivery>()
+  blocks_per_turn = (max_steps_per_turn / (@end_move - @first_move)).clamp(1, max_blocks_per_turn)
   for first in 0..count by blocks_per_turn {
     deliveries.clear()
     for block in first..min(first + blocks_per_turn, count) {

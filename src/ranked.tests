@@ -1,19 +1,27 @@
 import random
+import tasks
 import ./conjugates
 import ./fixtures { Width, narrow, pack, settled_chain }
 import ./model
 import ./plain { PlainSearch }
 import ./rows { Layout }
 
-fn check_against_plain(degree: Size, moves: [model.Images], capacity: Size, block_size: Size) {
-  group = settled_chain(degree, moves)
-  split = blocks.split_for(group, block_size)
-  var ranked = Ranked(Blocks(group, split), moves.map(move => narrow(move)), capacity)
+// Returns whether the whole group fit.
+fn fill(edit ranked: Ranked) -> Bool {
   var did_fit = true, last_size = 0
   while did_fit and ranked.size > last_size {
     last_size = ranked.size
     did_fit = ranked.add_level()
   }
+
+  did_fit
+}
+
+fn check_against_plain(degree: Size, moves: [model.Images], capacity: Size, block_size: Size) {
+  group = settled_chain(degree, moves)
+  split = blocks.split_for(group, block_size)
+  var ranked = Ranked(Blocks(group, split), moves.map(move => narrow(move)), capacity)
+  did_fit = fill(edit ranked)
 
   expected = PlainSearch(degree, moves, capacity)
   expect did_fit == expected.is_complete and ranked.size == expected.elements.size
@@ -54,4 +62,42 @@ test "marks of each width" {
 
 test "parts of several blocks" {
   check_against_plain(6, [model.rotation(6, 0, 2), model.rotation(6, 0, 6)], each(333, 720), 2)
+}
+
+// The runtime stops work whose lists take more than its limit, spare room and all.
+test "a table and its census stay within the estimate" {
+  (degree, move_count, capacity, max_block_size) = each(
+    (8, 2, 40_320, 2),
+    (8, 2, 10_000, 24),
+    (8, 16, 40_320, 2),
+    (8, 16, 40_319, 6),
+    (8, 100, 40_320, 24),
+    (8, max_moves, 30_000, 120),
+    (9, 3, 362_879, 24),
+    (1000, 2, 5000, 720),
+  )
+  var rng = random.new(1)
+  moved = if degree == 9 { 9 } else { 8 }
+  var moves: List<model.Images> = [model.rotation(degree, 0, 2), model.rotation(degree, 0, moved)]
+  while moves.size < move_count {
+    moves.push(model.shuffled(moved, edit rng) + model.identity(degree)[moved..])
+  }
+
+  (images, rows) = (moves.map(move => narrow(move)), moves.map(move => pack(move)))
+  budget = chain.Budget { elements: 362_880, senders: 50 }
+  group = Chain.of(u16(degree), images, chain.identity(u16(moved - 1)), budget)
+    else panic("all but one point settle the key")
+  split = blocks.split_for(group, max_block_size)
+
+  // The members' products, and one turn's deliveries in a list that may have doubled.
+  block_size = group.size_fixing(split)
+  scratch = 2 * block_size * (block_size + 2 * min(max_steps_per_turn, 64 * move_count))
+  limits = tasks.Limits { memory: most_bytes(group, split, move_count, capacity) + scratch }
+  counted = tasks.isolated(limits: limits, () => {
+    var ranked = Ranked(Blocks(group, split), images, capacity)
+    _ = fill(edit ranked)
+    conjugates.census(ranked, Layout(degree), rows).sum(entry => entry.count)
+  })
+
+  expect counted == capacity
 }

@@ -18,9 +18,12 @@ import ./rows { Degree, Layout, Row }
 // The search first tries to move at this size, and again whenever it has doubled.
 const first_try_size = 4096
 
-// These keep a chain, and the members of its blocks, to a few megabytes.
 const max_ranked_degree = 4096
-const max_chain_images = 1 << 22
+
+// A chain is made beside a hash table that may go on to fill the limit, so it only gets a small
+// share of that.
+const min_chain_bytes = 4 << 20
+const max_chain_bytes = 16 << 20
 
 // A ranked table visits every block at each level, and follows a recipe to compare two elements. So
 // it only pays if levels are wide and few.
@@ -79,9 +82,10 @@ fn Search.blocks_to_move_to(self) -> Blocks? {
   if @layout.degree > max_ranked_degree or @moves.size > ranked.max_moves { return none }
 
   bytes = @capacity * elements.bytes_per_element(@layout)
+  chain_bytes = (bytes / 64).clamp(min_chain_bytes, max_chain_bytes)
   budget = Budget {
     elements: 8 * bytes,
-    senders: min(@size / 4, max_chain_images / @layout.degree),
+    senders: min(@size / 4, chain_bytes / (4 * @layout.degree)),
   }
 
   moves = @moves.map(move => images_of(@layout, move))

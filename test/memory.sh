@@ -35,3 +35,10 @@ for limit in 64 96; do
   expect_within 'narrow levels' $limit "$(cycles 2 3 5 7 11 13 17 19)"
   expect_within 'wide levels' $limit '(1 2)' "$(cycles 16)"
 done
+
+expect_within 'a chain that is given up' 64 "$(cycles 2000 2001)"
+
+# These limits are on both sides of the least that lets the search move to a ranked table.
+for limit in 24 32 40 48; do
+  expect_within 'a ranked table' $limit '(1 2)' "$(cycles 11)"
+done
