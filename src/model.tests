@@ -42,6 +42,42 @@ pub fn small_generators(degree: Size, edit rng: random.Rng) -> List<Images> {
   })
 }
 
+// The lengths of the orbits of a larger group, which has at most 40,320 elements.
+const orbit_lengths: List<List<Int>> = [
+  [8],
+  [7],
+  [7, 3],
+  [6, 4],
+  [5, 5],
+  [5, 4, 3],
+  [4, 4, 4],
+  [3, 3, 3, 3, 3, 2, 2],
+]
+
+// Returns up to 20 permutations that each shuffle some of the same few sets of points. Some move
+// few points, so that a key is late to settle, and some do nothing or repeat another.
+pub fn larger_generators(degree: Size, edit rng: random.Rng) -> List<Images> {
+  fitting = orbit_lengths.filter(lengths => lengths.sum() <= degree)
+  lengths = fitting[rng.below(fitting.size)]
+  points = shuffled(degree, edit rng)
+  var moves = List<Images>()
+  for _ in 0..[2, 3, 4, 5, 9, 16, 17, 20][rng.below(8)] {
+    var images = identity(degree), start = 0
+    is_sparse = rng.below(3) == 0
+    for length in lengths {
+      count = if is_sparse { rng.below(3) } else { length }
+      orbit = points[start + rng.below(length - count + 1)..][..count]
+      for from, to in shuffled(count, edit rng) { images[orbit[from]] = orbit[to] }
+      start += length
+    }
+
+    if moves.size > 2 and rng.below(8) == 0 { images = moves[rng.below(moves.size)] }
+    moves.push(images)
+  }
+
+  moves
+}
+
 // Returns every product of the moves, with the fewest moves that make it.
 pub fn distances(degree: Size, moves: [Images]) -> Map<Images, Int> {
   var fewest = Map.of_pairs([(identity(degree), 0)]), queue = Deque<(Images, Int)>()

@@ -15,9 +15,6 @@ import ./orders { OrderCount }
 import ./ranked { Ranked }
 import ./rows { Degree, Layout, Row }
 
-// The search first tries to move at this size, and again whenever it has doubled.
-const first_try_size = 4096
-
 const max_ranked_degree = 4096
 
 // A chain is made beside a hash table that may go on to fill the limit, so it only gets a small
@@ -52,8 +49,9 @@ pub fn Search.new(layout: Layout, moves: [Row], capacity: Capacity) -> Search {
   Search { layout, moves, capacity, current: :hashed(Elements(layout, moves, capacity)) }
 }
 
-// Searches until there's nothing new or no room for it.
-pub fn Search.run(edit self) {
+// Searches until there's nothing new or no room for it. It first tries to change tables at the
+// given size, and again whenever it has doubled.
+pub fn Search.run(edit self, first_try_size: Size = 4096) {
   var next_try = first_try_size
   while @progress is :searching {
     if @size >= next_try {

@@ -55,21 +55,33 @@ test "levels that take several rounds" {
   )
 }
 
-test "a search that moves to a ranked table gives the plain one's answers" {
-  moves = [model.rotation(8, 0, 3), model.rotation(8, 1, 8)]
+// Compares all that a report says, and returns whether the search moved to a ranked table.
+fn check_against_plain(
+  degree: Size,
+  moves: [Images],
+  capacity: Capacity,
+  first_try_size: Size,
+  edit rng: random.Rng,
+) -> Bool {
   rows = moves.map(move => pack(move))
-  capacity = each(12_345, 20_160)
-  search = finished_search(8, moves, capacity)
-  expected = PlainSearch(8, moves, capacity)
-  expect search.current is :ranked(_)
-  expect search.size == capacity and search.depth == expected.depths.last()
+  var search = Search(Layout(degree), rows, capacity)
+  search.run(first_try_size)
+  expected = PlainSearch(degree, moves, capacity)
+  expect search.size == expected.elements.size and search.depth == expected.depths.last()
   expect (search.progress is :complete) == expected.is_complete
   expect search.key_points().map(point => Int(point)) == expected.key_points
   expect search.census() == fixtures.plain_census(expected.elements)
 
-  var rng = random.new(1)
-  for _ in 0..40 {
-    target = model.shuffled(8, edit rng)
+  // The last element's products are the likeliest to be just past the limit.
+  last = expected.elements[search.size - 1]
+  var targets = moves.map(move => model.product(last, move)) + [last]
+  for _ in 0..40 { targets.push(model.shuffled(degree, edit rng)) }
+  for _ in 0..10 {
+    element = expected.elements[rng.below(search.size)]
+    targets.extend([element, model.product(element, model.rotation(degree, degree - 2, degree))])
+  }
+
+  for target in targets {
     answer = recipes.answer(search, rows, pack(target))
     if expected.recipe(moves, target) is some(recipe) {
       expect answer == :reached(recipe.map(move => Size(move)))
@@ -77,4 +89,31 @@ test "a search that moves to a ranked table gives the plain one's answers" {
       expect answer == if expected.is_complete { :unreachable } else { :undecided }
     }
   }
+
+  search.current is :ranked(_)
+}
+
+test "a search that moves to a ranked table gives the plain one's answers" {
+  var rng = random.new(1)
+  moves = [model.rotation(8, 0, 3), model.rotation(8, 1, 8)]
+  expect check_against_plain(8, moves, each(12_345, 20_160), 4096, edit rng)
+}
+
+fn check_larger_group(seed: u32) -> Bool {
+  var rng = random.new(seed)
+  degree = [10, 16, 19, 70][rng.below(4)]
+  moves = model.larger_generators(degree, edit rng)
+  capacity = if rng.below(2) == 0 { 40_320 } else { rng.below(15_000) + 1 }
+  check_against_plain(degree, moves, capacity, [1, 300, 4096, 50_000][rng.below(4)], edit rng)
+}
+
+test "a larger group gets the plain answers, whenever it changes tables" (seed: u32) {
+  set_time_limit(120s)
+  _ = check_larger_group(seed)
+}
+
+test "the larger groups end up in both tables" {
+  set_time_limit(120s)
+  moved = List.filled_by(12, seed => check_larger_group(u32(seed)))
+  expect moved.has(true) and moved.has(false)
 }
