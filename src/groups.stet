@@ -1,0 +1,67 @@
+// What the claims mean by a permutation, a recipe and "reachable". None of this is compiled.
+//
+// A permutation is a list, whose item p is where point p goes.
+part proofs/groups
+
+pub spec fn unmoved(degree: Int) -> [Int] {
+  claim result.size == max(degree, 0)
+  claim every point in 0..degree { result[point] == point }
+
+  range_list(0, degree)
+}
+
+// The permutation that does one and then the other.
+pub spec fn composed(first: [Int], second: [Int]) -> [Int] {
+  opaque
+
+  claim result.size == first.size
+  claim every point in 0..first.size { result[point] == (second.get(first[point]) else 0) }
+
+  first.map(point => second.get(point) else 0)
+}
+
+pub spec fn stays_within(degree: Int, images: [Int]) -> Bool {
+  images.size == degree and every point in 0..degree { 0 <= images[point] < degree }
+}
+
+pub spec fn permutes(degree: Int, images: [Int]) -> Bool {
+  stays_within(degree, images) and every a in 0..degree {
+    every b in 0..degree { a == b or images[a] != images[b] }
+  }
+}
+
+pub spec fn all_permute(degree: Int, moves: [List<Int>]) -> Bool {
+  every move in moves { permutes(degree, move) }
+}
+
+pub spec fn are_inverses(degree: Int, a: [Int], b: [Int]) -> Bool {
+  permutes(degree, a)
+    and permutes(degree, b)
+    and composed(a, b) == unmoved(degree)
+    and composed(b, a) == unmoved(degree)
+}
+
+// A recipe lists indexes into the moves.
+pub spec fn is_recipe(move_count: Int, recipe: [Int]) -> Bool {
+  every move in recipe { 0 <= move < move_count }
+}
+
+pub spec fn made_by(degree: Int, moves: [List<Int>], recipe: [Int]) -> [Int] {
+  claim result.size == max(degree, 0)
+
+  last = recipe.last() else return unmoved(degree)
+  composed(made_by(degree, moves, recipe[..recipe.size - 1]), moves.get(last) else [])
+}
+
+// This lets `any` and `every` range over recipes of any length.
+pub spec data AnyRecipe { moves: List<Int> }
+
+pub spec fn makes(degree: Int, moves: [List<Int>], recipe: [Int], element: [Int]) -> Bool {
+  is_recipe(moves.size, recipe) and made_by(degree, moves, recipe) == element
+}
+
+pub spec fn is_reachable(degree: Int, moves: [List<Int>], element: [Int]) -> Bool {
+  opaque
+
+  any recipe: AnyRecipe { makes(degree, moves, recipe.moves, element) }
+}

@@ -1,0 +1,272 @@
+// The reachable permutations are a group.
+part of groups
+
+pub proof fn product_permutes(degree: Int, a: [Int], b: [Int]) {
+  require permutes(degree, a), permutes(degree, b)
+  claim permutes(degree, composed(a, b))
+}
+
+pub proof fn regroup(degree: Int, a: [Int], b: [Int], c: [Int]) {
+  require stays_within(degree, a), stays_within(degree, b)
+  claim composed(composed(a, b), c) == composed(a, composed(b, c))
+}
+
+pub proof fn identity_changes_nothing(degree: Int, a: [Int]) {
+  require stays_within(degree, a)
+  claim composed(a, unmoved(degree)) == a, composed(unmoved(degree), a) == a
+}
+
+pub proof fn cancel(degree: Int, a: [Int], b: [Int], undo: [Int]) {
+  require stays_within(degree, a), are_inverses(degree, b, undo)
+  claim composed(composed(a, b), undo) == a, composed(composed(a, undo), b) == a
+
+  regroup(degree, a, b, undo)
+  regroup(degree, a, undo, b)
+  identity_changes_nothing(degree, a)
+}
+
+pub proof fn recipe_permutes(degree: Int, moves: [List<Int>], recipe: [Int]) {
+  require degree >= 0, all_permute(degree, moves), is_recipe(moves.size, recipe)
+  claim permutes(degree, made_by(degree, moves, recipe))
+
+  if recipe.last() is some(last) {
+    recipe_permutes(degree, moves, recipe[..recipe.size - 1])
+    product_permutes(degree, made_by(degree, moves, recipe[..recipe.size - 1]), moves[last])
+  }
+}
+
+pub proof fn one_more_move(degree: Int, moves: [List<Int>], recipe: [Int], move: Int) {
+  require 0 <= move < moves.size
+  claim made_by(degree, moves, recipe + [move])
+    == composed(made_by(degree, moves, recipe), moves[move])
+
+  prove (recipe + [move])[..recipe.size] == recipe
+}
+
+pub proof fn joined_recipes(degree: Int, moves: [List<Int>], a: [Int], b: [Int]) {
+  require degree >= 0,
+    all_permute(degree, moves),
+    is_recipe(moves.size, a),
+    is_recipe(moves.size, b)
+  claim made_by(degree, moves, a + b)
+    == composed(made_by(degree, moves, a), made_by(degree, moves, b))
+
+  recipe_permutes(degree, moves, a)
+  if b.last() is some(last) {
+    most = b[..b.size - 1]
+    joined_recipes(degree, moves, a, most)
+    recipe_permutes(degree, moves, most)
+    regroup(degree, made_by(degree, moves, a), made_by(degree, moves, most), moves[last])
+    one_more_move(degree, moves, a + most, last)
+    prove a + b == a + most + [last]
+  } else {
+    identity_changes_nothing(degree, made_by(degree, moves, a))
+  }
+}
+
+pub proof fn reached_by(degree: Int, moves: [List<Int>], recipe: [Int]) {
+  require is_recipe(moves.size, recipe)
+  claim is_reachable(degree, moves, made_by(degree, moves, recipe))
+
+  reached_by_any(degree, moves, AnyRecipe { moves: recipe })
+}
+
+proof fn reached_by_any(degree: Int, moves: [List<Int>], recipe: AnyRecipe) {
+  require is_recipe(moves.size, recipe.moves)
+  claim is_reachable(degree, moves, made_by(degree, moves, recipe.moves))
+
+  prove makes(degree, moves, recipe.moves, made_by(degree, moves, recipe.moves))
+}
+
+pub proof fn identity_is_reachable(degree: Int, moves: [List<Int>]) {
+  claim is_reachable(degree, moves, unmoved(degree))
+
+  reached_by(degree, moves, [])
+}
+
+pub proof fn move_is_reachable(degree: Int, moves: [List<Int>], move: Int) {
+  require 0 <= move < moves.size, permutes(degree, moves[move])
+  claim is_reachable(degree, moves, moves[move])
+
+  reached_by(degree, moves, [move])
+  one_more_move(degree, moves, [], move)
+  identity_changes_nothing(degree, moves[move])
+}
+
+pub proof fn reachable_permutes(degree: Int, moves: [List<Int>], element: [Int]) {
+  require degree >= 0, all_permute(degree, moves), is_reachable(degree, moves, element)
+  claim permutes(degree, element)
+
+  prove every recipe: AnyRecipe {
+    if makes(degree, moves, recipe.moves, element) { permutes(degree, element) }
+  } by {
+    recipe_permutes(degree, moves, recipe.moves)
+  }
+}
+
+pub proof fn product_is_reachable(degree: Int, moves: [List<Int>], a: [Int], b: [Int]) {
+  require degree >= 0, all_permute(degree, moves)
+  require is_reachable(degree, moves, a), is_reachable(degree, moves, b)
+  claim is_reachable(degree, moves, composed(a, b))
+
+  prove every first: AnyRecipe {
+    every second: AnyRecipe {
+      if makes(degree, moves, first.moves, a) and makes(degree, moves, second.moves, b) {
+        is_reachable(degree, moves, composed(a, b))
+      }
+    }
+  } by {
+    joined_recipes(degree, moves, first.moves, second.moves)
+    reached_by(degree, moves, first.moves + second.moves)
+  }
+}
+
+// What reachable permutations make is reachable too.
+pub proof fn reachable_through(
+  degree: Int,
+  moves: [List<Int>],
+  others: [List<Int>],
+  element: [Int],
+) {
+  require degree >= 0, all_permute(degree, moves), is_reachable(degree, others, element)
+  require every other in others { is_reachable(degree, moves, other) }
+  claim is_reachable(degree, moves, element)
+
+  prove every recipe: AnyRecipe {
+    if makes(degree, others, recipe.moves, element) { is_reachable(degree, moves, element) }
+  } by {
+    recipe_through(degree, moves, others, recipe.moves)
+  }
+}
+
+proof fn recipe_through(degree: Int, moves: [List<Int>], others: [List<Int>], recipe: [Int]) {
+  require degree >= 0, all_permute(degree, moves), is_recipe(others.size, recipe)
+  require every other in others { is_reachable(degree, moves, other) }
+  claim is_reachable(degree, moves, made_by(degree, others, recipe))
+
+  if recipe.last() is some(last) {
+    most = recipe[..recipe.size - 1]
+    recipe_through(degree, moves, others, most)
+    product_is_reachable(degree, moves, made_by(degree, others, most), others[last])
+  } else {
+    identity_is_reachable(degree, moves)
+  }
+}
+
+// Enough repetitions undo a permutation, so one fewer make its inverse.
+pub proof fn inverse_is_reachable(degree: Int, moves: [List<Int>], element: [Int], undo: [Int]) {
+  require all_permute(degree, moves), is_reachable(degree, moves, element)
+  require are_inverses(degree, element, undo)
+  claim is_reachable(degree, moves, undo)
+
+  identity_is_reachable(degree, moves)
+  identity_changes_nothing(degree, element)
+  undo_from(degree, moves, element, undo, 0)
+}
+
+// A power of the element puts one more point back, and the power's inverse leads to the element's.
+proof fn undo_from(degree: Int, moves: [List<Int>], element: [Int], undo: [Int], point: Int) {
+  require all_permute(degree, moves), is_reachable(degree, moves, element)
+  require are_inverses(degree, element, undo), 0 <= point <= degree
+  require every earlier in 0..point { element[earlier] == earlier }
+  decreases degree - point
+  claim is_reachable(degree, moves, undo)
+
+  if point == degree {
+    prove element == unmoved(degree)
+    identity_changes_nothing(degree, undo)
+    return
+  }
+
+  point_comes_back(degree, element, point)
+  prove every times in 1..degree + 1 {
+    if repeated(element, times)[point] == point { is_reachable(degree, moves, undo) }
+  } by {
+    powers(degree, moves, element, undo, times)
+    powers(degree, moves, element, undo, times - 1)
+    undo_from(degree, moves, repeated(element, times), repeated(undo, times), point + 1)
+    product_is_reachable(degree, moves, repeated(element, times - 1), repeated(undo, times))
+    regroup(degree, repeated(element, times - 1), repeated(undo, times - 1), undo)
+    identity_changes_nothing(degree, undo)
+  }
+}
+
+spec fn repeated(element: [Int], times: Int) -> [Int] {
+  claim result.size == element.size
+  claim if permutes(element.size, element) { permutes(element.size, result) }
+  claim every point in 0..element.size { element[point] != point or result[point] == point }
+
+  if times <= 0 { unmoved(element.size) } else { composed(repeated(element, times - 1), element) }
+}
+
+proof fn powers(degree: Int, moves: [List<Int>], element: [Int], undo: [Int], times: Int) {
+  require all_permute(degree, moves), is_reachable(degree, moves, element)
+  require are_inverses(degree, element, undo), times >= 0
+  claim is_reachable(degree, moves, repeated(element, times))
+  claim are_inverses(degree, repeated(element, times), repeated(undo, times))
+
+  if times == 0 {
+    identity_is_reachable(degree, moves)
+    identity_changes_nothing(degree, unmoved(degree))
+  } else {
+    (most, undo_most) = (repeated(element, times - 1), repeated(undo, times - 1))
+    powers(degree, moves, element, undo, times - 1)
+    product_is_reachable(degree, moves, most, element)
+    power_commutes(degree, undo, times - 1)
+    inverse_of_product(degree, most, undo_most, element, undo)
+  }
+}
+
+proof fn power_commutes(degree: Int, element: [Int], times: Int) {
+  require permutes(degree, element), times >= 0
+  claim composed(element, repeated(element, times)) == repeated(element, times + 1)
+
+  if times == 0 {
+    identity_changes_nothing(degree, element)
+  } else {
+    power_commutes(degree, element, times - 1)
+    regroup(degree, element, repeated(element, times - 1), element)
+  }
+}
+
+pub proof fn inverse_of_product(degree: Int, a: [Int], undo_a: [Int], b: [Int], undo_b: [Int]) {
+  require are_inverses(degree, a, undo_a), are_inverses(degree, b, undo_b)
+  claim are_inverses(degree, composed(a, b), composed(undo_b, undo_a))
+
+  product_permutes(degree, a, b)
+  product_permutes(degree, undo_b, undo_a)
+  regroup(degree, composed(a, b), undo_b, undo_a)
+  regroup(degree, composed(undo_b, undo_a), a, b)
+  cancel(degree, a, b, undo_b)
+  cancel(degree, undo_b, a, undo_a)
+}
+
+proof fn point_comes_back(degree: Int, element: [Int], point: Int) {
+  require permutes(degree, element), 0 <= point < degree
+  claim any times in 1..degree + 1 { repeated(element, times)[point] == point }
+
+  if every times in 1..degree + 1 { repeated(element, times)[point] != point } {
+    prove every later in 0..degree + 1 {
+      every earlier in 0..later {
+        repeated(element, earlier)[point] != repeated(element, later)[point]
+      }
+    } by {
+      never_meets(degree, element, point, earlier, later)
+    }
+
+    pigeonhole_in_range(
+      range_list(0, degree + 1),
+      times => repeated(element, times).get(point) else 0,
+      0,
+      degree,
+    )
+  }
+}
+
+proof fn never_meets(degree: Int, element: [Int], point: Int, earlier: Int, later: Int) {
+  require permutes(degree, element), 0 <= point < degree, 0 <= earlier < later
+  require repeated(element, later - earlier)[point] != point
+  claim repeated(element, earlier)[point] != repeated(element, later)[point]
+
+  if earlier > 0 { never_meets(degree, element, point, earlier - 1, later - 1) }
+}
