@@ -94,7 +94,7 @@ def check(seed):
     capacity = rng.randrange(35_000, 130_000)  # The slots have two shards from 32,768 on.
     depths, key_points, is_complete = plain_search(moves, capacity)
     elements = list(depths)
-    targets = rng.sample(elements, 5) + [elements[-1]]
+    targets = rng.choices(elements, k=5) + [elements[-1]]
     targets += [product(elements[-1], move) for move in moves]
     targets += [bytes(rng.sample(elements[0], len(elements[0]))) for _ in range(3)]
 
