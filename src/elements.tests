@@ -4,7 +4,9 @@ import ./model
 import ./plain { PlainSearch }
 
 fn swap_row(layout: Layout, a: Int, b: Int) -> Row {
-  layout.pack(point => if point == a { b } else if point == b { a } else { point })
+  var images = model.identity(layout.degree)
+  images.swap(a, b)
+  layout.pack(images)
 }
 
 // The first level adds each of the moves in turn.
@@ -41,7 +43,7 @@ test "the table agrees with a plain list, and no two keys are the same" (seed: u
   fixed = layout.degree - 5
   moves = List.filled_by(200, _ => {
     images = model.shuffled(5, edit rng)
-    layout.pack(point => if point < fixed { point } else { fixed + images[point - fixed] })
+    layout.pack(model.identity(fixed) + images.map(image => fixed + image))
   })
 
   var expected: List<Row> = [layout.identity()], listed = List<Row>()

@@ -18,7 +18,7 @@ pub table Width | degree: Degree {
   wide_fields   | 257
 }
 
-pub fn pack(images: [Int]) -> Row { Layout(images.size).pack(point => images[point]) }
+pub fn pack(images: [Int]) -> Row { Layout(images.size).pack(images) }
 
 pub fn unpack(layout: Layout, row: [u64]) -> Images {
   List.filled_by(layout.degree, point => Int(layout.image(row, point)))

@@ -9,6 +9,7 @@ pub type Moves {
   pub readonly names: List<Text>,
   pub readonly rows: List<Row>,
 }
+  claim @numbering.layout.are_rows(@rows)
 
 pub data BadArgument { message: Text }
 

@@ -1,5 +1,6 @@
 // Permutations as people write them, and the way between those and packed rows.
 import scan { Scanner }
+import ./groups
 import ./rows { Degree, Layout, Row }
 
 const digits = ascii_set("0123456789")
@@ -79,6 +80,7 @@ fn read_points(edit scanner: Scanner, closer: Str) -> List<Int> {
 // The points that some permutation moves, in rising order. A row's point p is the user's labels[p],
 // so rows stay small however large the user's numbers are.
 pub type Numbering { pub readonly labels: List<Int>, pub readonly layout: Layout }
+  claim @layout.degree == @labels.size
 
 pub fn Numbering.new(permutations: [Permutation]) -> Numbering {
   var labels = permutations.flat_map(permutation => permutation.images.keys()).sorted()
@@ -88,9 +90,31 @@ pub fn Numbering.new(permutations: [Permutation]) -> Numbering {
 
 // Returns none if the permutation moves a point that has no number here.
 pub fn Numbering.pack(self, permutation: Permutation) -> Row? {
+  claim if result is some(row) { @layout.is_row(row) }
+
   var images = List.filled_by(@labels.size, point => point)
   for from, to in permutation.images { images[try @point_for(from)] = try @point_for(to) }
-  @layout.pack(point => images[point])
+  if not is_permutation_of_points(images) { panic("what was read is a permutation") }
+  @layout.pack(images)
+}
+
+// The proofs about the search start from this check, since reading is only tested.
+fn is_permutation_of_points(images: [Int]) -> Bool {
+  claim if result { groups.permutes(images.size, images) }
+
+  var is_taken = List.filled(images.size, false)
+  for point, image in images {
+    invariant every a in 0..point {
+      0 <= images[a] < images.size
+        and is_taken[images[a]]
+        and every b in 0..a { images[a] != images[b] }
+    }
+
+    if is_taken.get(image) != false { return false }
+    is_taken[image] = true
+  }
+
+  true
 }
 
 fn Numbering.point_for(self, label: Int) -> Int? {

@@ -1,4 +1,5 @@
 // Shortest recipes, worked out from the order of the table, so that elements need no parent links.
+import ./groups { makes }
 import ./rows { Layout, Row }
 import ./search { Position, Search }
 
@@ -10,9 +11,19 @@ pub type Answer = reached(Recipe) | unreachable | undecided
 // `moves` are those that the search was given. The target is none if it moves a point outside the
 // layout.
 pub fn answer(search: Search, moves: [Row], target: Row?) -> Answer {
+  proved require search.layout.are_rows(moves)
+  proved require if target is some(row) { search.layout.is_row(row) }
   claim if result is :unreachable { search.progress is :complete }
   claim if result is :undecided { search.progress is not :complete }
   claim if result is :reached(recipe) { follow(search.layout, moves, recipe) == target }
+  claim if result is :reached(recipe) and target is some(row) {
+    makes(
+      search.layout.degree,
+      search.layout.all_unpacked(moves),
+      recipe,
+      search.layout.unpacked(row),
+    )
+  }
 
   if target is some(row) and search.position(row) is not none {
     recipe = shortest_recipe(search, moves, row)
@@ -27,13 +38,19 @@ pub fn answer(search: Search, moves: [Row], target: Row?) -> Answer {
 // the earliest of those is one move closer to the identity. That holds after the memory limit too,
 // since only the deepest level can be incomplete.
 fn shortest_recipe(search: Search, moves: [Row], target: Row) -> Recipe {
+  proved require search.layout.are_rows(moves), search.layout.is_row(target)
+
   layout = search.layout
   inverses = moves.map(move => layout.inverse(move))
   identity = layout.identity()
   var recipe: Recipe = [], remaining = target
   while remaining != identity {
+    invariant layout.is_row(remaining)
+
     var earliest: (Position, Size, Row)? = none
     for move, inverse in inverses {
+      invariant if earliest is some(best) { layout.is_row(best.2) }
+
       rest = layout.product(inverse, remaining)
       position = search.position(rest) else continue
       if earliest is some(best) and best.0 <= position { continue }
@@ -50,7 +67,17 @@ fn shortest_recipe(search: Search, moves: [Row], target: Row) -> Recipe {
 }
 
 fn follow(layout: Layout, moves: [Row], recipe: [Size]) -> Row {
+  proved require layout.are_rows(moves)
+  claim makes(layout.degree, layout.all_unpacked(moves), recipe, layout.unpacked(result))
+
   var row = layout.identity()
-  for move in recipe { row = layout.product(row, moves[move]) }
+  for at, move in recipe {
+    invariant layout.is_row(row)
+    invariant makes(layout.degree, layout.all_unpacked(moves), recipe[..at], layout.unpacked(row))
+
+    row = layout.product(row, moves[move])
+    prove recipe[..at + 1][..at] == recipe[..at]
+  }
+
   row
 }

@@ -3,7 +3,10 @@
 // A row has a field for each point, which says where that point goes. Fields are 4, 8, 16 or 32
 // bits wide, so a permutation of up to 16 points is a single word. Spare fields in the last word
 // stand for extra points that never move, so a word can always be handled whole.
+import ./groups { are_inverses, composed, permutes, unmoved }
 import ./lanes { Lanes }
+
+part proofs/rows
 
 pub type Row = List<u64>
 
@@ -16,6 +19,61 @@ pub type WordCount = Int where 1 <= it <= 1 << 31
 type WidthLog = Int where 2 <= it <= 5
 
 pub type Layout { pub readonly degree: Degree, pub readonly words: WordCount, width_log: WidthLog }
+  claim @degree <= @words * per_word(@width_log)
+  claim @words * per_word(@width_log) <= field_limit(@width_log)
+
+// The permutation that a row stands for.
+pub spec fn Layout.unpacked(self, row: [u64]) -> [Int] {
+  opaque
+
+  claim result.size == @degree
+  claim every point in 0..@degree { result[point] == @field_at(row, point) }
+
+  range_list(0, @degree).map(point => @field_at(row, point))
+}
+
+// The row holds a permutation, and its spare fields stay put.
+pub spec fn Layout.is_row(self, row: [u64]) -> Bool {
+  opaque
+
+  claim if result { row.size == @words and permutes(@degree, @unpacked(row)) }
+
+  row.size == @words
+    and permutes(@degree, @unpacked(row))
+    and every point in @degree..@field_count() { @field_at(row, point) == point }
+}
+
+pub spec fn Layout.are_rows(self, rows: [Row]) -> Bool {
+  every row in rows { @is_row(row) }
+}
+
+pub spec fn Layout.all_unpacked(self, rows: [Row]) -> [List<Int>] {
+  opaque
+
+  claim result.size == rows.size
+  claim every at in 0..rows.size { result[at] == @unpacked(rows[at]) }
+  claim if @are_rows(rows) { groups.all_permute(@degree, result) }
+
+  rows.map(row => @unpacked(row))
+}
+
+// A permutation has only one row, so comparing rows is comparing permutations.
+pub proof fn rows_are_unique(layout: Layout, a: [u64], b: [u64]) {
+  require layout.is_row(a), layout.is_row(b)
+  claim (a == b) == (layout.unpacked(a) == layout.unpacked(b))
+
+  if layout.unpacked(a) == layout.unpacked(b) {
+    prove every point in 0..layout.field_count() {
+      layout.field_at(a, point) == layout.field_at(b, point)
+    } by {
+      unfold layout.is_row(a)
+      unfold layout.is_row(b)
+      prove point >= layout.degree or layout.unpacked(a)[point] == layout.unpacked(b)[point]
+    }
+
+    prove every at in 0..layout.words { a[at] == b[at] } by { words_match(layout, a, b, at) }
+  }
+}
 
 table narrowest_width_log(degree: Degree) -> WidthLog {
   0..=16       => 2
@@ -25,26 +83,42 @@ table narrowest_width_log(degree: Degree) -> WidthLog {
 }
 
 pub fn Layout.new(degree: Degree) -> Layout {
+  claim result.degree == degree
+
   width_log = narrowest_width_log(degree)
   Layout { degree, words: max((degree << width_log).ceil_div(64), 1), width_log }
 }
 
 // Returns where the row sends a point.
 pub inline fn Layout.image(self, row: [u64], point: Degree) -> Degree {
+  claim result == @field_at(row, point) by { cases @width_log }
+
   bit = point << @width_log
   Int((row[bit / 64] >> (bit % 64)) & @field_mask())
 }
 
 inline fn Layout.field_mask(self) -> u64 { (u64(1) << (1 << @width_log)) - 1 }
 
-pub fn Layout.pack(self, image_of: fn(Degree) -> Int) -> Row {
+pub fn Layout.pack(self, images: [Int]) -> Row {
+  proved require permutes(@degree, images)
+  claim @is_row(result) and @unpacked(result) == images
+
   var row = List.filled(@words, u64(0))
+  proof blank_fields(self, row)
+  prove (64 * @words) >> @width_log == @field_count() by { cases @width_log }
   for point in 0..(64 * @words) >> @width_log {
+    invariant every other in 0..@field_count() {
+      @field_at(row, other) == if other < point { images.get(other) else other } else { 0 }
+    }
+
     bit = point << @width_log
-    image = if point < @degree { image_of(point) } else { point }
+    image = if point < @degree { images[point] } else { point }
+    spec before = row
     row[bit / 64] |= u64(image) << (bit % 64)
+    proof fills_one_field(self, before, row, point, u64(image))
   }
 
+  prove @unpacked(row) == images
   row
 }
 
@@ -69,16 +143,35 @@ inline fn spread_nibbles(fields: u64) -> u64 {
   (pairs | (pairs <<% 4)) & 0x0f0f_0f0f_0f0f_0f0f
 }
 
-pub fn Layout.identity(self) -> Row { @pack(point => point) }
+pub fn Layout.identity(self) -> Row {
+  claim @is_row(result) and @unpacked(result) == unmoved(@degree)
+
+  @pack(List.filled_by(@degree, point => point))
+}
 
 pub fn Layout.product(self, first: [u64], second: [u64]) -> Row {
-  @pack(point => @image(second, @image(first, point)))
+  proved require @is_row(first), @is_row(second)
+  claim @is_row(result) and @unpacked(result) == composed(@unpacked(first), @unpacked(second))
+
+  images = List.filled_by(@degree, point => Int(@image(second, @image(first, point))))
+  prove images == composed(@unpacked(first), @unpacked(second))
+  proof groups.product_permutes(@degree, @unpacked(first), @unpacked(second))
+  @pack(images)
 }
 
 pub fn Layout.inverse(self, row: [u64]) -> Row {
+  proved require @is_row(row)
+  claim @is_row(result) and are_inverses(@degree, @unpacked(row), @unpacked(result))
+
   var sources = List.filled(@degree, 0)
-  for point in 0..@degree { sources[@image(row, point)] = point }
-  @pack(point => sources[point])
+  for point in 0..@degree {
+    invariant every earlier in 0..point { sources[@unpacked(row)[earlier]] == earlier }
+
+    sources[@image(row, point)] = point
+  }
+
+  proof groups.undoing_one_way_is_enough(@degree, @unpacked(row), sources)
+  @pack(sources)
 }
 
 // Returns the first point that the two rows send to different places.
@@ -99,7 +192,47 @@ pub type Multiplier =
   | by_16_bits(List<u16>)
   | by_32_bits(List<u32>)
 
+pub spec fn Multiplier.times(self, first: [u64]) -> [u64] {
+  opaque
+
+  claim result.size == first.size
+  claim every at in 0..first.size { result[at] == @applied(first[at]) }
+
+  first.map(word => @applied(word))
+}
+
+// A product that's made a word at a time does one permutation and then the other.
+pub proof fn multiplies_rightly(layout: Layout, first: [u64], second: [u64], prepared: Multiplier) {
+  require layout.is_row(first), layout.is_row(second), prepared.is_for(layout, second)
+  claim layout.is_row(prepared.times(first))
+  claim layout.unpacked(prepared.times(first))
+    == composed(layout.unpacked(first), layout.unpacked(second))
+
+  unfold layout.is_row(first)
+  unfold layout.is_row(second)
+  prove every point in 0..layout.field_count() {
+    layout.field_at(prepared.times(first), point)
+      == layout.field_at(second, layout.field_at(first, point))
+  } by {
+    prove point >= layout.degree or layout.unpacked(first)[point] < layout.degree
+    locate(layout, point)
+    replaces_a_field(
+      layout,
+      first[point / per_word(layout.width_log)],
+      point % per_word(layout.width_log),
+      second,
+      prepared,
+    )
+  }
+
+  prove layout.unpacked(prepared.times(first))
+    == composed(layout.unpacked(first), layout.unpacked(second))
+  groups.product_permutes(layout.degree, layout.unpacked(first), layout.unpacked(second))
+}
+
 pub fn Layout.multiplier(self, row: [u64]) -> Multiplier {
+  claim result.is_for(self, row)
+
   fields = (64 * @words) >> @width_log
   match @width_log {
     2 => byte_multiplier(256, byte => 16 * @image(row, byte / 16) + @image(row, byte % 16))
@@ -117,6 +250,8 @@ fn byte_multiplier(count: Size, image_of: fn(Degree) -> Int) -> Multiplier {
 
 // Returns a word of the product, given the same word of the first factor.
 pub inline fn Multiplier.apply(self, word: u64) -> u64 {
+  claim result == @applied(word)
+
   var product: u64 = 0
   match self {
     :by_byte(images) => for field in 0..8 {
@@ -135,6 +270,7 @@ pub inline fn Multiplier.apply(self, word: u64) -> u64 {
 
 pub inline fn Multiplier.multiply(self, first: [u64], edit product: [u64]) {
   require product.size == first.size
+  claim product == @times(first)
 
   for at, word in first { product[at] = @apply(word) }
 }

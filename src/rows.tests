@@ -6,8 +6,8 @@ fn check_against_model(degree: Degree, seed: u32) {
   layout = Layout(degree)
   a = model.shuffled(degree, edit rng)
   b = model.shuffled(degree, edit rng)
-  first = layout.pack(point => a[point])
-  second = layout.pack(point => b[point])
+  first = layout.pack(a)
+  second = layout.pack(b)
 
   product = layout.product(first, second)
   expect List.filled_by(degree, point => Int(layout.image(product, point))) == model.product(a, b)

@@ -270,3 +270,47 @@ proof fn never_meets(degree: Int, element: [Int], point: Int, earlier: Int, late
 
   if earlier > 0 { never_meets(degree, element, point, earlier - 1, later - 1) }
 }
+
+pub proof fn undoing_one_way_is_enough(degree: Int, element: [Int], undo: [Int]) {
+  require permutes(degree, element), undo.size == degree
+  require every point in 0..degree { undo[element[point]] == point }
+  claim are_inverses(degree, element, undo)
+
+  pigeonhole_in_range(element, image => image, 0, degree)
+  prove every image in 0..degree {
+    0 <= undo[image] < degree and element[undo[image]] == image
+  } by {
+    prove element.has(image)
+  }
+}
+
+pub proof fn only_the_identity_is_sorted(degree: Int, element: [Int]) {
+  require permutes(degree, element)
+  claim (element == unmoved(degree)) == every at in 1..degree { element[at - 1] <= element[at] }
+
+  if every at in 1..degree { element[at - 1] <= element[at] } {
+    prove every at in 0..degree { element[at] >= at }
+    prove every back in 0..degree { element[degree - 1 - back] <= degree - 1 - back }
+    prove every at in 0..degree { element[at] == at } by {
+      prove element[degree - 1 - (degree - 1 - at)] <= at
+    }
+  }
+}
+
+pub proof fn stays_put(degree: Int, moves: [List<Int>], element: [Int], point: Int) {
+  require is_reachable(degree, moves, element), 0 <= point < degree
+  require every move in moves { move.get(point) == point }
+  claim element.get(point) == point
+
+  prove every recipe: AnyRecipe {
+    if makes(degree, moves, recipe.moves, element) { element.get(point) == point }
+  } by {
+    recipe_leaves_put(degree, moves, recipe.moves, point)
+  }
+}
+
+proof fn recipe_leaves_put(degree: Int, moves: [List<Int>], recipe: [Int], point: Int) {
+  require is_recipe(moves.size, recipe), 0 <= point < degree
+  require every move in moves { move.get(point) == point }
+  claim made_by(degree, moves, recipe)[point] == point
+}
