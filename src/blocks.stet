@@ -4,6 +4,7 @@
 // place, and are the *members*. Each element is a member times its block's *leader*. So a move
 // carries a whole block to one other, and multiplies all of its members by the same member.
 import ./chain { Chain, Images, KeyImages }
+import ./groups { permutes }
 
 pub const max_members = 1024
 
@@ -21,6 +22,7 @@ pub type Blocks {
   split: Size,
   products: List<Member> = [],
 }
+  claim @chain.is_finished()
 
 // Returns how many key points it takes to pick a block of at most that size.
 pub fn split_for(chain: Chain, max_size: Size) -> Size {
@@ -30,6 +32,8 @@ pub fn split_for(chain: Chain, max_size: Size) -> Size {
 }
 
 pub fn Blocks.new(take chain: Chain, split: Size) -> Blocks {
+  proved require chain.is_finished()
+
   size = chain.size_fixing(split)
   var blocks = Blocks { count: chain.size_fixing(0) / size, size, split, chain }
   blocks.fill_products()
@@ -73,6 +77,7 @@ pub inline fn Blocks.prefetch_times(self, second: Member) {
 
 // Returns where a permutation is, or none if it isn't in the group.
 pub fn Blocks.place(self, images: [u16]) -> Place? {
+  proved require permutes(@chain.degree, images)
   claim if result is some(place) { @element(place) == images }
 
   @place_of_rank(try @chain.rank(images))
@@ -96,7 +101,7 @@ inline fn Blocks.key_of(self, rank: Size) -> KeyImages {
 inline fn Blocks.place_of_product(self, first: KeyImages, second: [u16]) -> Place {
   var key = first
   for at in 0..@chain.links.size { key[at] = second[first[at]] }
-  @place_of_rank(@chain.rank_prefix(key, @chain.links.size))
+  @place_of_rank(@chain.rank_of_key(key))
 }
 
 // The product of each block's leader with each of some elements, which are its factors.

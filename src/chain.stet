@@ -4,6 +4,9 @@
 // The key is settled if only the identity leaves all of its points in place, and the Schreier-Sims
 // method checks that. It makes a link for each key point, which lists where that point can be sent
 // while the earlier ones stay put. An element's *rank* has a digit for each link.
+import ./groups { all_permute, are_inverses, composed, is_reachable, permutes, unmoved }
+
+part proofs/chain
 
 // Item p is where point p goes.
 pub type Images = List<u16>
@@ -25,6 +28,17 @@ pub type Link {
   returners: List<Images>,
   digits: List<u16>,
 }
+  claim @point < @digits.size and @digits.size <= nowhere
+  claim @senders.size >= 1 and @senders[0] == unmoved(@digits.size)
+  claim @senders.size == @digits.count(digit => digit != nowhere)
+  claim @returners.size == @senders.size
+  claim every digit, sender in @senders {
+    sender.get(@point) is some(image) and @digits.get(image) == digit
+  }
+
+  claim every image, digit in @digits {
+    digit == nowhere or (@senders.get(digit) is some(sender) and sender.get(@point) == image)
+  }
 
 pub type Chain { pub readonly degree: u16, pub readonly links: List<Link> }
 
@@ -32,18 +46,138 @@ pub type Chain { pub readonly degree: u16, pub readonly links: List<Link> }
 // this.
 pub data Budget { elements: Size, senders: Size }
 
-pub fn identity(degree: u16) -> Images { List.filled_by(degree, point => u16(point)) }
+// The Schreier-Sims method has finished. The lemmas below say what follows from that.
+pub spec fn Chain.is_finished(self) -> Bool {
+  opaque
 
-pub fn product(first: [u16], second: [u16]) -> Images { first.map(point => second[point]) }
+  claim if result { @links.size <= max_key_points }
+
+  @links.size <= max_key_points and are_finished(@degree, @links, 0)
+}
+
+// Whether the permutation is in the chain's group.
+pub spec fn Chain.has(self, element: [Int]) -> Bool {
+  is_reachable(@degree, generators_at(@links, 0), element)
+}
+
+pub spec fn Chain.is_for(self, moves: [List<Int>]) -> Bool {
+  opaque
+
+  claim if result {
+    all_permute(@degree, moves) and @is_finished() and every move in moves { @has(move) }
+  }
+
+  all_permute(@degree, moves)
+    and @is_finished()
+    and all_reachable(@degree, generators_at(@links, 0), moves)
+    and all_reachable(@degree, moves, generators_at(@links, 0))
+}
+
+pub spec fn Chain.key_points(self) -> [Int] { @links.map(link => Int(link.point)) }
+
+pub spec fn Chain.rank_count(self) -> Int { count_from(@links, 0) }
+
+pub spec fn Chain.rank_of(self, element: [Int]) -> Int {
+  rank_from(@links, 0, composed(@key_points(), element))
+}
+
+pub spec fn Chain.with_rank(self, rank: Int) -> [Int] { element_from(@degree, @links, 0, rank) }
+
+// The chain's group is exactly what the moves can reach.
+pub proof fn has_what_is_reachable(chain: Chain, moves: [List<Int>], element: [Int]) {
+  require chain.is_for(moves)
+  claim chain.has(element) == is_reachable(chain.degree, moves, element)
+
+  unfold chain.is_for(moves)
+  unfold chain.is_finished()
+  generators = generators_at(chain.links, 0)
+  if chain.has(element) {
+    groups.reachable_through(chain.degree, moves, generators, element)
+  }
+
+  if is_reachable(chain.degree, moves, element) {
+    groups.reachable_through(chain.degree, generators, moves, element)
+  }
+}
+
+pub proof fn has_products(chain: Chain, a: [Int], b: [Int]) {
+  require chain.is_finished(), chain.has(a), chain.has(b)
+  claim chain.has(composed(a, b))
+
+  unfold chain.is_finished()
+  groups.product_is_reachable(chain.degree, generators_at(chain.links, 0), a, b)
+}
+
+// Each element has a rank of its own, so two are never merged.
+pub proof fn each_element_has_a_rank(chain: Chain, element: [Int]) {
+  require chain.is_finished(), chain.has(element)
+  claim permutes(chain.degree, element)
+  claim 0 <= chain.rank_of(element) < chain.rank_count()
+  claim chain.with_rank(chain.rank_of(element)) == element
+
+  unfold chain.is_finished()
+  sifts_if_reachable(chain.degree, chain.links, 0, element)
+  groups.reachable_permutes(chain.degree, generators_at(chain.links, 0), element)
+  rank_leads_back(chain.degree, chain.links, 0, element, 0)
+}
+
+// Each rank has an element of its own, so the count of ranks is the group's exact size.
+pub proof fn each_rank_has_an_element(chain: Chain, rank: Int) {
+  require chain.is_finished(), 0 <= rank < chain.rank_count()
+  claim chain.has(chain.with_rank(rank)) and permutes(chain.degree, chain.with_rank(rank))
+  claim chain.rank_of(chain.with_rank(rank)) == rank
+
+  unfold chain.is_finished()
+  element_leads_back(chain.degree, chain.links, 0, rank)
+  each_element_has_a_rank(chain, chain.with_rank(rank))
+}
+
+// No two elements share a key.
+pub proof fn key_is_settled(chain: Chain, a: [Int], b: [Int]) {
+  require chain.is_finished(), chain.has(a), chain.has(b)
+  require composed(chain.key_points(), a) == composed(chain.key_points(), b)
+  claim a == b
+
+  each_element_has_a_rank(chain, a)
+  each_element_has_a_rank(chain, b)
+}
+
+pub fn identity(degree: u16) -> Images {
+  claim result == unmoved(degree)
+
+  List.filled_by(degree, point => u16(point))
+}
+
+pub fn product(first: [u16], second: [u16]) -> Images {
+  claim result == composed(first, second)
+
+  first.map(point => second[point])
+}
 
 pub fn inverse(images: [u16]) -> Images {
+  claim if permutes(images.size, images) { are_inverses(images.size, images, result) }
+
   var sources = List.filled(images.size, u16(0))
-  for point, image in images { sources[image] = u16(point) }
+  for point, image in images {
+    invariant if permutes(images.size, images) {
+      every earlier in 0..point { sources[images[earlier]] == earlier }
+    }
+
+    sources[image] = u16(point)
+  }
+
+  proof if permutes(images.size, images) {
+    groups.undoing_one_way_is_enough(images.size, images, sources)
+  }
+
   sources
 }
 
 // Returns none if the key isn't settled, or the budget runs out.
 pub fn Chain.of(degree: u16, moves: [Images], key_points: [u16], budget: Budget) -> Chain? {
+  proved require all_permute(degree, moves)
+  claim if result is some(made) { made.is_for(moves) and made.degree == degree }
+
   if key_points.size > max_key_points { return none }
   links = key_points.map(point => {
     var digits = List.filled(degree, nowhere)
@@ -52,8 +186,18 @@ pub fn Chain.of(degree: u16, moves: [Images], key_points: [u16], budget: Budget)
   })
 
   var chain = Chain { degree, links }
-  for move in moves {
+  proof new_links_are_finished(degree, chain.links)
+  for at, move in moves {
+    invariant are_finished(degree, chain.links, 0)
+    invariant all_reachable(degree, generators_at(chain.links, 0), moves[..at])
+    invariant all_reachable(degree, moves, generators_at(chain.links, 0))
+
+    spec before = generators_at(chain.links, 0)
     if not chain.include(0, move, budget) { return none }
+    proof {
+      groups.move_is_reachable(degree, moves, at)
+      all_reachable_through(degree, generators_at(chain.links, 0), before, moves[..at])
+    }
   }
 
   chain
@@ -61,26 +205,99 @@ pub fn Chain.of(degree: u16, moves: [Images], key_points: [u16], budget: Budget)
 
 // Returns how many elements leave the first key points in place.
 pub fn Chain.size_fixing(self, points: Size) -> Size {
+  claim result == count_from(@links, points)
+
   var size = 1
-  for link in @links[points..] { size *= link.senders.size }
+  for at, link in @links[points..] {
+    invariant size * count_from(@links, points + at) == count_from(@links, points)
+
+    size *= link.senders.size
+  }
+
   size
 }
 
 // Extends the links from `depth` on to make an element that leaves the earlier key points in place.
 fn Chain.include(edit self, depth: Size, element: Images, budget: Budget) -> Bool {
-  if @can_make(depth, element) { return true }
+  proved require depth <= @links.size,
+    are_finished(@degree, @links, depth),
+    permutes(@degree, element)
+  claim @degree == old @degree and @links.size == old @links.size
+  claim every earlier in 0..depth { @links[earlier] == (old @links)[earlier] }
+  claim if result { are_finished(@degree, @links, depth) }
+  claim if result {
+    is_extended(@degree, generators_at(old @links, depth), element, generators_at(@links, depth))
+  }
+
+  proof extending(@degree, generators_at(@links, depth), element)
+  if @can_make(depth, element) {
+    proof reachable_if_sifts(@degree, @links, depth, element)
+    return true
+  }
+
   if depth == @links.size { return false }
 
+  spec before = @links[depth]
   @links[depth].generators.push(element)
   newest = @links[depth].generators.size - 1
   old_senders = @links[depth].senders.size
+  spec generators = @links[depth].generators
+  proof one_more_generator(
+    @degree,
+    before,
+    @links[depth],
+    element,
+    generators_at(@links, depth + 1),
+  )
   var digit = 0
   while digit < @links[depth].senders.size {
-    for generator in (if digit < old_senders { newest } else { 0 })..=newest {
+    invariant @degree == old @degree and @links.size == old @links.size and digit >= 0
+    invariant every earlier in 0..depth { @links[earlier] == (old @links)[earlier] }
+    invariant @links[depth].generators == generators and are_finished(@degree, @links, depth + 1)
+    invariant @links[depth].is_visited(
+      @degree,
+      generators_at(@links, depth + 1),
+      old_senders,
+      digit,
+      0,
+    )
+
+    for generator in (if digit < old_senders { newest } else { 0 })..newest + 1 {
+      invariant @degree == old @degree and @links.size == old @links.size
+      invariant every earlier in 0..depth { @links[earlier] == (old @links)[earlier] }
+      invariant @links[depth].generators == generators and are_finished(@degree, @links, depth + 1)
+      invariant @links[depth].is_visited(
+        @degree,
+        generators_at(@links, depth + 1),
+        old_senders,
+        digit,
+        generator,
+      )
+
+      spec (link, below) = (@links[depth], generators_at(@links, depth + 1))
       if @links[depth].visit(digit, generator) is some(fixer) {
+        proof round_trip_is_reachable(@degree, link, digit, generator)
         if not @include(depth + 1, fixer, budget) { return false }
-      } else if @exceeds(budget) {
-        return false
+        proof visited_by_round_trip(
+          @degree,
+          link,
+          below,
+          generators_at(@links, depth + 1),
+          old_senders,
+          digit,
+          generator,
+        )
+      } else {
+        if @exceeds(budget) { return false }
+        proof visited_by_new_sender(
+          @degree,
+          link,
+          @links[depth],
+          below,
+          old_senders,
+          digit,
+          generator,
+        )
       }
     }
 
@@ -97,7 +314,15 @@ fn Chain.exceeds(self, budget: Budget) -> Bool {
 // Follows a sender with a generator. If that reaches a new point, it becomes a sender too.
 // Otherwise, this adds the way back from there, and returns the round trip.
 fn Link.visit(edit self, digit: Size, generator: Size) -> Images? {
+  proved require @is_sound(@digits.size)
+  claim digit < old @senders.size and generator < @generators.size
+  claim match result {
+    some(fixer) => self == old self and @remainder(@step(digit, generator)) == fixer
+    none => @has_one_more_sender(old self, (old self).step(digit, generator))
+  }
+
   sender = product(@senders[digit], @generators[generator])
+  proof groups.product_permutes(@digits.size, @senders[digit], @generators[generator])
   reached = sender[@point]
   if @digits[reached] != nowhere { return product(sender, @returners[@digits[reached]]) }
   @digits[reached] = u16(@senders.size)
@@ -107,23 +332,44 @@ fn Link.visit(edit self, digit: Size, generator: Size) -> Images? {
 }
 
 fn Chain.can_make(self, depth: Size, element: [u16]) -> Bool {
+  proved require are_finished(@degree, @links, depth), permutes(@degree, element)
+  claim result == sifts(@links, depth, element)
+
   var rest = copy element
-  for link in @links[depth..] {
+  for at, link in @links[depth..] {
+    invariant permutes(@degree, rest)
+    invariant sifts(@links, depth + at, rest) == sifts(@links, depth, element)
+
+    spec before = rest
     returner = link.returners.get(link.digits[rest[link.point]]) else return false
     for edit point in rest { point = returner[point] }
+    prove rest == composed(before, returner)
+    proof groups.product_permutes(@degree, before, returner)
   }
 
+  proof groups.only_the_identity_is_sorted(@degree, rest)
   rest.is_sorted()
 }
 
-// Returns the first digits of the rank of the element that has this key. Some element has to.
-pub inline fn Chain.rank_prefix(self, take key: KeyImages, digit_count: Size) -> Size {
+// Returns the rank of the element that has this key. Some element has to.
+pub inline fn Chain.rank_of_key(self, take key: KeyImages) -> Size {
+  proved require @links.size <= max_key_points
+  claim result == rank_from(@links, 0, key[..@links.size])
+
   var rank = 0
-  for depth, link in @links[..digit_count] {
+  spec whole: [Int] = key[..@links.size]
+  spec var rest = whole
+  for depth, link in @links {
+    invariant rest.size == @links.size
+      and every later in depth..@links.size { key[later] == rest[later] }
+    invariant rank * count_from(@links, depth) + rank_from(@links, depth, rest)
+      == rank_from(@links, 0, whole)
+
     digit = link.digits[key[depth]]
     rank = rank * link.senders.size + digit
     returner = link.returners[digit]
-    for later in depth + 1..digit_count { key[later] = returner[key[later]] }
+    for later in depth + 1..@links.size { key[later] = returner[key[later]] }
+    spec rest = composed(rest, returner)
   }
 
   rank
@@ -131,28 +377,50 @@ pub inline fn Chain.rank_prefix(self, take key: KeyImages, digit_count: Size) ->
 
 // Returns the rank of any permutation, or none if it isn't in the group.
 pub fn Chain.rank(self, images: [u16]) -> Size? {
+  proved require @is_finished(), permutes(@degree, images)
   claim if result is some(rank) { @element(rank) == images }
+  claim (result is not none) == @has(images)
+  claim if result is some(rank) { rank == @rank_of(images) }
+
+  proof {
+    unfold @is_finished()
+    if @has(images) { sifts_if_reachable(@degree, @links, 0, images) }
+    if sifts(@links, 0, images) { reachable_if_sifts(@degree, @links, 0, images) }
+  }
 
   if not @can_make(0, images) { return none }
   var key: KeyImages = [0; max_key_points]
   for depth, link in @links { key[depth] = images[link.point] }
-  rank = @rank_prefix(key, @links.size)
+  prove key[..@links.size] == composed(@key_points(), images)
+  rank = @rank_of_key(key)
   if @element(rank) != images { panic("a settled key belongs to one element") }
   rank
 }
 
 // Replaces each point with where the element of that rank sends it.
 pub fn Chain.send(self, rank: Size, edit points: [u16]) {
+  proved require @is_finished(), every point in points { point < @degree }
+  claim points == composed(old points, @with_rank(rank))
+
   var rest = rank
-  for link in reverse @links {
+  for depth, link in reverse @links {
+    invariant rest == rank / count_from(@links, depth)
+    invariant points == composed(old points, element_from(@degree, @links, depth, rank))
+
     digit = rest % link.senders.size
     rest /= link.senders.size
+    proof one_more_sender(self, depth, rank, old points)
+    spec before = points
     if digit == 0 { continue }
     for edit point in points { point = link.senders[digit][point] }
+    prove points == composed(before, link.senders[digit])
   }
 }
 
 pub fn Chain.element(self, rank: Size) -> Images {
+  proved require @is_finished()
+  claim result == @with_rank(rank)
+
   var images = identity(@degree)
   @send(rank, edit images)
   images

@@ -8,6 +8,7 @@
 import parallel
 import ./blocks { Blocks, Member, Place, Steps }
 import ./chain { Chain, Images }
+import ./groups { permutes }
 
 pub const max_moves = 255
 
@@ -143,6 +144,8 @@ fn Ranked.part_bounds(self) -> List<Int> {
 
 // Returns the permutation's first recipe, or none if it hasn't been found.
 pub fn Ranked.first_recipe(self, images: [u16]) -> List<Size>? {
+  proved require permutes(@blocks.chain.degree, images)
+
   var place = try @blocks.place(chain.inverse(images)), recipe = List<Size>()
   while place.block != 0 or place.member != 0 {
     move = try Size.of(Int(@shape.mark(@marks_of(place.block), place.member)) - 1)

@@ -44,8 +44,15 @@ pub type Search {
   capacity: Capacity,
   current: Table,
 }
+  claim @layout.are_rows(@moves)
+  claim if @current is :ranked(marked) {
+    marked.blocks.chain.degree == @layout.degree
+      and marked.blocks.chain.is_for(@layout.all_unpacked(@moves))
+  }
 
 pub fn Search.new(layout: Layout, moves: [Row], capacity: Capacity) -> Search {
+  proved require layout.are_rows(moves)
+
   Search { layout, moves, capacity, current: :hashed(Elements(layout, moves, capacity)) }
 }
 
@@ -76,6 +83,10 @@ pub fn Search.run_and_visit<E>(edit self, visit: fn(Size, [u64]) fails E) {
 
 // Returns the blocks for a ranked table, if the key is settled, and one would fit and be quicker.
 fn Search.blocks_to_move_to(self) -> Blocks? {
+  claim if result is some(chosen) {
+    chosen.chain.degree == @layout.degree and chosen.chain.is_for(@layout.all_unpacked(@moves))
+  }
+
   :hashed(hashed) = @current else return none
   if @layout.degree > max_ranked_degree or @moves.size > ranked.max_moves { return none }
 
@@ -86,9 +97,8 @@ fn Search.blocks_to_move_to(self) -> Blocks? {
     senders: min(@size / 4, chain_bytes / (4 * @layout.degree)),
   }
 
-  moves = @moves.map(move => images_of(@layout, move))
   key_points = hashed.key.points.map(point => u16(point))
-  group = try Chain.of(u16(@layout.degree), moves, key_points, budget)
+  group = try Chain.of(u16(@layout.degree), @move_images(), key_points, budget)
 
   split = blocks.split_for(group, blocks.max_members)
   block_size = group.size_fixing(split)
@@ -104,12 +114,23 @@ fn Search.blocks_to_move_to(self) -> Blocks? {
 }
 
 fn Search.restart_ranked(edit self, take chosen: Blocks) {
+  proved require chosen.chain.degree == @layout.degree,
+    chosen.chain.is_for(@layout.all_unpacked(@moves))
+
   @current = :hashed(Elements(@layout, [], 1))  // Both tables might not fit in memory together.
-  @current = :ranked(Ranked(chosen, @moves.map(move => images_of(@layout, move)), @capacity))
+  @current = :ranked(Ranked(chosen, @move_images(), @capacity))
   (@size, @depth, @width, @last_width) = (1, 0, 1, 1)
 }
 
+fn Search.move_images(self) -> List<chain.Images> {
+  claim result == @layout.all_unpacked(@moves)
+
+  @moves.map(move => images_of(@layout, move))
+}
+
 fn images_of(layout: Layout, row: [u64]) -> chain.Images {
+  claim result == layout.unpacked(row)
+
   List.filled_by(layout.degree, point => u16(layout.image(row, point)))
 }
 
@@ -142,6 +163,8 @@ pub type Position = (Size, List<Size>)
 
 // Returns none if the permutation wasn't found.
 pub fn Search.position(self, row: [u64]) -> Position? {
+  proved require @layout.is_row(row)
+
   match @current {
     :hashed(hashed) => (try hashed.find(row), [])
     :ranked(marked) => {
