@@ -65,3 +65,35 @@ pub spec fn is_reachable(degree: Int, moves: [List<Int>], element: [Int]) -> Boo
 
   any recipe: AnyRecipe { makes(degree, moves, recipe.moves, element) }
 }
+
+// Some recipe makes the element in at most that many moves.
+pub spec fn is_within(degree: Int, moves: [List<Int>], element: [Int], distance: Int) -> Bool {
+  opaque
+
+  any recipe: AnyRecipe {
+    makes(degree, moves, recipe.moves, element) and recipe.moves.size <= distance
+  }
+}
+
+// Recipes are in order of length, and then as in a dictionary.
+pub spec fn precedes(a: [Int], b: [Int]) -> Bool {
+  claim if a.size < b.size { result }
+
+  b_last = b.last() else return false
+  a_last = a.last() else return true
+  precedes(a[..a.size - 1], b[..b.size - 1])
+    or (a[..a.size - 1] == b[..b.size - 1] and a_last < b_last)
+}
+
+pub spec fn is_made_before(degree: Int, moves: [List<Int>], element: [Int], recipe: [Int]) -> Bool {
+  opaque
+
+  any earlier: AnyRecipe {
+    makes(degree, moves, earlier.moves, element) and precedes(earlier.moves, recipe)
+  }
+}
+
+// An earlier recipe makes the same permutation.
+pub spec fn is_repeat(degree: Int, moves: [List<Int>], recipe: [Int]) -> Bool {
+  is_made_before(degree, moves, made_by(degree, moves, recipe), recipe)
+}
