@@ -49,6 +49,8 @@ spec fn table_bytes(layout: Layout, count: Int) -> Int { 8 * layout.words * coun
 
 // Starts with the identity.
 pub fn Elements.new(layout: Layout, moves: [Row], capacity: Capacity) -> Elements {
+  proved require layout.are_rows(moves)
+
   var elements = Elements {
     found: Found(layout, moves),
     key: KeyPoints(layout, moves),

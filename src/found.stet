@@ -22,6 +22,25 @@ pub data Brood { parent: u16, group: u16, moves: u16, parent_ending: Ending }
 // Products of neighboring parents, in order. `size` counts them.
 pub data Litter { first_parent: Size = 0, size: Size = 0, broods: List<Brood> = [] }
 
+pub spec fn is_set(bits: u16, bit: Int) -> Bool {
+  opaque
+
+  claim if result { 0 <= bit < brood_size and bits != 0 }
+
+  0 <= bit < brood_size and (bits >> bit) & 1 == 1
+}
+
+pub proof fn setting_a_bit(bits: u16, bit: Int) {
+  require 0 <= bit < brood_size
+  claim every other in 0..brood_size {
+    is_set(bits | (u16(1) <<% bit), other) == (other == bit or is_set(bits, other))
+  }
+
+  claim every other in 0..brood_size {
+    is_set(bits & ~(u16(1) <<% bit), other) == (other != bit and is_set(bits, other))
+  }
+}
+
 pub inline fn Brood.each_bit<E>(self, visit: fn(Int) fails E) {
   var left = @moves
   while left != 0 {
@@ -60,6 +79,8 @@ pub type Found {
 
 // Starts with the identity.
 pub fn Found.new(layout: Layout, moves: [Row]) -> Found {
+  proved require layout.are_rows(moves)
+
   Found {
     layout,
     moves,

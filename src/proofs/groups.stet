@@ -314,3 +314,82 @@ proof fn recipe_leaves_put(degree: Int, moves: [List<Int>], recipe: [Int], point
   require every move in moves { move.get(point) == point }
   claim made_by(degree, moves, recipe)[point] == point
 }
+
+pub proof fn precedes_in_turn(a: [Int], b: [Int], c: [Int]) {
+  require precedes(a, b), precedes(b, c)
+  claim precedes(a, c)
+
+  if a.size > 0
+      and precedes(a[..a.size - 1], b[..b.size - 1])
+      and precedes(b[..b.size - 1], c[..c.size - 1]) {
+    precedes_in_turn(a[..a.size - 1], b[..b.size - 1], c[..c.size - 1])
+  }
+}
+
+pub proof fn precedes_with_one_more(a: [Int], a_last: Int, b: [Int], b_last: Int) {
+  claim precedes(a + [a_last], b + [b_last]) == (precedes(a, b) or (a == b and a_last < b_last))
+
+  prove (a + [a_last])[..a.size] == a and (b + [b_last])[..b.size] == b
+}
+
+proof fn precedes_after(start: [Int], a: [Int], b: [Int]) {
+  require precedes(a, b)
+  claim precedes(start + a, start + b)
+
+  if a.size > 0 {
+    (most_a, most_b) = (a[..a.size - 1], b[..b.size - 1])
+    if precedes(most_a, most_b) { precedes_after(start, most_a, most_b) }
+    precedes_with_one_more(start + most_a, a[a.size - 1], start + most_b, b[b.size - 1])
+    prove start + a == start + most_a + [a[a.size - 1]]
+      and start + b == start + most_b + [b[b.size - 1]]
+  }
+}
+
+pub proof fn made_before(degree: Int, moves: [List<Int>], earlier: AnyRecipe, later: [Int]) {
+  require is_recipe(moves.size, earlier.moves), precedes(earlier.moves, later)
+  claim is_made_before(degree, moves, made_by(degree, moves, earlier.moves), later)
+
+  prove makes(degree, moves, earlier.moves, made_by(degree, moves, earlier.moves))
+}
+
+pub proof fn made_before_later_ones(
+  degree: Int,
+  moves: [List<Int>],
+  element: [Int],
+  a: [Int],
+  b: [Int],
+) {
+  require is_made_before(degree, moves, element, a), precedes(a, b)
+  claim is_made_before(degree, moves, element, b)
+
+  prove every earlier: AnyRecipe {
+    if makes(degree, moves, earlier.moves, element) and precedes(earlier.moves, a) {
+      is_made_before(degree, moves, element, b)
+    }
+  } by {
+    precedes_in_turn(earlier.moves, a, b)
+    made_before(degree, moves, earlier, b)
+  }
+}
+
+// A recipe is a repeat if its end is.
+pub proof fn ends_in_a_repeat(degree: Int, moves: [List<Int>], start: [Int], end: [Int]) {
+  require degree >= 0,
+    all_permute(degree, moves),
+    is_recipe(moves.size, start),
+    is_recipe(moves.size, end)
+  require is_repeat(degree, moves, end)
+  claim is_repeat(degree, moves, start + end)
+
+  prove every earlier: AnyRecipe {
+    if makes(degree, moves, earlier.moves, made_by(degree, moves, end))
+        and precedes(earlier.moves, end) {
+      is_repeat(degree, moves, start + end)
+    }
+  } by {
+    joined_recipes(degree, moves, start, end)
+    joined_recipes(degree, moves, start, earlier.moves)
+    precedes_after(start, earlier.moves, end)
+    made_before(degree, moves, AnyRecipe { moves: start + earlier.moves }, start + end)
+  }
+}
