@@ -8,7 +8,7 @@ import ./found { Found, Litter, Number, brood_size }
 import ./jobs
 import ./key { KeyPoints }
 import ./rows { Layout, Row }
-import ./slots { Arrivals, Clash, Likeness, Outcome, Slots }
+import ./slots { Arrivals, Clash, Judge, Likeness, Outcome, Slots }
 
 const word_bytes = 8
 const initial_room = 64
@@ -106,7 +106,7 @@ fn Elements.add_round(edit self, level_end: Size) {
     hash_products(@found, @key, @slots, @batches[at], edit arrivals)
   })
 
-  outcomes = @slots.enter(@arrivals[..count], (a, b) => compare(@found, @key, a, b))
+  outcomes = @slots.enter(@arrivals[..count], Comparer { found: @found, key: @key })
   clash = outcomes.filter_map(outcome => outcome.clash).min_by(clash => clash.number)
   jobs.each(edit @batches[..count], (_, edit batch) => drop_repeats(@found, outcomes, edit batch))
   for at in 0..count {
@@ -116,16 +116,36 @@ fn Elements.add_round(edit self, level_end: Size) {
   if clash is some(first) { @separate(first) } else { @found.resume_at(@found.products_start(end)) }
 }
 
-fn compare(found: Found, key: KeyPoints, a: Number, b: Number) -> Likeness {
-  claim (result is :same)
-    == every at in 0..found.layout.words { found.word(a, at) == found.word(b, at) }
+// Compares whole permutations, and only then their keys.
+type Comparer { found: read Found, key: read KeyPoints }
 
-  if found.is_same(a, b) { return :same }
-  if key.is_shared(found.permutation(a), found.permutation(b)) {
-    :same_key_only
-  } else {
-    :different
+Comparer is Judge {
+  spec fn likeness(self, number: Int, earlier: Int) -> Likeness {
+    (a, b) = (@found.named(number), @found.named(earlier))
+    if a == b { return :same }
+    if @key.key(@key.layout.unpacked(a)) == @key.key(@key.layout.unpacked(b)) {
+      :same_key_only
+    } else {
+      :different
+    }
   }
+
+  fn compare(self, number: Number, earlier: Number) -> Likeness {
+    if @found.is_same(number, earlier) { return :same }
+    if @key.is_shared(@found.permutation(number), @found.permutation(earlier)) {
+      :same_key_only
+    } else {
+      :different
+    }
+  }
+}
+
+// For elements that are known to have different keys.
+type Distinct {}
+
+Distinct is Judge {
+  spec fn likeness(self, _number: Int, _earlier: Int) -> Likeness { :different }
+  fn compare(self, _number: Number, _earlier: Number) -> Likeness { :different }
 }
 
 simd fn hash_products(
@@ -217,7 +237,7 @@ fn Elements.rehash(edit self) {
       }
     })
 
-    _ = @slots.enter(@arrivals[..count], (_, _) => :different)
+    _ = @slots.enter(@arrivals[..count], Distinct {})
   }
 }
 

@@ -91,7 +91,32 @@ pub fn Found.new(layout: Layout, moves: [Row]) -> Found {
   }
 }
 
+spec fn row_in(words: [u64], width: Int, index: Int) -> [u64] {
+  opaque
+
+  claim result.size == max(width, 0)
+  claim every at in 0..width { result[at] == (words.get(index * width + at) else 0) }
+
+  range_list(0, width).map(at => words.get(index * width + at) else 0)
+}
+
+// The row that a number stands for.
+pub spec fn Found.named(self, number: Int) -> [u64] {
+  opaque
+
+  claim result.size == @layout.words
+
+  product = number - @first_product
+  if product >= 0 and @stride > 0 and @multipliers.get(product % @stride) is some(multiplier) {
+    return multiplier.times(row_in(@words, @layout.words, product / @stride))
+  }
+
+  row_in(@words, @layout.words, number)
+}
+
 pub inline fn Found.row(self, index: Size) -> [u64] {
+  claim result == row_in(@words, @layout.words, index)
+
   @words[index * @layout.words..][..@layout.words]
 }
 
@@ -105,13 +130,13 @@ pub fn Found.renumber(edit self) { @first_product = @stored }
 
 pub fn Found.permutation(self, number: Number) -> Row {
   claim result.size == @layout.words
-  claim every at in 0..result.size { result[at] == @word(number, at) }
+  claim result == @named(number)
 
   List.filled_by(@layout.words, at => @word(number, at))
 }
 
 pub inline fn Found.is_same(self, a: Number, b: Number) -> Bool {
-  claim result == every at in 0..@layout.words { @word(a, at) == @word(b, at) }
+  claim result == (@named(a) == @named(b))
 
   for at in 0..@layout.words {
     if @word(a, at) != @word(b, at) { return false }
@@ -121,6 +146,8 @@ pub inline fn Found.is_same(self, a: Number, b: Number) -> Bool {
 }
 
 pub inline fn Found.word(self, number: Number, at: Size) -> u64 {
+  claim @named(number).size == @layout.words and @named(number).get(at) == result
+
   if number < @first_product { return @row(number)[at] }
   product = number - @first_product
   @multipliers[product % @stride].apply(@row(product / @stride)[at])

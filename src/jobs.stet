@@ -2,6 +2,13 @@
 // of a few elements each, and then calling on the other cores would cost more than the work.
 import parallel
 
+// They cut a list of that size into parts.
+pub spec fn are_bounds(bounds: [Int], size: Int) -> Bool {
+  bounds.size >= 1 and every later in 0..bounds.size {
+    every earlier in 0..later + 1 { 0 <= bounds[earlier] <= bounds[later] <= size }
+  }
+}
+
 pub inline fn each<T: Any>(edit items: [T], run: pure fn(Int, edit T)) {
   if items.size == 1 { run(0, edit items[0]) } else { items.parallel_each(run) }
 }

@@ -22,6 +22,8 @@ pub type KeyPoints {
 // A number for each of eight moves.
 pub type Octet = [u64; 8]
 
+pub spec fn KeyPoints.key(self, element: [Int]) -> [Int] { composed(@points, element) }
+
 spec fn are_codes(moves: [List<Int>], octets: Int, at: Int, codes: Octet) -> Bool {
   opaque
 

@@ -1,4 +1,23 @@
 // Numbers count from `first`, and two are the same if their hashes are.
+type ByHash { first: Size, hashes: [u64] }
+
+ByHash is Judge {
+  spec fn likeness(self, number: Int, earlier: Int) -> Likeness {
+    if @hashes.get(number - @first) == @hashes.get(earlier - @first) { :same } else { :different }
+  }
+
+  fn compare(self, number: Size, earlier: Size) -> Likeness {
+    if @hashes[number - @first] == @hashes[earlier - @first] { :same } else { :different }
+  }
+}
+
+type Lookalikes {}
+
+Lookalikes is Judge {
+  spec fn likeness(self, _number: Int, _earlier: Int) -> Likeness { :same_key_only }
+  fn compare(self, _number: Size, _earlier: Size) -> Likeness { :same_key_only }
+}
+
 fn check_entering(room: Room, first: Size, hashes: [u64]) {
   var slots = Slots(room, 0, first + hashes.size), arrivals = Arrivals()
   var expected = Map<u64, Int>(), repeats = List<Size>()
@@ -9,10 +28,7 @@ fn check_entering(room: Room, first: Size, hashes: [u64]) {
   }
 
   for _ in 0..2 {
-    outcomes = slots.enter([arrivals], (a, b) => {
-      if hashes[a - first] == hashes[b - first] { :same } else { :different }
-    })
-
+    outcomes = slots.enter([arrivals], ByHash { first, hashes })
     expect outcomes.flat_map(outcome => outcome.repeats).sorted() == repeats
     expect slots.buckets.sum(bucket => slots.shape.used(bucket)) == expected.size
     for hash, number in expected {
@@ -42,6 +58,6 @@ test "a shard stops at its first clash" {
   var slots = Slots(10, 0, 10), arrivals = Arrivals()
   arrivals.restart(slots, 5)
   for offset in 0..3 { arrivals.add(offset, 0) }
-  expect slots.enter([arrivals], (_, _) => :same_key_only)
-    == [Outcome { clash: Clash { number: 6, earlier: 5 } }]
+  [outcome] = slots.enter([arrivals], Lookalikes {}) else panic("there's one shard")
+  expect outcome.repeats.is_empty() and outcome.clash == Clash { number: 6, earlier: 5 }
 }
