@@ -4,9 +4,10 @@
 // one would, the key gains a point and the slots are rebuilt.
 //
 // Products are added in rounds, on all cores. The result is that of adding each one in turn.
-import ./found { Found, Litter, Number, brood_size }
+import ./found { Found, Number }
 import ./jobs
 import ./key { KeyPoints }
+import ./litters { Litter, brood_size }
 import ./rows { Layout, Row }
 import ./slots { Arrivals, Clash, Judge, Likeness, Outcome, Slots }
 
@@ -168,7 +169,7 @@ inline fn hash_broods<n>(found: Found, key: KeyPoints, litter: Litter, edit arri
     first_move = brood_size * u32(brood.group)
     hashes = key.product_hashes<n>(found.row(litter.first_parent + brood.parent), first_move / 8)
     offset = found.stride * brood.parent + first_move
-    brood.each_bit(bit => arrivals.add(offset + bit, hashes[bit / 8][bit % 8]))
+    for bit in brood.bits() { arrivals.add(offset + bit, hashes[bit / 8][bit % 8]) }
   }
 }
 
@@ -177,22 +178,22 @@ simd fn drop_repeats(found: Found, outcomes: [Outcome], edit batch: Litter) {
   first = found.products_start(batch.first_parent)
   for outcome in outcomes {
     for number in outcome.repeats[outcome.repeats.partition_point(number => number < first)..] {
-      edit brood = batch.broods.get((number - first) / brood_size) else break
-      brood.moves &= ~(u16(1) << ((number - first) % brood_size))
+      if number - first >= brood_size * batch.broods.size { break }
+      batch.drop(number - first)
     }
   }
 
-  batch.broods.retain(brood => brood.moves != 0)
-  batch.size = batch.broods.sum(brood => brood.moves.count_ones())
+  batch.tidy(proof_only(found.stride))
 }
 
 // Adds a batch's new products, as far as the one that clashed. Returns false if one doesn't fit.
 fn Elements.add_batch(edit self, at: Size, clashed: Number?) -> Bool {
   var litter = @batches[at]
-  if clashed is some(last) { _ = @found.cut(edit litter, (_, number) => number > last) }
+  first = @found.products_start(0)
+  if clashed is some(last) { _ = litter.cut(@found.stride, litter.size, last - first + 1) }
   vacancies = @capacity - @found.size
   if litter.size > vacancies {
-    @first_refused = @found.cut(edit litter, (count, _) => count == vacancies)
+    @first_refused = litter.cut(@found.stride, vacancies, Int.max_value()).map(turn => first + turn)
   }
 
   @found.add(litter)

@@ -4,8 +4,8 @@
 // dictionary. Every ending of a first recipe is a first recipe too, or swapping it for an earlier
 // one would improve the whole. So once `b a` has turned out to equal `a b`, no recipe that ends in
 // `b a` needs to be tried. A small search near the identity collects such endings.
-import ./found { brood_size, is_set }
 import ./groups { all_permute, is_made_before, is_recipe, is_repeat, made_by, precedes }
+import ./litters { brood_size, is_set }
 import ./rows { Layout, Multiplier, Row }
 
 part proofs/endings
@@ -195,7 +195,7 @@ fn fresh_bits(next: [Ending?], move_count: Size, group_count: Size, at: Size) ->
     }
 
     move = first_move + bit
-    proof found.setting_a_bit(bits, bit)
+    proof litters.setting_a_bit(bits, bit)
     if move < move_count and next[ending * move_count + move] is not none { bits |= u16(1) << bit }
   }
 

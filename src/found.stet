@@ -6,52 +6,13 @@
 import ./endings { Ending, Endings }
 import ./jobs
 import ./lanes { Lanes }
+import ./litters { Brood, Litter, brood_size }
 import ./orders { Census, OrderCount }
 import ./rows { Layout, Multiplier, Row }
 import ./slots
 
-pub const brood_size = 16
-
 // About this many words of rows are a job for one core.
 const job_words = 1 << 16
-
-// Some products of one parent, which is counted from its litter's first. Bit b of `moves` stands
-// for move brood_size * group + b. This is no larger than a row, so waiting costs no extra memory.
-pub data Brood { parent: u16, group: u16, moves: u16, parent_ending: Ending }
-
-// Products of neighboring parents, in order. `size` counts them.
-pub data Litter { first_parent: Size = 0, size: Size = 0, broods: List<Brood> = [] }
-
-pub spec fn is_set(bits: u16, bit: Int) -> Bool {
-  opaque
-
-  claim if result { 0 <= bit < brood_size and bits != 0 }
-
-  0 <= bit < brood_size and (bits >> bit) & 1 == 1
-}
-
-pub proof fn setting_a_bit(bits: u16, bit: Int) {
-  require 0 <= bit < brood_size
-  claim every other in 0..brood_size {
-    is_set(bits | (u16(1) <<% bit), other) == (other == bit or is_set(bits, other))
-  }
-
-  claim every other in 0..brood_size {
-    is_set(bits & ~(u16(1) <<% bit), other) == (other != bit and is_set(bits, other))
-  }
-}
-
-pub inline fn Brood.each_bit<E>(self, visit: fn(Int) fails E) {
-  var left = @moves
-  while left != 0 {
-    visit(left.trailing_zeros())
-    left &= left - 1
-  }
-}
-
-pub inline fn Brood.each_move<E>(self, visit: fn(Int) fails E) {
-  @each_bit(bit => visit(brood_size * Int(@group) + bit))
-}
 
 // A number names a permutation that can be worked out from the rows. Below `first_product`, it's
 // the index of a row. From there on it counts products, by parent and then by move, with `stride`
@@ -153,31 +114,11 @@ pub inline fn Found.word(self, number: Number, at: Size) -> u64 {
   @multipliers[product % @stride].apply(@row(product / @stride)[at])
 }
 
-// Ends the litter before the first product that passes the test, and returns that one's number. The
-// test gets how many come before a product, and its number.
-pub fn Found.cut(self, edit litter: Litter, is_past_end: fn(Size, Number) -> Bool) -> Number? {
-  var first_dropped: Number? = none, size = 0
-  for edit brood in litter.broods {
-    first = @products_start(litter.first_parent + brood.parent) + brood_size * Int(brood.group)
-    var kept: u16 = 0
-    brood.each_bit(bit => {
-      if first_dropped is none and is_past_end(size, first + bit) { first_dropped = first + bit }
-      if first_dropped is none { (kept, size) = (kept | (u16(1) << bit), size + 1) }
-    })
-
-    brood.moves = kept
-  }
-
-  litter.broods.retain(brood => brood.moves != 0)
-  litter.size = size
-  first_dropped
-}
-
 pub fn Found.add(edit self, take litter: Litter) {
   if litter.size == 0 { return }
   @size += litter.size
   if @waiting.last() is some(last) and @should_join(last, litter) {
-    @waiting[@waiting.size - 1].append(litter)
+    @waiting[@waiting.size - 1].append(litter, proof_only(@stride))
   } else {
     @waiting.push_back(litter)
   }
@@ -189,14 +130,6 @@ fn Found.should_join(self, first: Litter, second: Litter) -> Bool {
   last_parent = second.first_parent + second.broods[second.broods.size - 1].parent
   first.size + second.size <= @rows_per_job() / 8
     and (last_parent + 1 - first.first_parent) * @stride <= slots.offset_limit
-}
-
-fn Litter.append(edit self, later: Litter) {
-  @size += later.size
-  @broods.reserve_exact(later.broods.size)
-  for brood in later.broods {
-    @broods.push(Brood { ..brood, parent: u16(later.first_parent + brood.parent - @first_parent) })
-  }
 }
 
 // The spare room takes no memory until it's written to. The list grows in place, since the runtime
@@ -232,18 +165,18 @@ pub fn Found.store(edit self, count: Size) {
   @upcoming.remove_range(0, @upcoming.size - (@stored - @multiplied))
   width = @layout.words
   used = @stored * width
-  var litters = List<Litter>(), bounds: List<Int> = [0]
+  var due = List<Litter>(), bounds: List<Int> = [0]
   while @stored < count {
     litter = @waiting.pop_front() else panic("each element is stored or waiting")
     @stored += litter.size
     bounds.push(@stored * width - used)
-    litters.push(litter)
+    due.push(litter)
   }
 
   @words.grow_to(@stored * width, 0)
   new_endings = @words.edit_split(used, (edit parents, edit products) => {
-    jobs.map_parts(edit products, bounds, litters.size == 1, (at, edit part) => {
-      litters[at].multiply(parents, @multipliers, @endings, edit part)
+    jobs.map_parts(edit products, bounds, due.size == 1, (at, edit part) => {
+      multiply(due[at], parents, @multipliers, @endings, edit part)
     })
   })
 
@@ -251,17 +184,17 @@ pub fn Found.store(edit self, count: Size) {
 }
 
 // Writes the products' rows, and returns their endings.
-simd fn Litter.multiply(
-  self,
+simd fn multiply(
+  litter: Litter,
   parents: [u64],
   multipliers: [Multiplier],
   known: Endings,
   edit products: [u64],
 ) -> List<Ending> {
-  width = products.size / @size
-  var reached = List.filled(@size, endings.empty), next = 0
-  for brood in @broods {
-    parent = parents.chunk(@first_parent + brood.parent, width)
+  width = products.size / litter.size
+  var reached = List.filled(litter.size, endings.empty), next = 0
+  for brood in litter.broods {
+    parent = parents.chunk(litter.first_parent + brood.parent, width)
     brood.each_move(move => {
       multipliers[move].multiply(parent, edit products.chunk(next, width))
       reached[next] = known.after(brood.parent_ending, move)
