@@ -6,10 +6,13 @@
 import ./endings { Ending, Endings }
 import ./jobs
 import ./lanes { Lanes }
-import ./litters { Brood, Litter, brood_size }
+import ./litters { Brood, Litter, bits_of, brood_size }
 import ./orders { Census, OrderCount }
 import ./rows { Layout, Multiplier, Row }
 import ./slots
+import ./turns { Turns }
+
+part proofs/found
 
 // About this many words of rows are a job for one core.
 const job_words = 1 << 16
@@ -18,6 +21,21 @@ const job_words = 1 << 16
 // the index of a row. From there on it counts products, by parent and then by move, with `stride`
 // numbers for each parent.
 pub type Number = Size
+
+// The moves, prepared for multiplying. `turns` is the plain search that they make.
+type Factors {
+  layout: Layout,
+  multipliers: List<Multiplier>,
+  endings: Endings,
+  moves: ProofOnly<List<Row>>,
+  turns: ProofOnly<Turns>,
+}
+  claim @layout.are_rows(@moves)
+    and @turns.degree == @layout.degree
+    and @turns.moves == @layout.all_unpacked(@moves)
+  claim @multipliers.size == @moves.size
+  claim every move, multiplier in @multipliers { multiplier.is_for(@layout, @moves[move]) }
+  claim @endings.is_for(@turns.degree, @turns.moves)
 
 // The first `stored` elements have rows, end to end in `words`, and the others are `waiting`. The
 // first `multiplied` have had their turn. `upcoming` has the endings of the last rows, as far back
@@ -30,36 +48,26 @@ pub type Found {
   pub readonly stored: Size = 1,
   pub readonly multiplied: Size = 0,
   pub readonly waiting: Deque<Litter> = Deque(),
-  multipliers: List<Multiplier>,
-  endings: Endings,
+  pub readonly first_product: Number = 1,
+  pub readonly turns: ProofOnly<Turns>,
+  factors: Factors,
   words: List<u64>,
   upcoming: List<Ending> = [endings.empty],
-  first_product: Number = 1,
   moves_done: Size = 0,  // How far the next element's turn had got when it was interrupted.
 }
+  claim @factors.layout == @layout and @factors.moves == @moves and @factors.turns == @turns
+  claim @turns.stride == @stride
+    and @stride == brood_size * max(@moves.size, 1).ceil_div(brood_size)
+  claim 1 <= @first_product
+    and @first_product <= @stored
+    and @stored <= @size
+    and @moves_done < @stride
+  // It holds the first `size` elements of the plain search, in order, and nothing else.
+  claim @factors.are_rows(@words, 0, @stored)
+  claim @factors.are_litters(@waiting.items(), @stored, @size)
+  claim @upcoming.size <= @stored and @factors.are_endings(@upcoming, @stored - @upcoming.size)
 
-// Starts with the identity.
-pub fn Found.new(layout: Layout, moves: [Row]) -> Found {
-  proved require layout.are_rows(moves)
-
-  Found {
-    layout,
-    moves,
-    stride: max(moves.size, 1).round_up(brood_size),
-    multipliers: moves.map(move => layout.multiplier(move)),
-    endings: Endings(layout, moves),
-    words: layout.identity(),
-  }
-}
-
-spec fn row_in(words: [u64], width: Int, index: Int) -> [u64] {
-  opaque
-
-  claim result.size == max(width, 0)
-  claim every at in 0..width { result[at] == (words.get(index * width + at) else 0) }
-
-  range_list(0, width).map(at => words.get(index * width + at) else 0)
-}
+pub spec fn Found.next_turn(self) -> Int { @multiplied * @stride + @moves_done }
 
 // The row that a number stands for.
 pub spec fn Found.named(self, number: Int) -> [u64] {
@@ -68,16 +76,50 @@ pub spec fn Found.named(self, number: Int) -> [u64] {
   claim result.size == @layout.words
 
   product = number - @first_product
-  if product >= 0 and @stride > 0 and @multipliers.get(product % @stride) is some(multiplier) {
+  if product >= 0 and @factors.multipliers.get(product % @stride) is some(multiplier) {
     return multiplier.times(row_in(@words, @layout.words, product / @stride))
   }
 
   row_in(@words, @layout.words, number)
 }
 
-pub inline fn Found.row(self, index: Size) -> [u64] {
-  claim result == row_in(@words, @layout.words, index)
+// Its broods have their parents' endings.
+pub spec fn Found.is_own(self, litter: Litter) -> Bool { @factors.is_own(litter) }
 
+// It's the same search, and numbers mean what they did.
+pub spec fn Found.continues(self, earlier: Found) -> Bool {
+  @factors == earlier.factors and @first_product == earlier.first_product
+}
+
+// Starts with the identity.
+pub fn Found.new(layout: Layout, moves: [Row]) -> Found {
+  proved require layout.are_rows(moves)
+  claim result.layout == layout
+    and result.moves == moves
+    and result.size == 1
+    and result.next_turn() == 0
+
+  stride = max(moves.size, 1).round_up(brood_size)
+  plain: ProofOnly<Turns> =
+    proof_only(Turns { degree: layout.degree, moves: layout.all_unpacked(moves), stride })
+  factors = Factors {
+    layout,
+    multipliers: moves.map(move => layout.multiplier(move)),
+    endings: Endings(layout, moves),
+    moves: proof_only(moves),
+    turns: plain,
+  }
+
+  words = layout.identity()
+  proof factors.one_row(words, 0)
+  Found { layout, moves, stride, turns: plain, factors, words }
+}
+
+pub inline fn Found.row(self, index: Size) -> [u64] {
+  claim index < @stored and result == row_in(@words, @layout.words, index)
+  claim @layout.is_row(result) and @layout.unpacked(result) == @turns.element(index)
+
+  proof @factors.row_at(@words, @stored, index)
   @words[index * @layout.words..][..@layout.words]
 }
 
@@ -111,17 +153,28 @@ pub inline fn Found.word(self, number: Number, at: Size) -> u64 {
 
   if number < @first_product { return @row(number)[at] }
   product = number - @first_product
-  @multipliers[product % @stride].apply(@row(product / @stride)[at])
+  @factors.multipliers[product % @stride].apply(@row(product / @stride)[at])
 }
 
 pub fn Found.add(edit self, take litter: Litter) {
+  proved require @is_own(litter), litter.turns(@stride).size == litter.size
+  proved require @turns.find_in_order(litter.turns(@stride), @size)
+  claim @size == old @size + litter.size
+
   if litter.size == 0 { return }
-  @size += litter.size
+  size = @size + litter.size
+  spec before = @waiting.items()
   if @waiting.last() is some(last) and @should_join(last, litter) {
-    @waiting[@waiting.size - 1].append(litter, proof_only(@stride))
+    var joined = @waiting.pop_back() else panic("there's a last one")
+    joined.append(litter, proof_only(@stride))
+    proof @factors.joining(before, litter, joined, @stored, @size)
+    @waiting.push_back(joined)
   } else {
+    proof @factors.one_more_litter(before, litter, @stored, @size)
     @waiting.push_back(litter)
   }
+
+  @size = size
 }
 
 // If nearly all products are repeats, a litter may have so few that it would cost more than their
@@ -138,68 +191,214 @@ pub fn Found.make_room(edit self, room: Size) {
   @words.reserve_exact(room * @layout.words - @words.size)
 }
 
+// The batch has each of these parents' products that's still to come, unless it's a sure repeat.
+pub spec fn Found.is_batch(self, batch: Litter, start: Int, end: Int) -> Bool {
+  batch.first_parent == start
+    and batch.is_whole(@stride)
+    and @is_own(batch)
+    and @turns.are_worth_trying(
+      batch.turns(@stride),
+      max(start * @stride, @next_turn()),
+      end * @stride,
+    )
+}
+
 // Gives the batch a brood for each parent in the range and each group of moves, even an empty one.
 pub fn Found.list_products(self, start: Size, end: Size, edit batch: Litter) {
+  proved require start >= @multiplied
+  claim @is_batch(batch, start, end)
+
   batch.first_parent = start
   batch.broods.clear()
-  for parent, parent_ending in @upcoming.last_items(@stored - start)[..end - start] {
-    for group, moves in @endings.fresh_moves(parent_ending) {
-      batch.broods.push(Brood { parent: u16(parent), group: u16(group), moves, parent_ending })
+  for parent, parent_ending in @upcoming[start - (@stored - @upcoming.size)..][..end - start] {
+    invariant batch.first_parent == start
+      and batch.broods.size == parent * @factors.endings.group_count
+    invariant every at, brood in batch.broods { @factors.is_fresh(start, at, brood, 0) }
+
+    prove @factors.endings.fits(parent_ending, @turns.recipe(start + parent))
+    for group, moves in @factors.endings.fresh_moves(parent_ending) {
+      invariant batch.first_parent == start
+        and batch.broods.size == parent * @factors.endings.group_count + group
+      invariant every at, brood in batch.broods { @factors.is_fresh(start, at, brood, 0) }
+
+      brood = Brood { parent: u16(parent), group: u16(group), moves, parent_ending }
+      proof @factors.fresh_brood(start, batch.broods.size, brood)
+      batch.broods.push(brood)
     }
   }
 
-  if start != @multiplied { return }
-  for move in 0..@moves_done {
-    batch.broods[move / brood_size].moves &= ~(u16(1) << (move % brood_size))
+  spec count = batch.broods.size
+  done = if start == @multiplied { @moves_done } else { 0 }
+  for move in 0..done {
+    invariant batch.first_parent == start and batch.broods.size == count
+    invariant every at, brood in batch.broods { @factors.is_fresh(start, at, brood, move) }
+
+    spec before = batch
+    batch.drop(move)
+    proof @factors.one_more_done(before, batch, move)
   }
+
+  proof @lists_a_batch(batch, end, done)
 }
 
 // Records that every product before this one has had its turn.
 pub fn Found.resume_at(edit self, next: Number) {
+  proved require next >= @first_product
+  claim @next_turn() == next - @first_product
+
   @multiplied = (next - @first_product) / @stride
   @moves_done = (next - @first_product) % @stride
 }
 
 // Gives rows to at least the first `count` elements.
 pub fn Found.store(edit self, count: Size) {
-  @upcoming.remove_range(0, @upcoming.size - (@stored - @multiplied))
+  claim @stored >= count and @stored >= old @stored
+
   width = @layout.words
-  used = @stored * width
-  var due = List<Litter>(), bounds: List<Int> = [0]
-  while @stored < count {
-    litter = @waiting.pop_front() else panic("each element is stored or waiting")
-    @stored += litter.size
-    bounds.push(@stored * width - used)
+  var due = List<Litter>(), bounds: List<Int> = [0], stored = @stored
+  var waiting = replace(edit @waiting, Deque())
+  while stored < count {
+    invariant @factors.are_litters(waiting.items(), stored, @size) and stored >= @stored
+    invariant @factors.are_due(due, bounds, @stored, stored)
+
+    spec before = waiting.items()
+    litter = waiting.pop_front() else panic("each element is stored or waiting")
+    proof {
+      @factors.first_litter(before, stored, @size)
+      @factors.one_more_due(due, bounds, litter, @stored, stored)
+    }
+
+    stored += litter.size
+    bounds.push((stored - @stored) * width)
     due.push(litter)
   }
 
-  @words.grow_to(@stored * width, 0)
-  new_endings = @words.edit_split(used, (edit parents, edit products) => {
-    jobs.map_parts(edit products, bounds, due.size == 1, (at, edit part) => {
-      multiply(due[at], parents, @multipliers, @endings, edit part)
-    })
+  spec parents = @words
+  @words.grow_to(stored * width, 0)
+  first = @stored
+  new_endings = @words.edit_split(first * width, (edit old_rows, edit products) => {
+    prove old_rows == parents
+    @factors.multiply_all(due, bounds, old_rows, edit products, first, stored)
   })
 
-  for part in new_endings { @upcoming.extend(part) }
+  proof @factors.joined_rows(parents, @words[first * width..], 0, first, stored - first)
+  prove @words == parents + @words[first * width..]
+  @upcoming.remove_range(0, @upcoming.size - (@stored - @multiplied))
+  @upcoming.extend(new_endings)
+  (@stored, @waiting) = (stored, waiting)
+}
+
+// Writes the rows of the elements from `first` to `end`, and returns their endings.
+fn Factors.multiply_all(
+  self,
+  due: [Litter],
+  bounds: [Int],
+  parents: [u64],
+  edit products: [u64],
+  first: Size,
+  end: Size,
+) -> List<Ending> {
+  proved require @are_due(due, bounds, first, end), @are_rows(parents, 0, first)
+  proved require products.size == (end - first) * @layout.words
+  claim @are_rows(products, first, end - first)
+    and result.size == end - first
+    and @are_endings(result, first)
+
+  spec var done: [List<Ending>] = []
+  parts = jobs.map_parts(edit products, bounds, due.size == 1, (at, edit part) => {
+    invariant done.size == at
+    invariant every other in 0..at {
+      @are_rows(
+        products[bounds[other]..bounds[other + 1]],
+        first + size_of(due[..other]),
+        due[other].size,
+      )
+    }
+
+    invariant every other in 0..at {
+      done[other].size == due[other].size
+        and @are_endings(done[other], first + size_of(due[..other]))
+    }
+
+    reached = @multiply(due[at], parents, edit part)
+    spec done = done + [reached]
+    reached
+  })
+
+  var reached = List<Ending>()
+  reached.reserve_exact(end - first)
+  for at, part in parts {
+    invariant reached.size == size_of(due[..at]) and @are_endings(reached, first)
+    invariant @are_rows(products[..bounds[at]], first, size_of(due[..at]))
+
+    proof @joined_rows(
+      products[..bounds[at]],
+      products[bounds[at]..bounds[at + 1]],
+      first,
+      size_of(due[..at]),
+      due[at].size,
+    )
+    prove products[..bounds[at + 1]]
+      == products[..bounds[at]] + products[bounds[at]..bounds[at + 1]]
+    reached.extend(part)
+  }
+
+  prove parts.size == due.size
+    and due[..parts.size] == due
+    and products[..bounds[due.size]] == products
+  reached
 }
 
 // Writes the products' rows, and returns their endings.
-simd fn multiply(
+simd fn Factors.multiply(
+  self,
   litter: Litter,
   parents: [u64],
-  multipliers: [Multiplier],
-  known: Endings,
   edit products: [u64],
 ) -> List<Ending> {
-  width = products.size / litter.size
+  spec first = @first_index(litter)
+  proved require @is_litter(litter, first), @are_rows(parents, 0, parents.size / @layout.words)
+  proved require products.size == litter.size * @layout.words
+  claim @are_rows(products, first, litter.size)
+    and result.size == litter.size
+    and @are_endings(result, first)
+
+  width = @layout.words
   var reached = List.filled(litter.size, endings.empty), next = 0
-  for brood in litter.broods {
+  for at, brood in litter.broods {
+    invariant next == litters.count_in(litter.broods[..at]) and 0 <= next <= litter.size
+    invariant @are_rows(products[..next * width], first, next)
+      and @are_endings(reached[..next], first)
+
     parent = parents.chunk(litter.first_parent + brood.parent, width)
-    brood.each_move(move => {
-      multipliers[move].multiply(parent, edit products.chunk(next, width))
-      reached[next] = known.after(brood.parent_ending, move)
+    proof {
+      litters.turns_of_a_brood(litter.first_parent, @turns.stride, litter.broods, at)
+      @row_at(parents, parents.size / width, litter.first_parent + brood.parent)
+    }
+
+    for count, bit in brood.bits() {
+      invariant count <= bits_of(brood.moves).size
+        and _rest.remaining() == bits_of(brood.moves)[count..]
+      invariant next == litters.count_in(litter.broods[..at]) + count
+      invariant @are_rows(products[..next * width], first, next)
+        and @are_endings(reached[..next], first)
+
+      move = brood_size * Int(brood.group) + bit
+      prove bit == bits_of(brood.moves)[count]
+      proof @child(
+        parent,
+        brood.parent_ending,
+        litter.first_parent + brood.parent,
+        move,
+        first + next,
+      )
+      spec before = products[..next * width]
+      @multipliers[move].multiply(parent, edit products.chunk(next, width))
+      reached[next] = @endings.after(brood.parent_ending, move)
+      proof @joined_rows(before, @multipliers[move].times(parent), first, next, 1)
+      prove products[..(next + 1) * width] == before + @multipliers[move].times(parent)
       next += 1
-    })
+    }
   }
 
   reached
@@ -258,7 +457,7 @@ fn Found.count_products(self, edit census: Census, litter: Litter) {
   var product = @layout.identity()
   for brood in litter.broods {
     brood.each_move(move => {
-      @multipliers[move].multiply(@row(litter.first_parent + brood.parent), edit product)
+      @factors.multipliers[move].multiply(@row(litter.first_parent + brood.parent), edit product)
       census.add(1, point => @layout.image(product, point))
     })
   }

@@ -4,6 +4,8 @@
 // Each product has a *turn*. They go by parent and then by move, with `stride` for each parent.
 import ./groups { AnyRecipe, composed, is_reachable, is_recipe, made_by, precedes }
 
+import ./litters { lists, rises }
+
 part proofs/turns
 
 pub spec data Turns { degree: Int, moves: List<List<Int>>, stride: Int }
@@ -93,6 +95,20 @@ pub spec fn Turns.is_new(self, turn: Int) -> Bool {
 
 // Every element that has been found has had all of its turns.
 pub spec fn Turns.is_over(self, turn: Int) -> Bool { turn >= @count(turn) * @stride }
+
+// These turns find the elements from that index on, one each.
+pub spec fn Turns.find_in_order(self, list: [Int], first: Int) -> Bool {
+  every at, turn in list { @is_new(turn) and @count(turn) == first + at }
+}
+
+// These turns rise, and have moves. They're in the range, and include all of its new ones.
+pub spec fn Turns.are_worth_trying(self, list: [Int], start: Int, end: Int) -> Bool {
+  rises(list)
+    and (every turn in list { start <= turn < end and @move(turn) < @moves.size })
+    and every turn in start..end {
+      if @is_new(turn) { lists(list, turn) }
+    }
+}
 
 // No element is found twice.
 pub proof fn elements_differ(turns: Turns, turn: Int, earlier: Int, later: Int) {
