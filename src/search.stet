@@ -45,6 +45,9 @@ pub type Search {
   current: Table,
 }
   claim @layout.are_rows(@moves)
+  claim if @current is :hashed(hashed) {
+    hashed.is_sound() and hashed.found.layout == @layout and hashed.found.moves == @moves
+  }
   claim if @current is :ranked(marked) {
     marked.blocks.chain.degree == @layout.degree
       and marked.blocks.chain.is_for(@layout.all_unpacked(@moves))
@@ -117,8 +120,9 @@ fn Search.restart_ranked(edit self, take chosen: Blocks) {
   proved require chosen.chain.degree == @layout.degree,
     chosen.chain.is_for(@layout.all_unpacked(@moves))
 
+  moves = @move_images()
   @current = :hashed(Elements(@layout, [], 1))  // Both tables might not fit in memory together.
-  @current = :ranked(Ranked(chosen, @move_images(), @capacity))
+  @current = :ranked(Ranked(chosen, moves, @capacity))
   (@size, @depth, @width, @last_width) = (1, 0, 1, 1)
 }
 

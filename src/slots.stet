@@ -219,12 +219,19 @@ pub fn Slots.clear(edit self) {
   (@shape, @entered) = (emptied, proof_only([]))
 }
 
-// Returns a number that may have the hash, and passes the test.
-pub fn Slots.find(self, hash: u64, is_wanted: pure fn(Size) -> Bool) -> Size? {
-  claim if result is some(number) { is_wanted(number) and has_number(@entered, number) }
+// What a lookup is for.
+pub trait Target {
+  spec is_named_by(self, number: Int) -> Bool
+  matches(self, number: Size) -> Bool
+    claim result == @is_named_by(number)
+}
+
+// Returns a number that was entered and names the target. It finds one if any has the hash.
+pub fn Slots.find<T: Target>(self, hash: u64, target: T) -> Size? {
+  claim if result is some(number) { target.is_named_by(number) and has_number(@entered, number) }
   claim if result is none {
     every number: Size {
-      if @entered.has(arrival(number, hash)) { not is_wanted(number) }
+      if @entered.has(arrival(number, hash)) { not target.is_named_by(number) }
     }
   }
 
@@ -234,7 +241,7 @@ pub fn Slots.find(self, hash: u64, is_wanted: pure fn(Size) -> Bool) -> Size? {
   proof @shape.probing(shard, at, @entered, hash)
   for step in 0..shard.size {
     invariant every number: Size {
-      if @shape.is_met(shard, home, tag, number, step) { not is_wanted(number) }
+      if @shape.is_met(shard, home, tag, number, step) { not target.is_named_by(number) }
     }
 
     bucket = shard[probed(home, step, shard.size)]
@@ -242,12 +249,12 @@ pub fn Slots.find(self, hash: u64, is_wanted: pure fn(Size) -> Bool) -> Size? {
       invariant every earlier in 0..slot {
         earlier < bucket_slots
           and if @shape.is_tagged(bucket, earlier, tag) {
-            not is_wanted(@shape.number(bucket, earlier))
+            not target.is_named_by(@shape.number(bucket, earlier))
           }
       }
 
       number = @shape.number(bucket, slot)
-      if @shape.is_tagged(bucket, slot, tag) and is_wanted(number) { return number }
+      if @shape.is_tagged(bucket, slot, tag) and target.matches(number) { return number }
     }
 
     proof @shape.one_more_step(shard, home, tag, step)

@@ -11,6 +11,13 @@ ByHash is Judge {
   }
 }
 
+type Wanted { first: Size, hashes: [u64], hash: u64 }
+
+Wanted is Target {
+  spec fn is_named_by(self, number: Int) -> Bool { @hashes.get(number - @first) == @hash }
+  fn matches(self, number: Size) -> Bool { @hashes[number - @first] == @hash }
+}
+
 type Lookalikes {}
 
 Lookalikes is Judge {
@@ -32,7 +39,7 @@ fn check_entering(room: Room, first: Size, hashes: [u64]) {
     expect outcomes.flat_map(outcome => outcome.repeats).sorted() == repeats
     expect slots.buckets.sum(bucket => slots.shape.used(bucket)) == expected.size
     for hash, number in expected {
-      expect slots.find(hash, other => hashes[other - first] == hash) == number
+      expect slots.find(hash, Wanted { first, hashes, hash }) == number
     }
 
     slots.clear()

@@ -526,3 +526,19 @@ proof fn Outcome.stays_justified<J: Judge>(
   require every one in share { arriving.has(one) }
   claim @is_justified(judge, entered, arriving)
 }
+
+pub proof fn Slots.numbers_fit(self, one: Arrival) {
+  require @entered.has(one)
+  claim 0 <= one.number < 1 << 56
+
+  at = one.shard(@shape.shards)
+  shard = @buckets[@bounds[at]..@bounds[at + 1]]
+  unfold @shape.holds_just(shard, at, @entered)
+  unfold @shape.is_met(
+    shard,
+    @shape.home_of(one.hash, shard.size),
+    @shape.tag(one.hash),
+    one.number,
+    shard.size,
+  )
+}

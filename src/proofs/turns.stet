@@ -213,3 +213,13 @@ pub proof fn a_repeat_is_not_new(turns: Turns, turn: Int) {
     earlier_recipes_are_found(turns, turn, earlier.moves)
   }
 }
+
+pub proof fn nothing_new(turns: Turns, start: Int, end: Int) {
+  require 0 <= start <= end, every turn in start..end { not turns.is_new(turn) }
+  claim turns.count(end) == turns.count(start)
+
+  if start < end {
+    nothing_new(turns, start, end - 1)
+    one_turn(turns, end - 1)
+  }
+}
