@@ -3,8 +3,10 @@
 // A *block* is the elements that agree on the first few key points. Those of block 0 leave them in
 // place, and are the *members*. Each element is a member times its block's *leader*. So a move
 // carries a whole block to one other, and multiplies all of its members by the same member.
-import ./chain { Chain, Images, KeyImages }
-import ./groups { permutes }
+import ./chain { Chain, Images, count_from }
+import ./groups { composed, permutes, unmoved }
+
+part proofs/blocks
 
 pub const max_members = 1024
 
@@ -18,11 +20,24 @@ pub type Blocks {
   pub readonly chain: Chain,
   pub readonly count: Size,
   pub readonly size: Size,
-  pub readonly inverses: List<Member> = [],
-  split: Size,
-  products: List<Member> = [],
+  pub readonly inverses: List<Member>,
+  pub readonly split: Size,
+  products: List<Member>,
 }
-  claim @chain.is_finished()
+  claim @chain.is_finished() and @split <= @chain.links.size
+  claim @size == count_from(@chain.links, @split) and @count * @size == @chain.rank_count()
+  claim 1 <= @size and @size <= max_members and @count >= 1
+  claim @products.size == @size * @size and @inverses.size == @size
+  claim every second in 0..@size {
+    is_times(@chain, row_of(@products, @size, second), @size, @chain.with_rank(second))
+  }
+  claim every member, inverse in @inverses { undoes(@chain, @size, inverse, member) }
+
+pub spec fn Blocks.has(self, place: Place) -> Bool { place.block < @count and place.member < @size }
+
+pub spec fn Blocks.rank(self, place: Place) -> Int { place.block * @size + place.member }
+
+pub spec fn Blocks.at(self, place: Place) -> [Int] { @chain.with_rank(@rank(place)) }
 
 // Returns how many key points it takes to pick a block of at most that size.
 pub fn split_for(chain: Chain, max_size: Size) -> Size {
@@ -31,44 +46,149 @@ pub fn split_for(chain: Chain, max_size: Size) -> Size {
   split
 }
 
-pub fn Blocks.new(take chain: Chain, split: Size) -> Blocks {
-  proved require chain.is_finished()
+pub fn Blocks.new(take group: Chain, split: Size) -> Blocks {
+  require split <= group.links.size
+  proved require group.is_finished()
+  claim result.chain == group and result.split == split
 
-  size = chain.size_fixing(split)
-  var blocks = Blocks { count: chain.size_fixing(0) / size, size, split, chain }
-  blocks.fill_products()
-  blocks
+  size = group.size_fixing(split)
+  if size > max_members { panic("the split leaves few enough members") }
+  products = multiply_members(group, split, size)
+  inverses = List.filled_by(size, member => inverse_of(group, products, size, member))
+  proof chain.low_ranks_divide_evenly(group, split)
+  Blocks { count: group.size_fixing(0) / size, size, split, products, inverses, chain: group }
 }
 
 // These make all of the members.
-pub fn Blocks.member_generators(self) -> List<Images> {
-  if @chain.links.get(@split) is some(link) { link.generators } else { [] }
+pub fn Blocks.member_generators(self) -> List<Images> { generators_of(@chain, @split) }
+
+fn generators_of(group: Chain, split: Size) -> List<Images> {
+  claim result == chain.generators_at(group.links, split)
+
+  if group.links.get(split) is some(link) { link.generators } else { [] }
 }
 
 // The row of a member times a generator is the member's row, with each entry times that generator.
-fn Blocks.fill_products(edit self) {
-  generator_rows = @member_generators().map(generator => {
-    List.filled_by(@size, member => @place_of_product(@key_of(member), generator).member)
-  })
+fn multiply_members(group: Chain, split: Size, size: Size) -> List<Member> {
+  proved require group.is_finished(),
+    split <= group.links.size,
+    size == count_from(group.links, split)
+  claim result.size == size * size
+  claim every second in 0..size {
+    is_times(group, row_of(result, size, second), size, group.with_rank(second))
+  }
 
-  @products = List.filled(@size * @size, Member(0))
-  @inverses = List.filled(@size, Member(0))
-  for member in 0..@size { @products[member] = u16(member) }
-  var is_filled = List.filled_by(@size, member => member == 0), unvisited: List<Int> = [0]
+  generators = generators_of(group, split)
+  proof chain.generators_are_low(group, split)
+  generator_rows = generators.map(generator => times_generator(group, split, size, generator))
+
+  var products = List.filled(size * size, Member(0))
+  first_row = List.filled_by(size, member => Member(member))
+  proof times_the_identity(group, split, first_row)
+  set_row(edit products, size, 0, first_row)
+  var is_filled = List.filled_by(size, member => member == 0), unvisited: List<Size> = [0]
   while unvisited.pop() is some(from) {
-    for times_generator in generator_rows {
-      to = Int(times_generator[from])
-      if replace(edit is_filled[to], true) { continue }
-      row = @products.chunk(from, @size).map(product => times_generator[product])
-      @products.chunk(to, @size).copy_from(row)
-      @inverses[to] = u16(row.find(0) else panic("every member has an inverse"))
+    invariant every member in unvisited { member < size and is_filled[member] }
+    invariant every second in 0..size {
+      if is_filled[second] {
+        is_times(group, row_of(products, size, second), size, group.with_rank(second))
+      }
+    }
+
+    for which, times in generator_rows {
+      invariant is_filled[from]
+        and every member in unvisited { member < size and is_filled[member] }
+      invariant every second in 0..size {
+        if is_filled[second] {
+          is_times(group, row_of(products, size, second), size, group.with_rank(second))
+        }
+      }
+
+      to = Int(times[from])
+      if is_filled[to] { continue }
+      row = products.chunk(from, size).map(product => times[product])
+      prove products.chunk(from, size) == row_of(products, size, from)
+      proof times_a_product(
+        group,
+        split,
+        row_of(products, size, from),
+        from,
+        times,
+        generators[which],
+        row,
+      )
+      set_row(edit products, size, to, row)
+      is_filled[to] = true
       unvisited.push(to)
     }
   }
+
+  if is_filled.has(false) { panic("the generators make every member") }
+  products
+}
+
+fn times_generator(group: Chain, split: Size, size: Size, generator: [u16]) -> List<Member> {
+  proved require group.is_finished(),
+    split <= group.links.size,
+    size == count_from(group.links, split),
+    group.is_low(split, generator)
+  claim is_times(group, result, size, generator)
+
+  var row = List<Member>()
+  for member in 0..size {
+    invariant row.size == member
+      and every first, product in row { is_product(group, size, first, generator, product) }
+
+    proof times_a_member(group, split, member, generator)
+    row.push(Member(group.rank_of_product(group.key_of(member), generator)))
+  }
+
+  row
+}
+
+fn set_row(edit products: [Member], size: Size, second: Size, row: [Member]) {
+  proved require products.size == size * size, second < size
+  claim every other in 0..size {
+    row_of(products, size, other)
+      == if other == second { row } else { row_of(old products, size, other) }
+  }
+
+  products.chunk(second, size).copy_from(row)
+  prove every other in 0..size {
+    row_of(products, size, other)
+      == if other == second { row } else { row_of(old products, size, other) }
+  } by {
+    prove other * size + size <= products.size
+    prove other == second
+      or other * size + size <= second * size
+      or second * size + size <= other * size
+  }
+}
+
+fn inverse_of(group: Chain, products: [Member], size: Size, member: Size) -> Member {
+  proved require is_times(group, row_of(products, size, member), size, group.with_rank(member))
+  claim undoes(group, size, result, member)
+
+  row = products.chunk(member, size)
+  prove row == row_of(products, size, member)
+  Member(row.find(0) else panic("every member has an inverse"))
 }
 
 // Returns each member's product with this one.
-pub inline fn Blocks.times(self, second: Member) -> [Member] { @products.chunk(second, @size) }
+pub inline fn Blocks.times(self, second: Member) -> [Member] {
+  claim result.size == @size
+    and every first, product in result { product == @product(first, second) }
+
+  row = @products.chunk(second, @size)
+  prove row == row_of(@products, @size, second)
+  row
+}
+
+pub spec fn Blocks.product(self, first: Int, second: Int) -> Member {
+  opaque
+
+  row_of(@products, @size, second).get(first) else 0
+}
 
 pub inline fn Blocks.prefetch_times(self, second: Member) {
   row = @times(second)
@@ -78,53 +198,131 @@ pub inline fn Blocks.prefetch_times(self, second: Member) {
 // Returns where a permutation is, or none if it isn't in the group.
 pub fn Blocks.place(self, images: [u16]) -> Place? {
   proved require permutes(@chain.degree, images)
-  claim if result is some(place) { @element(place) == images }
+  claim if result is some(place) { @has(place) and @at(place) == images }
+  claim (result is not none) == @chain.has(images)
 
-  @place_of_rank(try @chain.rank(images))
+  rank = try @chain.rank(images)
+  proof chain.each_element_has_a_rank(@chain, images)
+  @place_of_rank(rank)
 }
 
 pub fn Blocks.element(self, place: Place) -> Images {
+  claim result == @at(place)
+
   @chain.element(place.block * @size + place.member)
 }
 
 inline fn Blocks.place_of_rank(self, rank: Size) -> Place {
+  claim @rank(result) == rank and (rank >= @chain.rank_count() or @has(result))
+
   Place { block: u32(rank / @size), member: u16(rank % @size) }
-}
-
-inline fn Blocks.key_of(self, rank: Size) -> KeyImages {
-  var key: KeyImages = [0; chain.max_key_points]
-  for at, link in @chain.links { key[at] = link.point }
-  @chain.send(rank, edit key[..@chain.links.size])
-  key
-}
-
-inline fn Blocks.place_of_product(self, first: KeyImages, second: [u16]) -> Place {
-  var key = first
-  for at in 0..@chain.links.size { key[at] = second[first[at]] }
-  @place_of_rank(@chain.rank_of_key(key))
 }
 
 // The product of each block's leader with each of some elements, which are its factors.
 pub type Steps { pub readonly factors: Size, places: List<Place> }
 
+pub spec fn Steps.are_for(self, blocks: Blocks, factors: [List<Int>]) -> Bool {
+  opaque
+
+  claim if result {
+    @factors == factors.size and @size() == blocks.count * factors.size
+  }
+
+  @factors == factors.size
+    and @places.size == blocks.count * factors.size
+    and every at, place in @places { blocks.is_step(factors, at, place) }
+}
+
+pub spec fn Steps.size(self) -> Int { @places.size }
+
 pub fn Blocks.steps(self, factors: [Images]) -> Steps {
+  claim result.are_for(self, factors)
+
   var places = List.filled(@count * factors.size, Place { block: 0, member: 0 })
   places.parallel_chunks(max(1024 * factors.size, 1), (start, edit part) => {
-    for at in 0..part.size / factors.size {
-      leader = @key_of((start / factors.size + at) * @size)
-      for which, factor in factors {
-        part[at * factors.size + which] = @place_of_product(leader, factor)
-      }
-    }
+    invariant every at in 0..min(start, places.size) { @is_step(factors, at, places[at]) }
+
+    @fill_steps(factors, start, edit part)
   })
 
   Steps { factors: factors.size, places }
 }
 
-pub inline fn Steps.from(self, block: Size) -> [Place] { @places.chunk(block, @factors) }
+fn Blocks.fill_steps(self, factors: [Images], start: Size, edit places: [Place]) {
+  claim every at, place in places { @is_step(factors, start + at, place) }
+
+  var block = start / factors.size, which = start % factors.size
+  var leader = @chain.key_of(block * @size)
+  for at in 0..places.size {
+    invariant block >= 0
+      and 0 <= which < factors.size
+      and start + at == block * factors.size + which
+    invariant leader[..@chain.links.size]
+      == composed(@chain.key_points(), @chain.with_rank(block * @size))
+    invariant every done in 0..at { @is_step(factors, start + done, places[done]) }
+
+    places[at] = @place_of_rank(@chain.rank_of_product(leader, factors[which]))
+    proof @one_step(factors, block, which, places[at])
+    which += 1
+    if which == factors.size {
+      (block, which) = (block + 1, 0)
+      leader = @chain.key_of(block * @size)
+    }
+  }
+}
+
+pub spec fn Steps.step(self, block: Int, factor: Int) -> Place {
+  opaque
+
+  @places.get(block * @factors + factor) else Place { block: 0, member: 0 }
+}
+
+pub inline fn Steps.from(self, block: Size) -> [Place] {
+  claim result.size == @factors and every factor, place in result { place == @step(block, factor) }
+
+  @places.chunk(block, @factors)
+}
+
+pub spec fn Blocks.after(self, place: Place, steps: Steps, factor: Int) -> Place {
+  step = steps.step(place.block, factor)
+  Place { block: step.block, member: @product(place.member, step.member) }
+}
 
 // Returns the product of the element at a place with one of the factors.
 pub inline fn Blocks.follow(self, place: Place, steps: Steps, factor: Size) -> Place {
+  claim factor < steps.factors and result == @after(place, steps, factor)
+
   step = steps.from(place.block)[factor]
   Place { block: step.block, member: @times(step.member)[place.member] }
+}
+
+// The lookups give the real product.
+pub proof fn Blocks.multiplies_rightly(
+  self,
+  steps: Steps,
+  factors: [List<Int>],
+  place: Place,
+  factor: Int,
+) {
+  require steps.are_for(self, factors),
+    @has(place),
+    0 <= factor < factors.size,
+    @chain.has(factors[factor])
+  claim @has(steps.step(place.block, factor)) and @has(@after(place, steps, factor))
+  claim @at(@after(place, steps, factor)) == composed(@at(place), factors[factor])
+
+  step = steps.step(place.block, factor)
+  @step_is_right(steps, factors, place.block, factor)
+  @product_is_right(place.member, step.member)
+  @a_place_splits(place)
+  @a_place_splits(step)
+  @a_place_splits(@after(place, steps, factor))
+  member = @chain.with_rank(place.member)
+  groups.regroup(@chain.degree, member, @chain.with_rank(place.block * @size), factors[factor])
+  groups.regroup(
+    @chain.degree,
+    member,
+    @chain.with_rank(step.member),
+    @chain.with_rank(step.block * @size),
+  )
 }

@@ -425,3 +425,26 @@ pub fn Chain.element(self, rank: Size) -> Images {
   @send(rank, edit images)
   images
 }
+
+pub inline fn Chain.key_of(self, rank: Size) -> KeyImages {
+  proved require @is_finished()
+  claim result[..@links.size] == composed(@key_points(), @with_rank(rank))
+
+  var key: KeyImages = [0; max_key_points]
+  for at, link in @links { key[at] = link.point }
+  prove key[..@links.size] == @key_points()
+  proof key_points_are_points(self)
+  @send(rank, edit key[..@links.size])
+  key
+}
+
+// Returns the rank of the product of the element that has this key with another.
+pub inline fn Chain.rank_of_product(self, first: KeyImages, second: [u16]) -> Size {
+  proved require @is_finished()
+  claim result == rank_from(@links, 0, composed(first[..@links.size], second))
+
+  var key = first
+  for at in 0..@links.size { key[at] = second[first[at]] }
+  prove key[..@links.size] == composed(first[..@links.size], second)
+  @rank_of_key(key)
+}

@@ -471,3 +471,206 @@ proof fn one_more_sender(chain: Chain, depth: Int, rank: Int, points: [Int]) {
   groups.identity_changes_nothing(chain.degree, rest)
   low_digits(rank, link.senders.size, count_from(chain.links, depth + 1))
 }
+
+proof fn key_points_are_points(chain: Chain) {
+  require chain.is_finished()
+  claim every point in chain.key_points() { point < chain.degree }
+
+  unfold chain.is_finished()
+  prove every depth in 0..chain.links.size { chain.links[depth].point < chain.degree }
+}
+
+pub proof fn product_has_a_rank(chain: Chain, rank: Int, second: [Int]) {
+  spec product = composed(chain.with_rank(rank), second)
+
+  require chain.is_finished(), 0 <= rank < chain.rank_count(), chain.has(second)
+
+  claim rank_from(
+    chain.links,
+    0,
+    composed(composed(chain.key_points(), chain.with_rank(rank)), second),
+  ) == chain.rank_of(product)
+  claim 0 <= chain.rank_of(product) < chain.rank_count()
+    and chain.with_rank(chain.rank_of(product)) == product
+
+  unfold chain.is_finished()
+  key_of_product(chain.degree, chain.links, chain.with_rank(rank), second)
+  each_rank_has_an_element(chain, rank)
+  has_products(chain, chain.with_rank(rank), second)
+  each_element_has_a_rank(chain, product)
+}
+
+// The first `split` digits of its rank are 0.
+pub spec fn Chain.is_low(self, split: Int, element: [Int]) -> Bool {
+  is_reachable(@degree, generators_at(@links, split), element)
+}
+
+proof fn rank_zero(degree: Int, links: [Link], depth: Int) {
+  require degree >= 0, are_finished(degree, links, 0), depth >= 0
+  decreases links.size - depth
+  claim element_from(degree, links, depth, 0) == unmoved(degree)
+
+  if depth < links.size {
+    rank_zero(degree, links, depth + 1)
+    groups.identity_changes_nothing(degree, unmoved(degree))
+  }
+}
+
+proof fn high_digits_are_ignored(degree: Int, links: [Link], depth: Int, high: Int, low: Int) {
+  require depth >= 0, high >= 0, low >= 0
+  decreases links.size - depth
+  claim element_from(degree, links, depth, high * count_from(links, depth) + low)
+    == element_from(degree, links, depth, low)
+
+  if links.get(depth) is some(link) {
+    (base, unit) = (link.senders.size, count_from(links, depth + 1))
+    high_digits_are_ignored(degree, links, depth + 1, high * base, low)
+    same_digit(high, low, base, unit)
+  }
+}
+
+proof fn same_digit(high: Int, low: Int, base: Int, unit: Int) {
+  require high >= 0, low >= 0, base >= 1, unit >= 1
+  claim (high * (base * unit) + low) / unit % base == low / unit % base
+
+  prove (high * base * unit + low) / unit == high * base + low / unit
+}
+
+// How many ways there are to choose the digits from `depth` to `split`.
+spec fn count_between(links: [Link], depth: Int, split: Int) -> Int {
+  require 0 <= depth <= split <= links.size
+  decreases split - depth
+  claim result >= 1 and result * count_from(links, split) == count_from(links, depth)
+
+  if depth == split {
+    1
+  } else {
+    links[depth].senders.size * count_between(links, depth + 1, split)
+  }
+}
+
+proof fn splits_from(degree: Int, links: [Link], depth: Int, split: Int, high: Int, low: Int) {
+  spec unit = count_from(links, split)
+
+  require degree >= 0,
+    are_finished(degree, links, 0),
+    0 <= depth <= split <= links.size,
+    high >= 0,
+    0 <= low < unit
+  decreases split - depth
+
+  claim element_from(degree, links, depth, high * unit + low) == composed(
+    element_from(degree, links, split, low),
+    element_from(degree, links, depth, high * unit),
+  )
+
+  member = element_from(degree, links, split, low)
+  element_permutes(degree, links, split, low)
+  if depth == split {
+    high_digits_are_ignored(degree, links, split, high, low)
+    high_digits_are_ignored(degree, links, split, high, 0)
+    rank_zero(degree, links, split)
+    groups.identity_changes_nothing(degree, member)
+  } else {
+    splits_from(degree, links, depth + 1, split, high, low)
+    same_high_digits(high, low, count_between(links, depth + 1, split), unit)
+    element_permutes(degree, links, depth + 1, high * unit)
+    digit = high * unit / count_from(links, depth + 1) % links[depth].senders.size
+    groups.regroup(
+      degree,
+      member,
+      element_from(degree, links, depth + 1, high * unit),
+      links[depth].senders[digit],
+    )
+  }
+}
+
+proof fn same_high_digits(high: Int, low: Int, base: Int, unit: Int) {
+  require high >= 0, 0 <= low < unit, base >= 1
+  claim (high * unit + low) / (base * unit) == high * unit / (base * unit)
+
+  low_digits(high * unit + low, base, unit)
+  low_digits(high * unit, base, unit)
+  prove (high * unit + low) / unit == high and high * unit / unit == high
+}
+
+proof fn element_permutes(degree: Int, links: [Link], depth: Int, rank: Int) {
+  require degree >= 0, are_finished(degree, links, 0), depth >= 0, rank >= 0
+  claim permutes(degree, element_from(degree, links, depth, rank))
+
+  element_leads_back(degree, links, depth, rank)
+  groups.reachable_permutes(
+    degree,
+    generators_at(links, depth),
+    element_from(degree, links, depth, rank),
+  )
+}
+
+pub proof fn low_ranks_divide_evenly(chain: Chain, split: Int) {
+  require 0 <= split <= chain.links.size
+  claim chain.rank_count() / count_from(chain.links, split) * count_from(chain.links, split)
+    == chain.rank_count()
+
+  prove chain.rank_count() / count_from(chain.links, split) == count_between(chain.links, 0, split)
+}
+
+pub proof fn a_low_rank(chain: Chain, split: Int, low: Int) {
+  require chain.is_finished(),
+    0 <= split <= chain.links.size,
+    0 <= low < count_from(chain.links, split)
+  claim chain.with_rank(0) == unmoved(chain.degree)
+  claim chain.with_rank(low) == element_from(chain.degree, chain.links, split, low)
+  claim chain.is_low(split, chain.with_rank(low))
+
+  unfold chain.is_finished()
+  splits_from(chain.degree, chain.links, 0, split, 0, low)
+  rank_zero(chain.degree, chain.links, 0)
+  element_permutes(chain.degree, chain.links, split, low)
+  element_leads_back(chain.degree, chain.links, split, low)
+  groups.identity_changes_nothing(chain.degree, element_from(chain.degree, chain.links, split, low))
+}
+
+// An element is that of its rank's low digits, and then that of the high ones.
+pub proof fn a_rank_splits(chain: Chain, split: Int, high: Int, low: Int) {
+  spec unit = count_from(chain.links, split)
+
+  require chain.is_finished(), 0 <= split <= chain.links.size, high >= 0, 0 <= low < unit
+
+  claim chain.with_rank(high * unit + low)
+    == composed(chain.with_rank(low), chain.with_rank(high * unit))
+
+  unfold chain.is_finished()
+  a_low_rank(chain, split, low)
+  splits_from(chain.degree, chain.links, 0, split, high, low)
+}
+
+pub proof fn a_low_element(chain: Chain, split: Int, element: [Int]) {
+  require chain.is_finished(), 0 <= split <= chain.links.size, chain.is_low(split, element)
+  claim chain.has(element) and 0 <= chain.rank_of(element) < count_from(chain.links, split)
+  claim chain.with_rank(chain.rank_of(element)) == element
+
+  unfold chain.is_finished()
+  low = rank_from(chain.links, split, key_under(chain.links, element))
+  sifts_if_reachable(chain.degree, chain.links, split, element)
+  groups.reachable_permutes(chain.degree, generators_at(chain.links, split), element)
+  rank_leads_back(chain.degree, chain.links, split, element, 0)
+  a_low_rank(chain, split, low)
+  prove low < count_between(chain.links, 0, split) * count_from(chain.links, split)
+  each_rank_has_an_element(chain, low)
+}
+
+pub proof fn a_low_product(chain: Chain, split: Int, a: [Int], b: [Int]) {
+  require chain.is_finished(), chain.is_low(split, a), chain.is_low(split, b)
+  claim chain.is_low(split, composed(a, b))
+
+  unfold chain.is_finished()
+  groups.product_is_reachable(chain.degree, generators_at(chain.links, split), a, b)
+}
+
+pub proof fn generators_are_low(chain: Chain, split: Int) {
+  require chain.is_finished()
+  claim every generator in generators_at(chain.links, split) { chain.is_low(split, generator) }
+
+  unfold chain.is_finished()
+  extending(chain.degree, generators_at(chain.links, split), unmoved(chain.degree))
+}
