@@ -26,7 +26,7 @@ pub type Blocks {
 }
   claim @chain.is_finished() and @split <= @chain.links.size
   claim @size == count_from(@chain.links, @split) and @count * @size == @chain.rank_count()
-  claim 1 <= @size and @size <= max_members and @count >= 1
+  claim 1 <= @size and @size <= max_members and 1 <= @count and @count <= 1 << 32
   claim @products.size == @size * @size and @inverses.size == @size
   claim every second in 0..@size {
     is_times(@chain, row_of(@products, @size, second), @size, @chain.with_rank(second))
@@ -52,11 +52,15 @@ pub fn Blocks.new(take group: Chain, split: Size) -> Blocks {
   claim result.chain == group and result.split == split
 
   size = group.size_fixing(split)
-  if size > max_members { panic("the split leaves few enough members") }
+  count = group.size_fixing(0) / size
+  if size > max_members or count > 1 << 32 {
+    panic("each element's block and member fit in a place")
+  }
+
   products = multiply_members(group, split, size)
   inverses = List.filled_by(size, member => inverse_of(group, products, size, member))
   proof chain.low_ranks_divide_evenly(group, split)
-  Blocks { count: group.size_fixing(0) / size, size, split, products, inverses, chain: group }
+  Blocks { count, size, split, products, inverses, chain: group }
 }
 
 // These make all of the members.

@@ -75,6 +75,13 @@ pub spec fn is_within(degree: Int, moves: [List<Int>], element: [Int], distance:
   }
 }
 
+// The recipe makes the element, and no shorter one does.
+pub spec fn is_shortest(degree: Int, moves: [List<Int>], recipe: [Int], element: [Int]) -> Bool {
+  makes(degree, moves, recipe, element) and every other: AnyRecipe {
+    if makes(degree, moves, other.moves, element) { other.moves.size >= recipe.size }
+  }
+}
+
 // Recipes are in order of length, and then as in a dictionary.
 pub spec fn precedes(a: [Int], b: [Int]) -> Bool {
   claim if a.size < b.size { result }

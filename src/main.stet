@@ -57,7 +57,7 @@ fn explore(options: Options) {
 
     if not targets.is_empty() { print("\nShortest recipes:\n") }
     for target in targets {
-      answer = recipes.answer(search, given.rows, given.numbering.pack(target))
+      answer = recipes.answer(search, given.numbering.pack(target))
       print("  {target.cycles_text()}: {report.answer_text(given, answer)}\n")
     }
   })

@@ -8,7 +8,13 @@
 import parallel
 import ./blocks { Blocks, Member, Place, Steps }
 import ./chain { Chain, Images }
-import ./groups { permutes }
+import ./groups {
+  AnyRecipe, are_inverses, composed, is_reachable, is_recipe, made_by, makes, permutes, unmoved,
+}
+import ./jobs
+import ./rows
+
+part proofs/marks, proofs/ranked
 
 pub const max_moves = 255
 
@@ -39,6 +45,7 @@ type Shape {
   block_words: BlockWords,
   part_log: Int where 0 <= it <= 32,
 }
+  claim @mask == (1 << (1 << @mark_log)) - 1 and @units == u64.max_value() / @mask
 
 // The elements of a level that begin with some range of moves, by part.
 type Sheet { parts: List<Part>, size: Size }
@@ -55,13 +62,46 @@ pub type Ranked {
   shape: Shape,
   marks: List<u64>,
   level: List<Sheet>,
+  pub readonly moves: ProofOnly<List<List<Int>>>,
 }
   claim @size <= @capacity
+  claim @blocks.chain.is_for(@moves)
+    and @steps.are_for(@blocks, @moves)
+    and @moves.size <= @shape.mask
+  claim @marks.size == @blocks.count * @shape.block_words
+
+// Each mark is for a move that begins a shortest recipe.
+pub spec fn Ranked.is_sound(self) -> Bool { @graph().leads_back(@marks) }
+
+// It has marked just the elements that are at most that deep, and `size` counts them.
+pub spec fn Ranked.has_reached(self, depth: Int) -> Bool {
+  depth >= 0
+    and @graph().is_level(@marks, @level, depth)
+    and @size == @graph().marked(@marks, @blocks.count)
+}
+
+// It has marked every element of the group, and `size` counts them.
+pub spec fn Ranked.is_complete(self) -> Bool {
+  @graph().has_all(@marks) and @size == @blocks.chain.rank_count()
+}
 
 // Starts with the identity.
 pub fn Ranked.new(take blocks: Blocks, moves: [Images], capacity: Size) -> Ranked {
   require moves.size <= max_moves, capacity >= 1
+  proved require blocks.chain.is_for(moves)
+  claim result.moves == moves
+    and result.blocks == blocks
+    and result.capacity == capacity
+    and result.size == 1
+  claim result.is_sound() and result.has_reached(0)
 
+  // The estimate covers the marks and the steps, and a list of all the elements that fit.
+  claim if most_bytes(blocks.chain, blocks.split, moves.size, capacity) returns estimate {
+    8 * result.marks.size + 8 * result.steps.size() + 2 * min(blocks.chain.rank_count(), capacity)
+      <= estimate
+  }
+
+  prove blocks.chain.rank_count() / blocks.size == blocks.count
   mark_log = mark_log_for(moves.size)
   part_log = u32((blocks.count - 1) / max_parts).bit_width()
   mask = (u64(1) << (1 << mark_log)) - 1
@@ -75,25 +115,44 @@ pub fn Ranked.new(take blocks: Blocks, moves: [Images], capacity: Size) -> Ranke
 
   var marks = List.filled(blocks.count * shape.block_words, u64(0))
   marks[0] = 1
-  parts = List.filled_by(blocks.count.ceil_div(1 << part_log), at => {
-    var part = Part { starts: [0], members: List.filled(Int(at == 0), Member(0)) }
-    part.starts.grow_by(1 << part_log, u32(part.members.size))
-    part
-  })
-
-  Ranked {
+  parts = List.filled_by(
+    blocks.count.ceil_div(1 << part_log),
+    at => first_part(1 << part_log, Int(at == 0)),
+  )
+  ranked = Ranked {
     steps: blocks.steps(moves),
     blocks,
     capacity,
     shape,
     marks,
     level: [Sheet { parts, size: 1 }],
+    moves: proof_only(moves),
   }
+
+  proof ranked.graph().begins(ranked.marks, ranked.level[0])
+  ranked
+}
+
+// The first level has only member 0 of block 0.
+fn first_part(block_count: Size, size: Size) -> Part {
+  claim every block in 0..block_count {
+    result.members_in(block).size == (if block == 0 { size } else { 0 })
+      and every member in result.members_in(block) { member == 0 }
+  }
+
+  starts = List.filled_by(block_count + 1, block => if block == 0 { u32(0) } else { u32(size) })
+  Part { starts, members: List.filled(size, Member(0)) }
 }
 
 // Returns a generous estimate of the memory that a table, its chain and its census would take. It
 // leaves out scratch space, which is a few megabytes however large the group is.
 pub fn most_bytes(group: Chain, split: Size, move_count: Size, capacity: Size) -> Int {
+  spec members = chain.count_from(group.links, split)
+  claim result
+    >= group.rank_count() / members * (
+      8 * (members << mark_log_for(move_count)).ceil_div(64) + 8 * move_count
+    ) + 2 * min(group.rank_count(), capacity)
+
   block_size = group.size_fixing(split)
   member_generators = group.links.get(split)?.generators.size else 0
 
@@ -116,7 +175,11 @@ fn block_words(block_size: Size, move_count: Size) -> Size {
   (block_size << mark_log_for(move_count)).ceil_div(64)
 }
 
+inline fn Shape.part_blocks(self) -> Size { 1 << @part_log }
+
 inline fn Shape.mark(self, block: [u64], member: Member) -> u8 {
+  claim result == @mark_in(block, member)
+
   bit = Int(member) << @mark_log
   u8.wrap((block[bit / 64] >> (bit % 64)) & @mask)
 }
@@ -138,37 +201,90 @@ inline fn prefetch_block(marks: [u64], block: Size, block_words: BlockWords) {
 inline fn Ranked.marks_of(self, block: Size) -> [u64] { @marks.chunk(block, @shape.block_words) }
 
 fn Ranked.part_bounds(self) -> List<Int> {
-  part_words = @shape.block_words << @shape.part_log
-  List.filled_by(@marks.size.ceil_div(part_words) + 1, at => min(at * part_words, @marks.size))
+  claim @graph().are_part_bounds(result)
+
+  part_count = @blocks.count.ceil_div(@shape.part_blocks())
+  edges = List.filled_by(part_count + 1, at => min(at * @shape.part_blocks(), @blocks.count))
+  edges.map(block => block * @shape.block_words)
 }
 
 // Returns the permutation's first recipe, or none if it hasn't been found.
 pub fn Ranked.first_recipe(self, images: [u16]) -> List<Size>? {
-  proved require permutes(@blocks.chain.degree, images)
+  spec degree = Int(@blocks.chain.degree)
+  proved require @is_sound(), permutes(degree, images)
+  claim if result is some(recipe) { groups.is_shortest(degree, @moves, recipe, images) }
+  claim if result is none and @is_complete() { not is_reachable(degree, @moves, images) }
 
-  var place = try @blocks.place(chain.inverse(images)), recipe = List<Size>()
+  undo = chain.inverse(images)
+  proof @has_inverses(images, undo)
+  start = try @blocks.place(undo)
+  var place = start, recipe = List<Size>()
   while place.block != 0 or place.member != 0 {
-    move = try Size.of(Int(@shape.mark(@marks_of(place.block), place.member)) - 1)
+    invariant @blocks.has(place) and @graph().is_on_the_way(start, recipe, place)
+
+    mark = @shape.mark(@marks_of(place.block), place.member)
+    prove mark == @graph().mark_at(@marks, place)
+    move = try Size.of(Int(mark) - 1)
+    proof @graph().one_step_back(@marks, start, recipe, place)
+    proof @blocks.multiplies_rightly(@steps, @moves, place, move)
     recipe.push(move)
     place = @blocks.follow(place, @steps, move)
   }
 
+  proof @has_come_back(images, start, recipe, place)
   recipe
 }
 
 // Adds the next level, or as much of it as fits. Returns false if that isn't all of it.
-pub fn Ranked.add_level(edit self) -> Bool {
+pub fn Ranked.add_level(edit self, depth: ProofOnly<Size>) -> Bool {
+  spec graph = (old self).graph()
+  proved require @is_sound(), @has_reached(depth)
+  claim @is_sound()
+    and @size >= old @size
+    and @capacity == old @capacity
+    and @moves == old @moves
+    and @blocks == old @blocks
+  claim if result {
+    @has_reached(depth + 1) and (@size > old @size or @is_complete())
+  }
+
+  // An element is refused only when the table is full, and the group has more.
+  claim if not result {
+    @size == @capacity and @capacity < @blocks.chain.rank_count()
+  }
+
   var sources = @level.take()
   width = max(sources.sum(sheet => sheet.size), 1)
   var first_move = 0
+  proof graph.level_begins(@marks, sources, depth)
   while first_move < @steps.factors {
+    invariant @graph() == graph
+      and @capacity == old @capacity
+      and @moves == old @moves
+      and first_move >= 0
+    invariant graph.leads_back(@marks)
+      and graph.is_partway(@marks, sources, @level, depth, first_move)
+    invariant @size == graph.marked(@marks, graph.blocks.count) and @size >= old @size
+    invariant @size > old @size or graph.is_empty(@level)
+
     // A move adds at most `width` elements, so only a sheet of one move can be too large.
     vacancies = @capacity - @size
     end_move = min(first_move + max(vacancies / width, 1), @steps.factors)
+    spec before = @marks
     sheet = @mark_sheet(sources, first_move, end_move)
+    proof graph.one_more_sheet(
+      Wave { graph, sources, first_move, end_move },
+      before,
+      @marks,
+      @level,
+      sheet,
+      depth,
+    )
     if sheet.size > vacancies {
       sources = []  // This makes room for the work below.
+      spec all = @marks
       @unmark_after(sheet, first_move, vacancies)
+      proof graph.still_leads_back(all, @marks)
       @size = @capacity
       return false
     }
@@ -178,15 +294,26 @@ pub fn Ranked.add_level(edit self) -> Bool {
     first_move = end_move
   }
 
+  proof {
+    graph.level_ends(@marks, sources, @level, depth, first_move)
+    if graph.is_empty(@level) { @has_run_out(depth) }
+  }
+
   true
 }
 
 fn Ranked.mark_sheet(edit self, sources: [Sheet], first_move: Size, end_move: Size) -> Sheet {
+  spec wave = Wave { graph: (old self).graph(), sources, first_move, end_move }
+  proved require end_move <= @moves.size
+  claim wave.graph.is_closed() and wave.has_marked_all(old @marks, @marks, result)
+
+  proof @steps_stay_inside()
   bounds = @part_bounds()
   pass = Pass { blocks: @blocks, steps: @steps, shape: @shape, sources, first_move, end_move }
-  parts =
-    parallel.map_parts(edit @marks, bounds, (at, edit marks) => pass.mark_part(at, edit marks))
-  Sheet { size: parts.sum(part => part.members.size), parts }
+  parts = pass.mark_parts(edit @marks, bounds)
+  sheet = Sheet { size: parts.sum(part => part.members.size), parts }
+  proof wave.parts_add_up(old @marks, @marks, bounds, sheet)
+  sheet
 }
 
 // What the cores share while each marks its own parts.
@@ -207,59 +334,215 @@ type Delivery { members: [Member], block: u32, factor: Member, mark: u8 }
 const max_blocks_per_turn = 64
 const max_steps_per_turn = 1024
 
-// Each block fetches what lands in it, so no two cores write to the same marks.
-simd fn Pass.mark_part(self, at: Size, edit marks: [u64]) -> Part {
-  count = marks.size / @shape.block_words
-  var starts = List.filled(count + 1, u32(0)), members = List<Member>(), size = 0
-  var deliveries = List<Delivery>()
-  blocks_per_turn = (max_steps_per_turn / (@end_move - @first_move)).clamp(1, max_blocks_per_turn)
-  for first in 0..count by blocks_per_turn {
-    deliveries.clear()
-    for block in first..min(first + blocks_per_turn, count) {
-      steps = @steps.from((at << @shape.part_log) + block)
-      for move in @first_move..@end_move {
-        for sheet in @sources {
-          arriving = sheet.members(@shape, steps[move].block)
-          if arriving.is_empty() { continue }
-          arriving.prefetch(0)
-          arriving.prefetch(arriving.size - 1)
-          factor = @blocks.inverses[steps[move].member]
-          deliveries.push(Delivery {
-            members: arriving,
-            block: u32(block),
-            factor,
-            mark: u8(move + 1),
-          })
-        }
-      }
-    }
-
-    members.grow_to(size + deliveries.sum(delivery => delivery.members.size), 0)
-    for turn, delivery in deliveries {
-      if deliveries.get(turn + 3) is some(later) {
-        prefetch_block(marks, later.block, @shape.block_words)
-      }
-
-      size += @shape.deliver(
-        delivery,
-        @blocks.times(delivery.factor),
-        edit marks.chunk(delivery.block, @shape.block_words),
-        edit members[size..],
-      )
-      starts[delivery.block + 1] = u32(size)
-    }
+fn Pass.mark_parts(self, edit marks: [u64], bounds: [Int]) -> List<Part> {
+  proved require @wave().is_valid(), jobs.are_bounds(bounds, marks.size)
+  claim result.size == bounds.size - 1
+  claim every at, part in result {
+    @wave().has_marked_part(
+      at,
+      (old marks)[bounds[at]..bounds[at + 1]],
+      marks[bounds[at]..bounds[at + 1]],
+      part,
+    )
   }
 
-  for block in 0..count { starts[block + 1] = max(starts[block + 1], starts[block]) }
+  spec var done: [Part] = []
+  parallel.map_parts(edit marks, bounds, (at, edit own) => {
+    invariant done.size == at and marks[bounds[at]..] == (old marks)[bounds[at]..]
+    invariant every other in 0..at {
+      @wave().has_marked_part(
+        other,
+        (old marks)[bounds[other]..bounds[other + 1]],
+        marks[bounds[other]..bounds[other + 1]],
+        done[other],
+      )
+    }
+
+    prove own == (old marks)[bounds[at]..bounds[at + 1]]
+    part = @mark_part(at, edit own)
+    spec done = done + [part]
+    part
+  })
+}
+
+// Each block fetches what lands in it, so no two cores write to the same marks.
+simd fn Pass.mark_part(self, at: Size, edit marks: [u64]) -> Part {
+  spec wave = @wave()
+  proved require wave.is_valid()
+  claim wave.has_marked_part(at, old marks, marks, result)
+
+  count = marks.size / @shape.block_words
+  first_block = at * @shape.part_blocks()
+  var starts: List<u32> = [0], members = List<Member>(), size: Size = 0
+  starts.reserve_exact(count)
+  var deliveries = List<Delivery>(), bounds = List<Size>(), first = 0
+  blocks_per_turn = (max_steps_per_turn / (@end_move - @first_move)).clamp(1, max_blocks_per_turn)
+  while first < count {
+    invariant 0 <= first <= count and size <= members.size
+    invariant wave.has_marked_first(first_block, first, old marks, marks, starts, members[..size])
+
+    turn_size = min(blocks_per_turn, count - first)
+    @list_deliveries(first_block + first, turn_size, edit deliveries, edit bounds)
+    members.grow_to(size + deliveries.sum(delivery => delivery.members.size), 0)
+    for turn in 0..turn_size {
+      invariant size <= members.size
+      invariant wave.has_marked_first(
+        first_block,
+        first + turn,
+        old marks,
+        marks,
+        starts,
+        members[..size],
+      )
+
+      for later in min(bounds[turn] + 3, deliveries.size)..min(
+        bounds[turn + 1] + 3,
+        deliveries.size,
+      ) {
+        prefetch_block(marks, deliveries[later].block - first_block, @shape.block_words)
+      }
+
+      spec (before, listed) = (marks, members[..size])
+      block = first + turn
+      size += @mark_block(
+        first_block + block,
+        deliveries[bounds[turn]..bounds[turn + 1]],
+        edit marks.chunk(block, @shape.block_words),
+        edit members[size..],
+      )
+      proof wave.one_more_block(
+        first_block,
+        block,
+        old marks,
+        before,
+        marks,
+        starts,
+        listed,
+        members[..size],
+      )
+      starts.push(u32(size))
+    }
+
+    first += turn_size
+  }
+
   members.truncate(size)
   members.shrink_to_fit()
   Part { starts, members }
 }
 
+// Lists the deliveries for some blocks, and where each block's start and end.
+inline fn Pass.list_deliveries(
+  self,
+  first_block: Size,
+  count: Size,
+  edit deliveries: List<Delivery>,
+  edit bounds: List<Size>,
+) {
+  from self
+
+  proved require @wave().is_valid()
+  claim bounds.size == count + 1 and jobs.are_bounds(bounds, deliveries.size)
+  claim every at in 0..count {
+    @wave().are_deliveries(first_block + at, deliveries[bounds[at]..bounds[at + 1]])
+  }
+
+  deliveries.clear()
+  bounds.clear()
+  bounds.push(0)
+  for at in 0..count {
+    invariant bounds.size == at + 1
+      and bounds[at] == deliveries.size
+      and jobs.are_bounds(bounds, deliveries.size)
+    invariant every done in 0..at {
+      @wave().are_deliveries(first_block + done, deliveries[bounds[done]..bounds[done + 1]])
+    }
+
+    spec before = deliveries
+    @add_deliveries(first_block + at, edit deliveries)
+    prove every done in 0..at {
+      deliveries[bounds[done]..bounds[done + 1]] == before[bounds[done]..bounds[done + 1]]
+    }
+
+    bounds.push(deliveries.size)
+  }
+}
+
+inline fn Pass.add_deliveries(self, block: Size, edit deliveries: List<Delivery>) {
+  from self
+
+  spec wave = @wave()
+  claim (old deliveries).is_prefix_of(deliveries)
+    and wave.are_deliveries(block, deliveries[old deliveries.size..])
+
+  steps = @steps.from(block)
+  spec var added: [Delivery] = []
+  for move in @first_move..@end_move {
+    invariant deliveries == old deliveries + added and wave.has_delivered(block, added, move, 0)
+
+    for turn, sheet in @sources {
+      invariant deliveries == old deliveries + added
+        and wave.has_delivered(block, added, move, turn)
+
+      arriving = sheet.members(@shape, steps[move].block)
+      if arriving.is_empty() { continue }
+      arriving.prefetch(0)
+      arriving.prefetch(arriving.size - 1)
+      factor = @blocks.inverses[steps[move].member]
+      delivery = Delivery { members: arriving, block: u32(block), factor, mark: u8(move + 1) }
+      proof wave.one_more_delivery(block, added, move, turn, delivery)
+      spec added = added + [delivery]
+      deliveries.push(delivery)
+    }
+  }
+
+  prove deliveries[old deliveries.size..] == added
+}
+
 inline fn Sheet.members(self, shape: Shape, block: u32) -> [Member] {
+  claim result == @members_in(shape, block)
+
   part = @parts[Int(block) >> shape.part_log]
   at = Int(block) & ((1 << shape.part_log) - 1)
   part.members[part.starts[at]..part.starts[at + 1]]
+}
+
+// Makes a block's deliveries, lists its new members in `added`, and returns how many there are.
+inline fn Pass.mark_block(
+  self,
+  _block: Size,
+  deliveries: [Delivery],
+  edit marks: [u64],
+  edit added: [Member],
+) -> Size {
+  spec wave = @wave()
+  proved require wave.is_valid(), wave.are_deliveries(_block, deliveries)
+  claim result <= added.size and wave.has_marked(_block, old marks, marks, added[..result])
+
+  var count: Size = 0
+  proof wave.no_deliveries(_block, marks)
+  for at, delivery in deliveries {
+    invariant count <= added.size
+      and wave.has_taken(_block, deliveries[..at], old marks, marks, added[..count])
+
+    spec (before, listed) = (marks, added[..count])
+    times = @blocks.times(delivery.factor)
+    count += @shape.deliver(delivery, times, edit marks, edit added[count..])
+    proof wave.takes_one_more(
+      _block,
+      deliveries,
+      at,
+      times,
+      old marks,
+      before,
+      marks,
+      listed,
+      added[..count],
+    )
+  }
+
+  proof wave.has_taken_all(_block, deliveries, old marks, marks, added[..count])
+  count
 }
 
 // Marks the products that are new, lists them in `added`, and returns how many there are. There's
@@ -271,18 +554,62 @@ simd fn Shape.deliver(
   edit block: [u64],
   edit added: [Member],
 ) -> Size {
+  proved require 1 <= delivery.mark <= @mask,
+    every product in times_factor { product < times_factor.size }
+  claim result <= added.size
+    and @is_delivered(
+      delivery,
+      times_factor,
+      delivery.members.size,
+      old block,
+      block,
+      added[..result],
+    )
+
   marks = @units *% u64(delivery.mark)
   var count = 0
-  for member in delivery.members {
+  proof @nothing_is_delivered(delivery, times_factor, block)
+  for turn, member in delivery.members {
+    invariant 0 <= count <= added.size
+      and @is_delivered(delivery, times_factor, turn, old block, block, added[..count])
+
+    spec (before, listed) = (block, added[..count])
     product = times_factor[member]
-    (at, field) = @field(product)
-    is_new = Int(block[at] & field == 0)
-    block[at] |= marks & field & u64.wrap(-is_new)
+    is_new = @mark_if_new(edit block, product, marks, proof_only(delivery.mark))
     added[count] = product
     count += is_new
+    proof @one_more_is_delivered(
+      delivery,
+      times_factor,
+      turn,
+      old block,
+      before,
+      block,
+      listed,
+      added[..count],
+    )
   }
 
   count
+}
+
+// `marks` is a word that's filled with the mark. Returns 1 if the member had none, and 0 if it did.
+inline fn Shape.mark_if_new(
+  self,
+  edit block: [u64],
+  member: Member,
+  marks: u64,
+  mark: ProofOnly<u8>,
+) -> Int {
+  proved require mark <= @mask, marks == @units *% u64(mark)
+  claim result == Int(@mark_in(old block, member) == 0)
+  claim if result == 0 { block == old block } else { @is_set_to(old block, block, member, mark) }
+
+  (at, field) = @field(member)
+  is_new = Int(block[at] & field == 0)
+  block[at] |= marks & field & u64.wrap(-is_new)
+  proof @setting_a_mark(old block, member, mark)
+  is_new
 }
 
 // The next `size` of a part's members are in this block. Undoing the moves that they all begin with
@@ -302,9 +629,13 @@ type Tied {
 // It compares their recipes a move at a time. Only those that tie with the first one to go need
 // another look, so few are left after a few moves.
 fn Ranked.unmark_after(edit self, take sheet: Sheet, first_move: Size, count: Size) {
+  claim @shape.only_clears(old @marks, @marks)
+
   var parts = List<Tied>(), to_keep = count, move: Int = first_move
   for at, part in take sheet.parts { parts.push(Tied(part, at << @shape.part_log)) }
   loop {
+    invariant @shape.only_clears(old @marks, @marks)
+
     parts.parallel_each((_, edit tied) => @read_next_marks(move, edit tied))
 
     // Any whose next mark is lower than the pivot stay. With none left to keep, all are higher.
@@ -317,16 +648,21 @@ fn Ranked.unmark_after(edit self, take sheet: Sheet, first_move: Size, count: Si
     }
 
     is_decided = to_keep == 0
-    shape = @shape
-    edit marks = @marks[..]
-    part_words = shape.block_words << shape.part_log
-    parallel.each_index(parts.size, at => {
-      parts[at].narrow(shape, edit marks.chunk_up_to(at, part_words), u8(pivot))
-    })
-
+    @shape.narrow_all(edit parts, edit @marks, u8(pivot))
     if is_decided { return }
     move = pivot - 1
   }
+}
+
+fn Shape.narrow_all(self, edit parts: [Tied], edit marks: [u64], pivot: u8) {
+  claim @only_clears(old marks, marks)
+
+  part_words = @block_words << @part_log
+  parallel.each_index(parts.size, at => {
+    invariant @only_clears(old marks, marks)
+
+    parts[at].narrow(self, edit marks.chunk_up_to(at, part_words), pivot)
+  })
 }
 
 fn Tied.new(take part: Part, first_block: Size) -> Tied {
@@ -363,9 +699,13 @@ simd fn Ranked.read_next_marks(self, move: Size, edit tied: Tied) {
 // Unmarks the elements whose next mark is above the pivot, and leaves only those that have it tied.
 // A pivot of 0 unmarks them all.
 simd fn Tied.narrow(edit self, shape: Shape, edit marks: [u64], pivot: u8) {
+  claim shape.only_clears(old marks, marks)
+
   var start = 0, kept = 0, dropped = [Member(0); blocks.max_members]
   edit members = @members[..]
   for edit tie in @ties {
+    invariant shape.only_clears(old marks, marks)
+
     edit block = marks.chunk(tie.block, shape.block_words)
     kept_before = kept
     var dropped_count = 0
@@ -376,17 +716,26 @@ simd fn Tied.narrow(edit self, shape: Shape, edit marks: [u64], pivot: u8) {
       dropped_count += Int(next > pivot)
     }
 
-    for member in dropped[..dropped_count] {
-      (at, field) = shape.field(member)
-      block[at] &= ~field
-    }
-
+    shape.unmark(edit block, dropped[..dropped_count])
     start += tie.size
     tie.size = u16(kept - kept_before)
   }
 
   @members.truncate(kept)
   @ties.retain(tie => tie.size > 0)
+}
+
+inline fn Shape.unmark(self, edit block: [u64], members: [Member]) {
+  claim @only_clears(old block, block)
+
+  for member in members {
+    invariant @only_clears(old block, block)
+
+    (at, field) = @field(member)
+    word = block[at]
+    proof @clearing_a_mark(word, member)
+    block[at] = word & ~field
+  }
 }
 
 // Visits the members of a block that have been found.

@@ -11,7 +11,7 @@ fn fill(edit ranked: Ranked) -> Bool {
   var did_fit = true, last_size = 0
   while did_fit and ranked.size > last_size {
     last_size = ranked.size
-    did_fit = ranked.add_level()
+    did_fit = ranked.add_level(proof_only(0))
   }
 
   did_fit

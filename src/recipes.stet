@@ -1,5 +1,5 @@
 // Shortest recipes, worked out from the order of the table, so that elements need no parent links.
-import ./groups { makes }
+import ./groups { AnyRecipe, composed, is_shortest, is_within, makes }
 import ./rows { Layout, Row }
 import ./search { Position, Search }
 
@@ -8,26 +8,27 @@ pub type Recipe = List<Size>
 
 pub type Answer = reached(Recipe) | unreachable | undecided
 
-// `moves` are those that the search was given. The target is none if it moves a point outside the
-// layout.
-pub fn answer(search: Search, moves: [Row], target: Row?) -> Answer {
-  proved require search.layout.are_rows(moves)
-  proved require if target is some(row) { search.layout.is_row(row) }
+// The target is none if it moves a point outside the layout.
+pub fn answer(search: Search, target: Row?) -> Answer {
+  spec layout = search.layout
+  proved require if target is some(row) { layout.is_row(row) }
   claim if result is :unreachable { search.progress is :complete }
   claim if result is :undecided { search.progress is not :complete }
-  claim if result is :reached(recipe) { follow(search.layout, moves, recipe) == target }
-  claim if result is :reached(recipe) and target is some(row) {
-    makes(
-      search.layout.degree,
-      search.layout.all_unpacked(moves),
-      recipe,
-      search.layout.unpacked(row),
-    )
+
+  // No product of the moves is ever called unreachable.
+  claim if result is :unreachable and target is some(row) {
+    not search.can_reach(layout.unpacked(row))
   }
 
-  if target is some(row) and search.position(row) is not none {
-    recipe = shortest_recipe(search, moves, row)
-    if follow(search.layout, moves, recipe) != row { panic("a recipe missed its target") }
+  // A recipe makes its target, and no shorter one does.
+  claim if result is :reached(recipe) {
+    target is some(row)
+      and is_shortest(layout.degree, search.generators(), recipe, layout.unpacked(row))
+  }
+
+  if target is some(row) and search.position(row) is some(position) {
+    recipe = shortest_recipe(search, row, position)
+    if follow(search.layout, search.moves, recipe) != row { panic("a recipe missed its target") }
     return :reached(recipe)
   }
 
@@ -37,33 +38,98 @@ pub fn answer(search: Search, moves: [Row], target: Row?) -> Answer {
 // Each possible first move leaves some element still to be made. The table is in order of depth, so
 // the earliest of those is one move closer to the identity. That holds after the memory limit too,
 // since only the deepest level can be incomplete.
-fn shortest_recipe(search: Search, moves: [Row], target: Row) -> Recipe {
-  proved require search.layout.are_rows(moves), search.layout.is_row(target)
+fn shortest_recipe(search: Search, target: Row, target_position: Position) -> Recipe {
+  spec degree = search.layout.degree
+  spec element = search.layout.unpacked(target)
+  proved require search.layout.is_row(target), search.is_at(element, target_position.0)
+  claim every other: AnyRecipe {
+    if makes(degree, search.generators(), other.moves, element) { other.moves.size >= result.size }
+  }
 
   layout = search.layout
-  inverses = moves.map(move => layout.inverse(move))
+  inverses = search.moves.map(move => layout.inverse(move))
   identity = layout.identity()
-  var recipe: Recipe = [], remaining = target
+  var recipe: Recipe = [], remaining = target, position = target_position.0
   while remaining != identity {
-    invariant layout.is_row(remaining)
-
-    var earliest: (Position, Size, Row)? = none
-    for move, inverse in inverses {
-      invariant if earliest is some(best) { layout.is_row(best.2) }
-
-      rest = layout.product(inverse, remaining)
-      position = search.position(rest) else continue
-      if earliest is some(best) and best.0 <= position { continue }
-      earliest = (position, move, rest)
+    invariant layout.is_row(remaining) and search.is_at(layout.unpacked(remaining), position)
+    invariant every other: AnyRecipe {
+      if makes(degree, search.generators(), other.moves, element) {
+        is_within(
+          degree,
+          search.generators(),
+          layout.unpacked(remaining),
+          other.moves.size - recipe.size,
+        )
+      }
     }
 
-    (_, move, rest) =
-      earliest else panic("every element but the identity comes from an earlier one")
-    recipe.push(move)
-    remaining = rest
+    step = earliest_step(search, inverses, remaining)
+      else panic("every element but the identity comes from another")
+    if step.position.0 >= position {
+      panic("every element but the identity comes from an earlier one")
+    }
+
+    prove every other: AnyRecipe {
+      if makes(degree, search.generators(), other.moves, element) {
+        is_within(
+          degree,
+          search.generators(),
+          layout.unpacked(step.rest),
+          other.moves.size - recipe.size - 1,
+        )
+      }
+    } by {
+      search.earliest_is_nearer(
+        layout.all_unpacked(inverses),
+        layout.unpacked(remaining),
+        position,
+        layout.unpacked(step.rest),
+        step.position.0,
+        other.moves.size - recipe.size,
+      )
+    }
+
+    recipe.push(step.move)
+    (remaining, position) = (step.rest, step.position.0)
   }
 
   recipe
+}
+
+// A first move, and what it leaves to be made.
+type Step { move: Size, rest: Row, position: Position }
+
+fn earliest_step(search: Search, inverses: [Row], target: Row) -> Step? {
+  spec layout = search.layout
+  proved require layout.are_rows(inverses), layout.is_row(target)
+  claim if result is some(step) {
+    layout.is_row(step.rest)
+      and search.is_at(layout.unpacked(step.rest), step.position.0)
+      and every inverse in layout.all_unpacked(inverses) {
+        search.is_no_earlier(composed(inverse, layout.unpacked(target)), step.position.0)
+      }
+  }
+
+  var earliest: Step? = none
+  for move, inverse in inverses {
+    invariant if earliest is some(best) {
+      layout.is_row(best.rest) and search.is_at(layout.unpacked(best.rest), best.position.0)
+    }
+
+    invariant every done in 0..move {
+      search.is_no_earlier(
+        composed(layout.unpacked(inverses[done]), layout.unpacked(target)),
+        if earliest is some(best) { Int(best.position.0) } else { Int.max_value() },
+      )
+    }
+
+    rest = search.layout.product(inverse, target)
+    position = search.position(rest) else continue
+    if earliest is some(best) and best.position <= position { continue }
+    earliest = Step { move, rest, position }
+  }
+
+  earliest
 }
 
 fn follow(layout: Layout, moves: [Row], recipe: [Size]) -> Row {

@@ -31,6 +31,7 @@ pub fn summary(moves: Moves, search: Search) -> Text {
 
 fn size_line(search: Search) -> Text {
   claim if search.progress is not :complete { result.starts_with("Size (lower bound)") }
+  claim if search.progress is :complete { result == "Size: {search.size.with_commas()}\n" }
 
   count = search.size.with_commas()
   if search.progress is :complete { return "Size: {count}\n" }
@@ -59,6 +60,8 @@ pub fn order_table(search: Search) -> Text {
 }
 
 pub fn answer_text(moves: Moves, answer: Answer) -> Text {
+  claim (result == "unreachable") == (answer is :unreachable)
+
   match answer {
     :reached(recipe) => "{recipe_text(moves, recipe)} ({recipe.size.with_noun("move", "moves")})"
     :unreachable => "unreachable"

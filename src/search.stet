@@ -11,9 +11,13 @@ import ./blocks { Blocks }
 import ./chain { Budget, Chain }
 import ./conjugates
 import ./elements { Capacity, Elements }
+import ./groups { AnyRecipe, are_inverses, composed, is_reachable, is_within, makes }
 import ./orders { OrderCount }
 import ./ranked { Ranked }
 import ./rows { Degree, Layout, Row }
+import ./turns
+
+part proofs/search
 
 const max_ranked_degree = 4096
 
@@ -40,21 +44,87 @@ pub type Search {
   pub readonly depth: Size = 0,
   width: Size = 1,
   last_width: Size = 1,
-  moves: List<Row>,
-  capacity: Capacity,
+  pub readonly moves: List<Row>,
+  pub readonly capacity: Capacity,
   current: Table,
 }
   claim @layout.are_rows(@moves)
+  claim every method {
+    @layout == old @layout and @moves == old @moves and @capacity == old @capacity
+  }
   claim if @current is :hashed(hashed) {
-    hashed.is_sound() and hashed.found.layout == @layout and hashed.found.moves == @moves
+    hashed.is_sound()
+      and hashed.found.layout == @layout
+      and hashed.found.moves == @moves
+      and hashed.found.size == @size
+      and hashed.capacity == @capacity
+      and hashed.is_full() == (@progress is :out_of_memory)
+      and if @progress is :complete { hashed.found.turns.is_over(hashed.turn()) }
   }
+
   claim if @current is :ranked(marked) {
-    marked.blocks.chain.degree == @layout.degree
-      and marked.blocks.chain.is_for(@layout.all_unpacked(@moves))
+    marked.is_sound()
+      and marked.blocks.chain.degree == @layout.degree
+      and marked.moves == @layout.all_unpacked(@moves)
+      and marked.size == @size
+      and marked.capacity == @capacity
+      and match @progress {
+        :searching => marked.has_reached(@depth)
+        :complete => marked.is_complete()
+        :out_of_memory => @size == @capacity and @size < marked.blocks.chain.rank_count()
+      }
   }
+
+pub spec fn Search.generators(self) -> [List<Int>] { @layout.all_unpacked(@moves) }
+
+pub spec fn Search.can_reach(self, element: [Int]) -> Bool {
+  is_reachable(@layout.degree, @generators(), element)
+}
+
+// The group has at least `size` different permutations, which `listed` numbers from 0. If the
+// search is complete it has no others, and if memory ran out, the table is full and it has more.
+pub proof fn size_is_right(search: Search) {
+  spec sure = search.size + Int(search.progress is :out_of_memory)
+  claim every index in 0..sure { search.can_reach(search.listed(index)) }
+  claim every later in 0..sure {
+    every earlier in 0..later { search.listed(earlier) != search.listed(later) }
+  }
+
+  claim if search.progress is :complete {
+    every element: List<Int> {
+      if search.can_reach(element) {
+        any index in 0..search.size { search.listed(index) == element }
+      }
+    }
+  }
+
+  claim search.size <= search.capacity
+    and if search.progress is :out_of_memory { search.size == search.capacity }
+
+  prove every index in 0..sure { search.can_reach(search.listed(index)) } by {
+    search.lists_what_is_reachable(index)
+  }
+
+  prove every later in 0..sure {
+    every earlier in 0..later { search.listed(earlier) != search.listed(later) }
+  } by {
+    search.lists_each_once(earlier, later)
+  }
+
+  prove every element: List<Int> {
+    if search.progress is :complete and search.can_reach(element) {
+      any index in 0..search.size { search.listed(index) == element }
+    }
+  } by {
+    search.lists_them_all(element)
+  }
+
+  if search.current is :hashed(hashed) { unfold hashed.is_sound() }
+}
 
 pub fn Search.new(layout: Layout, moves: [Row], capacity: Capacity) -> Search {
   proved require layout.are_rows(moves)
+  claim result.layout == layout and result.moves == moves and result.capacity == capacity
 
   Search { layout, moves, capacity, current: :hashed(Elements(layout, moves, capacity)) }
 }
@@ -62,6 +132,8 @@ pub fn Search.new(layout: Layout, moves: [Row], capacity: Capacity) -> Search {
 // Searches until there's nothing new or no room for it. It first tries to change tables at the
 // given size, and again whenever it has doubled.
 pub fn Search.run(edit self, first_try_size: Size = 4096) {
+  claim @progress is not :searching
+
   var next_try = first_try_size
   while @progress is :searching {
     if @size >= next_try {
@@ -86,6 +158,11 @@ pub fn Search.run_and_visit<E>(edit self, visit: fn(Size, [u64]) fails E) {
 
 // Returns the blocks for a ranked table, if the key is settled, and one would fit and be quicker.
 fn Search.blocks_to_move_to(self) -> Blocks? {
+  claim if result is some(chosen) {
+    ranked.most_bytes(chosen.chain, chosen.split, @moves.size, @capacity)
+      <= @capacity * elements.bytes_per_element(@layout)
+  }
+
   claim if result is some(chosen) {
     chosen.chain.degree == @layout.degree and chosen.chain.is_for(@layout.all_unpacked(@moves))
   }
@@ -117,6 +194,7 @@ fn Search.blocks_to_move_to(self) -> Blocks? {
 }
 
 fn Search.restart_ranked(edit self, take chosen: Blocks) {
+  proved require @progress is :searching
   proved require chosen.chain.degree == @layout.degree,
     chosen.chain.is_for(@layout.all_unpacked(@moves))
 
@@ -139,11 +217,13 @@ fn images_of(layout: Layout, row: [u64]) -> chain.Images {
 }
 
 fn Search.add_level(edit self) {
+  proved require @progress is :searching
+
   // The next level will probably grow as this one did.
   expected = @width * (16 * @width / @last_width) / 16
   (did_fit, size) = match edit @current {
     :hashed(hashed) => (hashed.add_level(expected), hashed.found.size)
-    :ranked(marked) => (marked.add_level(), marked.size)
+    :ranked(marked) => (marked.add_level(proof_only(@depth)), marked.size)
   }
 
   if not did_fit { @progress = :out_of_memory } else if size == @size { @progress = :complete }
@@ -167,12 +247,23 @@ pub type Position = (Size, List<Size>)
 
 // Returns none if the permutation wasn't found.
 pub fn Search.position(self, row: [u64]) -> Position? {
+  spec element = @layout.unpacked(row)
   proved require @layout.is_row(row)
+  claim if result is some(found) { @is_at(element, found.0) }
+  claim if result is none { @lacks(element) }
+  claim if result is none and @progress is :complete { not @can_reach(element) }
 
   match @current {
-    :hashed(hashed) => (try hashed.find(row), [])
+    :hashed(hashed) => {
+      proof if @progress is :complete {
+        turns.finds_what_is_reachable(hashed.found.turns, hashed.turn(), element)
+      }
+
+      (try hashed.find(row), [])
+    }
     :ranked(marked) => {
       recipe = try marked.first_recipe(images_of(@layout, row))
+      proof groups.shortest_is_the_distance(@layout.degree, @generators(), recipe, element)
       (recipe.size, recipe)
     }
   }

@@ -82,7 +82,7 @@ fn check_against_plain(
   }
 
   for target in targets {
-    answer = recipes.answer(search, rows, pack(target))
+    answer = recipes.answer(search, pack(target))
     if expected.recipe(moves, target) is some(recipe) {
       expect answer == :reached(recipe.map(move => Size(move)))
     } else {

@@ -393,3 +393,54 @@ pub proof fn ends_in_a_repeat(degree: Int, moves: [List<Int>], start: [Int], end
     made_before(degree, moves, AnyRecipe { moves: start + earlier.moves }, start + end)
   }
 }
+
+pub spec fn inverse_of(element: [Int]) -> [Int] {
+  opaque
+
+  range_list(0, element.size).map(point => element.find_where(image => image == point) else 0)
+}
+
+pub proof fn has_an_inverse(degree: Int, element: [Int]) {
+  require permutes(degree, element)
+  claim are_inverses(degree, element, inverse_of(element))
+
+  undoing_one_way_is_enough(degree, element, inverse_of(element))
+}
+
+pub proof fn within_its_length(degree: Int, moves: [List<Int>], recipe: AnyRecipe, distance: Int) {
+  require is_recipe(moves.size, recipe.moves), recipe.moves.size <= distance
+  claim is_within(degree, moves, made_by(degree, moves, recipe.moves), distance)
+
+  prove makes(degree, moves, recipe.moves, made_by(degree, moves, recipe.moves))
+}
+
+pub proof fn shortest_is_the_distance(
+  degree: Int,
+  moves: [List<Int>],
+  recipe: [Int],
+  element: [Int],
+) {
+  require is_shortest(degree, moves, recipe, element)
+  claim is_within(degree, moves, element, recipe.size)
+    and not is_within(degree, moves, element, recipe.size - 1)
+
+  within_its_length(degree, moves, AnyRecipe { moves: recipe }, recipe.size)
+}
+
+// Undoing a recipe's first move leaves what the others make.
+pub proof fn without_the_first_move(degree: Int, moves: [List<Int>], recipe: [Int], undo: [Int]) {
+  require all_permute(degree, moves),
+    is_recipe(moves.size, recipe),
+    recipe.size > 0,
+    are_inverses(degree, moves[recipe[0]], undo)
+  claim composed(undo, made_by(degree, moves, recipe)) == made_by(degree, moves, recipe[1..])
+
+  prove recipe == [recipe[0]] + recipe[1..]
+
+  joined_recipes(degree, moves, [recipe[0]], recipe[1..])
+  one_more_move(degree, moves, [], recipe[0])
+  recipe_permutes(degree, moves, recipe[1..])
+  regroup(degree, undo, moves[recipe[0]], made_by(degree, moves, recipe[1..]))
+  identity_changes_nothing(degree, moves[recipe[0]])
+  identity_changes_nothing(degree, made_by(degree, moves, recipe[1..]))
+}

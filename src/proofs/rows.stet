@@ -161,14 +161,14 @@ proof fn field_by_mask(width_log: WidthLog, word: u64, at: Int) {
   cases width_log
 }
 
-proof fn fields_of_either(a: u64, b: u64, shift: Int, mask: u64) {
+pub proof fn fields_of_either(a: u64, b: u64, shift: Int, mask: u64) {
   require 0 <= shift < 64
   claim ((a | b) >> shift) & mask == ((a >> shift) & mask) | ((b >> shift) & mask)
 
   prove (a | b) >> shift == (a >> shift) | (b >> shift) by bits
 }
 
-proof fn shifted_field(value: u64, width: Int, mask: u64, shift: Int, other_shift: Int) {
+pub proof fn shifted_field(value: u64, width: Int, mask: u64, shift: Int, other_shift: Int) {
   require 1 <= width <= 32, mask == (1 << width) - 1, value <= mask
   require 0 <= shift <= 64 - width, 0 <= other_shift < 64
   claim ((value <<% shift) >> shift) & mask == value

@@ -1,0 +1,749 @@
+// What a pass does to the marks: of a word, of a block, of a part, and of the whole table.
+part of ranked
+
+spec fn Shape.shift(self, member: Int) -> Int {
+  opaque
+
+  claim 0 <= result < 64
+
+  (max(member, 0) << @mark_log) % 64
+}
+
+spec fn Shape.word_of(self, member: Int) -> Int { (member << @mark_log) / 64 }
+
+spec fn Shape.mark_of(self, word: u64, member: Int) -> Int {
+  opaque
+
+  claim result >= 0 and (word != 0 or result == 0)
+
+  Int((word >> @shift(member)) & @mask)
+}
+
+spec fn Shape.mark_in(self, block: [u64], member: Int) -> Int {
+  opaque
+
+  claim result >= 0
+
+  @mark_of(block.get(@word_of(member)) else 0, member)
+}
+
+spec fn Shape.block_in(self, marks: [u64], block: Int) -> [u64] {
+  opaque
+
+  start = block * @block_words
+  if block >= 0 and start + @block_words <= marks.size {
+    marks[start..start + @block_words]
+  } else {
+    []
+  }
+}
+
+// How many of the first members are marked.
+spec fn Shape.count_in(self, block: [u64], members: Int) -> Int {
+  claim 0 <= result <= max(members, 0)
+
+  if members <= 0 {
+    0
+  } else {
+    @count_in(block, members - 1) + Int(@mark_in(block, members - 1) != 0)
+  }
+}
+
+spec fn Shape.is_set_to(self, before: [u64], after: [u64], member: Int, mark: Int) -> Bool {
+  every other: Size {
+    @mark_in(after, other) == if other == member { mark } else { @mark_in(before, other) }
+  }
+}
+
+spec fn Shape.only_clears(self, before: [u64], after: [u64]) -> Bool {
+  after.size == before.size and every at in 0..before.size {
+    every member in 0..blocks.max_members {
+      @mark_of(after[at], member) == 0
+        or @mark_of(after[at], member) == @mark_of(before[at], member)
+    }
+  }
+}
+
+proof fn Shape.fields_are_apart(self, a: Int, b: Int) {
+  spec width = 1 << @mark_log
+
+  require a >= 0, b >= 0
+
+  claim @shift(a) == (a << @mark_log) % 64 and @shift(a) % width == 0 and @shift(a) + width <= 64
+  claim @shift(a) == @shift(b) or (@shift(a) - @shift(b)).abs() >= width
+  claim a == b or @shift(a) != @shift(b) or @word_of(a) != @word_of(b)
+
+  cases @mark_log
+}
+
+proof fn Shape.one_of_the_marks(self, mark: u8, shift: Int) {
+  require mark <= @mask, 0 <= shift < 64, shift % (1 << @mark_log) == 0
+  claim (@units *% u64(mark)) & (@mask <<% shift) == u64(mark) <<% shift
+
+  filled_words(mark, shift)
+  cases @mark_log
+}
+
+proof fn filled_words(mark: u8, shift: Int) {
+  require 0 <= shift < 64
+  claim if mark <= 1 {
+    (0xffff_ffff_ffff_ffff *% u64(mark)) & (u64(1) <<% shift) == u64(mark) <<% shift
+  } by bits
+
+  claim if mark <= 3 and shift % 2 == 0 {
+    (0x5555_5555_5555_5555 *% u64(mark)) & (u64(3) <<% shift) == u64(mark) <<% shift
+  } by bits
+
+  claim if mark <= 15 and shift % 4 == 0 {
+    (0x1111_1111_1111_1111 *% u64(mark)) & (u64(15) <<% shift) == u64(mark) <<% shift
+  } by bits
+
+  claim if shift % 8 == 0 {
+    (0x0101_0101_0101_0101 *% u64(mark)) & (u64(255) <<% shift) == u64(mark) <<% shift
+  } by bits
+}
+
+proof fn shifts_go_inside(a: u64, b: u64, shift: Int) {
+  require 0 <= shift < 64
+  claim (a | b) >> shift == (a >> shift) | (b >> shift) by bits
+  claim (a & ~b) >> shift == (a >> shift) & ~(b >> shift) by bits
+}
+
+proof fn a_field_is_zero(word: u64, mask: u8, shift: Int) {
+  require 0 <= shift < 64
+  claim (word & (u64(mask) <<% shift) == 0) == ((word >> shift) & u64(mask) == 0) by bits
+}
+
+proof fn Shape.setting_in_a_word(self, word: u64, member: Int, other: Int, mark: u8) {
+  spec placed = u64(mark) <<% @shift(member)
+
+  require member >= 0, other >= 0, mark <= @mask, @mark_of(word, member) == 0
+
+  claim @mark_of(word | placed, other)
+    == if @shift(other) == @shift(member) { Int(mark) } else { @mark_of(word, other) }
+
+  @fields_are_apart(member, other)
+  rows.fields_of_either(word, placed, @shift(other), @mask)
+  rows.shifted_field(mark, 1 << @mark_log, @mask, @shift(member), @shift(other))
+}
+
+proof fn Shape.setting_a_mark(self, block: [u64], member: Int, mark: u8) {
+  spec (at, field) = (@word_of(member), @mask <<% @shift(member))
+
+  require member >= 0, at < block.size, mark <= @mask
+
+  claim @shift(member) == (member << @mark_log) % 64
+  claim (block[at] & field == 0) == (@mark_in(block, member) == 0)
+  claim if block[at] & field == 0 {
+    @is_set_to(
+      block,
+      block.with_item_at(at, block[at] | ((@units *% u64(mark)) & field)),
+      member,
+      mark,
+    )
+  }
+
+  @fields_are_apart(member, member)
+  @one_of_the_marks(mark, @shift(member))
+  a_field_is_zero(block[at], u8(@mask), @shift(member))
+  word = block[at] | (u64(mark) <<% @shift(member))
+  prove @mark_in(block, member) == (block[at] >> @shift(member)) & @mask
+  if block[at] & field == 0 {
+    prove every other: Size {
+      @mark_in(block.with_item_at(at, word), other)
+        == if other == member { Int(mark) } else { @mark_in(block, other) }
+    } by {
+      @fields_are_apart(member, other)
+      @setting_in_a_word(block[at], member, other, mark)
+      unfold @mark_in(block.with_item_at(at, word), other)
+      unfold @mark_in(block, other)
+    }
+  }
+}
+
+proof fn Shape.clearing_a_mark(self, word: u64, member: Int) {
+  spec field = @mask <<% ((member << @mark_log) % 64)
+
+  require member >= 0
+
+  claim every other in 0..blocks.max_members {
+    @mark_of(word & ~field, other) == 0 or @mark_of(word & ~field, other) == @mark_of(word, other)
+  } by {
+    @fields_are_apart(member, other)
+    shifts_go_inside(word, field, @shift(other))
+    rows.shifted_field(@mask, 1 << @mark_log, @mask, @shift(member), @shift(other))
+  }
+}
+
+proof fn Shape.one_more_mark(
+  self,
+  before: [u64],
+  after: [u64],
+  member: Int,
+  mark: Int,
+  members: Size,
+) {
+  require @is_set_to(before, after, member, mark),
+    mark != 0,
+    member >= 0,
+    @mark_in(before, member) == 0
+  claim @count_in(after, members) == @count_in(before, members) + Int(member < members)
+
+  if members > 0 { @one_more_mark(before, after, member, mark, members - 1) }
+}
+
+// The first `count` members have been delivered.
+spec fn Shape.is_delivered(
+  self,
+  delivery: Delivery,
+  times: [Member],
+  count: Int,
+  before: [u64],
+  after: [u64],
+  added: [Member],
+) -> Bool {
+  opaque
+
+  0 <= count <= delivery.members.size
+    and @count_in(after, times.size) == @count_in(before, times.size) + added.size
+    and (every turn in 0..count {
+      times.get(delivery.members[turn]) is some(product) and @mark_in(after, product) != 0
+    })
+    and (every product in added {
+      @mark_in(before, product) == 0
+        and @mark_in(after, product) == delivery.mark
+        and any turn in 0..count { times.get(delivery.members[turn]) == product }
+    })
+    and every member: Member {
+      added.has(member) or @mark_in(after, member) == @mark_in(before, member)
+    }
+}
+
+proof fn Shape.nothing_is_delivered(self, delivery: Delivery, times: [Member], block: [u64]) {
+  claim @is_delivered(delivery, times, 0, block, block, [])
+}
+
+proof fn Shape.one_more_is_delivered(
+  self,
+  delivery: Delivery,
+  times: [Member],
+  turn: Int,
+  first: [u64],
+  before: [u64],
+  after: [u64],
+  listed: [Member],
+  added: [Member],
+) {
+  spec product = times[delivery.members[turn]]
+
+  require @is_delivered(delivery, times, turn, first, before, listed),
+    delivery.mark >= 1,
+    times.size <= 1 << 56
+  require 0 <= turn < delivery.members.size,
+    delivery.members[turn] < times.size,
+    product < times.size
+  require if @mark_in(before, product) == 0 {
+    @is_set_to(before, after, product, delivery.mark) and added == listed + [product]
+  } else {
+    after == before and added == listed
+  }
+
+  claim @is_delivered(delivery, times, turn + 1, first, after, added)
+
+  unfold @is_delivered(delivery, times, turn, first, before, listed)
+  if @mark_in(before, product) == 0 {
+    @one_more_mark(before, after, product, delivery.mark, times.size)
+  }
+}
+
+// A pass, as a value that proofs can keep.
+spec data Wave { graph: Graph, sources: List<Sheet>, first_move: Int, end_move: Int }
+
+spec fn Pass.wave(self) -> Wave {
+  Wave {
+    graph: Graph { blocks: @blocks, steps: @steps, shape: @shape },
+    sources: @sources,
+    first_move: @first_move,
+    end_move: @end_move,
+  }
+}
+
+spec fn Wave.is_valid(self) -> Bool { 0 <= @first_move and @end_move <= @graph.shape.mask }
+
+// The move leads from this member of the block to one in the last level.
+spec fn Wave.arrives(self, block: Int, member: Int, move: Int) -> Bool {
+  opaque
+
+  step = @graph.steps.step(block, move)
+  @graph.lists(@sources, Place {
+    block: step.block,
+    member: @graph.blocks.product(member, step.member),
+  })
+}
+
+spec fn Wave.is_delivery(self, block: Int, delivery: Delivery, move: Int, turn: Int) -> Bool {
+  step = @graph.steps.step(block, move)
+  @sources.get(turn) is some(sheet)
+    and delivery.members == sheet.members_in(@graph.shape, step.block)
+    and @graph.blocks.inverses.get(step.member) == delivery.factor
+    and delivery.mark == move + 1
+}
+
+spec fn Wave.is_sent(self, block: Int, deliveries: [Delivery], move: Int, turn: Int) -> Bool {
+  sheet = @sources.get(turn) else return true
+  sheet.members_in(@graph.shape, @graph.steps.step(block, move).block).is_empty()
+    or any delivery in deliveries { @is_delivery(block, delivery, move, turn) }
+}
+
+// The deliveries are those of the moves and sheets before this one.
+spec fn Wave.has_delivered(self, block: Int, deliveries: [Delivery], move: Int, turn: Int) -> Bool {
+  (every delivery in deliveries {
+    @first_move < delivery.mark <= @end_move
+      and any from in 0..@sources.size { @is_delivery(block, delivery, delivery.mark - 1, from) }
+  })
+    and every other in @first_move..move + 1 {
+      every from in 0..@sources.size {
+        (other == move and from >= turn) or @is_sent(block, deliveries, other, from)
+      }
+    }
+}
+
+spec fn Wave.are_deliveries(self, block: Int, deliveries: [Delivery]) -> Bool {
+  opaque
+
+  claim if result {
+    every delivery in deliveries { @first_move < delivery.mark <= @end_move }
+  }
+
+  @has_delivered(block, deliveries, max(@first_move, @end_move), 0)
+}
+
+proof fn Wave.one_more_delivery(
+  self,
+  block: Int,
+  deliveries: [Delivery],
+  move: Int,
+  turn: Int,
+  delivery: Delivery,
+) {
+  require @has_delivered(block, deliveries, move, turn),
+    @is_delivery(block, delivery, move, turn),
+    @first_move <= move < @end_move
+  claim @has_delivered(block, deliveries + [delivery], move, turn + 1)
+
+  prove every at, earlier in deliveries { (deliveries + [delivery])[at] == earlier }
+  prove @is_sent(block, deliveries + [delivery], move, turn)
+}
+
+// The members that were added had no mark, and now have that of a move that brings them. No other
+// mark has changed.
+spec fn Wave.has_added(self, block: Int, before: [u64], after: [u64], added: [Member]) -> Bool {
+  (shape, size) = (@graph.shape, @graph.blocks.size)
+  shape.count_in(after, size) == shape.count_in(before, size) + added.size
+    and (every member in added {
+      shape.mark_in(before, member) == 0
+        and @first_move < shape.mark_in(after, member) <= @end_move
+        and @arrives(block, member, shape.mark_in(after, member) - 1)
+    })
+    and every member: Member {
+      added.has(member) or shape.mark_in(after, member) == shape.mark_in(before, member)
+    }
+}
+
+spec fn Wave.has_taken(
+  self,
+  block: Int,
+  deliveries: [Delivery],
+  before: [u64],
+  after: [u64],
+  added: [Member],
+) -> Bool {
+  opaque
+
+  @has_added(block, before, after, added) and every delivery in deliveries {
+    every member in delivery.members {
+      @graph.shape.mark_in(after, @graph.blocks.product(member, delivery.factor)) != 0
+    }
+  }
+}
+
+spec fn Wave.has_marked(self, block: Int, before: [u64], after: [u64], added: [Member]) -> Bool {
+  opaque
+
+  claim if result {
+    @graph.shape.count_in(after, @graph.blocks.size)
+      == @graph.shape.count_in(before, @graph.blocks.size) + added.size
+  }
+
+  @has_added(block, before, after, added) and every member in 0..@graph.blocks.size {
+    every move in @first_move..@end_move {
+      if @arrives(block, member, move) { @graph.shape.mark_in(after, member) != 0 }
+    }
+  }
+}
+
+proof fn Wave.no_deliveries(self, block: Int, marks: [u64]) {
+  claim @has_taken(block, [], marks, marks, [])
+}
+
+proof fn Wave.brings(self, block: Int, delivery: Delivery, from: Int, turn: Int) {
+  require @is_delivery(block, delivery, delivery.mark - 1, from),
+    0 <= turn < delivery.members.size,
+    delivery.members[turn] < @graph.blocks.size
+  claim @arrives(
+    block,
+    @graph.blocks.product(delivery.members[turn], delivery.factor),
+    delivery.mark - 1,
+  )
+
+  @graph.blocks.inverses_cancel(
+    delivery.members[turn],
+    @graph.steps.step(block, delivery.mark - 1).member,
+  )
+}
+
+proof fn Wave.takes_one_more(
+  self,
+  block: Int,
+  deliveries: [Delivery],
+  at: Int,
+  times: [Member],
+  first: [u64],
+  before: [u64],
+  after: [u64],
+  listed: [Member],
+  added: [Member],
+) {
+  spec delivery = deliveries[at]
+
+  require @is_valid(),
+    @are_deliveries(block, deliveries),
+    0 <= at < deliveries.size,
+    listed.is_prefix_of(added)
+  require times.size == @graph.blocks.size,
+    every member, product in times { product == @graph.blocks.product(member, delivery.factor) }
+  require @has_taken(block, deliveries[..at], first, before, listed)
+  require @graph.shape.is_delivered(
+    delivery,
+    times,
+    delivery.members.size,
+    before,
+    after,
+    added[listed.size..],
+  )
+
+  claim @has_taken(block, deliveries[..at + 1], first, after, added)
+
+  later = added[listed.size..]
+  prove any from in 0..@sources.size { @is_delivery(block, delivery, delivery.mark - 1, from) } by {
+    unfold @are_deliveries(block, deliveries)
+  }
+
+  prove every from in 0..@sources.size {
+    every turn in 0..delivery.members.size {
+      if @is_delivery(block, delivery, delivery.mark - 1, from)
+          and times.get(delivery.members[turn]) is some(product) {
+        @arrives(block, product, delivery.mark - 1)
+      }
+    }
+  } by {
+    @brings(block, delivery, from, turn)
+  }
+
+  unfold @graph.shape.is_delivered(delivery, times, delivery.members.size, before, after, later)
+  prove every product in later { @arrives(block, product, delivery.mark - 1) }
+  unfold @has_taken(block, deliveries[..at], first, before, listed)
+  prove added == listed + later
+  prove every member: Member {
+    @graph.shape.mark_in(before, member) == 0
+      or @graph.shape.mark_in(after, member) == @graph.shape.mark_in(before, member)
+  }
+
+  prove @has_added(block, first, after, listed + later)
+}
+
+proof fn Wave.has_taken_all(
+  self,
+  block: Int,
+  deliveries: [Delivery],
+  before: [u64],
+  after: [u64],
+  added: [Member],
+) {
+  require @are_deliveries(block, deliveries), @has_taken(block, deliveries, before, after, added)
+  claim @has_marked(block, before, after, added)
+
+  unfold @has_taken(block, deliveries, before, after, added)
+  prove every member in 0..@graph.blocks.size {
+    every move in @first_move..@end_move {
+      if @arrives(block, member, move) { @graph.shape.mark_in(after, member) != 0 }
+    }
+  } by {
+    step = @graph.steps.step(block, move)
+    prove any delivery in deliveries {
+      delivery.members.has(@graph.blocks.product(member, step.member))
+        and @graph.blocks.inverses.get(step.member) == delivery.factor
+    } by {
+      unfold @are_deliveries(block, deliveries)
+      unfold @arrives(block, member, move)
+      prove every from in 0..@sources.size { @is_sent(block, deliveries, move, from) }
+    }
+
+    @graph.blocks.inverses_cancel(member, step.member)
+  }
+}
+
+spec fn members_between(starts: [u32], members: [Member], block: Int) -> [Member] {
+  opaque
+
+  start = starts.get(block) else return []
+  end = starts.get(block + 1) else return []
+  if start <= end <= members.size { members[start..end] } else { [] }
+}
+
+spec fn Part.members_in(self, block: Int) -> [Member] { members_between(@starts, @members, block) }
+
+spec fn Shape.per_part(self) -> Int {
+  opaque
+
+  claim result >= 1
+
+  1 << @part_log
+}
+
+spec fn Sheet.members_in(self, shape: Shape, block: Int) -> [Member] {
+  opaque
+
+  part = @parts.get(block / shape.per_part()) else return []
+  part.members_in(block % shape.per_part())
+}
+
+spec fn Wave.has_marked_first(
+  self,
+  first_block: Int,
+  count: Int,
+  before: [u64],
+  after: [u64],
+  starts: [u32],
+  members: [Member],
+) -> Bool {
+  opaque
+
+  claim if count == 0 and after == before and starts == [0] and members.is_empty() { result }
+
+  (shape, done) = (@graph.shape, count * @graph.shape.block_words)
+  count >= 0
+    and after.size == before.size
+    and (every at in done..before.size { after[at] == before[at] })
+    and starts.size == count + 1
+    and starts[0] == 0
+    and starts[count] == members.size
+    and every block in 0..count {
+      starts[block] <= starts[block + 1] <= members.size
+        and @has_marked(
+          first_block + block,
+          shape.block_in(before, block),
+          shape.block_in(after, block),
+          members_between(starts, members, block),
+        )
+    }
+}
+
+spec fn Wave.has_marked_part(self, at: Int, before: [u64], after: [u64], part: Part) -> Bool {
+  @has_marked_first(
+    at * @graph.shape.per_part(),
+    before.size / @graph.shape.block_words,
+    before,
+    after,
+    part.starts,
+    part.members,
+  )
+}
+
+proof fn Wave.one_more_block(
+  self,
+  first_block: Int,
+  block: Int,
+  first: [u64],
+  before: [u64],
+  after: [u64],
+  starts: [u32],
+  listed: [Member],
+  members: [Member],
+) {
+  spec (start, end) = (block * @graph.shape.block_words, (block + 1) * @graph.shape.block_words)
+
+  require @has_marked_first(first_block, block, first, before, starts, listed),
+    listed.is_prefix_of(members)
+  require block >= 0, end <= before.size, after.size == before.size
+  require every at in 0..before.size { start <= at < end or after[at] == before[at] }
+  require @has_marked(
+    first_block + block,
+    before[start..end],
+    after[start..end],
+    members[listed.size..],
+  )
+
+  claim if members.size < 1 << 32 {
+    @has_marked_first(first_block, block + 1, first, after, starts + [u32(members.size)], members)
+  }
+
+  if members.size >= 1 << 32 { return }
+  (shape, longer) = (@graph.shape, starts + [u32(members.size)])
+  unfold @has_marked_first(first_block, block, first, before, starts, listed)
+  prove shape.block_in(first, block) == before[start..end]
+    and shape.block_in(after, block) == after[start..end]
+  prove members_between(longer, members, block) == members[listed.size..]
+  prove every other in 0..block {
+    shape.block_in(after, other) == shape.block_in(before, other)
+  } by {
+    prove (other + 1) * shape.block_words <= start
+  }
+
+  prove every other in 0..block {
+    members_between(longer, members, other) == members_between(starts, listed, other)
+  }
+}
+
+spec fn Graph.edge(self, part: Int) -> Int { min(part * @shape.per_part(), @blocks.count) }
+
+spec fn Graph.are_part_bounds(self, bounds: [Int]) -> Bool {
+  jobs.are_bounds(bounds, @blocks.count * @shape.block_words)
+    and bounds.size == @blocks.count.ceil_div(@shape.per_part()) + 1
+    and every at, bound in bounds { bound == @edge(at) * @shape.block_words }
+}
+
+spec fn Wave.has_marked_block(self, block: Int, before: [u64], after: [u64], sheet: Sheet) -> Bool {
+  shape = @graph.shape
+  @has_marked(
+    block,
+    shape.block_in(before, block),
+    shape.block_in(after, block),
+    sheet.members_in(shape, block),
+  )
+}
+
+spec fn Wave.has_marked_all(self, before: [u64], after: [u64], sheet: Sheet) -> Bool {
+  count = @graph.blocks.count
+  @graph.marked(after, count) == @graph.marked(before, count) + sheet.size
+    and every block in 0..count { @has_marked_block(block, before, after, sheet) }
+}
+
+proof fn Shape.block_of_a_part(self, marks: [u64], start: Int, end: Int, block: Int) {
+  require 0 <= start, 0 <= block < end - start, end * @block_words <= marks.size
+  claim @block_in(marks[start * @block_words..end * @block_words], block)
+    == @block_in(marks, start + block)
+
+  prove (start + block + 1) * @block_words <= end * @block_words
+}
+
+// The first `count` blocks of a part, which has the blocks from `start` to `end`.
+proof fn Wave.blocks_add_up(
+  self,
+  before: [u64],
+  after: [u64],
+  sheet: Sheet,
+  at: Int,
+  end: Int,
+  count: Int,
+) {
+  spec (start, words) = (at * @graph.shape.per_part(), Int(@graph.shape.block_words))
+  spec part = sheet.parts[at]
+
+  require end - start <= @graph.shape.per_part()
+
+  require 0 <= at < sheet.parts.size,
+    0 <= count <= end - start,
+    end * words <= before.size,
+    after.size == before.size
+  require @has_marked_first(
+    start,
+    end - start,
+    before[start * words..end * words],
+    after[start * words..end * words],
+    part.starts,
+    part.members,
+  )
+
+  claim every block in start..start + count { @has_marked_block(block, before, after, sheet) }
+  claim part.starts.get(count) is some(listed)
+    and @graph.gained(before, after, start + count) == @graph.gained(before, after, start) + listed
+    and (count < end - start or listed == part.members.size)
+
+  unfold @has_marked_first(
+    start,
+    end - start,
+    before[start * words..end * words],
+    after[start * words..end * words],
+    part.starts,
+    part.members,
+  )
+  if count > 0 {
+    (shape, block) = (@graph.shape, start + count - 1)
+    @blocks_add_up(before, after, sheet, at, end, count - 1)
+    shape.block_of_a_part(before, start, end, count - 1)
+    shape.block_of_a_part(after, start, end, count - 1)
+    prove block / shape.per_part() == at and block % shape.per_part() == count - 1
+    prove sheet.members_in(shape, block) == part.members_in(count - 1)
+    prove part.members_in(count - 1).size == part.starts[count] - part.starts[count - 1]
+    prove @has_marked_block(block, before, after, sheet)
+  }
+}
+
+proof fn Wave.first_parts_add_up(
+  self,
+  before: [u64],
+  after: [u64],
+  bounds: [Int],
+  sheet: Sheet,
+  count: Int,
+) {
+  require @graph.are_part_bounds(bounds),
+    before.size == @graph.blocks.count * @graph.shape.block_words,
+    after.size == before.size
+  require sheet.parts.size == bounds.size - 1, 0 <= count <= sheet.parts.size
+  require every at, part in sheet.parts {
+    @has_marked_part(
+      at,
+      before[bounds[at]..bounds[at + 1]],
+      after[bounds[at]..bounds[at + 1]],
+      part,
+    )
+  }
+
+  claim every block in 0..@graph.edge(count) { @has_marked_block(block, before, after, sheet) }
+  claim @graph.gained(before, after, @graph.edge(count))
+    == sheet.parts[..count].sum(part => part.members.size)
+
+  if count > 0 {
+    (at, words) = (count - 1, Int(@graph.shape.block_words))
+    (start, end) = (@graph.edge(at), @graph.edge(count))
+    @first_parts_add_up(before, after, bounds, sheet, at)
+    prove start == at * @graph.shape.per_part()
+      and start <= end
+      and (end * words - start * words) / words == end - start
+    prove bounds[at] == start * words and bounds[at + 1] == end * words
+    @blocks_add_up(before, after, sheet, at, end, end - start)
+  }
+}
+
+proof fn Wave.parts_add_up(self, before: [u64], after: [u64], bounds: [Int], sheet: Sheet) {
+  require @graph.are_part_bounds(bounds),
+    before.size == @graph.blocks.count * @graph.shape.block_words,
+    after.size == before.size
+  require sheet.parts.size == bounds.size - 1,
+    sheet.size == sheet.parts.sum(part => part.members.size)
+  require every at, part in sheet.parts {
+    @has_marked_part(
+      at,
+      before[bounds[at]..bounds[at + 1]],
+      after[bounds[at]..bounds[at + 1]],
+      part,
+    )
+  }
+
+  claim @has_marked_all(before, after, sheet)
+
+  @first_parts_add_up(before, after, bounds, sheet, sheet.parts.size)
+  prove @graph.edge(sheet.parts.size) == @graph.blocks.count
+}
