@@ -375,54 +375,62 @@ simd fn Pass.mark_part(self, at: Size, edit marks: [u64]) -> Part {
   first_block = at * @shape.part_blocks()
   var starts: List<u32> = [0], members = List<Member>(), size: Size = 0
   starts.reserve_exact(count)
-  var deliveries = List<Delivery>(), bounds = List<Size>(), first = 0
+  var deliveries = List<Delivery>(), bounds = List<Size>(), ends = List<Size>(), first = 0
   blocks_per_turn = (max_steps_per_turn / (@end_move - @first_move)).clamp(1, max_blocks_per_turn)
   while first < count {
     invariant 0 <= first <= count and size <= members.size
+    invariant every word in first * @shape.block_words..marks.size {
+      marks[word] == (old marks)[word]
+    }
+
     invariant wave.has_marked_first(first_block, first, old marks, marks, starts, members[..size])
 
     turn_size = min(blocks_per_turn, count - first)
     @list_deliveries(first_block + first, turn_size, edit deliveries, edit bounds)
     members.grow_to(size + deliveries.sum(delivery => delivery.members.size), 0)
+    (start, end) = (first * @shape.block_words, (first + turn_size) * @shape.block_words)
+    spec (before, listed) = (marks, members[..size])
+    prove marks[start..end] == (old marks)[start..end]
+    @mark_blocks(
+      first_block + first,
+      deliveries,
+      bounds,
+      edit marks[start..end],
+      edit members[size..],
+      edit ends,
+    )
+    proof wave.keeps_the_first(first_block, first, old marks, before, marks, starts, listed)
+    prove members[..size] == listed
     for turn in 0..turn_size {
-      invariant size <= members.size
       invariant wave.has_marked_first(
         first_block,
         first + turn,
         old marks,
         marks,
         starts,
-        members[..size],
+        members[..size + ends[bounds[turn]]],
       )
 
-      for later in min(bounds[turn] + 3, deliveries.size)..min(
-        bounds[turn + 1] + 3,
-        deliveries.size,
-      ) {
-        prefetch_block(marks, deliveries[later].block - first_block, @shape.block_words)
+      spec (from, to) = (ends[bounds[turn]], ends[bounds[turn + 1]])
+      proof {
+        @shape.block_of_a_part(old marks, first, first + turn_size, turn)
+        @shape.block_of_a_part(marks, first, first + turn_size, turn)
+        prove from <= to and members[..size + to][size + from..] == members[size..][from..to]
+        wave.one_more_block(
+          first_block,
+          first + turn,
+          old marks,
+          marks,
+          starts,
+          members[..size + from],
+          members[..size + to],
+        )
       }
 
-      spec (before, listed) = (marks, members[..size])
-      block = first + turn
-      size += @mark_block(
-        first_block + block,
-        deliveries[bounds[turn]..bounds[turn + 1]],
-        edit marks.chunk(block, @shape.block_words),
-        edit members[size..],
-      )
-      proof wave.one_more_block(
-        first_block,
-        block,
-        old marks,
-        before,
-        marks,
-        starts,
-        listed,
-        members[..size],
-      )
-      starts.push(u32(size))
+      starts.push(u32(size + ends[bounds[turn + 1]]))
     }
 
+    size += ends[bounds[turn_size]]
     first += turn_size
   }
 
@@ -442,7 +450,8 @@ inline fn Pass.list_deliveries(
   from self
 
   proved require @wave().is_valid()
-  claim bounds.size == count + 1 and jobs.are_bounds(bounds, deliveries.size)
+  claim bounds.size == count + 1 and bounds[0] == 0 and bounds[count] == deliveries.size
+  claim jobs.are_bounds(bounds, deliveries.size)
   claim every at in 0..count {
     @wave().are_deliveries(first_block + at, deliveries[bounds[at]..bounds[at + 1]])
   }
@@ -507,42 +516,73 @@ inline fn Sheet.members(self, shape: Shape, block: u32) -> [Member] {
   part.members[part.starts[at]..part.starts[at + 1]]
 }
 
-// Makes a block's deliveries, lists its new members in `added`, and returns how many there are.
-inline fn Pass.mark_block(
+// Makes some blocks' deliveries. It lists the new members in `added`, and in `ends` how many there
+// are before and after each delivery. It's one loop, since a block's count can't be predicted.
+inline fn Pass.mark_blocks(
   self,
-  _block: Size,
+  first_block: Size,
   deliveries: [Delivery],
+  _bounds: [Size],
   edit marks: [u64],
   edit added: [Member],
-) -> Size {
-  spec wave = @wave()
-  proved require wave.is_valid(), wave.are_deliveries(_block, deliveries)
-  claim result <= added.size and wave.has_marked(_block, old marks, marks, added[..result])
+  edit ends: List<Size>,
+) {
+  spec route = Route { wave: @wave(), first_block, bounds: _bounds }
+  proved require route.is_for(deliveries)
+  claim ends.size == deliveries.size + 1 and ends[0] == 0 and jobs.are_bounds(ends, added.size)
+  claim every block in 0.._bounds.size - 1 {
+    @wave().has_marked(
+      first_block + block,
+      @shape.block_in(old marks, block),
+      @shape.block_in(marks, block),
+      added[ends[_bounds[block]]..ends[_bounds[block + 1]]],
+    )
+  }
 
   var count: Size = 0
-  proof wave.no_deliveries(_block, marks)
+  ends.clear()
+  ends.push(0)
+  proof route.begins(deliveries, marks)
   for at, delivery in deliveries {
-    invariant count <= added.size
-      and wave.has_taken(_block, deliveries[..at], old marks, marks, added[..count])
+    invariant count <= added.size and ends.size == at + 1 and ends[0] == 0
+    invariant route.has_made(deliveries, old marks, marks, added[..count], ends)
+
+    if deliveries.get(at + 3) is some(later) {
+      prefetch_block(marks, later.block - first_block, @shape.block_words)
+    }
 
     spec (before, listed) = (marks, added[..count])
+    proof route.goes_to_its_block(deliveries, at, _bounds.size - 1)
     times = @blocks.times(delivery.factor)
-    count += @shape.deliver(delivery, times, edit marks, edit added[count..])
-    proof wave.takes_one_more(
-      _block,
+    count += @shape.deliver(
+      delivery,
+      times,
+      edit marks.chunk(delivery.block - first_block, @shape.block_words),
+      edit added[count..],
+    )
+    proof route.makes_one_more(
       deliveries,
-      at,
       times,
       old marks,
       before,
       marks,
       listed,
       added[..count],
+      ends,
     )
+    ends.push(count)
   }
 
-  proof wave.has_taken_all(_block, deliveries, old marks, marks, added[..count])
-  count
+  prove every block in 0.._bounds.size - 1 {
+    @wave().has_marked(
+      first_block + block,
+      @shape.block_in(old marks, block),
+      @shape.block_in(marks, block),
+      added[ends[_bounds[block]]..ends[_bounds[block + 1]]],
+    )
+  } by {
+    route.has_made_all(deliveries, old marks, marks, added[..count], ends, block)
+  }
 }
 
 // Marks the products that are new, lists them in `added`, and returns how many there are. There's

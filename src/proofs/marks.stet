@@ -287,6 +287,7 @@ spec fn Wave.is_delivery(self, block: Int, delivery: Delivery, move: Int, turn: 
     and delivery.members == sheet.members_in(@graph.shape, step.block)
     and @graph.blocks.inverses.get(step.member) == delivery.factor
     and delivery.mark == move + 1
+    and delivery.block == block
 }
 
 spec fn Wave.is_sent(self, block: Int, deliveries: [Delivery], move: Int, turn: Int) -> Bool {
@@ -312,7 +313,9 @@ spec fn Wave.are_deliveries(self, block: Int, deliveries: [Delivery]) -> Bool {
   opaque
 
   claim if result {
-    every delivery in deliveries { @first_move < delivery.mark <= @end_move }
+    every delivery in deliveries {
+      @first_move < delivery.mark <= @end_move and delivery.block == block
+    }
   }
 
   @has_delivered(block, deliveries, max(@first_move, @end_move), 0)
@@ -531,10 +534,8 @@ spec fn Wave.has_marked_first(
 
   claim if count == 0 and after == before and starts == [0] and members.is_empty() { result }
 
-  (shape, done) = (@graph.shape, count * @graph.shape.block_words)
+  shape = @graph.shape
   count >= 0
-    and after.size == before.size
-    and (every at in done..before.size { after[at] == before[at] })
     and starts.size == count + 1
     and starts[0] == 0
     and starts[count] == members.size
@@ -560,49 +561,324 @@ spec fn Wave.has_marked_part(self, at: Int, before: [u64], after: [u64], part: P
   )
 }
 
+proof fn Wave.keeps_the_first(
+  self,
+  first_block: Int,
+  count: Int,
+  first: [u64],
+  before: [u64],
+  after: [u64],
+  starts: [u32],
+  members: [Member],
+) {
+  spec shape = @graph.shape
+
+  require @has_marked_first(first_block, count, first, before, starts, members),
+    after.size == before.size
+  require every at in 0..before.size { at >= count * shape.block_words or after[at] == before[at] }
+
+  claim @has_marked_first(first_block, count, first, after, starts, members)
+
+  unfold @has_marked_first(first_block, count, first, before, starts, members)
+  prove every block in 0..count {
+    shape.block_in(after, block) == shape.block_in(before, block)
+  } by {
+    prove (block + 1) * shape.block_words <= count * shape.block_words
+  }
+}
+
 proof fn Wave.one_more_block(
   self,
   first_block: Int,
   block: Int,
-  first: [u64],
   before: [u64],
   after: [u64],
   starts: [u32],
   listed: [Member],
   members: [Member],
 ) {
-  spec (start, end) = (block * @graph.shape.block_words, (block + 1) * @graph.shape.block_words)
+  spec shape = @graph.shape
 
-  require @has_marked_first(first_block, block, first, before, starts, listed),
+  require @has_marked_first(first_block, block, before, after, starts, listed),
     listed.is_prefix_of(members)
-  require block >= 0, end <= before.size, after.size == before.size
-  require every at in 0..before.size { start <= at < end or after[at] == before[at] }
   require @has_marked(
     first_block + block,
-    before[start..end],
-    after[start..end],
+    shape.block_in(before, block),
+    shape.block_in(after, block),
     members[listed.size..],
   )
 
   claim if members.size < 1 << 32 {
-    @has_marked_first(first_block, block + 1, first, after, starts + [u32(members.size)], members)
+    @has_marked_first(first_block, block + 1, before, after, starts + [u32(members.size)], members)
   }
 
   if members.size >= 1 << 32 { return }
-  (shape, longer) = (@graph.shape, starts + [u32(members.size)])
-  unfold @has_marked_first(first_block, block, first, before, starts, listed)
-  prove shape.block_in(first, block) == before[start..end]
-    and shape.block_in(after, block) == after[start..end]
+  longer = starts + [u32(members.size)]
+  unfold @has_marked_first(first_block, block, before, after, starts, listed)
   prove members_between(longer, members, block) == members[listed.size..]
-  prove every other in 0..block {
-    shape.block_in(after, other) == shape.block_in(before, other)
-  } by {
-    prove (other + 1) * shape.block_words <= start
-  }
-
   prove every other in 0..block {
     members_between(longer, members, other) == members_between(starts, listed, other)
   }
+}
+
+// The blocks whose deliveries are made together, and where each one's are in the list.
+spec data Route { wave: Wave, first_block: Int, bounds: List<Int> }
+
+spec fn Route.is_for(self, deliveries: [Delivery]) -> Bool {
+  @wave.is_valid()
+    and jobs.are_bounds(@bounds, deliveries.size)
+    and @bounds[0] == 0
+    and @bounds[@bounds.size - 1] == deliveries.size
+    and every block in 0..@bounds.size - 1 {
+      @wave.are_deliveries(@first_block + block, deliveries[@bounds[block]..@bounds[block + 1]])
+    }
+}
+
+spec fn Route.has_made_to(
+  self,
+  block: Int,
+  deliveries: [Delivery],
+  before: [u64],
+  after: [u64],
+  added: [Member],
+  ends: [Int],
+) -> Bool {
+  opaque
+
+  shape = @wave.graph.shape
+  (from, to) = (
+    min(@bounds.get(block) else 0, ends.size - 1),
+    min(@bounds.get(block + 1) else 0, ends.size - 1),
+  )
+  0 <= from <= to <= deliveries.size
+    and 0 <= ends[from] <= ends[to] <= added.size
+    and @wave.has_taken(
+      @first_block + block,
+      deliveries[from..to],
+      shape.block_in(before, block),
+      shape.block_in(after, block),
+      added[ends[from]..ends[to]],
+    )
+}
+
+// It has made the deliveries that have an end.
+spec fn Route.has_made(
+  self,
+  deliveries: [Delivery],
+  before: [u64],
+  after: [u64],
+  added: [Member],
+  ends: [Int],
+) -> Bool {
+  opaque
+
+  claim if result { jobs.are_bounds(ends, added.size) }
+
+  jobs.are_bounds(ends, added.size)
+    and ends[ends.size - 1] == added.size
+    and every block in 0..@bounds.size - 1 {
+      @has_made_to(block, deliveries, before, after, added, ends)
+    }
+}
+
+proof fn Route.begins(self, deliveries: [Delivery], marks: [u64]) {
+  require @is_for(deliveries)
+  claim @has_made(deliveries, marks, marks, [], [0])
+
+  prove every block in 0..@bounds.size - 1 {
+    @has_made_to(block, deliveries, marks, marks, [], [0])
+  } by {
+    @wave.no_deliveries(@first_block + block, @wave.graph.shape.block_in(marks, block))
+  }
+}
+
+proof fn Route.goes_to_its_block(self, deliveries: [Delivery], at: Int, end: Int) {
+  spec block = deliveries[at].block - @first_block
+
+  require @is_for(deliveries), 0 <= end < @bounds.size, 0 <= at < @bounds[end]
+
+  claim @wave.first_move < deliveries[at].mark <= @wave.end_move
+  claim 0 <= block < end and @bounds[block] <= at < @bounds[block + 1]
+
+  if at < @bounds[end - 1] {
+    @goes_to_its_block(deliveries, at, end - 1)
+  } else {
+    prove deliveries[@bounds[end - 1]..@bounds[end]][at - @bounds[end - 1]].block
+      == @first_block + end - 1
+  }
+}
+
+proof fn Route.makes_one_more(
+  self,
+  deliveries: [Delivery],
+  times: [Member],
+  first: [u64],
+  before: [u64],
+  after: [u64],
+  listed: [Member],
+  added: [Member],
+  ends: [Int],
+) {
+  spec (at, shape) = (ends.size - 1, @wave.graph.shape)
+  spec delivery = deliveries[at]
+  spec own = delivery.block - @first_block
+  spec (start, end) = (own * shape.block_words, (own + 1) * shape.block_words)
+
+  require @is_for(deliveries),
+    @has_made(deliveries, first, before, listed, ends),
+    at < deliveries.size,
+    listed.is_prefix_of(added)
+  require times.size == @wave.graph.blocks.size,
+    every member, product in times {
+      product == @wave.graph.blocks.product(member, delivery.factor)
+    }
+
+  require own >= 0,
+    end <= before.size,
+    after.size == before.size,
+    every word in 0..before.size { start <= word < end or after[word] == before[word] }
+  require shape.is_delivered(
+    delivery,
+    times,
+    delivery.members.size,
+    before[start..end],
+    after[start..end],
+    added[listed.size..],
+  )
+
+  claim @has_made(deliveries, first, after, added, ends + [added.size])
+
+  unfold @has_made(deliveries, first, before, listed, ends)
+  @goes_to_its_block(deliveries, at, @bounds.size - 1)
+  prove every block in 0..@bounds.size - 1 {
+    block == own or @has_made_to(block, deliveries, first, after, added, ends + [added.size])
+  } by {
+    prove (block + 1) * shape.block_words <= start or end <= block * shape.block_words
+    prove shape.block_in(after, block) == shape.block_in(before, block)
+    @passes_by(block, deliveries, first, before, after, listed, added, ends)
+  }
+
+  prove shape.block_in(before, own) == before[start..end]
+    and shape.block_in(after, own) == after[start..end]
+  @delivers_to(own, deliveries, times, first, before, after, listed, added, ends)
+}
+
+proof fn Route.passes_by(
+  self,
+  block: Int,
+  deliveries: [Delivery],
+  first: [u64],
+  before: [u64],
+  after: [u64],
+  listed: [Member],
+  added: [Member],
+  ends: [Int],
+) {
+  spec (at, shape) = (ends.size - 1, @wave.graph.shape)
+
+  require 0 <= block < @bounds.size - 1,
+    @bounds[block] <= @bounds[block + 1],
+    not @bounds[block] <= at < @bounds[block + 1]
+  require @has_made_to(block, deliveries, first, before, listed, ends),
+    at < deliveries.size,
+    listed.is_prefix_of(added)
+  require shape.block_in(after, block) == shape.block_in(before, block)
+
+  claim @has_made_to(block, deliveries, first, after, added, ends + [added.size])
+
+  unfold @has_made_to(block, deliveries, first, before, listed, ends)
+  if at >= @bounds[block + 1] {
+    (from, to) = (ends[@bounds[block]], ends[@bounds[block + 1]])
+    prove added[from..to] == listed[from..to]
+  }
+}
+
+proof fn Route.delivers_to(
+  self,
+  block: Int,
+  deliveries: [Delivery],
+  times: [Member],
+  first: [u64],
+  before: [u64],
+  after: [u64],
+  listed: [Member],
+  added: [Member],
+  ends: [Int],
+) {
+  spec (at, shape) = (ends.size - 1, @wave.graph.shape)
+  spec delivery = deliveries[at]
+
+  require @is_for(deliveries),
+    0 <= block < @bounds.size - 1,
+    @bounds[block] <= at < @bounds[block + 1]
+  require @has_made_to(block, deliveries, first, before, listed, ends),
+    listed.is_prefix_of(added),
+    ends[at] == listed.size
+  require times.size == @wave.graph.blocks.size,
+    every member, product in times {
+      product == @wave.graph.blocks.product(member, delivery.factor)
+    }
+
+  require shape.is_delivered(
+    delivery,
+    times,
+    delivery.members.size,
+    shape.block_in(before, block),
+    shape.block_in(after, block),
+    added[listed.size..],
+  )
+
+  claim @has_made_to(block, deliveries, first, after, added, ends + [added.size])
+
+  unfold @has_made_to(block, deliveries, first, before, listed, ends)
+  (from, own) = (@bounds[block], deliveries[@bounds[block]..@bounds[block + 1]])
+  prove added[ends[from]..][listed.size - ends[from]..] == added[listed.size..]
+  @wave.takes_one_more(
+    @first_block + block,
+    own,
+    at - from,
+    times,
+    shape.block_in(first, block),
+    shape.block_in(before, block),
+    shape.block_in(after, block),
+    listed[ends[from]..],
+    added[ends[from]..],
+  )
+}
+
+proof fn Route.has_made_all(
+  self,
+  deliveries: [Delivery],
+  before: [u64],
+  after: [u64],
+  added: [Member],
+  ends: [Int],
+  block: Int,
+) {
+  spec shape = @wave.graph.shape
+  spec own = added[ends[@bounds[block]]..ends[@bounds[block + 1]]]
+
+  require @is_for(deliveries),
+    @has_made(deliveries, before, after, added, ends),
+    ends.size == deliveries.size + 1,
+    0 <= block < @bounds.size - 1
+
+  claim @wave.has_marked(
+    @first_block + block,
+    shape.block_in(before, block),
+    shape.block_in(after, block),
+    own,
+  )
+
+  unfold @has_made(deliveries, before, after, added, ends)
+  unfold @has_made_to(block, deliveries, before, after, added, ends)
+  @wave.has_taken_all(
+    @first_block + block,
+    deliveries[@bounds[block]..@bounds[block + 1]],
+    shape.block_in(before, block),
+    shape.block_in(after, block),
+    own,
+  )
 }
 
 spec fn Graph.edge(self, part: Int) -> Int { min(part * @shape.per_part(), @blocks.count) }
