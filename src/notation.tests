@@ -56,3 +56,8 @@ test "only the points that move are numbered" {
   expect numbering.pack(parse("(20 1000)(9)")) == fixtures.pack([0, 2, 1])
   expect numbering.pack(parse(each("(5 7)", "(5 2000)"))) is none
 }
+
+test "the check on a row refuses what isn't a permutation" {
+  expect is_permutation_of_points([]) and is_permutation_of_points([2, 0, 1])
+  expect not is_permutation_of_points([0, each(-1, 0, 2)])
+}

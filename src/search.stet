@@ -271,8 +271,13 @@ pub fn Search.position(self, row: [u64]) -> Position? {
 
 // Returns how many of the elements that were found have each order.
 pub fn Search.census(self) -> List<OrderCount> {
-  match @current {
+  claim result.sum(entry => entry.count) == @size
+
+  counts = match @current {
     :hashed(hashed) => hashed.found.census()
     :ranked(marked) => conjugates.census(marked, @layout, @moves)
   }
+
+  if counts.sum(entry => entry.count) != @size { panic("the census counts each element once") }
+  counts
 }
