@@ -158,15 +158,6 @@ fn set_row(edit products: [Member], size: Size, second: Size, row: [Member]) {
   }
 
   products.chunk(second, size).copy_from(row)
-  prove every other in 0..size {
-    row_of(products, size, other)
-      == if other == second { row } else { row_of(old products, size, other) }
-  } by {
-    prove other * size + size <= products.size
-    prove other == second
-      or other * size + size <= second * size
-      or second * size + size <= other * size
-  }
 }
 
 fn inverse_of(group: Chain, products: [Member], size: Size, member: Size) -> Member {
@@ -174,7 +165,6 @@ fn inverse_of(group: Chain, products: [Member], size: Size, member: Size) -> Mem
   claim undoes(group, size, result, member)
 
   row = products.chunk(member, size)
-  prove row == row_of(products, size, member)
   Member(row.find(0) else panic("every member has an inverse"))
 }
 
@@ -184,7 +174,6 @@ pub inline fn Blocks.times(self, second: Member) -> [Member] {
     and every first, product in result { product == @product(first, second) }
 
   row = @products.chunk(second, @size)
-  prove row == row_of(@products, @size, second)
   row
 }
 
@@ -244,8 +233,6 @@ pub fn Blocks.steps(self, factors: [Images]) -> Steps {
 
   var places = List.filled(@count * factors.size, Place { block: 0, member: 0 })
   places.parallel_chunks(max(1024 * factors.size, 1), (start, edit part) => {
-    invariant every at in 0..min(start, places.size) { @is_step(factors, at, places[at]) }
-
     @fill_steps(factors, start, edit part)
   })
 
@@ -263,7 +250,6 @@ fn Blocks.fill_steps(self, factors: [Images], start: Size, edit places: [Place])
       and start + at == block * factors.size + which
     invariant leader[..@chain.links.size]
       == composed(@chain.key_points(), @chain.with_rank(block * @size))
-    invariant every done in 0..at { @is_step(factors, start + done, places[done]) }
 
     places[at] = @place_of_rank(@chain.rank_of_product(leader, factors[which]))
     proof @one_step(factors, block, which, places[at])

@@ -88,15 +88,9 @@ pub proof fn has_what_is_reachable(chain: Chain, moves: [List<Int>], element: [I
   require chain.is_for(moves)
   claim chain.has(element) == is_reachable(chain.degree, moves, element)
 
-  unfold chain.is_for(moves)
-  unfold chain.is_finished()
   generators = generators_at(chain.links, 0)
   if chain.has(element) {
     groups.reachable_through(chain.degree, moves, generators, element)
-  }
-
-  if is_reachable(chain.degree, moves, element) {
-    groups.reachable_through(chain.degree, generators, moves, element)
   }
 }
 
@@ -104,7 +98,6 @@ pub proof fn has_products(chain: Chain, a: [Int], b: [Int]) {
   require chain.is_finished(), chain.has(a), chain.has(b)
   claim chain.has(composed(a, b))
 
-  unfold chain.is_finished()
   groups.product_is_reachable(chain.degree, generators_at(chain.links, 0), a, b)
 }
 
@@ -115,7 +108,6 @@ pub proof fn each_element_has_a_rank(chain: Chain, element: [Int]) {
   claim 0 <= chain.rank_of(element) < chain.rank_count()
   claim chain.with_rank(chain.rank_of(element)) == element
 
-  unfold chain.is_finished()
   sifts_if_reachable(chain.degree, chain.links, 0, element)
   groups.reachable_permutes(chain.degree, generators_at(chain.links, 0), element)
   rank_leads_back(chain.degree, chain.links, 0, element, 0)
@@ -158,13 +150,7 @@ pub fn inverse(images: [u16]) -> Images {
   claim if permutes(images.size, images) { are_inverses(images.size, images, result) }
 
   var sources = List.filled(images.size, u16(0))
-  for point, image in images {
-    invariant if permutes(images.size, images) {
-      every earlier in 0..point { sources[images[earlier]] == earlier }
-    }
-
-    sources[image] = u16(point)
-  }
+  for point, image in images { sources[image] = u16(point) }
 
   proof if permutes(images.size, images) {
     groups.undoing_one_way_is_enough(images.size, images, sources)
@@ -322,7 +308,6 @@ fn Link.visit(edit self, digit: Size, generator: Size) -> Images? {
   }
 
   sender = product(@senders[digit], @generators[generator])
-  proof groups.product_permutes(@digits.size, @senders[digit], @generators[generator])
   reached = sender[@point]
   if @digits[reached] != nowhere { return product(sender, @returners[@digits[reached]]) }
   @digits[reached] = u16(@senders.size)
@@ -340,11 +325,8 @@ fn Chain.can_make(self, depth: Size, element: [u16]) -> Bool {
     invariant permutes(@degree, rest)
     invariant sifts(@links, depth + at, rest) == sifts(@links, depth, element)
 
-    spec before = rest
     returner = link.returners.get(link.digits[rest[link.point]]) else return false
     for edit point in rest { point = returner[point] }
-    prove rest == composed(before, returner)
-    proof groups.product_permutes(@degree, before, returner)
   }
 
   proof groups.only_the_identity_is_sorted(@degree, rest)
@@ -383,7 +365,6 @@ pub fn Chain.rank(self, images: [u16]) -> Size? {
   claim if result is some(rank) { rank == @rank_of(images) }
 
   proof {
-    unfold @is_finished()
     if @has(images) { sifts_if_reachable(@degree, @links, 0, images) }
     if sifts(@links, 0, images) { reachable_if_sifts(@degree, @links, 0, images) }
   }
@@ -405,6 +386,8 @@ pub fn Chain.send(self, rank: Size, edit points: [u16]) {
   var rest = rank
   for depth, link in reverse @links {
     invariant rest == rank / count_from(@links, depth)
+
+    // The points have been through the senders of the rank's last digits.
     invariant points == composed(old points, element_from(@degree, @links, depth, rank))
 
     digit = rest % link.senders.size
@@ -432,8 +415,6 @@ pub inline fn Chain.key_of(self, rank: Size) -> KeyImages {
 
   var key: KeyImages = [0; max_key_points]
   for at, link in @links { key[at] = link.point }
-  prove key[..@links.size] == @key_points()
-  proof key_points_are_points(self)
   @send(rank, edit key[..@links.size])
   key
 }

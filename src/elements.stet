@@ -150,13 +150,10 @@ pub fn Elements.add_level(edit self, expected: Size) -> Bool {
 
   end = @found.size
   while @found.multiplied < end and @first_refused is none {
-    invariant @is_sound() and @continues(old self) and @found.size >= end
-
     @make_room(max(end + expected, @found.size + 1))
     @add_round(end)
   }
 
-  proof unfold @is_sound()
   @first_refused is none
 }
 
@@ -164,7 +161,6 @@ fn Elements.add_round(edit self, level_end: Size) {
   proved require @is_sound(), not @is_full(), @found.multiplied < level_end
   claim @is_sound() and @continues(old self) and @found.size >= old @found.size
 
-  proof unfold @is_sound()
   move_count = max(@found.moves.size, 1)
   batch_size = @found.rows_per_job().ceil_div(move_count)
 
@@ -241,8 +237,6 @@ fn Round.list_batches(self, found: Found, edit batches: [Litter]) {
   claim @are_batches(found, batches)
 
   jobs.each(edit batches, (at, edit batch) => {
-    invariant every done in 0..at { found.is_batch(batches[done], @edge(done), @edge(done + 1)) }
-
     found.list_products(@first_parent(at), @first_parent(at + 1), edit batch)
   })
 }
@@ -263,11 +257,6 @@ fn hash_batches(
   }
 
   jobs.each(edit arrivals, (at, edit hashes) => {
-    invariant every done in 0..at {
-      are_hashes(found, key, batches[done], arrivals[done])
-        and arrivals[done].shard_count() == slots.shard_count()
-    }
-
     hash_products(found, key, slots, batches[at], edit hashes)
   })
 }
@@ -335,24 +324,18 @@ inline fn hash_broods<n>(found: Found, key: KeyPoints, litter: Litter, edit arri
   claim arrivals.listed == expected and arrivals.shard_count() == (old arrivals).shard_count()
 
   for at, brood in litter.broods {
-    invariant arrivals.first == old arrivals.first
-      and arrivals.shard_count() == (old arrivals).shard_count()
     invariant arrivals.listed.is_prefix_of(expected)
       and arrivals.listed.size == litters.count_in(litter.broods[..at])
 
     first_move = brood_size * u32(brood.group)
     hashes = key.product_hashes<n>(found.row(litter.first_parent + brood.parent), first_move / 8)
     offset = found.stride * brood.parent + first_move
-    proof litters.turns_of_a_brood(litter.first_parent, found.stride, litter.broods, at)
     for count, bit in brood.bits() {
       invariant count <= bits_of(brood.moves).size
         and _rest.remaining() == bits_of(brood.moves)[count..]
-      invariant arrivals.first == old arrivals.first
-        and arrivals.shard_count() == (old arrivals).shard_count()
       invariant arrivals.listed.is_prefix_of(expected)
         and arrivals.listed.size == litters.count_in(litter.broods[..at]) + count
 
-      prove bit == bits_of(brood.moves)[count]
       proof one_product(found, key, litter, at, count)
       arrivals.add(offset + bit, hashes[bit / 8][bit % 8])
     }
@@ -366,7 +349,6 @@ fn drop_all_repeats(found: Found, outcomes: [Outcome], edit batches: [Litter]) {
   }
 
   jobs.each(edit batches, (at, edit batch) => {
-    invariant batches[at..] == (old batches)[at..]
     invariant every done in 0..at {
       is_without_repeats(found, outcomes, (old batches)[done], batches[done])
     }
@@ -381,15 +363,7 @@ simd fn drop_repeats(found: Found, outcomes: [Outcome], edit batch: Litter) {
   claim is_without_repeats(found, outcomes, old batch, batch)
 
   first = found.products_start(batch.first_parent)
-  for at, outcome in outcomes {
-    invariant batch.is_laid_out_as(old batch)
-    invariant every offset in 0..brood_size * batch.broods.size {
-      batch.has_offset(offset)
-        == ((old batch).has_offset(offset) and not is_dropped(outcomes[..at], first + offset))
-    }
-
-    drop_numbers(edit batch, first, outcome.repeats)
-  }
+  for outcome in outcomes { drop_numbers(edit batch, first, outcome.repeats) }
 
   spec untidy = batch
   batch.tidy(proof_only(found.stride))
@@ -405,13 +379,6 @@ inline fn drop_numbers(edit batch: Litter, first: Number, numbers: [Number]) {
   }
 
   for at in numbers.partition_point(number => number < first)..numbers.size {
-    invariant batch.is_laid_out_as(old batch)
-    invariant every offset in 0..brood_size * batch.broods.size {
-      batch.has_offset(offset)
-        == ((old batch).has_offset(offset)
-          and every done in 0..at { numbers[done] != first + offset })
-    }
-
     if numbers[at] - first >= brood_size * batch.broods.size { return }
     batch.drop(numbers[at] - first)
   }
@@ -469,7 +436,6 @@ fn Elements.make_room(edit self, needed: Size) {
   claim @is_sound() and @continues(old self)
 
   if needed <= @slots.room or @slots.room == @capacity { return }
-  proof unfold @is_sound()
   @resize(if 4 * needed >= @capacity { @capacity } else { min(3 * needed, @capacity / 3) })
 }
 
@@ -501,6 +467,7 @@ fn enter_all(found: Found, key: KeyPoints, edit slots: Slots, edit arrivals: [Ar
   job_count = row_jobs(found) + found.waiting.size
   var first = 0
   while first < job_count {
+    // The slots have just the elements of the jobs that are done.
     invariant 0 <= first <= job_count and numbers.has_first(slots.entered, job_start(found, first))
 
     count = min(job_count - first, batches_per_round)
@@ -535,11 +502,6 @@ fn hash_jobs(found: Found, key: KeyPoints, slots: Slots, first: Size, edit arriv
     .is_run(all_listed(arrivals), job_start(found, first), job_start(found, first + arrivals.size))
 
   jobs.each(edit arrivals, (at, edit hashes) => {
-    invariant every done in 0..at {
-      is_job(found, key, first + done, arrivals[done])
-        and arrivals[done].shard_count() == slots.shard_count()
-    }
-
     hash_job(found, key, slots, first + at, edit hashes)
   })
 

@@ -80,11 +80,7 @@ pub proof fn only_repeats_are_skipped(
     none => move >= moves.size or is_repeat(degree, moves, recipe + [move])
   }
 
-  unfold known.is_for(degree, moves)
-  unfold known.fits(ending, recipe)
-  unfold known.leads_to(ending, move)
   if move < moves.size {
-    index_of(ending, move, moves.size, known.recipes.size)
     at = ending * moves.size + move
     longer_recipe_follows(degree, moves, known.recipes, at, known.next[at], recipe)
   }
@@ -108,11 +104,7 @@ pub fn Endings.new(layout: Layout, moves: [Row]) -> Endings {
   var search = SmallSearch { endings: [(identity, empty)], seen: Set.of([identity]) }, at = 0
   proof search.begins(layout, moves, layout.identity())
   while at < search.endings.size {
-    invariant 0 <= at <= search.endings.size and search.is_at(layout, moves, at, 0)
-
     for move, multiplier in multipliers {
-      invariant at < search.endings.size and search.is_at(layout, moves, at, move)
-
       search.try_move(
         at,
         move,
@@ -195,7 +187,6 @@ fn fresh_bits(next: [Ending?], move_count: Size, group_count: Size, at: Size) ->
     }
 
     move = first_move + bit
-    proof litters.setting_a_bit(bits, bit)
     if move < move_count and next[ending * move_count + move] is not none { bits |= u16(1) << bit }
   }
 
@@ -209,11 +200,6 @@ pub inline fn Endings.fresh_moves(self, ending: Ending) -> [u16] {
     every bit in 0..brood_size {
       is_set(bits, bit) == (@leads_to(ending, brood_size * group + bit) is not none)
     }
-  }
-
-  prove every group in 0..@group_count {
-    (ending * @group_count + group) / @group_count == ending
-      and (ending * @group_count + group) % @group_count == group
   }
 
   @fresh.chunk(ending, @group_count)

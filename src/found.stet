@@ -119,7 +119,6 @@ pub inline fn Found.row(self, index: Size) -> [u64] {
   claim index < @stored and result == row_in(@words, @layout.words, index)
   claim @layout.is_row(result) and @layout.unpacked(result) == @turns.element(index)
 
-  proof @factors.row_at(@words, @stored, index)
   @words[index * @layout.words..][..@layout.words]
 }
 
@@ -211,28 +210,15 @@ pub fn Found.list_products(self, start: Size, end: Size, edit batch: Litter) {
   batch.first_parent = start
   batch.broods.clear()
   for parent, parent_ending in @upcoming[start - (@stored - @upcoming.size)..][..end - start] {
-    invariant batch.first_parent == start
-      and batch.broods.size == parent * @factors.endings.group_count
-    invariant every at, brood in batch.broods { @factors.is_fresh(start, at, brood, 0) }
-
-    prove @factors.endings.fits(parent_ending, @turns.recipe(start + parent))
     for group, moves in @factors.endings.fresh_moves(parent_ending) {
-      invariant batch.first_parent == start
-        and batch.broods.size == parent * @factors.endings.group_count + group
-      invariant every at, brood in batch.broods { @factors.is_fresh(start, at, brood, 0) }
-
       brood = Brood { parent: u16(parent), group: u16(group), moves, parent_ending }
       proof @factors.fresh_brood(start, batch.broods.size, brood)
       batch.broods.push(brood)
     }
   }
 
-  spec count = batch.broods.size
   done = if start == @multiplied { @moves_done } else { 0 }
   for move in 0..done {
-    invariant batch.first_parent == start and batch.broods.size == count
-    invariant every at, brood in batch.broods { @factors.is_fresh(start, at, brood, move) }
-
     spec before = batch
     batch.drop(move)
     proof @factors.one_more_done(before, batch, move)
@@ -258,15 +244,9 @@ pub fn Found.store(edit self, count: Size) {
   var due = List<Litter>(), bounds: List<Int> = [0], stored = @stored
   var waiting = replace(edit @waiting, Deque())
   while stored < count {
-    invariant @factors.are_litters(waiting.items(), stored, @size) and stored >= @stored
-    invariant @factors.are_due(due, bounds, @stored, stored)
-
     spec before = waiting.items()
     litter = waiting.pop_front() else panic("each element is stored or waiting")
-    proof {
-      @factors.first_litter(before, stored, @size)
-      @factors.one_more_due(due, bounds, litter, @stored, stored)
-    }
+    proof { @factors.first_litter(before, stored, @size) }
 
     stored += litter.size
     bounds.push((stored - @stored) * width)
@@ -277,12 +257,10 @@ pub fn Found.store(edit self, count: Size) {
   @words.grow_to(stored * width, 0)
   first = @stored
   new_endings = @words.edit_split(first * width, (edit old_rows, edit products) => {
-    prove old_rows == parents
     @factors.multiply_all(due, bounds, old_rows, edit products, first, stored)
   })
 
   proof @factors.joined_rows(parents, @words[first * width..], 0, first, stored - first)
-  prove @words == parents + @words[first * width..]
   @upcoming.remove_range(0, @upcoming.size - (@stored - @multiplied))
   @upcoming.extend(new_endings)
   (@stored, @waiting) = (stored, waiting)
@@ -306,18 +284,12 @@ fn Factors.multiply_all(
 
   spec var done: [List<Ending>] = []
   parts = jobs.map_parts(edit products, bounds, due.size == 1, (at, edit part) => {
-    invariant done.size == at
     invariant every other in 0..at {
       @are_rows(
         products[bounds[other]..bounds[other + 1]],
         first + size_of(due[..other]),
         due[other].size,
       )
-    }
-
-    invariant every other in 0..at {
-      done[other].size == due[other].size
-        and @are_endings(done[other], first + size_of(due[..other]))
     }
 
     reached = @multiply(due[at], parents, edit part)
@@ -329,7 +301,6 @@ fn Factors.multiply_all(
   reached.reserve_exact(end - first)
   for at, part in parts {
     invariant reached.size == size_of(due[..at]) and @are_endings(reached, first)
-    invariant @are_rows(products[..bounds[at]], first, size_of(due[..at]))
 
     proof @joined_rows(
       products[..bounds[at]],
@@ -338,8 +309,6 @@ fn Factors.multiply_all(
       size_of(due[..at]),
       due[at].size,
     )
-    prove products[..bounds[at + 1]]
-      == products[..bounds[at]] + products[bounds[at]..bounds[at + 1]]
     reached.extend(part)
   }
 
@@ -380,8 +349,6 @@ simd fn Factors.multiply(
       invariant count <= bits_of(brood.moves).size
         and _rest.remaining() == bits_of(brood.moves)[count..]
       invariant next == litters.count_in(litter.broods[..at]) + count
-      invariant @are_rows(products[..next * width], first, next)
-        and @are_endings(reached[..next], first)
 
       move = brood_size * Int(brood.group) + bit
       prove bit == bits_of(brood.moves)[count]
@@ -396,7 +363,6 @@ simd fn Factors.multiply(
       @multipliers[move].multiply(parent, edit products.chunk(next, width))
       reached[next] = @endings.after(brood.parent_ending, move)
       proof @joined_rows(before, @multipliers[move].times(parent), first, next, 1)
-      prove products[..(next + 1) * width] == before + @multipliers[move].times(parent)
       next += 1
     }
   }

@@ -98,11 +98,6 @@ pub fn KeyPoints.add(edit self, point: Degree) {
 pub fn KeyPoints.is_shared(self, a: [u64], b: [u64]) -> Bool {
   claim result == (composed(@points, @layout.unpacked(a)) == composed(@points, @layout.unpacked(b)))
 
-  prove every at, point in @points {
-    composed(@points, @layout.unpacked(a))[at] == @layout.field_at(a, point)
-      and composed(@points, @layout.unpacked(b))[at] == @layout.field_at(b, point)
-  }
-
   @points.all(point => @layout.image(a, point) == @layout.image(b, point))
 }
 
@@ -134,14 +129,8 @@ pub inline fn KeyPoints.product_hashes<n>(self, row: [u64], first_octet: u32) ->
   spec key = composed(@points, @layout.unpacked(row))
   var sums = [[u64(0); 8]; n]
   for at, point in @points {
-    invariant every octet in 0..n { are_sums(moves, first_octet + octet, key, at, sums[octet]) }
-
     first = @layout.image(row, point) * @octets + first_octet
     for octet in 0..n {
-      invariant every other in 0..n {
-        are_sums(moves, first_octet + other, key, at + Int(other < octet), sums[other])
-      }
-
       codes = @codes[first + octet]
       spec before = sums[octet]
       for move in 0..8 { sums[octet][move] = fold(sums[octet][move], codes[move]) }
@@ -197,11 +186,9 @@ proof fn one_more_point(
   require every lane in 0..8 { after[lane] == fold(before[lane], codes[lane]) }
   claim are_sums(moves, octet, key, at + 1, after)
 
-  unfold are_sums(moves, octet, key, at, before)
   if octet < points.octets {
     index = key[at] * points.octets + octet
     prove index / points.octets == key[at] and index % points.octets == octet
-    unfold are_codes(moves, points.octets, index, codes)
   }
 }
 
@@ -217,11 +204,6 @@ proof fn sums_are_whole(
   require element.size == points.layout.degree, 0 <= lane < 8
   claim if moves.get(8 * octet + lane) is some(move) {
     sums[lane] *% hash_factor == hash_of(points.points, composed(element, move))
-  }
-
-  if moves.get(8 * octet + lane) is some(move) {
-    prove composed(composed(points.points, element), move)
-      == composed(points.points, composed(element, move))
   }
 }
 

@@ -45,7 +45,6 @@ pub Bits is Iterator {
       none => (old self).remaining().is_empty() and self == old self
     }
 
-    proof unfold bits_of(@left)
     if @left == 0 { return none }
     bit = @left.trailing_zeros()
     @left &= @left - 1
@@ -69,7 +68,6 @@ pub fn Litter.cut(edit self, stride: Size, max_size: Size, end_turn: Int) -> Int
       and size == count_in(@broods[..at])
       and size <= max_size
       and size <= all.size
-    invariant every earlier in 0..size { all[earlier] < end_turn }
 
     brood = @broods[at]
     first_turn = (@first_parent + brood.parent) * stride + brood_size * Int(brood.group)
@@ -78,7 +76,6 @@ pub fn Litter.cut(edit self, stride: Size, max_size: Size, end_turn: Int) -> Int
       invariant count <= bits_of(brood.moves).size
         and _rest.remaining() == bits_of(brood.moves)[count..]
       invariant self == old self and size == count_in(@broods[..at]) + count and size <= max_size
-      invariant every earlier in 0..size { all[earlier] < end_turn }
 
       prove bit == bits_of(brood.moves)[count] and all[size] == first_turn + bit
       if size == max_size or first_turn + bit >= end_turn {
@@ -147,7 +144,6 @@ pub inline fn Litter.drop(edit self, offset: Size) {
   }
 
   edit brood = @broods[offset / brood_size]
-  proof setting_a_bit(brood.moves, offset % brood_size)
   brood.moves &= ~(u16(1) << (offset % brood_size))
 }
 

@@ -103,13 +103,7 @@ fn is_permutation_of_points(images: [Int]) -> Bool {
   claim if result { groups.permutes(images.size, images) }
 
   var is_taken = List.filled(images.size, false)
-  for point, image in images {
-    invariant every a in 0..point {
-      0 <= images[a] < images.size
-        and is_taken[images[a]]
-        and every b in 0..a { images[a] != images[b] }
-    }
-
+  for image in images {
     if is_taken.get(image) != false { return false }
     is_taken[image] = true
   }

@@ -258,12 +258,6 @@ pub fn Ranked.add_level(edit self, depth: ProofOnly<Size>) -> Bool {
   var first_move = 0
   proof graph.level_begins(@marks, sources, depth)
   while first_move < @steps.factors {
-    invariant @graph() == graph
-      and @capacity == old @capacity
-      and @moves == old @moves
-      and first_move >= 0
-    invariant graph.leads_back(@marks)
-      and graph.is_partway(@marks, sources, @level, depth, first_move)
     invariant @size == graph.marked(@marks, graph.blocks.count) and @size >= old @size
     invariant @size > old @size or graph.is_empty(@level)
 
@@ -348,17 +342,6 @@ fn Pass.mark_parts(self, edit marks: [u64], bounds: [Int]) -> List<Part> {
 
   spec var done: [Part] = []
   parallel.map_parts(edit marks, bounds, (at, edit own) => {
-    invariant done.size == at and marks[bounds[at]..] == (old marks)[bounds[at]..]
-    invariant every other in 0..at {
-      @wave().has_marked_part(
-        other,
-        (old marks)[bounds[other]..bounds[other + 1]],
-        marks[bounds[other]..bounds[other + 1]],
-        done[other],
-      )
-    }
-
-    prove own == (old marks)[bounds[at]..bounds[at + 1]]
     part = @mark_part(at, edit own)
     spec done = done + [part]
     part
@@ -378,7 +361,6 @@ simd fn Pass.mark_part(self, at: Size, edit marks: [u64]) -> Part {
   var deliveries = List<Delivery>(), bounds = List<Size>(), ends = List<Size>(), first = 0
   blocks_per_turn = (max_steps_per_turn / (@end_move - @first_move)).clamp(1, max_blocks_per_turn)
   while first < count {
-    invariant 0 <= first <= count and size <= members.size
     invariant every word in first * @shape.block_words..marks.size {
       marks[word] == (old marks)[word]
     }
@@ -400,7 +382,6 @@ simd fn Pass.mark_part(self, at: Size, edit marks: [u64]) -> Part {
       edit ends,
     )
     proof wave.keeps_the_first(first_block, first, old marks, before, marks, starts, listed)
-    prove members[..size] == listed
     for turn in 0..turn_size {
       invariant wave.has_marked_first(
         first_block,
@@ -463,15 +444,8 @@ inline fn Pass.list_deliveries(
     invariant bounds.size == at + 1
       and bounds[at] == deliveries.size
       and jobs.are_bounds(bounds, deliveries.size)
-    invariant every done in 0..at {
-      @wave().are_deliveries(first_block + done, deliveries[bounds[done]..bounds[done + 1]])
-    }
 
-    spec before = deliveries
     @add_deliveries(first_block + at, edit deliveries)
-    prove every done in 0..at {
-      deliveries[bounds[done]..bounds[done + 1]] == before[bounds[done]..bounds[done + 1]]
-    }
 
     bounds.push(deliveries.size)
   }
@@ -487,8 +461,6 @@ inline fn Pass.add_deliveries(self, block: Size, edit deliveries: List<Delivery>
   steps = @steps.from(block)
   spec var added: [Delivery] = []
   for move in @first_move..@end_move {
-    invariant deliveries == old deliveries + added and wave.has_delivered(block, added, move, 0)
-
     for turn, sheet in @sources {
       invariant deliveries == old deliveries + added
         and wave.has_delivered(block, added, move, turn)
@@ -499,13 +471,10 @@ inline fn Pass.add_deliveries(self, block: Size, edit deliveries: List<Delivery>
       arriving.prefetch(arriving.size - 1)
       factor = @blocks.inverses[steps[move].member]
       delivery = Delivery { members: arriving, block: u32(block), factor, mark: u8(move + 1) }
-      proof wave.one_more_delivery(block, added, move, turn, delivery)
       spec added = added + [delivery]
       deliveries.push(delivery)
     }
   }
-
-  prove deliveries[old deliveries.size..] == added
 }
 
 inline fn Sheet.members(self, shape: Shape, block: u32) -> [Member] {
@@ -608,11 +577,7 @@ simd fn Shape.deliver(
 
   marks = @units *% u64(delivery.mark)
   var count = 0
-  proof @nothing_is_delivered(delivery, times_factor, block)
   for turn, member in delivery.members {
-    invariant 0 <= count <= added.size
-      and @is_delivered(delivery, times_factor, turn, old block, block, added[..count])
-
     spec (before, listed) = (block, added[..count])
     product = times_factor[member]
     is_new = @mark_if_new(edit block, product, marks, proof_only(delivery.mark))
@@ -674,8 +639,6 @@ fn Ranked.unmark_after(edit self, take sheet: Sheet, first_move: Size, count: Si
   var parts = List<Tied>(), to_keep = count, move: Int = first_move
   for at, part in take sheet.parts { parts.push(Tied(part, at << @shape.part_log)) }
   loop {
-    invariant @shape.only_clears(old @marks, @marks)
-
     parts.parallel_each((_, edit tied) => @read_next_marks(move, edit tied))
 
     // Any whose next mark is lower than the pivot stay. With none left to keep, all are higher.
@@ -699,8 +662,6 @@ fn Shape.narrow_all(self, edit parts: [Tied], edit marks: [u64], pivot: u8) {
 
   part_words = @block_words << @part_log
   parallel.each_index(parts.size, at => {
-    invariant @only_clears(old marks, marks)
-
     parts[at].narrow(self, edit marks.chunk_up_to(at, part_words), pivot)
   })
 }
@@ -744,8 +705,6 @@ simd fn Tied.narrow(edit self, shape: Shape, edit marks: [u64], pivot: u8) {
   var start = 0, kept = 0, dropped = [Member(0); blocks.max_members]
   edit members = @members[..]
   for edit tie in @ties {
-    invariant shape.only_clears(old marks, marks)
-
     edit block = marks.chunk(tie.block, shape.block_words)
     kept_before = kept
     var dropped_count = 0
@@ -769,8 +728,6 @@ inline fn Shape.unmark(self, edit block: [u64], members: [Member]) {
   claim @only_clears(old block, block)
 
   for member in members {
-    invariant @only_clears(old block, block)
-
     (at, field) = @field(member)
     word = block[at]
     proof @clearing_a_mark(word, member)

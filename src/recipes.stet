@@ -137,13 +137,7 @@ fn follow(layout: Layout, moves: [Row], recipe: [Size]) -> Row {
   claim makes(layout.degree, layout.all_unpacked(moves), recipe, layout.unpacked(result))
 
   var row = layout.identity()
-  for at, move in recipe {
-    invariant layout.is_row(row)
-    invariant makes(layout.degree, layout.all_unpacked(moves), recipe[..at], layout.unpacked(row))
-
-    row = layout.product(row, moves[move])
-    prove recipe[..at + 1][..at] == recipe[..at]
-  }
+  for move in recipe { row = layout.product(row, moves[move]) }
 
   row
 }

@@ -63,14 +63,6 @@ pub proof fn rows_are_unique(layout: Layout, a: [u64], b: [u64]) {
   claim (a == b) == (layout.unpacked(a) == layout.unpacked(b))
 
   if layout.unpacked(a) == layout.unpacked(b) {
-    prove every point in 0..layout.field_count() {
-      layout.field_at(a, point) == layout.field_at(b, point)
-    } by {
-      unfold layout.is_row(a)
-      unfold layout.is_row(b)
-      prove point >= layout.degree or layout.unpacked(a)[point] == layout.unpacked(b)[point]
-    }
-
     prove every at in 0..layout.words { a[at] == b[at] } by { words_match(layout, a, b, at) }
   }
 }
@@ -91,7 +83,7 @@ pub fn Layout.new(degree: Degree) -> Layout {
 
 // Returns where the row sends a point.
 pub inline fn Layout.image(self, row: [u64], point: Degree) -> Degree {
-  claim result == @field_at(row, point) by { cases @width_log }
+  claim result == @field_at(row, point)
 
   bit = point << @width_log
   Int((row[bit / 64] >> (bit % 64)) & @field_mask())
@@ -104,7 +96,6 @@ pub fn Layout.pack(self, images: [Int]) -> Row {
   claim @is_row(result) and @unpacked(result) == images
 
   var row = List.filled(@words, u64(0))
-  proof blank_fields(self, row)
   prove (64 * @words) >> @width_log == @field_count() by { cases @width_log }
   for point in 0..(64 * @words) >> @width_log {
     invariant every other in 0..@field_count() {
@@ -118,7 +109,6 @@ pub fn Layout.pack(self, images: [Int]) -> Row {
     proof fills_one_field(self, before, row, point, u64(image))
   }
 
-  prove @unpacked(row) == images
   row
 }
 
@@ -154,8 +144,6 @@ pub fn Layout.product(self, first: [u64], second: [u64]) -> Row {
   claim @is_row(result) and @unpacked(result) == composed(@unpacked(first), @unpacked(second))
 
   images = List.filled_by(@degree, point => Int(@image(second, @image(first, point))))
-  prove images == composed(@unpacked(first), @unpacked(second))
-  proof groups.product_permutes(@degree, @unpacked(first), @unpacked(second))
   @pack(images)
 }
 
@@ -164,11 +152,7 @@ pub fn Layout.inverse(self, row: [u64]) -> Row {
   claim @is_row(result) and are_inverses(@degree, @unpacked(row), @unpacked(result))
 
   var sources = List.filled(@degree, 0)
-  for point in 0..@degree {
-    invariant every earlier in 0..point { sources[@unpacked(row)[earlier]] == earlier }
-
-    sources[@image(row, point)] = point
-  }
+  for point in 0..@degree { sources[@image(row, point)] = point }
 
   proof groups.undoing_one_way_is_enough(@degree, @unpacked(row), sources)
   @pack(sources)
@@ -208,14 +192,10 @@ pub proof fn multiplies_rightly(layout: Layout, first: [u64], second: [u64], pre
   claim layout.unpacked(prepared.times(first))
     == composed(layout.unpacked(first), layout.unpacked(second))
 
-  unfold layout.is_row(first)
-  unfold layout.is_row(second)
   prove every point in 0..layout.field_count() {
     layout.field_at(prepared.times(first), point)
       == layout.field_at(second, layout.field_at(first, point))
   } by {
-    prove point >= layout.degree or layout.unpacked(first)[point] < layout.degree
-    locate(layout, point)
     replaces_a_field(
       layout,
       first[point / per_word(layout.width_log)],
@@ -227,7 +207,6 @@ pub proof fn multiplies_rightly(layout: Layout, first: [u64], second: [u64], pre
 
   prove layout.unpacked(prepared.times(first))
     == composed(layout.unpacked(first), layout.unpacked(second))
-  groups.product_permutes(layout.degree, layout.unpacked(first), layout.unpacked(second))
 }
 
 pub fn Layout.multiplier(self, row: [u64]) -> Multiplier {

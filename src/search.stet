@@ -118,8 +118,6 @@ pub proof fn size_is_right(search: Search) {
   } by {
     search.lists_them_all(element)
   }
-
-  if search.current is :hashed(hashed) { unfold hashed.is_sound() }
 }
 
 pub fn Search.new(layout: Layout, moves: [Row], capacity: Capacity) -> Search {
@@ -263,7 +261,6 @@ pub fn Search.position(self, row: [u64]) -> Position? {
     }
     :ranked(marked) => {
       recipe = try marked.first_recipe(images_of(@layout, row))
-      proof groups.shortest_is_the_distance(@layout.degree, @generators(), recipe, element)
       (recipe.size, recipe)
     }
   }

@@ -190,17 +190,6 @@ pub fn Slots.new(room: Room, spare: Size, number_limit: Size) -> Slots {
   bounds = List.filled_by(shards + 1, shard => count * shard / shards)
   buckets =
     List.filled(count, Bucket { highs: [0; bucket_slots], fill: 0, lows: [0; bucket_slots] })
-  prove every later in 0..shards + 1 {
-    every earlier in 0..later + 1 { 0 <= bounds[earlier] <= bounds[later] <= count }
-  } by {
-    even_shares(count, shards, earlier, later)
-  }
-
-  prove every at in 0..shards {
-    shape.holds_just(buckets[bounds[at]..bounds[at + 1]], at, [])
-  } by {
-    shape.holds_nothing(buckets[bounds[at]..bounds[at + 1]], at)
-  }
 
   Slots { room, shape, bounds, buckets }
 }
@@ -209,12 +198,6 @@ pub fn Slots.clear(edit self) {
   claim @entered.is_empty() and @room == old @room
 
   emptied = Shape { ..@shape, floor: @shape.floor + bucket_slots }
-  prove every at in 0..@bounds.size - 1 {
-    emptied.holds_just(@buckets[@bounds[at]..@bounds[at + 1]], at, [])
-  } by {
-    unfold @shape.holds_just(@buckets[@bounds[at]..@bounds[at + 1]], at, @entered)
-    emptied.holds_nothing(@buckets[@bounds[at]..@bounds[at + 1]], at)
-  }
 
   (@shape, @entered) = (emptied, proof_only([]))
 }
@@ -281,7 +264,6 @@ pub inline fn Arrivals.add(edit self, offset: Offset, hash: u64) {
 
   entry = (hash & ~offset_mask) | u64(offset)
   prove decode(@first, entry) == arrival(@first + offset, hash)
-  prove shard_of(hash & ~offset_mask, u64(@by_shard.size)) == shard_of(hash, u64(@by_shard.size))
   @by_shard[shard_of(hash, u64(@by_shard.size))].push(entry)
   @listed = proof_only(@listed + [arrival(@first + offset, hash)])
 }
@@ -335,13 +317,6 @@ fn Shape.enter_shards<J: Judge>(
   spec var done: [Outcome] = []
   count = arrivals.sum(batch => batch.by_shard.sum(entries => entries.size))
   jobs.map_parts(edit buckets, bounds, count < min_parallel_entries, (at, edit shard) => {
-    invariant done.size == at and buckets[bounds[at]..] == (old buckets)[bounds[at]..]
-    invariant every other in 0..at {
-      @holds_just(buckets[bounds[other]..bounds[other + 1]], other, done[other].entered)
-        and done[other].accounts_for(judge, known, bound_for(all_listed(arrivals), other, @shards))
-    }
-
-    prove shard == (old buckets)[bounds[at]..bounds[at + 1]]
     outcome = @enter_shard(edit shard, at, arrivals, judge, known)
     spec done = done + [outcome]
     outcome
@@ -370,9 +345,6 @@ simd fn Shape.enter_shard<J: Judge>(
   entries = @gather(arrivals, at, shard.size)
   proof some_come_after(known, all_listed(arrivals), at, @shards)
   for turn, entry in entries {
-    invariant @holds_just(shard, at, outcome.entered)
-    invariant outcome.clash is none and outcome.has_handled(judge, known, arriving, turn)
-
     if entries.get(turn + 2 * lookahead) is some(later) { shard.prefetch(later.home) }
 
     // If the home bucket is full, a probe goes on to the next.
@@ -411,7 +383,6 @@ inline fn Shape.gather(self, arrivals: [Arrivals], at: Size, shard_size: Size) -
   if count > 0 { entries.reserve_exact(count) }
   spec var gathered: [Arrival] = []
   for turn, batch in arrivals {
-    invariant @are_entries(shard_size, gathered, entries)
     invariant gathered == bound_for(all_listed(arrivals[..turn]), at, @shards)
 
     if arrivals.get(turn + 1) is some(next) {
@@ -428,8 +399,6 @@ inline fn Shape.gather(self, arrivals: [Arrivals], at: Size, shard_size: Size) -
       proof @ignores_the_offset(hash, shard_size)
       spec gathered = gathered + [decode(batch.first, hash)]
     }
-
-    prove all_listed(arrivals[..turn + 1]) == all_listed(arrivals[..turn]) + batch.listed
   }
 
   entries
@@ -454,7 +423,6 @@ inline fn Shape.enter_one<J: Judge>(self, edit shard: [Bucket], entry: Entry, ju
     if @meet(shard[at], entry, judge) is some(probe) { return probe }
     if @used(shard[at]) < bucket_slots {
       @put(edit shard[at], entry)
-      prove @is_put_at(old shard, shard, entry, step)
       return :entered
     }
   }
@@ -478,14 +446,12 @@ inline fn Shape.meet<J: Judge>(self, bucket: Bucket, entry: Entry, judge: J) -> 
   var tagged = @tagged_slots(bucket, entry.tag)
   spec all_tagged = tagged
   while tagged != 0 {
-    invariant every slot in 0..32 { has_bit32(all_tagged, slot) or not has_bit32(tagged, slot) }
     invariant every slot in 0..bucket_slots {
       if has_bit32(all_tagged, slot) and not has_bit32(tagged, slot) {
         judge.likeness(entry.number, @number(bucket, slot)) is :different
       }
     }
 
-    proof lowest_bit(tagged)
     earlier = @number(bucket, tagged.trailing_zeros())
     match judge.compare(entry.number, earlier) {
       :same => return :repeat_of(earlier)
@@ -494,7 +460,6 @@ inline fn Shape.meet<J: Judge>(self, bucket: Bucket, entry: Entry, judge: J) -> 
     }
   }
 
-  proof zero_has_no_bits()
   none
 }
 
@@ -505,18 +470,15 @@ inline fn Shape.tagged_slots(self, bucket: Bucket, tag: u16) -> u32 {
   }
 
   var tagged: u32 = 0
-  proof zero_has_no_bits()
   for slot in 0..bucket_slots {
     invariant every other in 0..32 {
       has_bit32(tagged, other) == (other < slot and @is_tagged(bucket, other, tag))
     }
 
-    proof set_bit_if32(tagged, slot, @is_tagged(bucket, slot, tag))
     tagged |= if @is_tagged(bucket, slot, tag) { u32(1) << slot } else { 0 }
   }
 
   in_use = (u32(1) << @used(bucket)) - 1
-  proof low_bits(tagged, @used(bucket))
   tagged & in_use
 }
 
@@ -529,8 +491,6 @@ inline fn Shape.put(self, edit bucket: Bucket, entry: Entry) {
   bucket.highs[used] = (entry.tag & @tag_mask) | high
   bucket.lows[used] = u32.wrap(entry.number)
   bucket.fill = @floor + u32(used) + 1
-  prove bucket.highs[used] & ~@tag_mask == high
-    and bucket.highs[used] & @tag_mask == entry.tag & @tag_mask
 }
 
 // A probe goes around the end of its shard.

@@ -116,7 +116,6 @@ pub proof fn elements_differ(turns: Turns, turn: Int, earlier: Int, later: Int) 
   claim turns.element(earlier) != turns.element(later)
 
   found_at(turns, turn, later)
-  unfold turns.is_new(turns.origin(turn, later))
 }
 
 // A search that's over has found every reachable permutation, and nothing else.
@@ -124,12 +123,6 @@ pub proof fn finds_what_is_reachable(turns: Turns, turn: Int, element: [Int]) {
   require turns.is_over(turn)
   claim turns.is_among_first(turns.count(turn), element)
     == is_reachable(turns.degree, turns.moves, element)
-
-  prove every index in 0..turns.count(turn) {
-    is_reachable(turns.degree, turns.moves, turns.element(index))
-  } by {
-    groups.reached_by(turns.degree, turns.moves, turns.recipe(index))
-  }
 
   prove every recipe: AnyRecipe {
     if groups.makes(turns.degree, turns.moves, recipe.moves, element) {

@@ -47,7 +47,6 @@ proof fn a_member(group: Chain, split: Int, member: Int) {
 
   chain.low_ranks_divide_evenly(group, split)
   chain.a_low_rank(group, split, member)
-  chain.each_rank_has_an_element(group, member)
 }
 
 proof fn times_the_identity(group: Chain, split: Int, row: [Member]) {
@@ -61,7 +60,6 @@ proof fn times_the_identity(group: Chain, split: Int, row: [Member]) {
     is_product(group, row.size, first, group.with_rank(0), first)
   } by {
     a_member(group, split, first)
-    groups.identity_changes_nothing(group.degree, group.with_rank(first))
   }
 }
 
@@ -111,13 +109,10 @@ proof fn times_a_product(
 
   claim is_times(group, row, size, group.with_rank(times[from]))
 
-  unfold is_times(group, from_row, size, group.with_rank(from))
-  unfold is_times(group, times, size, generator)
   prove every first, product in row {
     is_product(group, size, first, group.with_rank(times[from]), product)
   } by {
     a_member(group, split, first)
-    a_member(group, split, from)
     groups.regroup(group.degree, group.with_rank(first), group.with_rank(from), generator)
   }
 }
@@ -133,9 +128,7 @@ proof fn Blocks.one_step(self, factors: [List<Int>], block: Int, which: Int, pla
   claim @is_step(factors, block * factors.size + which, place)
 
   at = block * factors.size + which
-  prove at / factors.size == block and at % factors.size == which
   if at < @count * factors.size and @chain.has(factors[which]) {
-    prove block < @count
     chain.product_has_a_rank(@chain, block * @size, factors[which])
   }
 }
@@ -150,15 +143,11 @@ proof fn Blocks.step_is_right(self, steps: Steps, factors: [List<Int>], block: I
 
   at = block * factors.size + factor
   prove at / factors.size == block and at % factors.size == factor and at < @count * factors.size
-  unfold steps.are_for(self, factors)
-  unfold @is_step(factors, at, steps.places[at])
 }
 
 proof fn Blocks.product_is_right(self, first: Int, second: Int) {
   require 0 <= first < @size, 0 <= second < @size
   claim is_product(@chain, @size, first, @chain.with_rank(second), @product(first, second))
-
-  unfold is_times(@chain, row_of(@products, @size, second), @size, @chain.with_rank(second))
 }
 
 // Each place has an element of the group, which no other has.
@@ -168,8 +157,6 @@ pub proof fn Blocks.has_an_element(self, place: Place) {
   claim @chain.rank_of(@at(place)) / @size == place.block
     and @chain.rank_of(@at(place)) % @size == place.member
   claim (@at(place) == unmoved(@chain.degree)) == (place.block == 0 and place.member == 0)
-
-  prove @rank(place) < @count * @size
 
   chain.each_rank_has_an_element(@chain, @rank(place))
   chain.each_rank_has_an_element(@chain, 0)
@@ -186,8 +173,6 @@ proof fn Blocks.a_place_splits(self, place: Place) {
     and permutes(@chain.degree, leader)
 
   chain.a_rank_splits(@chain, @split, place.block, place.member)
-  a_member(@chain, @split, place.member)
-  @has_an_element(Place { block: place.block, member: 0 })
 }
 
 // Multiplying by a member's inverse undoes multiplying by the member, and the other way around.
@@ -200,9 +185,6 @@ pub proof fn Blocks.inverses_cancel(self, first: Int, second: Int) {
   claim @product(@product(first, @inverses[second]), second) == first
 
   inverse = Int(@inverses[second])
-  prove undoes(@chain, @size, inverse, second)
-  a_member(@chain, @split, first)
-  a_member(@chain, @split, second)
   a_member(@chain, @split, inverse)
   groups.undoing_one_way_is_enough(
     @chain.degree,
@@ -216,7 +198,6 @@ pub proof fn Blocks.inverses_cancel(self, first: Int, second: Int) {
     @chain.with_rank(second),
   )
   @comes_back(first, second, inverse)
-  @comes_back(first, inverse, second)
 }
 
 proof fn Blocks.comes_back(self, first: Int, second: Int, third: Int) {
@@ -228,10 +209,7 @@ proof fn Blocks.comes_back(self, first: Int, second: Int, third: Int) {
   claim @product(first, second) < @size and @product(@product(first, second), third) == first
 
   last = Int(@product(@product(first, second), third))
-  @product_is_right(first, second)
   @product_is_right(@product(first, second), third)
-  a_member(@chain, @split, first)
-  a_member(@chain, @split, last)
   chain.each_rank_has_an_element(@chain, first)
   chain.each_rank_has_an_element(@chain, last)
 }

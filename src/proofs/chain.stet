@@ -155,7 +155,6 @@ proof fn extending(degree: Int, before: [List<Int>], element: [Int]) {
       and is_reachable(degree, before + [element], before[at])
   } by {
     groups.move_is_reachable(degree, before, at)
-    groups.move_is_reachable(degree, before + [element], at)
   }
 }
 
@@ -172,8 +171,6 @@ proof fn new_links_are_finished(degree: Int, links: [Link]) {
     link.is_finished(degree, generators_at(links, depth + 1))
   } by {
     groups.identity_is_reachable(degree, link.generators)
-    groups.identity_changes_nothing(degree, unmoved(degree))
-    prove link.is_sound(degree)
   }
 }
 
@@ -194,7 +191,6 @@ proof fn one_more_generator(
 
   extending(degree, before.generators, element)
   all_reachable_through(degree, after.generators, before.generators, below)
-  all_reachable_through(degree, after.generators, before.generators, before.senders)
 }
 
 proof fn round_trip_is_reachable(degree: Int, link: Link, digit: Int, generator: Int) {
@@ -220,7 +216,6 @@ proof fn round_trip_is_reachable(degree: Int, link: Link, digit: Int, generator:
     back = link.digit_for(step[link.point])
     groups.inverse_is_reachable(degree, link.generators, link.senders[back], link.returners[back])
     groups.product_is_reachable(degree, link.generators, step, link.returners[back])
-    groups.reachable_permutes(degree, link.generators, fixer)
     prove fixer[link.point] == composed(link.senders[back], link.returners[back])[link.point]
   }
 }
@@ -309,8 +304,6 @@ proof fn recipe_splits(degree: Int, link: Link, below: [List<Int>], recipe: [Int
   require groups.is_recipe(link.generators.size, recipe)
   claim link.splits(degree, below, groups.made_by(degree, link.generators, recipe))
 
-  prove link.is_visited(degree, below, 0, link.senders.size, 0)
-
   if recipe.last() is some(last) {
     most = groups.made_by(degree, link.generators, recipe[..recipe.size - 1])
     recipe_splits(degree, link, below, recipe[..recipe.size - 1])
@@ -323,7 +316,6 @@ proof fn recipe_splits(degree: Int, link: Link, below: [List<Int>], recipe: [Int
     round_trip = composed(step, link.returners[next_digit])
     groups.reachable_permutes(degree, below, rest)
     groups.reachable_permutes(degree, below, round_trip)
-    groups.product_permutes(degree, link.senders[digit], link.generators[last])
     groups.cancel(degree, most, link.senders[digit], link.returners[digit])
     groups.cancel(degree, step, link.senders[next_digit], link.returners[next_digit])
     groups.regroup(degree, rest, link.senders[digit], link.generators[last])
@@ -332,8 +324,6 @@ proof fn recipe_splits(degree: Int, link: Link, below: [List<Int>], recipe: [Int
     splits_back(degree, link, below, composed(rest, round_trip), next_digit)
   } else {
     groups.identity_is_reachable(degree, below)
-    groups.identity_changes_nothing(degree, unmoved(degree))
-    splits_back(degree, link, below, unmoved(degree), 0)
   }
 }
 
@@ -351,8 +341,6 @@ proof fn sifts_if_reachable(degree: Int, links: [Link], depth: Int, element: [In
     if links.get(depth) is some(link) {
       recipe_splits(degree, link, generators_at(links, depth + 1), recipe.moves)
       sifts_if_reachable(degree, links, depth + 1, link.remainder(element) else [])
-    } else {
-      prove recipe.moves.is_empty()
     }
   }
 }
@@ -370,9 +358,6 @@ proof fn reachable_if_sifts(degree: Int, links: [Link], depth: Int, element: [In
     groups.product_permutes(degree, element, link.returners[digit])
     reachable_if_sifts(degree, links, depth + 1, rest)
     splits_back(degree, link, generators_at(links, depth + 1), rest, digit)
-    groups.cancel(degree, element, link.senders[digit], link.returners[digit])
-  } else {
-    groups.identity_is_reachable(degree, [])
   }
 }
 
@@ -412,8 +397,6 @@ proof fn middle_digit(high: Int, digit: Int, base: Int, low: Int, unit: Int) {
   require high >= 0, 0 <= digit < base, 0 <= low < unit
   claim digit * unit + low < base * unit
   claim (high * (base * unit) + digit * unit + low) / unit % base == digit
-
-  prove ((high * base + digit) * unit + low) / unit == high * base + digit
 }
 
 proof fn element_leads_back(degree: Int, links: [Link], depth: Int, rank: Int) {
@@ -447,8 +430,6 @@ proof fn low_digits(number: Int, base: Int, unit: Int) {
 proof fn key_of_product(degree: Int, links: [Link], a: [Int], b: [Int]) {
   require are_finished(degree, links, 0), a.size == degree
   claim composed(key_under(links, a), b) == key_under(links, composed(a, b))
-
-  prove every depth in 0..links.size { links[depth].point < degree }
 }
 
 proof fn one_more_sender(chain: Chain, depth: Int, rank: Int, points: [Int]) {
@@ -464,20 +445,10 @@ proof fn one_more_sender(chain: Chain, depth: Int, rank: Int, points: [Int]) {
   claim rank / count_from(chain.links, depth + 1) / link.senders.size
     == rank / count_from(chain.links, depth)
 
-  unfold chain.is_finished()
   rest = element_from(chain.degree, chain.links, depth + 1, rank)
   element_leads_back(chain.degree, chain.links, depth + 1, rank)
   groups.reachable_permutes(chain.degree, generators_at(chain.links, depth + 1), rest)
-  groups.identity_changes_nothing(chain.degree, rest)
   low_digits(rank, link.senders.size, count_from(chain.links, depth + 1))
-}
-
-proof fn key_points_are_points(chain: Chain) {
-  require chain.is_finished()
-  claim every point in chain.key_points() { point < chain.degree }
-
-  unfold chain.is_finished()
-  prove every depth in 0..chain.links.size { chain.links[depth].point < chain.degree }
 }
 
 pub proof fn product_has_a_rank(chain: Chain, rank: Int, second: [Int]) {
@@ -493,10 +464,8 @@ pub proof fn product_has_a_rank(chain: Chain, rank: Int, second: [Int]) {
   claim 0 <= chain.rank_of(product) < chain.rank_count()
     and chain.with_rank(chain.rank_of(product)) == product
 
-  unfold chain.is_finished()
   key_of_product(chain.degree, chain.links, chain.with_rank(rank), second)
   each_rank_has_an_element(chain, rank)
-  has_products(chain, chain.with_rank(rank), second)
   each_element_has_a_rank(chain, product)
 }
 
@@ -510,10 +479,7 @@ proof fn rank_zero(degree: Int, links: [Link], depth: Int) {
   decreases links.size - depth
   claim element_from(degree, links, depth, 0) == unmoved(degree)
 
-  if depth < links.size {
-    rank_zero(degree, links, depth + 1)
-    groups.identity_changes_nothing(degree, unmoved(degree))
-  }
+  if depth < links.size { rank_zero(degree, links, depth + 1) }
 }
 
 proof fn high_digits_are_ignored(degree: Int, links: [Link], depth: Int, high: Int, low: Int) {
@@ -570,11 +536,9 @@ proof fn splits_from(degree: Int, links: [Link], depth: Int, split: Int, high: I
     high_digits_are_ignored(degree, links, split, high, low)
     high_digits_are_ignored(degree, links, split, high, 0)
     rank_zero(degree, links, split)
-    groups.identity_changes_nothing(degree, member)
   } else {
     splits_from(degree, links, depth + 1, split, high, low)
     same_high_digits(high, low, count_between(links, depth + 1, split), unit)
-    element_permutes(degree, links, depth + 1, high * unit)
     digit = high * unit / count_from(links, depth + 1) % links[depth].senders.size
     groups.regroup(
       degree,
@@ -588,10 +552,6 @@ proof fn splits_from(degree: Int, links: [Link], depth: Int, split: Int, high: I
 proof fn same_high_digits(high: Int, low: Int, base: Int, unit: Int) {
   require high >= 0, 0 <= low < unit, base >= 1
   claim (high * unit + low) / (base * unit) == high * unit / (base * unit)
-
-  low_digits(high * unit + low, base, unit)
-  low_digits(high * unit, base, unit)
-  prove (high * unit + low) / unit == high and high * unit / unit == high
 }
 
 proof fn element_permutes(degree: Int, links: [Link], depth: Int, rank: Int) {
@@ -599,11 +559,6 @@ proof fn element_permutes(degree: Int, links: [Link], depth: Int, rank: Int) {
   claim permutes(degree, element_from(degree, links, depth, rank))
 
   element_leads_back(degree, links, depth, rank)
-  groups.reachable_permutes(
-    degree,
-    generators_at(links, depth),
-    element_from(degree, links, depth, rank),
-  )
 }
 
 pub proof fn low_ranks_divide_evenly(chain: Chain, split: Int) {
@@ -622,12 +577,10 @@ pub proof fn a_low_rank(chain: Chain, split: Int, low: Int) {
   claim chain.with_rank(low) == element_from(chain.degree, chain.links, split, low)
   claim chain.is_low(split, chain.with_rank(low))
 
-  unfold chain.is_finished()
   splits_from(chain.degree, chain.links, 0, split, 0, low)
   rank_zero(chain.degree, chain.links, 0)
   element_permutes(chain.degree, chain.links, split, low)
   element_leads_back(chain.degree, chain.links, split, low)
-  groups.identity_changes_nothing(chain.degree, element_from(chain.degree, chain.links, split, low))
 }
 
 // An element is that of its rank's low digits, and then that of the high ones.
@@ -639,7 +592,6 @@ pub proof fn a_rank_splits(chain: Chain, split: Int, high: Int, low: Int) {
   claim chain.with_rank(high * unit + low)
     == composed(chain.with_rank(low), chain.with_rank(high * unit))
 
-  unfold chain.is_finished()
   a_low_rank(chain, split, low)
   splits_from(chain.degree, chain.links, 0, split, high, low)
 }
@@ -649,7 +601,6 @@ pub proof fn a_low_element(chain: Chain, split: Int, element: [Int]) {
   claim chain.has(element) and 0 <= chain.rank_of(element) < count_from(chain.links, split)
   claim chain.with_rank(chain.rank_of(element)) == element
 
-  unfold chain.is_finished()
   low = rank_from(chain.links, split, key_under(chain.links, element))
   sifts_if_reachable(chain.degree, chain.links, split, element)
   groups.reachable_permutes(chain.degree, generators_at(chain.links, split), element)
@@ -663,7 +614,6 @@ pub proof fn a_low_product(chain: Chain, split: Int, a: [Int], b: [Int]) {
   require chain.is_finished(), chain.is_low(split, a), chain.is_low(split, b)
   claim chain.is_low(split, composed(a, b))
 
-  unfold chain.is_finished()
   groups.product_is_reachable(chain.degree, generators_at(chain.links, split), a, b)
 }
 
@@ -671,6 +621,5 @@ pub proof fn generators_are_low(chain: Chain, split: Int) {
   require chain.is_finished()
   claim every generator in generators_at(chain.links, split) { chain.is_low(split, generator) }
 
-  unfold chain.is_finished()
   extending(chain.degree, generators_at(chain.links, split), unmoved(chain.degree))
 }

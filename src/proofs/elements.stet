@@ -35,8 +35,6 @@ proof fn Elements.is_a_match(self, number: Size, row: [u64]) {
     and 0 <= index < @found.size
     and @found.turns.element(index) == @found.layout.unpacked(row)
 
-  unfold @is_sound()
-  unfold @numbers().has_exactly(@slots.entered, @turn())
   @numbers().kept_number(number, @turn())
   @found.meaning_of(number)
 }
@@ -53,11 +51,7 @@ proof fn Elements.has_no_match(self, row: [u64]) {
 
   claim every index in 0..@found.size { @found.turns.element(index) != element } by {
     number = @numbers().number_of(@turn(), index)
-    unfold @is_sound()
     @numbers().found_element(@turn(), index)
-    prove @slots.entered.has(@numbers().arrival_for(number)) by {
-      unfold @numbers().has_exactly(@slots.entered, @turn())
-    }
 
     @slots.numbers_fit(@numbers().arrival_for(number))
     @found.meaning_of(number)
@@ -77,9 +71,6 @@ proof fn Round.edges_rise(self, found: Found, batch: Int) {
     @first_turn(found, @batches) == @end * found.stride
   claim @first_turn(found, batch + 1) == @edge(batch + 1) * found.stride
   claim 0 <= @first_turn(found, batch) <= @first_turn(found, batch + 1) <= @end * found.stride
-
-  prove @edge(@batches) == @end and @edge(batch + 1) >= max(@edge(batch), @start + 1)
-  prove (@start + 1) * found.stride <= @edge(batch + 1) * found.stride <= @end * found.stride
 }
 
 spec fn Round.can_begin(self, found: Found, key: KeyPoints, entered: [Arrival]) -> Bool {
@@ -142,9 +133,6 @@ proof fn joined_tries(plain: Turns, a: [Int], b: [Int], start: Int, middle: Int,
     plain.are_worth_trying(a, start, middle),
     plain.are_worth_trying(b, middle, end)
   claim plain.are_worth_trying(a + b, start, end)
-
-  prove every at, turn in a { (a + b)[at] == turn }
-  prove every at, turn in b { (a + b)[a.size + at] == turn }
 }
 
 proof fn Round.tries_enough(self, found: Found, batches: [Litter]) {
@@ -155,8 +143,6 @@ proof fn Round.tries_enough(self, found: Found, batches: [Litter]) {
     @first_turn(found, batches.size),
   )
 
-  unfold all_turns(found.stride, batches)
-  @edges_rise(found, max(batches.size - 1, 0))
   if batches.last() is some(last) {
     most = batches[..batches.size - 1]
     @tries_enough(found, most)
@@ -176,14 +162,7 @@ proof fn is_tried(stride: Int, batches: [Litter], at: Int, index: Int) {
   claim lists(all_turns(stride, batches), batches[at].turns(stride)[index])
 
   most = batches[..batches.size - 1]
-  unfold all_turns(stride, batches)
-  if at < most.size {
-    is_tried(stride, most, at, index)
-    prove every place, turn in all_turns(stride, most) { all_turns(stride, batches)[place] == turn }
-  } else {
-    prove all_turns(stride, batches)[all_turns(stride, most).size + index]
-      == batches[at].turns(stride)[index]
-  }
+  if at < most.size { is_tried(stride, most, at, index) }
 }
 
 proof fn all_are_hashed(found: Found, key: KeyPoints, batches: [Litter], arrivals: [Arrivals]) {
@@ -192,10 +171,8 @@ proof fn all_are_hashed(found: Found, key: KeyPoints, batches: [Litter], arrival
   claim all_listed(arrivals)
     == numbers_of(found, key).arrivals_for(all_turns(found.stride, batches))
 
-  unfold all_turns(found.stride, batches)
   if arrivals.last() is some(last) {
     all_are_hashed(found, key, batches[..batches.size - 1], arrivals[..arrivals.size - 1])
-    prove all_listed(arrivals) == all_listed(arrivals[..arrivals.size - 1]) + last.listed
   }
 }
 
@@ -298,7 +275,6 @@ proof fn Round.has_rows(self, found: Found, key: KeyPoints, known: [Arrival], tr
   }
 
   @edges_rise(found, 0)
-  prove @end * found.stride <= found.stored * found.stride
   prove every one in known { has_a_row(found, one.number) } by {
     unfold numbers.has_exactly(known, found.next_turn())
     found.meaning_of(one.number)
@@ -417,20 +393,15 @@ proof fn Round.was_entered(
   )
 
   (start, stop) = (found.next_turn(), @last_sure_turn(found, clash))
-  @edges_rise(found, 0)
   @tries_enough(found, batches)
   @in_permutations(found, key, known, tried, outcomes, entered, clash)
   numbers.turn_by_turn(tried, outcomes, entered, start, stop, stop)
   if clash is some(first) {
     turns.count_grows(found.turns, start, stop)
-    prove numbers.is_kept(first.earlier) by { unfold numbers.has_exactly(entered, stop) }
     numbers.a_clash_is_new(stop, first.earlier)
     prove not is_dropped(outcomes, found.first_product + stop) by {
       numbers.a_match_is_not_new(entered, stop)
-      unfold numbers.is_round(tried, outcomes, entered, start, stop)
     }
-
-    prove @end * found.stride <= found.stored * found.stride
   }
 }
 
@@ -479,22 +450,8 @@ proof fn repeats_are_gone(
   claim is_without_repeats(found, outcomes, whole, batch)
 
   if whole.is_whole(found.stride) and found.is_own(whole) {
-    (before, after) = (whole.turns(found.stride), batch.turns(found.stride))
-    prove found.is_own(untidy)
-    prove found.is_own(batch)
     litters.turns_of_a_whole_litter(whole, found.stride)
     litters.turns_of_a_whole_litter(untidy, found.stride)
-    prove every turn in after {
-      lists(before, turn) and not is_dropped(outcomes, found.first_product + turn)
-    } by {
-      prove whole.has_offset(turn - first)
-    }
-
-    prove every turn in before {
-      lists(after, turn) or is_dropped(outcomes, found.first_product + turn)
-    } by {
-      prove untidy.has_offset(turn - first)
-    }
   }
 }
 
@@ -551,8 +508,6 @@ proof fn Round.was_sifted(
   } by {
     is_tried(found.stride, whole, at, index)
   }
-
-  unfold is_without_repeats(found, outcomes, whole[at], batch)
 }
 
 // The turn just after the first few in the list.
@@ -603,8 +558,6 @@ proof fn Round.can_add(self, found: Found, at: Int, batch: Litter, litter: Litte
 
   @edges_rise(found, at)
   unfold @is_sifted(found, at, batch, stop)
-  prove found.is_own(litter)
-  prove every index in 0..litter.size { list[index] < stop }
   prove every index, turn in list { turn >= stop or found.turns.count(turn) == size + index } by {
     counted_so_far(found.turns, list, start, end, stop, index, turn)
   }
@@ -644,7 +597,6 @@ proof fn keys_part(found: Found, key: KeyPoints, clash: Clash, point: Int) {
   found.meaning_of(clash.earlier)
   numbers_of(found, key).a_clash_is_new(turn, clash.earlier)
   turns.one_turn(plain, turn)
-  unfold keys_differ(plain, key.points, plain.count(turn))
   prove every later in 0..plain.count(turn + 1) {
     every earlier in 0..later {
       composed(longer, plain.element(earlier)) != composed(longer, plain.element(later))
@@ -658,9 +610,6 @@ proof fn a_longer_key(points: [Int], point: Int, a: [Int], b: [Int]) {
   require composed(points + [point], a) == composed(points + [point], b)
   claim composed(points, a) == composed(points, b)
     and (a.get(point) else 0) == (b.get(point) else 0)
-
-  prove every at in 0..points.size { composed(points, a)[at] == composed(points + [point], b)[at] }
-  prove composed(points + [point], a)[points.size] == composed(points + [point], b)[points.size]
 }
 
 // The index of a rehashing job's first element.
@@ -698,7 +647,5 @@ proof fn jobs_make_a_run(found: Found, key: KeyPoints, first: Int, arrivals: [Ar
 
   if arrivals.last() is some(last) {
     jobs_make_a_run(found, key, first, arrivals[..arrivals.size - 1])
-    prove all_listed(arrivals) == all_listed(arrivals[..arrivals.size - 1]) + last.listed
-    prove is_job(found, key, first + arrivals.size - 1, last)
   }
 }

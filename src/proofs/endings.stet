@@ -96,7 +96,6 @@ proof fn longer_recipe_follows(
 
   (end, move) = (recipes[at / moves.size], at % moves.size)
   start = recipe[..recipe.size - end.size]
-  prove recipe + [move] == start + (end + [move])
   if after is none { groups.ends_in_a_repeat(degree, moves, start, end + [move]) }
 }
 
@@ -107,13 +106,6 @@ proof fn SmallSearch.begins(self, layout: Layout, moves: [Row], identity: Row) {
   require @endings == [(identity, empty)], @next.is_empty(), @recipes == [[]]
   require every row in @seen { row == identity }
   claim @is_at(layout, moves, 0, 0)
-
-  groups.made_before(
-    layout.degree,
-    layout.all_unpacked(moves),
-    groups.AnyRecipe { moves: [] },
-    @recipes[0] + [0],
-  )
 }
 
 proof fn SmallSearch.stays_before(self, layout: Layout, moves: [Row], a: [Int], b: [Int]) {
@@ -121,17 +113,6 @@ proof fn SmallSearch.stays_before(self, layout: Layout, moves: [Row], a: [Int], 
   claim @is_before(layout, moves, b)
 
   groups.precedes_in_turn(@recipes.last() else [], a, b)
-  prove every row in @seen {
-    is_made_before(layout.degree, layout.all_unpacked(moves), layout.unpacked(row), b)
-  } by {
-    groups.made_before_later_ones(
-      layout.degree,
-      layout.all_unpacked(moves),
-      layout.unpacked(row),
-      a,
-      b,
-    )
-  }
 }
 
 proof fn SmallSearch.goes_on(self, layout: Layout, moves: [Row], at: Int) {
@@ -139,7 +120,6 @@ proof fn SmallSearch.goes_on(self, layout: Layout, moves: [Row], at: Int) {
   claim @is_at(layout, moves, at + 1, 0)
 
   if at + 1 < @recipes.size {
-    groups.precedes_with_one_more(@recipes[at], moves.size, @recipes[at + 1], 0)
     @stays_before(layout, moves, @recipes[at] + [moves.size], @recipes[at + 1] + [0])
   }
 }
@@ -163,7 +143,6 @@ proof fn SmallSearch.inherits(
 
   if at > 0 {
     shorter = Int(@endings[at].1)
-    index_of(shorter, move, moves.size, @recipes.size)
     longer_recipe_follows(
       layout.degree,
       layout.all_unpacked(moves),
@@ -213,9 +192,7 @@ proof fn SmallSearch.has_tried(
       or follows(layout.degree, images, before.recipes, index, before.next[index])
   }
 
-  prove @is_sound(layout, moves)
   later = before.recipes[at] + [move + 1]
-  groups.precedes_with_one_more(before.recipes[at], move, before.recipes[at], move + 1)
   before.stays_before(layout, moves, recipe, later)
   groups.made_before(layout.degree, images, groups.AnyRecipe { moves: recipe }, later)
 }

@@ -96,8 +96,6 @@ spec fn Factors.is_fresh(self, first_parent: Int, at: Int, brood: Brood, done: I
 proof fn Factors.one_row(self, row: [u64], index: Int) {
   require @is_row_of(row, index)
   claim @are_rows(row, index, 1)
-
-  prove row_in(row, @layout.words, 0) == row
 }
 
 proof fn Factors.row_at(self, words: [u64], count: Int, index: Int) {
@@ -115,27 +113,11 @@ proof fn Factors.row_at(self, words: [u64], count: Int, index: Int) {
 proof fn Factors.joined_rows(self, a: [u64], b: [u64], first: Int, a_count: Int, b_count: Int) {
   require @are_rows(a, first, a_count), @are_rows(b, first + a_count, b_count)
   claim @are_rows(a + b, first, a_count + b_count)
-
-  width = Int(@layout.words)
-  unfold @are_rows(a, first, a_count)
-  unfold @are_rows(b, first + a_count, b_count)
-  prove every at in 0..a_count + b_count { @is_row_of(row_in(a + b, width, at), first + at) } by {
-    if at < a_count {
-      prove at * width + width <= a.size
-      prove row_in(a + b, width, at) == row_in(a, width, at)
-    } else {
-      prove 0 <= (at - a_count) * width and (at - a_count) * width + width <= b.size
-      prove row_in(a + b, width, at) == row_in(b, width, at - a_count)
-    }
-  }
 }
 
 proof fn Factors.one_more_litter(self, list: [Litter], litter: Litter, first: Int, end: Int) {
   require @are_litters(list, first, end), @is_litter(litter, end)
   claim @are_litters(list + [litter], first, end + litter.size)
-
-  unfold @are_litters(list, first, end)
-  prove every at in 0..list.size + 1 { (list + [litter])[..at] == list[..at] }
 }
 
 proof fn Factors.joining(
@@ -157,45 +139,12 @@ proof fn Factors.joining(
 
   claim @are_litters(list[..list.size - 1] + [joined], first, end + litter.size)
 
-  most = list[..list.size - 1]
-  unfold @are_litters(list, first, end)
-  prove every at in 0..most.size { most[..at] == list[..at] }
-  prove @are_litters(most, first, end - last.size) and @is_litter(last, end - last.size)
   prove @is_own(joined)
-  @one_more_litter(most, joined, first, end - last.size)
 }
 
 proof fn Factors.first_litter(self, list: [Litter], first: Int, end: Int) {
   require list.size > 0, @are_litters(list, first, end)
   claim @is_litter(list[0], first) and @are_litters(list[1..], first + list[0].size, end)
-
-  unfold @are_litters(list, first, end)
-  prove every at, litter in list[1..] {
-    @is_litter(litter, first + list[0].size + size_of(list[1..][..at]))
-  } by {
-    prove list[..at + 1] == [list[0]] + list[1..][..at]
-    prove @is_litter(list[at + 1], first + size_of(list[..at + 1]))
-  }
-}
-
-proof fn Factors.one_more_due(
-  self,
-  due: [Litter],
-  bounds: [Int],
-  litter: Litter,
-  first: Int,
-  end: Int,
-) {
-  require @are_due(due, bounds, first, end), @is_litter(litter, end)
-  claim @are_due(
-    due + [litter],
-    bounds + [(end + litter.size - first) * @layout.words],
-    first,
-    end + litter.size,
-  )
-
-  prove @first_index(litter) == end
-  prove every at in 0..due.size + 1 { (due + [litter])[..at] == due[..at] }
 }
 
 proof fn Factors.product_row(self, row: [u64], turn: Int) {
@@ -205,7 +154,6 @@ proof fn Factors.product_row(self, row: [u64], turn: Int) {
 
   claim @layout.is_row(product) and @layout.unpacked(product) == @turns.product(turn)
 
-  turns.product_of(@turns, turn)
   rows.multiplies_rightly(@layout, row, @moves[@turns.move(turn)], @multipliers[@turns.move(turn)])
 }
 
@@ -219,10 +167,8 @@ proof fn Factors.child(self, row: [u64], ending: Ending, parent: Int, move: Int,
   claim @endings.leads_to(ending, move) is some(after)
     and @endings.fits(after, @turns.recipe(index))
 
-  turns.turn_of(@turns, parent, move)
   turns.one_turn(@turns, turn)
   @product_row(row, turn)
-  @one_row(@multipliers[move].times(row), index)
   @skipping(ending, parent, move)
 }
 
@@ -237,7 +183,6 @@ proof fn Factors.skipping(self, ending: Ending, parent: Int, move: Int) {
     none => not @turns.is_new(turn)
   }
 
-  turns.turn_of(@turns, parent, move)
   endings.only_repeats_are_skipped(
     @endings,
     @turns.degree,
@@ -265,7 +210,6 @@ proof fn Factors.fresh_brood(self, first_parent: Int, at: Int, brood: Brood) {
   claim @is_fresh(first_parent, at, brood, 0)
 
   first_turn = first_parent * @turns.stride + brood_size * at
-  prove brood.first_turn(first_parent, @turns.stride) == first_turn
   prove every bit in 0..brood_size {
     if litters.is_set(brood.moves, bit) {
       @turns.move(first_turn + bit) < @moves.size
@@ -287,7 +231,6 @@ proof fn Factors.one_more_done(self, before: Litter, after: Litter, done: Int) {
   claim every at, brood in after.broods { @is_fresh(before.first_parent, at, brood, done + 1) }
 
   prove every at, brood in after.broods { @is_fresh(before.first_parent, at, brood, done + 1) } by {
-    unfold @is_fresh(before.first_parent, at, before.broods[at], done)
     prove every bit in 0..brood_size {
       litters.is_set(brood.moves, bit)
         == (brood_size * at + bit != done and litters.is_set(before.broods[at].moves, bit))
@@ -311,8 +254,6 @@ proof fn Found.lists_a_batch(self, batch: Litter, end: Int, done: Int) {
   prove every at, brood in batch.broods {
     @factors.is_own_brood(start, brood)
       and brood.first_turn(start, @stride) == first + brood_size * at
-  } by {
-    unfold @factors.is_fresh(start, at, brood, done)
   }
 
   litters.turns_of_a_whole_litter(batch, @stride)
@@ -324,14 +265,6 @@ proof fn Found.lists_a_batch(self, batch: Litter, end: Int, done: Int) {
     } else {
       offset < done or not @turns.is_new(first + offset)
     }
-  } by {
-    unfold @factors.is_fresh(start, offset / brood_size, batch.broods[offset / brood_size], done)
-  }
-
-  prove every turn in first + done..end * @stride {
-    if @turns.is_new(turn) { litters.lists(batch.turns(@stride), turn) }
-  } by {
-    prove batch.has_offset(turn - first)
   }
 }
 
@@ -345,13 +278,7 @@ pub proof fn Found.meaning_of(self, number: Int) {
   claim @layout.unpacked(@named(number))
     == if turn < 0 { @turns.element(number) } else { @turns.product(turn) }
 
-  unfold @named(number)
-  if turn < 0 {
-    @factors.row_at(@words, @stored, number)
-  } else {
-    turns.parent_is_before(@turns, turn, @stored)
-    prove @turns.parent(turn) == turn / @stride and @turns.move(turn) == turn % @stride
-    @factors.row_at(@words, @stored, @turns.parent(turn))
+  if turn < 0 {} else {
     @factors.product_row(row_in(@words, @layout.words, @turns.parent(turn)), turn)
   }
 }
@@ -363,6 +290,4 @@ pub proof fn Found.waiting_litter(self, at: Int) {
 
   claim @is_own(litter) and litter.turns(@stride).size == litter.size
   claim @turns.find_in_order(litter.turns(@stride), @stored + size_of(@waiting.items()[..at]))
-
-  unfold @factors.are_litters(@waiting.items(), @stored, @size)
 }

@@ -19,28 +19,19 @@ pub proof fn identity_changes_nothing(degree: Int, a: [Int]) {
 pub proof fn cancel(degree: Int, a: [Int], b: [Int], undo: [Int]) {
   require stays_within(degree, a), are_inverses(degree, b, undo)
   claim composed(composed(a, b), undo) == a, composed(composed(a, undo), b) == a
-
-  regroup(degree, a, b, undo)
-  regroup(degree, a, undo, b)
-  identity_changes_nothing(degree, a)
 }
 
 pub proof fn recipe_permutes(degree: Int, moves: [List<Int>], recipe: [Int]) {
   require degree >= 0, all_permute(degree, moves), is_recipe(moves.size, recipe)
   claim permutes(degree, made_by(degree, moves, recipe))
 
-  if recipe.last() is some(last) {
-    recipe_permutes(degree, moves, recipe[..recipe.size - 1])
-    product_permutes(degree, made_by(degree, moves, recipe[..recipe.size - 1]), moves[last])
-  }
+  if recipe.last() is some(last) { recipe_permutes(degree, moves, recipe[..recipe.size - 1]) }
 }
 
 pub proof fn one_more_move(degree: Int, moves: [List<Int>], recipe: [Int], move: Int) {
   require 0 <= move < moves.size
   claim made_by(degree, moves, recipe + [move])
     == composed(made_by(degree, moves, recipe), moves[move])
-
-  prove (recipe + [move])[..recipe.size] == recipe
 }
 
 pub proof fn joined_recipes(degree: Int, moves: [List<Int>], a: [Int], b: [Int]) {
@@ -51,37 +42,19 @@ pub proof fn joined_recipes(degree: Int, moves: [List<Int>], a: [Int], b: [Int])
   claim made_by(degree, moves, a + b)
     == composed(made_by(degree, moves, a), made_by(degree, moves, b))
 
-  recipe_permutes(degree, moves, a)
   if b.last() is some(last) {
     most = b[..b.size - 1]
     joined_recipes(degree, moves, a, most)
-    recipe_permutes(degree, moves, most)
-    regroup(degree, made_by(degree, moves, a), made_by(degree, moves, most), moves[last])
-    one_more_move(degree, moves, a + most, last)
-    prove a + b == a + most + [last]
-  } else {
-    identity_changes_nothing(degree, made_by(degree, moves, a))
   }
 }
 
 pub proof fn reached_by(degree: Int, moves: [List<Int>], recipe: [Int]) {
   require is_recipe(moves.size, recipe)
   claim is_reachable(degree, moves, made_by(degree, moves, recipe))
-
-  reached_by_any(degree, moves, AnyRecipe { moves: recipe })
-}
-
-proof fn reached_by_any(degree: Int, moves: [List<Int>], recipe: AnyRecipe) {
-  require is_recipe(moves.size, recipe.moves)
-  claim is_reachable(degree, moves, made_by(degree, moves, recipe.moves))
-
-  prove makes(degree, moves, recipe.moves, made_by(degree, moves, recipe.moves))
 }
 
 pub proof fn identity_is_reachable(degree: Int, moves: [List<Int>]) {
   claim is_reachable(degree, moves, unmoved(degree))
-
-  reached_by(degree, moves, [])
 }
 
 pub proof fn move_is_reachable(degree: Int, moves: [List<Int>], move: Int) {
@@ -89,8 +62,6 @@ pub proof fn move_is_reachable(degree: Int, moves: [List<Int>], move: Int) {
   claim is_reachable(degree, moves, moves[move])
 
   reached_by(degree, moves, [move])
-  one_more_move(degree, moves, [], move)
-  identity_changes_nothing(degree, moves[move])
 }
 
 pub proof fn reachable_permutes(degree: Int, moves: [List<Int>], element: [Int]) {
@@ -117,7 +88,6 @@ pub proof fn product_is_reachable(degree: Int, moves: [List<Int>], a: [Int], b: 
     }
   } by {
     joined_recipes(degree, moves, first.moves, second.moves)
-    reached_by(degree, moves, first.moves + second.moves)
   }
 }
 
@@ -148,8 +118,6 @@ proof fn recipe_through(degree: Int, moves: [List<Int>], others: [List<Int>], re
     most = recipe[..recipe.size - 1]
     recipe_through(degree, moves, others, most)
     product_is_reachable(degree, moves, made_by(degree, others, most), others[last])
-  } else {
-    identity_is_reachable(degree, moves)
   }
 }
 
@@ -159,8 +127,6 @@ pub proof fn inverse_is_reachable(degree: Int, moves: [List<Int>], element: [Int
   require are_inverses(degree, element, undo)
   claim is_reachable(degree, moves, undo)
 
-  identity_is_reachable(degree, moves)
-  identity_changes_nothing(degree, element)
   undo_from(degree, moves, element, undo, 0)
 }
 
@@ -172,17 +138,12 @@ proof fn undo_from(degree: Int, moves: [List<Int>], element: [Int], undo: [Int],
   decreases degree - point
   claim is_reachable(degree, moves, undo)
 
-  if point == degree {
-    prove element == unmoved(degree)
-    identity_changes_nothing(degree, undo)
-    return
-  }
+  if point == degree { return }
 
   point_comes_back(degree, element, point)
   prove every times in 1..degree + 1 {
     if repeated(element, times)[point] == point { is_reachable(degree, moves, undo) }
   } by {
-    powers(degree, moves, element, undo, times)
     powers(degree, moves, element, undo, times - 1)
     undo_from(degree, moves, repeated(element, times), repeated(undo, times), point + 1)
     product_is_reachable(degree, moves, repeated(element, times - 1), repeated(undo, times))
@@ -207,7 +168,6 @@ proof fn powers(degree: Int, moves: [List<Int>], element: [Int], undo: [Int], ti
 
   if times == 0 {
     identity_is_reachable(degree, moves)
-    identity_changes_nothing(degree, unmoved(degree))
   } else {
     (most, undo_most) = (repeated(element, times - 1), repeated(undo, times - 1))
     powers(degree, moves, element, undo, times - 1)
@@ -221,12 +181,7 @@ proof fn power_commutes(degree: Int, element: [Int], times: Int) {
   require permutes(degree, element), times >= 0
   claim composed(element, repeated(element, times)) == repeated(element, times + 1)
 
-  if times == 0 {
-    identity_changes_nothing(degree, element)
-  } else {
-    power_commutes(degree, element, times - 1)
-    regroup(degree, element, repeated(element, times - 1), element)
-  }
+  if times == 0 {} else { power_commutes(degree, element, times - 1) }
 }
 
 pub proof fn inverse_of_product(degree: Int, a: [Int], undo_a: [Int], b: [Int], undo_b: [Int]) {
@@ -236,7 +191,6 @@ pub proof fn inverse_of_product(degree: Int, a: [Int], undo_a: [Int], b: [Int], 
   product_permutes(degree, a, b)
   product_permutes(degree, undo_b, undo_a)
   regroup(degree, composed(a, b), undo_b, undo_a)
-  regroup(degree, composed(undo_b, undo_a), a, b)
   cancel(degree, a, b, undo_b)
   cancel(degree, undo_b, a, undo_a)
 }
@@ -250,8 +204,6 @@ proof fn point_comes_back(degree: Int, element: [Int], point: Int) {
       every earlier in 0..later {
         repeated(element, earlier)[point] != repeated(element, later)[point]
       }
-    } by {
-      never_meets(degree, element, point, earlier, later)
     }
 
     pigeonhole_in_range(
@@ -263,25 +215,12 @@ proof fn point_comes_back(degree: Int, element: [Int], point: Int) {
   }
 }
 
-proof fn never_meets(degree: Int, element: [Int], point: Int, earlier: Int, later: Int) {
-  require permutes(degree, element), 0 <= point < degree, 0 <= earlier < later
-  require repeated(element, later - earlier)[point] != point
-  claim repeated(element, earlier)[point] != repeated(element, later)[point]
-
-  if earlier > 0 { never_meets(degree, element, point, earlier - 1, later - 1) }
-}
-
 pub proof fn undoing_one_way_is_enough(degree: Int, element: [Int], undo: [Int]) {
   require permutes(degree, element), undo.size == degree
   require every point in 0..degree { undo[element[point]] == point }
   claim are_inverses(degree, element, undo)
 
   pigeonhole_in_range(element, image => image, 0, degree)
-  prove every image in 0..degree {
-    0 <= undo[image] < degree and element[undo[image]] == image
-  } by {
-    prove element.has(image)
-  }
 }
 
 pub proof fn only_the_identity_is_sorted(degree: Int, element: [Int]) {
@@ -291,9 +230,6 @@ pub proof fn only_the_identity_is_sorted(degree: Int, element: [Int]) {
   if every at in 1..degree { element[at - 1] <= element[at] } {
     prove every at in 0..degree { element[at] >= at }
     prove every back in 0..degree { element[degree - 1 - back] <= degree - 1 - back }
-    prove every at in 0..degree { element[at] == at } by {
-      prove element[degree - 1 - (degree - 1 - at)] <= at
-    }
   }
 }
 
@@ -328,8 +264,6 @@ pub proof fn precedes_in_turn(a: [Int], b: [Int], c: [Int]) {
 
 pub proof fn precedes_with_one_more(a: [Int], a_last: Int, b: [Int], b_last: Int) {
   claim precedes(a + [a_last], b + [b_last]) == (precedes(a, b) or (a == b and a_last < b_last))
-
-  prove (a + [a_last])[..a.size] == a and (b + [b_last])[..b.size] == b
 }
 
 proof fn precedes_after(start: [Int], a: [Int], b: [Int]) {
@@ -339,17 +273,12 @@ proof fn precedes_after(start: [Int], a: [Int], b: [Int]) {
   if a.size > 0 {
     (most_a, most_b) = (a[..a.size - 1], b[..b.size - 1])
     if precedes(most_a, most_b) { precedes_after(start, most_a, most_b) }
-    precedes_with_one_more(start + most_a, a[a.size - 1], start + most_b, b[b.size - 1])
-    prove start + a == start + most_a + [a[a.size - 1]]
-      and start + b == start + most_b + [b[b.size - 1]]
   }
 }
 
 pub proof fn made_before(degree: Int, moves: [List<Int>], earlier: AnyRecipe, later: [Int]) {
   require is_recipe(moves.size, earlier.moves), precedes(earlier.moves, later)
   claim is_made_before(degree, moves, made_by(degree, moves, earlier.moves), later)
-
-  prove makes(degree, moves, earlier.moves, made_by(degree, moves, earlier.moves))
 }
 
 pub proof fn made_before_later_ones(
@@ -368,7 +297,6 @@ pub proof fn made_before_later_ones(
     }
   } by {
     precedes_in_turn(earlier.moves, a, b)
-    made_before(degree, moves, earlier, b)
   }
 }
 
@@ -390,7 +318,6 @@ pub proof fn ends_in_a_repeat(degree: Int, moves: [List<Int>], start: [Int], end
     joined_recipes(degree, moves, start, end)
     joined_recipes(degree, moves, start, earlier.moves)
     precedes_after(start, earlier.moves, end)
-    made_before(degree, moves, AnyRecipe { moves: start + earlier.moves }, start + end)
   }
 }
 
@@ -410,8 +337,6 @@ pub proof fn has_an_inverse(degree: Int, element: [Int]) {
 pub proof fn within_its_length(degree: Int, moves: [List<Int>], recipe: AnyRecipe, distance: Int) {
   require is_recipe(moves.size, recipe.moves), recipe.moves.size <= distance
   claim is_within(degree, moves, made_by(degree, moves, recipe.moves), distance)
-
-  prove makes(degree, moves, recipe.moves, made_by(degree, moves, recipe.moves))
 }
 
 pub proof fn shortest_is_the_distance(
@@ -423,8 +348,6 @@ pub proof fn shortest_is_the_distance(
   require is_shortest(degree, moves, recipe, element)
   claim is_within(degree, moves, element, recipe.size)
     and not is_within(degree, moves, element, recipe.size - 1)
-
-  within_its_length(degree, moves, AnyRecipe { moves: recipe }, recipe.size)
 }
 
 // Undoing a recipe's first move leaves what the others make.
@@ -435,12 +358,8 @@ pub proof fn without_the_first_move(degree: Int, moves: [List<Int>], recipe: [In
     are_inverses(degree, moves[recipe[0]], undo)
   claim composed(undo, made_by(degree, moves, recipe)) == made_by(degree, moves, recipe[1..])
 
-  prove recipe == [recipe[0]] + recipe[1..]
-
   joined_recipes(degree, moves, [recipe[0]], recipe[1..])
   one_more_move(degree, moves, [], recipe[0])
-  recipe_permutes(degree, moves, recipe[1..])
   regroup(degree, undo, moves[recipe[0]], made_by(degree, moves, recipe[1..]))
   identity_changes_nothing(degree, moves[recipe[0]])
-  identity_changes_nothing(degree, made_by(degree, moves, recipe[1..]))
 }

@@ -80,14 +80,10 @@ proof fn bits_below(bits: u16, count: Int, bit: Int) {
   decreases bits
   claim bits_of(bits & ((u16(1) <<% bit) -% 1)) == bits_of(bits)[..count]
 
-  mask = (u16(1) <<% bit) -% 1
   unfold bits_of(bits)
-  unfold bits_of(bits & mask)
-  lowest_bit(bits)
   masking_keeps_the_lowest(bits, bit)
   if count > 0 {
     bits_are_listed(bits)
-    prove bits_of(bits)[0] < bits_of(bits)[count]
     bits_below(bits & (bits - 1), count - 1, bit)
   }
 }
@@ -117,23 +113,14 @@ pub proof fn turns_of_a_brood(first_parent: Int, stride: Int, broods: [Brood], a
   }
 
   most = broods[..broods.size - 1]
-  unfold turns_of(first_parent, stride, broods)
-  if at < most.size {
-    turns_of_a_brood(first_parent, stride, most, at)
-    prove most[..at] == broods[..at] and most[..at + 1] == broods[..at + 1]
-  }
+  if at < most.size { turns_of_a_brood(first_parent, stride, most, at) }
 }
 
 proof fn joined_turns(first_parent: Int, stride: Int, a: [Brood], b: [Brood]) {
   claim turns_of(first_parent, stride, a + b)
     == turns_of(first_parent, stride, a) + turns_of(first_parent, stride, b)
 
-  if not b.is_empty() {
-    joined_turns(first_parent, stride, a, b[..b.size - 1])
-    prove (a + b)[..a.size + b.size - 1] == a + b[..b.size - 1]
-    unfold turns_of(first_parent, stride, a + b)
-    unfold turns_of(first_parent, stride, b)
-  }
+  if not b.is_empty() { joined_turns(first_parent, stride, a, b[..b.size - 1]) }
 }
 
 proof fn same_turns(a_first: Int, a: [Brood], b_first: Int, b: [Brood], stride: Int) {
@@ -224,12 +211,8 @@ proof fn turns_of_the_first_broods(litter: Litter, stride: Int, count: Int) {
     most = turns_of(litter.first_parent, stride, litter.broods[..count - 1])
     turns_of_the_first_broods(litter, stride, count - 1)
     bits_are_listed(last.moves)
-    prove litter.broods[..count][..count - 1] == litter.broods[..count - 1]
-    prove all == most + shifted(bits_of(last.moves), start) by {
-      unfold turns_of(litter.first_parent, stride, litter.broods[..count])
-    }
+    prove all == most + shifted(bits_of(last.moves), start)
 
-    prove every at, turn in most { all[at] == turn }
     prove every at, bit in bits_of(last.moves) { all[most.size + at] == start + bit }
     prove every bit in 0..brood_size {
       if is_set(last.moves, bit) { lists(all, start + bit) }

@@ -72,8 +72,6 @@ proof fn Shape.fields_are_apart(self, a: Int, b: Int) {
   claim @shift(a) == (a << @mark_log) % 64 and @shift(a) % width == 0 and @shift(a) + width <= 64
   claim @shift(a) == @shift(b) or (@shift(a) - @shift(b)).abs() >= width
   claim a == b or @shift(a) != @shift(b) or @word_of(a) != @word_of(b)
-
-  cases @mark_log
 }
 
 proof fn Shape.one_of_the_marks(self, mark: u8, shift: Int) {
@@ -81,7 +79,6 @@ proof fn Shape.one_of_the_marks(self, mark: u8, shift: Int) {
   claim (@units *% u64(mark)) & (@mask <<% shift) == u64(mark) <<% shift
 
   filled_words(mark, shift)
-  cases @mark_log
 }
 
 proof fn filled_words(mark: u8, shift: Int) {
@@ -101,12 +98,6 @@ proof fn filled_words(mark: u8, shift: Int) {
   claim if shift % 8 == 0 {
     (0x0101_0101_0101_0101 *% u64(mark)) & (u64(255) <<% shift) == u64(mark) <<% shift
   } by bits
-}
-
-proof fn shifts_go_inside(a: u64, b: u64, shift: Int) {
-  require 0 <= shift < 64
-  claim (a | b) >> shift == (a >> shift) | (b >> shift) by bits
-  claim (a & ~b) >> shift == (a >> shift) & ~(b >> shift) by bits
 }
 
 proof fn a_field_is_zero(word: u64, mask: u8, shift: Int) {
@@ -143,7 +134,6 @@ proof fn Shape.setting_a_mark(self, block: [u64], member: Int, mark: u8) {
     )
   }
 
-  @fields_are_apart(member, member)
   @one_of_the_marks(mark, @shift(member))
   a_field_is_zero(block[at], u8(@mask), @shift(member))
   word = block[at] | (u64(mark) <<% @shift(member))
@@ -153,10 +143,7 @@ proof fn Shape.setting_a_mark(self, block: [u64], member: Int, mark: u8) {
       @mark_in(block.with_item_at(at, word), other)
         == if other == member { Int(mark) } else { @mark_in(block, other) }
     } by {
-      @fields_are_apart(member, other)
       @setting_in_a_word(block[at], member, other, mark)
-      unfold @mark_in(block.with_item_at(at, word), other)
-      unfold @mark_in(block, other)
     }
   }
 }
@@ -168,10 +155,6 @@ proof fn Shape.clearing_a_mark(self, word: u64, member: Int) {
 
   claim every other in 0..blocks.max_members {
     @mark_of(word & ~field, other) == 0 or @mark_of(word & ~field, other) == @mark_of(word, other)
-  } by {
-    @fields_are_apart(member, other)
-    shifts_go_inside(word, field, @shift(other))
-    rows.shifted_field(@mask, 1 << @mark_log, @mask, @shift(member), @shift(other))
   }
 }
 
@@ -217,10 +200,6 @@ spec fn Shape.is_delivered(
     and every member: Member {
       added.has(member) or @mark_in(after, member) == @mark_in(before, member)
     }
-}
-
-proof fn Shape.nothing_is_delivered(self, delivery: Delivery, times: [Member], block: [u64]) {
-  claim @is_delivered(delivery, times, 0, block, block, [])
 }
 
 proof fn Shape.one_more_is_delivered(
@@ -321,23 +300,6 @@ spec fn Wave.are_deliveries(self, block: Int, deliveries: [Delivery]) -> Bool {
   @has_delivered(block, deliveries, max(@first_move, @end_move), 0)
 }
 
-proof fn Wave.one_more_delivery(
-  self,
-  block: Int,
-  deliveries: [Delivery],
-  move: Int,
-  turn: Int,
-  delivery: Delivery,
-) {
-  require @has_delivered(block, deliveries, move, turn),
-    @is_delivery(block, delivery, move, turn),
-    @first_move <= move < @end_move
-  claim @has_delivered(block, deliveries + [delivery], move, turn + 1)
-
-  prove every at, earlier in deliveries { (deliveries + [delivery])[at] == earlier }
-  prove @is_sent(block, deliveries + [delivery], move, turn)
-}
-
 // The members that were added had no mark, and now have that of a move that brings them. No other
 // mark has changed.
 spec fn Wave.has_added(self, block: Int, before: [u64], after: [u64], added: [Member]) -> Bool {
@@ -383,10 +345,6 @@ spec fn Wave.has_marked(self, block: Int, before: [u64], after: [u64], added: [M
       if @arrives(block, member, move) { @graph.shape.mark_in(after, member) != 0 }
     }
   }
-}
-
-proof fn Wave.no_deliveries(self, block: Int, marks: [u64]) {
-  claim @has_taken(block, [], marks, marks, [])
 }
 
 proof fn Wave.brings(self, block: Int, delivery: Delivery, from: Int, turn: Int) {
@@ -438,9 +396,6 @@ proof fn Wave.takes_one_more(
   claim @has_taken(block, deliveries[..at + 1], first, after, added)
 
   later = added[listed.size..]
-  prove any from in 0..@sources.size { @is_delivery(block, delivery, delivery.mark - 1, from) } by {
-    unfold @are_deliveries(block, deliveries)
-  }
 
   prove every from in 0..@sources.size {
     every turn in 0..delivery.members.size {
@@ -453,16 +408,9 @@ proof fn Wave.takes_one_more(
     @brings(block, delivery, from, turn)
   }
 
-  unfold @graph.shape.is_delivered(delivery, times, delivery.members.size, before, after, later)
   prove every product in later { @arrives(block, product, delivery.mark - 1) }
   unfold @has_taken(block, deliveries[..at], first, before, listed)
   prove added == listed + later
-  prove every member: Member {
-    @graph.shape.mark_in(before, member) == 0
-      or @graph.shape.mark_in(after, member) == @graph.shape.mark_in(before, member)
-  }
-
-  prove @has_added(block, first, after, listed + later)
 }
 
 proof fn Wave.has_taken_all(
@@ -476,7 +424,6 @@ proof fn Wave.has_taken_all(
   require @are_deliveries(block, deliveries), @has_taken(block, deliveries, before, after, added)
   claim @has_marked(block, before, after, added)
 
-  unfold @has_taken(block, deliveries, before, after, added)
   prove every member in 0..@graph.blocks.size {
     every move in @first_move..@end_move {
       if @arrives(block, member, move) { @graph.shape.mark_in(after, member) != 0 }
@@ -486,10 +433,6 @@ proof fn Wave.has_taken_all(
     prove any delivery in deliveries {
       delivery.members.has(@graph.blocks.product(member, step.member))
         and @graph.blocks.inverses.get(step.member) == delivery.factor
-    } by {
-      unfold @are_deliveries(block, deliveries)
-      unfold @arrives(block, member, move)
-      prove every from in 0..@sources.size { @is_sent(block, deliveries, move, from) }
     }
 
     @graph.blocks.inverses_cancel(member, step.member)
@@ -578,13 +521,6 @@ proof fn Wave.keeps_the_first(
   require every at in 0..before.size { at >= count * shape.block_words or after[at] == before[at] }
 
   claim @has_marked_first(first_block, count, first, after, starts, members)
-
-  unfold @has_marked_first(first_block, count, first, before, starts, members)
-  prove every block in 0..count {
-    shape.block_in(after, block) == shape.block_in(before, block)
-  } by {
-    prove (block + 1) * shape.block_words <= count * shape.block_words
-  }
 }
 
 proof fn Wave.one_more_block(
@@ -614,8 +550,6 @@ proof fn Wave.one_more_block(
 
   if members.size >= 1 << 32 { return }
   longer = starts + [u32(members.size)]
-  unfold @has_marked_first(first_block, block, before, after, starts, listed)
-  prove members_between(longer, members, block) == members[listed.size..]
   prove every other in 0..block {
     members_between(longer, members, other) == members_between(starts, listed, other)
   }
@@ -684,12 +618,6 @@ spec fn Route.has_made(
 proof fn Route.begins(self, deliveries: [Delivery], marks: [u64]) {
   require @is_for(deliveries)
   claim @has_made(deliveries, marks, marks, [], [0])
-
-  prove every block in 0..@bounds.size - 1 {
-    @has_made_to(block, deliveries, marks, marks, [], [0])
-  } by {
-    @wave.no_deliveries(@first_block + block, @wave.graph.shape.block_in(marks, block))
-  }
 }
 
 proof fn Route.goes_to_its_block(self, deliveries: [Delivery], at: Int, end: Int) {
@@ -700,12 +628,7 @@ proof fn Route.goes_to_its_block(self, deliveries: [Delivery], at: Int, end: Int
   claim @wave.first_move < deliveries[at].mark <= @wave.end_move
   claim 0 <= block < end and @bounds[block] <= at < @bounds[block + 1]
 
-  if at < @bounds[end - 1] {
-    @goes_to_its_block(deliveries, at, end - 1)
-  } else {
-    prove deliveries[@bounds[end - 1]..@bounds[end]][at - @bounds[end - 1]].block
-      == @first_block + end - 1
-  }
+  if at < @bounds[end - 1] { @goes_to_its_block(deliveries, at, end - 1) }
 }
 
 proof fn Route.makes_one_more(
@@ -748,49 +671,14 @@ proof fn Route.makes_one_more(
 
   claim @has_made(deliveries, first, after, added, ends + [added.size])
 
-  unfold @has_made(deliveries, first, before, listed, ends)
   @goes_to_its_block(deliveries, at, @bounds.size - 1)
   prove every block in 0..@bounds.size - 1 {
     block == own or @has_made_to(block, deliveries, first, after, added, ends + [added.size])
   } by {
-    prove (block + 1) * shape.block_words <= start or end <= block * shape.block_words
     prove shape.block_in(after, block) == shape.block_in(before, block)
-    @passes_by(block, deliveries, first, before, after, listed, added, ends)
   }
 
-  prove shape.block_in(before, own) == before[start..end]
-    and shape.block_in(after, own) == after[start..end]
   @delivers_to(own, deliveries, times, first, before, after, listed, added, ends)
-}
-
-proof fn Route.passes_by(
-  self,
-  block: Int,
-  deliveries: [Delivery],
-  first: [u64],
-  before: [u64],
-  after: [u64],
-  listed: [Member],
-  added: [Member],
-  ends: [Int],
-) {
-  spec (at, shape) = (ends.size - 1, @wave.graph.shape)
-
-  require 0 <= block < @bounds.size - 1,
-    @bounds[block] <= @bounds[block + 1],
-    not @bounds[block] <= at < @bounds[block + 1]
-  require @has_made_to(block, deliveries, first, before, listed, ends),
-    at < deliveries.size,
-    listed.is_prefix_of(added)
-  require shape.block_in(after, block) == shape.block_in(before, block)
-
-  claim @has_made_to(block, deliveries, first, after, added, ends + [added.size])
-
-  unfold @has_made_to(block, deliveries, first, before, listed, ends)
-  if at >= @bounds[block + 1] {
-    (from, to) = (ends[@bounds[block]], ends[@bounds[block + 1]])
-    prove added[from..to] == listed[from..to]
-  }
 }
 
 proof fn Route.delivers_to(
@@ -830,9 +718,7 @@ proof fn Route.delivers_to(
 
   claim @has_made_to(block, deliveries, first, after, added, ends + [added.size])
 
-  unfold @has_made_to(block, deliveries, first, before, listed, ends)
   (from, own) = (@bounds[block], deliveries[@bounds[block]..@bounds[block + 1]])
-  prove added[ends[from]..][listed.size - ends[from]..] == added[listed.size..]
   @wave.takes_one_more(
     @first_block + block,
     own,
@@ -870,8 +756,6 @@ proof fn Route.has_made_all(
     own,
   )
 
-  unfold @has_made(deliveries, before, after, added, ends)
-  unfold @has_made_to(block, deliveries, before, after, added, ends)
   @wave.has_taken_all(
     @first_block + block,
     deliveries[@bounds[block]..@bounds[block + 1]],
@@ -909,8 +793,6 @@ proof fn Shape.block_of_a_part(self, marks: [u64], start: Int, end: Int, block: 
   require 0 <= start, 0 <= block < end - start, end * @block_words <= marks.size
   claim @block_in(marks[start * @block_words..end * @block_words], block)
     == @block_in(marks, start + block)
-
-  prove (start + block + 1) * @block_words <= end * @block_words
 }
 
 // The first `count` blocks of a part, which has the blocks from `start` to `end`.
@@ -946,23 +828,13 @@ proof fn Wave.blocks_add_up(
     and @graph.gained(before, after, start + count) == @graph.gained(before, after, start) + listed
     and (count < end - start or listed == part.members.size)
 
-  unfold @has_marked_first(
-    start,
-    end - start,
-    before[start * words..end * words],
-    after[start * words..end * words],
-    part.starts,
-    part.members,
-  )
   if count > 0 {
     (shape, block) = (@graph.shape, start + count - 1)
     @blocks_add_up(before, after, sheet, at, end, count - 1)
     shape.block_of_a_part(before, start, end, count - 1)
     shape.block_of_a_part(after, start, end, count - 1)
     prove block / shape.per_part() == at and block % shape.per_part() == count - 1
-    prove sheet.members_in(shape, block) == part.members_in(count - 1)
     prove part.members_in(count - 1).size == part.starts[count] - part.starts[count - 1]
-    prove @has_marked_block(block, before, after, sheet)
   }
 }
 
@@ -998,7 +870,6 @@ proof fn Wave.first_parts_add_up(
     prove start == at * @graph.shape.per_part()
       and start <= end
       and (end * words - start * words) / words == end - start
-    prove bounds[at] == start * words and bounds[at + 1] == end * words
     @blocks_add_up(before, after, sheet, at, end, end - start)
   }
 }
@@ -1021,5 +892,4 @@ proof fn Wave.parts_add_up(self, before: [u64], after: [u64], bounds: [Int], she
   claim @has_marked_all(before, after, sheet)
 
   @first_parts_add_up(before, after, bounds, sheet, sheet.parts.size)
-  prove @graph.edge(sheet.parts.size) == @graph.blocks.count
 }

@@ -180,8 +180,6 @@ proof fn Numbers.a_match_is_not_new(self, entered: [Arrival], turn: Int) {
       not @turns.is_new(turn)
     }
   } by {
-    unfold @has_exactly(entered, turn)
-    unfold @turns.is_new(turn)
     @kept_number(earlier.number, turn)
   }
 }
@@ -206,15 +204,9 @@ proof fn Numbers.a_new_key(self, entered: [Arrival], turn: Int) {
     composed(@points, @turns.element(index)) != composed(@points, @turns.product(turn))
   } by {
     @found_element(turn, index)
-    prove entered.has(@arrival_for(@number_of(turn, index))) by {
-      unfold @has_exactly(entered, turn)
-    }
-
-    key.equal_keys_hash_alike(@points, @turns.element(index), @turns.product(turn))
+    prove entered.has(@arrival_for(@number_of(turn, index)))
   }
 
-  unfold @turns.is_new(turn)
-  unfold keys_differ(@turns, @points, @turns.count(turn))
   turns.one_turn(@turns, turn)
 }
 
@@ -243,19 +235,11 @@ proof fn Numbers.turn_by_turn(
   @turn_by_turn(tried, outcomes, entered, start, stop, turn)
   turns.count_grows(@turns, start, turn)
   turns.one_turn(@turns, turn)
-  unfold @is_round(tried, outcomes, entered, start, stop)
   prove if is_dropped(outcomes, number) { not @turns.is_new(turn) } by {
     @a_match_is_not_new(entered, turn)
   }
 
-  prove every one in entered { one.number != number or one == @arrival_for(number) }
   if entered.has(@arrival_for(number)) { @a_new_key(entered, turn) }
-  prove if lists(tried, turn) {
-    entered.has(@arrival_for(number)) or is_dropped(outcomes, number)
-  }
-
-  prove entered.has(@arrival_for(number)) == @turns.is_new(turn)
-  unfold @has_exactly(entered, turn)
 }
 
 proof fn Numbers.was_so_earlier(self, entered: [Arrival], earlier: Int, later: Int) {
@@ -263,8 +247,6 @@ proof fn Numbers.was_so_earlier(self, entered: [Arrival], earlier: Int, later: I
     @has_exactly(entered, later),
     keys_differ(@turns, @points, @turns.count(later))
   claim @has_exactly(entered, earlier) and keys_differ(@turns, @points, @turns.count(earlier))
-
-  turns.count_grows(@turns, earlier, later)
 }
 
 // Only one element has the product's key, and that one is different.
@@ -282,8 +264,6 @@ proof fn Numbers.a_clash_is_new(self, turn: Int, earlier: Int) {
   }
 
   @kept_number(earlier, turn)
-  unfold keys_differ(@turns, @points, @turns.count(turn))
-  unfold @turns.is_new(turn)
 }
 
 // The numbers of the elements from `start` to `end`, in order.
@@ -316,17 +296,10 @@ proof fn Numbers.run_comes_after(
   require @has_first(known, start), @is_run(arriving, start, end), @first_product >= 0
   claim slots.come_after(known, arriving)
 
-  unfold @has_first(known, start)
   prove every later in arriving {
     every earlier in known { earlier.number < later.number }
   } by {
     @keeps_the_order(earlier.number, later.number)
-  }
-
-  prove every later in 0..arriving.size {
-    every earlier in 0..later { arriving[earlier].number < arriving[later].number }
-  } by {
-    @keeps_the_order(arriving[earlier].number, arriving[later].number)
   }
 }
 
@@ -344,9 +317,6 @@ proof fn Numbers.run_is_entered(
     slots.were_entered(Distinct {}, known, arriving, outcomes, entered)
   claim @has_first(entered, end)
 
-  unfold @has_first(known, start)
-  unfold slots.were_entered(Distinct {}, known, arriving, outcomes, entered)
-  prove every one in arriving { entered.has(one) }
   prove every index in start..end {
     any one in entered { @index_of(one.number) == index }
   } by {
@@ -358,7 +328,6 @@ proof fn Numbers.all_are_entered(self, entered: [Arrival], turn: Int) {
   require turn >= 0, @turns.count(turn) >= @first_product, @has_first(entered, @turns.count(turn))
   claim @has_exactly(entered, turn) and @are_before(entered, turn)
 
-  unfold @has_first(entered, @turns.count(turn))
   prove every one in entered { one.number < @first_product + turn } by {
     @kept_number(one.number, turn)
   }
@@ -371,7 +340,6 @@ proof fn Numbers.all_are_entered(self, entered: [Arrival], turn: Int) {
       @index_of(one.number) != @index_of(number) or one.number == number
     } by {
       @keeps_the_order(one.number, number)
-      @keeps_the_order(number, one.number)
     }
   }
 }

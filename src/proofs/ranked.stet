@@ -143,8 +143,6 @@ proof fn Graph.stays_within(self, place: Place, depth: Int, deeper: Int) {
   decreases max(depth, 0)
   claim if @is_within(place, depth) { @is_within(place, deeper) }
 
-  unfold @is_within(place, depth)
-  unfold @is_within(place, deeper)
   if depth > 0 {
     prove every move in 0..@steps.factors {
       if @is_within(@next(place, move), depth - 1) { @is_within(@next(place, move), deeper - 1) }
@@ -169,12 +167,6 @@ proof fn Shape.only_the_first_mark(self, marks: [u64], block: Int, member: Int) 
     marks.size >= @block_words,
     every at, word in marks { word == Int(at == 0) }
   claim (@mark_in(@block_in(marks, block), member) != 0) == (block == 0 and member == 0)
-
-  @fields_are_apart(member, 0)
-  @fields_are_apart(0, 0)
-  prove (@block_in(marks, block).get(@word_of(member)) else 0)
-    == Int(block == 0 and @word_of(member) == 0)
-  prove (@mark_of(1, member) != 0) == (@shift(member) == 0) by { cases @mark_log }
 }
 
 proof fn Graph.begins(self, marks: [u64], sheet: Sheet) {
@@ -190,7 +182,6 @@ proof fn Graph.begins(self, marks: [u64], sheet: Sheet) {
 
   claim @leads_back(marks) and @is_level(marks, [sheet], 0) and @marked(marks, @blocks.count) == 1
 
-  prove marks.size >= @shape.block_words
   prove every block in 0..@blocks.count {
     every member in 0..@blocks.size {
       (@shape.mark_in(@shape.block_in(marks, block), member) != 0) == (block == 0 and member == 0)
@@ -206,19 +197,13 @@ proof fn Graph.begins(self, marks: [u64], sheet: Sheet) {
   }
 
   prove every count in 0..@blocks.count + 1 { @marked(marks, count) == min(count, 1) }
-  prove every place: Place { @lists([sheet], place) == is_origin(place) } by {
-    listed = sheet.members_in(@shape, place.block)
-    unfold sheet.members_in(@shape, place.block)
-    prove listed.size == Int(place.block == 0) and (listed.first() else 0) == 0
-    prove @lists([sheet], place) == listed.has(place.member)
-  }
+  prove every place: Place { @lists([sheet], place) == is_origin(place) }
 }
 
 proof fn Graph.level_begins(self, marks: [u64], sources: [Sheet], depth: Int) {
   require @is_level(marks, sources, depth)
   claim @is_partway(marks, sources, [], depth, 0)
 
-  unfold @is_level(marks, sources, depth)
   prove every place: Place {
     if @blocks.has(place) { @is_partway_at(marks, sources, [], depth, 0, place) }
   } by {
@@ -250,41 +235,12 @@ proof fn Graph.one_place(
     or (mark <= @steps.factors and @is_nearer(@next(place, mark - 1), place))
 
   added = sheet.members_in(@shape, place.block)
-  prove @is_partway_at(before, wave.sources, level, depth, wave.first_move, place) by {
-    unfold @is_partway(before, wave.sources, level, depth, wave.first_move)
-  }
+  prove @is_partway_at(before, wave.sources, level, depth, wave.first_move, place)
 
   prove every move in 0..@steps.factors {
     wave.arrives(place.block, place.member, move) == @is_at_depth(@next(place, move), depth)
-  } by {
-    prove @blocks.has(@next(place, move)) by { unfold @is_closed() }
-    prove @is_partway_at(
-      before,
-      wave.sources,
-      level,
-      depth,
-      wave.first_move,
-      @next(place, move),
-    ) by {
-      unfold @is_partway(before, wave.sources, level, depth, wave.first_move)
-    }
-
-    unfold wave.arrives(place.block, place.member, move)
   }
 
-  prove @lists(level + [sheet], place) == (@lists(level, place) or added.has(place.member)) by {
-    prove every at in 0..level.size { (level + [sheet])[at] == level[at] }
-    prove (level + [sheet])[level.size] == sheet
-  }
-
-  unfold wave.has_marked(
-    place.block,
-    @shape.block_in(before, place.block),
-    @shape.block_in(after, place.block),
-    added,
-  )
-  unfold @is_within(place, depth)
-  unfold @is_within(place, depth + 1)
   if added.has(place.member) {
     prove @is_within(@next(place, mark - 1), depth) and not @is_within(place, depth)
   }
@@ -317,10 +273,8 @@ proof fn Graph.one_more_sheet(
     and @is_partway(after, wave.sources, level + [sheet], depth, wave.end_move)
   claim if @is_empty(level) and sheet.size == 0 { @is_empty(level + [sheet]) } by {
     wave.gains_what_it_lists(before, after, sheet, @blocks.count)
-    unfold @is_empty(level)
   }
 
-  unfold @leads_back(before)
   prove every place: Place {
     if @blocks.has(place) {
       @is_partway_at(after, wave.sources, level + [sheet], depth, wave.end_move, place)
@@ -343,20 +297,6 @@ proof fn Graph.level_ends(
 ) {
   require @is_partway(marks, sources, level, depth, moves), moves >= @steps.factors, depth >= 0
   claim @is_level(marks, level, depth + 1)
-
-  prove every place: Place {
-    if @blocks.has(place) {
-      (@mark_at(marks, place) != 0) == @is_within(place, depth + 1)
-        and @lists(level, place) == @is_at_depth(place, depth + 1)
-    }
-  } by {
-    prove @is_partway_at(marks, sources, level, depth, moves, place) by {
-      unfold @is_partway(marks, sources, level, depth, moves)
-    }
-
-    unfold @is_within(place, depth)
-    unfold @is_within(place, depth + 1)
-  }
 }
 
 proof fn Graph.still_leads_back(self, before: [u64], after: [u64]) {
@@ -365,14 +305,7 @@ proof fn Graph.still_leads_back(self, before: [u64], after: [u64]) {
 
   prove every place: Place {
     @mark_at(after, place) == 0 or @mark_at(after, place) == @mark_at(before, place)
-  } by {
-    unfold @shape.block_in(before, place.block)
-    unfold @shape.block_in(after, place.block)
-    unfold @shape.mark_in(@shape.block_in(before, place.block), place.member)
-    unfold @shape.mark_in(@shape.block_in(after, place.block), place.member)
   }
-
-  unfold @leads_back(before)
 }
 
 // Where a recipe's moves lead from a place.
@@ -384,17 +317,13 @@ spec fn Graph.walk(self, place: Place, recipe: [Int]) -> Place {
 proof fn Graph.walks_on(self, place: Place, recipe: [Int], move: Int) {
   claim @walk(place, recipe + [move]) == @next(@walk(place, recipe), move)
 
-  if recipe.first() is some(first) {
-    @walks_on(@next(place, first), recipe[1..], move)
-    prove (recipe + [move])[1..] == recipe[1..] + [move]
-  }
+  if recipe.first() is some(first) { @walks_on(@next(place, first), recipe[1..], move) }
 }
 
 proof fn Graph.walks_home(self, place: Place, recipe: [Int]) {
   require is_recipe(@steps.factors, recipe), is_origin(@walk(place, recipe))
   claim @is_within(place, recipe.size)
 
-  unfold @is_within(place, recipe.size)
   if recipe.first() is some(first) { @walks_home(@next(place, first), recipe[1..]) }
 }
 
@@ -421,9 +350,6 @@ proof fn Graph.one_step_back(self, marks: [u64], start: Place, recipe: [Int], pl
   claim move < @steps.factors and @is_on_the_way(start, recipe + [move], @next(place, move))
 
   next = @next(place, move)
-  prove move < @steps.factors and @is_nearer(next, place) by { unfold @leads_back(marks) }
-  unfold @is_nearer(next, place)
-  unfold @is_on_the_way(start, recipe, place)
   @walks_on(start, recipe, move)
   prove every depth: Size {
     every gap: Size {
@@ -434,11 +360,7 @@ proof fn Graph.one_step_back(self, marks: [u64], start: Place, recipe: [Int], pl
       }
     }
   } by {
-    if gap < depth - recipe.size {
-      @stays_within(next, gap, depth - recipe.size - 1)
-    } else {
-      @stays_within(place, depth - recipe.size, gap)
-    }
+    if gap < depth - recipe.size { @stays_within(next, gap, depth - recipe.size - 1) }
   }
 }
 
@@ -467,12 +389,9 @@ proof fn Ranked.walking_multiplies(self, place: Place, recipe: [Int]) {
     most = recipe[..recipe.size - 1]
     @walking_multiplies(place, most)
     @graph().walks_on(place, most, last)
-    prove recipe == most + [last]
     @blocks.multiplies_rightly(@steps, @moves, @graph().walk(place, most), last)
     groups.recipe_permutes(degree, @moves, most)
     groups.regroup(degree, @blocks.at(place), made_by(degree, @moves, most), @moves[last])
-  } else {
-    groups.identity_changes_nothing(degree, @blocks.at(place))
   }
 }
 
@@ -493,7 +412,6 @@ proof fn Ranked.recipes_lead_home(self, element: [Int], place: Place, recipe: [I
   groups.recipe_permutes(degree, @moves, recipe)
   groups.regroup(degree, element, @blocks.at(place), made)
   groups.identity_changes_nothing(degree, made)
-  groups.identity_changes_nothing(degree, element)
 }
 
 proof fn Ranked.has_come_back(self, element: [Int], start: Place, recipe: [Int], place: Place) {
@@ -506,12 +424,10 @@ proof fn Ranked.has_come_back(self, element: [Int], start: Place, recipe: [Int],
 
   claim groups.is_shortest(degree, @moves, recipe, element)
 
-  unfold @graph().is_on_the_way(start, recipe, place)
   @recipes_lead_home(element, start, recipe)
   prove every other: AnyRecipe {
     if makes(degree, @moves, other.moves, element) { other.moves.size >= recipe.size }
   } by {
-    @recipes_lead_home(element, start, other.moves)
     @graph().walks_home(start, other.moves)
   }
 }
@@ -534,13 +450,10 @@ proof fn Graph.nothing_is_deeper(self, place: Place, depth: Int, deeper: Int) {
   decreases deeper
   claim @is_within(place, depth)
 
-  unfold @is_within(place, deeper)
-  unfold @is_within(place, depth + 1)
   if deeper > 0 {
     prove every move in 0..@steps.factors {
       if @is_within(@next(place, move), deeper - 1) { @is_within(@next(place, move), depth) }
     } by {
-      unfold @is_closed()
       @nothing_is_deeper(@next(place, move), depth, deeper - 1)
     }
   }
@@ -559,9 +472,7 @@ proof fn Ranked.is_reached(self, place: Place, depth: Int) {
   @steps_stay_inside()
   @blocks.has_an_element(place)
   groups.has_an_inverse(degree, undo)
-  chain.has_what_is_reachable(@blocks.chain, @moves, undo)
   groups.inverse_is_reachable(degree, @moves, undo, element)
-  unfold is_reachable(degree, @moves, element)
   prove every recipe: AnyRecipe {
     if makes(degree, @moves, recipe.moves, element) { @graph().is_within(place, depth) }
   } by {
@@ -577,12 +488,6 @@ proof fn Ranked.has_run_out(self, depth: Int) {
   require depth >= 0, graph.is_level(@marks, @level, depth + 1), graph.is_empty(@level)
 
   claim graph.has_all(@marks) and graph.marked(@marks, @blocks.count) == @blocks.chain.rank_count()
-
-  unfold graph.is_level(@marks, @level, depth + 1)
-  unfold graph.is_empty(@level)
-  prove every other: Place {
-    not (@blocks.has(other) and graph.is_at_depth(other, depth + 1))
-  }
 
   prove every place: Place {
     if @blocks.has(place) { graph.mark_at(@marks, place) != 0 }

@@ -85,19 +85,6 @@ spec fn bytes_replaced(images: [u8], word: u64, first_bit: Int) -> u64 {
     | (u64(images.get(u8.wrap(word >> (first_bit + 24))) else 0) << 24)
 }
 
-proof fn locate(layout: Layout, point: Int) {
-  require 0 <= point < layout.field_count()
-  claim 0 <= point / per_word(layout.width_log) < layout.words
-  claim 0 <= point % per_word(layout.width_log) < per_word(layout.width_log)
-
-  cases layout.width_log
-}
-
-proof fn blank_fields(layout: Layout, row: [u64]) {
-  require every word in row { word == 0 }
-  claim every point in 0..layout.field_count() { layout.field_at(row, point) == 0 }
-}
-
 proof fn fills_one_field(layout: Layout, before: [u64], after: [u64], point: Int, image: u64) {
   spec bit = point << layout.width_log
 
@@ -113,18 +100,12 @@ proof fn fills_one_field(layout: Layout, before: [u64], after: [u64], point: Int
   }
 
   count = per_word(layout.width_log)
-  prove bit / 64 == point / count and bit % 64 == (point % count) << layout.width_log by {
-    cases layout.width_log
-  }
 
   prove every other in 0..layout.field_count() {
     layout.field_at(after, other)
       == if other == point { Int(image) } else { layout.field_at(before, other) }
   } by {
-    locate(layout, other)
     fills_in_word(layout.width_log, before[bit / 64], point % count, bit % 64, other % count, image)
-    unfold layout.field_at(after, other)
-    unfold layout.field_at(before, other)
   }
 }
 
@@ -143,13 +124,9 @@ proof fn fills_in_word(
     == if other == at { Int(image) } else { field_in(width_log, word, other) }
 
   (mask, other_shift) = (u64(field_limit(width_log) - 1), other << width_log)
-  prove other_shift < 64 by { cases width_log }
   field_by_mask(width_log, word, other)
   field_by_mask(width_log, word | (image <<% shift), other)
   fields_of_either(word, image <<% shift, other_shift, mask)
-  prove shift + (1 << width_log) <= 64 by { cases width_log }
-  prove other == at or (other_shift - shift).abs() >= 1 << width_log by { cases width_log }
-  prove mask == (1 << (1 << width_log)) - 1 by { cases width_log }
   shifted_field(image, 1 << width_log, mask, shift, other_shift)
 }
 
@@ -157,15 +134,11 @@ proof fn field_by_mask(width_log: WidthLog, word: u64, at: Int) {
   require 0 <= at < per_word(width_log), at << width_log < 64
   claim field_in(width_log, word, at)
     == (word >> (at << width_log)) & u64(field_limit(width_log) - 1)
-
-  cases width_log
 }
 
 pub proof fn fields_of_either(a: u64, b: u64, shift: Int, mask: u64) {
   require 0 <= shift < 64
   claim ((a | b) >> shift) & mask == ((a >> shift) & mask) | ((b >> shift) & mask)
-
-  prove (a | b) >> shift == (a >> shift) | (b >> shift) by bits
 }
 
 pub proof fn shifted_field(value: u64, width: Int, mask: u64, shift: Int, other_shift: Int) {
@@ -194,17 +167,7 @@ proof fn words_match(layout: Layout, a: [u64], b: [u64], at: Int) {
     field_in(layout.width_log, a[at], field) == field_in(layout.width_log, b[at], field)
   } by {
     point = at * count + field
-    prove point < layout.field_count() and point / count == at and point % count == field by {
-      cases layout.width_log
-    }
-
-    prove layout.field_at(a, point) == layout.field_at(b, point)
-    unfold layout.field_at(a, point)
-    unfold layout.field_at(b, point)
-  }
-
-  prove every field in 0..16 {
-    field_in(layout.width_log, a[at], field) == field_in(layout.width_log, b[at], field)
+    prove point < layout.field_count() and point / count == at and point % count == field
   }
 
   fields_make_the_word(layout.width_log, a[at], b[at])
@@ -220,13 +183,9 @@ proof fn replaces_a_field(layout: Layout, word: u64, at: Int, second: [u64], pre
 
   unfold prepared.is_for(layout, second)
   if layout.width_log == 2 {
-    byte = field_in(3, word, at / 2)
     looks_up(prepared, word, at / 2)
     halves_of_a_byte(word, at)
     halves_of_a_byte(prepared.applied(word), at)
-    prove layout.field_at(second, byte % 16) < 16
-    prove field_in(3, prepared.applied(word), at / 2)
-      == 16 * layout.field_at(second, byte / 16) + layout.field_at(second, byte % 16)
   } else {
     looks_up(prepared, word, at)
   }
@@ -252,20 +211,13 @@ proof fn looks_up(prepared: Multiplier, word: u64, at: Int) {
     field_in(3, product, at) == (images[..].get(field_in(3, word, at)) else 0)
   } by {
     unfold prepared.applied(word)
-    cases at
   }
 
   claim if prepared is :by_16_bits(images) and at < 4 {
     field_in(4, product, at) == (images.get(field_in(4, word, at)) else 0)
-  } by {
-    unfold prepared.applied(word)
-    cases at
   }
 
   claim if prepared is :by_32_bits(images) and at < 2 {
     field_in(5, product, at) == (images.get(field_in(5, word, at)) else 0)
-  } by {
-    unfold prepared.applied(word)
-    cases at
   }
 }

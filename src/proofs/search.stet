@@ -14,14 +14,7 @@ proof fn Search.lists_what_is_reachable(self, index: Int) {
   claim @can_reach(@listed(index))
   claim if @current is :ranked(marked) { marked.blocks.chain.rank_of(@listed(index)) == index }
 
-  if @current is :hashed(hashed) {
-    groups.reached_by(@layout.degree, @generators(), hashed.found.turns.recipe(index))
-  }
-
-  if @current is :ranked(marked) {
-    chain.each_rank_has_an_element(marked.blocks.chain, index)
-    chain.has_what_is_reachable(marked.blocks.chain, marked.moves, @listed(index))
-  }
+  if @current is :ranked(marked) { chain.each_rank_has_an_element(marked.blocks.chain, index) }
 }
 
 proof fn Search.lists_each_once(self, earlier: Int, later: Int) {
@@ -31,7 +24,6 @@ proof fn Search.lists_each_once(self, earlier: Int, later: Int) {
   @lists_what_is_reachable(earlier)
   @lists_what_is_reachable(later)
   if @current is :hashed(hashed) {
-    unfold hashed.is_sound()
     turns.one_turn(hashed.found.turns, hashed.turn())
     turns.elements_differ(hashed.found.turns, hashed.turn() + 1, earlier, later)
   }
@@ -43,13 +35,11 @@ proof fn Search.lists_them_all(self, element: [Int]) {
 
   if @current is :hashed(hashed) {
     turns.finds_what_is_reachable(hashed.found.turns, hashed.turn(), element)
-    prove every index in 0..@size { @listed(index) == hashed.found.turns.element(index) }
   }
 
   if @current is :ranked(marked) {
     chain.has_what_is_reachable(marked.blocks.chain, marked.moves, element)
     chain.each_element_has_a_rank(marked.blocks.chain, element)
-    prove @listed(marked.blocks.chain.rank_of(element)) == element
   }
 }
 
@@ -97,31 +87,21 @@ pub proof fn Search.earliest_is_nearer(
 
   claim is_within(degree, moves, rest, distance - 1)
 
-  unfold @is_at(whole, whole_position)
   unfold @is_at(rest, rest_position)
-  unfold is_within(degree, moves, whole, distance)
   if @current is :hashed(hashed)
       and hashed.index_of(rest_position) is some(index)
       and hashed.index_of(whole_position) is some(whole_index) {
     plain = hashed.found.turns
-    elements.numbers_keep_the_order(hashed, rest_position, whole_position)
     turns.elements_differ(plain, hashed.turn(), 0, whole_index)
     prove every recipe: AnyRecipe {
       if makes(degree, moves, recipe.moves, whole) { plain.recipe(index).size < recipe.moves.size }
     } by {
-      prove recipe.moves.size > 0
       groups.without_the_first_move(degree, moves, recipe.moves, inverses[recipe.moves[0]])
       @is_not_among_the_earlier(hashed, plain.made(recipe.moves[1..]), rest_position, index)
       turns.nearer_is_earlier(plain, hashed.turn(), index, recipe.moves[1..])
     }
 
     groups.within_its_length(degree, moves, AnyRecipe { moves: plain.recipe(index) }, distance - 1)
-  } else {
-    prove distance >= whole_position by {
-      unfold is_within(degree, moves, whole, whole_position - 1)
-    }
-
-    unfold is_within(degree, moves, rest, rest_position)
   }
 }
 
@@ -135,11 +115,9 @@ proof fn Search.is_not_among_the_earlier(
   require @current is :hashed(own) and identical(own, hashed)
   require @is_no_earlier(element, position), hashed.index_of(position) == index, index < @size
   claim every earlier in 0..index { hashed.found.turns.element(earlier) != element } by {
-    unfold @lacks(element)
     prove every own: Size {
       if own >= position and @is_at(element, own) { hashed.found.turns.element(earlier) != element }
     } by {
-      unfold @is_at(element, own)
       elements.numbers_keep_the_order(hashed, own, position)
       turns.elements_differ(hashed.found.turns, hashed.turn(), earlier, hashed.index_of(own) else 0)
     }

@@ -170,39 +170,10 @@ spec fn all_entered(outcomes: [Outcome]) -> [Arrival] {
   all_entered(outcomes[..outcomes.size - 1]) + last.entered
 }
 
-proof fn even_shares(count: Int, shards: Int, earlier: Int, later: Int) {
-  require count >= 0, shards >= 1, 0 <= earlier <= later <= shards
-  claim 0 <= count * earlier / shards <= count * later / shards <= count
-
-  prove count * earlier <= count * later <= count * shards
-}
-
-proof fn lowest_bit(bits: u32) {
-  require bits != 0
-  claim has_bit32(bits, bits.trailing_zeros())
-  claim every bit in 0..32 {
-    has_bit32(bits & (bits - 1), bit) == (has_bit32(bits, bit) and bit != bits.trailing_zeros())
-  }
-}
-
-proof fn low_bits(bits: u32, count: Int) {
-  require 0 <= count < 32
-  claim every bit in 0..32 {
-    has_bit32(bits & ((u32(1) <<% count) -% 1), bit) == (has_bit32(bits, bit) and bit < count)
-  }
-}
-
 proof fn Shape.ignores_the_offset(self, hash: u64, shard_size: Size) {
   claim @home_of(hash & ~offset_mask, shard_size) == @home(hash, shard_size)
   claim @tag(hash & ~offset_mask) == @tag(hash),
     (hash & ~offset_mask) & ~offset_mask == hash & ~offset_mask
-
-  prove (hash & ~offset_mask) & ~offset_mask == hash & ~offset_mask
-}
-
-proof fn Shape.holds_nothing(self, shard: [Bucket], at: Int) {
-  require every bucket in shard { @used(bucket) == 0 }
-  claim @holds_just(shard, at, [])
 }
 
 proof fn Shape.probing(self, shard: [Bucket], at: Int, entered: [Arrival], hash: u64) {
@@ -214,7 +185,6 @@ proof fn Shape.probing(self, shard: [Bucket], at: Int, entered: [Arrival], hash:
     }
   }
 
-  unfold @holds_just(shard, at, entered)
   @ignores_the_offset(hash, shard.size)
 }
 
@@ -269,12 +239,10 @@ proof fn Shape.holds_one_more(
   require 0 <= step < before.size, @is_put_at(before, after, entry, step)
   claim @holds_just(after, at, entered + [one])
 
-  unfold @holds_just(before, at, entered)
   prove every other in entered { other.shard(@shards) != at or @leads_to(after, other) } by {
     @is_still_met(before, after, entry, step, other)
   }
 
-  prove entry.tag & @tag_mask == entry.tag
   prove bucket_at(after, entry.home, step) is some(bucket) and @has(bucket, entry.tag, one.number)
   prove @are_full(after, entry.home, step)
   prove @leads_to(after, one)
@@ -312,15 +280,6 @@ proof fn Shape.was_probed<J: Judge>(
     } by {
       @holds_one_more(before, after, at, entered, one, entry, step)
     }
-
-    prove every earlier in entered {
-      if earlier.hash == one.hash { judge.likeness(one.number, earlier.number) is :different }
-    } by {
-      prove @is_met(before, entry.home, entry.tag, earlier.number, before.size)
-      prove 0 <= earlier.number <= 1 << 56 by {
-        unfold @is_met(before, entry.home, entry.tag, earlier.number, before.size)
-      }
-    }
   }
 }
 
@@ -353,20 +312,7 @@ proof fn Outcome.handles_one_more<J: Judge>(
 
   claim @has_handled(judge, known, arriving, turn + 1)
 
-  unfold before.has_handled(judge, known, arriving, turn)
   prove every earlier in before.entered { earlier.number < one.number and @entered.has(earlier) }
-  prove every number in before.repeats {
-    number < one.number and is_repeated(judge, @entered, number)
-  }
-
-  prove has_number(arriving, one.number)
-  prove @is_justified(judge, @entered, arriving)
-  prove every other in before.entered { known.has(other) or stands_apart(judge, @entered, other) }
-  prove every other in @entered {
-    known.has(other)
-      or ((any at in 0..turn + 1 { arriving[at] == other })
-        and stands_apart(judge, @entered, other))
-  }
 }
 
 proof fn Outcome.stops_at_a_clash<J: Judge>(
@@ -386,11 +332,6 @@ proof fn Outcome.stops_at_a_clash<J: Judge>(
     and has_number(@entered, clash.earlier)
     and judge.likeness(clash.number, clash.earlier) is :same_key_only
   claim @accounts_for(judge, known, arriving)
-
-  unfold before.has_handled(judge, known, arriving, turn)
-  prove every earlier in @entered { earlier.number < arriving[turn].number }
-  prove @is_justified(judge, @entered, arriving)
-  prove every at in turn..arriving.size { not @got_to(arriving[at].number) }
 }
 
 spec fn all_account<J: Judge>(
@@ -446,8 +387,6 @@ proof fn Shape.holds_its_share<J: Judge>(
   claim @holds_just(shard, at, all_entered(outcomes))
 
   unfold @holds_just(shard, at, outcomes[at].entered)
-  prove every one in outcomes[at].entered { has_number(all_entered(outcomes), one.number) }
-  prove every bucket in shard { @has_only(bucket, all_entered(outcomes)) }
   prove every one in all_entered(outcomes) {
     one.shard(@shards) != at or @leads_to(shard, one)
   } by {
@@ -466,14 +405,7 @@ proof fn shards_add_up<J: Judge>(
   claim were_entered(judge, known, arriving, outcomes, all_entered(outcomes))
 
   entered = all_entered(outcomes)
-  prove every one in known { entered.has(one) } by {
-    unfold outcomes[0].has_handled(
-      judge,
-      known,
-      bound_for(arriving, 0, shards),
-      bound_for(arriving, 0, shards).size,
-    )
-  }
+  prove every one in known { entered.has(one) }
 
   prove every one in entered {
     0 <= one.shard(shards) < shards and outcomes[one.shard(shards)].entered.has(one)
@@ -485,16 +417,11 @@ proof fn shards_add_up<J: Judge>(
     known.has(one) or (arriving.has(one) and stands_apart(judge, entered, one))
   } by {
     (outcome, share) = (outcomes[one.shard(shards)], bound_for(arriving, one.shard(shards), shards))
-    unfold outcome.has_handled(judge, known, share, share.size)
     prove share.has(one) and stands_apart(judge, outcome.entered, one)
-    prove every earlier in entered { earlier.hash != one.hash or outcome.entered.has(earlier) }
   }
 
   prove every at in 0..outcomes.size { outcomes[at].is_justified(judge, entered, arriving) } by {
     share = bound_for(arriving, at, shards)
-    prove outcomes[at].is_justified(judge, outcomes[at].entered, share) by {
-      unfold outcomes[at].has_handled(judge, known, share, share.size)
-    }
 
     outcomes[at].stays_justified(judge, share, entered, arriving)
   }
@@ -506,11 +433,7 @@ proof fn shards_add_up<J: Judge>(
     prove 0 <= one.shard(shards) < shards
     (outcome, share) = (outcomes[one.shard(shards)], bound_for(arriving, one.shard(shards), shards))
     prove share.has(one)
-    prove outcome.entered.has(one)
-        or outcome.drops(one.number)
-        or not outcome.got_to(one.number) by {
-      unfold outcome.has_handled(judge, known, share, share.size)
-    }
+    prove outcome.entered.has(one) or outcome.drops(one.number) or not outcome.got_to(one.number)
   }
 }
 
@@ -533,7 +456,6 @@ pub proof fn Slots.numbers_fit(self, one: Arrival) {
 
   at = one.shard(@shape.shards)
   shard = @buckets[@bounds[at]..@bounds[at + 1]]
-  unfold @shape.holds_just(shard, at, @entered)
   unfold @shape.is_met(
     shard,
     @shape.home_of(one.hash, shard.size),

@@ -15,37 +15,27 @@ pub proof fn parts_of(turns: Turns, turn: Int) {
 pub proof fn parent_is_before(turns: Turns, turn: Int, parent: Int) {
   require turn >= 0
   claim (turns.parent(turn) < parent) == (turn < parent * turns.stride)
-
-  parts_of(turns, turn)
 }
 
 proof fn recipes_are_kept(turns: Turns, earlier: Int, later: Int) {
   require 0 <= earlier <= later
   claim turns.recipes_after(earlier).is_prefix_of(turns.recipes_after(later))
 
-  if earlier < later {
-    recipes_are_kept(turns, earlier, later - 1)
-    unfold turns.recipes_after(later)
-  }
+  if earlier < later { recipes_are_kept(turns, earlier, later - 1) }
 }
 
 pub proof fn count_grows(turns: Turns, earlier: Int, later: Int) {
   require 0 <= earlier <= later
   claim turns.count(earlier) <= turns.count(later)
-
-  recipes_are_kept(turns, earlier, later)
 }
 
 proof fn recipe_is_fixed(turns: Turns, turn: Int, index: Int) {
   require turn >= 0, 0 <= index < turns.recipes_after(turn).size
   claim turns.recipes_after(turn)[index] == turns.recipe(index)
 
-  unfold turns.recipe(index)
   if turn <= index * turns.stride {
     recipes_are_kept(turns, turn, index * turns.stride)
   } else {
-    parent_is_before(turns, turn - 1, index)
-    unfold turns.recipes_after(turn)
     recipe_is_fixed(turns, turn - 1, index)
   }
 }
@@ -59,16 +49,10 @@ pub proof fn one_turn(turns: Turns, turn: Int) {
   }
 
   earlier = turns.recipes_after(turn)
-  prove turns.count(turn) == earlier.size
   prove every index in 0..earlier.size { earlier[index] == turns.recipe(index) } by {
     recipe_is_fixed(turns, turn, index)
   }
 
-  unfold turns.recipes_after(turn + 1)
-  unfold turns.is_new(turn)
-  unfold turns.product(turn)
-  prove turns.recipes_after(turn + 1)
-    == if turns.is_new(turn) { earlier + [turns.product_recipe(turn)] } else { earlier }
   if turns.is_new(turn) { recipe_is_fixed(turns, turn + 1, earlier.size) }
 }
 
@@ -76,13 +60,6 @@ pub proof fn product_of(turns: Turns, turn: Int) {
   require turn >= 0, turns.move(turn) < turns.moves.size
   claim turns.product(turn)
     == composed(turns.element(turns.parent(turn)), turns.moves[turns.move(turn)])
-
-  groups.one_more_move(
-    turns.degree,
-    turns.moves,
-    turns.recipe(turns.parent(turn)),
-    turns.move(turn),
-  )
 }
 
 // The turn before `end` at which an element was found.
@@ -102,7 +79,6 @@ pub proof fn found_at(turns: Turns, end: Int, index: Int) {
     and turns.element(index) == turns.product(turn)
 
   one_turn(turns, end - 1)
-  unfold turns.origin(end, index) 2
   if index < turns.count(end - 1) { found_at(turns, end - 1, index) }
 }
 
@@ -112,8 +88,6 @@ pub proof fn product_is_found(turns: Turns, turn: Int, later: Int) {
   claim if turns.is_new(turn) { turns.count(turn) < turns.count(later) }
 
   one_turn(turns, turn)
-  count_grows(turns, turn + 1, later)
-  unfold turns.is_new(turn)
 }
 
 // An element is there in time for its turns.
@@ -128,8 +102,6 @@ pub proof fn turn_is_taken(turns: Turns, turn: Int, other: Int) {
   if parent >= 1 {
     found_at(turns, other, parent)
     parent_is_before(turns, turns.origin(other, parent), parent)
-    parent_is_before(turns, turn, parent)
-    product_is_found(turns, turns.origin(other, parent), turn)
   }
 }
 
@@ -140,9 +112,7 @@ proof fn longer_recipe_is_found(turns: Turns, turn: Int, recipe: [Int], parent: 
   claim turns.is_among_first(turns.count(turn), turns.made(recipe))
 
   own = parent * turns.stride + recipe[recipe.size - 1]
-  turn_of(turns, parent, recipe[recipe.size - 1])
   turn_is_taken(turns, own, turn)
-  product_of(turns, own)
   product_is_found(turns, own, turn)
 }
 
@@ -157,7 +127,6 @@ proof fn children_are_found(turns: Turns, turn: Int, recipe: [Int], parents: Int
       turns.is_among_first(turns.count(turn), turns.made(recipe))
     }
   } by {
-    prove (parent + 1) * turns.stride <= parents * turns.stride
     longer_recipe_is_found(turns, turn, recipe, parent)
   }
 }
@@ -166,9 +135,7 @@ proof fn every_recipe_is_found(turns: Turns, turn: Int, recipe: [Int]) {
   require turns.is_over(turn), is_recipe(turns.moves.size, recipe)
   claim turns.is_among_first(turns.count(turn), turns.made(recipe))
 
-  if recipe.is_empty() {
-    prove turns.element(0) == turns.made(recipe)
-  } else {
+  if recipe.is_empty() {} else {
     every_recipe_is_found(turns, turn, recipe[..recipe.size - 1])
     children_are_found(turns, turn, recipe, turns.count(turn))
   }
@@ -187,8 +154,6 @@ proof fn earlier_recipes_are_found(turns: Turns, turn: Int, recipe: [Int]) {
   }
 
   (most, parent) = (recipe[..recipe.size - 1], turns.parent(turn))
-  parts_of(turns, turn)
-  prove turns.product_recipe(turn)[..turns.recipe(parent).size] == turns.recipe(parent)
   if precedes(most, turns.recipe(parent)) {
     found_at(turns, turn, parent)
     earlier_recipes_are_found(turns, turns.origin(turn, parent), most)
@@ -202,8 +167,6 @@ pub proof fn a_repeat_is_not_new(turns: Turns, turn: Int) {
   require groups.is_repeat(turns.degree, turns.moves, turns.product_recipe(turn))
   claim not turns.is_new(turn)
 
-  unfold turns.is_new(turn)
-  unfold turns.product(turn)
   prove every earlier: AnyRecipe {
     if groups.makes(turns.degree, turns.moves, earlier.moves, turns.product(turn))
         and precedes(earlier.moves, turns.product_recipe(turn)) {
