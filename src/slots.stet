@@ -342,6 +342,11 @@ simd fn Shape.enter_shard<J: Judge>(
   claim @holds_just(shard, at, result.entered) and result.accounts_for(judge, known, arriving)
 
   var outcome = Outcome { entered: known }
+  if arrivals.all(batch => batch.by_shard[at].is_empty()) {
+    proof none_are_bound_for(arrivals, at, @shards)
+    return outcome
+  }
+
   entries = @gather(arrivals, at, shard.size)
   proof some_come_after(known, all_listed(arrivals), at, @shards)
   for turn, entry in entries {
@@ -379,8 +384,7 @@ inline fn Shape.gather(self, arrivals: [Arrivals], at: Size, shard_size: Size) -
   claim @are_entries(shard_size, bound_for(all_listed(arrivals), at, @shards), result)
 
   var entries = List<Entry>()
-  count = arrivals.sum(batch => batch.by_shard[at].size)
-  if count > 0 { entries.reserve_exact(count) }
+  entries.reserve_exact(arrivals.sum(batch => batch.by_shard[at].size))
   spec var gathered: [Arrival] = []
   for turn, batch in arrivals {
     invariant gathered == bound_for(all_listed(arrivals[..turn]), at, @shards)

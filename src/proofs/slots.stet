@@ -289,6 +289,18 @@ proof fn some_come_after(known: [Arrival], arriving: [Arrival], at: Int, shards:
   claim every one in bound_for(arriving, at, shards) { one.shard(shards) == at }
 }
 
+proof fn none_are_bound_for(arrivals: [Arrivals], at: Size, shards: u64) {
+  require every batch in arrivals {
+    batch.shard_count() == shards and at < shards and batch.by_shard[at].is_empty()
+  }
+
+  claim bound_for(all_listed(arrivals), at, shards).is_empty()
+
+  if not arrivals.is_empty() {
+    none_are_bound_for(arrivals[..arrivals.size - 1], at, shards)
+  }
+}
+
 proof fn Outcome.handles_one_more<J: Judge>(
   self,
   before: Outcome,
