@@ -145,6 +145,8 @@ pub fn Search.run(edit self, first_try_size: Size = 4096) {
 
 // Does the same, and visits each element in order, with its depth.
 pub fn Search.run_and_visit<E>(edit self, visit: fn(Size, [u64]) fails E) {
+  claim if succeeds { @progress is not :searching }
+
   visit(0, @layout.identity())
   while @progress is :searching {
     level_start = @size
