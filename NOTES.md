@@ -15,7 +15,7 @@
 6. The table stays within the memory limit.
 
 ## Other rules
-- The memory limit covers the table. The moves, scratch space and the report come on top, and took up to 20 MB more in runs that filled it. K, M and G are powers of 1,024.
+- The memory limit covers the table. Scratch space and the report come on top, and may take 20 MB more on two cores, or a few more than that on four. So do the moves, which only matters if there are very many: 1,000 separate swaps take about 40 MB. K, M and G are powers of 1,024.
 - The limit is only reached when a new element doesn't fit at the price that README.md gives, so a group that just fits has an exact size.
 - The table holds at most 4,294,967,295 elements, which needs a limit of at least 64G. Reaching that counts as reaching the memory limit.
 - After the limit, even a target that moves a point which no move touches is "unknown".

@@ -60,18 +60,42 @@ On four cores with AVX-512, and with the default limit:
 With only AVX2, the last takes 0.9 seconds, and the others are much the same.
 
 ## How it works
-A search (src/search.stet) starts in a flat hash table (src/elements.stet and src/slots.stet), which finds an element by its key: where it sends the *key points* (src/key.stet). When keys agree, the whole permutations are compared. If those differ, a point at which they do joins the key, and the table is rehashed. An element is only written out as a row (src/rows.stet) when its turn to be multiplied is near (src/found.stet), and products that are sure to be repeats are skipped (src/endings.stet).
+A search (src/search.stet) starts in a flat hash table (src/elements.stet and src/slots.stet), which finds an element by its key: where it sends the *key points* (src/key.stet). When keys agree, the whole permutations are compared. If those differ, a point at which they do joins the key, and the table is rehashed. An element is only written out as a row (src/rows.stet) when its turn to be multiplied is near (src/found.stet and src/litters.stet), and products that are sure to be repeats are skipped (src/endings.stet).
 
 In many groups the key soon has all the points that it will ever need. Once that has been shown (src/chain.stet), no two elements can share a key, and it can be hashed perfectly. If there's room, the search then starts again in a table with a few bits for each element (src/ranked.stet), where a product is one lookup (src/blocks.stet), and few elements' orders need measuring (src/conjugates.stet). It doesn't with `--list`, or for a small group.
 
 The report is the same from either table, and on any number of cores.
 
 ## What's proved, and what isn't
-Proved:
-- The hash table only calls a product a repeat if the comparison says that it's the same as an earlier one, and the comparison only says so if they're equal in full, whatever the keys are. Looking up a target there only matches an element that's equal in full. The rounds that feed the table and store what's new are only tested.
-- Unless the search ended as complete, the size is labeled a lower bound and no target gets the answer "unreachable". That it ends as complete exactly when the group fits is only tested.
-- Neither table ever counts more elements than its capacity, and the capacity that's worked out for a memory limit fits it, at a row and 8 bytes of slots for each element. The process's real memory was only measured by hand.
+src/groups.stet says what the claims mean by "reachable" and "shortest". The main claims are `size_is_right` in src/search.stet and `answer` in src/recipes.stet. The lemmas are in src/proofs/.
 
-Checked on every run: each recipe is multiplied out and compared with its target before it's printed, and a lookup in the ranked table compares the whole permutation with the one that its slot stands for.
+### Proved
+These hold for any moves and any limit, from either table:
+- A size that isn't labeled a lower bound is exact: it's the count of different permutations that the moves can make. So none was merged with another, missed or counted twice.
+- The size is labeled a lower bound just when the group has more elements than the limit allows. It's then the most that fit, at the price above.
+- A recipe makes its target, and no shorter recipe does.
+- A target is only called unreachable if the search was complete and no recipe makes it. After a complete search, no target is `unknown`.
 
-Only tested, against a slow model, a plain version of the search (src/plain.tests) and groups whose figures are known: that every element is found exactly once, that the ranked table never merges two permutations, that recipes are shortest, the orders, the multiplication itself, and reading and printing.
+The proofs go down to the packed rows, the slots and the marks. They show that the hash table holds just the elements of a plain breadth-first search (src/turns.stet), in its order, that no two of those share a key, and that each skipped product is a repeat. They show that the ranked table has one place for each element of the group, and that its lookups give the real products.
+
+### Where the proofs stop
+- They start from the moves and targets as packed rows, and end at the size's line and at each target's answer. Reading the arguments, numbering the points, `--inverses` and spelling out a recipe are only tested. So is the answer for a target that moves a point which no move touches.
+- They're about runs that finish. That the program never panics or runs forever is only tested.
+- They take a parallel loop to give what a plain loop would.
+- The memory limit is only proved at the price above. A search is proved to move to the ranked table only if an estimate of that fits too, but whether the estimate is enough is only tested.
+
+### Checked on every run
+The program panics if one of these fails, so the proofs may take them as given.
+- Each move and target that's been read is a permutation.
+- Each step of a recipe leads to an earlier element, and the recipe, multiplied out, equals its target. That's how a recipe is known to make its target.
+- A permutation that's looked up in the ranked table equals, in full, the one that its place stands for.
+- The blocks' table of products has no gaps, and numbers fit the bits that they're packed into.
+- The counts of the orders add up to the size.
+
+### Only tested
+- The orders, the farthest element, which points the key gains, and what `--list` prints.
+- Which elements a ranked table has kept when it reaches the limit, and so which targets are then `unknown`.
+- That the report is the same from either table, and on any number of cores.
+- The process's real memory, which test/memory.sh measures if GNU time is installed.
+
+The tests compare the program with a slow model, a plain version of the search (src/plain.tests), groups whose figures are known, and a search in Python (test/drawn_groups.py).
