@@ -119,9 +119,7 @@ pub proof fn each_rank_has_an_element(chain: Chain, rank: Int) {
   claim chain.has(chain.with_rank(rank)) and permutes(chain.degree, chain.with_rank(rank))
   claim chain.rank_of(chain.with_rank(rank)) == rank
 
-  unfold chain.is_finished()
   element_leads_back(chain.degree, chain.links, 0, rank)
-  each_element_has_a_rank(chain, chain.with_rank(rank))
 }
 
 // No two elements share a key.
@@ -175,6 +173,8 @@ pub fn Chain.of(degree: u16, moves: [Images], key_points: [u16], budget: Budget)
   proof new_links_are_finished(degree, chain.links)
   for at, move in moves {
     invariant are_finished(degree, chain.links, 0)
+
+    // The chain's generators make the same group as the moves so far.
     invariant all_reachable(degree, generators_at(chain.links, 0), moves[..at])
     invariant all_reachable(degree, moves, generators_at(chain.links, 0))
 

@@ -349,6 +349,7 @@ fn drop_all_repeats(found: Found, outcomes: [Outcome], edit batches: [Litter]) {
   }
 
   jobs.each(edit batches, (at, edit batch) => {
+    // Each job leaves the other batches as they were.
     invariant every done in 0..at {
       is_without_repeats(found, outcomes, (old batches)[done], batches[done])
     }

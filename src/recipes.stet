@@ -52,6 +52,8 @@ fn shortest_recipe(search: Search, target: Row, target_position: Position) -> Re
   var recipe: Recipe = [], remaining = target, position = target_position.0
   while remaining != identity {
     invariant layout.is_row(remaining) and search.is_at(layout.unpacked(remaining), position)
+
+    // No move has been wasted: what remains can be made in time to tie with any other recipe.
     invariant every other: AnyRecipe {
       if makes(degree, search.generators(), other.moves, element) {
         is_within(

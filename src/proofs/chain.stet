@@ -216,7 +216,6 @@ proof fn round_trip_is_reachable(degree: Int, link: Link, digit: Int, generator:
     back = link.digit_for(step[link.point])
     groups.inverse_is_reachable(degree, link.generators, link.senders[back], link.returners[back])
     groups.product_is_reachable(degree, link.generators, step, link.returners[back])
-    prove fixer[link.point] == composed(link.senders[back], link.returners[back])[link.point]
   }
 }
 
@@ -288,12 +287,8 @@ proof fn splits_back(degree: Int, link: Link, below: [List<Int>], rest: [Int], d
   claim link.remainder(composed(rest, link.senders[digit])) == rest
   claim is_reachable(degree, link.generators, composed(rest, link.senders[digit]))
 
-  prove link.is_visited(degree, below, 0, link.senders.size, 0)
-
   groups.reachable_permutes(degree, below, rest)
-  groups.product_permutes(degree, rest, link.senders[digit])
   groups.stays_put(degree, below, rest, link.point)
-  groups.cancel(degree, rest, link.senders[digit], link.returners[digit])
   groups.reachable_through(degree, link.generators, below, rest)
   groups.product_is_reachable(degree, link.generators, rest, link.senders[digit])
 }

@@ -128,13 +128,6 @@ spec fn all_turns(stride: Int, batches: [Litter]) -> [Int] {
   all_turns(stride, batches[..batches.size - 1]) + last.turns(stride)
 }
 
-proof fn joined_tries(plain: Turns, a: [Int], b: [Int], start: Int, middle: Int, end: Int) {
-  require start <= middle <= end,
-    plain.are_worth_trying(a, start, middle),
-    plain.are_worth_trying(b, middle, end)
-  claim plain.are_worth_trying(a + b, start, end)
-}
-
 proof fn Round.tries_enough(self, found: Found, batches: [Litter]) {
   require @start == found.multiplied, @are_batches(found, batches)
   claim found.turns.are_worth_trying(
@@ -146,14 +139,6 @@ proof fn Round.tries_enough(self, found: Found, batches: [Litter]) {
   if batches.last() is some(last) {
     most = batches[..batches.size - 1]
     @tries_enough(found, most)
-    joined_tries(
-      found.turns,
-      all_turns(found.stride, most),
-      last.turns(found.stride),
-      found.next_turn(),
-      @first_turn(found, most.size),
-      @first_turn(found, batches.size),
-    )
   }
 }
 

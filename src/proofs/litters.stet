@@ -214,8 +214,5 @@ proof fn turns_of_the_first_broods(litter: Litter, stride: Int, count: Int) {
     prove all == most + shifted(bits_of(last.moves), start)
 
     prove every at, bit in bits_of(last.moves) { all[most.size + at] == start + bit }
-    prove every bit in 0..brood_size {
-      if is_set(last.moves, bit) { lists(all, start + bit) }
-    }
   }
 }

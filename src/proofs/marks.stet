@@ -549,10 +549,6 @@ proof fn Wave.one_more_block(
   }
 
   if members.size >= 1 << 32 { return }
-  longer = starts + [u32(members.size)]
-  prove every other in 0..block {
-    members_between(longer, members, other) == members_between(starts, listed, other)
-  }
 }
 
 // The blocks whose deliveries are made together, and where each one's are in the list.
@@ -833,7 +829,6 @@ proof fn Wave.blocks_add_up(
     @blocks_add_up(before, after, sheet, at, end, count - 1)
     shape.block_of_a_part(before, start, end, count - 1)
     shape.block_of_a_part(after, start, end, count - 1)
-    prove block / shape.per_part() == at and block % shape.per_part() == count - 1
     prove part.members_in(count - 1).size == part.starts[count] - part.starts[count - 1]
   }
 }

@@ -100,8 +100,6 @@ pub proof fn Search.earliest_is_nearer(
       @is_not_among_the_earlier(hashed, plain.made(recipe.moves[1..]), rest_position, index)
       turns.nearer_is_earlier(plain, hashed.turn(), index, recipe.moves[1..])
     }
-
-    groups.within_its_length(degree, moves, AnyRecipe { moves: plain.recipe(index) }, distance - 1)
   }
 }
 

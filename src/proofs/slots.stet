@@ -246,10 +246,8 @@ proof fn Shape.holds_one_more(
   prove bucket_at(after, entry.home, step) is some(bucket) and @has(bucket, entry.tag, one.number)
   prove @are_full(after, entry.home, step)
   prove @leads_to(after, one)
-  prove has_number(entered + [one], one.number)
   prove every index in 0..after.size { @has_only(after[index], entered + [one]) } by {
     prove @has_only(before[index], entered)
-    prove @has_only(before[index], entered + [one])
   }
 }
 
@@ -323,8 +321,6 @@ proof fn Outcome.handles_one_more<J: Judge>(
       and any earlier in @entered { judge.likeness(one.number, earlier.number) is :same })
 
   claim @has_handled(judge, known, arriving, turn + 1)
-
-  prove every earlier in before.entered { earlier.number < one.number and @entered.has(earlier) }
 }
 
 proof fn Outcome.stops_at_a_clash<J: Judge>(
@@ -442,7 +438,6 @@ proof fn shards_add_up<J: Judge>(
     entered.has(one)
       or any outcome in outcomes { outcome.drops(one.number) or not outcome.got_to(one.number) }
   } by {
-    prove 0 <= one.shard(shards) < shards
     (outcome, share) = (outcomes[one.shard(shards)], bound_for(arriving, one.shard(shards), shards))
     prove share.has(one)
     prove outcome.entered.has(one) or outcome.drops(one.number) or not outcome.got_to(one.number)

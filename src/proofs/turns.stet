@@ -99,10 +99,7 @@ pub proof fn turn_is_taken(turns: Turns, turn: Int, other: Int) {
   claim turns.is_taken(turn)
 
   parent = turns.parent(turn)
-  if parent >= 1 {
-    found_at(turns, other, parent)
-    parent_is_before(turns, turns.origin(other, parent), parent)
-  }
+  if parent >= 1 { found_at(turns, other, parent) }
 }
 
 proof fn longer_recipe_is_found(turns: Turns, turn: Int, recipe: [Int], parent: Int) {
