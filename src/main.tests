@@ -133,3 +133,11 @@ test "a reader that goes away ends the tool with 141" with scenarios {
     expect process.wait_for_exit(1m) == 141
   })
 }
+
+test "a name can't hide a space, which would make one move read as two" with scenarios {
+  argument = "a\u{a0}b=(1 2 3)"
+  expect_refusal(
+    "-t '(1 2 3)' 'a=(1 2)' 'b=(2 3)' '{argument}'",
+    "in '{argument}': a name is a letter, and then letters, digits or _",
+  )
+}
