@@ -21,5 +21,6 @@
 - After the limit, even a target that moves a point which no move touches is "unknown".
 - Only adding an element can give the key a point. Looking up a target compares whole rows, and leaves the key alone.
 - In cycles, a point is any whole number from 0 to 2^63 - 1. Cycles that overlap are refused, and so are `(123)` and `(01)`, which could mean one point or several.
+- A name is a letter, and then letters, digits or `_`. Any visible character outside ASCII counts as a letter, as in `σ₁`. Spaces of any kind around a name are dropped.
 - Moves without names are called a to z, and then g27, g28 and so on, skipping names that are taken.
 - The exit code is 0 for any report, even a lower bound, 2 for bad arguments or a limit too small for one element, and 3 if output was lost.

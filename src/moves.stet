@@ -1,5 +1,6 @@
 // The permutations that the user gave, which are the moves that recipes are made of.
 import scan
+import unicode
 import ./notation { Numbering, Permutation }
 import ./rows { Row }
 
@@ -20,8 +21,8 @@ pub fn Moves.parse(arguments: [Text]) -> Moves {
     (before, after) = argument.cut('=')
     var name: Text? = none
     if after is not none {
-      name = before.trim()
-      if not is_name(before.trim()) {
+      name = unicode.trim(before)
+      if not is_name(unicode.trim(before)) {
         fail bad_argument(argument, "a name is a letter, and then letters, digits or _")
       }
 
@@ -65,11 +66,16 @@ fn bad_argument(text: Str, problem: Str) -> BadArgument {
   BadArgument { message: "in '{text}': {problem}" }
 }
 
-// Anything outside ASCII counts as a letter, so that σ and τ are names.
 fn is_name(text: Str) -> Bool {
-  first = text.get(0) else return false
-  (first.is_letter() or first >= 128)
-    and text.bytes.all(byte => byte.is_letter() or byte.is_digit() or byte == '_' or byte >= 128)
+  chars = text.char_list()
+  first = chars.first() else return false
+  counts_as_letter(first) and chars.all(char => counts_as_letter(char) or char is '0'..='9' | '_')
+}
+
+// Outside ASCII, that's anything that can be seen, so that σ, σ₁ and τ′ are names.
+fn counts_as_letter(char: Char) -> Bool {
+  if Int(char) < 128 { return unicode.is_letter(char) }
+  unicode.is_printable(char) and not unicode.is_default_ignorable(char)
 }
 
 // A move with no name gets the first free one of a to z, and then of g27, g28 and so on.

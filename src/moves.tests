@@ -5,6 +5,10 @@ test "a move with no name gets one that isn't taken" {
   expect Moves.parse(List.filled(27, "(1 2)")).names[25..] == ["z", "g27"]
 }
 
+test "a name can have marks, and any kind of space around it" {
+  expect Moves.parse(["σ₁=()", "τ′=()", "\u{a0}r\u{2009}=()"]).names == ["σ₁", "τ′", "r"]
+}
+
 test "a name that would make a recipe unclear is refused" {
   expect Moves.parse(["{each("", "2", "a b", "a^2")}=(1 2)"]) fails BadArgument { .. }
   expect Moves.parse(["r=(1 2)", "r=(2 3)"]) fails BadArgument {
