@@ -11,9 +11,11 @@ pub type Answer = reached(Recipe) | unreachable | undecided
 // The target is none if it moves a point outside the layout.
 pub fn answer(search: Search, target: Row?) -> Answer {
   spec layout = search.layout
+  proved require search.progress is not :searching
   proved require if target is some(row) { layout.is_row(row) }
   claim if result is :unreachable { search.progress is :complete }
-  claim if result is :undecided { search.progress is not :complete }
+  claim if result is :undecided { search.progress is :out_of_memory }
+  claim if result is :undecided and target is some(row) { search.lacks(layout.unpacked(row)) }
 
   // No product of the moves is ever called unreachable.
   claim if result is :unreachable and target is some(row) {

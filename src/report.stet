@@ -21,6 +21,9 @@ pub fn list_line(moves: Moves, depth: Size, row: [u64]) -> Text {
 }
 
 pub fn summary(moves: Moves, search: Search) -> Text {
+  proved require search.progress is not :searching
+  claim result.starts_with(size_line(search))
+
   labels = search.key_points().map(point => "{moves.numbering.labels[point]}")
   key_points = if labels.is_empty() { "none" } else { labels.join(" ") }
   at_least = if search.progress is :complete { "" } else { "at least " }
@@ -30,7 +33,11 @@ pub fn summary(moves: Moves, search: Search) -> Text {
 }
 
 fn size_line(search: Search) -> Text {
-  claim if search.progress is not :complete { result.starts_with("Size (lower bound)") }
+  proved require search.progress is not :searching
+  claim if search.progress is :out_of_memory {
+    result.starts_with("Size (lower bound): at least {search.size.with_commas()}, ")
+  }
+
   claim if search.progress is :complete { result == "Size: {search.size.with_commas()}\n" }
 
   count = search.size.with_commas()
