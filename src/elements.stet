@@ -79,7 +79,9 @@ pub fn bytes_per_element(layout: Layout) -> Size {
   word_bytes * layout.words + slots.bytes_per_element
 }
 
-spec fn table_bytes(layout: Layout, count: Int) -> Int { 8 * layout.words * count + 4 * 2 * count }
+spec fn table_bytes(layout: Layout, count: Int) -> Int {
+  (rows.row_bytes(layout.degree) + 8) * count
+}
 
 // Starts with the identity.
 pub fn Elements.new(layout: Layout, moves: [Row], capacity: Capacity) -> Elements {

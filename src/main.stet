@@ -32,6 +32,13 @@ Options is cli.Cli {
 }
 
 fn start_search(moves: Moves, memory: Str) -> Search {
+  claim if succeeds {
+    result.layout == moves.numbering.layout
+      and result.moves == moves.rows
+      and settings.SizeBase.binary.parse_size(memory) is some(limit)
+      and elements.capacity_within(result.layout, limit) == result.capacity
+  }
+
   bytes = settings.SizeBase.binary.parse_size(memory)
     else fail BadArgument { message: "--memory has to be a size, such as 500M or 8G" }
   capacity = elements.capacity_within(moves.numbering.layout, bytes)

@@ -19,8 +19,18 @@ pub type WordCount = Int where 1 <= it <= 1 << 31
 type WidthLog = Int where 2 <= it <= 5
 
 pub type Layout { pub readonly degree: Degree, pub readonly words: WordCount, width_log: WidthLog }
+  claim 8 * @words == row_bytes(@degree)
   claim @degree <= @words * per_word(@width_log)
   claim @words * per_word(@width_log) <= field_limit(@width_log)
+
+// What README.md says that the memory limit charges for a row.
+pub spec fn row_bytes(degree: Int) -> Int {
+  opaque
+
+  if degree <= 16 { return 8 }
+  per_point = if degree <= 256 { 1 } else if degree <= 65_536 { 2 } else { 4 }
+  (per_point * degree + 7) / 8 * 8
+}
 
 // The permutation that a row stands for.
 pub spec fn Layout.unpacked(self, row: [u64]) -> [Int] {
