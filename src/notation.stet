@@ -7,6 +7,9 @@ const digits = ascii_set("0123456789")
 
 // Where each point goes, by the user's numbers for them. Points that stay put are left out.
 pub type Permutation { images: Map<Int, Int> }
+  claim every point, image in @images { point != image }
+
+pub spec fn Permutation.image(self, point: Int) -> Int { @images.get(point) else point }
 
 // Reads disjoint cycles, as in (1 2 3)(4 5), or where each of the points from 1 on goes, as in
 // [2 3 1 5 4].
@@ -81,8 +84,15 @@ fn read_points(edit scanner: Scanner, closer: Str) -> List<Int> {
 // so rows stay small however large the user's numbers are.
 pub type Numbering { pub readonly labels: List<Int>, pub readonly layout: Layout }
   claim @layout.degree == @labels.size
+  claim every later in 0..@labels.size {
+    every earlier in 0..later { @labels[earlier] < @labels[later] }
+  }
 
 pub fn Numbering.new(permutations: [Permutation]) -> Numbering {
+  claim every label: Int {
+    result.labels.has(label) == permutations.any(given => given.images.has(label))
+  }
+
   var labels = permutations.flat_map(permutation => permutation.images.keys()).sorted()
   labels.dedup()
   Numbering { layout: Layout(labels.size), labels }
@@ -91,9 +101,25 @@ pub fn Numbering.new(permutations: [Permutation]) -> Numbering {
 // Returns none if the permutation moves a point that has no number here.
 pub fn Numbering.pack(self, permutation: Permutation) -> Row? {
   claim if result is some(row) { @layout.is_row(row) }
+  claim (result is not none)
+    == every from, to in permutation.images { @labels.has(from) and @labels.has(to) }
+
+  // The row does to the points just what the permutation does to their labels.
+  claim if result is some(row) {
+    every point, image in @layout.unpacked(row) {
+      @labels.get(image) == permutation.image(@labels[point])
+    }
+  }
 
   var images = List.filled_by(@labels.size, point => point)
-  for from, to in permutation.images { images[try @point_for(from)] = try @point_for(to) }
+  for from, to in permutation.images {
+    invariant images.size == @labels.size and every point, label in @labels {
+      @labels.get(images[point]) == if _rest.has(label) { label } else { permutation.image(label) }
+    }
+
+    images[try @point_for(from)] = try @point_for(to)
+  }
+
   if not is_permutation_of_points(images) { panic("what was read is a permutation") }
   @layout.pack(images)
 }
@@ -112,6 +138,8 @@ fn is_permutation_of_points(images: [Int]) -> Bool {
 }
 
 fn Numbering.point_for(self, label: Int) -> Int? {
+  claim if result is some(point) { @labels.get(point) == label } else { not @labels.has(label) }
+
   point = @labels.partition_point(other => other < label)
   if @labels.get(point) == label { point } else { none }
 }
