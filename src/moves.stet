@@ -1,8 +1,9 @@
 // The permutations that the user gave, which are the moves that recipes are made of.
 import scan
 import unicode
+import ./groups { are_inverses }
 import ./notation { Numbering, Permutation }
-import ./rows { Row }
+import ./rows { Layout, Row }
 
 // names[i] is the name of rows[i].
 pub type Moves {
@@ -11,6 +12,10 @@ pub type Moves {
   pub readonly rows: List<Row>,
 }
   claim @numbering.layout.are_rows(@rows)
+
+spec fn undoes(layout: Layout, undo: [u64], move: [u64]) -> Bool {
+  are_inverses(layout.degree, layout.unpacked(move), layout.unpacked(undo))
+}
 
 pub data BadArgument { message: Text }
 
@@ -42,6 +47,17 @@ const inverse_suffix = "^-1"
 
 // Makes undoing each move a move too, unless there's one that does so already.
 pub fn Moves.add_inverses(edit self) {
+  spec layout = old @numbering.layout
+  spec given = old @rows
+  claim given.is_prefix_of(@rows)
+  claim every move in given {
+    any undo in @rows { undoes(layout, undo, move) }
+  }
+
+  claim every added in @rows[given.size..] {
+    any move in given { undoes(layout, added, move) }
+  }
+
   given_count = @rows.size
   for at in 0..given_count {
     inverse = @numbering.layout.inverse(@rows[at])
