@@ -42,7 +42,7 @@ This finds all 3,674,160 positions of the 2×2×2 Rubik's cube, and the quickest
         'R=(25 27 32 30)(3 38 43 19)(8 33 48 24)'
 
 ## Time and memory
-The limit charges each element for the most that it may need. That's 16 bytes if up to 16 points move. Beyond that it's 8 bytes, and about one more for each point, or two past 256 points. Most groups really take far less, so all of M24 needs `--memory 8G`, but is found in 0.8 seconds and 390 MB.
+The limit charges each element for the most that it may need. That's 16 bytes if up to 16 points move. Beyond that it's 8 bytes, and about one more for each point, or two past 256 points, or four past 65,536. Most groups really take far less, so all of M24 needs `--memory 8G`, but is found in 0.8 seconds and 390 MB.
 
 On four cores with AVX-512, and with the default limit:
 
@@ -74,12 +74,14 @@ These hold for any moves and any limit, from either table:
 - A size that isn't labeled a lower bound is exact: it's the count of different permutations that the moves can make. So none was merged with another, missed or counted twice.
 - The size is labeled a lower bound just when the group has more elements than the limit allows. It's then the most that fit, at the price above.
 - A recipe makes its target, and no shorter recipe does.
-- A target is only called unreachable if the search was complete and no recipe makes it. After a complete search, no target is `unknown`.
+- A target is only called unreachable if the search was complete and no recipe makes it. A target is only `unknown` if the limit was reached, and never if it's in the hash table.
+
+On the way in, the points that get numbers are just those that the given permutations move, and a packed row does just what its permutation does. A target only goes without a row if it moves some other point. `--inverses` keeps the given moves, lets each be undone in one move, and adds nothing else.
 
 The proofs go down to the packed rows, the slots and the marks. They show that the hash table holds just the elements of a plain breadth-first search (src/turns.stet), in its order, that no two of those share a key, and that each skipped product is a repeat. They show that the ranked table has one place for each element of the group, and that its lookups give the real products.
 
 ### Where the proofs stop
-- They start from the moves and targets as packed rows, and end at the size's line and at each target's answer. Reading the arguments, numbering the points, `--inverses` and spelling out a recipe are only tested. So is the answer for a target that moves a point which no move touches.
+- They start from permutations that have been read, and end at the size's line and at each target's answer. Reading the arguments and spelling out a recipe are only tested. So is the code that hands each argument from one proved step to the next, and that a target with no row is really out of reach.
 - They're about runs that finish. That the program never panics or runs forever is only tested.
 - They take a parallel loop to give what a plain loop would.
 - The memory limit is only proved at the price above. A search is proved to move to the ranked table only if an estimate of that fits too, but whether the estimate is enough is only tested.
