@@ -307,7 +307,6 @@ proof fn Round.in_permutations(
   arriving = numbers.arrivals_for(tried)
   @has_rows(found, key, known, tried)
   unfold slots.were_entered(judge, known, arriving, outcomes, entered)
-  prove numbers.has_exactly(entered, start) by { unfold numbers.has_exactly(known, start) }
   prove every one in entered { has_a_row(found, one.number) }
   prove every one in arriving {
     every earlier in entered {
@@ -335,10 +334,7 @@ proof fn Round.in_permutations(
       or is_dropped(outcomes, found.first_product + turn)
   } by {
     prove arriving[at] == numbers.arrival_for(found.first_product + turn)
-    prove every outcome in outcomes { outcome.got_to(found.first_product + turn) }
   }
-
-  unfold numbers.is_round(tried, outcomes, entered, start, stop)
 }
 
 proof fn Round.was_entered(

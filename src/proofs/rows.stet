@@ -181,7 +181,6 @@ proof fn replaces_a_field(layout: Layout, word: u64, at: Int, second: [u64], pre
 
   claim field_in(layout.width_log, prepared.applied(word), at) == layout.field_at(second, field)
 
-  unfold prepared.is_for(layout, second)
   if layout.width_log == 2 {
     looks_up(prepared, word, at / 2)
     halves_of_a_byte(word, at)
