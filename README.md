@@ -76,7 +76,7 @@ These hold for any moves and any limit, from either table:
 - A recipe makes its target, and no shorter recipe does.
 - A target is only called unreachable if the search was complete and no recipe makes it. A target is only `unknown` if the limit was reached, and never if it's in the hash table.
 
-On the way in, the points that get numbers are just those that the given permutations move, and a packed row does just what its permutation does. A target only goes without a row if it moves some other point. `--inverses` keeps the given moves, lets each be undone in one move, and adds nothing else.
+On the way in, the points that get numbers are just those that the given permutations move, and a packed row does just what its permutation does. A target only goes without a row if it moves something to or from another point. `--inverses` keeps the given moves, lets each be undone in one move, and adds nothing else.
 
 The proofs go down to the packed rows, the slots and the marks. They show that the hash table holds just the elements of a plain breadth-first search (src/turns.stet), in its order, that no two of those share a key, and that each skipped product is a repeat. They show that the ranked table has one place for each element of the group, and that its lookups give the real products.
 
