@@ -163,6 +163,53 @@ fn as_cycles(labels: [Int], images: [Int]) -> Text {
   if text.is_empty() { "()" } else { text }
 }
 
+test "the symmetries of a 33-gon, from two reflections" with scenarios {
+  labels = List.filled_by(33, point => point + 1)
+  first = as_cycles(labels, List.filled_by(33, point => 32 - point))
+  second = as_cycles(labels, List.filled_by(33, point => (33 - point) % 33))
+  expected = """
+    Size: 66
+    Farthest element: 33 moves
+    Key points: 1 2
+
+    Repetitions that undo each element:
+      order  elements
+          1         1
+          2        33
+          3         2
+         11        10
+         33        20
+
+    """
+  expect_output("'{first}' '{second}'", output => output.ends_with(expected))
+}
+
+test "a move with a cycle of each prime length up to 101" with scenarios {
+  var move = "", first = 1
+  for length in 2..=101 {
+    if model.identity(length)[2..].any(factor => length % factor == 0) { continue }
+    move.add("({List.filled_by(length, at => "{first + at}").join(" ")})")
+    first += length
+  }
+
+  expected = """
+    moves  order  element
+        0      1  ()
+        1  232862364358497360900063316880507363070  {move}
+
+    Size (lower bound): at least 2, since the memory limit was reached
+    Farthest element: at least 1 move
+    Key points: 1
+
+    Repetitions that undo each element, among those found:
+                                        order  elements
+                                            1         1
+      232862364358497360900063316880507363070         1
+
+    """
+  expect_output("-l -m 6K '{move}'", output => output.ends_with(expected))
+}
+
 // Returns what a recipe such as "m0 m1^-2" makes, and how many moves it has.
 fn follow_recipe(degree: Size, given: [Images], recipe: Str) -> (Images, Int) {
   var made = model.identity(degree), length = 0
