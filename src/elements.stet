@@ -23,6 +23,10 @@ const batches_per_round = 32
 
 pub type Capacity = slots.Room
 
+// The memory limit charges either the *full price* for each element, which is the most that one may
+// need, or what the table really takes. A *capacity* is how many fit at the full price.
+pub type Pricing = full | real
+
 // A round may enter a few more products in the slots than fit in the table, and `first_refused` is
 // the first of those.
 pub type Elements {

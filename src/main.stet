@@ -3,7 +3,7 @@ import cli
 import io
 import settings
 import system
-import ./elements
+import ./elements { Pricing }
 import ./moves { BadArgument, Moves }
 import ./recipes
 import ./report
@@ -31,10 +31,11 @@ Options is cli.Cli {
   memory as "-m --memory SIZE"
 }
 
-fn start_search(moves: Moves, memory: Str) -> Search {
+fn start_search(moves: Moves, memory: Str, pricing: Pricing) -> Search {
   claim if succeeds {
     result.layout == moves.numbering.layout
       and result.moves == moves.rows
+      and result.pricing == pricing
       and settings.SizeBase.binary.parse_size(memory) is some(limit)
       and elements.capacity_within(result.layout, limit) == result.capacity
   }
@@ -43,14 +44,16 @@ fn start_search(moves: Moves, memory: Str) -> Search {
     else fail BadArgument { message: "--memory has to be a size, such as 500M or 8G" }
   capacity = elements.capacity_within(moves.numbering.layout, bytes)
     else fail BadArgument { message: "--memory is too small for even one element" }
-  Search(moves.numbering.layout, moves.rows, capacity)
+  Search(moves.numbering.layout, moves.rows, capacity, pricing)
 }
 
 fn explore(options: Options) {
   var given = Moves.parse(options.permutations)
   if options.inverses { given.add_inverses() }
   targets = options.targets.map(target => moves.parse_argument(target))
-  var search = start_search(given, options.memory)
+
+  // Nobody wants a listing to be longer than the full price allows.
+  var search = start_search(given, options.memory, if options.list { :full } else { :real })
   io.with_stdout(print => {
     print(report.moves_text(given))
     if options.list {

@@ -24,6 +24,13 @@ const max_parts = 64
 // About what a list costs, apart from its items.
 const list_bytes = 48
 
+// A member takes two bytes in a sheet. While that's made, its lists are copied to grow or shrink.
+const listed_bytes = 2
+const listing_bytes = 2 * listed_bytes
+
+// A tie takes half of this, in a list that may have doubled.
+const tie_bytes = 32
+
 // A mark is 2 to this power bits wide.
 type MarkLog = Int where 0 <= it <= 3
 
@@ -53,11 +60,13 @@ type Sheet { parts: List<Part>, size: Size }
 // The members that are in the part's block b run from starts[b] to starts[b + 1].
 type Part { starts: List<u32>, members: List<Member> }
 
-// `level` is the deepest. It's a single sheet, unless it came close to filling the table.
+// `level` is the deepest. It's a single sheet, unless it came close to filling the table or
+// `sheet_memory`, which is what the marks, the steps and the chain leave of the limit.
 pub type Ranked {
   pub readonly blocks: Blocks,
   pub readonly size: Size = 1,
   pub readonly capacity: Size,
+  sheet_memory: Int,
   steps: Steps,
   shape: Shape,
   marks: List<u64>,
@@ -86,7 +95,7 @@ pub spec fn Ranked.is_complete(self) -> Bool {
 }
 
 // Starts with the identity.
-pub fn Ranked.new(take blocks: Blocks, moves: [Images], capacity: Size) -> Ranked {
+pub fn Ranked.new(take blocks: Blocks, moves: [Images], capacity: Size, memory: Int) -> Ranked {
   require moves.size <= max_moves, capacity >= 1
   proved require blocks.chain.is_for(moves)
   claim result.moves == moves
@@ -95,10 +104,10 @@ pub fn Ranked.new(take blocks: Blocks, moves: [Images], capacity: Size) -> Ranke
     and result.size == 1
   claim result.is_sound() and result.has_reached(0)
 
-  // The estimate covers the marks and the steps, and a list of all the elements that fit.
-  claim if most_bytes(blocks.chain, blocks.split, moves.size, capacity) returns estimate {
-    8 * result.marks.size + 8 * result.steps.size() + 2 * min(blocks.chain.rank_count(), capacity)
-      <= estimate
+  // The estimate covers the marks and the steps, and the sheets only get what those leave.
+  claim if fixed_bytes(blocks.chain, blocks.split, moves.size) returns estimate {
+    8 * result.marks.size + 8 * result.steps.size() <= estimate
+      and result.sheet_memory == memory - estimate
   }
 
   prove blocks.chain.rank_count() / blocks.size == blocks.count
@@ -121,6 +130,7 @@ pub fn Ranked.new(take blocks: Blocks, moves: [Images], capacity: Size) -> Ranke
   )
   ranked = Ranked {
     steps: blocks.steps(moves),
+    sheet_memory: memory - fixed_bytes(blocks.chain, blocks.split, moves.size),
     blocks,
     capacity,
     shape,
@@ -144,32 +154,44 @@ fn first_part(block_count: Size, size: Size) -> Part {
   Part { starts, members: List.filled(size, Member(0)) }
 }
 
-// Returns a generous estimate of the memory that a table, its chain and its census would take. It
-// leaves out scratch space, which is a few megabytes however large the group is.
-pub fn most_bytes(group: Chain, split: Size, move_count: Size, capacity: Size) -> Int {
-  spec members = chain.count_from(group.links, split)
-  claim result
-    >= group.rank_count() / members * (
-      8 * (members << mark_log_for(move_count)).ceil_div(64) + 8 * move_count
-    ) + 2 * min(group.rank_count(), capacity)
+// Returns the memory for a table, its chain and its census, with room to list `size` elements at
+// once. That's enough to finish if the group has no more, and usually if it has far more. It leaves
+// out scratch space, which is a few megabytes however large the group is.
+pub fn memory_for(group: Chain, split: Size, move_count: Size, size: Size) -> Int {
+  claim if fixed_bytes(group, split, move_count) returns fixed {
+    result >= fixed + 2 * min(group.rank_count(), size)
+  }
 
   block_size = group.size_fixing(split)
+  block_count = group.size_fixing(0) / block_size
+  sheets = 3 * empty_sheet_bytes(block_count) + listing_bytes * min(group.size_fixing(0), size)
+
+  // The census begins when the sheets are gone. It writes out the members, and a block has a step
+  // for each of their generators, a relative, and perhaps a family.
   member_generators = group.links.get(split)?.generators.size else 0
-
-  // Each move may have a sheet in both of the last two levels. So a block has a step and two starts
-  // for each move, as well as a step for each generator, a tie and a relative.
-  per_block = 8 * block_words(block_size, move_count) + 16 * move_count + 8 * member_generators + 32
-  parts = 2 * move_count * max_parts
-
-  // The census writes out the members, and each sender has a returner.
-  written_out = block_size + group.links.sum(link => 2 * link.senders.size + link.generators.size)
-
-  // An element is listed while it's in one of the last two levels.
-  group.size_fixing(0) / block_size * per_block
-    + 8 * min(group.size_fixing(0), capacity)
-    + parts * 2 * list_bytes
-    + written_out * (2 * Int(group.degree) + list_bytes)
+  census = block_size * images_bytes(group) + block_count * (8 * member_generators + 32)
+  fixed_bytes(group, split, move_count) + max(sheets, census)
 }
+
+// Returns what the marks, the steps and the chain take.
+fn fixed_bytes(group: Chain, split: Size, move_count: Size) -> Int {
+  spec members = chain.count_from(group.links, split)
+  claim result
+    >= group.rank_count() / members
+      * (8 * (members << mark_log_for(move_count)).ceil_div(64) + 8 * move_count)
+
+  block_size = group.size_fixing(split)
+  per_block = 8 * block_words(block_size, move_count) + 8 * move_count
+
+  // Each sender has a returner.
+  written_out = group.links.sum(link => 2 * link.senders.size + link.generators.size)
+  group.size_fixing(0) / block_size * per_block + written_out * images_bytes(group)
+}
+
+fn images_bytes(group: Chain) -> Size { 2 * Int(group.degree) + list_bytes }
+
+// A sheet has a start for each block, and two lists for each part.
+fn empty_sheet_bytes(block_count: Size) -> Int { 4 * block_count + max_parts * 2 * list_bytes }
 
 fn block_words(block_size: Size, move_count: Size) -> Size {
   (block_size << mark_log_for(move_count)).ceil_div(64)
@@ -248,10 +270,8 @@ pub fn Ranked.add_level(edit self, depth: ProofOnly<Size>) -> Bool {
     @has_reached(depth + 1) and (@size > old @size or @is_complete())
   }
 
-  // An element is refused only when the table is full, and the group has more.
-  claim if not result {
-    @size == @capacity and @capacity < @blocks.chain.rank_count()
-  }
+  // It only stops if the group has more.
+  claim if not result { @size < @blocks.chain.rank_count() }
 
   var sources = @level.take()
   width = max(sources.sum(sheet => sheet.size), 1)
@@ -261,9 +281,14 @@ pub fn Ranked.add_level(edit self, depth: ProofOnly<Size>) -> Bool {
     invariant @size == graph.marked(@marks, graph.blocks.count) and @size >= old @size
     invariant @size > old @size or graph.is_empty(@level)
 
-    // A move adds at most `width` elements, so only a sheet of one move can be too large.
     vacancies = @capacity - @size
-    end_move = min(first_move + max(vacancies / width, 1), @steps.factors)
+    move_count = @moves_that_fit(sources, width, first_move)
+    if move_count == 0 {
+      @level = []  // This makes room for the census.
+      return false
+    }
+
+    end_move = min(first_move + move_count, @steps.factors)
     spec before = @marks
     sheet = @mark_sheet(sources, first_move, end_move)
     proof graph.one_more_sheet(
@@ -275,7 +300,7 @@ pub fn Ranked.add_level(edit self, depth: ProofOnly<Size>) -> Bool {
       depth,
     )
     if sheet.size > vacancies {
-      sources = []  // This makes room for the work below.
+      (sources, @level) = ([], [])  // This makes room for the work below.
       spec all = @marks
       @unmark_after(sheet, first_move, vacancies)
       proof graph.still_leads_back(all, @marks)
@@ -294,6 +319,48 @@ pub fn Ranked.add_level(edit self, depth: ProofOnly<Size>) -> Bool {
   }
 
   true
+}
+
+// Returns how many moves the next sheet may cover, or 0 if there's no memory for it. Only a sheet
+// of one move can go past the capacity.
+fn Ranked.moves_that_fit(self, sources: [Sheet], width: Size, first_move: Size) -> Size {
+  require width >= 1, first_move < @steps.factors
+  claim if result == 0 { @size < @blocks.chain.rank_count() }
+
+  (unfound, vacancies) = (@blocks.count * @blocks.size - @size, @capacity - @size)
+  most_per_move = min(width, unfound)
+
+  // Besides the new sheet, there has to be room for the empty one that ends a search.
+  sheet_count = sources.size + @level.size + 2
+  taken = sheet_count * empty_sheet_bytes(@blocks.count)
+    + listed_bytes * (width + @level.sum(sheet => sheet.size))
+    + if most_per_move > vacancies { tie_bytes * @blocks.count } else { 0 }
+  room = (@sheet_memory - taken).floor_div(listing_bytes)
+
+  sure_room = min(max(room, 0), vacancies)
+  if unfound <= sure_room { return @steps.factors }
+  if most_per_move > room and @count_new(sources, first_move) > room { return 0 }
+  max(sure_room / width, 1)
+}
+
+// Returns the size that a move's sheet would have. No two of its products are the same.
+fn Ranked.count_new(self, sources: [Sheet], move: Size) -> Int {
+  part_blocks = @shape.part_blocks()
+  counts = parallel.filled_by(@blocks.count.ceil_div(part_blocks), at => {
+    var count = 0
+    for block in at * part_blocks..min((at + 1) * part_blocks, @blocks.count) {
+      step = @steps.from(block)[move]
+      (marks, times) = (@marks_of(block), @blocks.times(@blocks.inverses[step.member]))
+      for sheet in sources {
+        arriving = sheet.members(@shape, step.block)
+        count += arriving.count(member => @shape.mark(marks, times[member]) == 0)
+      }
+    }
+
+    count
+  })
+
+  counts.sum()
 }
 
 fn Ranked.mark_sheet(edit self, sources: [Sheet], first_move: Size, end_move: Size) -> Sheet {

@@ -20,10 +20,13 @@ fn fill(edit ranked: Ranked) -> Bool {
 fn check_against_plain(degree: Size, moves: [model.Images], capacity: Size, block_size: Size) {
   group = settled_chain(degree, moves)
   split = blocks.split_for(group, block_size)
-  var ranked = Ranked(Blocks(group, split), moves.map(move => narrow(move)), capacity)
+  var ranked = Ranked(Blocks(group, split), moves.map(move => narrow(move)), capacity, 1 << 30)
   did_fit = fill(edit ranked)
+  check_contents(ranked, did_fit, moves, PlainSearch(degree, moves, capacity))
+}
 
-  expected = PlainSearch(degree, moves, capacity)
+fn check_contents(ranked: Ranked, did_fit: Bool, moves: [model.Images], expected: PlainSearch) {
+  degree = Int(ranked.blocks.chain.degree)
   expect did_fit == expected.is_complete and ranked.size == expected.elements.size
   var marked = 0, recipes = List<(Size, List<Size>)>()
   for block in 0..ranked.blocks.count {
@@ -64,8 +67,40 @@ test "parts of several blocks" {
   check_against_plain(6, [model.rotation(6, 0, 2), model.rotation(6, 0, 6)], each(333, 720), 2)
 }
 
+test "wherever memory runs out, it has the nearest elements" (seed: u32) {
+  var rng = random.new(seed)
+  moves = List.filled_by(rng.below(4) + 1, _ => model.shuffled(6, edit rng))
+  group = settled_chain(6, moves)
+  tables = Blocks(group, blocks.split_for(group, rng.below(130) + 1))
+  order = group.size_fixing(0)
+  memory = fixed_bytes(group, tables.split, moves.size)
+    + (rng.below(2 * moves.size) + 3) * empty_sheet_bytes(tables.count)
+    + rng.below(4 * order)
+  var ranked = Ranked(tables, moves.map(move => narrow(move)), 720, memory)
+  did_fit = fill(edit ranked)
+  check_contents(ranked, did_fit, moves, PlainSearch(6, moves, ranked.size))
+  expect did_fit or memory < memory_for(group, tables.split, moves.size, order)
+}
+
+test "a move's new elements are counted just as they're then marked" (seed: u32) {
+  var rng = random.new(seed)
+  moves = List.filled_by(3, _ => model.shuffled(6, edit rng))
+  group = settled_chain(6, moves)
+  tables = Blocks(group, blocks.split_for(group, rng.below(130) + 1))
+  var ranked = Ranked(tables, moves.map(move => narrow(move)), 720, 1 << 30)
+  for _ in 0..8 {
+    sources = ranked.level.take()
+    for move in 0..3 {
+      count = ranked.count_new(sources, move)
+      sheet = ranked.mark_sheet(sources, move, move + 1)
+      expect sheet.size == count
+      ranked.level.push(sheet)
+    }
+  }
+}
+
 // The runtime stops work whose lists take more than its limit, spare room and all.
-test "a table and its census stay within the estimate" {
+test "a table and its census stay within their memory" {
   (degree, move_count, capacity, max_block_size) = each(
     (8, 2, 40_320, 2),
     (8, 2, 10_000, 24),
@@ -92,12 +127,19 @@ test "a table and its census stay within the estimate" {
   // The members' products, and one turn's deliveries in a list that may have doubled.
   block_size = group.size_fixing(split)
   scratch = 2 * block_size * (block_size + 2 * min(max_steps_per_turn, 64 * move_count))
-  limits = tasks.Limits { memory: most_bytes(group, split, move_count, capacity) + scratch }
-  counted = tasks.isolated(limits: limits, () => {
-    var ranked = Ranked(Blocks(group, split), images, capacity)
+
+  // The most has room for a sheet of each move in two levels, and for ties.
+  block_count = group.size_fixing(0) / block_size
+  least = memory_for(group, split, move_count, 1)
+  most = memory_for(group, split, move_count, capacity)
+    + 2 * move_count * empty_sheet_bytes(block_count)
+    + tie_bytes * block_count
+  memory = each(least, least + (most - least) / 4, most)
+  counted = tasks.isolated(limits: tasks.Limits { memory: memory + scratch }, () => {
+    var ranked = Ranked(Blocks(group, split), images, capacity, memory)
     _ = fill(edit ranked)
     conjugates.census(ranked, Layout(degree), rows).sum(entry => entry.count)
   })
 
-  expect counted == capacity
+  expect counted == capacity or (memory < most and counted < capacity)
 }

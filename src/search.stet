@@ -10,11 +10,12 @@
 import ./blocks { Blocks }
 import ./chain { Budget, Chain }
 import ./conjugates
-import ./elements { Capacity, Elements }
+import ./elements { Capacity, Elements, Pricing }
 import ./groups { AnyRecipe, are_inverses, composed, is_reachable, is_within, makes }
 import ./orders { OrderCount }
 import ./ranked { Ranked }
 import ./rows { Degree, Layout, Row }
+import ./slots
 import ./turns
 
 part proofs/search
@@ -46,11 +47,16 @@ pub type Search {
   last_width: Size = 1,
   pub readonly moves: List<Row>,
   pub readonly capacity: Capacity,
+  pub readonly pricing: Pricing,
   current: Table,
+  moved_at_size: Size? = none,
 }
   claim @layout.are_rows(@moves)
   claim every method {
-    @layout == old @layout and @moves == old @moves and @capacity == old @capacity
+    @layout == old @layout
+      and @moves == old @moves
+      and @capacity == old @capacity
+      and @pricing == old @pricing
   }
   claim if @current is :hashed(hashed) {
     hashed.is_sound()
@@ -67,11 +73,11 @@ pub type Search {
       and marked.blocks.chain.degree == @layout.degree
       and marked.moves == @layout.all_unpacked(@moves)
       and marked.size == @size
-      and marked.capacity == @capacity
+      and (@pricing is :real or marked.capacity == @capacity)
       and match @progress {
         :searching => marked.has_reached(@depth)
         :complete => marked.is_complete()
-        :out_of_memory => @size == @capacity and @size < marked.blocks.chain.rank_count()
+        :out_of_memory => @size >= @capacity and @size < marked.blocks.chain.rank_count()
       }
   }
 
@@ -82,9 +88,10 @@ pub spec fn Search.can_reach(self, element: [Int]) -> Bool {
 }
 
 // The group has at least `size` different permutations, which `listed` numbers from 0. If the
-// search is complete it has no others, and if memory ran out, the table is full and it has more.
+// search is complete it has no others. If memory ran out, the table has at least its capacity, and
+// the group has more than that.
 pub proof fn size_is_right(search: Search) {
-  spec sure = search.size + Int(search.progress is :out_of_memory)
+  spec sure = search.listed_count()
   claim every index in 0..sure { search.can_reach(search.listed(index)) }
   claim every later in 0..sure {
     every earlier in 0..later { search.listed(earlier) != search.listed(later) }
@@ -98,8 +105,12 @@ pub proof fn size_is_right(search: Search) {
     }
   }
 
-  claim search.size <= search.capacity
-    and if search.progress is :out_of_memory { search.size == search.capacity }
+  claim sure >= search.size
+  claim if search.progress is :out_of_memory {
+    search.size >= search.capacity and sure > search.capacity
+  }
+
+  claim if search.pricing is :full { search.size <= search.capacity }
 
   prove every index in 0..sure { search.can_reach(search.listed(index)) } by {
     search.lists_what_is_reachable(index)
@@ -120,11 +131,19 @@ pub proof fn size_is_right(search: Search) {
   }
 }
 
-pub fn Search.new(layout: Layout, moves: [Row], capacity: Capacity) -> Search {
+pub fn Search.new(
+  layout: Layout,
+  moves: [Row],
+  capacity: Capacity,
+  pricing: Pricing = :full,
+) -> Search {
   proved require layout.are_rows(moves)
-  claim result.layout == layout and result.moves == moves and result.capacity == capacity
+  claim result.layout == layout
+    and result.moves == moves
+    and result.capacity == capacity
+    and result.pricing == pricing
 
-  Search { layout, moves, capacity, current: :hashed(Elements(layout, moves, capacity)) }
+  Search { layout, moves, capacity, pricing, current: :hashed(Elements(layout, moves, capacity)) }
 }
 
 // Searches until there's nothing new or no room for it. It first tries to change tables at the
@@ -134,7 +153,7 @@ pub fn Search.run(edit self, first_try_size: Size = 4096) {
 
   var next_try = first_try_size
   while @progress is :searching {
-    if @size >= next_try {
+    if @size >= next_try and @moved_at_size is none {
       next_try = 2 * @size
       if @blocks_to_move_to() is some(chosen) { @restart_ranked(chosen) }
     }
@@ -156,10 +175,17 @@ pub fn Search.run_and_visit<E>(edit self, visit: fn(Size, [u64]) fails E) {
   }
 }
 
+fn Search.memory(self) -> Int { @capacity * elements.bytes_per_element(@layout) }
+
+fn Search.max_size(self) -> Capacity {
+  if @pricing is :real { slots.max_room } else { @capacity }
+}
+
 // Returns the blocks for a ranked table, if the key is settled, and one would fit and be quicker.
+// Whether it's quicker mustn't depend on the memory, or a search could miss the table that it fits.
 fn Search.blocks_to_move_to(self) -> Blocks? {
   claim if result is some(chosen) {
-    ranked.most_bytes(chosen.chain, chosen.split, @moves.size, @capacity)
+    ranked.memory_for(chosen.chain, chosen.split, @moves.size, @capacity)
       <= @capacity * elements.bytes_per_element(@layout)
   }
 
@@ -170,7 +196,7 @@ fn Search.blocks_to_move_to(self) -> Blocks? {
   :hashed(hashed) = @current else return none
   if @layout.degree > max_ranked_degree or @moves.size > ranked.max_moves { return none }
 
-  bytes = @capacity * elements.bytes_per_element(@layout)
+  bytes = @memory()
   chain_bytes = (bytes / 64).clamp(min_chain_bytes, max_chain_bytes)
   budget = Budget {
     elements: 8 * bytes,
@@ -183,10 +209,10 @@ fn Search.blocks_to_move_to(self) -> Blocks? {
   split = blocks.split_for(group, blocks.max_members)
   block_size = group.size_fixing(split)
   block_count = group.size_fixing(0) / block_size
-  final_size = min(group.size_fixing(0), @capacity)
+  final_size = min(group.size_fixing(0), @max_size())
   if block_count > min(max_blocks_per_word * @width * @layout.words, final_size / 2)
       or final_size > max_levels * @width
-      or ranked.most_bytes(group, split, @moves.size, @capacity) > bytes {
+      or ranked.memory_for(group, split, @moves.size, @capacity) > bytes {
     return none
   }
 
@@ -200,7 +226,8 @@ fn Search.restart_ranked(edit self, take chosen: Blocks) {
 
   moves = @move_images()
   @current = :hashed(Elements(@layout, [], 1))  // Both tables might not fit in memory together.
-  @current = :ranked(Ranked(chosen, moves, @capacity))
+  @current = :ranked(Ranked(chosen, moves, @max_size(), @memory()))
+  @moved_at_size = @size
   (@size, @depth, @width, @last_width) = (1, 0, 1, 1)
 }
 
@@ -224,6 +251,13 @@ fn Search.add_level(edit self) {
   (did_fit, size) = match edit @current {
     :hashed(hashed) => (hashed.add_level(expected), hashed.found.size)
     :ranked(marked) => (marked.add_level(proof_only(@depth)), marked.size)
+  }
+
+  // If the marks leave little memory for wide levels, the hash table would have counted more.
+  if not did_fit and @current is :ranked(_) and size < max(@capacity, @moved_at_size else 0) {
+    @current = :hashed(Elements(@layout, @moves, @capacity))
+    (@size, @depth, @width, @last_width) = (1, 0, 1, 1)
+    return
   }
 
   if not did_fit { @progress = :out_of_memory } else if size == @size { @progress = :complete }

@@ -55,18 +55,20 @@ test "levels that take several rounds" {
   )
 }
 
-// Compares all that a report says, and returns whether the search moved to a ranked table.
+// Compares all that a report says, and returns the search.
 fn check_against_plain(
   degree: Size,
   moves: [Images],
   capacity: Capacity,
+  pricing: Pricing,
   first_try_size: Size,
   edit rng: random.Rng,
-) -> Bool {
+) -> Search {
   rows = moves.map(move => pack(move))
-  var search = Search(Layout(degree), rows, capacity)
+  var search = Search(Layout(degree), rows, capacity, pricing)
   search.run(first_try_size)
-  expected = PlainSearch(degree, moves, capacity)
+  expected =
+    PlainSearch(degree, moves, if pricing is :full { capacity } else { max(search.size, capacity) })
   expect search.size == expected.elements.size and search.depth == expected.depths.last()
   expect (search.progress is :complete) == expected.is_complete
   expect search.key_points().map(point => Int(point)) == expected.key_points
@@ -90,30 +92,55 @@ fn check_against_plain(
     }
   }
 
-  search.current is :ranked(_)
+  search
 }
 
 test "a search that moves to a ranked table gives the plain one's answers" {
   var rng = random.new(1)
   moves = [model.rotation(8, 0, 3), model.rotation(8, 1, 8)]
-  expect check_against_plain(8, moves, each(12_345, 20_160), 4096, edit rng)
+  search = check_against_plain(8, moves, each(12_345, 20_160), each(Pricing.all), 4096, edit rng)
+  expect search.current is :ranked(_)
 }
 
-fn check_larger_group(seed: u32) -> Bool {
+test "a ranked table finishes a group that's far beyond the full price" {
+  var rng = random.new(1)
+  moves = [model.rotation(70, 0, 2), model.rotation(70, 0, 8)]
+  expect check_against_plain(70, moves, 5000, :real, 4096, edit rng).size == 40_320
+}
+
+// The moves that repeat another add nothing, but their sheets take memory.
+test "a ranked table that stops short of the capacity gives way to the hash table" {
+  set_time_limit(120s)
+  var rng = random.new(1)
+  moves =
+    List.filled_by(9, _ => model.shuffled(9, edit rng)).flat_map(move => List.filled(10, move))
+  (capacity, gives_way) = each((64_000, true), (75_000, false))
+  search = check_against_plain(9, moves, capacity, :real, 500, edit rng)
+  expect search.moved_at_size is not none and search.progress is :out_of_memory
+  expect (search.current is :hashed(_)) == gives_way
+}
+
+fn check_larger_group(seed: u32, pricing: Pricing) -> Bool {
   var rng = random.new(seed)
   degree = [10, 16, 19, 70][rng.below(4)]
   moves = model.larger_generators(degree, edit rng)
   capacity = if rng.below(2) == 0 { 40_320 } else { rng.below(15_000) + 1 }
-  check_against_plain(degree, moves, capacity, [1, 300, 4096, 50_000][rng.below(4)], edit rng)
+  first_try_size = [1, 300, 4096, 50_000][rng.below(4)]
+  search = check_against_plain(degree, moves, capacity, pricing, first_try_size, edit rng)
+  search.current is :ranked(_)
 }
 
-test "a larger group gets the plain answers, whenever it changes tables" (seed: u32) {
+test "a larger group gets the plain answers, whenever it changes tables" (
+  seed: u32,
+  pricing: Pricing,
+) {
   set_time_limit(120s)
-  _ = check_larger_group(seed)
+  _ = check_larger_group(seed, pricing)
 }
 
 test "the larger groups end up in both tables" {
   set_time_limit(120s)
-  moved = List.filled_by(12, seed => check_larger_group(u32(seed)))
+  pricing = each(Pricing.all)
+  moved = List.filled_by(12, seed => check_larger_group(u32(seed), pricing))
   expect moved.has(true) and moved.has(false)
 }

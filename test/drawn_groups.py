@@ -7,6 +7,7 @@ To try other groups, give this a first seed and a count.
 import math
 import os
 import random
+import re
 import subprocess
 import sys
 from collections import Counter
@@ -76,24 +77,30 @@ def follow(moves, recipe):
     return element, length
 
 
-def run(moves, capacity, targets, cores):
+def run(moves, capacity, targets, cores, *options):
     def text(element):
         return str([image + 1 for image in element])
 
     degree = len(moves[0])
     price = 8 + 8 * (1 if degree <= 16 else math.ceil(degree / 8))
-    command = [os.environ["PROGRAM"], "--memory", str(capacity * price)]
+    command = [os.environ["PROGRAM"], "--memory", str(capacity * price), *options]
     command += [f"m{at}={text(move)}" for at, move in enumerate(moves)]
     command += [f"--target={text(target)}" for target in targets]
     return subprocess.check_output(command, text=True, env={**os.environ, "STET_CORES": str(cores)})
+
+
+def count_in(report):
+    return int(re.search(r"^Size\D*([\d,]+)", report, re.MULTILINE)[1].replace(",", ""))
 
 
 def check(seed):
     rng = random.Random(seed)
     moves = draw_moves(rng, ORBIT_LENGTHS[seed % len(ORBIT_LENGTHS)])
     capacity = rng.randrange(35_000, 130_000)  # The slots have two shards from 32,768 on.
-    depths, key_points, is_complete = plain_search(moves, capacity)
+    count = count_in(run(moves, capacity, [], 1))
+    depths, key_points, is_complete = plain_search(moves, max(count, capacity))
     elements = list(depths)
+    assert count_in(run(moves, capacity, [], 3, "--list")) == min(len(elements), capacity)
     targets = rng.choices(elements, k=5) + [elements[-1]]
     targets += [product(elements[-1], move) for move in moves]
     targets += [bytes(rng.sample(elements[0], len(elements[0]))) for _ in range(3)]

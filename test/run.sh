@@ -26,8 +26,14 @@ expect_line 'Size: 3,674,160'
 expect_line 'Farthest element: 14 moves'
 expect_line '  \(8 19 25\): unreachable'
 
-# The largest symmetric group that fits the default limit. It has 10! cycles of length 11.
+# The largest symmetric group that fits the default limit at the full price. It has 10! cycles of
+# length 11.
 "$PROGRAM" '(1 2)' "($(seq -s ' ' 11))" > out
 expect_line 'Size: 39,916,800'
 expect_line 'Farthest element: 71 moves'
 expect_line ' +11 +3,628,800'
+
+# The largest that really fits it.
+"$PROGRAM" '(1 2)' "($(seq -s ' ' 12))" > out
+expect_line 'Size: 479,001,600'
+expect_line ' +11 +43,545,600'

@@ -2,7 +2,7 @@
 # Checks whole reports on large groups, where the work is really spread over the cores.
 set -eu
 
-# The checksums are of what the program printed when it still added one product at a time.
+# The checksums are of what earlier versions printed, with room for as many elements as are now found.
 expect_report() {
   name=$1 checksum=$2
   shift 2
@@ -26,12 +26,12 @@ mathieu='(3 17 10 7 9)(4 13 14 19 5)(8 18 11 12 23)(15 20 22 21 16)'
 expect_report S11 2821467391 '(1 2)' "$(cycle 11)" -t '(1 11)(2 10)' -t '(3 5 7)'
 expect_report S10 2228537086 '(1 2)' '(2 3)' '(3 4)' '(4 5)' '(5 6)' '(6 7)' '(7 8)' '(8 9)' \
   '(9 10)' -t '[10 9 8 7 6 5 4 3 2 1]'
-expect_report M24 1452174073 "$(cycle 23)" "$mathieu" \
+expect_report M24 3582761195 "$(cycle 23)" "$mathieu" \
   '(1 24)(2 23)(3 12)(4 16)(5 18)(6 10)(7 20)(8 14)(9 21)(11 17)(13 22)(15 19)' \
   -t "($(seq -s ' ' 23 -1 1))" -t '(1 2)'
 expect_report PSL199 292246405 "$(cycle 199)" "$(negative_reciprocal 199)" \
   -t "($(seq -s ' ' 199 -1 1))" -t '(1 2)'
-expect_report PSL307 2095319027 "$(cycle 307)" "$(negative_reciprocal 307)" -t '(1 2)'
+expect_report PSL307 1135440419 "$(cycle 307)" "$(negative_reciprocal 307)" -t '(1 2)'
 expect_report cube 3191583585 --inverses -t '(8 19 25)(6 17 11)' \
   'U=(1 3 8 6)(2 5 7 4)(9 33 25 17)(10 34 26 18)(11 35 27 19)' \
   'L=(9 11 16 14)(10 13 15 12)(1 17 41 40)(4 20 44 37)(6 22 46 35)' \
@@ -42,10 +42,11 @@ expect_report cube 3191583585 --inverses -t '(8 19 25)(6 17 11)' \
 expect_report S100 556171064 --memory 64M '(1 2)' "$(cycle 100)" -t '(99 100)'
 
 # A listing never moves to the ranked table, so this compares the two tables.
-for memory in 3M 1G; do
-  set -- --memory $memory '(1 2)' "$(cycle 9)" -t '(1 9)(2 8)' -t '(3 5 7)'
-  "$PROGRAM" "$@" | sed -n '/^Size/,$p' > ranked
-  "$PROGRAM" --list "$@" | sed -n '/^Size/,$p' > hashed
+for memory in 200K 3M 1G; do
+  set -- '(1 2)' "$(cycle 9)" -t '(1 9)(2 8)' -t '(3 5 7)'
+  "$PROGRAM" --memory $memory "$@" | sed -n '/^Size/,$p' > ranked
+  count=$(head -n 1 ranked | tr -cd 0-9)
+  "$PROGRAM" --list --memory $((16 * count)) "$@" | sed -n '/^Size/,$p' > hashed
   [ -s ranked ]
   diff hashed ranked
 done

@@ -9,8 +9,13 @@ pub spec fn Search.listed(self, index: Int) -> [Int] {
   }
 }
 
+// How many of those are known to be there.
+pub spec fn Search.listed_count(self) -> Int {
+  if @progress is :out_of_memory { max(@size, @capacity + 1) } else { @size }
+}
+
 proof fn Search.lists_what_is_reachable(self, index: Int) {
-  require 0 <= index < @size + Int(@progress is :out_of_memory)
+  require 0 <= index < @listed_count()
   claim @can_reach(@listed(index))
   claim if @current is :ranked(marked) { marked.blocks.chain.rank_of(@listed(index)) == index }
 
@@ -18,7 +23,7 @@ proof fn Search.lists_what_is_reachable(self, index: Int) {
 }
 
 proof fn Search.lists_each_once(self, earlier: Int, later: Int) {
-  require 0 <= earlier < later < @size + Int(@progress is :out_of_memory)
+  require 0 <= earlier < later < @listed_count()
   claim @listed(earlier) != @listed(later)
 
   @lists_what_is_reachable(earlier)
