@@ -223,6 +223,10 @@ fn Chain.include(edit self, depth: Size, element: Images, budget: Budget) -> Boo
 
   if depth == @links.size { return false }
 
+  // Senders take long to make, so this finds out first if there would be too many.
+  more = @links[depth].orbit_size(element) - @links[depth].senders.size
+  if @sender_count() + more > budget.senders { return false }
+
   spec before = @links[depth]
   @links[depth].generators.push(element)
   newest = @links[depth].generators.size - 1
@@ -294,7 +298,22 @@ fn Chain.include(edit self, depth: Size, element: Images, budget: Budget) -> Boo
 }
 
 fn Chain.exceeds(self, budget: Budget) -> Bool {
-  @size_fixing(0) > budget.elements or @links.sum(link => link.senders.size) > budget.senders
+  @size_fixing(0) > budget.elements or @sender_count() > budget.senders
+}
+
+fn Chain.sender_count(self) -> Int { @links.sum(link => link.senders.size) }
+
+// Returns how many senders the link would come to have, with one more generator.
+fn Link.orbit_size(self, added: [u16]) -> Int {
+  var seen = List.filled(added.size, false), reached: List<u16> = [@point], size = 0
+  while reached.pop() is some(point) {
+    if replace(edit seen[point], true) { continue }
+    size += 1
+    reached.push(added[point])
+    for generator in @generators { reached.push(generator[point]) }
+  }
+
+  size
 }
 
 // Follows a sender with a generator. If that reaches a new point, it becomes a sender too.

@@ -38,3 +38,12 @@ test "a chain stays within its budget" {
   (elements, senders) = each((23, 9), (24, 8))
   expect Chain.of(4, moves, [0, 1, 2], Budget { elements, senders }) is none
 }
+
+test "a chain is only given up early if it would have had too many senders" (seed: u32) {
+  var rng = random.new(seed)
+  moves = List.filled_by(rng.below(3) + 1, _ => narrow(model.shuffled(6, edit rng)))
+  whole = Chain.of(6, moves, [0, 1, 2, 3, 4], plenty) else panic("five points settle the key")
+  budget = Budget { ..plenty, senders: whole.sender_count() }
+  expect Chain.of(6, moves, [0, 1, 2, 3, 4], budget) == whole
+  for link in whole.links { expect link.orbit_size(identity(6)) == link.senders.size }
+}

@@ -16,6 +16,7 @@ import ./turns { Turns }
 part proofs/elements, proofs/numbers
 
 const word_bytes = 8
+const brood_bytes = 8
 const initial_room = 64
 
 // A round has several batches for each core.
@@ -85,6 +86,13 @@ pub fn bytes_per_element(layout: Layout) -> Size {
 
 spec fn table_bytes(layout: Layout, count: Int) -> Int {
   (rows.row_bytes(layout.degree) + 8) * count
+}
+
+// Returns what the table takes. An element that's waiting for its row has at most a brood.
+pub fn Elements.bytes(self) -> Int {
+  word_bytes * @found.layout.words * @found.stored
+    + brood_bytes * (@found.size - @found.stored)
+    + slots.bytes_per_element * @slots.room
 }
 
 // Starts with the identity.
@@ -451,7 +459,6 @@ fn Elements.resize(edit self, room: Capacity) {
   claim @is_sound() and @continues(old self)
 
   @slots = Slots(1, 0, 0)  // This keeps the old and new slots from being in memory together.
-  @found.make_room(room)
   @slots = Slots(room, @found.moves.size, room * (@found.stride + 1))
   @rehash()
 }

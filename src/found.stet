@@ -17,6 +17,10 @@ part proofs/found
 // About this many words of rows are a job for one core.
 const job_words = 1 << 16
 
+// The rows grow in place, by this many words at a time. The runtime gives back freed pages, such as
+// those of a chain that was given up, when a list grows, but not when its spare room is filled.
+const growth_words = 1 << 19
+
 // A number names a permutation that can be worked out from the rows. Below `first_product`, it's
 // the index of a row. From there on it counts products, by parent and then by move, with `stride`
 // numbers for each parent.
@@ -184,12 +188,6 @@ fn Found.should_join(self, first: Litter, second: Litter) -> Bool {
     and (last_parent + 1 - first.first_parent) * @stride <= slots.offset_limit
 }
 
-// The spare room takes no memory until it's written to. The list grows in place, since the runtime
-// may keep the pages of one that's replaced, which could take a third of the limit again.
-pub fn Found.make_room(edit self, room: Size) {
-  @words.reserve_exact(room * @layout.words - @words.size)
-}
-
 // The batch has each of these parents' products that's still to come, unless it's a sure repeat.
 pub spec fn Found.is_batch(self, batch: Litter, start: Int, end: Int) -> Bool {
   batch.first_parent == start
@@ -254,6 +252,7 @@ pub fn Found.store(edit self, count: Size) {
   }
 
   spec parents = @words
+  @words.reserve_exact((stored * width).round_up(growth_words) - @words.size)
   @words.grow_to(stored * width, 0)
   first = @stored
   new_endings = @words.edit_split(first * width, (edit old_rows, edit products) => {

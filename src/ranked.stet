@@ -154,23 +154,31 @@ fn first_part(block_count: Size, size: Size) -> Part {
   Part { starts, members: List.filled(size, Member(0)) }
 }
 
-// Returns the memory for a table, its chain and its census, with room to list `size` elements at
-// once. That's enough to finish if the group has no more, and usually if it has far more. It leaves
-// out scratch space, which is a few megabytes however large the group is.
+// Returns the memory that makes a table worth starting, if a hash table would hold `size` elements.
+// It covers the chain, the census, and listing that many at once, which is usually enough to find
+// far more. It leaves out scratch space, which is a few megabytes however large the group is.
 pub fn memory_for(group: Chain, split: Size, move_count: Size, size: Size) -> Int {
   claim if fixed_bytes(group, split, move_count) returns fixed {
     result >= fixed + 2 * min(group.rank_count(), size)
   }
 
-  block_size = group.size_fixing(split)
-  block_count = group.size_fixing(0) / block_size
-  sheets = 3 * empty_sheet_bytes(block_count) + listing_bytes * min(group.size_fixing(0), size)
+  (order, block_size) = (group.size_fixing(0), group.size_fixing(split))
+  block_count = order / block_size
+  (fixed, sheet) = (fixed_bytes(group, split, move_count), empty_sheet_bytes(block_count))
 
-  // The census begins when the sheets are gone. It writes out the members, and a block has a step
-  // for each of their generators, a relative, and perhaps a family.
+  // The census writes out the members, and a block has a step for each of their generators, a
+  // relative, and perhaps a family.
   member_generators = group.links.get(split)?.generators.size else 0
   census = block_size * images_bytes(group) + block_count * (8 * member_generators + 32)
-  fixed_bytes(group, split, move_count) + max(sheets, census)
+
+  // The hash table would finish too, and may be quicker if the steps are much of the memory. So
+  // this asks for plenty, as if each move had a sheet in both of the last two levels.
+  if order <= size {
+    return fixed + census + max(2 * move_count, 3) * sheet + 2 * listing_bytes * order
+  }
+
+  // The census begins when the sheets are gone.
+  fixed + max(census, 3 * sheet + listing_bytes * size)
 }
 
 // Returns what the marks, the steps and the chain take.

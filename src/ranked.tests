@@ -99,6 +99,14 @@ test "a move's new elements are counted just as they're then marked" (seed: u32)
   }
 }
 
+test "the memory for a whole group is enough, even with one move" {
+  moves = [model.rotation(6, 0, 6)]
+  group = settled_chain(6, moves)
+  tables = Blocks(group, 0)
+  var ranked = Ranked(tables, moves.map(move => narrow(move)), 6, memory_for(group, 0, 1, 6))
+  expect fill(edit ranked)
+}
+
 // The runtime stops work whose lists take more than its limit, spare room and all.
 test "a table and its census stay within their memory" {
   (degree, move_count, capacity, max_block_size) = each(

@@ -22,8 +22,7 @@ part proofs/search
 
 const max_ranked_degree = 4096
 
-// A chain is made beside a hash table that may go on to fill the limit, so it only gets a small
-// share of that.
+// A chain is made beside the hash table, in the memory that's left. The least counts as scratch.
 const min_chain_bytes = 4 << 20
 const max_chain_bytes = 16 << 20
 
@@ -197,7 +196,7 @@ fn Search.blocks_to_move_to(self) -> Blocks? {
   if @layout.degree > max_ranked_degree or @moves.size > ranked.max_moves { return none }
 
   bytes = @memory()
-  chain_bytes = (bytes / 64).clamp(min_chain_bytes, max_chain_bytes)
+  chain_bytes = (bytes - hashed.bytes()).clamp(min_chain_bytes, max_chain_bytes)
   budget = Budget {
     elements: 8 * bytes,
     senders: min(@size / 4, chain_bytes / (4 * @layout.degree)),

@@ -21,6 +21,8 @@ expect_report "the cube's U and R" 3795304014 --inverses \
   -t '(2 5 7)(34 26 18)' -t '(2 34)(5 26)'
 expect_report S11 4082968560 --memory 96M '(1 2)' "$(cycle 11)" \
   -t '(1 11)(2 10)' -t '[11 10 9 8 7 6 5 4 3 2 1]' -t '(11 12)'
+expect_report 'two cycles, whose chain is large' 2652603764 --memory 128M \
+  "$(cycle 600)" "$(cycle 601 1200)" -t '(1 601)'
 
 # x goes to -1/x modulo 307, and 307 stands for infinity.
 negative_reciprocal=$(awk 'BEGIN {

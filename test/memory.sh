@@ -37,6 +37,7 @@ for limit in 64 96; do
 done
 
 expect_within 'a chain that is given up' 64 "$(cycles 2000 2001)"
+expect_within 'a chain that is given up late' 100 "$(cycles 1000 1001 1003 1007)"
 
 # These limits are on both sides of the least that lets the search move to a ranked table.
 for limit in 24 32 40 48; do
