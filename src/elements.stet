@@ -9,6 +9,7 @@ import ./groups { composed }
 import ./jobs
 import ./key { KeyPoints }
 import ./litters { Litter, bits_of, brood_size, lists, rises }
+import ./orders
 import ./rows { Layout, Row }
 import ./slots { Arrival, Arrivals, Clash, Judge, Likeness, Outcome, Slots, Target, all_listed }
 import ./turns { Turns }
@@ -28,18 +29,29 @@ pub type Capacity = slots.Room
 // need, or what the table really takes. A *capacity* is how many fit at the full price.
 pub type Pricing = full | real
 
+// Each rise of the ceiling costs a rehash, so it has to add more than this fraction.
+const min_rise_divisor = 16
+
+// The table holds at most `ceiling` elements. That starts at the capacity, and with real pricing it
+// rises while many elements have no row. From then on it sets `census_price` aside for each
+// element.
+//
 // A round may enter a few more products in the slots than fit in the table, and `first_refused` is
 // the first of those.
 pub type Elements {
   pub readonly found: Found,
   pub readonly key: KeyPoints,
   pub readonly capacity: Capacity,
+  pub readonly pricing: Pricing,
+  ceiling: Capacity,
+  census_price: Size = 0,
   first_refused: Number? = none,
   slots: Slots,
   batches: List<Litter>,
   arrivals: List<Arrivals>,
 }
-  claim @found.size <= @capacity
+  claim @found.size <= @ceiling and @capacity <= @ceiling
+  claim @pricing is :real or @ceiling == @capacity
   claim suits(@key, @found)
 
 // The table is just where the plain search is when some turn begins. The size counts what that has
@@ -52,7 +64,7 @@ pub spec fn Elements.is_sound(self) -> Bool {
   @is_counted()
     and @numbers().has_exactly(@slots.entered, @turn())
     and if @is_full() {
-      @found.size == @capacity and @found.turns.is_new(@turn())
+      @found.size == @ceiling and @found.turns.is_new(@turn())
     } else {
       @numbers().are_before(@slots.entered, @turn())
     }
@@ -88,25 +100,39 @@ spec fn table_bytes(layout: Layout, count: Int) -> Int {
   (rows.row_bytes(layout.degree) + 8) * count
 }
 
-// Returns what the table takes. An element that's waiting for its row has at most a brood.
-pub fn Elements.bytes(self) -> Int {
-  word_bytes * @found.layout.words * @found.stored
-    + brood_bytes * (@found.size - @found.stored)
-    + slots.bytes_per_element * @slots.room
+fn Elements.memory(self) -> Int { @capacity * bytes_per_element(@found.layout) }
+
+pub fn Elements.bytes(self) -> Int { @bytes_with(@found.stored, @slots.room) }
+
+// Returns what the table would take with that many rows, and that much room in the slots. An
+// element that's waiting for its row has at most a brood.
+fn Elements.bytes_with(self, row_count: Size, room: Size) -> Int {
+  word_bytes * @found.layout.words * row_count
+    + brood_bytes * (@found.size - row_count)
+    + slots.bytes_per_element * room
+    + @census_price * @found.size
 }
 
 // Starts with the identity.
-pub fn Elements.new(layout: Layout, moves: [Row], capacity: Capacity) -> Elements {
+pub fn Elements.new(
+  layout: Layout,
+  moves: [Row],
+  capacity: Capacity,
+  pricing: Pricing = :full,
+) -> Elements {
   proved require layout.are_rows(moves)
   claim result.is_sound() and not result.is_full() and result.found.size == 1
   claim result.found.layout == layout
     and result.found.moves == moves
     and result.capacity == capacity
+    and result.pricing == pricing
 
   var elements = Elements {
     found: Found(layout, moves),
     key: KeyPoints(layout, moves),
     capacity,
+    pricing,
+    ceiling: capacity,
     slots: Slots(1, 0, 0),
     batches: List.filled(batches_per_round, Litter {}),
     arrivals: List.filled(batches_per_round, Arrivals()),
@@ -148,15 +174,17 @@ WantedRow is Target {
 }
 
 // Adds the products of the elements that haven't been multiplied yet, and expects about that many
-// to be new. Returns false if a new one doesn't fit.
+// to be new. Returns false if a new one doesn't fit, or the rows that it needs don't.
 pub fn Elements.add_level(edit self, expected: Size) -> Bool {
   proved require @is_sound()
   claim @is_sound() and @continues(old self)
 
-  // A new element is refused only when the table is full.
-  claim result == not @is_full()
-  claim if not result { @found.size == @capacity and @found.turns.is_new(@turn()) }
-  claim if result { @turn() >= old @found.size * @found.stride }
+  // It only stops if the group has more elements than the capacity.
+  claim if not result { @is_full() or @found.size > @capacity }
+  claim if @is_full() { @found.size >= @capacity and @found.turns.is_new(@turn()) }
+  claim if result {
+    not @is_full() and @turn() >= old @found.size * @found.stride
+  }
 
   // The size counts what was added. Found's own claims say that those are stored, and no others
   // change.
@@ -165,10 +193,44 @@ pub fn Elements.add_level(edit self, expected: Size) -> Bool {
   end = @found.size
   while @found.multiplied < end and @first_refused is none {
     @make_room(max(end + expected, @found.size + 1))
+    if @found.size > @capacity and @bytes_with(@rows_after_round(end), @slots.room) > @memory() {
+      return false
+    }
+
     @add_round(end)
+    if @pricing is :real { @raise_ceiling(end) }
   }
 
   @first_refused is none
+}
+
+// Returns the most elements that the next round may ask to have rows.
+fn Elements.rows_after_round(self, level_end: Size) -> Size {
+  round_end = @found.multiplied + @batch_size() * batches_per_round
+  max(@found.stored, min(round_end + @rows_ahead(), level_end))
+}
+
+fn Elements.batch_size(self) -> Size { @found.rows_per_job().ceil_div(max(@found.moves.size, 1)) }
+
+// Rows are made this far ahead of a round, so that each core has some to make.
+fn Elements.rows_ahead(self) -> Size { @found.rows_per_job() * batches_per_round / 4 }
+
+// If an element was refused, this makes room for as many as would fit at the average price so far.
+// The search then goes on from that one.
+fn Elements.raise_ceiling(edit self, level_end: Size) {
+  proved require @is_sound(), @pricing is :real
+  claim @is_sound() and @continues(old self) and @found.size == old @found.size
+
+  refused = @first_refused else return
+  size = @found.size
+  @census_price = orders.census_price(@found.layout, @found.moves, slots.max_room)
+  affordable = size.mul_div(@memory(), @bytes_with(@rows_after_round(level_end), size), :floor)
+    else panic("each element takes some bytes")
+  if affordable <= size + size / min_rise_divisor or size == slots.max_room { return }
+
+  @found.resume_at(refused)
+  (@first_refused, @ceiling) = (none, min(affordable, slots.max_room))
+  @resize(@ceiling)
 }
 
 fn Elements.add_round(edit self, level_end: Size) {
@@ -176,15 +238,13 @@ fn Elements.add_round(edit self, level_end: Size) {
   claim @is_sound() and @continues(old self) and @found.size >= old @found.size
 
   move_count = max(@found.moves.size, 1)
-  batch_size = @found.rows_per_job().ceil_div(move_count)
+  batch_size = @batch_size()
 
   // Even if every product is new, the slots only go a little past their room.
   vacancies = @slots.room + @slots.room / 16 - @found.size
   start = @found.multiplied
   end = min(start + (vacancies / move_count).clamp(1, batch_size * batches_per_round), level_end)
-  if @found.stored < end {
-    @found.store(min(end + @found.rows_per_job() * batches_per_round / 4, level_end))
-  }
+  if @found.stored < end { @found.store(min(end + @rows_ahead(), level_end)) }
 
   round = Round { start, end, batch_size, batches: (end - start).ceil_div(batch_size) }
   clash = round.sift(
@@ -414,7 +474,7 @@ fn Elements.add_batches(edit self, round: Round, stop: Int) -> Bool {
     invariant not @is_full() and @has_added_to(before, min(round.first_turn(before, at), stop))
 
     var litter = @batches[at], first_dropped: Int? = none
-    vacancies = @capacity - @found.size
+    vacancies = @ceiling - @found.size
     if litter.size > vacancies or stop < round.end * @found.stride {
       first_dropped = litter.cut(@found.stride, vacancies, stop)
     }
@@ -450,8 +510,8 @@ fn Elements.make_room(edit self, needed: Size) {
   proved require @is_sound(), not @is_full()
   claim @is_sound() and @continues(old self)
 
-  if needed <= @slots.room or @slots.room == @capacity { return }
-  @resize(if 4 * needed >= @capacity { @capacity } else { min(3 * needed, @capacity / 3) })
+  if needed <= @slots.room or @slots.room == @ceiling { return }
+  @resize(if 4 * needed >= @ceiling { @ceiling } else { min(3 * needed, @ceiling / 3) })
 }
 
 fn Elements.resize(edit self, room: Capacity) {

@@ -79,3 +79,26 @@ test "waiting elements share litters, even if nearly every product is a repeat" 
   elements.found.each_from(0, row => listed.push(row))
   expect listed == PlainSearch(16, generators, 3000).elements.map(element => fixtures.pack(element))
 }
+
+test "with real pricing, the table holds the plain search's first elements, within its memory" (
+  seed: u32,
+) {
+  var rng = random.new(seed)
+  degree = [10, 19, 70, 257][rng.below(4)]
+  moves = model.larger_generators(degree, edit rng)
+  capacity = rng.below(300) + 1
+  var elements = Elements(Layout(degree), moves.map(move => fixtures.pack(move)), capacity, :real)
+  var did_fit = true, last_size = 0
+  while did_fit and elements.found.size > last_size {
+    last_size = elements.found.size
+    did_fit = elements.add_level(rng.below(500))
+    expect elements.bytes() <= elements.memory()
+  }
+
+  var listed = List<Row>()
+  elements.found.each_from(0, row => listed.push(row))
+  expected = PlainSearch(degree, moves, max(elements.found.size, capacity))
+  expect listed == expected.elements.map(element => fixtures.pack(element))
+  expect elements.key.points.map(point => Int(point)) == expected.key_points
+  expect expected.is_complete or not did_fit
+}

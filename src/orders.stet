@@ -2,6 +2,7 @@
 // its cycles. On a few hundred points, that can already be too large for 64 bits.
 import big { Nat }
 import parallel
+import random
 import ./lanes { Lanes }
 import ./rows { Degree, Layout, Row }
 
@@ -11,6 +12,11 @@ const census_parts = 16
 const pending_limit = 64
 
 const recent_log = 12
+
+// About what an element adds to a census and its report, if no other has its order.
+const bytes_per_order = 320
+
+const sample_size = 64
 
 pub data OrderCount { order: Nat, count: Int }
 
@@ -56,6 +62,25 @@ pub fn census(
   var counts = by_order.map((order, count) => OrderCount { order, count })
   counts.sort_with((a, b) => a.order.compare(b.order) < 0)
   counts
+}
+
+// Returns the memory to set aside for each element's part in a census.
+//
+// Orders divide the group's size. So if a sample of them has a common multiple of at most
+// `max_size`, there are probably few, and otherwise the group is sure to be larger than that.
+pub fn census_price(layout: Layout, moves: [Row], max_size: Size) -> Size {
+  proved require layout.are_rows(moves)
+
+  var rng = random.new(0), element = layout.identity(), multiple = Nat.from_u64(1)
+  for _ in 0..sample_size {
+    invariant layout.is_row(element)
+
+    if moves.is_empty() { break }
+    element = layout.product(element, moves[rng.below(moves.size)])
+    multiple = common_multiple(multiple, order_of(layout, element))
+  }
+
+  if multiple.compare(Nat.from_u64(u64(max_size))) > 0 { bytes_per_order } else { 0 }
 }
 
 // A cycle stays among the points that the moves can carry its first point to.
@@ -203,6 +228,10 @@ fn CommonMultiple.include(edit self, length: Int) {
 fn CommonMultiple.value(self) -> Nat {
   small = Nat.from_u64(u64(@small))
   large = @large else return small
-  division = small.div_rem(large.gcd(small)) else panic("a cycle's length is never zero")
-  large.mul(division.quotient)
+  common_multiple(large, small)
+}
+
+fn common_multiple(a: Nat, b: Nat) -> Nat {
+  division = b.div_rem(a.gcd(b)) else panic("an order is never zero")
+  a.mul(division.quotient)
 }

@@ -200,3 +200,11 @@ test "a cycle may be longer than 16 bits can count" {
   expect order_of(Layout(element.size), pack(element)) == nat(6 * 65_537)
   expect finished_search(element.size, [element], 2).census() == tally([nat(1), nat(6 * 65_537)])
 }
+
+test "memory is only set aside for the orders of a group that's too large to finish" (seed: u32) {
+  var rng = random.new(seed)
+  small = model.small_generators(300, edit rng).map(move => pack(move))
+  expect census_price(Layout(300), small, 120) == 0
+  huge = List.filled_by(2, _ => pack(model.shuffled(300, edit rng)))
+  expect census_price(Layout(300), huge, 1 << 32) == bytes_per_order
+}

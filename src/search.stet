@@ -63,7 +63,12 @@ pub type Search {
       and hashed.found.moves == @moves
       and hashed.found.size == @size
       and hashed.capacity == @capacity
-      and hashed.is_full() == (@progress is :out_of_memory)
+      and hashed.pricing == @pricing
+      and (if @progress is :out_of_memory {
+        hashed.is_full() or @size > @capacity
+      } else {
+        not hashed.is_full()
+      })
       and if @progress is :complete { hashed.found.turns.is_over(hashed.turn()) }
   }
 
@@ -142,7 +147,13 @@ pub fn Search.new(
     and result.capacity == capacity
     and result.pricing == pricing
 
-  Search { layout, moves, capacity, pricing, current: :hashed(Elements(layout, moves, capacity)) }
+  Search {
+    layout,
+    moves,
+    capacity,
+    pricing,
+    current: :hashed(Elements(layout, moves, capacity, pricing)),
+  }
 }
 
 // Searches until there's nothing new or no room for it. It first tries to change tables at the
@@ -254,7 +265,7 @@ fn Search.add_level(edit self) {
 
   // If the marks leave little memory for wide levels, the hash table would have counted more.
   if not did_fit and @current is :ranked(_) and size < max(@capacity, @moved_at_size else 0) {
-    @current = :hashed(Elements(@layout, @moves, @capacity))
+    @current = :hashed(Elements(@layout, @moves, @capacity, @pricing))
     (@size, @depth, @width, @last_width) = (1, 0, 1, 1)
     return
   }

@@ -70,7 +70,11 @@ fn check_against_plain(
   expected =
     PlainSearch(degree, moves, if pricing is :full { capacity } else { max(search.size, capacity) })
   expect search.size == expected.elements.size and search.depth == expected.depths.last()
-  expect (search.progress is :complete) == expected.is_complete
+
+  // Past its capacity, a hash table may have found every element, but have no rows to tell that by.
+  may_not_know = search.size > capacity and search.current is :hashed(_)
+  is_complete = search.progress is :complete
+  expect is_complete == expected.is_complete or (may_not_know and expected.is_complete)
   expect search.key_points().map(point => Int(point)) == expected.key_points
   expect search.census() == fixtures.plain_census(expected.elements)
 
@@ -88,7 +92,7 @@ fn check_against_plain(
     if expected.recipe(moves, target) is some(recipe) {
       expect answer == :reached(recipe.map(move => Size(move)))
     } else {
-      expect answer == if expected.is_complete { :unreachable } else { :undecided }
+      expect answer == if is_complete { :unreachable } else { :undecided }
     }
   }
 
@@ -106,6 +110,22 @@ test "a ranked table finishes a group that's far beyond the full price" {
   var rng = random.new(1)
   moves = [model.rotation(70, 0, 2), model.rotation(70, 0, 8)]
   expect check_against_plain(70, moves, 5000, :real, 4096, edit rng).size == 40_320
+}
+
+test "a hash table goes past its capacity while few elements have rows" {
+  var rng = random.new(1)
+  moves = List.filled_by(each(5, 17), _ => model.shuffled(8, edit rng) + model.identity(200)[8..])
+  capacity = each(200, 1000)
+  search = check_against_plain(200, moves, capacity, :real, 50_000, edit rng)
+  expect search.size > capacity and search.progress is :out_of_memory
+}
+
+test "the key may only settle after the capacity is passed" {
+  var rng = random.new(1)
+  moves = List.filled_by(30, _ => model.shuffled(7, edit rng) + model.identity(2000)[7..])
+  expect finished_search(2000, moves, 60).key_points().size < 6
+  search = check_against_plain(2000, moves, 60, :real, 1, edit rng)
+  expect search.key_points().size == 6
 }
 
 // The moves that repeat another add nothing, but their sheets take memory.

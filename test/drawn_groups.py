@@ -97,10 +97,15 @@ def check(seed):
     rng = random.Random(seed)
     moves = draw_moves(rng, ORBIT_LENGTHS[seed % len(ORBIT_LENGTHS)])
     capacity = rng.randrange(35_000, 130_000)  # The slots have two shards from 32,768 on.
-    count = count_in(run(moves, capacity, [], 1))
+    first_report = run(moves, capacity, [], 1)
+    count = count_in(first_report)
     depths, key_points, is_complete = plain_search(moves, max(count, capacity))
     elements = list(depths)
     assert count_in(run(moves, capacity, [], 3, "--list")) == min(len(elements), capacity)
+
+    # Past the full price, memory may run out when all are found, but before the search can tell.
+    if count > capacity and "(lower bound)" in first_report:
+        is_complete = False
     targets = rng.choices(elements, k=5) + [elements[-1]]
     targets += [product(elements[-1], move) for move in moves]
     targets += [bytes(rng.sample(elements[0], len(elements[0]))) for _ in range(3)]

@@ -43,3 +43,44 @@ expect_within 'a chain that is given up late' 100 "$(cycles 1000 1001 1003 1007)
 for limit in 24 32 40 48; do
   expect_within 'a ranked table' $limit '(1 2)' "$(cycles 11)"
 done
+
+# Moves that shuffle that many points, in the same way in each of several copies of them.
+shuffles() {
+  awk -v moves="$1" -v points="$2" -v copies="$3" 'BEGIN {
+    seed = 1
+    for (move = 0; move < moves; move++) {
+      for (at = 1; at <= points; at++) {
+        seed = seed * 16807 % 2147483647
+        other = seed % at + 1
+        image[at] = image[other]
+        image[other] = at
+      }
+      printf "[%d", image[1]
+      for (at = 1; at < points * copies; at++) printf ",%d", at - at % points + image[at % points + 1]
+      print "]"
+    }
+  }'
+}
+
+set -f  # The moves below are split into words, but aren't patterns.
+
+expect_within 'a ranked table that runs out' 200 $(shuffles 3 12 1)
+expect_within 'a hash table past its capacity' 100 $(shuffles 3 22 1)
+expect_within 'a hash table past its capacity, with wide rows' 100 $(shuffles 5 14 70)
+expect_within 'nearly as many orders as elements' 200 $(shuffles 30 1000 1)
+
+# A search that peaks at P with ample memory gives the same report with 2P, and stays within that.
+expect_finish() {
+  name=$1
+  shift
+  STET_CORES=1 env time -f %M -o peak "$PROGRAM" --memory 64G "$@" > ample
+  grep -q '^Size: ' ample
+  expect_within "$name" $((2 * $(cat peak) / 1024)) "$@"
+  cmp ample out || { echo "$name didn't finish in twice its memory"; exit 1; }
+}
+
+expect_finish 'wide levels' $(shuffles 3 11 1)
+expect_finish 'many moves' $(shuffles 100 10 1)
+expect_finish 'narrow levels' "$(cycles 2 3 5 7 11 13 17)"
+expect_finish 'a large chain' "$(cycles 600)" "($(seq -s ' ' 601 1200))"
+expect_finish 'a key that settles past the capacity' $(shuffles 60 9 200)

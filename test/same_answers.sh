@@ -32,7 +32,7 @@ expect_report M24 3582761195 "$(cycle 23)" "$mathieu" \
 expect_report PSL199 292246405 "$(cycle 199)" "$(negative_reciprocal 199)" \
   -t "($(seq -s ' ' 199 -1 1))" -t '(1 2)'
 expect_report PSL307 1135440419 "$(cycle 307)" "$(negative_reciprocal 307)" -t '(1 2)'
-expect_report cube 3191583585 --inverses -t '(8 19 25)(6 17 11)' \
+expect_report cube 425227887 --inverses -t '(8 19 25)(6 17 11)' \
   'U=(1 3 8 6)(2 5 7 4)(9 33 25 17)(10 34 26 18)(11 35 27 19)' \
   'L=(9 11 16 14)(10 13 15 12)(1 17 41 40)(4 20 44 37)(6 22 46 35)' \
   'F=(17 19 24 22)(18 21 23 20)(6 25 43 16)(7 28 42 13)(8 30 41 11)' \

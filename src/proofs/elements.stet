@@ -15,6 +15,7 @@ spec fn Elements.is_counted(self) -> Bool {
 
 pub spec fn Elements.continues(self, earlier: Elements) -> Bool {
   @capacity == earlier.capacity
+    and @pricing == earlier.pricing
     and @found.turns == earlier.found.turns
     and @found.layout == earlier.found.layout
     and @found.moves == earlier.found.moves
@@ -555,7 +556,7 @@ spec fn Elements.has_added_to(self, before: Found, stop: Int) -> Bool {
   @found.continues(before)
     and @found.size >= before.size
     and if @is_full() {
-      @found.size == @capacity
+      @found.size == @ceiling
         and @turn() < stop
         and before.turns.is_new(@turn())
         and @found.size == before.turns.count(@turn())
