@@ -234,9 +234,9 @@ fn Search.restart_ranked(edit self, take chosen: Blocks) {
   proved require chosen.chain.degree == @layout.degree,
     chosen.chain.is_for(@layout.all_unpacked(@moves))
 
-  moves = @move_images()
+  (moves, max_size, memory) = (@move_images(), @max_size(), @memory())
   @current = :hashed(Elements(@layout, [], 1))  // Both tables might not fit in memory together.
-  @current = :ranked(Ranked(chosen, moves, @max_size(), @memory()))
+  @current = :ranked(Ranked(chosen, moves, max_size, memory))
   @moved_at_size = @size
   (@size, @depth, @width, @last_width) = (1, 0, 1, 1)
 }
