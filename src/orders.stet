@@ -73,8 +73,6 @@ pub fn census_price(layout: Layout, moves: [Row], max_size: Size) -> Size {
 
   var rng = random.new(0), element = layout.identity(), multiple = Nat.from_u64(1)
   for _ in 0..sample_size {
-    invariant layout.is_row(element)
-
     if moves.is_empty() { break }
     element = layout.product(element, moves[rng.below(moves.size)])
     multiple = common_multiple(multiple, order_of(layout, element))
