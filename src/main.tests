@@ -129,6 +129,50 @@ test "--list writes out each element, nearest first" with scenarios {
   expect_output("--list '(5 10)' '(10 20)'", output => output.contains(expected))
 }
 
+test "a listing that reaches the limit" with scenarios {
+  expected = """
+    Moves, applied from left to right:
+      a = (1 2)
+      b = (1 2 3 4)
+
+    moves  order  element
+        0      1  ()
+        1      2  (1 2)
+        1      4  (1 2 3 4)
+        2      3  (1 3 4)
+        2      3  (2 3 4)
+        2      2  (1 3)(2 4)
+
+    Size (lower bound): at least 6, since the memory limit was reached
+    Farthest element: at least 2 moves
+    Key points: 1 2
+
+    Repetitions that undo each element, among those found:
+      order  elements
+          1         1
+          2         2
+          3         2
+          4         1
+
+    Shortest recipes:
+      (2 3 4): b a (2 moves)
+      (1 3): unknown, since the memory limit was reached before it was found
+      (4 5): unknown, since the memory limit was reached before it was found
+
+    """
+  expect_output(
+    "-l -m 100 '(1 2)' '(1 2 3 4)' -t '(2 3 4)' -t '(1 3)' -t '(4 5)'",
+    output => output == expected,
+  )
+}
+
+test "only a listing pays the full price" with scenarios {
+  // These move 40 points, so an element's full price is 48 bytes.
+  swaps = List.filled_by(20, at => "'({2 * at + 1} {2 * at + 2})'").join(" ")
+  expect_output("-l -m 4800 {swaps}", output => output.contains("at least 100,"))
+  expect_output("-m 4800 {swaps}", output => output.contains("at least 211,"))
+}
+
 test "a reader that goes away ends the tool with 141" with scenarios {
   scenarios.run(main, autostart: false, () => {
     process = start_command("--list '(1 2)'")
