@@ -16,7 +16,7 @@ None.
 
 ## Other rules
 - The memory limit covers the table. Scratch space comes on top, and may take 20 MB more on two cores, or a few more than that on four. K, M and G are powers of 1,024.
-- The moves and the report come on top of that, with no bound. Moves take about 16 bytes times their count times the count of points, or more if they're few: 40 MB for 1,000 separate swaps, and 70 MB for ten cycles of 18,000 points. A recipe takes 8 to 30 bytes for each of its moves while it's printed.
+- The moves and the report come on top of that, with no bound, though a search only goes past the full price if there seems to be room for its table of orders. Moves take about 16 bytes times their count times the count of points, or more if they're few: 40 MB for 1,000 separate swaps, and 70 MB for ten cycles of 18,000 points. A recipe takes 8 to 30 bytes for each of its moves while it's printed.
 - A group that just fits at the full price has an exact size. With `--list`, a larger one stops at just what fits at that price. Without it, a lower bound may happen to be the whole size, if memory ran out before the search could tell.
 - The table holds at most 4,294,967,295 elements. Reaching that counts as reaching the memory limit.
 - After the limit, even a target that moves a point which no move touches is "unknown".

@@ -30,7 +30,7 @@ Write a permutation as disjoint cycles, `(1 2 3)(4 5)`, or as where the points 1
 | `-t`, `--target PERMUTATION` | Finds a shortest recipe for it. Can be repeated. |
 | `-i`, `--inverses` | Counts undoing a given permutation as one move. |
 | `-l`, `--list` | Writes out every element, nearest first, with its fewest moves and its order. |
-| `-m`, `--memory SIZE` | Limits the table, to 1G by default. Choose less than the machine has free. |
+| `-m`, `--memory SIZE` | Limits the table, to 1G by default. See below for how to choose it. |
 
 If the limit is reached, the size is labeled a lower bound, and a target that wasn't found is `unknown`. A recipe that was found is still a shortest one.
 
@@ -42,27 +42,35 @@ This finds all 3,674,160 positions of the 2×2×2 Rubik's cube, and the quickest
         'R=(25 27 32 30)(3 38 43 19)(8 33 48 24)'
 
 ## Time and memory
-The limit charges each element for the most that it may need. That's 16 bytes if up to 16 points move. Beyond that it's 8 bytes, and about one more for each point, or two past 256 points, or four past 65,536. Most groups really take far less, so all of M24 needs `--memory 8G`, but is found in 0.8 seconds and 390 MB.
+The limit counts what the table really takes, so choose as much as the machine can spare, leaving a few tens of MB for scratch space. A search only takes what it needs. If the size is a lower bound, try a larger limit: a search that peaks at some amount when memory is ample is sure to finish with twice that, and usually with about that much. No limit counts more than 4,294,967,295 elements. A group that never fits runs longer with a larger limit, so give it a small one for a quick look.
+
+An element's *full price* is the most that it may need. That's 16 bytes if up to 16 points move. Beyond that it's 8 bytes, and about one more for each point, or two past 256 points, or four past 65,536. A search always finds as many elements as fit at that price, or the whole group. With `--list` it stops there. Without it, most large groups take only a byte or two for each element.
+
+The limit covers neither the moves nor the recipes, since the program is for a few permutations. Thousands of moves are slow, and take memory beyond the limit: 3,000 separate swaps take 24 seconds, and 10,000 take 3.2 GB.
 
 On four cores with AVX-512, and with the default limit:
 
-| Group | Elements found | Seconds | MB |
-|-|-|-|-|
-| S11, from a swap and a cycle | 39,916,800 | 0.13 | 32 |
-| S10, from swaps of neighbors | 3,628,800 | 0.04 | 11 |
-| M23 | 10,200,960 | 0.03 | 20 |
-| The 2×2×2 cube | 3,674,160 | 0.03 | 14 |
-| PSL(2,199) | 3,940,200 | 0.04 | 11 |
-| M24, to the limit | 33,554,432 | 0.28 | 151 |
-| PSL(2,307), to the limit | 1,720,740 | 0.07 | 16 |
-| The 3×3×3 cube, to the limit | 19,173,961 | 0.4 | 275 |
+| Group | Elements found | Seconds | MB | Least limit that finishes |
+|-|-|-|-|-|
+| S10, from swaps of neighbors | 3,628,800 | 0.05 | 11 | 4M |
+| The 2×2×2 cube | 3,674,160 | 0.04 | 13 | 8M |
+| PSL(2,199) | 3,940,200 | 0.05 | 11 | 6M |
+| M23 | 10,200,960 | 0.04 | 22 | 14M |
+| PSL(2,307) | 14,467,068 | 0.13 | 24 | 17M |
+| S11, from a swap and a cycle | 39,916,800 | 0.16 | 31 | 23M |
+| The 3×3×3 cube's U and R | 73,483,200 | 0.5 | 125 | 117M |
+| M24 | 244,823,040 | 1.0 | 390 | 382M |
+| S12, from a swap and a cycle | 479,001,600 | 1.8 | 262 | 252M |
+| The 3×3×3 cube, to the limit | 52,554,425 | 1.8 | 723 | |
 
-With only AVX2, the last takes 0.9 seconds, and the others are much the same.
+With only AVX2, the last is slower, and the others are much the same.
 
 ## How it works
 A search (src/search.stet) starts in a flat hash table (src/elements.stet and src/slots.stet), which finds an element by its key: where it sends the *key points* (src/key.stet). When keys agree, the whole permutations are compared. If those differ, a point at which they do joins the key, and the table is rehashed. An element is only written out as a row (src/rows.stet) when its turn to be multiplied is near (src/found.stet and src/litters.stet), and products that are sure to be repeats are skipped (src/endings.stet).
 
 In many groups the key soon has all the points that it will ever need. Once that has been shown (src/chain.stet), no two elements can share a key, and it can be hashed perfectly. If there's room, the search then starts again in a table with a few bits for each element (src/ranked.stet), where a product is one lookup (src/blocks.stet), and few elements' orders need measuring (src/conjugates.stet). It doesn't with `--list`, or for a small group.
+
+The hash table is charged for its rows, for 8 bytes of slots for each element that it has room for, and for 8 more for each that has no row yet. Past the full price, a group that's sure not to finish also sets memory aside for its orders, since nearly every element may have another. The ranked table is charged for its marks and lookups, and for listing its last two levels. If it runs out before it has as many elements as fit at the full price, the search goes back to the hash table.
 
 The report is the same from either table, and on any number of cores.
 
@@ -72,7 +80,8 @@ src/groups.stet says what the claims mean by "reachable" and "shortest". The mai
 ### Proved
 These hold for any moves and any limit, from either table:
 - A size that isn't labeled a lower bound is exact: it's the count of different permutations that the moves can make. So none was merged with another, missed or counted twice.
-- The size is labeled a lower bound just when the group has more elements than the limit allows. It's then the most that fit, at the price above.
+- A lower bound is true: the moves can make at least that many permutations.
+- The size is only labeled a lower bound if the group has more elements than fit at the full price, and it's then at least as many as do. A search that's told to pay the full price, as a listing is, finds no more than that.
 - A recipe makes its target, and no shorter recipe does.
 - A target is only called unreachable if the search was complete and no recipe makes it. A target is only `unknown` if the limit was reached, and never if it's in the hash table.
 
@@ -84,7 +93,7 @@ The proofs go down to the packed rows, the slots and the marks. They show that t
 - They start from permutations that have been read, and end at the size's line and at each target's answer. Reading the arguments and spelling out a recipe are only tested. So is the code that hands each argument from one proved step to the next, and that a target with no row is really out of reach.
 - They're about runs that finish. That the program never panics or runs forever is only tested.
 - They take a parallel loop to give what a plain loop would.
-- The memory limit is only proved at the price above. A search is proved to move to the ranked table only if an estimate of that fits too, but whether the estimate is enough is only tested.
+- The memory limit is only proved for a search at the full price. A search is also proved to move to the ranked table only if its marks and steps fit. The rest of what a table is charged is only tested.
 
 ### Checked on every run
 The program panics if one of these fails, so the proofs may take them as given.
@@ -97,7 +106,8 @@ The program panics if one of these fails, so the proofs may take them as given.
 ### Only tested
 - The orders, the farthest element, which points the key gains, and what `--list` prints.
 - Which elements a ranked table has kept when it reaches the limit, and so which targets are then `unknown`.
+- That a search finishes in twice the memory that it peaks at.
 - That the report is the same from either table, and on any number of cores.
-- The process's real memory, which test/memory.sh measures if GNU time is installed.
+- The process's real memory. test/memory.sh measures it, and checks the rule of twice the peak, if GNU time is installed.
 
-The tests compare the program with a slow model, a plain version of the search (src/plain.tests), groups whose figures are known, and a search in Python (test/drawn_groups.py).
+The tests compare the program with a slow model, a plain version of the search (src/plain.tests), groups whose figures are known, and a search in Python (test/drawn_groups.py). Orders are checked by repeating each element, or by prime factors where they're too large for that.

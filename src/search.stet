@@ -5,8 +5,8 @@
 // short.
 //
 // Every search starts in the table of src/elements.stet, where the key gains its points. A large
-// one moves to the far quicker table of src/ranked.stet when it can. No answer depends on whether
-// it does.
+// one moves to the far quicker and smaller table of src/ranked.stet when it can. That decides how
+// far it gets, but no answer about the elements that it finds.
 import ./blocks { Blocks }
 import ./chain { Budget, Chain }
 import ./conjugates
