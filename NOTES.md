@@ -9,15 +9,20 @@ None.
 3. Following a recipe gives its target, and no shorter recipe does.
 4. An element's order is the fewest repetitions that put every point back.
 5. If the memory limit is reached, the count is labeled a lower bound, and no target is called unreachable.
-6. The table stays within the memory limit, also while it grows or changes form.
-7. A search that finishes under an ample limit, with the process peaking at P, gives the same report under any limit of 2P or more.
+6. The table stays within the memory limit, also while it grows or changes form. So do the table and the work on classes together.
+7. A search that finishes under an ample limit, with the process peaking at P, gives the same report under any limit of 2P or more. So does a run that gives classes.
 8. A search that's cut short has counted the nearest elements, and at least as many as fit at the full price that README.md gives. Its farthest element, orders and recipes are true of just those.
 9. The same arguments give the same report every time, on any number of cores.
+10. Two elements are in one class exactly when some element of the group conjugates one into the other. Classes are given exactly or called unknown.
+11. No member of a class takes fewer moves than its nearest member. A conjugating recipe works, and no shorter one does.
+12. `--classes` changes nothing else in the report, not even a lower bound's count.
 
 ## Other rules
-- The memory limit covers the table. Scratch space comes on top, and may take 20 MB more on two cores, or a few more than that on four. K, M and G are powers of 1,024.
-- The moves and the report come on top of that, with no bound, though a search only goes past the full price if there seems to be room for its table of orders. Moves take about 16 bytes times their count times the count of points, or more if they're few: 40 MB for 1,000 separate swaps, and 70 MB for ten cycles of 18,000 points. A recipe takes 8 to 30 bytes for each of its moves while it's printed.
+- The memory limit covers the table, and the work on classes. Scratch space comes on top, and may take 20 MB more on two cores, or a few more than that on four. K, M and G are powers of 1,024.
+- The moves and the report come on top of that, with no bound, though a search only goes past the full price if there seems to be room for its table of orders. Moves take about 16 bytes times their count times the count of points, or more if they're few: 40 MB for 1,000 separate swaps, and 70 MB for ten cycles of 18,000 points. A recipe takes 8 to 30 bytes for each of its moves while it's printed. For a class or a conjugation, that counts against the limit.
 - A group that just fits at the full price has an exact size. With `--list`, a larger one stops at just what fits at that price. Without it, a lower bound may happen to be the whole size, if memory ran out before the search could tell.
+- The classes only get the memory that the finished table leaves. So a group that just fits has an exact size, but unknown classes.
+- The classes and the targets' lines are given together or not at all, so adding a target can make the classes unknown.
 - The table holds at most 4,294,967,295 elements. Reaching that counts as reaching the memory limit.
 - After the limit, even a target that moves a point which no move touches is "unknown".
 - Only adding an element can give the key a point. Looking up a target compares whole rows, and leaves the key alone.
