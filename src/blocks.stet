@@ -9,6 +9,7 @@ import ./groups { composed, permutes, unmoved }
 part proofs/blocks
 
 pub const max_members = 1024
+pub const step_bytes = 8
 
 pub type Member = u16 where it < max_members
 
@@ -205,7 +206,7 @@ pub fn Blocks.element(self, place: Place) -> Images {
   @chain.element(place.block * @size + place.member)
 }
 
-inline fn Blocks.place_of_rank(self, rank: Size) -> Place {
+pub inline fn Blocks.place_of_rank(self, rank: Size) -> Place {
   claim @rank(result) == rank and (rank >= @chain.rank_count() or @has(result))
 
   Place { block: u32(rank / @size), member: u16(rank % @size) }

@@ -505,6 +505,14 @@ fn Elements.separate(edit self, clash: Clash) {
   @rehash()
 }
 
+// Gives back the slots' spare room, and makes each row's index its number.
+pub fn Elements.compact(edit self) {
+  proved require @is_sound(), not @is_full()
+  claim @is_sound() and @continues(old self) and @found.size == old @found.size
+
+  @resize(@found.size)
+}
+
 // The room grows in long steps, since each of them costs a rehash.
 fn Elements.make_room(edit self, needed: Size) {
   proved require @is_sound(), not @is_full()

@@ -30,6 +30,14 @@ pub fn finished_search(degree: Degree, moves: [Images], capacity: Capacity) -> S
   search
 }
 
+// Returns a complete, compacted search. It's in the ranked table if that's asked for and pays.
+pub fn whole_search(degree: Degree, moves: [Images], prefers_ranked: Bool) -> Search {
+  var search = Search(Layout(degree), moves.map(move => pack(move)), 1_000_000, :real)
+  search.run(if prefers_ranked { 2 } else { 1_000_000 })
+  search.compact()
+  search
+}
+
 pub fn narrow(points: [Int]) -> List<u16> { points.map(point => u16(point)) }
 
 // A search that has found the whole group has a settled key.

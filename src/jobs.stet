@@ -13,6 +13,10 @@ pub inline fn each<T: Any>(edit items: [T], run: pure fn(Int, edit T)) {
   if items.size == 1 { run(0, edit items[0]) } else { items.parallel_each(run) }
 }
 
+pub inline fn filled_by<U: Owned>(count: Size, run: pure fn(Int) -> U) -> List<U> {
+  if count == 1 { [run(0)] } else { parallel.filled_by(count, run) }
+}
+
 pub inline fn map_parts<T: Any + Owned, U: Owned>(
   edit items: [T],
   bounds: [Int],

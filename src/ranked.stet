@@ -181,6 +181,11 @@ pub fn memory_for(group: Chain, split: Size, move_count: Size, size: Size) -> In
   fixed + max(census, 3 * sheet + listing_bytes * size)
 }
 
+// Returns what the table leaves of the memory that it was given.
+pub fn Ranked.spare_bytes(self) -> Int {
+  @sheet_memory - @level.sum(sheet => empty_sheet_bytes(@blocks.count) + listed_bytes * sheet.size)
+}
+
 // Returns what the marks, the steps and the chain take.
 fn fixed_bytes(group: Chain, split: Size, move_count: Size) -> Int {
   spec members = chain.count_from(group.links, split)
@@ -263,6 +268,23 @@ pub fn Ranked.first_recipe(self, images: [u16]) -> List<Size>? {
 
   proof @has_come_back(images, start, recipe, place)
   recipe
+}
+
+// Returns the ranks of the elements whose first recipes are the move and then a given element's.
+// `undoings` has a step for each move's inverse.
+pub fn Ranked.extensions(self, undoings: Steps, move: Size, ranks: [u32]) -> List<u32> {
+  // The loops are kept apart so that the processor can overlap many passes of each.
+  places = ranks.map(rank => @blocks.follow(@blocks.place_of_rank(rank), undoings, move))
+  marks = places.map(place => @shape.mark(@marks_of(place.block), place.member))
+  var extended = List<u32>()
+  for at, place in places {
+    rank = place.block * @blocks.size + place.member
+
+    // The identity has a mark, but no first move.
+    if marks[at] == move + 1 and rank != 0 { extended.push(u32(rank)) }
+  }
+
+  extended
 }
 
 // Adds the next level, or as much of it as fits. Returns false if that isn't all of it.

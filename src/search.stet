@@ -33,7 +33,7 @@ const max_levels = 4096
 
 pub type Progress = searching | complete | out_of_memory
 
-type Table = hashed(Elements) | ranked(Ranked)
+pub type Table = hashed(Elements) | ranked(Ranked)
 
 pub type Search {
   pub readonly layout: Layout,
@@ -47,7 +47,7 @@ pub type Search {
   pub readonly moves: List<Row>,
   pub readonly capacity: Capacity,
   pub readonly pricing: Pricing,
-  current: Table,
+  pub readonly current: Table,
   moved_at_size: Size? = none,
 }
   claim @layout.are_rows(@moves)
@@ -187,6 +187,21 @@ pub fn Search.run_and_visit<E>(edit self, visit: fn(Size, [u64]) fails E) {
 
 fn Search.memory(self) -> Int { @capacity * elements.bytes_per_element(@layout) }
 
+// Makes the table of a complete search as small as it can be.
+pub fn Search.compact(edit self) {
+  proved require @progress is :complete
+
+  if edit @current is :hashed(hashed) { hashed.compact() }
+}
+
+// Returns what the table leaves of the memory limit.
+pub fn Search.spare_bytes(self) -> Int {
+  match @current {
+    :hashed(hashed) => @memory() - hashed.bytes()
+    :ranked(marked) => marked.spare_bytes()
+  }
+}
+
 fn Search.max_size(self) -> Capacity {
   if @pricing is :real { slots.max_room } else { @capacity }
 }
@@ -241,13 +256,13 @@ fn Search.restart_ranked(edit self, take chosen: Blocks) {
   (@size, @depth, @width, @last_width) = (1, 0, 1, 1)
 }
 
-fn Search.move_images(self) -> List<chain.Images> {
+pub fn Search.move_images(self) -> List<chain.Images> {
   claim result == @layout.all_unpacked(@moves)
 
   @moves.map(move => images_of(@layout, move))
 }
 
-fn images_of(layout: Layout, row: [u64]) -> chain.Images {
+pub fn images_of(layout: Layout, row: [u64]) -> chain.Images {
   claim result == layout.unpacked(row)
 
   List.filled_by(layout.degree, point => u16(layout.image(row, point)))
