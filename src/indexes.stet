@@ -2,7 +2,7 @@
 //
 // In the hash table, that's the element's place in the listing. In the ranked table, it's the rank
 // of the element's inverse, which is where the element is filed.
-import ./chain
+import ./chain { Chain, KeyImages }
 import ./rows { Layout, Row }
 import ./search { Search }
 
@@ -37,6 +37,26 @@ pub fn Indexes.find(self, row: [u64]) -> Index? {
       Index(try marked.blocks.chain.rank(undo))
     }
   }
+}
+
+// Returns the element that undoes `by`, does the given one, and then does `by`. A conjugate's
+// inverse is the inverse's conjugate, so it doesn't matter which of them is filed.
+pub fn Indexes.conjugate(self, index: Index, by: [u64], undo: [u64]) -> Index {
+  layout = @search.layout
+  match @search.current {
+    :hashed(_) => @find(layout.product(layout.product(undo, @row(index)), by))
+      else panic("the group has its elements' products")
+    :ranked(marked) => Index(conjugate_rank(marked.blocks.chain, layout, index, by, undo))
+  }
+}
+
+// Only the conjugate's key is worked out.
+fn conjugate_rank(group: Chain, layout: Layout, rank: Size, by: [u64], undo: [u64]) -> Size {
+  var key: KeyImages = [0; chain.max_key_points]
+  for at, link in group.links { key[at] = u16(layout.image(undo, link.point)) }
+  group.send(rank, edit key[..group.links.size])
+  for at in 0..group.links.size { key[at] = u16(layout.image(by, key[at])) }
+  group.rank_of_key(key)
 }
 
 pub fn row_of(layout: Layout, images: [u16]) -> Row { layout.pack(images.map(point => Int(point))) }

@@ -104,3 +104,12 @@ pub fn repetitions_to_undo(element: [Int]) -> Int {
 
   count
 }
+
+// Undoes `by`, does the element, and then does `by`.
+pub fn conjugated(element: [Int], by: [Int]) -> Images {
+  product(product(inverse(by), element), by)
+}
+
+pub fn class_of(element: [Int], group: [Images]) -> Set<Images> {
+  Set.of(group.map(by => conjugated(element, by)))
+}
