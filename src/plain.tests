@@ -60,3 +60,18 @@ pub fn PlainSearch.recipe(self, moves: [Images], target: [Int]) -> List<Int>? {
 
   recipe
 }
+
+pub data PlainClass { order: Int, members: Set<Images>, nearest: Images }
+
+// Returns the classes of a complete search by order, then size, and then their nearest members.
+pub fn PlainSearch.classes(self) -> List<PlainClass> {
+  var classes = List<PlainClass>(), classed = Set<Images>()
+  for nearest in @elements {
+    if classed.has(nearest) { continue }
+    members = model.class_of(nearest, @elements)
+    classed.add_all(members)
+    classes.push(PlainClass { order: model.repetitions_to_undo(nearest), members, nearest })
+  }
+
+  classes.sorted_by(class => (class.order, class.members.size))
+}

@@ -1,0 +1,92 @@
+// Sorts the elements of a group into their conjugacy classes.
+//
+// It goes through them in the listing's order. Each one that's in no class yet is the nearest
+// member of a new one.
+import ./allowance { Allowance, OutOfMemory }
+import ./gatherers { Gatherer }
+import ./indexes { Index, Indexes }
+import ./jobs
+import ./orders
+import ./search { Search }
+import ./tours { Tour }
+
+// About what a kind takes, apart from its nearest members.
+const kind_bytes = 256
+
+// A nearest member takes 4 bytes, in a list that leaves smaller copies behind as it grows.
+const nearest_bytes = 12
+
+// The most that a move of a recipe takes while it's printed.
+const recipe_move_bytes = 32
+
+const orders_per_job = 256
+
+// The `count` classes that have the same order and size. It has the nearest members of the first
+// few, in the listing's order.
+pub data Kind { order: Size, size: Size, count: Size = 0, nearest: List<Index> = [] }
+
+// The kinds go by order, and then by size.
+pub data Classes { kinds: List<Kind> }
+
+// Keeps at most `max_rows` nearest members of each kind. Returns none if the search or this work
+// reaches the memory limit.
+pub fn find(search: Search, max_rows: Size) -> Classes? {
+  if search.progress is not :complete { return none }
+  var allowance = Allowance(search.spare_bytes())
+  work_out(Indexes(search), max_rows, edit allowance) catch OutOfMemory(_) { return none }
+}
+
+fn work_out(group: Indexes, max_rows: Size, edit allowance: Allowance) -> Classes {
+  allowance.charge(recipe_move_bytes * group.search.depth)
+  var tour = Tour(group, edit allowance), gatherer = Gatherer(group, edit allowance)
+  var kinds = Map<(Size, Size), Kind>(), remaining = group.search.size
+  while remaining > 0 {
+    var found = List<Class>()
+    for nearest in tour.next(group, edit allowance) {
+      if gatherer.gathered.has(nearest) { continue }
+      gatherer.gather(nearest, edit allowance)
+      size = gatherer.members.items.size
+      if group.search.size % size != 0 { panic("a class's size divides the group's") }
+      found.push(Class { nearest, size })
+      remaining -= size
+    }
+
+    for at, order in orders_of(group, found) {
+      tally(edit kinds, found[at], order, max_rows, edit allowance)
+    }
+  }
+
+  var sorted = List<Kind>()
+  for _, kind in take kinds { sorted.push(kind) }
+  sorted.sort_by(kind => (kind.order, kind.size))
+  Classes { kinds: sorted }
+}
+
+pub data Class { nearest: Index, size: Size }
+
+fn orders_of(group: Indexes, classes: [Class]) -> List<Size> {
+  parts = jobs.filled_by(classes.size.ceil_div(orders_per_job), job => {
+    classes.chunk_up_to(job, orders_per_job).map(class => {
+      order = orders.order_of(group.search.layout, group.row(class.nearest))
+      Size(order.to_u64() else panic("an order divides the group's size"))
+    })
+  })
+
+  parts.flat_map(part => part)
+}
+
+fn tally(
+  edit kinds: Map<(Size, Size), Kind>,
+  class: Class,
+  order: Size,
+  max_rows: Size,
+  edit allowance: Allowance,
+) {
+  edit kind = kinds.get_or_insert((order, class.size), Kind { order, size: class.size })
+  if kind.count == 0 { allowance.charge(kind_bytes) }
+  kind.count += 1
+  if kind.nearest.size < max_rows {
+    allowance.charge(nearest_bytes)
+    kind.nearest.push(class.nearest)
+  }
+}

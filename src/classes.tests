@@ -1,0 +1,56 @@
+import random
+import ./elements
+import ./fixtures { Width, pack, unpack, whole_search }
+import ./model { Images }
+import ./plain { PlainSearch }
+import ./rows { Layout }
+
+// Returns whether the search ended in the ranked table.
+fn check_classes(degree: Size, moves: [Images], prefers_ranked: Bool, max_rows: Size) -> Bool {
+  search = whole_search(degree, moves, prefers_ranked)
+  group = Indexes(search)
+  classes = find(search, max_rows) else panic("memory is ample")
+  expected = PlainSearch(degree, moves, 1_000_000).classes()
+  alike = expected.chunks_by(class => (class.order, class.members.size))
+  expect classes.kinds.size == alike.size
+  for at, kind in classes.kinds {
+    expect kind.order == alike[at][0].order and kind.size == alike[at][0].members.size
+    expect kind.count == alike[at].size
+    expect kind.nearest.map(index => unpack(search.layout, group.row(index)))
+      == alike[at].first_items(max_rows).map(class => class.nearest)
+  }
+
+  search.current is :ranked(_)
+}
+
+test "a small group has the plain classes" (width: Width, seed: u32, prefers_ranked: Bool) {
+  var rng = random.new(seed)
+  moves = model.small_generators(width.degree, edit rng)
+  _ = check_classes(width.degree, moves, prefers_ranked, [1, 2, 200][rng.below(3)])
+}
+
+// It has 1,728 elements, and many of its 120 classes have the same order and size.
+const product_moves: List<Images> = [
+  model.product(model.rotation(14, 0, 4), model.rotation(14, 11, 14)),
+  model.product(model.rotation(14, 0, 2), model.rotation(14, 4, 7)),
+  model.product(model.rotation(14, 5, 8), model.rotation(14, 8, 10)),
+]
+
+test "so does a product of groups, in either table" {
+  prefers_ranked = each(false, true)
+  expect check_classes(14, product_moves, prefers_ranked, each(2, 200)) == prefers_ranked
+}
+
+test "under any limit, the classes are exact or unknown, and more memory never loses them" {
+  moves = [model.rotation(5, 0, 2), model.rotation(5, 0, 5)]
+  ample = find(whole_search(5, moves, false), 200)
+  answers = List.filled_by(400, extra => {
+    var search = fixtures.finished_search(5, moves, extra + 1)
+    if search.progress is :complete { search.compact() }
+    find(search, 200)
+  })
+
+  // The table alone takes the capacity of 120.
+  least = answers.find_where(answer => answer is not none) else panic("400 is enough")
+  expect least + 1 > 120 and answers[least..].all(answer => answer == ample)
+}
