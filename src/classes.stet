@@ -28,6 +28,8 @@ pub data Kind { order: Size, size: Size, count: Size = 0, nearest: List<Index> =
 // The kinds go by order, and then by size.
 pub data Classes { kinds: List<Kind> }
 
+pub fn Classes.count(self) -> Int { @kinds.sum(kind => kind.count) }
+
 // Keeps at most `max_rows` nearest members of each kind. Returns none if the search or this work
 // reaches the memory limit.
 pub fn find(search: Search, max_rows: Size) -> Classes? {

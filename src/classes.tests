@@ -1,9 +1,7 @@
 import random
-import ./elements
 import ./fixtures { Width, pack, unpack, whole_search }
 import ./model { Images }
 import ./plain { PlainSearch }
-import ./rows { Layout }
 
 // Returns whether the search ended in the ranked table.
 fn check_classes(degree: Size, moves: [Images], prefers_ranked: Bool, max_rows: Size) -> Bool {

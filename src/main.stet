@@ -3,7 +3,9 @@ import cli
 import io
 import settings
 import system
+import ./classes
 import ./elements { Pricing }
+import ./indexes { Indexes }
 import ./moves { BadArgument, Moves }
 import ./recipes
 import ./report
@@ -18,7 +20,10 @@ data Options {
   targets: List<Text>,  // find a shortest recipe for this
   inverses: Bool,       // count undoing a given permutation as one move
   list: Bool,           // write out every element, with its fewest moves and its order
-  memory: Text = "1G",  // the most that the table may take, such as 500M or 8G
+  // show the conjugacy classes, the center and the class equation,
+  // and how each target is a conjugate of its class's nearest member
+  classes: Bool,
+  memory: Text = "1G",  // the most that the table and the classes may take, such as 500M or 8G
 }
 
 type Arguments = List<Text> where it.size > 0
@@ -28,6 +33,7 @@ Options is cli.Cli {
   targets as "-t --target PERMUTATION",
   inverses as "-i --inverses",
   list as "-l --list",
+  classes as "-c --classes",
   memory as "-m --memory SIZE"
 }
 
@@ -64,6 +70,17 @@ fn explore(options: Options) {
     }
 
     print("\n{report.summary(given, search)}\n{report.order_table(search)}")
+
+    if options.classes {
+      if search.progress is :complete { search.compact() }
+      max_rows = if options.list { search.size } else { report.max_class_rows }
+      if classes.find(search, max_rows) is some(found) {
+        print("\n{report.class_summary(found)}")
+        report.print_class_table(given, Indexes(search), found, max_rows, line => print(line))
+      } else {
+        print("\n{report.unknown_classes}")
+      }
+    }
 
     if not targets.is_empty() { print("\nShortest recipes:\n") }
     for target in targets {

@@ -327,3 +327,163 @@ test "the listing, key and recipes are in the user's own points and moves" (
     }
   })
 }
+
+test "the quaternions' classes come after a listing" with scenarios {
+  expected = """
+    Moves, applied from left to right:
+      i = (1 2 3 4)(5 6 7 8)
+      j = (1 5 3 7)(2 8 4 6)
+
+    moves  order  element
+        0      1  ()
+        1      4  (1 2 3 4)(5 6 7 8)
+        1      4  (1 5 3 7)(2 8 4 6)
+        2      2  (1 3)(2 4)(5 7)(6 8)
+        2      4  (1 8 3 6)(2 7 4 5)
+        2      4  (1 6 3 8)(2 5 4 7)
+        3      4  (1 4 3 2)(5 8 7 6)
+        3      4  (1 7 3 5)(2 6 4 8)
+
+    Size: 8
+    Farthest element: 3 moves
+    Key points: 1
+
+    Repetitions that undo each element:
+      order  elements
+          1         1
+          2         1
+          4         6
+
+    Conjugacy classes: 5
+    Center: 2 elements
+    Class equation: 8 = 2*1 + 3*2
+      order  elements  nearest member
+          1         1  (): do nothing (0 moves)
+          2         1  (1 3)(2 4)(5 7)(6 8): i^2 (2 moves)
+          4         2  (1 2 3 4)(5 6 7 8): i (1 move)
+          4         2  (1 5 3 7)(2 8 4 6): j (1 move)
+          4         2  (1 8 3 6)(2 7 4 5): i j (2 moves)
+
+    """
+  expect_output("-c -l 'i=(1 2 3 4)(5 6 7 8)' 'j=(1 5 3 7)(2 8 4 6)'", output => output == expected)
+}
+
+test "a listing that reaches the limit has unknown classes" with scenarios {
+  expected = """
+    Moves, applied from left to right:
+      a = (1 2)
+      b = (1 2 3 4)
+
+    moves  order  element
+        0      1  ()
+        1      2  (1 2)
+        1      4  (1 2 3 4)
+        2      3  (1 3 4)
+        2      3  (2 3 4)
+        2      2  (1 3)(2 4)
+
+    Size (lower bound): at least 6, since the memory limit was reached
+    Farthest element: at least 2 moves
+    Key points: 1 2
+
+    Repetitions that undo each element, among those found:
+      order  elements
+          1         1
+          2         2
+          3         2
+          4         1
+
+    Conjugacy classes: unknown, since the memory limit was reached
+
+    Shortest recipes:
+      (2 3 4): b a (2 moves)
+      (1 3): unknown, since the memory limit was reached before it was found
+
+    """
+  expect_output(
+    "-c -l -m 100 '(1 2)' '(1 2 3 4)' -t '(2 3 4)' -t '(1 3)'",
+    output => output == expected,
+  )
+}
+
+test "so does a search that reaches it" with scenarios {
+  expected = """
+    Moves, applied from left to right:
+      a = (1 2)
+      b = (1 2 3 4 5 6 7 8 9 10 11 12 13 14 15 16)
+
+    Size (lower bound): at least 65,536, since the memory limit was reached
+    Farthest element: at least 21 moves
+    Key points: 1 2 15 14 12 13 10 9 11 7 6 4 5 8 3
+
+    Repetitions that undo each element, among those found:
+      order  elements
+          1         1
+          2     1,783
+          3       134
+          4       954
+          5        26
+          6     3,280
+          8     3,401
+         10     5,137
+         11     4,004
+         12     6,798
+         13     1,298
+         14     1,269
+         15       417
+         16    17,669
+         20        50
+         21       274
+         24       152
+         26        97
+         30     6,234
+         36       432
+         39     1,922
+         42       588
+         55     3,446
+         56        72
+         60       152
+         63     4,266
+         66       124
+         70        54
+         90       148
+        120       570
+        140       784
+
+    Conjugacy classes: unknown, since the memory limit was reached
+
+    Shortest recipes:
+      (2 3): b^15 a b (17 moves)
+      (1 9): unknown, since the memory limit was reached before it was found
+
+    """
+  expect_output(
+    "-c -m 1M '(1 2)' '(1 2 3 4 5 6 7 8 9 10 11 12 13 14 15 16)' -t '(2 3)' -t '(1 9)'",
+    output => output == expected,
+  )
+}
+
+test "a group that just fits has no room for its classes" with scenarios {
+  expect_output("-c -m 384 '(1 2)' '(1 2 3 4)' -t '(1 2)'", output => {
+    output.contains("Size: 24\n")
+      and output.ends_with("\n\n{report.unknown_classes}\nShortest recipes:\n  (1 2): a (1 move)\n")
+  })
+}
+
+// Each element of a cyclic group is alone in its class.
+test "only a listing shows more than 200 classes" with scenarios {
+  (flag, size, rows, last_words) = each(
+    ("", 200, 200, "a^199 (199 moves)"),
+    ("", 201, 200, "  and 1 more class"),
+    ("", 1260, 200, "  and 1,060 more classes"),
+    ("--list", 201, 201, "a^200 (200 moves)"),
+  )
+  cycle = as_cycles(model.identity(size), model.rotation(size, 0, size))
+  count = size.with_commas()
+  expect_output("-c {flag} '{cycle}'", output => {
+    output.contains("classes: {count}\nCenter: {count} elements\n")
+      and output.contains("Class equation: {count} = {count}*1\n")
+      and output.lines().count(line => line.contains("): ")) == rows
+      and output.ends_with("{last_words}\n")
+  })
+}

@@ -1,4 +1,6 @@
 // The words that the command prints.
+import ./classes { Classes }
+import ./indexes { Index, Indexes }
 import ./moves { Moves }
 import ./orders
 import ./recipes { Answer, Recipe }
@@ -64,6 +66,61 @@ pub fn order_table(search: Search) -> Text {
   }
 
   text
+}
+
+pub const max_class_rows = 200
+
+pub const unknown_classes = "Conjugacy classes: unknown, since the memory limit was reached\n"
+
+pub fn class_summary(found: Classes) -> Text {
+  var counts = Map<Size, Int>()
+  for kind in found.kinds { counts.get_or_insert(kind.size, 0) += kind.count }
+  terms = counts.keys().sorted().map(size => {
+    times = if counts[size] == 1 { "" } else { "{counts[size].with_commas()}*" }
+    "{times}{size.with_commas()}"
+  })
+
+  // An element commutes with all others exactly when it's alone in its class.
+  center = counts.get(1) else panic("the identity is alone in its class")
+  total = found.kinds.sum(kind => kind.count * kind.size)
+  "Conjugacy classes: {found.count().with_commas()}\n"
+    + "Center: {center.with_noun("element", "elements")}\n"
+    + "Class equation: {total.with_commas()} = {terms.join(" + ")}\n"
+}
+
+// Prints a line at a time, since a listing may have millions of classes.
+pub fn print_class_table<E>(
+  moves: Moves,
+  group: Indexes,
+  found: Classes,
+  max_rows: Size,
+  print: fn(Str) fails E,
+) {
+  var lines: List<(Text, Text, [Index])> = [], row_count = 0
+  var order_width = "order".size, size_width = "elements".size
+  for kind in found.kinds {
+    if row_count == max_rows { break }
+    (order, size) = ("{kind.order}", kind.size.with_commas())
+    (order_width, size_width) = (max(order_width, order.size), max(size_width, size.size))
+    shown = kind.nearest.first_items(max_rows - row_count)
+    row_count += shown.size
+    lines.push((order, size, shown))
+  }
+
+  print("  {"order".pad_start(order_width)}  {"elements".pad_start(size_width)}  nearest member\n")
+  for (order, size, shown) in lines {
+    for nearest in shown {
+      row = group.row(nearest)
+      recipe = answer_text(moves, recipes.answer(group.search, row))
+      print("  {order.pad_start(order_width)}  {size.pad_start(size_width)}  ")
+      print("{moves.numbering.cycles_text(row)}: {recipe}\n")
+    }
+  }
+
+  hidden = found.count() - row_count
+  if hidden > 0 {
+    print("  and {hidden.with_noun("more class", "more classes")}\n")
+  }
 }
 
 pub fn answer_text(moves: Moves, answer: Answer) -> Text {
