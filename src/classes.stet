@@ -2,11 +2,13 @@
 //
 // It goes through them in the listing's order. Each one that's in no class yet is the nearest
 // member of a new one.
+import parallel
 import ./allowance { Allowance, OutOfMemory }
 import ./gatherers { Gatherer }
 import ./indexes { Index, Indexes }
 import ./jobs
 import ./orders
+import ./rows { Row }
 import ./search { Search }
 import ./tours { Tour }
 
@@ -25,23 +27,30 @@ const orders_per_job = 256
 // few, in the listing's order.
 pub data Kind { order: Size, size: Size, count: Size = 0, nearest: List<Index> = [] }
 
-// The kinds go by order, and then by size.
-pub data Classes { kinds: List<Kind> }
+pub data Class { nearest: Index, size: Size }
+
+// `by` is the first element that conjugates the class's nearest member into some target.
+pub data Conjugation { class: Class, by: Index }
+
+// The kinds go by order, and then by size. A target that's unreachable has no conjugation.
+pub data Classes { kinds: List<Kind>, targets: List<Conjugation?> = [] }
 
 pub fn Classes.count(self) -> Int { @kinds.sum(kind => kind.count) }
 
 // Keeps at most `max_rows` nearest members of each kind. Returns none if the search or this work
 // reaches the memory limit.
-pub fn find(search: Search, max_rows: Size) -> Classes? {
+pub fn find(search: Search, targets: [Row?], max_rows: Size) -> Classes? {
   if search.progress is not :complete { return none }
   var allowance = Allowance(search.spare_bytes())
-  work_out(Indexes(search), max_rows, edit allowance) catch OutOfMemory(_) { return none }
+  work_out(Indexes(search), targets, max_rows, edit allowance) catch OutOfMemory(_) { return none }
 }
 
-fn work_out(group: Indexes, max_rows: Size, edit allowance: Allowance) -> Classes {
+fn work_out(group: Indexes, targets: [Row?], max_rows: Size, edit allowance: Allowance) -> Classes {
   allowance.charge(recipe_move_bytes * group.search.depth)
   var tour = Tour(group, edit allowance), gatherer = Gatherer(group, edit allowance)
   var kinds = Map<(Size, Size), Kind>(), remaining = group.search.size
+  wanted = targets.map(target => group.find(try target))
+  var target_classes: List<Class?> = List.filled(targets.size, none)
   while remaining > 0 {
     var found = List<Class>()
     for nearest in tour.next(group, edit allowance) {
@@ -51,6 +60,11 @@ fn work_out(group: Indexes, max_rows: Size, edit allowance: Allowance) -> Classe
       if group.search.size % size != 0 { panic("a class's size divides the group's") }
       found.push(Class { nearest, size })
       remaining -= size
+      for at, edit class in target_classes {
+        if class is none and wanted[at] is some(index) and gatherer.gathered.has(index) {
+          class = Class { nearest, size }
+        }
+      }
     }
 
     for at, order in orders_of(group, found) {
@@ -61,10 +75,45 @@ fn work_out(group: Indexes, max_rows: Size, edit allowance: Allowance) -> Classe
   var sorted = List<Kind>()
   for _, kind in take kinds { sorted.push(kind) }
   sorted.sort_by(kind => (kind.order, kind.size))
-  Classes { kinds: sorted }
+  var conjugations = List<Conjugation?>()
+  for at, target in targets {
+    conjugations.push(
+      if target is some(row) and target_classes[at] is some(class) {
+        Conjugation {
+          class,
+          by: first_conjugator(group, class.nearest, row, edit tour, edit allowance),
+        }
+      } else {
+        none
+      }
+    )
+  }
+
+  Classes { kinds: sorted, targets: conjugations }
 }
 
-pub data Class { nearest: Index, size: Size }
+// The target has to be in the nearest member's class.
+fn first_conjugator(
+  group: Indexes,
+  nearest: Index,
+  target: Row,
+  edit tour: Tour,
+  edit allowance: Allowance,
+) -> Index {
+  (layout, from) = (group.search.layout, group.row(nearest))
+  tour.restart()
+  loop {
+    batch = tour.next(group, edit allowance)
+    at = parallel.find_where(batch, index => group.turns_into(index, from, target)) else continue
+    first = batch[at]
+    by = group.row(first)
+    if layout.product(from, by) != layout.product(by, target) {
+      panic("elements with the same key are equal")
+    }
+
+    return first
+  }
+}
 
 fn orders_of(group: Indexes, classes: [Class]) -> List<Size> {
   parts = jobs.filled_by(classes.size.ceil_div(orders_per_job), job => {

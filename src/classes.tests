@@ -7,8 +7,24 @@ import ./plain { PlainSearch }
 fn check_classes(degree: Size, moves: [Images], prefers_ranked: Bool, max_rows: Size) -> Bool {
   search = whole_search(degree, moves, prefers_ranked)
   group = Indexes(search)
-  classes = find(search, max_rows) else panic("memory is ample")
-  expected = PlainSearch(degree, moves, 1_000_000).classes()
+  plain = PlainSearch(degree, moves, 1_000_000)
+  expected = plain.classes()
+  var rng = random.new(0), targets = List.filled_by(3, _ => model.shuffled(degree, edit rng))
+  for _ in 0..10 { targets.push(plain.elements[rng.below(search.size)]) }
+  classes =
+    find(search, targets.map(target => some(pack(target))), max_rows) else panic("memory is ample")
+
+  for at, target in targets {
+    conjugation = classes.targets[at]
+    expect (conjugation is none) == (plain.find(target) is none)
+    some(Conjugation { class, by }) = conjugation else continue
+    own = expected.first_where(other => other.members.has(target)) else panic("it has a class")
+    expect class.size == own.members.size
+    expect unpack(search.layout, group.row(class.nearest)) == own.nearest
+    expect plain.elements.first_where(first => model.conjugated(own.nearest, first) == target)
+      == unpack(search.layout, group.row(by))
+  }
+
   alike = expected.chunks_by(class => (class.order, class.members.size))
   expect classes.kinds.size == alike.size
   for at, kind in classes.kinds {
@@ -41,11 +57,12 @@ test "so does a product of groups, in either table" {
 
 test "under any limit, the classes are exact or unknown, and more memory never loses them" {
   moves = [model.rotation(5, 0, 2), model.rotation(5, 0, 5)]
-  ample = find(whole_search(5, moves, false), 200)
+  targets: List<Row?> = [pack(model.rotation(5, 2, 5))]
+  ample = find(whole_search(5, moves, false), targets, 200)
   answers = List.filled_by(400, extra => {
     var search = fixtures.finished_search(5, moves, extra + 1)
     if search.progress is :complete { search.compact() }
-    find(search, 200)
+    find(search, targets, 200)
   })
 
   // The table alone takes the capacity of 120.

@@ -59,4 +59,23 @@ fn conjugate_rank(group: Chain, layout: Layout, rank: Size, by: [u64], undo: [u6
   group.rank_of_key(key)
 }
 
+// Returns whether `from` conjugated by the element is `to`. Both have to be in the group, so that
+// it's enough to compare keys.
+pub fn Indexes.turns_into(self, index: Index, from: [u64], to: [u64]) -> Bool {
+  layout = @search.layout
+  match @search.current {
+    :hashed(hashed) => hashed.key.points.all(point => {
+      by = hashed.found.row(index)
+      layout.image(by, layout.image(from, point)) == layout.image(to, layout.image(by, point))
+    })
+
+    // What's filed is the inverse, which has to turn `to` into `from`.
+    :ranked(marked) => marked.blocks.chain.links.all(link => {
+      var points = [u16(layout.image(to, link.point)), link.point]
+      marked.blocks.chain.send(index, edit points)
+      points[0] == layout.image(from, points[1])
+    })
+  }
+}
+
 pub fn row_of(layout: Layout, images: [u16]) -> Row { layout.pack(images.map(point => Int(point))) }

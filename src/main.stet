@@ -3,7 +3,7 @@ import cli
 import io
 import settings
 import system
-import ./classes
+import ./classes { Classes }
 import ./elements { Pricing }
 import ./indexes { Indexes }
 import ./moves { BadArgument, Moves }
@@ -71,12 +71,14 @@ fn explore(options: Options) {
 
     print("\n{report.summary(given, search)}\n{report.order_table(search)}")
 
+    var found: Classes? = none
     if options.classes {
-      if search.progress is :complete { search.compact() }
       max_rows = if options.list { search.size } else { report.max_class_rows }
-      if classes.find(search, max_rows) is some(found) {
-        print("\n{report.class_summary(found)}")
-        report.print_class_table(given, Indexes(search), found, max_rows, line => print(line))
+      if search.progress is :complete { search.compact() }
+      found = classes.find(search, targets.map(target => given.numbering.pack(target)), max_rows)
+      if found is some(known) {
+        print("\n{report.class_summary(known)}")
+        report.print_class_table(given, Indexes(search), known, max_rows, line => print(line))
       } else {
         print("\n{report.unknown_classes}")
       }
@@ -86,6 +88,14 @@ fn explore(options: Options) {
     for target in targets {
       answer = recipes.answer(search, given.numbering.pack(target))
       print("  {target.cycles_text()}: {report.answer_text(given, answer)}\n")
+    }
+
+    if found is some(known) and not targets.is_empty() {
+      print("\nClasses of the targets:\n")
+      for at, target in targets {
+        conjugation = report.conjugation_text(given, Indexes(search), known.targets[at])
+        print("  {target.cycles_text()}: {conjugation}\n")
+      }
     }
   })
 }

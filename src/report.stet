@@ -1,5 +1,5 @@
 // The words that the command prints.
-import ./classes { Classes }
+import ./classes { Classes, Conjugation }
 import ./indexes { Index, Indexes }
 import ./moves { Moves }
 import ./orders
@@ -121,6 +121,15 @@ pub fn print_class_table<E>(
   if hidden > 0 {
     print("  and {hidden.with_noun("more class", "more classes")}\n")
   }
+}
+
+pub fn conjugation_text(moves: Moves, group: Indexes, conjugation: Conjugation?) -> Text {
+  some(Conjugation { class, by }) = conjugation else return "unreachable"
+  start = "in a class of {class.size.with_commas()}, as"
+  row = group.row(by)
+  if row == group.search.layout.identity() { return "{start} its nearest member" }
+  recipe = answer_text(moves, recipes.answer(group.search, row))
+  "{start} {moves.numbering.cycles_text(group.row(class.nearest))} conjugated by {recipe}"
 }
 
 pub fn answer_text(moves: Moves, answer: Answer) -> Text {

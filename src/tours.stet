@@ -31,6 +31,13 @@ pub fn Tour.new(group: Indexes, edit allowance: Allowance) -> Tour {
   Tour { undoings: marked.blocks.steps(inverses) }
 }
 
+// Goes back to the identity, and keeps the memory that's been paid for.
+pub fn Tour.restart(edit self) {
+  @sources.clear()
+  @level.clear()
+  (@count, @move, @source) = (0, 0, 0)
+}
+
 // Returns the next few elements. There have to be some left.
 pub fn Tour.next(edit self, group: Indexes, edit allowance: Allowance) -> List<Index> {
   require @count < group.search.size
