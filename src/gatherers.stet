@@ -1,15 +1,13 @@
 // Gathers the members of a conjugacy class, by conjugating each one by each of some generators.
 import bitset { BitSet }
 import ./allowance { Allowance, PaidList }
+import ./conjugators { Conjugator }
 import ./indexes { Index, Indexes }
 import ./jobs
-import ./rows { Row }
 
 // These count conjugations.
 const batch_size = 1 << 16
 const job_size = 1 << 10
-
-type Conjugator { row: Row, undo: Row }
 
 // `gathered` has the members of every class so far, and `members` those of the last.
 pub type Gatherer {
@@ -20,20 +18,11 @@ pub type Gatherer {
 }
 
 pub fn Gatherer.new(group: Indexes, edit allowance: Allowance) -> Gatherer {
-  layout = group.search.layout
-  generators = group.search.moves
-
-  // A generator that commutes with the others changes nothing.
-  conjugators = generators
-    .filter(
-      row => generators.any(other => layout.product(row, other) != layout.product(other, row))
-    )
-    .map(row => Conjugator { row, undo: layout.inverse(row) })
-
+  chosen = conjugators.choose(group)
   words = group.search.size.ceil_div(64)
-  allowance.charge(8 * words + 16 * layout.words * conjugators.size)
+  allowance.charge(8 * words + 16 * group.search.layout.words * chosen.size)
   gathered = BitSet.of_words(List.filled(words, u64(0)))
-  Gatherer { group, conjugators, gathered, members: PaidList() }
+  Gatherer { group, conjugators: chosen, gathered, members: PaidList() }
 }
 
 // Gathers the class of an element that's in none of those so far.

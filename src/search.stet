@@ -20,10 +20,10 @@ import ./turns
 
 part proofs/search
 
-const max_ranked_degree = 4096
+pub const max_ranked_degree = 4096
 
 // A chain is made beside the hash table, in the memory that's left. The least counts as scratch.
-const min_chain_bytes = 4 << 20
+pub const min_chain_bytes = 4 << 20
 const max_chain_bytes = 16 << 20
 
 // A ranked table visits every block at each level, and follows a recipe to compare two elements. So
