@@ -18,8 +18,8 @@ const kind_bytes = 256
 // A nearest member takes 4 bytes, in a list that leaves smaller copies behind as it grows.
 const nearest_bytes = 12
 
-// The most that a move of a recipe takes while it's printed.
-const recipe_move_bytes = 32
+// While a recipe is worked out, each of its moves is in a list, and may be a run too.
+const recipe_move_bytes = 16
 
 const orders_per_job = 256
 

@@ -29,7 +29,7 @@ pub fn answer(search: Search, target: Row?) -> Answer {
   }
 
   if target is some(row) and search.position(row) is some(position) {
-    recipe = shortest_recipe(search, row, position)
+    (recipe, _) = shortest_recipe(search, row, position, Map())
     if follow(search.layout, search.moves, recipe) != row { panic("a recipe missed its target") }
     return :reached(recipe)
   }
@@ -37,22 +37,92 @@ pub fn answer(search: Search, target: Row?) -> Answer {
   if search.progress is :complete { :unreachable } else { :undecided }
 }
 
+// The same move, some times in a row.
+pub data Run { move: u32, times: u32 }
+
+pub fn runs_of(recipe: [Size]) -> List<Run> {
+  var runs = List<Run>()
+  for move in recipe { add_run(edit runs, Run { move: u32(move), times: 1 }) }
+  runs
+}
+
+fn add_run(edit runs: List<Run>, run: Run) {
+  if runs.last()?.move == run.move {
+    runs[runs.size - 1].times += run.times
+  } else {
+    runs.push(run)
+  }
+}
+
+// A recipe is only worth keeping if it took this many steps to find.
+const min_kept_steps = 32
+
+// What's kept counts as scratch space.
+const max_kept_bytes = 2 << 20
+const entry_bytes = 128
+
+// Gives the recipes that `answer` does, for many elements of a complete search. If the group is
+// deep, those are long and have the same ends, so it keeps some to finish the later ones with.
+pub type Cookbook { search: read Search, kept: Map<Row, List<Run>> = Map(), kept_bytes: Size = 0 }
+
+pub fn Cookbook.new(search: Search) -> Cookbook { Cookbook { search } }
+
+// The target has to be in the group.
+pub fn Cookbook.runs_for(edit self, target: Row) -> List<Run> {
+  layout = @search.layout
+  position = @search.position(target) else panic("a complete search has every element")
+  (start, rest) = shortest_recipe(@search, target, position, @kept)
+  if layout.product(follow(layout, @search.moves, start), rest) != target {
+    panic("a recipe missed its target")
+  }
+
+  var runs = runs_of(start)
+  if @kept.get(rest) is some(end) {
+    for run in end { add_run(edit runs, run) }
+  }
+
+  bytes = entry_bytes + 8 * (target.size + runs.size)
+  if start.size >= min_kept_steps and @kept_bytes + bytes <= max_kept_bytes {
+    @kept[target] = runs
+    @kept_bytes += bytes
+  }
+
+  runs
+}
+
+// Returns the start of a recipe, and what that leaves to be made: the identity, or else an element
+// that's `known`.
+//
 // Each possible first move leaves some element still to be made. The table is in order of depth, so
 // the earliest of those is one move closer to the identity. That holds after the memory limit too,
 // since only the deepest level can be incomplete.
-fn shortest_recipe(search: Search, target: Row, target_position: Position) -> Recipe {
+fn shortest_recipe(
+  search: Search,
+  target: Row,
+  target_position: Position,
+  known: Map<Row, List<Run>>,
+) -> (Recipe, Row) {
   spec degree = search.layout.degree
   spec element = search.layout.unpacked(target)
   proved require search.layout.is_row(target), search.is_at(element, target_position.0)
+  claim search.layout.is_row(result.1)
+    and (result.1 == search.layout.identity() or known.has(result.1))
   claim every other: AnyRecipe {
-    if makes(degree, search.generators(), other.moves, element) { other.moves.size >= result.size }
+    if makes(degree, search.generators(), other.moves, element) {
+      is_within(
+        degree,
+        search.generators(),
+        search.layout.unpacked(result.1),
+        other.moves.size - result.0.size,
+      )
+    }
   }
 
   layout = search.layout
   inverses = search.moves.map(move => layout.inverse(move))
   identity = layout.identity()
   var recipe: Recipe = [], remaining = target, position = target_position.0
-  while remaining != identity {
+  while remaining != identity and not known.has(remaining) {
     invariant layout.is_row(remaining) and search.is_at(layout.unpacked(remaining), position)
 
     // No move has been wasted: what remains can be made in time to tie with any other recipe.
@@ -97,7 +167,7 @@ fn shortest_recipe(search: Search, target: Row, target_position: Position) -> Re
     (remaining, position) = (step.rest, step.position.0)
   }
 
-  recipe
+  (recipe, remaining)
 }
 
 // A first move, and what it leaves to be made.

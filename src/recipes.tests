@@ -31,3 +31,27 @@ test "a target outside the group is unreachable only if the whole group fit" {
     expect answer(finished_search(3, [turn], 2), outsider) == :undecided
   }
 }
+
+test "a cookbook gives the same recipes in a deep group, whichever it has kept" (seed: u32) {
+  var rng = random.new(seed)
+  turn = model.product(model.rotation(23, 0, 11), model.rotation(23, 11, 23))
+  flip = List.filled_by(23, point => if point < 11 { 10 - point } else { 33 - point })
+  choices: List<List<model.Images>> = [
+    [turn],
+    [turn, model.inverse(turn)],
+    [turn, flip],
+    [flip, model.product(turn, flip)],
+  ]
+  moves = choices[rng.below(choices.size)]
+  search = finished_search(23, moves, 1000)
+  var cookbook = Cookbook(search), targets = model.distances(23, moves).keys()
+  rng.shuffle(edit targets)
+  for target in targets[..60] + targets[..5] {
+    runs = cookbook.runs_for(pack(target))
+    expect answer(search, pack(target))
+      == :reached(runs.flat_map(run => List.filled(run.times, Size(run.move))))
+    expect runs.chunks_by(run => run.move).size == runs.size
+  }
+
+  expect not cookbook.kept.is_empty()
+}

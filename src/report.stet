@@ -3,7 +3,7 @@ import ./classes { Classes, Conjugation }
 import ./indexes { Index, Indexes }
 import ./moves { Moves }
 import ./orders
-import ./recipes { Answer, Recipe }
+import ./recipes { Answer, Cookbook, Run }
 import ./search { Search }
 
 pub fn moves_text(moves: Moves) -> Text {
@@ -108,10 +108,11 @@ pub fn print_class_table<E>(
   }
 
   print("  {"order".pad_start(order_width)}  {"elements".pad_start(size_width)}  nearest member\n")
+  var cookbook = Cookbook(group.search)
   for (order, size, shown) in lines {
     for nearest in shown {
       row = group.row(nearest)
-      recipe = answer_text(moves, recipes.answer(group.search, row))
+      recipe = recipe_text(moves, cookbook.runs_for(row))
       print("  {order.pad_start(order_width)}  {size.pad_start(size_width)}  ")
       print("{moves.numbering.cycles_text(row)}: {recipe}\n")
     }
@@ -136,18 +137,15 @@ pub fn answer_text(moves: Moves, answer: Answer) -> Text {
   claim (result == "unreachable") == (answer is :unreachable)
 
   match answer {
-    :reached(recipe) => "{recipe_text(moves, recipe)} ({recipe.size.with_noun("move", "moves")})"
+    :reached(recipe) => recipe_text(moves, recipes.runs_of(recipe))
     :unreachable => "unreachable"
     :undecided => "unknown, since the memory limit was reached before it was found"
   }
 }
 
-fn recipe_text(moves: Moves, recipe: Recipe) -> Text {
-  var text = ""
-  for run in recipe.chunks_by(move => move) {
-    if not text.is_empty() { text.push(' ') }
-    text.add(moves.power_text(run[0], run.size))
-  }
-
-  if text.is_empty() { "do nothing" } else { text }
+fn recipe_text(moves: Moves, runs: [Run]) -> Text {
+  var text = if runs.is_empty() { "do nothing " } else { "" }
+  for run in runs { text.add("{moves.power_text(run.move, run.times)} ") }
+  text.add("({runs.sum(run => Int(run.times)).with_noun("move", "moves")})")
+  text
 }
