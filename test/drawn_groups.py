@@ -13,6 +13,7 @@ import sys
 from collections import Counter
 
 ORBIT_LENGTHS = [[8], [9], [8, 3], [7, 4], [6, 5], [5, 5, 3], [4, 4, 4, 3], [12], [20, 20], [70]]
+CLASS_ORBIT_LENGTHS = [[8], [7, 4], [6, 5], [5, 5, 3], [4, 4, 4, 3], [3, 3, 3, 3, 3, 3]]
 
 
 def product(first, second):
@@ -65,6 +66,26 @@ def order(element):
             length += 1
         lengths.append(length)
     return math.lcm(*lengths)
+
+
+def inverse(element):
+    return bytes(sorted(range(len(element)), key=element.__getitem__))
+
+
+def plain_classes(moves, elements):
+    """Returns each class's members, starting with its nearest."""
+    classes, classed, inverses = [], set(), {move: inverse(move) for move in moves}
+    for nearest in elements:
+        if nearest in classed:
+            continue
+        members = [nearest]
+        classed.add(nearest)
+        for member in members:
+            new = {product(product(inverses[move], member), move) for move in moves} - classed
+            classed |= new
+            members += new
+        classes.append(members)
+    return sorted(classes, key=lambda members: (order(members[0]), len(members)))
 
 
 def follow(moves, recipe):
@@ -133,9 +154,36 @@ def check(seed):
             assert answer.startswith("unreachable" if is_complete else "unknown"), line
 
 
+def check_classes(seed):
+    rng = random.Random(seed)
+    moves = draw_moves(rng, CLASS_ORBIT_LENGTHS[seed % len(CLASS_ORBIT_LENGTHS)])
+    depths, _, _ = plain_search(moves, None)
+    classes = plain_classes(moves, depths)
+    targets = rng.choices(list(depths), k=3)
+    report = run(moves, 10**7, targets, 1, "--classes")
+    for cores in (2, 3, 8):
+        assert run(moves, 10**7, targets, cores, "--classes") == report, f"{cores} cores differ"
+
+    _, _, _, section, _, conjugations = (part.splitlines() for part in report.split("\n\n"))
+    assert section[0] == f"Conjugacy classes: {len(classes):,}", report
+    assert len(section) == 4 + min(len(classes), 201), report
+    for members, line in zip(classes[:200], section[4:]):
+        nearest, (figures, recipe) = members[0], line.split(": ")
+        assert figures.split()[:2] == [str(order(nearest)), f"{len(members):,}"], line
+        assert follow(moves, recipe.partition(" (")[0]) == (nearest, depths[nearest]), line
+    assert len(conjugations) == len(targets) + 1, report
+    for target, line in zip(targets, conjugations[1:]):
+        members = next(members for members in classes if target in members)
+        by = next(by for by in depths if product(members[0], by) == product(by, target))
+        assert f": in a class of {len(members):,}, as " in line, line
+        assert follow(moves, line.partition(" by ")[2].partition(" (")[0]) == (by, depths[by]), line
+
+
 first_seed, count = map(int, sys.argv[1:] or (0, 20))
 for seed in range(first_seed, first_seed + count):
     try:
         check(seed)
+        if seed % 3 == 0:  # These take longer.
+            check_classes(seed // 3)
     except AssertionError as error:
         raise AssertionError(f"seed {seed}") from error

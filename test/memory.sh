@@ -84,3 +84,27 @@ expect_finish 'many moves' $(shuffles 100 10 1)
 expect_finish 'narrow levels' "$(cycles 2 3 5 7 11 13 17)"
 expect_finish 'a large chain' "$(cycles 600)" "($(seq -s ' ' 601 1200))"
 expect_finish 'a key that settles past the capacity' $(shuffles 60 9 200)
+
+# The same goes for a run that gives classes.
+expect_classes() {
+  name=$1
+  shift
+  expect_finish "$name" --classes "$@"
+  grep -q '^Center: ' out
+}
+
+swaps() { for point in $(seq 1 "$2" "$1"); do echo "($point,$((point + 1)))"; done; }
+
+expect_classes 'a few classes' '(1 2)' '(1 2 3 4)' -t '(2 3)'
+expect_classes 'large classes' $(shuffles 3 10 1) -t '(1 5 3 8 2 7 9 4 10 6)'
+expect_classes 'many classes' $(swaps 41 2)
+expect_classes 'classes with long recipes' "$(cycles 2 3 5 7 11 13 17)"
+expect_classes 'classes after a listing' --list $(swaps 8 1) -t '(1 5 3 8 2 7 9 4 6)'
+
+# The table fits each of these limits. The farthest class needs its widest levels listed again.
+all_swaps=$(for a in $(seq 9); do for b in $(seq $((a + 1)) 10); do echo "($a,$b)"; done; done)
+for limit in 42 48; do
+  expect_within 'classes that fill the limit' $limit --classes $all_swaps '(11 12)'
+  grep -q '^Size: ' out
+  [ "$(grep -c '^Conjugacy classes: unknown' out)" -eq $((limit == 42)) ]
+done
