@@ -8,7 +8,7 @@ import ./gatherers { Gatherer }
 import ./indexes { Index, Indexes }
 import ./jobs
 import ./orders
-import ./rows { Row }
+import ./rows { Layout, Row }
 import ./search { Search }
 import ./tours { Tour }
 
@@ -37,23 +37,37 @@ pub data Classes { kinds: List<Kind>, targets: List<Conjugation?> = [] }
 
 pub fn Classes.count(self) -> Int { @kinds.sum(kind => kind.count) }
 
+spec fn are_rows(layout: Layout, targets: [Row?]) -> Bool {
+  every target in targets {
+    if target is some(row) { layout.is_row(row) }
+  }
+}
+
 // Keeps at most `max_rows` nearest members of each kind. Returns none if the search or this work
 // reaches the memory limit.
 pub fn find(search: Search, targets: [Row?], max_rows: Size) -> Classes? {
+  proved require are_rows(search.layout, targets)
+
   if search.progress is not :complete { return none }
   var allowance = Allowance(search.spare_bytes())
   work_out(Indexes(search), targets, max_rows, edit allowance) catch OutOfMemory(_) { return none }
 }
 
 fn work_out(group: Indexes, targets: [Row?], max_rows: Size, edit allowance: Allowance) -> Classes {
+  proved require are_rows(group.search.layout, targets)
+
   allowance.charge(recipe_move_bytes * group.search.depth)
   var tour = Tour(group, edit allowance), gatherer = Gatherer(group, edit allowance)
   var kinds = Map<(Size, Size), Kind>(), remaining = group.search.size
   wanted = targets.map(target => group.find(try target))
   var target_classes: List<Class?> = List.filled(targets.size, none)
   while remaining > 0 {
+    invariant gatherer.has_whole_classes()
+
     var found = List<Class>()
     for nearest in tour.next(group, edit allowance) {
+      invariant gatherer.has_whole_classes()
+
       if gatherer.gathered.has(nearest) { continue }
       gatherer.gather(nearest, edit allowance)
       size = gatherer.members.items.size
@@ -100,6 +114,8 @@ fn first_conjugator(
   edit tour: Tour,
   edit allowance: Allowance,
 ) -> Index {
+  proved require group.search.layout.is_row(target)
+
   (layout, from) = (group.search.layout, group.row(nearest))
   tour.restart()
   loop {

@@ -1,7 +1,7 @@
 // What the claims mean by a permutation, a recipe and "reachable". None of this is compiled.
 //
 // A permutation is a list, whose item p is where point p goes.
-part proofs/groups
+part proofs/conjugacy, proofs/groups
 
 pub spec fn unmoved(degree: Int) -> [Int] {
   claim result.size == max(degree, 0)
@@ -79,6 +79,27 @@ pub spec fn is_within(degree: Int, moves: [List<Int>], element: [Int], distance:
 pub spec fn is_shortest(degree: Int, moves: [List<Int>], recipe: [Int], element: [Int]) -> Bool {
   makes(degree, moves, recipe, element) and every other: AnyRecipe {
     if makes(degree, moves, other.moves, element) { other.moves.size >= recipe.size }
+  }
+}
+
+// Undoes `by`, does the element, and then does `by`.
+pub spec fn conjugated(element: [Int], by: [Int]) -> [Int] {
+  opaque
+
+  claim result.size == by.size
+
+  composed(composed(inverse_of(by), element), by)
+}
+
+// This lets `any` and `every` range over permutations of any degree.
+pub spec data AnyElement { images: List<Int> }
+
+// Some element of the group conjugates a into b.
+pub spec fn are_conjugate(degree: Int, moves: [List<Int>], a: [Int], b: [Int]) -> Bool {
+  opaque
+
+  any by: AnyElement {
+    is_reachable(degree, moves, by.images) and conjugated(a, by.images) == b
   }
 }
 

@@ -69,6 +69,8 @@ pub fn Cookbook.new(search: Search) -> Cookbook { Cookbook { search } }
 
 // The target has to be in the group.
 pub fn Cookbook.runs_for(edit self, target: Row) -> List<Run> {
+  proved require @search.layout.is_row(target)
+
   layout = @search.layout
   position = @search.position(target) else panic("a complete search has every element")
   (start, rest) = shortest_recipe(@search, target, position, @kept)

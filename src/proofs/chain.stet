@@ -464,6 +464,18 @@ pub proof fn product_has_a_rank(chain: Chain, rank: Int, second: [Int]) {
   each_element_has_a_rank(chain, product)
 }
 
+pub proof fn key_points_are_points(chain: Chain) {
+  require chain.is_finished()
+  claim every link in chain.links { link.point < chain.degree }
+}
+
+// The generators make the same group as the moves.
+pub proof fn has_its_generators(chain: Chain, moves: [List<Int>]) {
+  require chain.is_for(moves)
+  claim all_permute(chain.degree, generators_at(chain.links, 0))
+  claim groups.generate_alike(chain.degree, moves, generators_at(chain.links, 0))
+}
+
 // The first `split` digits of its rank are 0.
 pub spec fn Chain.is_low(self, split: Int, element: [Int]) -> Bool {
   is_reachable(@degree, generators_at(@links, split), element)
