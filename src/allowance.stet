@@ -23,6 +23,10 @@ const growth_divisor = 8
 pub type PaidList { pub readonly items: List<u32> = [], room: Size = 0 }
   claim @items.size <= @room
 
+pub spec fn lists(items: [u32], wanted: Int) -> Bool {
+  any item in items { item == wanted }
+}
+
 pub fn PaidList.new() -> PaidList { PaidList {} }
 
 pub inline fn PaidList.push(edit self, item: u32, edit allowance: Allowance) {

@@ -3,14 +3,17 @@
 // It goes through them in the listing's order. Each one that's in no class yet is the nearest
 // member of a new one.
 import parallel
-import ./allowance { Allowance, OutOfMemory }
+import ./allowance { Allowance, OutOfMemory, lists }
 import ./gatherers { Gatherer }
+import ./groups { conjugated }
 import ./indexes { Index, Indexes }
 import ./jobs
 import ./orders
 import ./rows { Layout, Row }
 import ./search { Search }
 import ./tours { Tour }
+
+part proofs/classes
 
 // About what a kind takes, apart from its nearest members.
 const kind_bytes = 256
@@ -37,12 +40,6 @@ pub data Classes { kinds: List<Kind>, targets: List<Conjugation?> = [] }
 
 pub fn Classes.count(self) -> Int { @kinds.sum(kind => kind.count) }
 
-spec fn are_rows(layout: Layout, targets: [Row?]) -> Bool {
-  every target in targets {
-    if target is some(row) { layout.is_row(row) }
-  }
-}
-
 // Keeps at most `max_rows` nearest members of each kind. Returns none if the search or this work
 // reaches the memory limit.
 pub fn find(search: Search, targets: [Row?], max_rows: Size) -> Classes? {
@@ -53,8 +50,45 @@ pub fn find(search: Search, targets: [Row?], max_rows: Size) -> Classes? {
   work_out(Indexes(search), targets, max_rows, edit allowance) catch OutOfMemory(_) { return none }
 }
 
+// No member of its class takes fewer moves.
+spec fn is_nearest(group: Indexes, index: Int) -> Bool {
+  opaque
+
+  every other: Int {
+    not (group.share_a_class(index, other) and group.is_nearer(other, index))
+  }
+}
+
+// It conjugates `from` into the target, and no element that takes fewer moves does.
+spec fn is_nearest_conjugator(group: Indexes, by: Int, from: Int, target: [Int]) -> Bool {
+  conjugated(group.element(from), group.element(by)) == target and every other: Int {
+    if group.is_nearer(other, by) {
+      conjugated(group.element(from), group.element(other)) != target
+    }
+  }
+}
+
+// A target has no conjugation only if it's unreachable.
+spec fn is_for(group: Indexes, conjugation: Conjugation?, target: Row?) -> Bool {
+  opaque
+
+  row = target else return conjugation is none
+  element = group.search.layout.unpacked(row)
+  known = conjugation else return not group.search.can_reach(element)
+  is_nearest(group, known.class.nearest)
+    and is_nearest_conjugator(group, known.by, known.class.nearest, element)
+}
+
 fn work_out(group: Indexes, targets: [Row?], max_rows: Size, edit allowance: Allowance) -> Classes {
   proved require are_rows(group.search.layout, targets)
+  claim if succeeds {
+    every kind in result.kinds { has_nearest(group, kind) }
+  }
+
+  claim if succeeds {
+    result.targets.size == targets.size
+      and every at, conjugation in result.targets { is_for(group, conjugation, targets[at]) }
+  }
 
   allowance.charge(recipe_move_bytes * group.search.depth)
   var tour = Tour(group, edit allowance), gatherer = Gatherer(group, edit allowance)
@@ -62,48 +96,107 @@ fn work_out(group: Indexes, targets: [Row?], max_rows: Size, edit allowance: All
   wanted = targets.map(target => group.find(try target))
   var target_classes: List<Class?> = List.filled(targets.size, none)
   while remaining > 0 {
-    invariant gatherer.has_whole_classes()
-
-    var found = List<Class>()
-    for nearest in tour.next(group, edit allowance) {
-      invariant gatherer.has_whole_classes()
-
-      if gatherer.gathered.has(nearest) { continue }
-      gatherer.gather(nearest, edit allowance)
-      size = gatherer.members.items.size
-      if group.search.size % size != 0 { panic("a class's size divides the group's") }
-      found.push(Class { nearest, size })
-      remaining -= size
-      for at, edit class in target_classes {
-        if class is none and wanted[at] is some(index) and gatherer.gathered.has(index) {
-          class = Class { nearest, size }
-        }
-      }
+    invariant identical(gatherer.group, group) and gatherer.has_whole_classes()
+    invariant tour.is_through(group) and every index: Int {
+      if tour.has_given(group, index) { gatherer.gathered.has(index) }
     }
 
+    invariant target_classes.size == targets.size and are_nearest(group, target_classes)
+    invariant every _, kind in kinds { has_nearest(group, kind) }
+
+    batch = tour.next(group, edit allowance)
+    found = new_classes(batch, wanted, edit target_classes, edit gatherer, edit allowance)
+    remaining -= found.sum(class => class.size)
     for at, order in orders_of(group, found) {
-      tally(edit kinds, found[at], order, max_rows, edit allowance)
+      invariant every _, kind in kinds { has_nearest(group, kind) }
+
+      edit kind = kinds.get_or_insert((order, found[at].size), Kind { order, size: found[at].size })
+      kind.add(found[at].nearest, max_rows, edit allowance)
     }
   }
 
   var sorted = List<Kind>()
   for _, kind in take kinds { sorted.push(kind) }
   sorted.sort_by(kind => (kind.order, kind.size))
+
   var conjugations = List<Conjugation?>()
   for at, target in targets {
-    conjugations.push(
-      if target is some(row) and target_classes[at] is some(class) {
-        Conjugation {
-          class,
-          by: first_conjugator(group, class.nearest, row, edit tour, edit allowance),
-        }
-      } else {
-        none
-      }
-    )
+    invariant tour.is_through(group) and conjugations.size == at
+    invariant every done, conjugation in conjugations { is_for(group, conjugation, targets[done]) }
+
+    if target is some(row) and wanted[at] is not none {
+      class = target_classes[at] else panic("every element is in a class")
+      by = first_conjugator(group, class.nearest, row, edit tour, edit allowance)
+      conjugations.push(Conjugation { class, by })
+    } else {
+      conjugations.push(none)
+    }
   }
 
   Classes { kinds: sorted, targets: conjugations }
+}
+
+// Gathers the classes that the batch is the first to meet, and notes which have `wanted` elements.
+fn new_classes(
+  batch: [Index],
+  wanted: [Index?],
+  edit target_classes: [Class?],
+  edit gatherer: Gatherer,
+  edit allowance: Allowance,
+) -> List<Class> {
+  spec group = old gatherer.group
+  spec before = old gatherer.gathered
+  proved require gatherer.has_whole_classes(), are_nearest(group, target_classes)
+  proved require every at, index in batch {
+    every other: Int {
+      if group.is_nearer(other, index) { gatherer.gathered.has(other) or lists(batch[..at], other) }
+    }
+  }
+
+  claim if succeeds {
+    identical(gatherer.group, group) and gatherer.has_whole_classes() and every index: Int {
+      if before.has(index) or lists(batch, index) { gatherer.gathered.has(index) }
+    }
+  }
+
+  claim if succeeds {
+    are_nearest(group, target_classes)
+      and every class in result { is_nearest(group, class.nearest) }
+  }
+
+  var found = List<Class>()
+  for turn, nearest in batch {
+    invariant identical(gatherer.group, group) and gatherer.has_whole_classes()
+    invariant every index: Int {
+      if before.has(index) or lists(batch[..turn], index) { gatherer.gathered.has(index) }
+    }
+
+    invariant are_nearest(group, target_classes)
+    invariant every class in found { is_nearest(group, class.nearest) }
+
+    proof one_more_is_listed(batch, turn)
+    if gatherer.gathered.has(nearest) { continue }
+    prove every other: Int {
+      if group.share_a_class(nearest, other) { not gatherer.gathered.has(other) }
+    } by {
+      group.classes_are_shared_back(nearest, other)
+    }
+
+    prove is_nearest(group, nearest)
+    gatherer.gather(nearest, edit allowance)
+    class = Class { nearest, size: gatherer.members.items.size }
+    if gatherer.group.search.size % class.size != 0 { panic("a class's size divides the group's") }
+    found.push(class)
+    for at, target in wanted {
+      invariant are_nearest(group, target_classes)
+
+      if target_classes[at] is none and target is some(index) and gatherer.gathered.has(index) {
+        target_classes[at] = class
+      }
+    }
+  }
+
+  found
 }
 
 // The target has to be in the nearest member's class.
@@ -114,20 +207,38 @@ fn first_conjugator(
   edit tour: Tour,
   edit allowance: Allowance,
 ) -> Index {
-  proved require group.search.layout.is_row(target)
+  spec element = group.search.layout.unpacked(target)
+  proved require group.search.layout.is_row(target), tour.is_through(group)
+  claim if succeeds {
+    tour.is_through(group) and is_nearest_conjugator(group, result, nearest, element)
+  }
 
   (layout, from) = (group.search.layout, group.row(nearest))
   tour.restart()
   loop {
+    invariant tour.is_through(group) and every index: Int {
+      if tour.has_given(group, index) and group.has(index) {
+        conjugated(group.element(nearest), group.element(index)) != element
+      }
+    }
+
     batch = tour.next(group, edit allowance)
-    at = parallel.find_where(batch, index => group.turns_into(index, from, target)) else continue
-    first = batch[at]
-    by = group.row(first)
-    if layout.product(from, by) != layout.product(by, target) {
+    outcomes = parallel.map(batch, index => group.turns_into(index, from, target))
+    prove every turn, index in batch {
+      outcomes[turn]
+        or not group.has(index)
+        or conjugated(group.element(nearest), group.element(index)) != element
+    }
+
+    at = outcomes.find(true) else continue
+    by = group.row(batch[at])
+    undo = layout.inverse(by)
+    proof groups.only_one_inverse(layout.degree, layout.unpacked(by), layout.unpacked(undo))
+    if layout.product(layout.product(undo, from), by) != target {
       panic("elements with the same key are equal")
     }
 
-    return first
+    return batch[at]
   }
 }
 
@@ -142,18 +253,11 @@ fn orders_of(group: Indexes, classes: [Class]) -> List<Size> {
   parts.flat_map(part => part)
 }
 
-fn tally(
-  edit kinds: Map<(Size, Size), Kind>,
-  class: Class,
-  order: Size,
-  max_rows: Size,
-  edit allowance: Allowance,
-) {
-  edit kind = kinds.get_or_insert((order, class.size), Kind { order, size: class.size })
-  if kind.count == 0 { allowance.charge(kind_bytes) }
-  kind.count += 1
-  if kind.nearest.size < max_rows {
+fn Kind.add(edit self, nearest: Index, max_rows: Size, edit allowance: Allowance) {
+  if @count == 0 { allowance.charge(kind_bytes) }
+  @count += 1
+  if @nearest.size < max_rows {
     allowance.charge(nearest_bytes)
-    kind.nearest.push(class.nearest)
+    @nearest.push(nearest)
   }
 }

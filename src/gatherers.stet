@@ -1,10 +1,10 @@
 // Gathers the members of a conjugacy class, by conjugating each one by each of some generators.
 import bitset { BitSet }
 import parallel
-import ./allowance { Allowance, PaidList }
+import ./allowance { Allowance, PaidList, lists }
 import ./conjugators
 import ./groups
-import ./indexes { Conjugator, Index, Indexes, lists }
+import ./indexes { Conjugator, Index, Indexes }
 
 part proofs/gatherers
 

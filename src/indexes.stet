@@ -2,6 +2,7 @@
 //
 // In the hash table, that's the element's place in the listing. In the ranked table, it's the rank
 // of the element's inverse, which is where the element is filed.
+import ./allowance { lists }
 import ./chain { Chain, KeyImages }
 import ./groups {
   AnyRecipe, are_inverses, composed, conjugated, inverse_of, is_recipe, made_by, permutes,
@@ -37,6 +38,19 @@ pub spec fn Indexes.share_a_class(self, a: Int, b: Int) -> Bool {
   @has(a)
     and @has(b)
     and groups.are_conjugate(@degree(), @search.generators(), @element(a), @element(b))
+}
+
+pub spec fn Indexes.is_within(self, index: Int, moves: Int) -> Bool {
+  groups.is_within(@degree(), @search.generators(), @element(index), moves)
+}
+
+// Element a takes fewer moves than element b.
+pub spec fn Indexes.is_nearer(self, a: Int, b: Int) -> Bool {
+  opaque
+
+  claim if result { @has(a) and @has(b) }
+
+  @has(a) and @has(b) and any moves: Int { @is_within(a, moves) and not @is_within(b, moves) }
 }
 
 // The search has to have been compacted.
@@ -171,7 +185,14 @@ fn conjugate_rank(group: Chain, layout: Layout, rank: Size, by: Conjugator) -> S
 // Returns whether `from` conjugated by the element is `to`. Both have to be in the group, so that
 // it's enough to compare keys.
 pub fn Indexes.turns_into(self, index: Index, from: [u64], to: [u64]) -> Bool {
+  spec before = @search.layout.unpacked(from)
+  spec after = @search.layout.unpacked(to)
   proved require @search.layout.is_row(from), @search.layout.is_row(to)
+  claim if @has(index) and conjugated(before, @element(index)) == after { result }
+
+  proof if @has(index) and conjugated(before, @element(index)) == after {
+    @renames_as_filed(index, before, after)
+  }
 
   layout = @search.layout
   match @search.current {

@@ -6,6 +6,7 @@
 // the first mark is the right one, whatever order the level is in. Blocks multiply on the other
 // side, so each element is filed under its inverse's key.
 import parallel
+import ./allowance { lists }
 import ./blocks { Blocks, Member, Place, Steps }
 import ./chain { Chain, Images }
 import ./groups {
@@ -14,7 +15,7 @@ import ./groups {
 import ./jobs
 import ./rows
 
-part proofs/marks, proofs/ranked
+part proofs/extensions, proofs/marks, proofs/ranked
 
 pub const max_moves = 255
 
@@ -272,13 +273,33 @@ pub fn Ranked.first_recipe(self, images: [u16]) -> List<Size>? {
 
 // Returns the ranks of the elements whose first recipes are the move and then a given element's.
 // `undoings` has a step for each move's inverse.
-pub fn Ranked.extensions(self, undoings: Steps, move: Size, ranks: [u32]) -> List<u32> {
+pub fn Ranked.extensions(
+  self,
+  undoings: Steps,
+  inverses: ProofOnly<List<List<Int>>>,
+  move: Size,
+  ranks: [u32],
+) -> List<u32> {
+  require move < undoings.factors
+  proved require @is_complete(), @is_undone_by(undoings, inverses)
+  proved require every rank in ranks { rank < @size }
+  claim every rank: Int { lists(result, rank) == @extends(rank, move, ranks) }
+
   // The loops are kept apart so that the processor can overlap many passes of each.
   places = ranks.map(rank => @blocks.follow(@blocks.place_of_rank(rank), undoings, move))
   marks = places.map(place => @shape.mark(@marks_of(place.block), place.member))
   var extended = List<u32>()
   for at, place in places {
+    invariant every rank: Int { lists(extended, rank) == @extends(rank, move, ranks[..at]) }
+
     rank = place.block * @blocks.size + place.member
+    prove marks[at] == @graph().mark_at(@marks, place)
+    prove every other: Int {
+      @extends(other, move, [ranks[at]]) == (other == rank and rank != 0 and marks[at] == move + 1)
+    } by {
+      @has_its_rank(@blocks.place_of_rank(ranks[at]))
+      @one_extension(undoings, inverses, @blocks.place_of_rank(ranks[at]), move, other)
+    }
 
     // The identity has a mark, but no first move.
     if marks[at] == move + 1 and rank != 0 { extended.push(u32(rank)) }

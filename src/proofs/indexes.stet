@@ -95,6 +95,31 @@ proof fn Indexes.conjugates_what_is_filed(self, marked: Ranked, index: Int, by: 
   chain.each_element_has_a_rank(marked.blocks.chain, conjugate)
 }
 
+proof fn Indexes.renames_as_filed(self, index: Int, from: [Int], to: [Int]) {
+  spec filed = @search.listed(index)
+
+  require @has(index), permutes(@degree(), from), conjugated(from, @element(index)) == to
+
+  claim permutes(@degree(), filed) and to.size == @degree()
+  claim every point in 0..@degree() {
+    if @search.current is :ranked(_) {
+      filed.get(to[point]) == from[filed[point]]
+    } else {
+      filed[from[point]] == to[filed[point]]
+    }
+  }
+
+  @has_as_listed(index)
+  @has_an_element(index)
+  groups.conjugating_renames(@degree(), from, @element(index))
+  if @search.current is :ranked(_) {
+    groups.has_an_inverse(@degree(), filed)
+    groups.conjugating_twice(@degree(), from, inverse_of(filed), filed)
+    groups.conjugating_by_nothing(@degree(), from)
+    groups.conjugating_renames(@degree(), to, filed)
+  }
+}
+
 pub proof fn Indexes.is_in_its_own_class(self, index: Int) {
   require @has(index)
   claim @share_a_class(index, index)
@@ -132,10 +157,6 @@ pub spec fn Indexes.is_closed(self, members: [Index], chosen: [List<Int>]) -> Bo
   every member in members {
     every by in chosen { lists(members, @after(member, by)) }
   }
-}
-
-pub spec fn lists(members: [Index], index: Int) -> Bool {
-  any member in members { member == index }
 }
 
 pub proof fn Indexes.closed_has_the_class(
