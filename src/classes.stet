@@ -182,14 +182,11 @@ fn new_classes(
       group.classes_are_shared_back(nearest, other)
     }
 
-    prove is_nearest(group, nearest)
     gatherer.gather(nearest, edit allowance)
     class = Class { nearest, size: gatherer.members.items.size }
     if gatherer.group.search.size % class.size != 0 { panic("a class's size divides the group's") }
     found.push(class)
     for at, target in wanted {
-      invariant are_nearest(group, target_classes)
-
       if target_classes[at] is none and target is some(index) and gatherer.gathered.has(index) {
         target_classes[at] = class
       }

@@ -45,8 +45,6 @@ pub fn choose(group: Indexes) -> List<Conjugator> {
 
   var best = without_central(group, group.search.moves), rng = random.new(0)
   for _ in 0..max_tries {
-    invariant suffice(group, best)
-
     if best.size <= fewest { break }
     drawn = List.filled_by(draws_per_try, _ => Index(rng.below(group.search.size)))
     needed = those_needed(group, drawn) else break

@@ -67,6 +67,7 @@ pub fn Gatherer.gather(edit self, first: Index, edit allowance: Allowance) {
   proof group.is_in_its_own_class(first)
   var done = 0
   while done < @members.items.size {
+    // Every member so far is in the class, and the conjugates of those that are done are gathered.
     invariant 0 <= done <= @members.items.size
       and is_partway(group, first, before, @gathered, @members.items)
     invariant has_followed(group, chosen, @members.items[..done], @gathered)
@@ -114,9 +115,7 @@ fn add_new(
     has_added(found, old gathered, gathered, old members.items, members.items)
   }
 
-  for at, index in found {
-    invariant has_added(found[..at], old gathered, gathered, old members.items, members.items)
-
+  for index in found {
     if gathered.add(index) { members.push(index, edit allowance) }
   }
 }

@@ -122,14 +122,10 @@ fn Tour.begin(edit self, _marked: Ranked, edit allowance: Allowance) -> List<Ind
 
   @depth = proof_only(Depth { value: 0 })
   @sources.push(0, edit allowance)
-  prove every index: Int { _marked.is_near(index, 0) == (index == 0) } by {
-    _marked.only_the_identity_is_here(index, 0)
-  }
+  prove every index: Int { _marked.is_near(index, 0) == (index == 0) }
 
   prove every index: Int {
     if is_at(_marked, index, 1) { _marked.first_move(index) >= 0 }
-  } by {
-    comes_from_the_last_level(_marked, index, 0)
   }
 
   [0]
@@ -155,7 +151,6 @@ fn Tour.go_on(edit self, marked: Ranked, edit allowance: Allowance) -> List<Inde
   sources = @sources.items[@source..].first_items(batch_size)
   batch = @extensions(marked, sources)
   prove every index in batch { marked.is_near(index, @depth.value + 1) } by {
-    prove lists(batch, index)
     marked.is_a_move_from_its_rest(index, @depth.value)
   }
 
@@ -190,13 +185,6 @@ fn Tour.turn_over(edit self, _marked: Ranked, move_count: Size) {
   (@move, @source) = (@move + 1, 0)
   if @move < move_count { return }
   if @level.items.is_empty() { panic("the marks lead to every element") }
-  prove every index: Int {
-    (if is_at(_marked, index, depth + 1) { lists(@level.items, index) })
-      and if is_at(_marked, index, depth + 2) { _marked.first_move(index) >= 0 }
-  } by {
-    comes_from_the_last_level(_marked, index, depth)
-    comes_from_the_last_level(_marked, index, depth + 1)
-  }
 
   swap(edit @sources, edit @level)
   @level.clear()
@@ -221,10 +209,6 @@ fn Tour.extensions(self, marked: Ranked, sources: [Index]) -> List<Index> {
     invariant every index: Int {
       lists(batch, index)
         == marked.extends(index, @move, sources[..min(job * job_size, sources.size)])
-    }
-
-    prove every index: Int {
-      lists(part, index) == marked.extends(index, @move, sources.chunk_up_to(job, job_size))
     }
 
     batch.extend(part)

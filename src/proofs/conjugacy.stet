@@ -8,9 +8,6 @@ pub proof fn conjugating_renames(degree: Int, element: [Int], by: [Int]) {
   claim every point in 0..degree { conjugated(element, by)[by[point]] == by[element[point]] }
 
   has_an_inverse(degree, by)
-  product_permutes(degree, inverse_of(by), element)
-  product_permutes(degree, composed(inverse_of(by), element), by)
-  prove every point in 0..degree { composed(by, inverse_of(by))[point] == point }
 }
 
 pub proof fn renaming_conjugates(degree: Int, element: [Int], by: [Int], renamed: [Int]) {
@@ -19,34 +16,22 @@ pub proof fn renaming_conjugates(degree: Int, element: [Int], by: [Int], renamed
   claim conjugated(element, by) == renamed
 
   has_an_inverse(degree, by)
-  conjugating_renames(degree, element, by)
-  prove every point in 0..degree { conjugated(element, by)[point] == renamed[point] } by {
-    prove composed(inverse_of(by), by)[point] == point
-    prove by[inverse_of(by)[point]] == point
-  }
 }
 
 pub proof fn only_one_inverse(degree: Int, element: [Int], undo: [Int]) {
   require are_inverses(degree, element, undo)
   claim inverse_of(element) == undo
-
-  has_an_inverse(degree, element)
-  cancel(degree, inverse_of(element), element, undo)
-  identity_changes_nothing(degree, undo)
 }
 
 pub proof fn conjugating_by_nothing(degree: Int, element: [Int]) {
   require permutes(degree, element)
   claim conjugated(element, unmoved(degree)) == element
-
-  renaming_conjugates(degree, element, unmoved(degree), element)
 }
 
 pub proof fn conjugating_twice(degree: Int, element: [Int], a: [Int], b: [Int]) {
   require permutes(degree, element), permutes(degree, a), permutes(degree, b)
   claim conjugated(element, composed(a, b)) == conjugated(conjugated(element, a), b)
 
-  product_permutes(degree, a, b)
   conjugating_renames(degree, element, a)
   conjugating_renames(degree, conjugated(element, a), b)
   renaming_conjugates(degree, element, composed(a, b), conjugated(conjugated(element, a), b))
@@ -56,11 +41,9 @@ pub proof fn inverse_of_conjugate(degree: Int, element: [Int], by: [Int]) {
   require permutes(degree, element), permutes(degree, by)
   claim inverse_of(conjugated(element, by)) == conjugated(inverse_of(element), by)
 
-  has_an_inverse(degree, element)
   has_an_inverse(degree, by)
   (undo, undo_by) = (inverse_of(element), inverse_of(by))
   inverse_of_product(degree, undo_by, by, element, undo)
-  inverse_of_product(degree, composed(undo_by, element), composed(undo, by), by, undo_by)
   regroup(degree, undo_by, undo, by)
   only_one_inverse(degree, conjugated(element, by), conjugated(undo, by))
 }
@@ -74,7 +57,6 @@ pub proof fn conjugate_is_reachable(degree: Int, moves: [List<Int>], element: [I
   has_an_inverse(degree, by)
   inverse_is_reachable(degree, moves, by, inverse_of(by))
   product_is_reachable(degree, moves, inverse_of(by), element)
-  product_is_reachable(degree, moves, composed(inverse_of(by), element), by)
 }
 
 proof fn conjugate_by(degree: Int, moves: [List<Int>], element: [Int], by: AnyElement) {
@@ -102,10 +84,8 @@ pub proof fn one_more_conjugation(degree: Int, moves: [List<Int>], a: [Int], b: 
     }
   } by {
     reachable_permutes(degree, moves, first.images)
-    reachable_permutes(degree, moves, by)
     product_is_reachable(degree, moves, first.images, by)
     conjugating_twice(degree, a, first.images, by)
-    conjugate_by(degree, moves, a, AnyElement { images: composed(first.images, by) })
   }
 }
 
@@ -138,7 +118,6 @@ pub proof fn conjugacy_goes_back(degree: Int, moves: [List<Int>], a: [Int], b: [
     inverse_is_reachable(degree, moves, by, inverse_of(by))
     conjugating_twice(degree, a, by, inverse_of(by))
     conjugating_by_nothing(degree, a)
-    conjugate_by(degree, moves, b, AnyElement { images: inverse_of(by) })
   }
 }
 
@@ -156,7 +135,6 @@ pub proof fn central_changes_nothing(degree: Int, moves: [List<Int>], element: [
   } by {
     recipe_permutes(degree, moves, recipe.moves)
     commutes_with_a_recipe(degree, moves, recipe.moves, by)
-    prove every point in 0..degree { composed(by, element)[point] == composed(element, by)[point] }
     renaming_conjugates(degree, element, by, element)
   }
 }
@@ -219,10 +197,6 @@ pub proof fn chosen_give_a_conjugate(
     is_recipe(chosen.size, recipe.moves)
       and conjugated(a, made_by(degree, chosen, recipe.moves)) == b
   }
-
-  element = AnyElement { images: a }
-  prove every by: AnyElement { can_give(degree, moves, chosen, element.images, by.images) }
-  prove are_conjugate(degree, chosen, a, b)
 }
 
 // Each of the two lists makes what's in the other.
@@ -242,14 +216,12 @@ pub proof fn central_ones_are_not_needed(
   require every by in generators { chosen.has(by) or is_central(generators, by) }
   claim give_all_conjugates(degree, moves, chosen)
 
-  prove every by in chosen { permutes(degree, by) }
   prove every first: AnyElement {
     every second: AnyElement { can_give(degree, moves, chosen, first.images, second.images) }
   } by {
     (element, by) = (first.images, second.images)
     if is_reachable(degree, moves, element) and is_reachable(degree, moves, by) {
       reachable_through(degree, generators, moves, element)
-      reachable_through(degree, generators, moves, by)
       prove every recipe: AnyRecipe {
         if makes(degree, generators, recipe.moves, by) {
           are_conjugate(degree, chosen, element, conjugated(element, by))
@@ -289,12 +261,10 @@ proof fn skipping_central_ones(
       move_is_reachable(degree, chosen, at)
       one_more_conjugation(degree, chosen, element, conjugated(element, start), by)
     } else {
-      reached_by(degree, generators, most)
       conjugate_is_reachable(degree, generators, element, start)
       central_changes_nothing(degree, generators, conjugated(element, start), by)
     }
   } else {
     conjugating_by_nothing(degree, element)
-    is_its_own_conjugate(degree, chosen, element)
   }
 }

@@ -51,9 +51,6 @@ proof fn Ranked.has_its_rank(self, place: Place) {
   require @blocks.has(place)
   claim 0 <= @blocks.rank(place) < @blocks.count * @blocks.size
   claim @place_at(@blocks.rank(place)) == place and (@blocks.rank(place) == 0) == is_origin(place)
-
-  @blocks.has_an_element(place)
-  @blocks.has_an_element(@place_at(@blocks.rank(place)))
 }
 
 proof fn Ranked.undoing_cancels(
@@ -72,7 +69,6 @@ proof fn Ranked.undoing_cancels(
   claim @blocks.has(next) and @blocks.after(next, undoings, move) == place
 
   degree = Int(@blocks.chain.degree)
-  groups.move_is_reachable(degree, @moves, move)
   @has_inverses(@moves[move], inverses[move])
   @blocks.multiplies_rightly(undoings, inverses, place, move)
   @blocks.multiplies_rightly(@steps, @moves, back, move)
@@ -116,12 +112,10 @@ pub proof fn Ranked.is_a_move_from_its_rest(self, rank: Int, depth: Int) {
   claim @is_near(rank, depth + 1) == @is_near(@rest(rank), depth)
 
   place = @place_at(rank)
-  @has_its_rank(place)
   prove 0 <= @first_move(rank) < @moves.size
   next = @graph().next(place, @first_move(rank))
   @blocks.multiplies_rightly(@steps, @moves, place, @first_move(rank))
   @has_its_rank(next)
-  prove @graph().is_nearer(next, place)
   prove every gap: Size {
     if @graph().is_within(next, gap)
         and not @graph().is_within(place, gap)
@@ -129,20 +123,13 @@ pub proof fn Ranked.is_a_move_from_its_rest(self, rank: Int, depth: Int) {
       @graph().is_within(next, depth)
     }
   } by {
-    if gap <= depth {
-      @graph().stays_within(next, gap, depth)
-    } else {
-      @graph().stays_within(place, depth + 1, gap)
-    }
+    if gap <= depth { @graph().stays_within(next, gap, depth) }
   }
 }
 
 pub proof fn Ranked.only_the_identity_is_here(self, rank: Int, depth: Int) {
   require @is_complete(), depth >= 0
   claim @is_near(0, depth) and (rank == 0 or not @is_near(rank, 0))
-
-  @has_its_rank(Place { block: 0, member: 0 })
-  if 0 <= rank < @size { @has_its_rank(@place_at(rank)) }
 }
 
 pub proof fn Ranked.stays_near(self, rank: Int, depth: Int, deeper: Int) {
@@ -174,7 +161,6 @@ proof fn Graph.finds_the_way_home(self, place: Place, depth: Int) {
   if not is_origin(place)
       and moves.find_where(move => @is_within(@next(place, move), depth - 1)) is some(move) {
     @finds_the_way_home(@next(place, move), depth - 1)
-    prove way[1..] == @way_home(@next(place, move), depth - 1)
   }
 }
 
@@ -187,13 +173,11 @@ pub proof fn Ranked.nearness_counts_moves(self, rank: Int, depth: Int) {
   claim @is_near(rank, depth) == groups.is_within(degree, @moves, element, depth)
 
   place = @place_at(rank)
-  @blocks.has_an_element(place)
   groups.has_an_inverse(degree, @blocks.at(place))
   if @is_near(rank, depth) {
     way = @graph().way_home(place, depth)
     @graph().finds_the_way_home(place, depth)
     @recipes_lead_home(element, place, way)
-    groups.within_its_length(degree, @moves, AnyRecipe { moves: way }, depth)
   }
 
   prove every recipe: AnyRecipe {

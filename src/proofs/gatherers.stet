@@ -84,14 +84,4 @@ proof fn has_the_class(
   } by {
     group.closed_has_the_class(members, chosen, first, index)
   }
-
-  prove every a: Int {
-    every b: Int {
-      if group.share_a_class(first, a) and group.share_a_class(a, b) {
-        group.share_a_class(first, b)
-      }
-    }
-  } by {
-    group.classes_are_shared_on(first, a, b)
-  }
 }

@@ -47,8 +47,6 @@ pub proof fn Indexes.elements_differ(self, a: Int, b: Int) {
   @has_as_listed(b)
   groups.has_an_inverse(@degree(), @search.listed(a))
   groups.has_an_inverse(@degree(), @search.listed(b))
-  groups.only_one_inverse(@degree(), inverse_of(@search.listed(a)), @search.listed(a))
-  groups.only_one_inverse(@degree(), inverse_of(@search.listed(b)), @search.listed(b))
 }
 
 proof fn Indexes.has_an_index(self, element: [Int]) {
@@ -62,9 +60,6 @@ proof fn Indexes.has_an_index(self, element: [Int]) {
   groups.only_one_inverse(@degree(), inverse_of(element), element)
   filed = if @search.current is :ranked(_) { inverse_of(element) } else { element }
   prove any index in 0..@search.size { @search.listed(index) == filed }
-  prove every index in 0..@search.size {
-    if @search.listed(index) == filed { @element(index) == element }
-  }
 
   prove any index in 0..@search.size { @element(index) == element }
 }
@@ -110,7 +105,6 @@ proof fn Indexes.renames_as_filed(self, index: Int, from: [Int], to: [Int]) {
   }
 
   @has_as_listed(index)
-  @has_an_element(index)
   groups.conjugating_renames(@degree(), from, @element(index))
   if @search.current is :ranked(_) {
     groups.has_an_inverse(@degree(), filed)

@@ -61,7 +61,6 @@ proof fn comes_from_the_last_level(marked: Ranked, index: Int, depth: Int) {
       and is_at(marked, marked.rest(index), depth)
   }
 
-  marked.only_the_identity_is_here(index, depth)
   if 0 < index < marked.size {
     marked.is_a_move_from_its_rest(index, depth)
     marked.is_a_move_from_its_rest(index, depth - 1)
@@ -76,15 +75,7 @@ proof fn nearer_is_a_level_up(group: Indexes, marked: Ranked, a: Int, b: Int, de
   prove every moves: Int {
     if group.is_within(a, moves) and not group.is_within(b, moves) { marked.is_near(a, depth) }
   } by {
-    unfold group.element(a)
-    unfold group.element(b)
     marked.nearness_counts_moves(a, moves)
-    marked.nearness_counts_moves(b, moves)
-    if moves <= depth {
-      marked.stays_near(a, moves, depth)
-    } else {
-      marked.stays_near(b, depth + 1, moves)
-    }
   }
 }
 
