@@ -9,8 +9,7 @@ import ./groups { conjugated }
 import ./indexes { Index, Indexes }
 import ./jobs
 import ./orders
-import ./rows { Layout, Row }
-import ./search { Search }
+import ./rows { Row }
 import ./tours { Tour }
 
 part proofs/classes
@@ -40,16 +39,6 @@ pub data Classes { kinds: List<Kind>, targets: List<Conjugation?> = [] }
 
 pub fn Classes.count(self) -> Int { @kinds.sum(kind => kind.count) }
 
-// Keeps at most `max_rows` nearest members of each kind. Returns none if the search or this work
-// reaches the memory limit.
-pub fn find(search: Search, targets: [Row?], max_rows: Size) -> Classes? {
-  proved require are_rows(search.layout, targets)
-
-  if search.progress is not :complete { return none }
-  var allowance = Allowance(search.spare_bytes())
-  work_out(Indexes(search), targets, max_rows, edit allowance) catch OutOfMemory(_) { return none }
-}
-
 // No member of its class takes fewer moves.
 spec fn is_nearest(group: Indexes, index: Int) -> Bool {
   opaque
@@ -68,19 +57,39 @@ spec fn is_nearest_conjugator(group: Indexes, by: Int, from: Int, target: [Int])
   }
 }
 
-// A target has no conjugation only if it's unreachable.
-spec fn is_for(group: Indexes, conjugation: Conjugation?, target: Row?) -> Bool {
+spec fn is_for(group: Indexes, conjugation: Conjugation?, target: Index?) -> Bool {
   opaque
 
-  row = target else return conjugation is none
-  element = group.search.layout.unpacked(row)
-  known = conjugation else return not group.search.can_reach(element)
+  index = target else return conjugation is none
+  known = conjugation else return false
   is_nearest(group, known.class.nearest)
-    and is_nearest_conjugator(group, known.by, known.class.nearest, element)
+    and is_nearest_conjugator(group, known.by, known.class.nearest, group.element(index))
 }
 
-fn work_out(group: Indexes, targets: [Row?], max_rows: Size, edit allowance: Allowance) -> Classes {
-  proved require are_rows(group.search.layout, targets)
+// Keeps at most `max_rows` nearest members of each kind. A target is none if it's unreachable.
+// Returns none if the work doesn't fit in the memory that the table leaves.
+pub fn find(group: Indexes, targets: [Index?], max_rows: Size) -> Classes? {
+  claim if result is some(found) {
+    every kind in found.kinds {
+      every nearest in kind.nearest { is_nearest(group, nearest) }
+    }
+  }
+
+  claim if result is some(found) {
+    found.targets.size == targets.size
+      and every at, conjugation in found.targets { is_for(group, conjugation, targets[at]) }
+  }
+
+  var allowance = Allowance(group.search.spare_bytes())
+  work_out(group, targets, max_rows, edit allowance) catch OutOfMemory(_) { return none }
+}
+
+fn work_out(
+  group: Indexes,
+  targets: [Index?],
+  max_rows: Size,
+  edit allowance: Allowance,
+) -> Classes {
   claim if succeeds {
     every kind in result.kinds { has_nearest(group, kind) }
   }
@@ -93,7 +102,6 @@ fn work_out(group: Indexes, targets: [Row?], max_rows: Size, edit allowance: All
   allowance.charge(recipe_move_bytes * group.search.depth)
   var tour = Tour(group, edit allowance), gatherer = Gatherer(group, edit allowance)
   var kinds = Map<(Size, Size), Kind>(), remaining = group.search.size
-  wanted = targets.map(target => group.find(try target))
   var target_classes: List<Class?> = List.filled(targets.size, none)
   while remaining > 0 {
     invariant identical(gatherer.group, group) and gatherer.has_whole_classes()
@@ -105,7 +113,7 @@ fn work_out(group: Indexes, targets: [Row?], max_rows: Size, edit allowance: All
     invariant every _, kind in kinds { has_nearest(group, kind) }
 
     batch = tour.next(group, edit allowance)
-    found = new_classes(batch, wanted, edit target_classes, edit gatherer, edit allowance)
+    found = new_classes(batch, targets, edit target_classes, edit gatherer, edit allowance)
     remaining -= found.sum(class => class.size)
     for at, order in orders_of(group, found) {
       invariant every _, kind in kinds { has_nearest(group, kind) }
@@ -124,9 +132,9 @@ fn work_out(group: Indexes, targets: [Row?], max_rows: Size, edit allowance: All
     invariant tour.is_through(group) and conjugations.size == at
     invariant every done, conjugation in conjugations { is_for(group, conjugation, targets[done]) }
 
-    if target is some(row) and wanted[at] is not none {
+    if target is some(index) {
       class = target_classes[at] else panic("every element is in a class")
-      by = first_conjugator(group, class.nearest, row, edit tour, edit allowance)
+      by = first_conjugator(group, class.nearest, group.row(index), edit tour, edit allowance)
       conjugations.push(Conjugation { class, by })
     } else {
       conjugations.push(none)
@@ -136,10 +144,10 @@ fn work_out(group: Indexes, targets: [Row?], max_rows: Size, edit allowance: All
   Classes { kinds: sorted, targets: conjugations }
 }
 
-// Gathers the classes that the batch is the first to meet, and notes which have `wanted` elements.
+// Gathers the classes that the batch is the first to meet, and notes which have targets.
 fn new_classes(
   batch: [Index],
-  wanted: [Index?],
+  targets: [Index?],
   edit target_classes: [Class?],
   edit gatherer: Gatherer,
   edit allowance: Allowance,
@@ -186,7 +194,7 @@ fn new_classes(
     class = Class { nearest, size: gatherer.members.items.size }
     if gatherer.group.search.size % class.size != 0 { panic("a class's size divides the group's") }
     found.push(class)
-    for at, target in wanted {
+    for at, target in targets {
       if target_classes[at] is none and target is some(index) and gatherer.gathered.has(index) {
         target_classes[at] = class
       }

@@ -11,8 +11,8 @@ fn check_classes(degree: Size, moves: [Images], prefers_ranked: Bool, max_rows: 
   expected = plain.classes()
   var rng = random.new(0), targets = List.filled_by(3, _ => model.shuffled(degree, edit rng))
   for _ in 0..10 { targets.push(plain.elements[rng.below(search.size)]) }
-  classes =
-    find(search, targets.map(target => some(pack(target))), max_rows) else panic("memory is ample")
+  classes = find(group, targets.map(target => group.find(pack(target))), max_rows)
+    else panic("memory is ample")
 
   for at, target in targets {
     conjugation = classes.targets[at]
@@ -55,15 +55,18 @@ test "so does a product of groups, in either table" {
   expect check_classes(14, product_moves, prefers_ranked, each(2, 200)) == prefers_ranked
 }
 
+fn classes_within(moves: [Images], capacity: Size) -> Classes? {
+  var search = fixtures.finished_search(5, moves, capacity)
+  if search.progress is not :complete { return none }
+  search.compact()
+  group = Indexes(search)
+  find(group, [group.find(pack(model.rotation(5, 2, 5)))], 200)
+}
+
 test "under any limit, the classes are exact or unknown, and more memory never loses them" {
   moves = [model.rotation(5, 0, 2), model.rotation(5, 0, 5)]
-  targets: List<Row?> = [pack(model.rotation(5, 2, 5))]
-  ample = find(whole_search(5, moves, false), targets, 200)
-  answers = List.filled_by(400, extra => {
-    var search = fixtures.finished_search(5, moves, extra + 1)
-    if search.progress is :complete { search.compact() }
-    find(search, targets, 200)
-  })
+  ample = classes_within(moves, 1_000_000)
+  answers = List.filled_by(400, extra => classes_within(moves, extra + 1))
 
   // The table alone takes the capacity of 120.
   least = answers.find_where(answer => answer is not none) else panic("400 is enough")

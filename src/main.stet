@@ -7,6 +7,7 @@ import ./classes { Classes }
 import ./elements { Pricing }
 import ./indexes { Indexes }
 import ./moves { BadArgument, Moves }
+import ./notation { Permutation }
 import ./recipes
 import ./report
 import ./search { Search }
@@ -23,7 +24,9 @@ data Options {
   // show the conjugacy classes, the center and the class equation,
   // and how each target is a conjugate of its class's nearest member
   classes: Bool,
-  memory: Text = "1G",  // the most that the table and the classes may take, such as 500M or 8G
+  // the most that the table and the work on classes may take,
+  // such as 500M or 8G
+  memory: Text = "1G",
 }
 
 type Arguments = List<Text> where it.size > 0
@@ -53,6 +56,23 @@ fn start_search(moves: Moves, memory: Str, pricing: Pricing) -> Search {
   Search(moves.numbering.layout, moves.rows, capacity, pricing)
 }
 
+// Returns none if the memory limit is reached, or already has been.
+fn find_classes(
+  moves: Moves,
+  edit search: Search,
+  targets: [Permutation],
+  max_rows: Size,
+) -> Classes? {
+  proved require search.layout == moves.numbering.layout
+  claim search.progress == old search.progress and search.layout == old search.layout
+  claim if result is not none { search.progress is :complete }
+
+  if search.progress is not :complete { return none }
+  search.compact()
+  group = Indexes(search)
+  classes.find(group, targets.map(target => group.find(try moves.numbering.pack(target))), max_rows)
+}
+
 fn explore(options: Options) {
   var given = Moves.parse(options.permutations)
   if options.inverses { given.add_inverses() }
@@ -74,8 +94,7 @@ fn explore(options: Options) {
     var found: Classes? = none
     if options.classes {
       max_rows = if options.list { search.size } else { report.max_class_rows }
-      if search.progress is :complete { search.compact() }
-      found = classes.find(search, targets.map(target => given.numbering.pack(target)), max_rows)
+      found = find_classes(given, edit search, targets, max_rows)
       if found is some(known) {
         print("\n{report.class_summary(known)}")
         report.print_class_table(given, Indexes(search), known, max_rows, line => print(line))

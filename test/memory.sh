@@ -108,3 +108,8 @@ for limit in 42 48; do
   grep -q '^Size: ' out
   [ "$(grep -c '^Conjugacy classes: unknown' out)" -eq $((limit == 42)) ]
 done
+
+# Each of these targets would take 40 KB as a row.
+expect_within 'many targets on many points' 4 --classes '(1 2)' "$(cycles $(yes 2 | head -n 10000))" \
+  $(yes -- '--target=(1,2)' | head -n 600)
+grep -q '^Classes of the targets:' out

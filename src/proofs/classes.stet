@@ -1,12 +1,6 @@
 // What the loops that sort a group keep true.
 part of classes
 
-spec fn are_rows(layout: Layout, targets: [Row?]) -> Bool {
-  every target in targets {
-    if target is some(row) { layout.is_row(row) }
-  }
-}
-
 spec fn has_nearest(group: Indexes, kind: Kind) -> Bool {
   every nearest in kind.nearest { is_nearest(group, nearest) }
 }
