@@ -19,7 +19,7 @@ None.
 
 ## Other rules
 - The memory limit covers the table, and the work on classes. Scratch space comes on top, and may take 20 MB more on two cores, or a few more than that on four. K, M and G are powers of 1,024.
-- The moves and the report come on top of that, with no bound, though a search only goes past the full price if there seems to be room for its table of orders. Moves take about 16 bytes times their count times the count of points, or more if they're few: 40 MB for 1,000 separate swaps, and 70 MB for ten cycles of 18,000 points. A recipe takes 8 to 30 bytes for each of its moves while it's printed. For a class or a conjugation, that counts against the limit.
+- The moves and the report come on top of that, with no bound, though a search only goes past the full price if there seems to be room for its table of orders. Moves take about 16 bytes times their count times the count of points, or more if they're few: 40 MB for 1,000 separate swaps, and 70 MB for ten cycles of 18,000 points. A recipe takes 8 to 30 bytes for each of its moves while it's printed. With `--classes`, 16 bytes for each move of the farthest element count against the limit, for the recipes of the classes.
 - A group that just fits at the full price has an exact size. With `--list`, a larger one stops at just what fits at that price. Without it, a lower bound may happen to be the whole size, if memory ran out before the search could tell.
 - The classes only get the memory that the finished table leaves. So a group that just fits has an exact size, but unknown classes.
 - The classes and the targets' lines are given together or not at all, so adding a target can make the classes unknown.

@@ -1,6 +1,6 @@
 # permgroup
 
-Explores the group that a few permutations generate. It composes them breadth first, and reports the group's size, how many repetitions undo each element (its *order*), and a shortest recipe for each target that you name.
+Explores the group that a few permutations generate. It composes them breadth first, and reports the group's size, how many repetitions undo each element (its *order*), and a shortest recipe for each target that you name. It can show the conjugacy classes too.
 
 Build it with `stet build`, which writes tmp/main. These are the symmetries of a square:
 
@@ -30,7 +30,8 @@ Write a permutation as disjoint cycles, `(1 2 3)(4 5)`, or as where the points 1
 | `-t`, `--target PERMUTATION` | Finds a shortest recipe for it. Can be repeated. |
 | `-i`, `--inverses` | Counts undoing a given permutation as one move. |
 | `-l`, `--list` | Writes out every element, nearest first, with its fewest moves and its order. |
-| `-m`, `--memory SIZE` | Limits the table, to 1G by default. See below for how to choose it. |
+| `-c`, `--classes` | Shows the conjugacy classes, the center and the class equation. See below. |
+| `-m`, `--memory SIZE` | Limits the table and the work on classes, to 1G by default. See below for how to choose it. |
 
 If the limit is reached, the size is labeled a lower bound, and a target that wasn't found is `unknown`. A recipe that was found is still a shortest one.
 
@@ -41,12 +42,35 @@ This finds all 3,674,160 positions of the 2×2×2 Rubik's cube, and the quickest
         'F=(17 19 24 22)(6 25 43 16)(8 30 41 11)' \
         'R=(25 27 32 30)(3 38 43 19)(8 33 48 24)'
 
+## Conjugacy classes
+x *conjugated by* g means undo g, do x, and then do g. A *class* is all that x becomes as g runs through the group, and its *nearest member* is the one that `--list` would print first. With `--classes`, the square's report has this after the table of orders:
+
+    Conjugacy classes: 5
+    Center: 2 elements
+    Class equation: 8 = 2*1 + 3*2
+      order  elements  nearest member
+          1         1  (): do nothing (0 moves)
+          2         1  (1 3)(2 4): r^2 (2 moves)
+          2         2  (2 4): s (1 move)
+          2         2  (1 4)(2 3): r s (2 moves)
+          4         2  (1 2 3 4): r (1 move)
+
+The *center* is the elements that commute with all others. The equation gives every class's size, and `3*2` is three classes of 2. Rows go by order, then by size, and then by where `--list` would print the nearest member. Only the first 200 are shown, unless you add `--list`.
+
+The report then ends with each target's class, and a shortest recipe that conjugates the nearest member into it. Of the elements that do so, it's for the one that `--list` would print first.
+
+    Classes of the targets:
+      (1 3): in a class of 2, as (2 4) conjugated by r (1 move)
+      (1 2): unreachable
+
+If the size is a lower bound, or this work doesn't fit in what the table leaves of the limit, the classes are `unknown`, and the targets' classes are left out. The rest of the report is the same with or without `--classes`.
+
 ## Time and memory
 The limit counts what the table really takes, so choose as much as the machine can spare, leaving a few tens of MB for scratch space. A search only takes what it needs. If the size is a lower bound, try a larger limit: a search that peaks at some amount when memory is ample is sure to finish with twice that, and usually with about that much. No limit counts more than 4,294,967,295 elements. A group that never fits runs longer with a larger limit, so give it a small one for a quick look.
 
 An element's *full price* is the most that it may need. That's 16 bytes if up to 16 points move. Beyond that it's 8 bytes, and about one more for each point, or two past 256 points, or four past 65,536. A search always finds as many elements as fit at that price, or the whole group. With `--list` it stops there. Without it, most large groups take only a byte or two for each element.
 
-The limit covers neither the moves nor the recipes, since the program is for a few permutations. Thousands of moves are slow, and take memory beyond the limit: 3,000 separate swaps take 24 seconds, and 10,000 take 3.2 GB.
+The limit covers neither the moves nor the targets' recipes, since the program is for a few permutations. Thousands of moves are slow, and take memory beyond the limit: 3,000 separate swaps take 24 seconds, and 10,000 take 3.2 GB.
 
 On four cores with AVX-512, and with the default limit:
 
@@ -65,6 +89,20 @@ On four cores with AVX-512, and with the default limit:
 
 With only AVX2, the last is slower, and the others are much the same.
 
+Classes take far longer than the search. If they're unknown though the size is exact, try a larger limit. The rule of twice the peak holds for them too.
+
+| Group, with `--classes` | Classes | Seconds | MB |
+|-|-|-|-|
+| The 2×2×2 cube | 143 | 0.6 | 23 |
+| M23 | 17 | 1.1 | 23 |
+| S11, from a swap and a cycle | 56 | 8 | 45 |
+| S11, from all 55 swaps | 56 | 21 | 196 |
+| 24 separate swaps | 16,777,216 | 9 | 57 |
+| M24 | 26 | 37 | 396 |
+| S12, from a swap and a cycle | 77 | 115 | 375 |
+
+Each row that's shown takes about as long as a target does. So `--list` is slow for a group with very many classes: the 524,288 rows of 19 separate swaps take 50 seconds.
+
 ## How it works
 A search (src/search.stet) starts in a flat hash table (src/elements.stet and src/slots.stet), which finds an element by its key: where it sends the *key points* (src/key.stet). When keys agree, the whole permutations are compared. If those differ, a point at which they do joins the key, and the table is rehashed. An element is only written out as a row (src/rows.stet) when its turn to be multiplied is near (src/found.stet and src/litters.stet), and products that are sure to be repeats are skipped (src/endings.stet).
 
@@ -72,10 +110,12 @@ In many groups the key soon has all the points that it will ever need. Once that
 
 The hash table is charged for its rows, for 8 bytes of slots for each element that it has room for, and for 8 more for each that has no row yet. Past the full price, a group that's sure not to finish also sets memory aside for its orders, since nearly every element may have another. The ranked table is charged for its marks and lookups, and for listing its last two levels. If it runs out before it has as many elements as fit at the full price, the search goes back to the hash table.
 
-The report is the same from either table, and on any number of cores.
+Classes are found once the search is complete (src/classes.stet). Each element has an index (src/indexes.stet), and a tour goes through them in the listing's order (src/tours.stet). Each one that's in no class yet is the nearest member of a new one. That class is gathered (src/gatherers.stet) by conjugating its members by a few generators (src/conjugators.stet). Another tour finds each target's conjugating element. This work is charged (src/allowance.stet) for a bit for each element, and 4 bytes for each member of the largest class. From a ranked table, it also pays for lookups that undo the moves, and 4 bytes for each element of the two widest levels that a tour reaches.
+
+The report is the same from either table, and on any number of cores. Only whether the classes fit may depend on the table.
 
 ## What's proved, and what isn't
-src/groups.stet says what the claims mean by "reachable" and "shortest". The main claims are `size_is_right` in src/search.stet and `answer` in src/recipes.stet. The lemmas are in src/proofs/.
+src/groups.stet says what the claims mean by "reachable", "shortest" and "conjugate". The main claims are `size_is_right` in src/search.stet, `answer` in src/recipes.stet, `gather` in src/gatherers.stet and `find` in src/classes.stet. The lemmas are in src/proofs/.
 
 ### Proved
 These hold for any moves and any limit, from either table:
@@ -84,16 +124,19 @@ These hold for any moves and any limit, from either table:
 - The size is only labeled a lower bound if the group has more elements than fit at the full price, and it's then at least as many as do. A search that's told to pay the full price, as a listing is, finds no more than that.
 - A recipe makes its target, and no shorter recipe does.
 - A target is only called unreachable if the search was complete and no recipe makes it. A target is only `unknown` if the limit was reached, and never if it's in the hash table.
+- A class that's gathered has just the elements that the group conjugates its first member into, each of them once. No element is gathered into two classes. Counting up the classes and their sizes is only tested.
+- No member of a class takes fewer moves than its nearest member. That the recipe in its row is a shortest one is only tested, since it may be joined from parts.
+- No element that takes fewer moves than a target's conjugating element turns the nearest member into the target, and its recipe is a shortest one.
 
 On the way in, the points that get numbers are just those that the given permutations move, and a packed row does just what its permutation does. A target only goes without a row if it moves something to or from another point. `--inverses` keeps the given moves, lets each be undone in one move, and adds nothing else.
 
 The proofs go down to the packed rows, the slots and the marks. They show that the hash table holds just the elements of a plain breadth-first search (src/turns.stet), in its order, that no two of those share a key, and that each skipped product is a repeat. They show that the ranked table has one place for each element of the group, and that its lookups give the real products.
 
 ### Where the proofs stop
-- They start from permutations that have been read, and end at the size's line and at each target's answer. Reading the arguments and spelling out a recipe are only tested. So is the code that hands each argument from one proved step to the next, and that a target with no row is really out of reach.
+- They start from permutations that have been read, and end at the size's line, at each target's answer, and at the elements that are chosen for the classes. Reading the arguments and spelling out a recipe are only tested. So is the code that hands each argument from one proved step to the next, and that a target with no row is really out of reach.
 - They're about runs that finish. That the program never panics or runs forever is only tested.
 - They take a parallel loop to give what a plain loop would.
-- The memory limit is only proved for a search at the full price. A search is also proved to move to the ranked table only if its marks and steps fit. The rest of what a table is charged is only tested.
+- The memory limit is only proved for a search at the full price. A search is also proved to move to the ranked table only if its marks and steps fit. The rest of what a table is charged is only tested. The work on classes is proved to be refused any charge that's more than what's left, but that the charges cover what it takes is only tested.
 
 ### Checked on every run
 The program panics if one of these fails, so the proofs may take them as given.
@@ -102,12 +145,14 @@ The program panics if one of these fails, so the proofs may take them as given.
 - A permutation that's looked up in the ranked table equals, in full, the one that its place stands for.
 - The blocks' table of products has no gaps, and numbers fit the bits that they're packed into.
 - The counts of the orders add up to the size.
+- Each class's size divides the group's. A target's conjugating element, multiplied out, turns the nearest member into the target.
 
 ### Only tested
 - The orders, the farthest element, which points the key gains, and what `--list` prints.
+- The count of classes, the center, the class equation, and each row's order, size and place. Which is chosen of the members, or conjugating elements, that take equally few moves.
 - Which elements a ranked table has kept when it reaches the limit, and so which targets are then `unknown`.
-- That a search finishes in twice the memory that it peaks at.
+- That a search, and the classes, finish in twice the memory that they peak at.
 - That the report is the same from either table, and on any number of cores.
 - The process's real memory. test/memory.sh measures it, and checks the rule of twice the peak, if GNU time is installed.
 
-The tests compare the program with a slow model, a plain version of the search (src/plain.tests), groups whose figures are known, and a search in Python (test/drawn_groups.py). Orders are checked by repeating each element, or by prime factors where they're too large for that.
+The tests compare the program with a slow model, a plain version of the search (src/plain.tests), groups whose figures are known, and a search in Python (test/drawn_groups.py). Orders are checked by repeating each element, or by prime factors where they're too large for that. Classes are checked by conjugating by every element of a small group, and slow/classes.sh times the large ones.
