@@ -228,14 +228,7 @@ fn first_conjugator(
     }
 
     batch = tour.next(group, edit allowance)
-    outcomes = parallel.map(batch, index => group.turns_into(index, from, target))
-    prove every turn, index in batch {
-      outcomes[turn]
-        or not group.has(index)
-        or conjugated(group.element(nearest), group.element(index)) != element
-    }
-
-    at = outcomes.find(true) else continue
+    at = first_to_turn(group, batch, from, target) else continue
     by = group.row(batch[at])
     undo = layout.inverse(by)
     proof groups.only_one_inverse(layout.degree, layout.unpacked(by), layout.unpacked(undo))
@@ -245,6 +238,19 @@ fn first_conjugator(
 
     return batch[at]
   }
+}
+
+// Returns where the batch's first element is that conjugates `from` into `to`.
+fn first_to_turn(group: Indexes, batch: [Index], from: [u64], to: [u64]) -> Size? {
+  spec layout = group.search.layout
+  proved require layout.is_row(from), layout.is_row(to)
+  claim (result else 0) <= batch.size and every index: Int {
+    if lists(batch[..result else batch.size], index) and group.has(index) {
+      conjugated(layout.unpacked(from), group.element(index)) != layout.unpacked(to)
+    }
+  }
+
+  parallel.map(batch, index => group.turns_into(index, from, to)).find(true)
 }
 
 fn orders_of(group: Indexes, classes: [Class]) -> List<Size> {
