@@ -1,7 +1,7 @@
 # Notes
 
 ## Open questions
-None.
+- What should a target's line say if it's written as a recipe, and the memory limit is reached before the search finds it? The ticket rules out "unknown". But the student's own recipe may not be a shortest one, so giving it as the answer would break rule 3. For now the line gives no recipe, and says "reachable, but the memory limit was reached before a shortest recipe was found".
 
 ## Rules that must always hold
 1. Two different permutations are never counted as one, even if their keys agree.
@@ -16,6 +16,7 @@ None.
 10. Two elements are in one class exactly when some element of the group conjugates one into the other. Classes are given exactly or called unknown.
 11. No member of a class takes fewer moves than its nearest member. A conjugating recipe works, and no shorter one does.
 12. `--classes` changes nothing else in the report, not even a lower bound's count.
+13. A target that's written as a recipe stands for just the permutation that its words make, from left to right. Its line never calls it unreachable or unknown.
 
 ## Other rules
 - The memory limit covers the table, and the work on classes. Scratch space comes on top, and may take 20 MB more on two cores, or a few more than that on four. K, M and G are powers of 1,024.
@@ -28,5 +29,7 @@ None.
 - Only adding an element can give the key a point. Looking up a target compares whole rows, and leaves the key alone.
 - In cycles, a point is any whole number from 0 to 2^63 - 1. Cycles that overlap are refused, and so are `(123)` and `(01)`, which could mean one point or several.
 - A name is a letter, and then letters, digits or `_`. Any visible character outside ASCII counts as a letter, as in `σ₁`. Spaces of any kind around a name are dropped.
+- Spaces of any kind separate the words of a target. Spaces before a target's `(` or `[` are skipped, and a target of only spaces is refused as empty.
+- A word has at most one power, so `r^-1^2` is refused even if `--inverses` lists `r^-1` as a move. Leading zeros count toward a power's 18 digits. `do nothing` isn't a recipe: write `()` or `r^0`.
 - Moves without names are called a to z, and then g27, g28 and so on, skipping names that are taken.
 - The exit code is 0 for any report, even a lower bound, 2 for bad arguments or a limit too small for one element, and 3 if the report couldn't be written, or 101 if `--help` couldn't. A closed pipe ends the command quietly, with 141.
