@@ -15,6 +15,14 @@ pub fn inverse(element: [Int]) -> Images {
   sources
 }
 
+// Squares its way up, so that it can check huge exponents.
+pub fn raised(element: [Int], exponent: Int) -> Images {
+  if exponent < 0 { return raised(inverse(element), -exponent) }
+  if exponent == 0 { return identity(element.size) }
+  half = raised(product(element, element), exponent / 2)
+  if exponent % 2 == 0 { half } else { product(half, element) }
+}
+
 pub fn shuffled(degree: Size, edit rng: random.Rng) -> Images {
   var images = identity(degree)
   rng.shuffle(edit images)

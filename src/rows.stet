@@ -168,6 +168,33 @@ pub fn Layout.inverse(self, row: [u64]) -> Row {
   @pack(sources)
 }
 
+// Does the row that many times, or undoes it if the exponent is negative. Each cycle is turned just
+// once, so the time doesn't grow with the exponent.
+pub fn Layout.power(self, row: [u64], exponent: Int) -> Row {
+  var images = List.filled(@degree, 0), is_done = List.filled(@degree, false)
+  for start in 0..@degree {
+    if is_done[start] { continue }
+    var point: Degree = start, ahead: Degree = start
+    for _ in 0..exponent.floor_mod(@cycle_length(row, start)) { ahead = @image(row, ahead) }
+    while not is_done[point] {
+      (images[point], is_done[point]) = (ahead, true)
+      (point, ahead) = (@image(row, point), @image(row, ahead))
+    }
+  }
+
+  @pack(images)
+}
+
+fn Layout.cycle_length(self, row: [u64], start: Degree) -> Int {
+  var point = @image(row, start), length = 1
+  while point != start {
+    point = @image(row, point)
+    length += 1
+  }
+
+  length
+}
+
 // Returns the first point that the two rows send to different places.
 pub fn Layout.first_difference(self, a: [u64], b: [u64]) -> Degree? {
   claim if result is some(point) { @image(a, point) != @image(b, point) }

@@ -15,6 +15,10 @@ fn check_against_model(degree: Degree, seed: u32) {
   expect first.map(word => multiplier.apply(word)) == product
   expect layout.product(first, layout.inverse(first)) == layout.identity()
   expect (layout.first_difference(first, second) is none) == (a == b)
+
+  for exponent in [0, 1, -1, rng.below(600) - 300, rng.below(1 << 61) - (1 << 60)] {
+    expect layout.power(first, exponent) == layout.pack(model.raised(a, exponent))
+  }
 }
 
 type SmallDegree = Int where 0 <= it <= 300
