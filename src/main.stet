@@ -7,10 +7,10 @@ import ./classes { Classes }
 import ./elements { Pricing }
 import ./indexes { Indexes }
 import ./moves { BadArgument, Moves }
-import ./notation { Permutation }
 import ./recipes
 import ./report
 import ./search { Search }
+import ./targets { Target }
 
 // Explores the group of all rearrangements that the given permutations can make.
 // Quote each one, as in: permgroup '(1 2)' 'r=(1 2 3 4)'
@@ -18,9 +18,11 @@ data Options {
   // cycles, as in '(1 2 3)(4 5)', or where each point goes,
   // as in '[2 3 1 5 4]'. Put NAME= in front to name it
   permutations: Arguments,
-  targets: List<Text>,  // find a shortest recipe for this
-  inverses: Bool,       // count undoing a given permutation as one move
-  list: Bool,           // write out every element, with its fewest moves and its order
+  // find a shortest recipe for this permutation, which may itself be
+  // a recipe of moves' names and powers, as in 'r a r^-1 a^3'
+  targets: List<Text>,
+  inverses: Bool,  // count undoing a given permutation as one move
+  list: Bool,      // write out every element, with its fewest moves and its order
   // show the conjugacy classes, the center and the class equation,
   // and how each target is a conjugate of its class's nearest member
   classes: Bool,
@@ -33,7 +35,7 @@ type Arguments = List<Text> where it.size > 0
 
 Options is cli.Cli {
   permutations as "PERMUTATION",
-  targets as "-t --target PERMUTATION",
+  targets as "-t --target TARGET",
   inverses as "-i --inverses",
   list as "-l --list",
   classes as "-c --classes",
@@ -57,12 +59,7 @@ fn start_search(moves: Moves, memory: Str, pricing: Pricing) -> Search {
 }
 
 // Returns none if the memory limit is reached, or already has been.
-fn find_classes(
-  moves: Moves,
-  edit search: Search,
-  targets: [Permutation],
-  max_rows: Size,
-) -> Classes? {
+fn find_classes(moves: Moves, edit search: Search, targets: [Target], max_rows: Size) -> Classes? {
   proved require search.layout == moves.numbering.layout
   claim search.progress == old search.progress and search.layout == old search.layout
   claim if result is not none { search.progress is :complete }
@@ -70,13 +67,13 @@ fn find_classes(
   if search.progress is not :complete { return none }
   search.compact()
   group = Indexes(search)
-  classes.find(group, targets.map(target => group.find(try moves.numbering.pack(target))), max_rows)
+  classes.find(group, targets.map(target => group.find(try target.row(moves))), max_rows)
 }
 
 fn explore(options: Options) {
   var given = Moves.parse(options.permutations)
   if options.inverses { given.add_inverses() }
-  targets = options.targets.map(target => moves.parse_argument(target))
+  targets = options.targets.map(target => Target.parse(given, target))
 
   // Nobody wants a listing to be longer than the full price allows.
   var search = start_search(given, options.memory, if options.list { :full } else { :real })
@@ -105,15 +102,15 @@ fn explore(options: Options) {
 
     if not targets.is_empty() { print("\nShortest recipes:\n") }
     for target in targets {
-      answer = recipes.answer(search, given.numbering.pack(target))
-      print("  {target.cycles_text()}: {report.answer_text(given, answer)}\n")
+      answer = recipes.answer(search, target.row(given))
+      print("  {target.text(given)}: {report.answer_text(given, answer)}\n")
     }
 
     if found is some(known) and not targets.is_empty() {
       print("\nClasses of the targets:\n")
       for at, target in targets {
         conjugation = report.conjugation_text(given, Indexes(search), known.targets[at])
-        print("  {target.cycles_text()}: {conjugation}\n")
+        print("  {target.text(given)}: {conjugation}\n")
       }
     }
   })

@@ -78,7 +78,7 @@ pub fn parse_argument(text: Str) -> Permutation {
   notation.parse(text) catch scan.ParseError(error) { fail bad_argument(text, error.message) }
 }
 
-fn bad_argument(text: Str, problem: Str) -> BadArgument {
+pub fn bad_argument(text: Str, problem: Str) -> BadArgument {
   BadArgument { message: "in '{text}': {problem}" }
 }
 

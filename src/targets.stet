@@ -1,0 +1,66 @@
+// The permutations that the user asks about, each written out or else written as a recipe.
+import unicode
+import ./moves { Moves, bad_argument, parse_argument }
+import ./notation { Permutation }
+import ./rows { Row }
+
+const max_power_digits = 18
+
+// A move's name and its power, as in r^-1.
+pub data Word { text: Text, move: Size, power: Int }
+
+// Neither keeps its row, since there may be many targets, and rows may be wide.
+pub type Target = permutation(Permutation) | recipe(List<Word>)
+
+pub fn Target.parse(moves: Moves, text: Str) -> Target {
+  words = unicode.words(text)
+  if words.is_empty() or words[0][0] is '(' | '[' { return :permutation(parse_argument(text)) }
+  :recipe(words.map(word => parse_word(moves, text, word)))
+}
+
+fn parse_word(moves: Moves, argument: Str, word: Str) -> Word {
+  (name, after) = word.cut('^')
+  move = moves.names.find_where(known => known == name)
+    else fail bad_argument(argument, "expected a move's name, but found '{word}'")
+  power = parse_power(after else "1") else fail bad_argument(
+    argument,
+    "the power in '{word}' has to be an optional minus sign and 1 to {max_power_digits} digits",
+  )
+  Word { text: word, move, power }
+}
+
+fn parse_power(text: Str) -> Int? {
+  digits = text.trim_prefix("-")
+  if digits.size > max_power_digits { return none }
+  times = try digits.parse_digits(10)
+  if text.starts_with("-") { -times } else { times }
+}
+
+// Returns none if the target moves a point that no move does.
+pub fn Target.row(self, moves: Moves) -> Row? {
+  match self {
+    :permutation(permutation) => moves.numbering.pack(permutation)
+    :recipe(words) => multiply_out(moves, words)
+  }
+}
+
+fn multiply_out(moves: Moves, words: [Word]) -> Row {
+  layout = moves.numbering.layout
+  var row = layout.identity()
+  for word in words {
+    row = layout.product(row, layout.power(moves.rows[word.move], word.power))
+  }
+
+  row
+}
+
+// Returns how the report begins a line about the target.
+pub fn Target.text(self, moves: Moves) -> Text {
+  match self {
+    :permutation(permutation) => permutation.cycles_text()
+    :recipe(words) => {
+      cycles = moves.numbering.cycles_text(multiply_out(moves, words))
+      "{words.map(word => word.text).join(" ")} = {cycles}"
+    }
+  }
+}
