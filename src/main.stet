@@ -7,7 +7,6 @@ import ./classes { Classes }
 import ./elements { Pricing }
 import ./indexes { Indexes }
 import ./moves { BadArgument, Moves }
-import ./recipes
 import ./report
 import ./search { Search }
 import ./targets { Target }
@@ -102,7 +101,7 @@ fn explore(options: Options) {
 
     if not targets.is_empty() { print("\nShortest recipes:\n") }
     for target in targets {
-      answer = recipes.answer(search, target.row(given))
+      answer = target.answer(given, search)
       print("  {target.text(given)}: {report.answer_text(given, answer)}\n")
     }
 

@@ -1108,3 +1108,55 @@ test "a bad word in a target is refused before any of the report" with scenarios
   )
   expect_refusal("-t 'r s' -t '{target}' 'r=(1 2 3 4)' 's=(2 4)'", "in '{target}': {problem}")
 }
+
+const too_far = "reachable, but the memory limit was reached before a shortest recipe was found"
+
+// The shortest recipe for (1 4 3 2) is b^3, so b^7 would be a wrong answer.
+test "past the memory limit, a recipe is reachable, but isn't passed off as shortest"
+    with scenarios {
+  expected = """
+    Shortest recipes:
+      b^5 a^-1 = (2 3 4): b a (2 moves)
+      b^7 = (1 4 3 2): {too_far}
+      (1 4 3 2): unknown, since the memory limit was reached before it was found
+
+    """
+  expect_output(
+    "{each("", "-l", "-c")} -m 100 '(1 2)' '(1 2 3 4)' -t 'b^5 a^-1' -t b^7 -t '(1 4 3 2)'",
+    output => output.ends_with(expected),
+  )
+}
+
+test "a drawn recipe gets the answers that its permutation does" (
+  seed: u32,
+  inverses: Bool,
+  is_cut_short: Bool,
+) with scenarios {
+  var rng = random.new(seed)
+  degree = 7
+  labels = List.filled_by(degree, point => 3 * point + 2)
+  var given = model.small_generators(degree, edit rng)
+  given.insert(rng.below(given.size + 1), model.identity(degree))
+
+  var words = List<Text>(), made = model.identity(degree)
+  for _ in 0..=rng.below(8) {
+    (move, bound) = (rng.below(given.size), [3, 100, Int(10).pow(18)][rng.below(3)])
+    power = rng.below(bound) * [1, -1][rng.below(2)]
+    words.push(if power == 1 { "m{move}" } else { "m{move}^{power}" })
+    made = model.product(made, model.raised(given[move], power))
+  }
+
+  var arguments = if is_cut_short { "-c -m {16 * (rng.below(20) + 1)}" } else { "-c" }
+  if inverses { arguments.add(" --inverses") }
+  for at, move in given { arguments.add(" 'm{at}={as_cycles(labels, move)}'") }
+  (recipe, cycles) = (words.join(" "), as_cycles(labels, made))
+
+  scenarios.run(main, autostart: false, () => {
+    expected = run_command("{arguments} -t '{cycles}'").stdout
+      .replace("\n  {cycles}: ", "\n  {recipe} = {cycles}: ")
+      .replace("unknown, since the memory limit was reached before it was found", too_far)
+    expect expected.contains("{recipe} = ") and not expected.contains("unreachable")
+    expect run_command("{arguments} -t '{recipe}'")
+      == CommandResult { exit_code: 0, stdout: expected }
+  })
+}

@@ -6,7 +6,9 @@ import ./search { Position, Search }
 // Indexes into the list of moves, in the order that they're made.
 pub type Recipe = List<Size>
 
-pub type Answer = reached(Recipe) | unreachable | undecided
+// The last two mean that the memory limit came first. A target that's too far is sure to be
+// reachable, though its shortest recipe wasn't found.
+pub type Answer = reached(Recipe) | unreachable | undecided | too_far
 
 // The target is none if it moves a point outside the layout.
 pub fn answer(search: Search, target: Row?) -> Answer {

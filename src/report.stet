@@ -140,6 +140,7 @@ pub fn answer_text(moves: Moves, answer: Answer) -> Text {
     :reached(recipe) => recipe_text(moves, recipes.runs_of(recipe))
     :unreachable => "unreachable"
     :undecided => "unknown, since the memory limit was reached before it was found"
+    :too_far => "reachable, but the memory limit was reached before a shortest recipe was found"
   }
 }
 

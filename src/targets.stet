@@ -2,7 +2,9 @@
 import unicode
 import ./moves { Moves, bad_argument, parse_argument }
 import ./notation { Permutation }
+import ./recipes { Answer }
 import ./rows { Row }
+import ./search { Search }
 
 const max_power_digits = 18
 
@@ -52,6 +54,13 @@ fn multiply_out(moves: Moves, words: [Word]) -> Row {
   }
 
   row
+}
+
+// A target's own words show that it's reachable. But they may not be a shortest recipe, so they're
+// never given as the answer.
+pub fn Target.answer(self, moves: Moves, search: Search) -> Answer {
+  found = recipes.answer(search, @row(moves))
+  if self is :recipe(_) and found is :undecided { :too_far } else { found }
 }
 
 // Returns how the report begins a line about the target.
