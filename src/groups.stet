@@ -1,7 +1,7 @@
 // What the claims mean by a permutation, a recipe and "reachable". None of this is compiled.
 //
 // A permutation is a list, whose item p is where point p goes.
-part proofs/conjugacy, proofs/groups
+part proofs/conjugacy, proofs/groups, proofs/powers
 
 pub spec fn unmoved(degree: Int) -> [Int] {
   claim result.size == max(degree, 0)
@@ -39,6 +39,23 @@ pub spec fn are_inverses(degree: Int, a: [Int], b: [Int]) -> Bool {
     and permutes(degree, b)
     and composed(a, b) == unmoved(degree)
     and composed(b, a) == unmoved(degree)
+}
+
+spec fn repeated(element: [Int], times: Int) -> [Int] {
+  claim result.size == element.size
+  claim if permutes(element.size, element) { permutes(element.size, result) }
+  claim every point in 0..element.size { element[point] != point or result[point] == point }
+
+  if times <= 0 { unmoved(element.size) } else { composed(repeated(element, times - 1), element) }
+}
+
+// A negative power repeats the inverse.
+pub spec fn raised(element: [Int], exponent: Int) -> [Int] {
+  opaque
+
+  claim result.size == element.size
+
+  if exponent >= 0 { repeated(element, exponent) } else { repeated(inverse_of(element), -exponent) }
 }
 
 // A recipe lists indexes into the moves.

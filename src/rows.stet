@@ -3,7 +3,7 @@
 // A row has a field for each point, which says where that point goes. Fields are 4, 8, 16 or 32
 // bits wide, so a permutation of up to 16 points is a single word. Spare fields in the last word
 // stand for extra points that never move, so a word can always be handled whole.
-import ./groups { are_inverses, composed, permutes, unmoved }
+import ./groups { are_inverses, composed, permutes, raised, unmoved }
 import ./lanes { Lanes }
 
 part proofs/rows
@@ -171,23 +171,70 @@ pub fn Layout.inverse(self, row: [u64]) -> Row {
 // Does the row that many times, or undoes it if the exponent is negative. Each cycle is turned just
 // once, so the time doesn't grow with the exponent.
 pub fn Layout.power(self, row: [u64], exponent: Int) -> Row {
+  spec element = @unpacked(row)
+  spec wanted = raised(element, exponent)
+  proved require @is_row(row)
+  claim @is_row(result) and @unpacked(result) == wanted
+
+  proof groups.power_permutes(@degree, element, exponent)
+  proof groups.next_power(@degree, element, exponent)
   var images = List.filled(@degree, 0), is_done = List.filled(@degree, false)
   for start in 0..@degree {
+    invariant images.size == @degree and is_done.size == @degree
+    invariant every other in 0..@degree {
+      if is_done[other] { images[other] == wanted[other] } else { other >= start }
+    }
+
     if is_done[start] { continue }
-    var point: Degree = start, ahead: Degree = start
-    for _ in 0..exponent.floor_mod(@cycle_length(row, start)) { ahead = @image(row, ahead) }
+    var point: Degree = start, ahead = @image_under_power(row, start, exponent)
     while not is_done[point] {
+      invariant images.size == @degree and is_done.size == @degree
+      invariant point < @degree and ahead == wanted[point] and (point == start or is_done[start])
+      invariant every other in 0..@degree {
+        if is_done[other] { images[other] == wanted[other] } else { other >= start }
+      }
+
       (images[point], is_done[point]) = (ahead, true)
+      prove composed(wanted, element)[point] == composed(element, wanted)[point]
       (point, ahead) = (@image(row, point), @image(row, ahead))
     }
   }
 
+  prove images == wanted
   @pack(images)
 }
 
+fn Layout.image_under_power(self, row: [u64], start: Degree, exponent: Int) -> Degree {
+  spec element = @unpacked(row)
+  proved require @is_row(row), start < @degree
+  claim result == raised(element, exponent)[start]
+
+  length = @cycle_length(row, start)
+  proof groups.only_the_remainder_counts(@degree, element, start, length, exponent)
+  proof groups.zeroth_power(@degree, element)
+  var point = start
+  for steps in 0..exponent.floor_mod(length) {
+    invariant point < @degree and point == raised(element, steps)[start]
+
+    proof groups.next_power(@degree, element, steps)
+    point = @image(row, point)
+  }
+
+  point
+}
+
 fn Layout.cycle_length(self, row: [u64], start: Degree) -> Int {
+  spec element = @unpacked(row)
+  proved require @is_row(row), start < @degree
+  claim result > 0 and raised(element, result)[start] == start
+
+  proof groups.zeroth_power(@degree, element)
+  proof groups.next_power(@degree, element, 0)
   var point = @image(row, start), length = 1
   while point != start {
+    invariant length > 0 and point < @degree and point == raised(element, length)[start]
+
+    proof groups.next_power(@degree, element, length)
     point = @image(row, point)
     length += 1
   }

@@ -152,14 +152,6 @@ proof fn undo_from(degree: Int, moves: [List<Int>], element: [Int], undo: [Int],
   }
 }
 
-spec fn repeated(element: [Int], times: Int) -> [Int] {
-  claim result.size == element.size
-  claim if permutes(element.size, element) { permutes(element.size, result) }
-  claim every point in 0..element.size { element[point] != point or result[point] == point }
-
-  if times <= 0 { unmoved(element.size) } else { composed(repeated(element, times - 1), element) }
-}
-
 proof fn powers(degree: Int, moves: [List<Int>], element: [Int], undo: [Int], times: Int) {
   require all_permute(degree, moves), is_reachable(degree, moves, element)
   require are_inverses(degree, element, undo), times >= 0

@@ -1,0 +1,89 @@
+// A power only turns each cycle, by its exponent modulo the cycle's length.
+part of groups
+
+pub proof fn power_permutes(degree: Int, element: [Int], exponent: Int) {
+  require permutes(degree, element)
+  claim permutes(degree, raised(element, exponent))
+
+  has_an_inverse(degree, element)
+}
+
+pub proof fn zeroth_power(degree: Int, element: [Int]) {
+  require permutes(degree, element)
+  claim raised(element, 0) == unmoved(degree)
+}
+
+pub proof fn next_power(degree: Int, element: [Int], exponent: Int) {
+  require permutes(degree, element)
+  claim raised(element, exponent + 1) == composed(raised(element, exponent), element)
+  claim raised(element, exponent + 1) == composed(element, raised(element, exponent))
+
+  if exponent >= 0 {
+    power_commutes(degree, element, exponent)
+  } else {
+    undo = inverse_of(element)
+    most = repeated(undo, -exponent - 1)
+    has_an_inverse(degree, element)
+    prove raised(element, exponent + 1) == most
+    prove raised(element, exponent) == composed(most, undo)
+    cancel(degree, most, element, undo)
+    power_commutes(degree, undo, -exponent - 1)
+    regroup(degree, element, undo, most)
+    identity_changes_nothing(degree, most)
+  }
+}
+
+proof fn powers_add(degree: Int, element: [Int], times: Int, exponent: Int) {
+  require permutes(degree, element), times >= 0
+  decreases times
+  claim raised(element, times + exponent)
+    == composed(raised(element, times), raised(element, exponent))
+
+  power_permutes(degree, element, exponent)
+  if times == 0 {
+    zeroth_power(degree, element)
+    identity_changes_nothing(degree, raised(element, exponent))
+  } else {
+    powers_add(degree, element, times - 1, exponent)
+    next_power(degree, element, times - 1)
+    next_power(degree, element, times - 1 + exponent)
+    power_permutes(degree, element, times - 1)
+    regroup(degree, element, raised(element, times - 1), raised(element, exponent))
+  }
+}
+
+pub proof fn only_the_remainder_counts(
+  degree: Int,
+  element: [Int],
+  point: Int,
+  length: Int,
+  exponent: Int,
+) {
+  require permutes(degree, element), 0 <= point < degree
+  require length > 0, raised(element, length)[point] == point
+  claim raised(element, exponent)[point] == raised(element, exponent.floor_mod(length))[point]
+
+  whole_turns(
+    degree,
+    element,
+    point,
+    length,
+    exponent.floor_div(length),
+    exponent.floor_mod(length),
+  )
+}
+
+proof fn whole_turns(degree: Int, element: [Int], point: Int, length: Int, turns: Int, rest: Int) {
+  require permutes(degree, element), 0 <= point < degree
+  require length > 0, raised(element, length)[point] == point
+  decreases if turns < 0 { -turns } else { turns }
+  claim raised(element, turns * length + rest)[point] == raised(element, rest)[point]
+
+  if turns > 0 {
+    whole_turns(degree, element, point, length, turns - 1, rest)
+    powers_add(degree, element, length, (turns - 1) * length + rest)
+  } else if turns < 0 {
+    whole_turns(degree, element, point, length, turns + 1, rest)
+    powers_add(degree, element, length, turns * length + rest)
+  }
+}
