@@ -15,6 +15,7 @@ pub fn answer(search: Search, target: Row?) -> Answer {
   spec layout = search.layout
   proved require search.progress is not :searching
   proved require if target is some(row) { layout.is_row(row) }
+  claim result is not :too_far
   claim if result is :unreachable { search.progress is :complete }
   claim if result is :undecided { search.progress is :out_of_memory }
   claim if result is :undecided and target is some(row) { search.lacks(layout.unpacked(row)) }

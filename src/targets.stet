@@ -1,5 +1,6 @@
 // The permutations that the user asks about, each written out or else written as a recipe.
 import unicode
+import ./groups { composed, is_reachable, is_shortest, raised, unmoved }
 import ./moves { Moves, bad_argument, parse_argument }
 import ./notation { Permutation }
 import ./recipes { Answer }
@@ -13,6 +14,14 @@ pub data Word { text: Text, move: Size, power: Int }
 
 // Neither keeps its row, since there may be many targets, and rows may be wide.
 pub type Target = permutation(Permutation) | recipe(List<Word>)
+
+// The permutation that the words make, from left to right.
+spec fn made_by_words(moves: Moves, words: [Word]) -> [Int] {
+  layout = moves.numbering.layout
+  last = words.last() else return unmoved(layout.degree)
+  move = layout.all_unpacked(moves.rows).get(last.move) else []
+  composed(made_by_words(moves, words[..words.size - 1]), raised(move, last.power))
+}
 
 pub fn Target.parse(moves: Moves, text: Str) -> Target {
   words = unicode.words(text)
@@ -40,6 +49,14 @@ fn parse_power(text: Str) -> Int? {
 
 // Returns none if the target moves a point that no move does.
 pub fn Target.row(self, moves: Moves) -> Row? {
+  spec layout = moves.numbering.layout
+  claim if result is some(row) { layout.is_row(row) }
+  claim if self is :recipe(words) {
+    result is some(row)
+      and layout.unpacked(row) == made_by_words(moves, words)
+      and is_reachable(layout.degree, layout.all_unpacked(moves.rows), layout.unpacked(row))
+  }
+
   match self {
     :permutation(permutation) => moves.numbering.pack(permutation)
     :recipe(words) => multiply_out(moves, words)
@@ -47,10 +64,28 @@ pub fn Target.row(self, moves: Moves) -> Row? {
 }
 
 fn multiply_out(moves: Moves, words: [Word]) -> Row {
+  spec degree = moves.numbering.layout.degree
+  spec generators = moves.numbering.layout.all_unpacked(moves.rows)
+  claim moves.numbering.layout.is_row(result)
+    and moves.numbering.layout.unpacked(result) == made_by_words(moves, words)
+  claim is_reachable(degree, generators, made_by_words(moves, words))
+
   layout = moves.numbering.layout
   var row = layout.identity()
-  for word in words {
-    row = layout.product(row, layout.power(moves.rows[word.move], word.power))
+  proof groups.identity_is_reachable(degree, generators)
+  for at, word in words {
+    invariant layout.is_row(row) and layout.unpacked(row) == made_by_words(moves, words[..at])
+    invariant is_reachable(degree, generators, layout.unpacked(row))
+
+    power = layout.power(moves.rows[word.move], word.power)
+    proof groups.power_is_reachable(degree, generators, word.move, word.power)
+    proof groups.product_is_reachable(
+      degree,
+      generators,
+      layout.unpacked(row),
+      layout.unpacked(power),
+    )
+    row = layout.product(row, power)
   }
 
   row
@@ -59,6 +94,23 @@ fn multiply_out(moves: Moves, words: [Word]) -> Row {
 // A target's own words show that it's reachable. But they may not be a shortest recipe, so they're
 // never given as the answer.
 pub fn Target.answer(self, moves: Moves, search: Search) -> Answer {
+  proved require search.progress is not :searching
+  proved require search.layout == moves.numbering.layout and search.moves == moves.rows
+  claim if self is :permutation(permutation) {
+    result == recipes.answer(search, moves.numbering.pack(permutation))
+  }
+
+  claim if self is :recipe(words) {
+    match result {
+      :reached(recipe) =>
+        is_shortest(search.layout.degree, search.generators(), recipe, made_by_words(moves, words))
+      :too_far => search.progress is :out_of_memory
+        and search.can_reach(made_by_words(moves, words))
+        and search.lacks(made_by_words(moves, words))
+      :unreachable | :undecided => false
+    }
+  }
+
   found = recipes.answer(search, @row(moves))
   if self is :recipe(_) and found is :undecided { :too_far } else { found }
 }

@@ -8,6 +8,21 @@ pub proof fn power_permutes(degree: Int, element: [Int], exponent: Int) {
   has_an_inverse(degree, element)
 }
 
+pub proof fn power_is_reachable(degree: Int, moves: [List<Int>], move: Int, exponent: Int) {
+  require all_permute(degree, moves), 0 <= move < moves.size
+  claim is_reachable(degree, moves, raised(moves[move], exponent))
+
+  (element, undo) = (moves[move], inverse_of(moves[move]))
+  move_is_reachable(degree, moves, move)
+  has_an_inverse(degree, element)
+  if exponent >= 0 {
+    powers(degree, moves, element, undo, exponent)
+  } else {
+    inverse_is_reachable(degree, moves, element, undo)
+    powers(degree, moves, undo, element, -exponent)
+  }
+}
+
 pub proof fn zeroth_power(degree: Int, element: [Int]) {
   require permutes(degree, element)
   claim raised(element, 0) == unmoved(degree)
