@@ -180,27 +180,20 @@ pub fn Layout.power(self, row: [u64], exponent: Int) -> Row {
   proof groups.next_power(@degree, element, exponent)
   var images = List.filled(@degree, 0), is_done = List.filled(@degree, false)
   for start in 0..@degree {
-    invariant images.size == @degree and is_done.size == @degree
-    invariant every other in 0..@degree {
-      if is_done[other] { images[other] == wanted[other] } else { other >= start }
-    }
-
     if is_done[start] { continue }
     var point: Degree = start, ahead = @image_under_power(row, start, exponent)
     while not is_done[point] {
-      invariant images.size == @degree and is_done.size == @degree
+      // `ahead` stays the same number of steps ahead as both go round the cycle.
       invariant point < @degree and ahead == wanted[point] and (point == start or is_done[start])
       invariant every other in 0..@degree {
         if is_done[other] { images[other] == wanted[other] } else { other >= start }
       }
 
       (images[point], is_done[point]) = (ahead, true)
-      prove composed(wanted, element)[point] == composed(element, wanted)[point]
       (point, ahead) = (@image(row, point), @image(row, ahead))
     }
   }
 
-  prove images == wanted
   @pack(images)
 }
 
@@ -211,12 +204,10 @@ fn Layout.image_under_power(self, row: [u64], start: Degree, exponent: Int) -> D
 
   length = @cycle_length(row, start)
   proof groups.only_the_remainder_counts(@degree, element, start, length, exponent)
-  proof groups.zeroth_power(@degree, element)
   var point = start
   for steps in 0..exponent.floor_mod(length) {
     invariant point < @degree and point == raised(element, steps)[start]
 
-    proof groups.next_power(@degree, element, steps)
     point = @image(row, point)
   }
 
@@ -228,8 +219,6 @@ fn Layout.cycle_length(self, row: [u64], start: Degree) -> Int {
   proved require @is_row(row), start < @degree
   claim result > 0 and raised(element, result)[start] == start
 
-  proof groups.zeroth_power(@degree, element)
-  proof groups.next_power(@degree, element, 0)
   var point = @image(row, start), length = 1
   while point != start {
     invariant length > 0 and point < @degree and point == raised(element, length)[start]

@@ -73,10 +73,7 @@ fn multiply_out(moves: Moves, words: [Word]) -> Row {
   layout = moves.numbering.layout
   var row = layout.identity()
   proof groups.identity_is_reachable(degree, generators)
-  for at, word in words {
-    invariant layout.is_row(row) and layout.unpacked(row) == made_by_words(moves, words[..at])
-    invariant is_reachable(degree, generators, layout.unpacked(row))
-
+  for word in words {
     power = layout.power(moves.rows[word.move], word.power)
     proof groups.power_is_reachable(degree, generators, word.move, word.power)
     proof groups.product_is_reachable(

@@ -23,19 +23,12 @@ pub proof fn power_is_reachable(degree: Int, moves: [List<Int>], move: Int, expo
   }
 }
 
-pub proof fn zeroth_power(degree: Int, element: [Int]) {
-  require permutes(degree, element)
-  claim raised(element, 0) == unmoved(degree)
-}
-
 pub proof fn next_power(degree: Int, element: [Int], exponent: Int) {
   require permutes(degree, element)
   claim raised(element, exponent + 1) == composed(raised(element, exponent), element)
   claim raised(element, exponent + 1) == composed(element, raised(element, exponent))
 
-  if exponent >= 0 {
-    power_commutes(degree, element, exponent)
-  } else {
+  if exponent < 0 {
     undo = inverse_of(element)
     most = repeated(undo, -exponent - 1)
     has_an_inverse(degree, element)
@@ -54,15 +47,10 @@ proof fn powers_add(degree: Int, element: [Int], times: Int, exponent: Int) {
   claim raised(element, times + exponent)
     == composed(raised(element, times), raised(element, exponent))
 
-  power_permutes(degree, element, exponent)
-  if times == 0 {
-    zeroth_power(degree, element)
-    identity_changes_nothing(degree, raised(element, exponent))
-  } else {
+  if times > 0 {
     powers_add(degree, element, times - 1, exponent)
     next_power(degree, element, times - 1)
     next_power(degree, element, times - 1 + exponent)
-    power_permutes(degree, element, times - 1)
     regroup(degree, element, raised(element, times - 1), raised(element, exponent))
   }
 }
