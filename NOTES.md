@@ -20,7 +20,7 @@
 
 ## Other rules
 - The memory limit covers the table, and the work on classes. Scratch space comes on top, and may take 20 MB more on two cores, or a few more than that on four. K, M and G are powers of 1,024.
-- The moves and the report come on top of that, with no bound, though a search only goes past the full price if there seems to be room for its table of orders. Moves take about 16 bytes times their count times the count of points, or more if they're few: 40 MB for 1,000 separate swaps, and 70 MB for ten cycles of 18,000 points. A recipe takes 8 to 30 bytes for each of its moves while it's printed. With `--classes`, 16 bytes for each move of the farthest element count against the limit, for the recipes of the classes.
+- The moves and the report come on top of that, with no bound, though a search only goes past the full price if there seems to be room for its table of orders. Moves take about 16 bytes times their count times the count of points, or more if they're few: 40 MB for 1,000 separate swaps, and 70 MB for ten cycles of 18,000 points. A recipe takes 8 to 30 bytes for each of its moves while it's printed, and a target that's written as one takes about 70 for each word. With `--classes`, 16 bytes for each move of the farthest element count against the limit, for the recipes of the classes.
 - A group that just fits at the full price has an exact size. With `--list`, a larger one stops at just what fits at that price. Without it, a lower bound may happen to be the whole size, if memory ran out before the search could tell.
 - The classes only get the memory that the finished table leaves. So a group that just fits has an exact size, but unknown classes.
 - The classes and the targets' lines are given together or not at all, so adding a target can make the classes unknown.
@@ -29,7 +29,7 @@
 - Only adding an element can give the key a point. Looking up a target compares whole rows, and leaves the key alone.
 - In cycles, a point is any whole number from 0 to 2^63 - 1. Cycles that overlap are refused, and so are `(123)` and `(01)`, which could mean one point or several.
 - A name is a letter, and then letters, digits or `_`. Any visible character outside ASCII counts as a letter, as in `σ₁`. Spaces of any kind around a name are dropped.
-- Spaces of any kind separate the words of a target. Spaces before a target's `(` or `[` are skipped, and a target of only spaces is refused as empty.
+- Spaces of any kind separate the words of a target. A target of only spaces is refused as empty.
 - A word has at most one power, so `r^-1^2` is refused even if `--inverses` lists `r^-1` as a move. Leading zeros count toward a power's 18 digits. `do nothing` isn't a recipe: write `()` or `r^0`.
 - Moves without names are called a to z, and then g27, g28 and so on, skipping names that are taken.
 - The exit code is 0 for any report, even a lower bound, 2 for bad arguments or a limit too small for one element, and 3 if the report couldn't be written, or 101 if `--help` couldn't. A closed pipe ends the command quietly, with 141.

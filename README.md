@@ -27,13 +27,13 @@ Write a permutation as disjoint cycles, `(1 2 3)(4 5)`, or as where the points 1
 
 | Option | What it does |
 |-|-|
-| `-t`, `--target PERMUTATION` | Finds a shortest recipe for it. Can be repeated. |
+| `-t`, `--target TARGET` | Finds a shortest recipe for a permutation, which may itself be written as a recipe. See below. Can be repeated. |
 | `-i`, `--inverses` | Counts undoing a given permutation as one move. |
 | `-l`, `--list` | Writes out every element, nearest first, with its fewest moves and its order. |
 | `-c`, `--classes` | Shows the conjugacy classes, the center and the class equation. See below. |
 | `-m`, `--memory SIZE` | Limits the table and the work on classes, to 1G by default. See below for how to choose it. |
 
-If the limit is reached, the size is labeled a lower bound, and a target that wasn't found is `unknown`. A recipe that was found is still a shortest one.
+If the limit is reached, the size is labeled a lower bound, and a target that wasn't found is `unknown`, unless it was written as a recipe. A recipe that was found is still a shortest one.
 
 This finds all 3,674,160 positions of the 2×2×2 Rubik's cube, and the quickest way to twist two corners:
 
@@ -41,6 +41,19 @@ This finds all 3,674,160 positions of the 2×2×2 Rubik's cube, and the quickest
         'U=(1 3 8 6)(9 33 25 17)(11 35 27 19)' \
         'F=(17 19 24 22)(6 25 43 16)(8 30 41 11)' \
         'R=(25 27 32 30)(3 38 43 19)(8 33 48 24)'
+
+## Targets that are recipes
+If you only know an element as a product, write it as the report would: moves' names with spaces between them, done from left to right. For the square, `-t 'r s r^-1 s' -t 'r^4'` gives:
+
+    Shortest recipes:
+      r s r^-1 s = (1 3)(2 4): r^2 (2 moves)
+      r^4 = (): do nothing (0 moves)
+
+Any move's name will do, including one that the program chose, such as `a`. A name may have a power, which is `^`, an optional minus sign and 1 to 18 digits. A negative power undoes the move, with or without `--inverses`, and doesn't add to the moves that answers are made of. Any other word is refused, so `rs` isn't `r s`, and names can't be mixed with cycles.
+
+Such a target is never unreachable or `unknown`. If the search stops before it gets there, the line gives no recipe, since yours may not be a shortest one:
+
+      b^7 = (1 4 3 2): reachable, but the memory limit was reached before a shortest recipe was found
 
 ## Conjugacy classes
 x *conjugated by* g means undo g, do x, and then do g. A *class* is all that x becomes as g runs through the group, and its *nearest member* is the one that `--list` would print first. With `--classes`, the square's report has this after the table of orders:
@@ -70,7 +83,7 @@ The limit counts what the table really takes, so choose as much as the machine c
 
 An element's *full price* is the most that it may need. That's 16 bytes if up to 16 points move. Beyond that it's 8 bytes, and about one more for each point, or two past 256 points, or four past 65,536. A search always finds as many elements as fit at that price, or the whole group. With `--list` it stops there. Without it, most large groups take only a byte or two for each element.
 
-The limit covers neither the moves nor the targets' recipes, since the program is for a few permutations. Thousands of moves are slow, and take memory beyond the limit: 3,000 separate swaps take 24 seconds, and 10,000 take 3.2 GB.
+The limit covers neither the moves nor the targets' recipes, since the program is for a few permutations. Thousands of moves are slow, and take memory beyond the limit: 3,000 separate swaps take 24 seconds, and 10,000 take 3.2 GB. Each word of a target takes time for every point, however large its power is: 5,000 words on 18,000 points take 2.5 seconds.
 
 On four cores with AVX-512, and with the default limit:
 
@@ -115,7 +128,7 @@ Classes are found once the search is complete (src/classes.stet). Each element h
 The report is the same from either table, and on any number of cores. Only whether the classes fit may depend on the table.
 
 ## What's proved, and what isn't
-src/groups.stet says what the claims mean by "reachable", "shortest" and "conjugate". The main claims are `size_is_right` in src/search.stet, `answer` in src/recipes.stet, `gather` in src/gatherers.stet and `find` in src/classes.stet. The lemmas are in src/proofs/.
+src/groups.stet says what the claims mean by "reachable", "shortest" and "conjugate". The main claims are `size_is_right` in src/search.stet, `answer` in src/recipes.stet and src/targets.stet, `gather` in src/gatherers.stet and `find` in src/classes.stet. The lemmas are in src/proofs/.
 
 ### Proved
 These hold for any moves and any limit, from either table:
@@ -124,6 +137,7 @@ These hold for any moves and any limit, from either table:
 - The size is only labeled a lower bound if the group has more elements than fit at the full price, and it's then at least as many as do. A search that's told to pay the full price, as a listing is, finds no more than that.
 - A recipe makes its target, and no shorter recipe does.
 - A target is only called unreachable if the search was complete and no recipe makes it. A target is only `unknown` if the limit was reached, and never if it's in the hash table.
+- A target that's written as a recipe stands for just the permutation that its words make, from left to right, whatever their powers. Its answer is a shortest recipe for that, or else, only if the limit was reached, that it's reachable. It's never unreachable or `unknown`. Reading each word's name and power, and writing out the target's line, are only tested.
 - A class that's gathered has just the elements that the group conjugates its first member into, each of them once. No element is gathered into two classes. Counting up the classes and their sizes is only tested.
 - No member of a class takes fewer moves than its nearest member. That the recipe in its row is a shortest one is only tested, since it may be joined from parts.
 - No element that takes fewer moves than a target's conjugating element turns the nearest member into the target, and its recipe is a shortest one.
