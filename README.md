@@ -131,40 +131,49 @@ The report is the same from either table, and on any number of cores. Only wheth
 src/groups.stet says what the claims mean by "reachable", "shortest" and "conjugate". The main claims are `size_is_right` in src/search.stet, `answer` in src/recipes.stet and src/targets.stet, `gather` in src/gatherers.stet and `find` in src/classes.stet. The lemmas are in src/proofs/.
 
 ### Proved
-These hold for any moves and any limit, from either table:
+These hold for any moves and any limit, from either table.
+
+**The size**
 - A size that isn't labeled a lower bound is exact: it's the count of different permutations that the moves can make. So none was merged with another, missed or counted twice.
 - A lower bound is true: the moves can make at least that many permutations.
-- The size is only labeled a lower bound if the group has more elements than fit at the full price, and it's then at least as many as do. A search that's told to pay the full price, as a listing is, finds no more than that.
-- A recipe makes its target, and no shorter recipe does.
-- A target is only called unreachable if the search was complete and no recipe makes it. A target is only `unknown` if the limit was reached, and never if it's in the hash table.
-- A target that's written as a recipe stands for just the permutation that its words make, from left to right, whatever their powers. Its answer is a shortest recipe for that, or else, only if the limit was reached, that it's reachable. It's never unreachable or `unknown`. Reading each word's name and power, and writing out the target's line, are only tested.
-- A class that's gathered has just the elements that the group conjugates its first member into, each of them once. No element is gathered into two classes. Counting up the classes and their sizes is only tested.
-- No member of a class takes fewer moves than its nearest member. That the recipe in its row is a shortest one is only tested, since it may be joined from parts.
-- No element that takes fewer moves than a target's conjugating element turns the nearest member into the target, and its recipe is a shortest one.
+- A group that fits at the full price gets an exact size, if it has at most 4,294,967,295 elements. For a larger group, the count is at least as many as fit. A listing finds no more than that.
 
-On the way in, the points that get numbers are just those that the given permutations move, and a packed row does just what its permutation does. A target only goes without a row if it moves something to or from another point. `--inverses` keeps the given moves, lets each be undone in one move, and adds nothing else.
+**Targets**
+- No recipe for a target is shorter than the one that's given. That the one given makes the target is checked on every run.
+- A target is only called unreachable if the search was complete and no recipe makes it. If it moves a point that no move touches, that it's out of reach is only tested.
+- A target is only `unknown` if the limit was reached. That it isn't one of the elements that were counted is proved for the hash table, but only tested for the ranked table, which most large searches use.
+- A target that's written as a recipe stands for just the permutation that its words make, from left to right, whatever their powers. It's never unreachable or `unknown`. It gets a shortest recipe, unless the limit was reached, when it may only be called reachable.
+
+**Classes**
+- Each class that's found has just the elements that the group conjugates its nearest member into, each of them once. No element is in two classes. The counts and sizes that are printed are only tested.
+- No member of a class takes fewer moves than its nearest member. That the recipe in its row makes that member, in the fewest moves, is only tested.
+- No shorter recipe conjugates the nearest member into a target than the one that's given. That the one given does so is checked on every run.
+
+**The moves**
+- Once a permutation has been read, the form that the search keeps it in does just what it does.
+- `--inverses` keeps the given moves, lets each be undone in one move, and adds nothing else.
 
 The proofs go down to the packed rows, the slots and the marks. They show that the hash table holds just the elements of a plain breadth-first search (src/turns.stet), in its order, that no two of those share a key, and that each skipped product is a repeat. They show that the ranked table has one place for each element of the group, and that its lookups give the real products.
 
 ### Where the proofs stop
-- They start from permutations that have been read, and end at the size's line, at each target's answer, and at the elements that are chosen for the classes. Reading the arguments and spelling out a recipe are only tested. So is the code that hands each argument from one proved step to the next, and that a target with no row is really out of reach.
-- They're about runs that finish. That the program never panics or runs forever is only tested.
+- Reading the arguments, including a target's names and powers, is only tested. So is writing the report, apart from the size's line, and so is the code that hands each argument and answer from one proved step to the next.
+- Staying within the memory limit is only tested. The proofs cover parts of the program's own bookkeeping, and not the memory that it really takes: how many elements fit at the full price, that a ranked table is only started if its marks and lookups fit, and that the work on classes is refused any charge that's more than what's left.
+- The proofs are about runs that finish. That the program never panics or runs forever is only tested.
 - They take a parallel loop to give what a plain loop would.
-- The memory limit is only proved for a search at the full price. A search is also proved to move to the ranked table only if its marks and steps fit. The rest of what a table is charged is only tested. The work on classes is proved to be refused any charge that's more than what's left, but that the charges cover what it takes is only tested.
 
 ### Checked on every run
 The program panics if one of these fails, so the proofs may take them as given.
 - Each move and target that's been read is a permutation.
-- Each step of a recipe leads to an earlier element, and the recipe, multiplied out, equals its target. That's how a recipe is known to make its target.
+- Each step of a target's recipe leads to an earlier element, and the recipe, multiplied out, equals the target.
 - A permutation that's looked up in the ranked table equals, in full, the one that its place stands for.
-- The blocks' table of products has no gaps, and numbers fit the bits that they're packed into.
+- The ranked table's lookups have no gaps, and numbers fit the bits that they're packed into.
 - The counts of the orders add up to the size.
 - Each class's size divides the group's. A target's conjugating element, multiplied out, turns the nearest member into the target.
 
 ### Only tested
 - The orders, the farthest element, which points the key gains, and what `--list` prints.
 - The count of classes, the center, the class equation, and each row's order, size and place. Which is chosen of the members, or conjugating elements, that take equally few moves.
-- Which elements a ranked table has kept when it reaches the limit, and so which targets are then `unknown`.
+- Which elements a ranked table has kept when it reaches the limit.
 - That a search, and the classes, finish in twice the memory that they peak at.
 - That the report is the same from either table, and on any number of cores.
 - The process's real memory. test/memory.sh measures it, and checks the rule of twice the peak, if GNU time is installed.
