@@ -1,0 +1,20 @@
+#!/usr/bin/env python3
+"""Measures the real memory of the largest searches that fill their limits. It takes about five
+minutes, so the gate leaves it out. Run it as: PROGRAM=tmp/main slow/memory.py
+"""
+import sys
+from pathlib import Path
+
+sys.path.insert(0, str(Path(__file__).parent.parent / "test"))
+from runs import cycle, expect, pancake_flips, run_within
+
+swaps = [cycle([point, point + 1]) for point in range(1, 60, 2)]
+
+for name, limit, arguments, cores, line in [
+    ("29 swaps", 1024, swaps[:29], 2, "Size (lower bound): at least 345,994,216"),
+    ("30 swaps", 2048, swaps, 2, "Size (lower bound): "),
+    ("the flips and a swap", 1800, pancake_flips(12) + ["(13 14)"], 2, "Size: 958,003,200"),
+    ("the flips' classes", 900, ["--classes"] + pancake_flips(12), 4, "Size: 479,001,600"),
+]:
+    report = run_within(name, limit, arguments, cores).report
+    expect(f"\n{line}" in report, report)
