@@ -13,6 +13,7 @@ import ./groups {
   AnyRecipe, are_inverses, composed, is_reachable, is_recipe, made_by, makes, permutes, unmoved,
 }
 import ./jobs
+import ./listings { Listing, Part, PartLog, members_between, size_of }
 import ./rows
 
 part proofs/extensions, proofs/marks, proofs/ranked
@@ -22,10 +23,13 @@ pub const max_moves = 255
 // Blocks are shared out among the cores in at most this many parts.
 const max_parts = 64
 
+// A packed sheet is made in rounds, which are meant to find about this many members at most.
+const round_members = 1 << 19
+
 // About what a list costs, apart from its items.
 const list_bytes = 48
 
-// A member takes two bytes in a sheet. While that's made, its lists are copied to grow or shrink.
+// A member takes two bytes in a sheet. While that's made, it may be in a second list too.
 const listed_bytes = 2
 const listing_bytes = 2 * listed_bytes
 
@@ -55,14 +59,13 @@ type Shape {
 }
   claim @mask == (1 << (1 << @mark_log)) - 1 and @units == u64.max_value() / @mask
 
-// The elements of a level that begin with some range of moves, by part.
-type Sheet { parts: List<Part>, size: Size }
+// A *sheet* is the elements of a level that begin with some range of moves. The listing has an
+// entry for each block of each sheet. A level is one loose sheet, which is quicker to make, until
+// the search first comes near its limit or its capacity. From then on, each is packed.
+type Level { sheets: Size = 0, listing: Listing = Listing.empty() }
 
-// The members that are in the part's block b run from starts[b] to starts[b + 1].
-type Part { starts: List<u32>, members: List<Member> }
-
-// `level` is the deepest. It's a single sheet, unless it came close to filling the table or
-// `sheet_memory`, which is what the marks, the steps and the chain leave of the limit.
+// `level` is the deepest. `sheet_memory` is what the marks, the steps and the chain leave of the
+// limit.
 pub type Ranked {
   pub readonly blocks: Blocks,
   pub readonly size: Size = 1,
@@ -71,7 +74,7 @@ pub type Ranked {
   steps: Steps,
   shape: Shape,
   marks: List<u64>,
-  level: List<Sheet>,
+  level: Level,
   pub readonly moves: ProofOnly<List<List<Int>>>,
 }
   claim @size <= @capacity
@@ -125,10 +128,8 @@ pub fn Ranked.new(take blocks: Blocks, moves: [Images], capacity: Size, memory: 
 
   var marks = List.filled(blocks.count * shape.block_words, u64(0))
   marks[0] = 1
-  parts = List.filled_by(
-    blocks.count.ceil_div(1 << part_log),
-    at => first_part(1 << part_log, Int(at == 0)),
-  )
+  starts = List.filled_by(blocks.count + 1, block => u32(min(block, 1)))
+  listing = Listing.of([Part { starts, members: [0] }], 32, blocks.count)
   ranked = Ranked {
     steps: blocks.steps(moves),
     sheet_memory: memory - fixed_bytes(blocks.chain, blocks.split, moves.size),
@@ -136,23 +137,12 @@ pub fn Ranked.new(take blocks: Blocks, moves: [Images], capacity: Size, memory: 
     capacity,
     shape,
     marks,
-    level: [Sheet { parts, size: 1 }],
+    level: Level { sheets: 1, listing },
     moves: proof_only(moves),
   }
 
-  proof ranked.graph().begins(ranked.marks, ranked.level[0])
+  proof ranked.graph().begins(ranked.marks, ranked.level)
   ranked
-}
-
-// The first level has only member 0 of block 0.
-fn first_part(block_count: Size, size: Size) -> Part {
-  claim every block in 0..block_count {
-    result.members_in(block).size == (if block == 0 { size } else { 0 })
-      and every member in result.members_in(block) { member == 0 }
-  }
-
-  starts = List.filled_by(block_count + 1, block => if block == 0 { u32(0) } else { u32(size) })
-  Part { starts, members: List.filled(size, Member(0)) }
 }
 
 // Returns the memory that makes a table worth starting, if a hash table would hold `size` elements.
@@ -183,8 +173,10 @@ pub fn memory_for(group: Chain, split: Size, move_count: Size, size: Size) -> In
 }
 
 // Returns what the table leaves of the memory that it was given.
-pub fn Ranked.spare_bytes(self) -> Int {
-  @sheet_memory - @level.sum(sheet => empty_sheet_bytes(@blocks.count) + listed_bytes * sheet.size)
+pub fn Ranked.spare_bytes(self) -> Int { @sheet_memory - @bytes_of(@level) }
+
+fn Ranked.bytes_of(self, level: Level) -> Int {
+  level.sheets * empty_sheet_bytes(@blocks.count) + listed_bytes * level.listing.size
 }
 
 // Returns what the marks, the steps and the chain take.
@@ -235,14 +227,6 @@ inline fn prefetch_block(marks: [u64], block: Size, block_words: BlockWords) {
 }
 
 inline fn Ranked.marks_of(self, block: Size) -> [u64] { @marks.chunk(block, @shape.block_words) }
-
-fn Ranked.part_bounds(self) -> List<Int> {
-  claim @graph().are_part_bounds(result)
-
-  part_count = @blocks.count.ceil_div(@shape.part_blocks())
-  edges = List.filled_by(part_count + 1, at => min(at * @shape.part_blocks(), @blocks.count))
-  edges.map(block => block * @shape.block_words)
-}
 
 // Returns the permutation's first recipe, or none if it hasn't been found.
 pub fn Ranked.first_recipe(self, images: [u16]) -> List<Size>? {
@@ -324,43 +308,49 @@ pub fn Ranked.add_level(edit self, depth: ProofOnly<Size>) -> Bool {
   // It only stops if the group has more.
   claim if not result { @size < @blocks.chain.rank_count() }
 
-  var sources = @level.take()
-  width = max(sources.sum(sheet => sheet.size), 1)
+  var sources = replace(edit @level, Level {})
+  if not @is_roomy(sources) { sources.listing.pack() }
   var first_move = 0
-  proof graph.level_begins(@marks, sources, depth)
+  proof graph.level_begins(@marks, sources, @level, depth)
   while first_move < @steps.factors {
     invariant @size == graph.marked(@marks, graph.blocks.count) and @size >= old @size
     invariant @size > old @size or graph.is_empty(@level)
+    invariant first_move == @steps.factors or @can_add_sheet(sources)
+    invariant sources.listing.is_packed() or first_move == 0 or first_move == @steps.factors
 
     vacancies = @capacity - @size
-    move_count = @moves_that_fit(sources, width, first_move)
+    move_count = if sources.listing.is_packed() {
+      @moves_that_fit(sources, first_move)
+    } else {
+      @steps.factors
+    }
+
     if move_count == 0 {
-      @level = []  // This makes room for the census.
+      @level = Level {}  // This makes room for the census.
       return false
     }
 
     end_move = min(first_move + move_count, @steps.factors)
-    spec before = @marks
-    sheet = @mark_sheet(sources, first_move, end_move)
+    spec (before, shorter) = (@marks, @level)
+    added = @add_sheet(sources, first_move, end_move)
     proof graph.one_more_sheet(
       Wave { graph, sources, first_move, end_move },
       before,
       @marks,
+      shorter,
       @level,
-      sheet,
       depth,
     )
-    if sheet.size > vacancies {
-      (sources, @level) = ([], [])  // This makes room for the work below.
+    if added > vacancies {
+      sources = Level {}  // This makes room for the work below.
       spec all = @marks
-      @unmark_after(sheet, first_move, vacancies)
+      @unmark_after(first_move, vacancies)
       proof graph.still_leads_back(all, @marks)
       @size = @capacity
       return false
     }
 
-    @size += sheet.size
-    @level.push(sheet)
+    @size += added
     first_move = end_move
   }
 
@@ -372,19 +362,32 @@ pub fn Ranked.add_level(edit self, depth: ProofOnly<Size>) -> Bool {
   true
 }
 
+// Returns whether the next level is sure to fit in one loose sheet, with all that the runtime adds,
+// and to leave room for packing it.
+fn Ranked.is_roomy(self, sources: Level) -> Bool {
+  most = @most_new(sources, @steps.factors)
+  loose = @bytes_of(sources) + 2 * empty_sheet_bytes(@blocks.count) + listed_bytes * most
+  most <= @capacity - @size and loose + loose / 2 + listed_bytes * most <= @sheet_memory
+}
+
+fn Ranked.most_new(self, sources: Level, move_count: Size) -> Int {
+  min(sources.listing.size * move_count, @blocks.count * @blocks.size - @size)
+}
+
 // Returns how many moves the next sheet may cover, or 0 if there's no memory for it. Only a sheet
 // of one move can go past the capacity.
-fn Ranked.moves_that_fit(self, sources: [Sheet], width: Size, first_move: Size) -> Size {
-  require width >= 1, first_move < @steps.factors
+fn Ranked.moves_that_fit(self, sources: Level, first_move: Size) -> Size {
+  require first_move < @steps.factors
   claim if result == 0 { @size < @blocks.chain.rank_count() }
 
   (unfound, vacancies) = (@blocks.count * @blocks.size - @size, @capacity - @size)
+  width = max(sources.listing.size, 1)
   most_per_move = min(width, unfound)
 
   // Besides the new sheet, there has to be room for the empty one that ends a search.
-  sheet_count = sources.size + @level.size + 2
-  taken = sheet_count * empty_sheet_bytes(@blocks.count)
-    + listed_bytes * (width + @level.sum(sheet => sheet.size))
+  taken = @bytes_of(sources)
+    + @bytes_of(@level)
+    + 2 * empty_sheet_bytes(@blocks.count)
     + if most_per_move > vacancies { tie_bytes * @blocks.count } else { 0 }
   room = (@sheet_memory - taken).floor_div(listing_bytes)
 
@@ -395,15 +398,15 @@ fn Ranked.moves_that_fit(self, sources: [Sheet], width: Size, first_move: Size) 
 }
 
 // Returns the size that a move's sheet would have. No two of its products are the same.
-fn Ranked.count_new(self, sources: [Sheet], move: Size) -> Int {
+fn Ranked.count_new(self, sources: Level, move: Size) -> Int {
   part_blocks = @shape.part_blocks()
   counts = parallel.filled_by(@blocks.count.ceil_div(part_blocks), at => {
     var count = 0
     for block in at * part_blocks..min((at + 1) * part_blocks, @blocks.count) {
       step = @steps.from(block)[move]
       (marks, times) = (@marks_of(block), @blocks.times(@blocks.inverses[step.member]))
-      for sheet in sources {
-        arriving = sheet.members(@shape, step.block)
+      for sheet in 0..sources.sheets {
+        arriving = sources.members(@blocks.count, sheet, step.block)
         count += arriving.count(member => @shape.mark(marks, times[member]) == 0)
       }
     }
@@ -414,18 +417,43 @@ fn Ranked.count_new(self, sources: [Sheet], move: Size) -> Int {
   counts.sum()
 }
 
-fn Ranked.mark_sheet(edit self, sources: [Sheet], first_move: Size, end_move: Size) -> Sheet {
+// Marks what some moves make of the sources, and returns how many are new. Those join the level.
+fn Ranked.add_sheet(edit self, sources: Level, first_move: Size, end_move: Size) -> Size {
   spec wave = Wave { graph: (old self).graph(), sources, first_move, end_move }
-  proved require end_move <= @moves.size
-  claim wave.graph.is_closed() and wave.has_marked_all(old @marks, @marks, result)
+  spec shorter = old @level
+  proved require end_move <= @moves.size, @can_add_sheet(sources)
+  claim wave.graph.is_closed() and wave.has_marked_all(old @marks, @marks, shorter, @level)
+  claim result == @level.listing.size - shorter.listing.size
+  claim if sources.listing.is_packed() { @can_add_sheet(sources) }
 
   proof @steps_stay_inside()
-  bounds = @part_bounds()
   pass = Pass { blocks: @blocks, steps: @steps, shape: @shape, sources, first_move, end_move }
-  parts = pass.mark_parts(edit @marks, bounds)
-  sheet = Sheet { size: parts.sum(part => part.members.size), parts }
-  proof wave.parts_add_up(old @marks, @marks, bounds, sheet)
-  sheet
+  earlier_size = @level.listing.size
+  spec var sheet: [List<Member>] = []
+  if sources.listing.is_packed() {
+    rounds = max(@most_new(sources, end_move - first_move).ceil_div(round_members), 1)
+    part_log = u32((@blocks.count - 1) / (rounds * max_parts)).bit_width()
+    while @level.listing.count < (@level.sheets + 1) * @blocks.count {
+      invariant @level.listing.is_packed() and @level.sheets == shorter.sheets
+      invariant @level.listing.entries() == shorter.listing.entries() + sheet
+      invariant sheet.size <= @blocks.count and wave.has_marked_run(0, old @marks, @marks, sheet)
+
+      first = @level.listing.count - @level.sheets * @blocks.count
+      count = min(max_parts << part_log, @blocks.count - first)
+      spec before = @marks
+      round = pass.mark_parts(edit @marks, first, count, part_log)
+      proof wave.one_more_run(old @marks, before, @marks, sheet, round.entries())
+      spec sheet = sheet + round.entries()
+      @level.listing.append(round)
+    }
+  } else {
+    @level.listing = pass.mark_parts(edit @marks, 0, @blocks.count, @shape.part_log)
+    spec sheet = @level.listing.entries()
+  }
+
+  @level.sheets += 1
+  proof wave.makes_a_sheet(old @marks, @marks, shorter, @level, sheet)
+  @level.listing.size - earlier_size
 }
 
 // What the cores share while each marks its own parts.
@@ -433,7 +461,7 @@ type Pass {
   blocks: read Blocks,
   steps: read Steps,
   shape: Shape,
-  sources: [Sheet],
+  sources: read Level,
   first_move: Size,
   end_move: Size,
 }
@@ -446,34 +474,53 @@ type Delivery { members: [Member], block: u32, factor: Member, mark: u8 }
 const max_blocks_per_turn = 64
 const max_steps_per_turn = 1024
 
-fn Pass.mark_parts(self, edit marks: [u64], bounds: [Int]) -> List<Part> {
+// Marks a run of blocks on all cores, and lists what's new in each.
+fn Pass.mark_parts(self, edit marks: [u64], first: Size, count: Size, part_log: Int) -> Listing {
+  spec wave = @wave()
+  require 0 <= part_log <= 32
+  proved require wave.is_valid(), (first + count) * @shape.block_words <= marks.size
+  claim result.count == count and wave.has_marked_run(first, old marks, marks, result.entries())
+
+  edges =
+    List.filled_by(count.ceil_div(1 << part_log) + 1, at => first + min(at << part_log, count))
+  bounds = edges.map(block => block * @shape.block_words)
+  proof wave.parts_are_in_order(first, count, part_log, edges, bounds, marks.size)
+  parts = @mark_each_part(edit marks, edges, bounds)
+  proof wave.parts_make_a_run(first, count, part_log, edges, bounds, old marks, marks, parts)
+  Listing.of(parts, part_log, count)
+}
+
+fn Pass.mark_each_part(self, edit marks: [u64], edges: [Int], bounds: [Int]) -> List<Part> {
   proved require @wave().is_valid(), jobs.are_bounds(bounds, marks.size)
   claim result.size == bounds.size - 1
   claim every at, part in result {
     @wave().has_marked_part(
-      at,
+      edges[at],
       (old marks)[bounds[at]..bounds[at + 1]],
       marks[bounds[at]..bounds[at + 1]],
       part,
     )
   }
 
+  claim every word in 0..marks.size {
+    bounds[0] <= word < bounds[bounds.size - 1] or marks[word] == (old marks)[word]
+  }
+
   spec var done: [Part] = []
   parallel.map_parts(edit marks, bounds, (at, edit own) => {
-    part = @mark_part(at, edit own)
+    part = @mark_part(edges[at], edit own)
     spec done = done + [part]
     part
   })
 }
 
 // Each block fetches what lands in it, so no two cores write to the same marks.
-simd fn Pass.mark_part(self, at: Size, edit marks: [u64]) -> Part {
+simd fn Pass.mark_part(self, first_block: Size, edit marks: [u64]) -> Part {
   spec wave = @wave()
   proved require wave.is_valid()
-  claim wave.has_marked_part(at, old marks, marks, result)
+  claim wave.has_marked_part(first_block, old marks, marks, result)
 
   count = marks.size / @shape.block_words
-  first_block = at * @shape.part_blocks()
   var starts: List<u32> = [0], members = List<Member>(), size: Size = 0
   starts.reserve_exact(count)
   var deliveries = List<Delivery>(), bounds = List<Size>(), ends = List<Size>(), first = 0
@@ -579,11 +626,11 @@ inline fn Pass.add_deliveries(self, block: Size, edit deliveries: List<Delivery>
   steps = @steps.from(block)
   spec var added: [Delivery] = []
   for move in @first_move..@end_move {
-    for turn, sheet in @sources {
+    for sheet in 0..@sources.sheets {
       invariant deliveries == old deliveries + added
-        and wave.has_delivered(block, added, move, turn)
+        and wave.has_delivered(block, added, move, sheet)
 
-      arriving = sheet.members(@shape, steps[move].block)
+      arriving = @sources.members(@blocks.count, sheet, steps[move].block)
       if arriving.is_empty() { continue }
       arriving.prefetch(0)
       arriving.prefetch(arriving.size - 1)
@@ -595,12 +642,10 @@ inline fn Pass.add_deliveries(self, block: Size, edit deliveries: List<Delivery>
   }
 }
 
-inline fn Sheet.members(self, shape: Shape, block: u32) -> [Member] {
-  claim result == @members_in(shape, block)
+inline fn Level.members(self, block_count: Size, sheet: Size, block: Size) -> [Member] {
+  claim result == @members_in(block_count, sheet, block)
 
-  part = @parts[Int(block) >> shape.part_log]
-  at = Int(block) & ((1 << shape.part_log) - 1)
-  part.members[part.starts[at]..part.starts[at + 1]]
+  @listing.members(sheet * block_count + block)
 }
 
 // Makes some blocks' deliveries. It lists the new members in `added`, and in `ends` how many there
@@ -747,15 +792,18 @@ type Tied {
   counts: List<Int> = [],
 }
 
-// Unmarks all but the first `count` elements of a sheet, which all begin with the given move.
+// Unmarks all but the first `count` elements of the level's last sheet, which all begin with the
+// given move, and drops the level.
 //
 // It compares their recipes a move at a time. Only those that tie with the first one to go need
 // another look, so few are left after a few moves.
-fn Ranked.unmark_after(edit self, take sheet: Sheet, first_move: Size, count: Size) {
+fn Ranked.unmark_after(edit self, first_move: Size, count: Size) {
   claim @shape.only_clears(old @marks, @marks)
 
-  var parts = List<Tied>(), to_keep = count, move: Int = first_move
-  for at, part in take sheet.parts { parts.push(Tied(part, at << @shape.part_log)) }
+  part_count = @blocks.count.ceil_div(@shape.part_blocks())
+  var parts = List.filled_by(part_count, at => @last_sheet_tied(at << @shape.part_log))
+  var to_keep = count, move: Int = first_move
+  @level = Level {}
   loop {
     parts.parallel_each((_, edit tied) => @read_next_marks(move, edit tied))
 
@@ -784,15 +832,19 @@ fn Shape.narrow_all(self, edit parts: [Tied], edit marks: [u64], pivot: u8) {
   })
 }
 
-fn Tied.new(take part: Part, first_block: Size) -> Tied {
-  var ties = List<Tie>()
-  for block in 0..part.starts.size - 1 {
-    size = u16(part.starts[block + 1] - part.starts[block])
-    rest = Place { block: u32(first_block + block), member: 0 }
-    if size > 0 { ties.push(Tie { block: u32(block), size, rest }) }
+// Returns the part of the last sheet that begins at that block.
+fn Ranked.last_sheet_tied(self, first_block: Size) -> Tied {
+  var ties = List<Tie>(), members = List<Member>()
+  for block in first_block..min(first_block + @shape.part_blocks(), @blocks.count) {
+    listed = @level.members(@blocks.count, @level.sheets - 1, block)
+    if listed.is_empty() { continue }
+    rest = Place { block: u32(block), member: 0 }
+    ties.push(Tie { block: u32(block - first_block), size: u16(listed.size), rest })
+    members.extend(listed)
   }
 
-  Tied { ties, members: part.members }
+  members.shrink_to_fit()
+  Tied { ties, members }
 }
 
 simd fn Ranked.read_next_marks(self, move: Size, edit tied: Tied) {

@@ -89,12 +89,11 @@ test "a move's new elements are counted just as they're then marked" (seed: u32)
   tables = Blocks(group, blocks.split_for(group, rng.below(130) + 1))
   var ranked = Ranked(tables, moves.map(move => narrow(move)), 720, 1 << 30)
   for _ in 0..8 {
-    sources = ranked.level.take()
+    var sources = replace(edit ranked.level, Level {})
+    sources.listing.pack()
     for move in 0..3 {
       count = ranked.count_new(sources, move)
-      sheet = ranked.mark_sheet(sources, move, move + 1)
-      expect sheet.size == count
-      ranked.level.push(sheet)
+      expect ranked.add_sheet(sources, move, move + 1) == count
     }
   }
 }

@@ -19,8 +19,13 @@ expect_report "the cube's U and R" 3795304014 --inverses \
   'U=(1 3 8 6)(2 5 7 4)(9 33 25 17)(10 34 26 18)(11 35 27 19)' \
   'R=(25 27 32 30)(26 29 31 28)(3 38 43 19)(5 36 45 21)(8 33 48 24)' \
   -t '(2 5 7)(34 26 18)' -t '(2 34)(5 26)'
-expect_report S11 4082968560 --memory 96M '(1 2)' "$(cycle 11)" \
-  -t '(1 11)(2 10)' -t '[11 10 9 8 7 6 5 4 3 2 1]' -t '(11 12)'
+
+# At the smaller limit, the levels are packed, and the widest are made in several rounds.
+for memory in 96M 23M; do
+  expect_report S11 4082968560 --memory $memory '(1 2)' "$(cycle 11)" \
+    -t '(1 11)(2 10)' -t '[11 10 9 8 7 6 5 4 3 2 1]' -t '(11 12)'
+done
+
 expect_report 'two cycles, whose chain is large' 2652603764 --memory 128M \
   "$(cycle 600)" "$(cycle 601 1200)" -t '(1 601)'
 

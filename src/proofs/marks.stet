@@ -236,7 +236,7 @@ proof fn Shape.one_more_is_delivered(
 }
 
 // A pass, as a value that proofs can keep.
-spec data Wave { graph: Graph, sources: List<Sheet>, first_move: Int, end_move: Int }
+spec data Wave { graph: Graph, sources: Level, first_move: Int, end_move: Int }
 
 spec fn Pass.wave(self) -> Wave {
   Wave {
@@ -262,16 +262,15 @@ spec fn Wave.arrives(self, block: Int, member: Int, move: Int) -> Bool {
 
 spec fn Wave.is_delivery(self, block: Int, delivery: Delivery, move: Int, turn: Int) -> Bool {
   step = @graph.steps.step(block, move)
-  @sources.get(turn) is some(sheet)
-    and delivery.members == sheet.members_in(@graph.shape, step.block)
+  0 <= turn < @sources.sheets
+    and delivery.members == @graph.members_in(@sources, turn, step.block)
     and @graph.blocks.inverses.get(step.member) == delivery.factor
     and delivery.mark == move + 1
     and delivery.block == block
 }
 
 spec fn Wave.is_sent(self, block: Int, deliveries: [Delivery], move: Int, turn: Int) -> Bool {
-  sheet = @sources.get(turn) else return true
-  sheet.members_in(@graph.shape, @graph.steps.step(block, move).block).is_empty()
+  @graph.members_in(@sources, turn, @graph.steps.step(block, move).block).is_empty()
     or any delivery in deliveries { @is_delivery(block, delivery, move, turn) }
 }
 
@@ -279,10 +278,10 @@ spec fn Wave.is_sent(self, block: Int, deliveries: [Delivery], move: Int, turn: 
 spec fn Wave.has_delivered(self, block: Int, deliveries: [Delivery], move: Int, turn: Int) -> Bool {
   (every delivery in deliveries {
     @first_move < delivery.mark <= @end_move
-      and any from in 0..@sources.size { @is_delivery(block, delivery, delivery.mark - 1, from) }
+      and any from in 0..@sources.sheets { @is_delivery(block, delivery, delivery.mark - 1, from) }
   })
     and every other in @first_move..move + 1 {
-      every from in 0..@sources.size {
+      every from in 0..@sources.sheets {
         (other == move and from >= turn) or @is_sent(block, deliveries, other, from)
       }
     }
@@ -397,7 +396,7 @@ proof fn Wave.takes_one_more(
 
   later = added[listed.size..]
 
-  prove every from in 0..@sources.size {
+  prove every from in 0..@sources.sheets {
     every turn in 0..delivery.members.size {
       if @is_delivery(block, delivery, delivery.mark - 1, from)
           and times.get(delivery.members[turn]) is some(product) {
@@ -439,29 +438,10 @@ proof fn Wave.has_taken_all(
   }
 }
 
-spec fn members_between(starts: [u32], members: [Member], block: Int) -> [Member] {
+spec fn Level.members_in(self, block_count: Int, sheet: Int, block: Int) -> [Member] {
   opaque
 
-  start = starts.get(block) else return []
-  end = starts.get(block + 1) else return []
-  if start <= end <= members.size { members[start..end] } else { [] }
-}
-
-spec fn Part.members_in(self, block: Int) -> [Member] { members_between(@starts, @members, block) }
-
-spec fn Shape.per_part(self) -> Int {
-  opaque
-
-  claim result >= 1
-
-  1 << @part_log
-}
-
-spec fn Sheet.members_in(self, shape: Shape, block: Int) -> [Member] {
-  opaque
-
-  part = @parts.get(block / shape.per_part()) else return []
-  part.members_in(block % shape.per_part())
+  @listing.entries().get(sheet * block_count + block) else []
 }
 
 spec fn Wave.has_marked_first(
@@ -493,9 +473,15 @@ spec fn Wave.has_marked_first(
     }
 }
 
-spec fn Wave.has_marked_part(self, at: Int, before: [u64], after: [u64], part: Part) -> Bool {
+spec fn Wave.has_marked_part(
+  self,
+  first_block: Int,
+  before: [u64],
+  after: [u64],
+  part: Part,
+) -> Bool {
   @has_marked_first(
-    at * @graph.shape.per_part(),
+    first_block,
     before.size / @graph.shape.block_words,
     before,
     after,
@@ -761,28 +747,32 @@ proof fn Route.has_made_all(
   )
 }
 
-spec fn Graph.edge(self, part: Int) -> Int { min(part * @shape.per_part(), @blocks.count) }
-
-spec fn Graph.are_part_bounds(self, bounds: [Int]) -> Bool {
-  jobs.are_bounds(bounds, @blocks.count * @shape.block_words)
-    and bounds.size == @blocks.count.ceil_div(@shape.per_part()) + 1
-    and every at, bound in bounds { bound == @edge(at) * @shape.block_words }
-}
-
-spec fn Wave.has_marked_block(self, block: Int, before: [u64], after: [u64], sheet: Sheet) -> Bool {
+spec fn Wave.has_marked_block(self, block: Int, before: [u64], after: [u64], level: Level) -> Bool {
   shape = @graph.shape
   @has_marked(
     block,
     shape.block_in(before, block),
     shape.block_in(after, block),
-    sheet.members_in(shape, block),
+    @graph.members_in(level, level.sheets - 1, block),
   )
 }
 
-spec fn Wave.has_marked_all(self, before: [u64], after: [u64], sheet: Sheet) -> Bool {
+// The level has gained a sheet, which lists what was marked.
+spec fn Wave.has_marked_all(
+  self,
+  before: [u64],
+  after: [u64],
+  shorter: Level,
+  level: Level,
+) -> Bool {
   count = @graph.blocks.count
-  @graph.marked(after, count) == @graph.marked(before, count) + sheet.size
-    and every block in 0..count { @has_marked_block(block, before, after, sheet) }
+  level.sheets == shorter.sheets + 1
+    and @graph.gained(before, after, count) == level.listing.size - shorter.listing.size
+    and every block in 0..count {
+      @has_marked_block(block, before, after, level) and every sheet in 0..shorter.sheets {
+        @graph.members_in(level, sheet, block) == @graph.members_in(shorter, sheet, block)
+      }
+    }
 }
 
 proof fn Shape.block_of_a_part(self, marks: [u64], start: Int, end: Int, block: Int) {
@@ -791,100 +781,186 @@ proof fn Shape.block_of_a_part(self, marks: [u64], start: Int, end: Int, block: 
     == @block_in(marks, start + block)
 }
 
-// The first `count` blocks of a part, which has the blocks from `start` to `end`.
-proof fn Wave.blocks_add_up(
+// A run of blocks has been marked, with an entry for each, and no other block has changed.
+spec fn Wave.has_marked_run(
   self,
+  first: Int,
   before: [u64],
   after: [u64],
-  sheet: Sheet,
-  at: Int,
-  end: Int,
+  entries: [List<Member>],
+) -> Bool {
+  opaque
+
+  claim if entries.is_empty() and after == before { result }
+
+  shape = @graph.shape
+  every block in 0..@graph.blocks.count {
+    if entries.get(block - first) is some(added) {
+      @has_marked(block, shape.block_in(before, block), shape.block_in(after, block), added)
+    } else {
+      shape.block_in(after, block) == shape.block_in(before, block)
+    }
+  }
+}
+
+spec fn Wave.are_edges(
+  self,
+  first: Int,
   count: Int,
+  part_log: PartLog,
+  edges: [Int],
+  bounds: [Int],
+) -> Bool {
+  first >= 0
+    and count >= 0
+    and edges.size == count.ceil_div(listings.per_part(part_log)) + 1
+    and bounds.size == edges.size
+    and every at, edge in edges {
+      edge == first + listings.edge(part_log, count, at)
+        and bounds[at] == edge * @graph.shape.block_words
+    }
+}
+
+proof fn Wave.parts_are_in_order(
+  self,
+  first: Int,
+  count: Int,
+  part_log: PartLog,
+  edges: [Int],
+  bounds: [Int],
+  words: Int,
 ) {
-  spec (start, words) = (at * @graph.shape.per_part(), Int(@graph.shape.block_words))
-  spec part = sheet.parts[at]
+  require @are_edges(first, count, part_log, edges, bounds)
+  require (first + count) * @graph.shape.block_words <= words
+  claim jobs.are_bounds(bounds, words)
+}
 
-  require end - start <= @graph.shape.per_part()
+proof fn Wave.parts_make_a_run(
+  self,
+  first: Int,
+  count: Int,
+  part_log: PartLog,
+  edges: [Int],
+  bounds: [Int],
+  before: [u64],
+  after: [u64],
+  parts: [Part],
+) {
+  spec shape = @graph.shape
 
-  require 0 <= at < sheet.parts.size,
-    0 <= count <= end - start,
-    end * words <= before.size,
-    after.size == before.size
-  require @has_marked_first(
+  require @are_edges(first, count, part_log, edges, bounds), parts.size == bounds.size - 1
+  require jobs.are_bounds(bounds, before.size), after.size == before.size
+  require every at, part in parts {
+    @has_marked_part(
+      edges[at],
+      before[bounds[at]..bounds[at + 1]],
+      after[bounds[at]..bounds[at + 1]],
+      part,
+    )
+  }
+
+  require every word in 0..after.size {
+    bounds[0] <= word < bounds[bounds.size - 1] or after[word] == before[word]
+  }
+
+  claim listings.are_parts(parts, part_log, count)
+  claim every block in 0..@graph.blocks.count {
+    if first <= block < first + count {
+      @has_marked(
+        block,
+        shape.block_in(before, block),
+        shape.block_in(after, block),
+        listings.entry_in(parts, part_log, block - first),
+      )
+    } else {
+      shape.block_in(after, block) == shape.block_in(before, block)
+    }
+  } by {
+    if first <= block < first + count {
+      at = (block - first) / listings.per_part(part_log)
+      @one_block_of_a_part(edges[at], edges[at + 1], before, after, parts[at], block)
+    }
+  }
+
+  prove every at, part in parts {
+    part.is_whole() and part.starts.size - 1 == edges[at + 1] - edges[at]
+  } by {
+    @one_block_of_a_part(edges[at], edges[at + 1], before, after, part, edges[at])
+  }
+}
+
+proof fn Wave.one_block_of_a_part(
+  self,
+  start: Int,
+  end: Int,
+  before: [u64],
+  after: [u64],
+  part: Part,
+  block: Int,
+) {
+  spec (shape, words) = (@graph.shape, Int(@graph.shape.block_words))
+
+  require 0 <= start <= block < end, end * words <= before.size, after.size == before.size
+  require @has_marked_part(
     start,
-    end - start,
     before[start * words..end * words],
     after[start * words..end * words],
-    part.starts,
-    part.members,
+    part,
   )
 
-  claim every block in start..start + count { @has_marked_block(block, before, after, sheet) }
-  claim part.starts.get(count) is some(listed)
-    and @graph.gained(before, after, start + count) == @graph.gained(before, after, start) + listed
-    and (count < end - start or listed == part.members.size)
+  claim part.is_whole() and part.starts.size - 1 == end - start
+  claim @has_marked(
+    block,
+    shape.block_in(before, block),
+    shape.block_in(after, block),
+    members_between(part.starts, part.members, block - start),
+  )
 
-  if count > 0 {
-    (shape, block) = (@graph.shape, start + count - 1)
-    @blocks_add_up(before, after, sheet, at, end, count - 1)
-    shape.block_of_a_part(before, start, end, count - 1)
-    shape.block_of_a_part(after, start, end, count - 1)
-    prove part.members_in(count - 1).size == part.starts[count] - part.starts[count - 1]
-  }
+  prove (end * words - start * words) / words == end - start
+  shape.block_of_a_part(before, start, end, block - start)
+  shape.block_of_a_part(after, start, end, block - start)
 }
 
-proof fn Wave.first_parts_add_up(
+proof fn Wave.one_more_run(
+  self,
+  first: [u64],
+  before: [u64],
+  after: [u64],
+  listed: [List<Member>],
+  added: [List<Member>],
+) {
+  require @has_marked_run(0, first, before, listed),
+    @has_marked_run(listed.size, before, after, added)
+  claim @has_marked_run(0, first, after, listed + added)
+}
+
+proof fn Wave.entries_add_up(self, before: [u64], after: [u64], sheet: [List<Member>], count: Int) {
+  require @has_marked_run(0, before, after, sheet),
+    0 <= count <= sheet.size,
+    sheet.size == @graph.blocks.count
+  claim @graph.gained(before, after, count) == size_of(sheet[..count])
+
+  if count > 0 { @entries_add_up(before, after, sheet, count - 1) }
+}
+
+proof fn Wave.makes_a_sheet(
   self,
   before: [u64],
   after: [u64],
-  bounds: [Int],
-  sheet: Sheet,
-  count: Int,
+  shorter: Level,
+  level: Level,
+  sheet: [List<Member>],
 ) {
-  require @graph.are_part_bounds(bounds),
-    before.size == @graph.blocks.count * @graph.shape.block_words,
-    after.size == before.size
-  require sheet.parts.size == bounds.size - 1, 0 <= count <= sheet.parts.size
-  require every at, part in sheet.parts {
-    @has_marked_part(
-      at,
-      before[bounds[at]..bounds[at + 1]],
-      after[bounds[at]..bounds[at + 1]],
-      part,
-    )
-  }
+  require @has_marked_run(0, before, after, sheet), sheet.size == @graph.blocks.count
+  require shorter.listing.count == shorter.sheets * sheet.size, level.sheets == shorter.sheets + 1
+  require level.listing.entries() == shorter.listing.entries() + sheet
+  claim @has_marked_all(before, after, shorter, level)
 
-  claim every block in 0..@graph.edge(count) { @has_marked_block(block, before, after, sheet) }
-  claim @graph.gained(before, after, @graph.edge(count))
-    == sheet.parts[..count].sum(part => part.members.size)
-
-  if count > 0 {
-    (at, words) = (count - 1, Int(@graph.shape.block_words))
-    (start, end) = (@graph.edge(at), @graph.edge(count))
-    @first_parts_add_up(before, after, bounds, sheet, at)
-    prove start == at * @graph.shape.per_part()
-      and start <= end
-      and (end * words - start * words) / words == end - start
-    @blocks_add_up(before, after, sheet, at, end, end - start)
-  }
+  @entries_add_up(before, after, sheet, sheet.size)
 }
 
-proof fn Wave.parts_add_up(self, before: [u64], after: [u64], bounds: [Int], sheet: Sheet) {
-  require @graph.are_part_bounds(bounds),
-    before.size == @graph.blocks.count * @graph.shape.block_words,
-    after.size == before.size
-  require sheet.parts.size == bounds.size - 1,
-    sheet.size == sheet.parts.sum(part => part.members.size)
-  require every at, part in sheet.parts {
-    @has_marked_part(
-      at,
-      before[bounds[at]..bounds[at + 1]],
-      after[bounds[at]..bounds[at + 1]],
-      part,
-    )
-  }
-
-  claim @has_marked_all(before, after, sheet)
-
-  @first_parts_add_up(before, after, bounds, sheet, sheet.parts.size)
+// The level has whole sheets, and is packed if its sources are. Otherwise it has none yet.
+spec fn Ranked.can_add_sheet(self, sources: Level) -> Bool {
+  @level.listing.count == @level.sheets * @blocks.count
+    and if sources.listing.is_packed() { @level.listing.is_packed() } else { @level.sheets == 0 }
 }

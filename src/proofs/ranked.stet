@@ -58,16 +58,20 @@ spec fn Graph.gained(self, before: [u64], after: [u64], count: Int) -> Int {
   @marked(after, count) - @marked(before, count)
 }
 
-spec fn Graph.lists(self, sheets: [Sheet], place: Place) -> Bool {
-  any at in 0..sheets.size { sheets[at].members_in(@shape, place.block).has(place.member) }
+spec fn Graph.members_in(self, level: Level, sheet: Int, block: Int) -> [Member] {
+  level.members_in(@blocks.count, sheet, block)
 }
 
-spec fn Graph.is_empty(self, sheets: [Sheet]) -> Bool {
+spec fn Graph.lists(self, level: Level, place: Place) -> Bool {
+  any sheet in 0..level.sheets { @members_in(level, sheet, place.block).has(place.member) }
+}
+
+spec fn Graph.is_empty(self, level: Level) -> Bool {
   opaque
 
-  claim if sheets.is_empty() { result }
+  claim if level.sheets == 0 { result }
 
-  every place: Place { not (@blocks.has(place) and @lists(sheets, place)) }
+  every place: Place { not (@blocks.has(place) and @lists(level, place)) }
 }
 
 spec fn Graph.leads_back(self, marks: [u64]) -> Bool {
@@ -91,7 +95,7 @@ spec fn Graph.is_at_depth(self, place: Place, depth: Int) -> Bool {
   @is_within(place, depth) and not @is_within(place, depth - 1)
 }
 
-spec fn Graph.is_level(self, marks: [u64], level: [Sheet], depth: Int) -> Bool {
+spec fn Graph.is_level(self, marks: [u64], level: Level, depth: Int) -> Bool {
   opaque
 
   every place: Place {
@@ -106,8 +110,8 @@ spec fn Graph.is_level(self, marks: [u64], level: [Sheet], depth: Int) -> Bool {
 spec fn Graph.is_partway_at(
   self,
   marks: [u64],
-  sources: [Sheet],
-  level: [Sheet],
+  sources: Level,
+  level: Level,
   depth: Int,
   moves: Int,
   place: Place,
@@ -126,8 +130,8 @@ spec fn Graph.is_partway_at(
 spec fn Graph.is_partway(
   self,
   marks: [u64],
-  sources: [Sheet],
-  level: [Sheet],
+  sources: Level,
+  level: Level,
   depth: Int,
   moves: Int,
 ) -> Bool {
@@ -169,18 +173,16 @@ proof fn Shape.only_the_first_mark(self, marks: [u64], block: Int, member: Int) 
   claim (@mark_in(@block_in(marks, block), member) != 0) == (block == 0 and member == 0)
 }
 
-proof fn Graph.begins(self, marks: [u64], sheet: Sheet) {
+proof fn Graph.begins(self, marks: [u64], level: Level) {
   require marks.size == @blocks.count * @shape.block_words,
     every at, word in marks { word == Int(at == 0) }
-  require sheet.parts.size >= 1,
-    every at, part in sheet.parts {
-      every block in 0..@shape.per_part() {
-        part.members_in(block).size == Int(at == 0 and block == 0)
-          and every member in part.members_in(block) { member == 0 }
-      }
+  require level.sheets == 1,
+    every block in 0..@blocks.count {
+      level.listing.entries().get(block) is some(members)
+        and members == if block == 0 { [Member(0)] } else { [] }
     }
 
-  claim @leads_back(marks) and @is_level(marks, [sheet], 0) and @marked(marks, @blocks.count) == 1
+  claim @leads_back(marks) and @is_level(marks, level, 0) and @marked(marks, @blocks.count) == 1
 
   prove every block in 0..@blocks.count {
     every member in 0..@blocks.size {
@@ -197,15 +199,19 @@ proof fn Graph.begins(self, marks: [u64], sheet: Sheet) {
   }
 
   prove every count in 0..@blocks.count + 1 { @marked(marks, count) == min(count, 1) }
-  prove every place: Place { @lists([sheet], place) == is_origin(place) }
+  prove every place: Place {
+    if @blocks.has(place) { @lists(level, place) == is_origin(place) }
+  } by {
+    unfold level.members_in(@blocks.count, 0, place.block)
+  }
 }
 
-proof fn Graph.level_begins(self, marks: [u64], sources: [Sheet], depth: Int) {
-  require @is_level(marks, sources, depth)
-  claim @is_partway(marks, sources, [], depth, 0)
+proof fn Graph.level_begins(self, marks: [u64], sources: Level, level: Level, depth: Int) {
+  require @is_level(marks, sources, depth), level.sheets == 0
+  claim @is_partway(marks, sources, level, depth, 0)
 
   prove every place: Place {
-    if @blocks.has(place) { @is_partway_at(marks, sources, [], depth, 0, place) }
+    if @blocks.has(place) { @is_partway_at(marks, sources, level, depth, 0, place) }
   } by {
     @stays_within(place, depth, depth + 1)
   }
@@ -216,8 +222,8 @@ proof fn Graph.one_place(
   wave: Wave,
   before: [u64],
   after: [u64],
-  level: [Sheet],
-  sheet: Sheet,
+  shorter: Level,
+  level: Level,
   depth: Size,
   place: Place,
 ) {
@@ -227,15 +233,15 @@ proof fn Graph.one_place(
     @is_closed(),
     0 <= wave.first_move <= wave.end_move <= @steps.factors,
     @blocks.has(place)
-  require @is_partway(before, wave.sources, level, depth, wave.first_move),
-    wave.has_marked_block(place.block, before, after, sheet)
+  require @is_partway(before, wave.sources, shorter, depth, wave.first_move),
+    wave.has_marked_all(before, after, shorter, level)
 
-  claim @is_partway_at(after, wave.sources, level + [sheet], depth, wave.end_move, place)
+  claim @is_partway_at(after, wave.sources, level, depth, wave.end_move, place)
   claim mark == @mark_at(before, place)
     or (mark <= @steps.factors and @is_nearer(@next(place, mark - 1), place))
 
-  added = sheet.members_in(@shape, place.block)
-  prove @is_partway_at(before, wave.sources, level, depth, wave.first_move, place)
+  added = @members_in(level, shorter.sheets, place.block)
+  prove @is_partway_at(before, wave.sources, shorter, depth, wave.first_move, place)
 
   prove every move in 0..@steps.factors {
     wave.arrives(place.block, place.member, move) == @is_at_depth(@next(place, move), depth)
@@ -246,14 +252,14 @@ proof fn Graph.one_place(
   }
 }
 
-proof fn Wave.gains_what_it_lists(self, before: [u64], after: [u64], sheet: Sheet, count: Int) {
-  require every block in 0..count { @has_marked_block(block, before, after, sheet) }
+proof fn Wave.gains_what_it_lists(self, before: [u64], after: [u64], level: Level, count: Int) {
+  require every block in 0..count { @has_marked_block(block, before, after, level) }
   claim @graph.gained(before, after, count) >= 0
   claim every block in 0..count {
-    sheet.members_in(@graph.shape, block).size <= @graph.gained(before, after, count)
+    @graph.members_in(level, level.sheets - 1, block).size <= @graph.gained(before, after, count)
   }
 
-  if count > 0 { @gains_what_it_lists(before, after, sheet, count - 1) }
+  if count > 0 { @gains_what_it_lists(before, after, level, count - 1) }
 }
 
 proof fn Graph.one_more_sheet(
@@ -261,37 +267,38 @@ proof fn Graph.one_more_sheet(
   wave: Wave,
   before: [u64],
   after: [u64],
-  level: [Sheet],
-  sheet: Sheet,
+  shorter: Level,
+  level: Level,
   depth: Size,
 ) {
   require wave.graph == self, @is_closed(), 0 <= wave.first_move <= wave.end_move <= @steps.factors
   require @leads_back(before),
-    @is_partway(before, wave.sources, level, depth, wave.first_move),
-    wave.has_marked_all(before, after, sheet)
-  claim @leads_back(after)
-    and @is_partway(after, wave.sources, level + [sheet], depth, wave.end_move)
-  claim if @is_empty(level) and sheet.size == 0 { @is_empty(level + [sheet]) } by {
-    wave.gains_what_it_lists(before, after, sheet, @blocks.count)
+    @is_partway(before, wave.sources, shorter, depth, wave.first_move),
+    wave.has_marked_all(before, after, shorter, level)
+  claim @leads_back(after) and @is_partway(after, wave.sources, level, depth, wave.end_move)
+  claim if @is_empty(shorter) and level.listing.size == shorter.listing.size {
+    @is_empty(level)
+  } by {
+    wave.gains_what_it_lists(before, after, level, @blocks.count)
   }
 
   prove every place: Place {
     if @blocks.has(place) {
-      @is_partway_at(after, wave.sources, level + [sheet], depth, wave.end_move, place)
+      @is_partway_at(after, wave.sources, level, depth, wave.end_move, place)
         and (@mark_at(after, place) == @mark_at(before, place)
           or (@mark_at(after, place) <= @steps.factors
             and @is_nearer(@next(place, @mark_at(after, place) - 1), place)))
     }
   } by {
-    @one_place(wave, before, after, level, sheet, depth, place)
+    @one_place(wave, before, after, shorter, level, depth, place)
   }
 }
 
 proof fn Graph.level_ends(
   self,
   marks: [u64],
-  sources: [Sheet],
-  level: [Sheet],
+  sources: Level,
+  level: Level,
   depth: Int,
   moves: Int,
 ) {
