@@ -17,7 +17,10 @@ import ./turns { Turns }
 part proofs/elements, proofs/numbers
 
 const word_bytes = 8
+
+// This covers what the runtime adds to a list of broods.
 const brood_bytes = 8
+
 const initial_room = 64
 
 // A round has several batches for each core.
@@ -401,16 +404,16 @@ inline fn hash_broods<n>(found: Found, key: KeyPoints, litter: Litter, edit arri
     invariant arrivals.listed.is_prefix_of(expected)
       and arrivals.listed.size == litters.count_in(litter.broods[..at])
 
-    first_move = brood_size * u32(brood.group)
-    hashes = key.product_hashes<n>(found.row(litter.first_parent + brood.parent), first_move / 8)
-    offset = found.stride * brood.parent + first_move
+    (distance, first_move) = brood.origin(found.stride)
+    hashes = key.product_hashes<n>(found.row(litter.first_parent + distance), u32(first_move / 8))
+    offset = brood_size * Int(brood.offset)
     for count, bit in brood.bits() {
       invariant count <= bits_of(brood.moves).size
         and _rest.remaining() == bits_of(brood.moves)[count..]
       invariant arrivals.listed.is_prefix_of(expected)
         and arrivals.listed.size == litters.count_in(litter.broods[..at]) + count
 
-      proof one_product(found, key, litter, at, count)
+      proof one_product(found, key, litter, at, count, distance, first_move)
       arrivals.add(offset + bit, hashes[bit / 8][bit % 8])
     }
   }

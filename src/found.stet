@@ -29,6 +29,7 @@ pub type Number = Size
 // The moves, prepared for multiplying. `turns` is the plain search that they make.
 type Factors {
   layout: Layout,
+  stride: Size,
   multipliers: List<Multiplier>,
   endings: Endings,
   moves: ProofOnly<List<Row>>,
@@ -37,7 +38,7 @@ type Factors {
   claim @layout.are_rows(@moves)
     and @turns.degree == @layout.degree
     and @turns.moves == @layout.all_unpacked(@moves)
-  claim @multipliers.size == @moves.size
+  claim @multipliers.size == @moves.size and @stride == @turns.stride and @stride % brood_size == 0
   claim every move, multiplier in @multipliers { multiplier.is_for(@layout, @moves[move]) }
   claim @endings.is_for(@turns.degree, @turns.moves)
 
@@ -108,6 +109,7 @@ pub fn Found.new(layout: Layout, moves: [Row]) -> Found {
     proof_only(Turns { degree: layout.degree, moves: layout.all_unpacked(moves), stride })
   factors = Factors {
     layout,
+    stride,
     multipliers: moves.map(move => layout.multiplier(move)),
     endings: Endings(layout, moves),
     moves: proof_only(moves),
@@ -169,7 +171,7 @@ pub fn Found.add(edit self, take litter: Litter) {
   spec before = @waiting.items()
   if @waiting.last() is some(last) and @should_join(last, litter) {
     var joined = @waiting.pop_back() else panic("there's a last one")
-    joined.append(litter, proof_only(@stride))
+    joined.append(litter, @stride)
     proof @factors.joining(before, litter, joined, @stored, @size)
     @waiting.push_back(joined)
   } else {
@@ -183,7 +185,7 @@ pub fn Found.add(edit self, take litter: Litter) {
 // If nearly all products are repeats, a litter may have so few that it would cost more than their
 // rows. But it has to stay one job, and its numbers have to stay close enough to enter together.
 fn Found.should_join(self, first: Litter, second: Litter) -> Bool {
-  last_parent = second.first_parent + second.broods[second.broods.size - 1].parent
+  last_parent = second.first_parent + second.broods[second.broods.size - 1].origin(@stride).0
   first.size + second.size <= @rows_per_job() / 8
     and (last_parent + 1 - first.first_parent) * @stride <= slots.offset_limit
 }
@@ -207,10 +209,10 @@ pub fn Found.list_products(self, start: Size, end: Size, edit batch: Litter) {
 
   batch.first_parent = start
   batch.broods.clear()
-  for parent, parent_ending in @upcoming[start - (@stored - @upcoming.size)..][..end - start] {
-    for group, moves in @factors.endings.fresh_moves(parent_ending) {
-      brood = Brood { parent: u16(parent), group: u16(group), moves, parent_ending }
-      proof @factors.fresh_brood(start, batch.broods.size, brood)
+  for _parent, parent_ending in @upcoming[start - (@stored - @upcoming.size)..][..end - start] {
+    for _group, moves in @factors.endings.fresh_moves(parent_ending) {
+      brood = Brood { offset: u16(batch.broods.size), moves, parent_ending }
+      proof @factors.fresh_brood(start, _parent, _group, brood)
       batch.broods.push(brood)
     }
   }
@@ -338,10 +340,12 @@ simd fn Factors.multiply(
     invariant @are_rows(products[..next * width], first, next)
       and @are_endings(reached[..next], first)
 
-    parent = parents.chunk(litter.first_parent + brood.parent, width)
+    (distance, first_move) = brood.origin(@stride)
+    parent = parents.chunk(litter.first_parent + distance, width)
     proof {
+      @origin_of(litter.first_parent, brood, distance, first_move)
       litters.turns_of_a_brood(litter.first_parent, @turns.stride, litter.broods, at)
-      @row_at(parents, parents.size / width, litter.first_parent + brood.parent)
+      @row_at(parents, parents.size / width, litter.first_parent + distance)
     }
 
     for count, bit in brood.bits() {
@@ -349,15 +353,9 @@ simd fn Factors.multiply(
         and _rest.remaining() == bits_of(brood.moves)[count..]
       invariant next == litters.count_in(litter.broods[..at]) + count
 
-      move = brood_size * Int(brood.group) + bit
+      move = first_move + bit
       prove bit == bits_of(brood.moves)[count]
-      proof @child(
-        parent,
-        brood.parent_ending,
-        litter.first_parent + brood.parent,
-        move,
-        first + next,
-      )
+      proof @child(parent, brood.parent_ending, litter.first_parent + distance, move, first + next)
       spec before = products[..next * width]
       @multipliers[move].multiply(parent, edit products.chunk(next, width))
       reached[next] = @endings.after(brood.parent_ending, move)
@@ -375,11 +373,11 @@ pub fn Found.each_from<E>(self, start: Size, visit: fn([u64]) fails E) {
   var index = @stored
   for litter in @waiting {
     for brood in litter.broods {
-      first = @products_start(litter.first_parent + brood.parent)
-      brood.each_move(move => {
-        if index >= start { visit(@permutation(first + move)) }
+      first = @products_start(litter.first_parent) + brood_size * Int(brood.offset)
+      for bit in brood.bits() {
+        if index >= start { visit(@permutation(first + bit)) }
         index += 1
-      })
+      }
     }
   }
 }
@@ -413,17 +411,22 @@ simd fn Found.count_rows(self, edit census: Census, start: Size) {
 
 simd fn Found.count_small_products(self, edit census: Census, litter: Litter, moves: [Lanes]) {
   for brood in litter.broods {
-    parent = @layout.to_lanes(@row(litter.first_parent + brood.parent))
-    brood.each_move(move => census.add_lanes(1, lanes.look_up(parent, moves[move])))
+    (distance, first_move) = brood.origin(@stride)
+    parent = @layout.to_lanes(@row(litter.first_parent + distance))
+    for bit in brood.bits() {
+      census.add_lanes(1, lanes.look_up(parent, moves[first_move + bit]))
+    }
   }
 }
 
 fn Found.count_products(self, edit census: Census, litter: Litter) {
   var product = @layout.identity()
   for brood in litter.broods {
-    brood.each_move(move => {
-      @factors.multipliers[move].multiply(@row(litter.first_parent + brood.parent), edit product)
+    (distance, first_move) = brood.origin(@stride)
+    parent = @row(litter.first_parent + distance)
+    for bit in brood.bits() {
+      @factors.multipliers[first_move + bit].multiply(parent, edit product)
       census.add(1, point => @layout.image(product, point))
-    })
+    }
   }
 }

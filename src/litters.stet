@@ -5,9 +5,12 @@ part proofs/litters
 
 pub const brood_size = 16
 
-// Some products of one parent, which is counted from its litter's first. Bit b of `moves` stands
-// for move brood_size * group + b. This is no larger than a row, so waiting costs no extra memory.
-pub data Brood { parent: u16, group: u16, moves: u16, parent_ending: Ending }
+// Some products of one parent. Bit b of `moves` stands for the turn that's
+// brood_size * offset + b past its litter's first.
+//
+// Waiting mustn't cost more than the smallest row's 8 bytes, and the runtime may add a third to a
+// list of these. So there's no room for another field.
+pub data Brood { offset: u16, moves: u16, parent_ending: Ending }
 
 // Products of neighboring parents, in order. `size` counts them.
 pub data Litter { first_parent: Size = 0, size: Size = 0, broods: List<Brood> = [] }
@@ -21,7 +24,17 @@ pub spec fn is_set(bits: u16, bit: Int) -> Bool {
 }
 
 pub spec fn Brood.first_turn(self, first_parent: Int, stride: Int) -> Int {
-  (first_parent + @parent) * stride + brood_size * Int(@group)
+  first_parent * stride + brood_size * Int(@offset)
+}
+
+// Returns the parent, counted from the litter's first, and the move that bit 0 stands for.
+pub inline fn Brood.origin(self, stride: Size) -> (Size, Size) {
+  claim stride >= 1 and result.0 * stride + result.1 == brood_size * Int(@offset)
+  claim result.1 < stride and (stride % brood_size != 0 or result.1 % brood_size == 0)
+
+  if stride == brood_size { return (@offset, 0) }  // Most searches needn't divide.
+  turn = brood_size * u32(@offset)
+  (turn / u32(stride), turn % u32(stride))
 }
 
 // The turns of the litter's products.
@@ -31,10 +44,6 @@ pub spec fn Litter.turns(self, stride: Int) -> [Int] { turns_of(@first_parent, s
 pub type Bits { left: u16 }
 
 pub inline fn Brood.bits(self) -> Bits { Bits { left: @moves } }
-
-pub inline fn Brood.each_move<E>(self, visit: fn(Int) fails E) {
-  for bit in @bits() { visit(brood_size * Int(@group) + bit) }
-}
 
 pub spec fn Bits.remaining(self) -> [Int] { bits_of(@left) }
 
@@ -60,7 +69,7 @@ pub fn Litter.cut(edit self, stride: Size, max_size: Size, end_turn: Int) -> Int
   claim every at in 0..@size { all[at] < end_turn }
   claim result == all.get(@size)
   claim if result is some(turn) { @size == max_size or turn >= end_turn }
-  claim every brood in @broods { (old self).has_kin(@first_parent, brood) }
+  claim every brood in @broods { (old self).has_kin(@first_parent, stride, brood) }
 
   var size = 0
   for at in 0..@broods.size {
@@ -70,7 +79,7 @@ pub fn Litter.cut(edit self, stride: Size, max_size: Size, end_turn: Int) -> Int
       and size <= all.size
 
     brood = @broods[at]
-    first_turn = (@first_parent + brood.parent) * stride + brood_size * Int(brood.group)
+    first_turn = @first_parent * stride + brood_size * Int(brood.offset)
     proof turns_of_a_brood(@first_parent, stride, @broods, at)
     for count, bit in brood.bits() {
       invariant count <= bits_of(brood.moves).size
@@ -94,15 +103,16 @@ pub fn Litter.cut(edit self, stride: Size, max_size: Size, end_turn: Int) -> Int
   none
 }
 
-pub fn Litter.append(edit self, later: Litter, stride: ProofOnly<Int>) {
+pub fn Litter.append(edit self, later: Litter, stride: Size) {
+  proved require stride % brood_size == 0
   claim @size == old @size + later.size
     and @turns(stride) == (old self).turns(stride) + later.turns(stride)
   claim every brood in @broods {
-    (old self).has_kin(@first_parent, brood) or later.has_kin(@first_parent, brood)
+    (old self).has_kin(@first_parent, stride, brood) or later.has_kin(@first_parent, stride, brood)
   }
 
-  distance = later.first_parent - @first_parent
-  moved = later.broods.map(brood => Brood { ..brood, parent: u16(brood.parent + distance) })
+  distance = (later.first_parent - @first_parent) * (stride / brood_size)
+  moved = later.broods.map(brood => Brood { ..brood, offset: u16(brood.offset + distance) })
   proof {
     same_turns(later.first_parent, later.broods, @first_parent, moved, stride)
     joined_turns(@first_parent, stride, @broods, moved)
@@ -128,10 +138,9 @@ pub spec fn Litter.has_offset(self, offset: Int) -> Bool {
 }
 
 // It has a brood that's like this one of another litter, apart from its moves.
-pub spec fn Litter.has_kin(self, first_parent: Int, brood: Brood) -> Bool {
+pub spec fn Litter.has_kin(self, first_parent: Int, stride: Int, brood: Brood) -> Bool {
   any own in @broods {
-    @first_parent + own.parent == first_parent + brood.parent
-      and own.group == brood.group
+    own.first_turn(@first_parent, stride) == brood.first_turn(first_parent, stride)
       and own.parent_ending == brood.parent_ending
   }
 }
@@ -151,8 +160,7 @@ pub spec fn Litter.is_laid_out_as(self, other: Litter) -> Bool {
   @first_parent == other.first_parent
     and @broods.size == other.broods.size
     and every at, brood in @broods {
-      brood.parent == other.broods[at].parent
-        and brood.group == other.broods[at].group
+      brood.offset == other.broods[at].offset
         and brood.parent_ending == other.broods[at].parent_ending
     }
 }
@@ -160,7 +168,7 @@ pub spec fn Litter.is_laid_out_as(self, other: Litter) -> Bool {
 // Drops the empty broods, and counts the products.
 pub inline fn Litter.tidy(edit self, stride: ProofOnly<Int>) {
   claim @turns(stride) == (old self).turns(stride) and @size == @turns(stride).size
-  claim every brood in @broods { (old self).has_kin(@first_parent, brood) }
+  claim every brood in @broods { (old self).has_kin(@first_parent, stride, brood) }
 
   proof without_empty_broods(@first_parent, stride, @broods)
   @broods.retain(brood => brood.moves != 0)

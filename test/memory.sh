@@ -67,6 +67,8 @@ set -f  # The moves below are split into words, but aren't patterns.
 expect_within 'a ranked table that runs out' 200 $(shuffles 3 12 1)
 expect_within 'a hash table past its capacity' 100 $(shuffles 3 22 1)
 expect_within 'a hash table past its capacity, with wide rows' 100 $(shuffles 5 14 70)
+expect_within 'a hash table with a brood for each element' 200 \
+  $(shuffles 15 16 1 | awk '{ for (copy = 0; copy < 16; copy++) print }')
 expect_within 'nearly as many orders as elements' 200 $(shuffles 30 1000 1)
 
 # A search that peaks at P with ample memory gives the same report with 2P, and stays within that.

@@ -97,14 +97,24 @@ spec fn are_hashes(found: Found, key: KeyPoints, litter: Litter, arrivals: Arriv
   arrivals.listed == numbers_of(found, key).arrivals_for(litter.turns(found.stride))
 }
 
-proof fn one_product(found: Found, points: KeyPoints, litter: Litter, at: Int, count: Int) {
+proof fn one_product(
+  found: Found,
+  points: KeyPoints,
+  litter: Litter,
+  at: Int,
+  count: Int,
+  distance: Int,
+  first_move: Int,
+) {
   spec brood = litter.broods[at]
-  spec parent = litter.first_parent + brood.parent
-  spec move = brood_size * Int(brood.group) + bits_of(brood.moves)[count]
+  spec parent = litter.first_parent + distance
+  spec move = first_move + bits_of(brood.moves)[count]
 
   require can_hash(found, litter),
     0 <= at < litter.broods.size,
     0 <= count < bits_of(brood.moves).size
+  require distance >= 0, 0 <= first_move < found.stride, first_move % brood_size == 0
+  require distance * found.stride + first_move == brood_size * Int(brood.offset)
 
   claim found.turns.moves.get(move) is some(images)
     and numbers_of(found, points)
@@ -427,7 +437,7 @@ proof fn repeats_are_gone(
 
   require batch.turns(found.stride) == untidy.turns(found.stride),
     batch.size == batch.turns(found.stride).size
-  require every brood in batch.broods { untidy.has_kin(batch.first_parent, brood) }
+  require every brood in batch.broods { untidy.has_kin(batch.first_parent, found.stride, brood) }
 
   claim is_without_repeats(found, outcomes, whole, batch)
 
@@ -529,7 +539,7 @@ proof fn Round.can_add(self, found: Found, at: Int, batch: Litter, litter: Litte
     or (litter.size <= list.size
       and litter.turns(found.stride) == list[..litter.size]
       and (every index in 0..litter.size { list[index] < stop })
-      and every brood in litter.broods { batch.has_kin(litter.first_parent, brood) })
+      and every brood in litter.broods { batch.has_kin(litter.first_parent, found.stride, brood) })
 
   claim found.is_own(litter) and found.turns.find_in_order(litter.turns(found.stride), size)
   claim if list.get(litter.size) is some(turn) and turn < stop {

@@ -32,8 +32,8 @@ spec fn Factors.are_endings(self, list: [Ending], first: Int) -> Bool {
 }
 
 spec fn Factors.is_own_brood(self, first_parent: Int, brood: Brood) -> Bool {
-  brood_size * (Int(brood.group) + 1) <= @turns.stride
-    and @endings.fits(brood.parent_ending, @turns.recipe(first_parent + brood.parent))
+  parent = @turns.parent(brood.first_turn(first_parent, @turns.stride))
+  @endings.fits(brood.parent_ending, @turns.recipe(parent))
 }
 
 spec fn Factors.is_own(self, litter: Litter) -> Bool {
@@ -134,7 +134,8 @@ proof fn Factors.joining(
   require joined.size == last.size + litter.size
   require joined.turns(@turns.stride) == last.turns(@turns.stride) + litter.turns(@turns.stride)
   require every brood in joined.broods {
-    last.has_kin(joined.first_parent, brood) or litter.has_kin(joined.first_parent, brood)
+    last.has_kin(joined.first_parent, @turns.stride, brood)
+      or litter.has_kin(joined.first_parent, @turns.stride, brood)
   }
 
   claim @are_litters(list[..list.size - 1] + [joined], first, end + litter.size)
@@ -196,20 +197,29 @@ proof fn Factors.skipping(self, ending: Ending, parent: Int, move: Int) {
   }
 }
 
-proof fn Factors.fresh_brood(self, first_parent: Int, at: Int, brood: Brood) {
-  require first_parent >= 0,
-    @turns.stride == brood_size * @endings.group_count,
-    brood.group < @endings.group_count
-  require at == brood.parent * @endings.group_count + brood.group
-  require @endings.fits(brood.parent_ending, @turns.recipe(first_parent + brood.parent))
+proof fn Factors.origin_of(self, first_parent: Int, brood: Brood, distance: Int, first_move: Int) {
+  require first_parent >= 0, distance >= 0, 0 <= first_move < @stride
+  require distance * @stride + first_move == brood_size * Int(brood.offset)
+  claim @turns.parent(brood.first_turn(first_parent, @stride)) == first_parent + distance
+
+  turns.turn_of(@turns, first_parent + distance, first_move)
+}
+
+proof fn Factors.fresh_brood(self, first_parent: Int, parent: Int, group: Int, brood: Brood) {
+  spec at = Int(brood.offset)
+
+  require first_parent >= 0, parent >= 0, @turns.stride == brood_size * @endings.group_count
+  require 0 <= group < @endings.group_count, at == parent * @endings.group_count + group
+  require @endings.fits(brood.parent_ending, @turns.recipe(first_parent + parent))
   require every bit in 0..brood_size {
     litters.is_set(brood.moves, bit)
-      == (@endings.leads_to(brood.parent_ending, brood_size * brood.group + bit) is not none)
+      == (@endings.leads_to(brood.parent_ending, brood_size * group + bit) is not none)
   }
 
   claim @is_fresh(first_parent, at, brood, 0)
 
   first_turn = first_parent * @turns.stride + brood_size * at
+  @origin_of(first_parent, brood, parent, brood_size * group)
   prove every bit in 0..brood_size {
     if litters.is_set(brood.moves, bit) {
       @turns.move(first_turn + bit) < @moves.size
@@ -217,7 +227,7 @@ proof fn Factors.fresh_brood(self, first_parent: Int, at: Int, brood: Brood) {
       not @turns.is_new(first_turn + bit)
     }
   } by {
-    @skipping(brood.parent_ending, first_parent + brood.parent, brood_size * brood.group + bit)
+    @skipping(brood.parent_ending, first_parent + parent, brood_size * group + bit)
   }
 }
 

@@ -127,8 +127,7 @@ proof fn same_turns(a_first: Int, a: [Brood], b_first: Int, b: [Brood], stride: 
   require a.size == b.size
   require every at in 0..a.size {
     a[at].moves == b[at].moves
-      and a[at].group == b[at].group
-      and a_first + a[at].parent == b_first + b[at].parent
+      and a[at].first_turn(a_first, stride) == b[at].first_turn(b_first, stride)
   }
 
   claim turns_of(a_first, stride, a) == turns_of(b_first, stride, b)
