@@ -2,6 +2,7 @@
 import os
 import subprocess
 import sys
+import zlib
 from typing import NamedTuple
 
 # NOTES.md allows this many megabytes beyond the limit on two cores, and a few more on four.
@@ -49,3 +50,27 @@ def sending(images):
 
 def pancake_flips(points):
     return [sending(reversed(range(count))) for count in range(2, points + 1)]
+
+
+def affine_moves(prime, multiplier):
+    """x goes to x + 1, and to a multiple of x."""
+    return [sending((x + 1) % prime for x in range(prime)),
+            sending(x * multiplier % prime for x in range(prime))]
+
+
+def primitive_root(prime):
+    return next(root for root in range(2, prime)
+                if len({pow(root, power, prime) for power in range(prime - 1)}) == prime - 1)
+
+
+def linear_moves(prime):
+    """These make GL(2, prime). Point prime * x + y stands for the vector (x, y)."""
+    vectors = [divmod(point, prime) for point in range(1, prime * prime)]
+    return [sending(prime * ((a * x + c * y) % prime) + (b * x + d * y) % prime - 1
+                    for x, y in vectors)
+            for a, b, c, d in [(primitive_root(prime), 0, 0, 1), (-1, 1, -1, 0)]]
+
+
+def expect_report(name, result, checksum):
+    expect(zlib.crc32(result.report.encode()) == checksum,
+           f"{name} changed: {result.report[result.report.find('Size'):][:2000]}")
