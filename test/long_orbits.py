@@ -1,6 +1,14 @@
 #!/usr/bin/env python3
-"""Groups on a thousand points or more, with a few million elements, finish in seconds."""
-from runs import affine_moves, expect, expect_report, linear_moves, run, sending
+"""Groups on a thousand points or more, with a few million elements, finish in seconds.
+
+To draw other groups, give this a first seed and a count.
+"""
+import random
+import sys
+
+from runs import (
+    affine_moves, expect, expect_report, linear_moves, primitive_root, run, run_within, sending,
+)
 
 
 def finish(name, size, arguments):
@@ -17,3 +25,23 @@ expect_report("the affine group", affine, 4153210378)
 expect_report("GL(2,37)", finish("GL(2,37)", 1_822_176, linear_moves(37)), 3549718810)
 finish("GL(2,41)", 2_755_200, linear_moves(41))
 finish("GL(2,43)", 3_337_488, linear_moves(43))
+
+# So does every such group on up to 4,096 points. At twice its peak it gives the same report, and it
+# stays within any smaller limit, whichever table that leaves it in.
+first, count = map(int, sys.argv[1:] or [0, 6])
+primes = [number for number in range(2, 4096) if all(number % low for low in range(2, number))]
+for seed in range(first, first + count):
+    rng = random.Random(seed)
+    if seed % 2 == 0:
+        prime = rng.choice([prime for prime in primes if prime > 900])
+        name, size = f"the affine group modulo {prime}", prime * (prime - 1)
+        moves = affine_moves(prime, primitive_root(prime))
+    else:
+        prime = rng.choice([prime for prime in primes if 900 < prime**2 < 4096])
+        name, size = f"GL(2,{prime})", (prime**2 - 1) * (prime**2 - prime)
+        moves = linear_moves(prime)
+    ample = finish(name, size, moves)
+    twice = run_within(name, int(2 * ample.megabytes), moves)
+    expect(twice.report == ample.report, f"{name} didn't finish in twice its memory")
+    for _ in range(2):
+        run_within(name, int(ample.megabytes * rng.uniform(0.5, 1.1)), moves)
