@@ -8,7 +8,10 @@ import ./groups { composed, permutes, unmoved }
 
 part proofs/blocks
 
-pub const max_members = 1024
+// A larger block's products don't stay in the cache, and at the most they take 32 MB.
+pub const usual_members = 1024
+pub const max_members = 4096
+
 pub const step_bytes = 8
 
 pub type Member = u16 where it < max_members

@@ -29,6 +29,9 @@ const round_members = 1 << 19
 // About what a list costs, apart from its items.
 const list_bytes = 48
 
+// This much of the members' products, and of what the runtime adds to a chain, is scratch space.
+const scratch_bytes = 6 << 20
+
 // A member takes two bytes in a sheet. While that's made, it may be in a second list too.
 const listed_bytes = 2
 const listing_bytes = 2 * listed_bytes
@@ -64,7 +67,7 @@ type Shape {
 // the search first comes near its limit or its capacity. From then on, each is packed.
 type Level { sheets: Size = 0, listing: Listing = Listing.empty() }
 
-// `level` is the deepest. `sheet_memory` is what the marks, the steps and the chain leave of the
+// `level` is the deepest. `sheet_memory` is what the marks, the lookups and the chain leave of the
 // limit.
 pub type Ranked {
   pub readonly blocks: Blocks,
@@ -145,6 +148,13 @@ pub fn Ranked.new(take blocks: Blocks, moves: [Images], capacity: Size, memory: 
   ranked
 }
 
+// Returns how many key points should pick a block. Blocks are only larger than usual if they'd
+// otherwise have one member each.
+pub fn split_for(group: Chain) -> Size {
+  usual = blocks.split_for(group, blocks.usual_members)
+  if group.size_fixing(usual) > 1 { usual } else { blocks.split_for(group, blocks.max_members) }
+}
+
 // Returns the memory that makes a table worth starting, if a hash table would hold `size` elements.
 // It covers the chain, the census, and listing that many at once, which is usually enough to find
 // far more. It leaves out scratch space, which is a few megabytes however large the group is.
@@ -179,7 +189,7 @@ fn Ranked.bytes_of(self, level: Level) -> Int {
   level.sheets * empty_sheet_bytes(@blocks.count) + listed_bytes * level.listing.size
 }
 
-// Returns what the marks, the steps and the chain take.
+// Returns what the marks, the steps, the chain and the members' products take.
 fn fixed_bytes(group: Chain, split: Size, move_count: Size) -> Int {
   spec members = chain.count_from(group.links, split)
   claim result
@@ -191,7 +201,12 @@ fn fixed_bytes(group: Chain, split: Size, move_count: Size) -> Int {
 
   // Each sender has a returner.
   written_out = group.links.sum(link => 2 * link.senders.size + link.generators.size)
-  group.size_fixing(0) / block_size * per_block + written_out * images_bytes(group)
+
+  // The runtime may add a third to each of those, and to the members that the census writes out.
+  extra = (written_out + block_size) * images_bytes(group) / 3 + 2 * block_size * block_size
+  group.size_fixing(0) / block_size * per_block
+    + written_out * images_bytes(group)
+    + max(extra - scratch_bytes, 0)
 }
 
 fn images_bytes(group: Chain) -> Size { 2 * Int(group.degree) + list_bytes }

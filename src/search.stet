@@ -20,11 +20,12 @@ import ./turns
 
 part proofs/search
 
-pub const max_ranked_degree = 4096
+// A block can then have a member for each place that the last key point goes.
+pub const max_ranked_degree = blocks.max_members
 
-// A chain is made beside the hash table, in the memory that's left. The least counts as scratch.
+// A chain is made beside the hash table. It may take this much scratch space, and three quarters of
+// the memory that's left, since the runtime may add a third to its lists.
 pub const min_chain_bytes = 4 << 20
-const max_chain_bytes = 16 << 20
 
 // A ranked table visits every block at each level, and follows a recipe to compare two elements. So
 // it only pays if levels are wide and few.
@@ -165,7 +166,7 @@ pub fn Search.run(edit self, first_try_size: Size = 4096) {
   while @progress is :searching {
     if @size >= next_try and @moved_at_size is none {
       next_try = 2 * @size
-      if @blocks_to_move_to() is some(chosen) { @restart_ranked(chosen) }
+      if @plan_to_move() is some(plan) { @restart_ranked(plan) }
     }
 
     @add_level()
@@ -206,23 +207,26 @@ fn Search.max_size(self) -> Capacity {
   if @pricing is :real { slots.max_room } else { @capacity }
 }
 
-// Returns the blocks for a ranked table, if the key is settled, and one would fit and be quicker.
+// The first `split` key points will pick a block.
+type Plan { chain: Chain, split: Size }
+
+// Returns a plan for a ranked table, if the key is settled, and one would fit and be quicker.
 // Whether it's quicker mustn't depend on the memory, or a search could miss the table that it fits.
-fn Search.blocks_to_move_to(self) -> Blocks? {
-  claim if result is some(chosen) {
-    ranked.memory_for(chosen.chain, chosen.split, @moves.size, @capacity)
+fn Search.plan_to_move(self) -> Plan? {
+  claim if result is some(plan) {
+    ranked.memory_for(plan.chain, plan.split, @moves.size, @capacity)
       <= @capacity * elements.bytes_per_element(@layout)
   }
 
-  claim if result is some(chosen) {
-    chosen.chain.degree == @layout.degree and chosen.chain.is_for(@layout.all_unpacked(@moves))
+  claim if result is some(plan) {
+    plan.chain.degree == @layout.degree and plan.chain.is_for(@layout.all_unpacked(@moves))
   }
 
   :hashed(hashed) = @current else return none
   if @layout.degree > max_ranked_degree or @moves.size > ranked.max_moves { return none }
 
   bytes = @memory()
-  chain_bytes = (bytes - hashed.bytes()).clamp(min_chain_bytes, max_chain_bytes)
+  chain_bytes = min_chain_bytes + max(bytes - hashed.bytes(), 0) / 4 * 3
   budget = Budget {
     elements: 8 * bytes,
     senders: min(@size / 4, chain_bytes / (4 * @layout.degree)),
@@ -231,7 +235,7 @@ fn Search.blocks_to_move_to(self) -> Blocks? {
   key_points = hashed.key.points.map(point => u16(point))
   group = try Chain.of(u16(@layout.degree), @move_images(), key_points, budget)
 
-  split = blocks.split_for(group, blocks.max_members)
+  split = ranked.split_for(group)
   block_size = group.size_fixing(split)
   block_count = group.size_fixing(0) / block_size
   final_size = min(group.size_fixing(0), @max_size())
@@ -241,17 +245,17 @@ fn Search.blocks_to_move_to(self) -> Blocks? {
     return none
   }
 
-  Blocks(group, split)
+  Plan { chain: group, split }
 }
 
-fn Search.restart_ranked(edit self, take chosen: Blocks) {
+fn Search.restart_ranked(edit self, take plan: Plan) {
   proved require @progress is :searching
-  proved require chosen.chain.degree == @layout.degree,
-    chosen.chain.is_for(@layout.all_unpacked(@moves))
+  proved require plan.chain.degree == @layout.degree,
+    plan.chain.is_for(@layout.all_unpacked(@moves))
 
   (moves, max_size, memory) = (@move_images(), @max_size(), @memory())
   @current = :hashed(Elements(@layout, [], 1))  // Both tables might not fit in memory together.
-  @current = :ranked(Ranked(chosen, moves, max_size, memory))
+  @current = :ranked(Ranked(Blocks(plan.chain, plan.split), moves, max_size, memory))
   @moved_at_size = @size
   (@size, @depth, @width, @last_width) = (1, 0, 1, 1)
 }

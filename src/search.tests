@@ -164,3 +164,13 @@ test "the larger groups end up in both tables" {
   moved = List.filled_by(12, seed => check_larger_group(u32(seed), pricing))
   expect moved.has(true) and moved.has(false)
 }
+
+test "the last key point may go to more places than a usual block has members" {
+  set_time_limit(120s)
+  long = blocks.usual_members + 1
+  moves = [model.rotation(long + 9, 0, 9), model.rotation(long + 9, 9, long + 9)]
+  var search = Search(Layout(long + 9), moves.map(move => pack(move)), 20_000, :real)
+  search.run()
+  :ranked(marked) = search.current else panic("it stayed in the hash table")
+  expect marked.blocks.size == long and search.size == 9 * long and search.depth == long + 7
+}
