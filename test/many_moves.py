@@ -1,0 +1,33 @@
+#!/usr/bin/env python3
+"""Hundreds of moves take seconds."""
+from itertools import combinations, permutations
+
+from runs import cycle, expect, expect_report, run
+
+
+def cycles(points, length):
+    return [cycle(chosen) for chosen in combinations(range(1, points + 1), length)]
+
+
+def targets(*texts):
+    return [word for text in texts for word in ["-t", text]]
+
+
+def finish(name, size, arguments):
+    result = run(arguments)
+    expect(f"\nSize: {size:,}\n" in result.report, f"{name} didn't finish")
+    expect(result.cpu_seconds < 60, f"{name} took {result.cpu_seconds:.0f} seconds")
+    return result
+
+
+a11 = finish("A11", 19_958_400, ["--inverses"] + cycles(11, 3))
+expect(a11.megabytes < 300, f"A11 took {a11.megabytes:.0f} MB")
+
+# The checksums are of the reports that the hash table gives.
+wanted = targets("(7 10 9 8)", "(9 10)", "(1 2)(3 4)(5 6)(7 8)(9 10)", "(10 11)")
+expect_report("S10", finish("S10", 3_628_800, ["-i"] + cycles(10, 4) + wanted), 3751189610)
+
+four_cycles = [cycle((first, *order))
+               for first, *rest in combinations(range(1, 9), 4) for order in permutations(rest)]
+wanted = targets("(5 8 7 6)", "(1 8)(2 7 3 6 4)")
+expect_report("S8", finish("S8", 40_320, ["-c"] + four_cycles + wanted), 195003946)
