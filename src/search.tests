@@ -174,3 +174,11 @@ test "the last key point may go to more places than a usual block has members" {
   :ranked(marked) = search.current else panic("it stayed in the hash table")
   expect marked.blocks.size == long and search.size == 9 * long and search.depth == long + 7
 }
+
+test "any count of moves up to 1,000 gets the plain answers from a ranked table" (seed: u32) {
+  set_time_limit(120s)
+  var rng = random.new(seed)
+  moves = [model.rotation(6, 0, 2), model.rotation(6, 0, 6)]
+    + List.filled_by(rng.below(999), _ => model.shuffled(6, edit rng))
+  expect check_against_plain(6, moves, 50_000, :real, 1, edit rng).current is :ranked(_)
+}

@@ -1,8 +1,10 @@
 #!/usr/bin/env python3
 """Hundreds of moves take seconds."""
+import math
+import random
 from itertools import combinations, permutations
 
-from runs import cycle, expect, expect_report, run
+from runs import cycle, expect, expect_report, run, sending
 
 
 def cycles(points, length):
@@ -31,3 +33,18 @@ four_cycles = [cycle((first, *order))
                for first, *rest in combinations(range(1, 9), 4) for order in permutations(rest)]
 wanted = targets("(5 8 7 6)", "(1 8)(2 7 3 6 4)")
 expect_report("S8", finish("S8", 40_320, ["-c"] + four_cycles + wanted), 195003946)
+
+# Up to 1,000 moves, each costs about what it did among the first 100. Here they're drawn from those
+# that shuffle each of some orbits, so they make the whole product.
+rng = random.Random(0)
+for orbits in [[11], [6, 6, 4]]:
+    starts = [sum(orbits[:at]) for at in range(len(orbits))]
+    moves = [sending(start + point for start, length in zip(starts, orbits)
+                     for point in rng.sample(range(length), length)) for _ in range(1000)]
+    size = math.prod(map(math.factorial, orbits))
+    few = finish(f"100 moves on {orbits}", size, moves[:100])
+    for count in [rng.randrange(101, 1000), 1000]:
+        name = f"{count} moves on {orbits}"
+        many = finish(name, size, moves[:count])
+        expect(many.megabytes < 2 * count / 100 * few.megabytes, f"{name} took too much memory")
+        expect(many.cpu_seconds < 4 * count / 100 * few.cpu_seconds, f"{name} took too long")
