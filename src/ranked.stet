@@ -18,7 +18,8 @@ import ./rows
 
 part proofs/extensions, proofs/marks, proofs/ranked
 
-pub const max_moves = 255
+// The widest mark has a value for each.
+pub const max_moves = 65_535
 
 // Blocks are shared out among the cores in at most this many parts.
 const max_parts = 64
@@ -40,15 +41,16 @@ const listing_bytes = 2 * listed_bytes
 const tie_bytes = 32
 
 // A mark is 2 to this power bits wide.
-type MarkLog = Int where 0 <= it <= 3
+type MarkLog = Int where 0 <= it <= 4
 
-type BlockWords = Int where 1 <= it <= blocks.max_members / 8
+type BlockWords = Int where 1 <= it <= blocks.max_members / 4
 
 table mark_log_for(move_count: Size) -> MarkLog {
-  0..=1  => 0
-  2..=3  => 1
-  4..=15 => 2
-  else   => 3
+  0..=1    => 0
+  2..=3    => 1
+  4..=15   => 2
+  16..=255 => 3
+  else     => 4
 }
 
 // `mask` covers the lowest mark in a word, and `units` has a 1 in each. A part has 2^part_log
@@ -156,8 +158,9 @@ pub fn split_for(group: Chain) -> Size {
 }
 
 // Returns the memory that makes a table worth starting, if a hash table would hold `size` elements.
-// It covers the chain, the census, and listing that many at once, which is usually enough to find
-// far more. It leaves out scratch space, which is a few megabytes however large the group is.
+// It covers the chain, the census, and listing that many at once. That's sure to finish a group
+// that's no larger, and usually finds far more. It leaves out scratch space, which is a few
+// megabytes however large the group is.
 pub fn memory_for(group: Chain, split: Size, move_count: Size, size: Size) -> Int {
   claim if fixed_bytes(group, split, move_count) returns fixed {
     result >= fixed + 2 * min(group.rank_count(), size)
@@ -172,14 +175,8 @@ pub fn memory_for(group: Chain, split: Size, move_count: Size, size: Size) -> In
   member_generators = group.links.get(split)?.generators.size else 0
   census = block_size * images_bytes(group) + block_count * (8 * member_generators + 32)
 
-  // The hash table would finish too, and may be quicker if the steps are much of the memory. So
-  // this asks for plenty, as if each move had a sheet in both of the last two levels.
-  if order <= size {
-    return fixed + census + max(2 * move_count, 3) * sheet + 2 * listing_bytes * order
-  }
-
   // The census begins when the sheets are gone.
-  fixed + max(census, 3 * sheet + listing_bytes * size)
+  fixed + max(census, 3 * sheet + listing_bytes * min(order, size))
 }
 
 // Returns what the table leaves of the memory that it was given.
@@ -220,11 +217,11 @@ fn block_words(block_size: Size, move_count: Size) -> Size {
 
 inline fn Shape.part_blocks(self) -> Size { 1 << @part_log }
 
-inline fn Shape.mark(self, block: [u64], member: Member) -> u8 {
+inline fn Shape.mark(self, block: [u64], member: Member) -> u16 {
   claim result == @mark_in(block, member)
 
   bit = Int(member) << @mark_log
-  u8.wrap((block[bit / 64] >> (bit % 64)) & @mask)
+  u16.wrap((block[bit / 64] >> (bit % 64)) & @mask)
 }
 
 // Returns which of a block's words has the member's mark, and a mask of it.
@@ -327,7 +324,7 @@ pub fn Ranked.add_level(edit self, depth: ProofOnly<Size>) -> Bool {
   if not @is_roomy(sources) { sources.listing.pack() }
   var first_move = 0
   proof graph.level_begins(@marks, sources, @level, depth)
-  while first_move < @steps.factors {
+  while first_move < @steps.factors and @unfound() > 0 {
     invariant @size == graph.marked(@marks, graph.blocks.count) and @size >= old @size
     invariant @size > old @size or graph.is_empty(@level)
     invariant first_move == @steps.factors or @can_add_sheet(sources)
@@ -335,7 +332,7 @@ pub fn Ranked.add_level(edit self, depth: ProofOnly<Size>) -> Bool {
 
     vacancies = @capacity - @size
     move_count = if sources.listing.is_packed() {
-      @moves_that_fit(sources, first_move)
+      min(@moves_that_fit(sources, first_move), max_deliveries_per_block.ceil_div(sources.sheets))
     } else {
       @steps.factors
     }
@@ -370,7 +367,11 @@ pub fn Ranked.add_level(edit self, depth: ProofOnly<Size>) -> Bool {
   }
 
   proof {
-    graph.level_ends(@marks, sources, @level, depth, first_move)
+    if @unfound() == 0 {
+      graph.has_no_more(@marks, sources, @level, depth, first_move)
+    }
+
+    graph.level_ends(@marks, sources, @level, depth, @steps.factors)
     if graph.is_empty(@level) { @has_run_out(depth) }
   }
 
@@ -386,20 +387,21 @@ fn Ranked.is_roomy(self, sources: Level) -> Bool {
 }
 
 fn Ranked.most_new(self, sources: Level, move_count: Size) -> Int {
-  min(sources.listing.size * move_count, @blocks.count * @blocks.size - @size)
+  min(sources.listing.size * move_count, @unfound())
 }
+
+fn Ranked.unfound(self) -> Int { @blocks.count * @blocks.size - @size }
 
 // Returns how many moves the next sheet may cover, or 0 if there's no memory for it. Only a sheet
 // of one move can go past the capacity.
 fn Ranked.moves_that_fit(self, sources: Level, first_move: Size) -> Size {
   require first_move < @steps.factors
-  claim if result == 0 { @size < @blocks.chain.rank_count() }
 
-  (unfound, vacancies) = (@blocks.count * @blocks.size - @size, @capacity - @size)
+  (unfound, vacancies) = (@unfound(), @capacity - @size)
   width = max(sources.listing.size, 1)
   most_per_move = min(width, unfound)
 
-  // Besides the new sheet, there has to be room for the empty one that ends a search.
+  // Like its members, the new sheet's starts may be in a second list too.
   taken = @bytes_of(sources)
     + @bytes_of(@level)
     + 2 * empty_sheet_bytes(@blocks.count)
@@ -482,12 +484,14 @@ type Pass {
 }
 
 // Some of the last level, which all lands in one block once it's multiplied by `factor`.
-type Delivery { members: [Member], block: u32, factor: Member, mark: u8 }
+type Delivery { members: [Member], block: u32, factor: Member, mark: u16 }
 
 // Deliveries are listed for this many blocks at a time, so that their members can be prefetched.
-// Each delivery needs scratch space for all of its members, so many moves make a turn shorter.
+// A block may have one for each move and each sheet of the sources, and they take scratch space. So
+// many of those make a turn shorter, and limit the moves that a sheet covers.
 const max_blocks_per_turn = 64
-const max_steps_per_turn = 1024
+const max_deliveries_per_turn = 1024
+const max_deliveries_per_block = 1 << 16
 
 // Marks a run of blocks on all cores, and lists what's new in each.
 fn Pass.mark_parts(self, edit marks: [u64], first: Size, count: Size, part_log: Int) -> Listing {
@@ -539,7 +543,8 @@ simd fn Pass.mark_part(self, first_block: Size, edit marks: [u64]) -> Part {
   var starts: List<u32> = [0], members = List<Member>(), size: Size = 0
   starts.reserve_exact(count)
   var deliveries = List<Delivery>(), bounds = List<Size>(), ends = List<Size>(), first = 0
-  blocks_per_turn = (max_steps_per_turn / (@end_move - @first_move)).clamp(1, max_blocks_per_turn)
+  per_block = (@end_move - @first_move) * @sources.sheets
+  blocks_per_turn = (max_deliveries_per_turn / per_block).clamp(1, max_blocks_per_turn)
   while first < count {
     invariant every word in first * @shape.block_words..marks.size {
       marks[word] == (old marks)[word]
@@ -549,7 +554,10 @@ simd fn Pass.mark_part(self, first_block: Size, edit marks: [u64]) -> Part {
 
     turn_size = min(blocks_per_turn, count - first)
     @list_deliveries(first_block + first, turn_size, edit deliveries, edit bounds)
-    members.grow_to(size + deliveries.sum(delivery => delivery.members.size), 0)
+
+    // Each product is written after the new ones, whether or not it's one of them.
+    arriving = deliveries.sum(delivery => delivery.members.size)
+    members.grow_to(size + min(arriving, turn_size * @blocks.size + 1), 0)
     (start, end) = (first * @shape.block_words, (first + turn_size) * @shape.block_words)
     spec (before, listed) = (marks, members[..size])
     prove marks[start..end] == (old marks)[start..end]
@@ -650,7 +658,7 @@ inline fn Pass.add_deliveries(self, block: Size, edit deliveries: List<Delivery>
       arriving.prefetch(0)
       arriving.prefetch(arriving.size - 1)
       factor = @blocks.inverses[steps[move].member]
-      delivery = Delivery { members: arriving, block: u32(block), factor, mark: u8(move + 1) }
+      delivery = Delivery { members: arriving, block: u32(block), factor, mark: u16(move + 1) }
       spec added = added + [delivery]
       deliveries.push(delivery)
     }
@@ -782,7 +790,7 @@ inline fn Shape.mark_if_new(
   edit block: [u64],
   member: Member,
   marks: u64,
-  mark: ProofOnly<u8>,
+  mark: ProofOnly<u16>,
 ) -> Int {
   proved require mark <= @mask, marks == @units *% u64(mark)
   claim result == Int(@mark_in(old block, member) == 0)
@@ -803,7 +811,7 @@ type Tie { block: u32, size: u16, rest: Place }
 type Tied {
   ties: List<Tie>,
   members: List<Member>,
-  next_marks: List<u8> = [],
+  next_marks: List<u16> = [],
   counts: List<Int> = [],
 }
 
@@ -832,13 +840,13 @@ fn Ranked.unmark_after(edit self, first_move: Size, count: Size) {
     }
 
     is_decided = to_keep == 0
-    @shape.narrow_all(edit parts, edit @marks, u8(pivot))
+    @shape.narrow_all(edit parts, edit @marks, u16(pivot))
     if is_decided { return }
     move = pivot - 1
   }
 }
 
-fn Shape.narrow_all(self, edit parts: [Tied], edit marks: [u64], pivot: u8) {
+fn Shape.narrow_all(self, edit parts: [Tied], edit marks: [u64], pivot: u16) {
   claim @only_clears(old marks, marks)
 
   part_words = @block_words << @part_log
@@ -863,7 +871,7 @@ fn Ranked.last_sheet_tied(self, first_block: Size) -> Tied {
 }
 
 simd fn Ranked.read_next_marks(self, move: Size, edit tied: Tied) {
-  tied.next_marks = List.filled(tied.members.size, u8(0))
+  tied.next_marks = List.filled(tied.members.size, u16(0))
   for edit tie in tied.ties { tie.rest = @blocks.follow(tie.rest, @steps, move) }
   var start = 0
   for turn, tie in tied.ties {
@@ -878,13 +886,13 @@ simd fn Ranked.read_next_marks(self, move: Size, edit tied: Tied) {
     start += tie.size
   }
 
-  tied.counts =
-    List.filled_by(@steps.factors + 1, mark => tied.next_marks.count(next => next == u8(mark)))
+  tied.counts = List.filled(@steps.factors + 1, 0)
+  for next in tied.next_marks { tied.counts[next] += 1 }
 }
 
 // Unmarks the elements whose next mark is above the pivot, and leaves only those that have it tied.
 // A pivot of 0 unmarks them all.
-simd fn Tied.narrow(edit self, shape: Shape, edit marks: [u64], pivot: u8) {
+simd fn Tied.narrow(edit self, shape: Shape, edit marks: [u64], pivot: u16) {
   claim shape.only_clears(old marks, marks)
 
   var start = 0, kept = 0, dropped = [Member(0); blocks.max_members]

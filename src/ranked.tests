@@ -59,8 +59,13 @@ test "the limit can fall on any element" {
 
 test "marks of each width" {
   var rng = random.new(1)
-  moves = List.filled_by(each(1, 3, 4, 15, 16, max_moves), _ => model.shuffled(5, edit rng))
+  moves = List.filled_by(each(1, 3, 4, 15, 16, 255, 256, 1000), _ => model.shuffled(5, edit rng))
   check_against_plain(5, moves, each(97, 120), 24)
+}
+
+test "the last move may have the highest mark" {
+  moves = List.filled(max_moves - 1, model.rotation(3, 0, 2)) + [model.rotation(3, 0, 3)]
+  check_against_plain(3, moves, each(5, 6), 6)
 }
 
 test "parts of several blocks" {
@@ -114,7 +119,8 @@ test "a table and its census stay within their memory" {
     (8, 16, 40_320, 2),
     (8, 16, 40_319, 6),
     (8, 100, 40_320, 24),
-    (8, max_moves, 30_000, 120),
+    (8, 255, 30_000, 120),
+    (8, 1000, 30_000, 720),
     (9, 3, 362_879, 24),
     (1000, 2, 5000, 720),
   )
@@ -133,7 +139,7 @@ test "a table and its census stay within their memory" {
 
   // The members' products, and one turn's deliveries in a list that may have doubled.
   block_size = group.size_fixing(split)
-  scratch = 2 * block_size * (block_size + 2 * min(max_steps_per_turn, 64 * move_count))
+  scratch = 2 * block_size * (block_size + 2 * min(max_deliveries_per_turn, 64 * move_count))
 
   // The most has room for a sheet of each move in two levels, and for ties.
   block_count = group.size_fixing(0) / block_size

@@ -74,14 +74,14 @@ proof fn Shape.fields_are_apart(self, a: Int, b: Int) {
   claim a == b or @shift(a) != @shift(b) or @word_of(a) != @word_of(b)
 }
 
-proof fn Shape.one_of_the_marks(self, mark: u8, shift: Int) {
+proof fn Shape.one_of_the_marks(self, mark: u16, shift: Int) {
   require mark <= @mask, 0 <= shift < 64, shift % (1 << @mark_log) == 0
   claim (@units *% u64(mark)) & (@mask <<% shift) == u64(mark) <<% shift
 
   filled_words(mark, shift)
 }
 
-proof fn filled_words(mark: u8, shift: Int) {
+proof fn filled_words(mark: u16, shift: Int) {
   require 0 <= shift < 64
   claim if mark <= 1 {
     (0xffff_ffff_ffff_ffff *% u64(mark)) & (u64(1) <<% shift) == u64(mark) <<% shift
@@ -95,17 +95,21 @@ proof fn filled_words(mark: u8, shift: Int) {
     (0x1111_1111_1111_1111 *% u64(mark)) & (u64(15) <<% shift) == u64(mark) <<% shift
   } by bits
 
-  claim if shift % 8 == 0 {
+  claim if mark <= 255 and shift % 8 == 0 {
     (0x0101_0101_0101_0101 *% u64(mark)) & (u64(255) <<% shift) == u64(mark) <<% shift
+  } by bits
+
+  claim if shift % 16 == 0 {
+    (0x0001_0001_0001_0001 *% u64(mark)) & (u64(65_535) <<% shift) == u64(mark) <<% shift
   } by bits
 }
 
-proof fn a_field_is_zero(word: u64, mask: u8, shift: Int) {
+proof fn a_field_is_zero(word: u64, mask: u16, shift: Int) {
   require 0 <= shift < 64
   claim (word & (u64(mask) <<% shift) == 0) == ((word >> shift) & u64(mask) == 0) by bits
 }
 
-proof fn Shape.setting_in_a_word(self, word: u64, member: Int, other: Int, mark: u8) {
+proof fn Shape.setting_in_a_word(self, word: u64, member: Int, other: Int, mark: u16) {
   spec placed = u64(mark) <<% @shift(member)
 
   require member >= 0, other >= 0, mark <= @mask, @mark_of(word, member) == 0
@@ -118,7 +122,7 @@ proof fn Shape.setting_in_a_word(self, word: u64, member: Int, other: Int, mark:
   rows.shifted_field(mark, 1 << @mark_log, @mask, @shift(member), @shift(other))
 }
 
-proof fn Shape.setting_a_mark(self, block: [u64], member: Int, mark: u8) {
+proof fn Shape.setting_a_mark(self, block: [u64], member: Int, mark: u16) {
   spec (at, field) = (@word_of(member), @mask <<% @shift(member))
 
   require member >= 0, at < block.size, mark <= @mask
@@ -135,7 +139,7 @@ proof fn Shape.setting_a_mark(self, block: [u64], member: Int, mark: u8) {
   }
 
   @one_of_the_marks(mark, @shift(member))
-  a_field_is_zero(block[at], u8(@mask), @shift(member))
+  a_field_is_zero(block[at], u16(@mask), @shift(member))
   word = block[at] | (u64(mark) <<% @shift(member))
   prove @mark_in(block, member) == (block[at] >> @shift(member)) & @mask
   if block[at] & field == 0 {

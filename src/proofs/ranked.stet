@@ -306,6 +306,41 @@ proof fn Graph.level_ends(
   claim @is_level(marks, level, depth + 1)
 }
 
+proof fn Shape.counts_only_marks(self, block: [u64], members: Int) {
+  require @count_in(block, members) == members
+  claim every member in 0..members { @mark_in(block, member) != 0 }
+
+  if members > 0 { @counts_only_marks(block, members - 1) }
+}
+
+proof fn Graph.fills_its_blocks(self, marks: [u64], count: Int) {
+  require @marked(marks, count) == count * @blocks.size
+  claim every block in 0..count {
+    every member in 0..@blocks.size { @shape.mark_in(@shape.block_in(marks, block), member) != 0 }
+  }
+
+  if count > 0 {
+    @fills_its_blocks(marks, count - 1)
+    @shape.counts_only_marks(@shape.block_in(marks, count - 1), @blocks.size)
+  }
+}
+
+// Once every place is marked, the other moves would bring nothing.
+proof fn Graph.has_no_more(
+  self,
+  marks: [u64],
+  sources: Level,
+  level: Level,
+  depth: Int,
+  moves: Int,
+) {
+  require @is_partway(marks, sources, level, depth, moves)
+  require @marked(marks, @blocks.count) == @blocks.count * @blocks.size
+  claim @is_partway(marks, sources, level, depth, @steps.factors)
+
+  @fills_its_blocks(marks, @blocks.count)
+}
+
 proof fn Graph.still_leads_back(self, before: [u64], after: [u64]) {
   require @leads_back(before), @shape.only_clears(before, after)
   claim @leads_back(after)
