@@ -151,10 +151,13 @@ pub fn Ranked.new(take blocks: Blocks, moves: [Images], capacity: Size, memory: 
 }
 
 // Returns how many key points should pick a block. Blocks are only larger than usual if they'd
-// otherwise have one member each.
-pub fn split_for(group: Chain) -> Size {
+// otherwise have one member each, or if they'd have more steps than members and it saves memory.
+pub fn split_for(group: Chain, move_count: Size) -> Size {
   usual = blocks.split_for(group, blocks.usual_members)
-  if group.size_fixing(usual) > 1 { usual } else { blocks.split_for(group, blocks.max_members) }
+  large = blocks.split_for(group, blocks.max_members)
+  usual_size = group.size_fixing(usual)
+  saves_memory = memory_for(group, large, move_count, 1) < memory_for(group, usual, move_count, 1)
+  if usual_size == 1 or (usual_size < move_count and saves_memory) { large } else { usual }
 }
 
 // Returns the memory that makes a table worth starting, if a hash table would hold `size` elements.

@@ -235,7 +235,7 @@ fn Search.plan_to_move(self) -> Plan? {
   key_points = hashed.key.points.map(point => u16(point))
   group = try Chain.of(u16(@layout.degree), @move_images(), key_points, budget)
 
-  split = ranked.split_for(group)
+  split = ranked.split_for(group, @moves.size)
   block_size = group.size_fixing(split)
   block_count = group.size_fixing(0) / block_size
   final_size = min(group.size_fixing(0), @max_size())
