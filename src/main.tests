@@ -1160,3 +1160,74 @@ test "a drawn recipe gets the answers that its permutation does" (
       == CommandResult { exit_code: 0, stdout: expected }
   })
 }
+
+test "the pancake flips of 10 points, in 40M" with scenarios {
+  expected = """
+    Moves, applied from left to right:
+      a = (1 2)
+      b = (1 3)
+      c = (1 4)(2 3)
+      d = (1 5)(2 4)
+      e = (1 6)(2 5)(3 4)
+      f = (1 7)(2 6)(3 5)
+      g = (1 8)(2 7)(3 6)(4 5)
+      h = (1 9)(2 8)(3 7)(4 6)
+      i = (1 10)(2 9)(3 8)(4 7)(5 6)
+
+    Size: 3,628,800
+    Farthest element: 11 moves
+    Key points: 1 2 3 4 5 6 7 8 9
+
+    Repetitions that undo each element:
+      order  elements
+          1         1
+          2     9,495
+          3    31,040
+          4   209,160
+          5    78,624
+          6   584,640
+          7    86,400
+          8   453,600
+          9   403,200
+         10   514,080
+         12   403,200
+         14   259,200
+         15   120,960
+         20   181,440
+         21   172,800
+         30   120,960
+
+    Shortest recipes:
+      (1 2 4 8 5 10 9 7 3 6): e d f e g f h g i h (10 moves)
+
+    """
+  expect_output(
+    "-m 40M '[2 1]' '[3 2 1]' '[4 3 2 1]' '[5 4 3 2 1]' '[6 5 4 3 2 1]' '[7 6 5 4 3 2 1]' '[8 7 6 5 4 3 2 1]' '[9 8 7 6 5 4 3 2 1]' '[10 9 8 7 6 5 4 3 2 1]' -t '[2 4 6 8 10 1 3 5 7 9]'",
+    output => output == expected,
+  )
+}
+
+test "past the memory limit, each target is answered on its own" with scenarios {
+  expected = """
+    Moves, applied from left to right:
+      a = (1 2)
+      b = (1 2 3 4)
+
+    Size (lower bound): at least 6, since the memory limit was reached
+    Farthest element: at least 2 moves
+    Key points: 1 2
+
+    Repetitions that undo each element, among those found:
+      order  elements
+          1         1
+          2         2
+          3         2
+          4         1
+
+    Shortest recipes:
+      b^7 = (1 4 3 2): reachable, but the memory limit was reached before a shortest recipe was found
+      (1 4 3 2): unknown, since the memory limit was reached before it was found
+
+    """
+  expect_output("-m 100 '(1 2)' '(1 2 3 4)' -t b^7 -t '(1 4 3 2)'", output => output == expected)
+}
