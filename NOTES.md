@@ -1,7 +1,7 @@
 # Notes
 
 ## Open questions
-- What should a target's line say if it's written as a recipe, and the memory limit is reached before the search finds it? The ticket rules out "unknown". But the student's own recipe may not be a shortest one, so giving it as the answer would break rule 3. For now the line gives no recipe, and says "reachable, but the memory limit was reached before a shortest recipe was found".
+None.
 
 ## Rules that must always hold
 1. Two different permutations are never counted as one, even if their keys agree.
@@ -9,7 +9,7 @@
 3. Following a recipe gives its target, and no shorter recipe does.
 4. An element's order is the fewest repetitions that put every point back.
 5. If the memory limit is reached, the count is labeled a lower bound, and no target is called unreachable.
-6. The table stays within the memory limit, also while it grows or changes form. So do the table and the work on classes together.
+6. Apart from the moves and the report, the process's real memory stays within the limit and its scratch space. That holds at any limit, whether or not the search finishes, while the table grows or changes form, and with the work on classes.
 7. A search that finishes under an ample limit, with the process peaking at P, gives the same report under any limit of 2P or more. So does a run that gives classes.
 8. A search that's cut short has counted the nearest elements, and at least as many as fit at the full price that README.md gives. Its farthest element, orders and recipes are true of just those.
 9. The same arguments give the same report every time, on any number of cores.
@@ -27,6 +27,7 @@
 - The table holds at most 4,294,967,295 elements. Reaching that counts as reaching the memory limit.
 - After the limit, even a target that moves a point which no move touches is "unknown".
 - Only adding an element can give the key a point. Looking up a target compares whole rows, and leaves the key alone.
+- Each target is answered on its own. So after the limit, one that's written as a recipe is "reachable, but the memory limit was reached before a shortest recipe was found", while the same permutation in cycles may be "unknown".
 - In cycles, a point is any whole number from 0 to 2^63 - 1. Cycles that overlap are refused, and so are `(123)` and `(01)`, which could mean one point or several.
 - A name is a letter, and then letters, digits or `_`. Any visible character outside ASCII counts as a letter, as in `σ₁`. Spaces of any kind around a name are dropped.
 - Spaces of any kind separate the words of a target. A target of only spaces is refused as empty.

@@ -81,24 +81,37 @@ If the size is a lower bound, or this work doesn't fit in what the table leaves 
 ## Time and memory
 The limit counts what the table really takes, so choose as much as the machine can spare, leaving a few tens of MB for scratch space. A search only takes what it needs. If the size is a lower bound, try a larger limit: a search that peaks at some amount when memory is ample is sure to finish with twice that, and usually with about that much. No limit counts more than 4,294,967,295 elements. A group that never fits runs longer with a larger limit, so give it a small one for a quick look.
 
-An element's *full price* is the most that it may need. That's 16 bytes if up to 16 points move. Beyond that it's 8 bytes, and about one more for each point, or two past 256 points, or four past 65,536. A search always finds as many elements as fit at that price, or the whole group. With `--list` it stops there. Without it, most large groups take only a byte or two for each element.
+An element's *full price* is the most that it may need. That's 16 bytes if up to 16 points move. Beyond that it's 8 bytes, and about one more for each point, or two past 256 points, or four past 65,536. A search always finds as many elements as fit at that price, or the whole group. With `--list` it stops there. Without it, most large groups take only a byte or two for each element. Groups on thousands of points take more, but still far less than the full price: about 30 bytes each for GL(2,p) and the affine groups modulo p.
 
-The limit covers neither the moves nor the targets' recipes, since the program is for a few permutations. Thousands of moves are slow, and take memory beyond the limit: 3,000 separate swaps take 24 seconds, and 10,000 take 3.2 GB. Each word of a target takes time for every point, however large its power is: 5,000 words on 18,000 points take 2.5 seconds.
+These kinds of group still need about the full price:
+- Groups on more than 4,096 points, such as GL(2,67) or the affine group modulo 4,099.
+- Groups whose elements take a thousand moves or more on average, with few at each distance. Examples are one move of a large order, a dihedral group, and two separate cycles of 1,500 points.
+- Groups whose key only gains its last point late in the search.
+- Groups that are too large for the smaller table, which sets aside a place for every element at the start, as with the 3×3×3 cube. With several moves, such a search often counts a few times as many as fit at the full price.
+
+**A large group whose moves commute is slow.** Five separate 50-cycles may take a minute, though S12 is larger and takes seconds.
+
+Up to 1,000 moves, time and memory grow about in step with the moves. That's so while the smaller table fits, and each move adds 8 bytes to it for every few hundred elements. Under a limit that's too low for that, hundreds of moves can take minutes.
+
+The limit covers neither the moves nor the targets' recipes. Thousands of moves are slow, and take memory beyond the limit: 3,000 separate swaps take 24 seconds, and 10,000 take 3.2 GB. Each word of a target takes time for every point, however large its power is: 5,000 words on 18,000 points take 2.5 seconds.
 
 On four cores with AVX-512, and with the default limit:
 
 | Group | Elements found | Seconds | MB | Least limit that finishes |
 |-|-|-|-|-|
+| The affine group modulo 1,031 | 1,061,930 | 0.15 | 35 | 26M |
+| GL(2,43), on its 1,848 vectors | 3,337,488 | 0.2 | 80 | 69M |
 | S10, from swaps of neighbors | 3,628,800 | 0.05 | 11 | 4M |
 | The 2×2×2 cube | 3,674,160 | 0.04 | 13 | 8M |
 | PSL(2,199) | 3,940,200 | 0.05 | 11 | 6M |
 | M23 | 10,200,960 | 0.04 | 22 | 14M |
 | PSL(2,307) | 14,467,068 | 0.13 | 24 | 17M |
+| A11, from all 330 three-cycles | 19,958,400 | 2 | 192 | 238M |
 | S11, from a swap and a cycle | 39,916,800 | 0.16 | 31 | 23M |
 | The 3×3×3 cube's U and R | 73,483,200 | 0.5 | 125 | 117M |
 | M24 | 244,823,040 | 1.0 | 390 | 382M |
 | S12, from a swap and a cycle | 479,001,600 | 1.8 | 262 | 252M |
-| The 3×3×3 cube, to the limit | 52,554,425 | 1.8 | 723 | |
+| The 3×3×3 cube, to the limit | 52,554,425 | 1.8 | 707 | |
 
 With only AVX2, the last is slower, and the others are much the same.
 
@@ -121,7 +134,7 @@ A search (src/search.stet) starts in a flat hash table (src/elements.stet and sr
 
 In many groups the key soon has all the points that it will ever need. Once that has been shown (src/chain.stet), no two elements can share a key, and it can be hashed perfectly. If there's room, the search then starts again in a table with a few bits for each element (src/ranked.stet), where a product is one lookup (src/blocks.stet), and few elements' orders need measuring (src/conjugates.stet). It doesn't with `--list`, or for a small group.
 
-The hash table is charged for its rows, for 8 bytes of slots for each element that it has room for, and for 8 more for each that has no row yet. Past the full price, a group that's sure not to finish also sets memory aside for its orders, since nearly every element may have another. The ranked table is charged for its marks and lookups, and for listing its last two levels. If it runs out before it has as many elements as fit at the full price, the search goes back to the hash table.
+The hash table is charged for its rows, for 8 bytes of slots for each element that it has room for, and for 8 more for each that has no row yet. Past the full price, a group that's sure not to finish also sets memory aside for its orders, since nearly every element may have another. The ranked table is charged for its marks, its lookups and its chain, and for listing its last two levels. Near the limit it packs each level into two large lists (src/listings.stet), since the runtime takes more than it's asked for when there are many smaller ones. If it runs out before it has as many elements as fit at the full price, the search goes back to the hash table.
 
 Classes are found once the search is complete (src/classes.stet). Each element has an index (src/indexes.stet), and a tour goes through them in the listing's order (src/tours.stet). Each one that's in no class yet is the nearest member of a new one. That class is gathered (src/gatherers.stet) by conjugating its members by a few generators (src/conjugators.stet). Another tour finds each target's conjugating element. This work is charged (src/allowance.stet) for a bit for each element, and 4 bytes for each member of the largest class. From a ranked table, it also pays for lookups that undo the moves, and 4 bytes for each element of the two widest levels that a tour reaches.
 
@@ -153,7 +166,7 @@ These hold for any moves and any limit, from either table.
 - Once a permutation has been read, the form that the search keeps it in does just what it does.
 - `--inverses` keeps the given moves, lets each be undone in one move, and adds nothing else.
 
-The proofs go down to the packed rows, the slots and the marks. They show that the hash table holds just the elements of a plain breadth-first search (src/turns.stet), in its order, that no two of those share a key, and that each skipped product is a repeat. They show that the ranked table has one place for each element of the group, and that its lookups give the real products.
+The proofs go down to the packed rows, the slots and the marks. They show that the hash table holds just the elements of a plain breadth-first search (src/turns.stet), in its order, that no two of those share a key, and that each skipped product is a repeat. They show that the ranked table has one place for each element of the group, that its lookups give the real products, and that packing a level keeps its elements.
 
 ### Where the proofs stop
 - Reading the arguments, including a target's names and powers, is only tested. So is writing the report, apart from the size's line, and so is the code that hands each argument and answer from one proved step to the next.
@@ -176,6 +189,7 @@ The program panics if one of these fails, so the proofs may take them as given.
 - Which elements a ranked table has kept when it reaches the limit.
 - That a search, and the classes, finish in twice the memory that they peak at.
 - That the report is the same from either table, and on any number of cores.
-- The process's real memory. test/memory.sh measures it, and checks the rule of twice the peak, if GNU time is installed.
+- The process's real memory. test/memory.sh measures it, and checks the rule of twice the peak, if GNU time is installed. test/drawn_limits.py measures it at limits of hundreds of MB, and slow/memory.py at larger ones.
+- Which groups get the ranked table, and how time and memory grow with the moves.
 
 The tests compare the program with a slow model, a plain version of the search (src/plain.tests), groups whose figures are known, and a search in Python (test/drawn_groups.py). Orders are checked by repeating each element, or by prime factors where they're too large for that. Classes are checked by conjugating by every element of a small group, and slow/classes.sh times the large ones.
