@@ -563,7 +563,6 @@ simd fn Pass.mark_part(self, first_block: Size, edit marks: [u64]) -> Part {
     members.grow_to(size + min(arriving, turn_size * @blocks.size + 1), 0)
     (start, end) = (first * @shape.block_words, (first + turn_size) * @shape.block_words)
     spec (before, listed) = (marks, members[..size])
-    prove marks[start..end] == (old marks)[start..end]
     @mark_blocks(
       first_block + first,
       deliveries,

@@ -201,8 +201,6 @@ proof fn Factors.origin_of(self, first_parent: Int, brood: Brood, distance: Int,
   require first_parent >= 0, distance >= 0, 0 <= first_move < @stride
   require distance * @stride + first_move == brood_size * Int(brood.offset)
   claim @turns.parent(brood.first_turn(first_parent, @stride)) == first_parent + distance
-
-  turns.turn_of(@turns, first_parent + distance, first_move)
 }
 
 proof fn Factors.fresh_brood(self, first_parent: Int, parent: Int, group: Int, brood: Brood) {
@@ -219,7 +217,6 @@ proof fn Factors.fresh_brood(self, first_parent: Int, parent: Int, group: Int, b
   claim @is_fresh(first_parent, at, brood, 0)
 
   first_turn = first_parent * @turns.stride + brood_size * at
-  @origin_of(first_parent, brood, parent, brood_size * group)
   prove every bit in 0..brood_size {
     if litters.is_set(brood.moves, bit) {
       @turns.move(first_turn + bit) < @moves.size
@@ -267,7 +264,6 @@ proof fn Found.lists_a_batch(self, batch: Litter, end: Int, done: Int) {
   }
 
   litters.turns_of_a_whole_litter(batch, @stride)
-  prove max(first, @next_turn()) == first + done
   prove @moves.is_empty() or first + brood_size * batch.broods.size == end * @stride
   prove every offset in 0..brood_size * batch.broods.size {
     if batch.has_offset(offset) {

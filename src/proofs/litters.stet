@@ -132,8 +132,6 @@ proof fn same_turns(a_first: Int, a: [Brood], b_first: Int, b: [Brood], stride: 
 
   claim turns_of(a_first, stride, a) == turns_of(b_first, stride, b)
 
-  unfold turns_of(a_first, stride, a)
-  unfold turns_of(b_first, stride, b)
   if not a.is_empty() {
     same_turns(a_first, a[..a.size - 1], b_first, b[..b.size - 1], stride)
   }
@@ -146,9 +144,6 @@ proof fn without_empty_broods(first_parent: Int, stride: Int, broods: [Brood]) {
   if broods.last() is some(last) {
     most = broods[..broods.size - 1]
     without_empty_broods(first_parent, stride, most)
-    prove broods == most + [last]
-    joined_turns(first_parent, stride, most, [last])
-    joined_turns(first_parent, stride, most.filter(brood => brood.moves != 0), [last])
   }
 }
 

@@ -233,7 +233,6 @@ proof fn Shape.one_more_is_delivered(
 
   claim @is_delivered(delivery, times, turn + 1, first, after, added)
 
-  unfold @is_delivered(delivery, times, turn, first, before, listed)
   if @mark_in(before, product) == 0 {
     @one_more_mark(before, after, product, delivery.mark, times.size)
   }
@@ -919,10 +918,6 @@ proof fn Wave.one_block_of_a_part(
     shape.block_in(after, block),
     members_between(part.starts, part.members, block - start),
   )
-
-  prove (end * words - start * words) / words == end - start
-  shape.block_of_a_part(before, start, end, block - start)
-  shape.block_of_a_part(after, start, end, block - start)
 }
 
 proof fn Wave.one_more_run(
