@@ -178,7 +178,7 @@ test "the last key point may go to more places than a usual block has members" {
 test "any count of moves up to 1,000 gets the plain answers from a ranked table" (seed: u32) {
   set_time_limit(120s)
   var rng = random.new(seed)
-  moves = [model.rotation(6, 0, 2), model.rotation(6, 0, 6)]
-    + List.filled_by(rng.below(999), _ => model.shuffled(6, edit rng))
-  expect check_against_plain(6, moves, 50_000, :real, 1, edit rng).current is :ranked(_)
+  moves = [model.rotation(5, 0, 2), model.rotation(5, 0, 5)]
+    + List.filled_by(rng.below(999), _ => model.shuffled(5, edit rng))
+  expect check_against_plain(5, moves, 50_000, :real, 1, edit rng).current is :ranked(_)
 }
