@@ -1,7 +1,7 @@
 # Notes
 
 ## Open questions
-None.
+- Rule 6 and the full price can still clash by a few megabytes, in a hash table that finishes with almost nothing to spare after hundreds of moves. 1,000 moves that make S11, with `-m 610M`, peak up to 30 MB over on two cores, since the runtime keeps some pages that were freed. Should such a search give a lower bound, or may scratch space be that large? For now it finishes, as a group that fits at the full price has to.
 
 ## Rules that must always hold
 1. Two different permutations are never counted as one, even if their keys agree.

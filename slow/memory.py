@@ -6,7 +6,7 @@ import sys
 from pathlib import Path
 
 sys.path.insert(0, str(Path(__file__).parent.parent / "test"))
-from runs import cycle, expect, pancake_flips, run_within
+from runs import cycle, expect, four_cycles, pancake_flips, run_within
 
 swaps = [cycle([point, point + 1]) for point in range(1, 60, 2)]
 
@@ -15,6 +15,8 @@ for name, limit, arguments, cores, line in [
     ("30 swaps", 2048, swaps, 2, "Size (lower bound): "),
     ("the flips and a swap", 1800, pancake_flips(12) + ["(13 14)"], 2, "Size: 958,003,200"),
     ("the flips' classes", 900, ["--classes"] + pancake_flips(12), 4, "Size: 479,001,600"),
+    # This stays in the hash table, where it just fits, and nearly every product is a repeat.
+    ("2,000 four-cycles", 56, four_cycles(10)[:2000], 2, "Size: 3,628,800"),
 ]:
     report = run_within(name, limit, arguments, cores).report
     expect(f"\n{line}" in report, report)

@@ -21,6 +21,9 @@ const job_words = 1 << 16
 // those of a chain that was given up, when a list grows, but not when its spare room is filled.
 const growth_words = 1 << 19
 
+// Litters are joined up to this size, since the runtime wastes more on smaller lists.
+const max_joined_size = 4096
+
 // A number names a permutation that can be worked out from the rows. Below `first_product`, it's
 // the index of a row. From there on it counts products, by parent and then by move, with `stride`
 // numbers for each parent.
@@ -128,7 +131,12 @@ pub inline fn Found.row(self, index: Size) -> [u64] {
   @words[index * @layout.words..][..@layout.words]
 }
 
-pub fn Found.rows_per_job(self) -> Size { job_words.ceil_div(max(@layout.words, 8)) }
+// Each product of a job takes scratch space, and more if it's a repeat. So jobs are shorter if many
+// moves make many repeats, or if rows are so small that waiting for one saves no memory.
+pub fn Found.rows_per_job(self) -> Size {
+  min_words = if @layout.words == 1 or @stride > brood_size { 16 } else { 8 }
+  job_words.ceil_div(max(@layout.words, min_words))
+}
 
 // Returns the number of the parent's product with the first move.
 pub fn Found.products_start(self, parent: Size) -> Number { @first_product + parent * @stride }
@@ -186,7 +194,7 @@ pub fn Found.add(edit self, take litter: Litter) {
 // rows. But it has to stay one job, and its numbers have to stay close enough to enter together.
 fn Found.should_join(self, first: Litter, second: Litter) -> Bool {
   last_parent = second.first_parent + second.broods[second.broods.size - 1].origin(@stride).0
-  first.size + second.size <= @rows_per_job() / 8
+  first.size + second.size <= min(@rows_per_job(), max_joined_size)
     and (last_parent + 1 - first.first_parent) * @stride <= slots.offset_limit
 }
 

@@ -2,9 +2,9 @@
 """Hundreds of moves take seconds."""
 import math
 import random
-from itertools import combinations, permutations
+from itertools import combinations
 
-from runs import cycle, expect, expect_report, run, sending
+from runs import cycle, expect, expect_report, four_cycles, run, sending
 
 
 def cycles(points, length):
@@ -29,10 +29,8 @@ expect(a11.megabytes < 300, f"A11 took {a11.megabytes:.0f} MB")
 wanted = targets("(7 10 9 8)", "(9 10)", "(1 2)(3 4)(5 6)(7 8)(9 10)", "(10 11)")
 expect_report("S10", finish("S10", 3_628_800, ["-i"] + cycles(10, 4) + wanted), 3751189610)
 
-four_cycles = [cycle((first, *order))
-               for first, *rest in combinations(range(1, 9), 4) for order in permutations(rest)]
 wanted = targets("(5 8 7 6)", "(1 8)(2 7 3 6 4)")
-expect_report("S8", finish("S8", 40_320, ["-c"] + four_cycles + wanted), 195003946)
+expect_report("S8", finish("S8", 40_320, ["-c"] + four_cycles(8) + wanted), 195003946)
 
 # Up to 1,000 moves, each costs about what it did among the first 100. Here they're drawn from those
 # that shuffle each of some orbits, so they make the whole product.

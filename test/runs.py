@@ -3,6 +3,7 @@ import os
 import subprocess
 import sys
 import zlib
+from itertools import combinations, permutations
 from typing import NamedTuple
 
 # NOTES.md allows this many megabytes beyond the limit on two cores, and a few more on four.
@@ -50,6 +51,11 @@ def sending(images):
 
 def pancake_flips(points):
     return [sending(reversed(range(count))) for count in range(2, points + 1)]
+
+
+def four_cycles(points):
+    return [cycle((first, *order)) for first, *rest in combinations(range(1, points + 1), 4)
+            for order in permutations(rest)]
 
 
 def affine_moves(prime, multiplier):
