@@ -1,17 +1,14 @@
 # Notes
 
-## Open questions
-- Rule 6 and the full price can still clash by a few megabytes, in a hash table that finishes with almost nothing to spare after hundreds of moves. 1,000 moves that make S11, with `-m 610M`, peak up to 30 MB over on two cores, since the runtime keeps some pages that were freed. Should such a search give a lower bound, or may scratch space be that large? For now it finishes, as a group that fits at the full price has to.
-
 ## Rules that must always hold
 1. Two different permutations are never counted as one, even if their keys agree.
 2. A size that isn't labeled a lower bound is exact: every reachable permutation is counted, once.
 3. Following a recipe gives its target, and no shorter recipe does.
 4. An element's order is the fewest repetitions that put every point back.
 5. If the memory limit is reached, the count is labeled a lower bound, and no target is called unreachable.
-6. Apart from the moves and the report, the process's real memory stays within the limit and its scratch space. That holds at any limit, whether or not the search finishes, while the table grows or changes form, and with the work on classes.
+6. Apart from the moves and the report, the process's real memory stays within the limit and its scratch space. That holds at any limit, whether or not the search finishes, while the table grows or changes form, and with the work on classes. Scratch space may take 20 MB on two cores, or a few more on four. With hundreds of moves, it may take about 30 MB on two cores.
 7. A search that finishes under an ample limit, with the process peaking at P, gives the same report under any limit of 2P or more. So does a run that gives classes.
-8. A search that's cut short has counted the nearest elements, and at least as many as fit at the full price that README.md gives. Its farthest element, orders and recipes are true of just those.
+8. A group that fits at the full price that README.md gives has an exact size, even if it only just fits. A search that's cut short has counted the nearest elements, and at least as many as fit at that price. Its farthest element, orders and recipes are true of just those.
 9. The same arguments give the same report every time, on any number of cores.
 10. Two elements are in one class exactly when some element of the group conjugates one into the other. Classes are given exactly or called unknown.
 11. No member of a class takes fewer moves than its nearest member. A conjugating recipe works, and no shorter one does.
@@ -19,10 +16,10 @@
 13. A target that's written as a recipe stands for just the permutation that its words make, from left to right. Its line never calls it unreachable or unknown.
 
 ## Other rules
-- The memory limit covers the table, and the work on classes. Scratch space comes on top, and may take 20 MB more on two cores, or a few more than that on four. K, M and G are powers of 1,024.
-- The moves and the report come on top of that, with no bound, though a search only goes past the full price if there seems to be room for its table of orders. Moves take about 16 bytes times their count times the count of points, or more if they're few: 40 MB for 1,000 separate swaps, and 70 MB for ten cycles of 18,000 points. A recipe takes 8 to 30 bytes for each of its moves while it's printed, and a target that's written as one takes about 70 for each word. With `--classes`, 16 bytes for each move of the farthest element count against the limit, for the recipes of the classes.
-- A group that just fits at the full price has an exact size. With `--list`, a larger one stops at just what fits at that price. Without it, a lower bound may happen to be the whole size, if memory ran out before the search could tell.
-- The classes only get the memory that the finished table leaves. So a group that just fits has an exact size, but unknown classes.
+- The moves and the report have no bound on their memory, though a search only goes past the full price if there seems to be room for its table of orders. Moves take about 16 bytes times their count times the count of points, or more if they're few: 40 MB for 1,000 separate swaps, and 70 MB for ten cycles of 18,000 points. A recipe takes 8 to 30 bytes for each of its moves while it's printed, and a target that's written as one takes about 70 for each word.
+- Without `--list`, a lower bound may happen to be the whole size, if memory ran out before the search could tell.
+- The classes only get the memory that the finished table leaves, so a group that just fits has unknown classes. For their recipes, 16 bytes for each move of the farthest element count against the limit.
+- In `--memory`, K, M and G are powers of 1,024.
 - The classes and the targets' lines are given together or not at all, so adding a target can make the classes unknown.
 - The table holds at most 4,294,967,295 elements. Reaching that counts as reaching the memory limit.
 - After the limit, even a target that moves a point which no move touches is "unknown".
