@@ -50,7 +50,7 @@ const product_moves: List<Images> = [
   model.product(model.rotation(14, 5, 8), model.rotation(14, 8, 10)),
 ]
 
-test "so does a product of groups, in either table" {
+test "a product of groups has the plain classes, in either table" {
   prefers_ranked = each(false, true)
   expect check_classes(14, product_moves, prefers_ranked, each(2, 200)) == prefers_ranked
 }

@@ -1,5 +1,6 @@
 // Carries the model's permutations to and from the program's.
 import big { Nat }
+import random
 import ./chain { Budget, Chain }
 import ./elements { Capacity }
 import ./model { Images }
@@ -36,6 +37,21 @@ pub fn whole_search(degree: Degree, moves: [Images], prefers_ranked: Bool) -> Se
   search.run(if prefers_ranked { 2 } else { 1_000_000 })
   search.compact()
   search
+}
+
+// Checks the whole searches of a few larger groups, in each table. Some have to end in the ranked
+// table if that's asked for, and none otherwise.
+pub fn check_larger_groups<E>(check: fn(Search, [Images], edit random.Rng) fails E) {
+  prefers_ranked = each(false, true)
+  are_ranked = List.filled_by(8, seed => {
+    var rng = random.new(u32(seed))
+    moves = model.larger_generators(19, edit rng)
+    search = whole_search(19, moves, prefers_ranked)
+    check(search, moves, edit rng)
+    search.current is :ranked(_)
+  })
+
+  expect are_ranked.has(true) == prefers_ranked
 }
 
 pub fn narrow(points: [Int]) -> List<u16> { points.map(point => u16(point)) }

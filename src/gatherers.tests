@@ -1,17 +1,11 @@
 import random
 import ./fixtures { Width, unpack, whole_search }
 import ./model { Images }
+import ./search { Search }
 
-// Gathers a few classes, and returns whether the search ended in the ranked table.
-fn check_classes(
-  degree: Size,
-  moves: [Images],
-  prefers_ranked: Bool,
-  edit rng: random.Rng,
-) -> Bool {
-  search = whole_search(degree, moves, prefers_ranked)
+fn check_some_classes(search: Search, moves: [Images], edit rng: random.Rng) {
   group = Indexes(search)
-  elements = model.distances(degree, moves).keys()
+  elements = model.distances(search.layout.degree, moves).keys()
   var allowance = Allowance(search.spare_bytes())
   var gatherer = Gatherer(group, edit allowance), total = 0
   for _ in 0..5 {
@@ -25,7 +19,6 @@ fn check_classes(
   }
 
   expect gatherer.gathered.count() == total
-  search.current is :ranked(_)
 }
 
 test "a class is all that an element's conjugates are" (
@@ -35,16 +28,10 @@ test "a class is all that an element's conjugates are" (
 ) {
   var rng = random.new(seed)
   moves = model.small_generators(width.degree, edit rng)
-  _ = check_classes(width.degree, moves, prefers_ranked, edit rng)
+  check_some_classes(whole_search(width.degree, moves, prefers_ranked), moves, edit rng)
 }
 
-test "so is a class of a larger group, in either table" {
+test "a class of a larger group is all of an element's conjugates, in either table" {
   set_time_limit(120s)
-  prefers_ranked = each(false, true)
-  are_ranked = List.filled_by(8, seed => {
-    var rng = random.new(u32(seed))
-    check_classes(19, model.larger_generators(19, edit rng), prefers_ranked, edit rng)
-  })
-
-  expect are_ranked.has(true) == prefers_ranked
+  fixtures.check_larger_groups(check_some_classes)
 }

@@ -15,6 +15,13 @@ pub fn inverse(element: [Int]) -> Images {
   sources
 }
 
+// Returns what a recipe makes. Its items are indexes into the moves.
+pub fn follow(degree: Size, moves: [Images], recipe: [Int]) -> Images {
+  var made = identity(degree)
+  for move in recipe { made = product(made, moves[move]) }
+  made
+}
+
 // Squares its way up, so that it can check huge exponents.
 pub fn raised(element: [Int], exponent: Int) -> Images {
   if exponent < 0 { return raised(inverse(element), -exponent) }

@@ -35,9 +35,7 @@ fn check_contents(ranked: Ranked, did_fit: Bool, moves: [model.Images], expected
 
   for index, element in expected.elements {
     recipe = ranked.first_recipe(narrow(element)) else panic("an element is missing")
-    var made = model.identity(degree)
-    for move in recipe { made = model.product(made, moves[move]) }
-    expect made == element and recipe.size == expected.depths[index]
+    expect model.follow(degree, moves, recipe) == element and recipe.size == expected.depths[index]
     recipes.push((recipe.size, recipe))
   }
 
@@ -46,7 +44,10 @@ fn check_contents(ranked: Ranked, did_fit: Bool, moves: [model.Images], expected
     == fixtures.plain_census(expected.elements)
 }
 
-test "it finds the plain search's elements, and its recipes sort them" (width: Width, seed: u32) {
+test "a ranked table has the plain search's elements, and its recipes sort them" (
+  width: Width,
+  seed: u32,
+) {
   var rng = random.new(seed)
   moves = model.small_generators(width.degree, edit rng)
   check_against_plain(width.degree, moves, rng.below(130) + 1, rng.below(30) + 1)
@@ -72,7 +73,7 @@ test "parts of several blocks" {
   check_against_plain(6, [model.rotation(6, 0, 2), model.rotation(6, 0, 6)], each(333, 720), 2)
 }
 
-test "wherever memory runs out, it has the nearest elements" (seed: u32) {
+test "wherever memory runs out, the table has the nearest elements" (seed: u32) {
   var rng = random.new(seed)
   moves = List.filled_by(rng.below(4) + 1, _ => model.shuffled(6, edit rng))
   group = settled_chain(6, moves)

@@ -13,9 +13,7 @@ test "each recipe makes its target in the fewest moves" (width: Width, seed: u32
     outcome = answer(search, pack(target))
     expect outcome is not :unreachable
     :reached(recipe) = outcome else continue
-    var made = model.identity(width.degree)
-    for move in recipe { made = model.product(made, moves[move]) }
-    expect made == target and recipe.size == distance
+    expect model.follow(width.degree, moves, recipe) == target and recipe.size == distance
     expect recipe.map(move => Int(move)) == expected.recipe(moves, target)
     reached += 1
   }

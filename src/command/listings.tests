@@ -2,7 +2,7 @@
 import random
 import server/scenarios { run_command }
 import ../main { as_cycles, expect_output, with_command }
-import ../model { Images }
+import ../model
 import ../plain { PlainSearch }
 
 test "--list writes out each element, nearest first" with scenarios {
@@ -46,19 +46,14 @@ test "a move with a cycle of each prime length up to 101" with scenarios {
   expect_output("-l -m 6K '{move}'", output => output.ends_with(expected))
 }
 
-// Returns what a recipe such as "m0 m1^-2" makes, and how many moves it has.
-fn follow_recipe(degree: Size, given: [Images], recipe: Str) -> (Images, Int) {
-  var made = model.identity(degree), length = 0
-  for word in recipe.replace("do nothing", "").words() {
+// Reads a recipe such as "m0 m1^-2". The inverse of move m is numbered given_count + m.
+fn parse_recipe(given_count: Size, text: Str) -> List<Int> {
+  text.replace("do nothing", "").words().list().flat_map(word => {
     (name, exponent) = word.cut('^')
-    move = given[name[1..].to_int() else panic("a name is m and a number")]
+    move = name[1..].to_int() else panic("a name is m and a number")
     power = (exponent else "1").to_int() else panic("a power is a number")
-    step = if power < 0 { model.inverse(move) } else { move }
-    for _ in 0..power.abs() { made = model.product(made, step) }
-    length += power.abs()
-  }
-
-  (made, length)
+    List.filled(power.abs(), if power < 0 { given_count + move } else { move })
+  })
 }
 
 test "the listing, key and recipes are in the user's own points and moves" (
@@ -110,8 +105,10 @@ test "the listing, key and recipes are in the user's own points and moves" (
       answer = answers[at + 1].strip_prefix("  {as_cycles(labels, target)}: ")
         else panic("each answer names its target")
       if expected.find(target) is some(index) {
-        (recipe, count) = answer.cut('(')
-        expect follow_recipe(degree, given, recipe) == (target, expected.depths[index])
+        (words, count) = answer.cut('(')
+        recipe = parse_recipe(given.size, words)
+        expect model.follow(degree, moves, recipe) == target
+          and recipe.size == expected.depths[index]
         expect count == "{expected.depths[index].with_noun("move", "moves")})"
       } else {
         expect answer.starts_with(if expected.is_complete { "unreachable" } else { "unknown" })
