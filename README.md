@@ -132,9 +132,9 @@ Each row that's shown takes about as long as a target does. So `--list` is slow 
 ## How it works
 A search (src/search.stet) starts in a flat hash table (src/elements.stet and src/slots.stet), which finds an element by its key: where it sends the *key points* (src/key.stet). When keys agree, the whole permutations are compared. If those differ, a point at which they do joins the key, and the table is rehashed. An element is only written out as a row (src/rows.stet) when its turn to be multiplied is near (src/found.stet and src/litters.stet), and products that are sure to be repeats are skipped (src/endings.stet).
 
-In many groups the key soon has all the points that it will ever need. Once that has been shown (src/chain.stet), no two elements can share a key, and it can be hashed perfectly. If there's room, the search then starts again in a table with a few bits for each element (src/ranked.stet), where a product is one lookup (src/blocks.stet), and few elements' orders need measuring (src/conjugates.stet). It doesn't with `--list`, or for a small group.
+In many groups the key soon has all the points that it will ever need. Once that has been shown (src/chain.stet), no two elements can share a key, and it can be hashed perfectly. If there's room, the search then starts again in a table with a few bits for each element (src/ranked.stet), where a product is one lookup (src/blocks.stet), and few elements' orders need measuring (src/families.stet). It doesn't with `--list`, or for a small group.
 
-The hash table is charged for its rows, for 8 bytes of slots for each element that it has room for, and for 8 more for each that has no row yet. Past the full price, a group that's sure not to finish also sets memory aside for its orders, since nearly every element may have another. The ranked table is charged for its marks, its lookups and its chain, and for listing its last two levels. Near the limit it packs each level into two large lists (src/listings.stet), since the runtime takes more than it's asked for when there are many smaller ones. If it runs out before it has as many elements as fit at the full price, the search goes back to the hash table.
+The hash table is charged for its rows, for 8 bytes of slots for each element that it has room for, and for 8 more for each that has no row yet. Past the full price, a group that's sure not to finish also sets memory aside for its orders, since nearly every element may have another. The ranked table is charged for its marks, its lookups and its chain, and for listing its last two levels. Near the limit it packs each level into two large lists (src/rosters.stet), since the runtime takes more than it's asked for when there are many smaller ones. If it runs out before it has as many elements as fit at the full price, the search goes back to the hash table.
 
 Classes are found once the search is complete (src/classes.stet). Each element has an index (src/indexes.stet), and a tour goes through them in the listing's order (src/tours.stet). Each one that's in no class yet is the nearest member of a new one. That class is gathered (src/gatherers.stet) by conjugating its members by a few generators (src/conjugators.stet). Another tour finds each target's conjugating element. This work is charged (src/allowance.stet) for a bit for each element, and 4 bytes for each member of the largest class. From a ranked table, it also pays for lookups that undo the moves, and 4 bytes for each element of the two widest levels that a tour reaches.
 

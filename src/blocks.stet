@@ -33,7 +33,7 @@ pub type Blocks {
   claim 1 <= @size and @size <= max_members and 1 <= @count and @count <= 1 << 32
   claim @products.size == @size * @size and @inverses.size == @size
   claim every second in 0..@size {
-    is_times(@chain, row_of(@products, @size, second), @size, @chain.with_rank(second))
+    is_times(@chain, products_with(@products, @size, second), @size, @chain.with_rank(second))
   }
   claim every member, inverse in @inverses { undoes(@chain, @size, inverse, member) }
 
@@ -83,7 +83,7 @@ fn multiply_members(group: Chain, split: Size, size: Size) -> List<Member> {
     size == count_from(group.links, split)
   claim result.size == size * size
   claim every second in 0..size {
-    is_times(group, row_of(result, size, second), size, group.with_rank(second))
+    is_times(group, products_with(result, size, second), size, group.with_rank(second))
   }
 
   generators = generators_of(group, split)
@@ -99,7 +99,7 @@ fn multiply_members(group: Chain, split: Size, size: Size) -> List<Member> {
     invariant every member in unvisited { member < size and is_filled[member] }
     invariant every second in 0..size {
       if is_filled[second] {
-        is_times(group, row_of(products, size, second), size, group.with_rank(second))
+        is_times(group, products_with(products, size, second), size, group.with_rank(second))
       }
     }
 
@@ -108,18 +108,18 @@ fn multiply_members(group: Chain, split: Size, size: Size) -> List<Member> {
         and every member in unvisited { member < size and is_filled[member] }
       invariant every second in 0..size {
         if is_filled[second] {
-          is_times(group, row_of(products, size, second), size, group.with_rank(second))
+          is_times(group, products_with(products, size, second), size, group.with_rank(second))
         }
       }
 
       to = Int(times[from])
       if is_filled[to] { continue }
       row = products.chunk(from, size).map(product => times[product])
-      prove products.chunk(from, size) == row_of(products, size, from)
+      prove products.chunk(from, size) == products_with(products, size, from)
       proof times_a_product(
         group,
         split,
-        row_of(products, size, from),
+        products_with(products, size, from),
         from,
         times,
         generators[which],
@@ -157,15 +157,20 @@ fn times_generator(group: Chain, split: Size, size: Size, generator: [u16]) -> L
 fn set_row(edit products: [Member], size: Size, second: Size, row: [Member]) {
   proved require products.size == size * size, second < size
   claim every other in 0..size {
-    row_of(products, size, other)
-      == if other == second { row } else { row_of(old products, size, other) }
+    products_with(products, size, other)
+      == if other == second { row } else { products_with(old products, size, other) }
   }
 
   products.chunk(second, size).copy_from(row)
 }
 
 fn inverse_of(group: Chain, products: [Member], size: Size, member: Size) -> Member {
-  proved require is_times(group, row_of(products, size, member), size, group.with_rank(member))
+  proved require is_times(
+    group,
+    products_with(products, size, member),
+    size,
+    group.with_rank(member),
+  )
   claim undoes(group, size, result, member)
 
   row = products.chunk(member, size)
@@ -184,7 +189,7 @@ pub inline fn Blocks.times(self, second: Member) -> [Member] {
 pub spec fn Blocks.product(self, first: Int, second: Int) -> Member {
   opaque
 
-  row_of(@products, @size, second).get(first) else 0
+  products_with(@products, @size, second).get(first) else 0
 }
 
 pub inline fn Blocks.prefetch_times(self, second: Member) {

@@ -11,7 +11,7 @@ import ./key { KeyPoints }
 import ./litters { Litter, bits_of, brood_size, lists, rises }
 import ./orders
 import ./rows { Layout, Row }
-import ./slots { Arrival, Arrivals, Clash, Judge, Likeness, Outcome, Slots, Target, all_listed }
+import ./slots { Arrival, Arrivals, Clash, Judge, Likeness, Outcome, Slots, Query, all_listed }
 import ./turns { Turns }
 
 part proofs/elements, proofs/numbers
@@ -171,7 +171,7 @@ pub fn Elements.find(self, row: [u64]) -> Number? {
 // Only a number before `end` will do.
 type WantedRow { found: read Found, row: [u64], end: Int }
 
-WantedRow is Target {
+WantedRow is Query {
   spec fn is_named_by(self, number: Int) -> Bool { number < @end and @found.named(number) == @row }
   fn matches(self, number: Number) -> Bool { number < @end and @found.permutation(number) == @row }
 }

@@ -13,7 +13,7 @@ import ./groups {
   AnyRecipe, are_inverses, composed, is_reachable, is_recipe, made_by, makes, permutes, unmoved,
 }
 import ./jobs
-import ./listings { Listing, Part, PartLog, members_between, size_of }
+import ./rosters { Roster, Part, PartLog, members_between, size_of }
 import ./rows
 
 part proofs/extensions, proofs/marks, proofs/ranked
@@ -55,7 +55,7 @@ table mark_log_for(move_count: Size) -> MarkLog {
 
 // `mask` covers the lowest mark in a word, and `units` has a 1 in each. A part has 2^part_log
 // blocks.
-type Shape {
+type MarkFormat {
   mark_log: MarkLog,
   mask: u64,
   units: u64,
@@ -64,10 +64,10 @@ type Shape {
 }
   claim @mask == (1 << (1 << @mark_log)) - 1 and @units == u64.max_value() / @mask
 
-// A *sheet* is the elements of a level that begin with some range of moves. The listing has an
+// A *sheet* is the elements of a level that begin with some range of moves. The roster has an
 // entry for each block of each sheet. A level is one loose sheet, which is quicker to make, until
 // the search first comes near its limit or its capacity. From then on, each is packed.
-type Level { sheets: Size = 0, listing: Listing = Listing.empty() }
+type Level { sheets: Size = 0, roster: Roster = Roster.empty() }
 
 // `level` is the deepest. `sheet_memory` is what the marks, the lookups and the chain leave of the
 // limit.
@@ -77,7 +77,7 @@ pub type Ranked {
   pub readonly capacity: Size,
   sheet_memory: Int,
   steps: Steps,
-  shape: Shape,
+  format: MarkFormat,
   marks: List<u64>,
   level: Level,
   pub readonly moves: ProofOnly<List<List<Int>>>,
@@ -85,8 +85,8 @@ pub type Ranked {
   claim @size <= @capacity
   claim @blocks.chain.is_for(@moves)
     and @steps.are_for(@blocks, @moves)
-    and @moves.size <= @shape.mask
-  claim @marks.size == @blocks.count * @shape.block_words
+    and @moves.size <= @format.mask
+  claim @marks.size == @blocks.count * @format.block_words
 
 // Each mark is for a move that begins a shortest recipe.
 pub spec fn Ranked.is_sound(self) -> Bool { @graph().leads_back(@marks) }
@@ -123,7 +123,7 @@ pub fn Ranked.new(take blocks: Blocks, moves: [Images], capacity: Size, memory: 
   mark_log = mark_log_for(moves.size)
   part_log = u32((blocks.count - 1) / max_parts).bit_width()
   mask = (u64(1) << (1 << mark_log)) - 1
-  shape = Shape {
+  format = MarkFormat {
     mark_log,
     mask,
     units: u64.max_value() / mask,
@@ -131,18 +131,18 @@ pub fn Ranked.new(take blocks: Blocks, moves: [Images], capacity: Size, memory: 
     part_log,
   }
 
-  var marks = List.filled(blocks.count * shape.block_words, u64(0))
+  var marks = List.filled(blocks.count * format.block_words, u64(0))
   marks[0] = 1
   starts = List.filled_by(blocks.count + 1, block => u32(min(block, 1)))
-  listing = Listing.of([Part { starts, members: [0] }], 32, blocks.count)
+  roster = Roster.of([Part { starts, members: [0] }], 32, blocks.count)
   ranked = Ranked {
     steps: blocks.steps(moves),
     sheet_memory: memory - fixed_bytes(blocks.chain, blocks.split, moves.size),
     blocks,
     capacity,
-    shape,
+    format,
     marks,
-    level: Level { sheets: 1, listing },
+    level: Level { sheets: 1, roster },
     moves: proof_only(moves),
   }
 
@@ -152,7 +152,7 @@ pub fn Ranked.new(take blocks: Blocks, moves: [Images], capacity: Size, memory: 
 
 // Returns how many key points should pick a block. Blocks are only larger than usual if they'd
 // otherwise have one member each, or if they'd have more steps than members and it saves memory.
-pub fn split_for(group: Chain, move_count: Size) -> Size {
+pub fn choose_split(group: Chain, move_count: Size) -> Size {
   usual = blocks.split_for(group, blocks.usual_members)
   large = blocks.split_for(group, blocks.max_members)
   usual_size = group.size_fixing(usual)
@@ -186,7 +186,7 @@ pub fn memory_for(group: Chain, split: Size, move_count: Size, size: Size) -> In
 pub fn Ranked.spare_bytes(self) -> Int { @sheet_memory - @bytes_of(@level) }
 
 fn Ranked.bytes_of(self, level: Level) -> Int {
-  level.sheets * empty_sheet_bytes(@blocks.count) + listed_bytes * level.listing.size
+  level.sheets * empty_sheet_bytes(@blocks.count) + listed_bytes * level.roster.size
 }
 
 // Returns what the marks, the steps, the chain and the members' products take.
@@ -218,9 +218,9 @@ fn block_words(block_size: Size, move_count: Size) -> Size {
   (block_size << mark_log_for(move_count)).ceil_div(64)
 }
 
-inline fn Shape.part_blocks(self) -> Size { 1 << @part_log }
+inline fn MarkFormat.part_blocks(self) -> Size { 1 << @part_log }
 
-inline fn Shape.mark(self, block: [u64], member: Member) -> u16 {
+inline fn MarkFormat.mark(self, block: [u64], member: Member) -> u16 {
   claim result == @mark_in(block, member)
 
   bit = Int(member) << @mark_log
@@ -228,20 +228,20 @@ inline fn Shape.mark(self, block: [u64], member: Member) -> u16 {
 }
 
 // Returns which of a block's words has the member's mark, and a mask of it.
-inline fn Shape.field(self, member: Member) -> (Size, u64) {
+inline fn MarkFormat.field(self, member: Member) -> (Size, u64) {
   bit = Int(member) << @mark_log
   (bit / 64, @mask <<% (bit % 64))
 }
 
 pub inline fn Ranked.prefetch(self, block: Size) {
-  prefetch_block(@marks, block, @shape.block_words)
+  prefetch_block(@marks, block, @format.block_words)
 }
 
 inline fn prefetch_block(marks: [u64], block: Size, block_words: BlockWords) {
   for word in 0..Int(block_words) + 7 by 8 { marks.prefetch(block * block_words + word) }
 }
 
-inline fn Ranked.marks_of(self, block: Size) -> [u64] { @marks.chunk(block, @shape.block_words) }
+inline fn Ranked.marks_of(self, block: Size) -> [u64] { @marks.chunk(block, @format.block_words) }
 
 // Returns the permutation's first recipe, or none if it hasn't been found.
 pub fn Ranked.first_recipe(self, images: [u16]) -> List<Size>? {
@@ -257,7 +257,7 @@ pub fn Ranked.first_recipe(self, images: [u16]) -> List<Size>? {
   while place.block != 0 or place.member != 0 {
     invariant @blocks.has(place) and @graph().is_on_the_way(start, recipe, place)
 
-    mark = @shape.mark(@marks_of(place.block), place.member)
+    mark = @format.mark(@marks_of(place.block), place.member)
     prove mark == @graph().mark_at(@marks, place)
     move = try Size.of(Int(mark) - 1)
     proof @graph().one_step_back(@marks, start, recipe, place)
@@ -286,7 +286,7 @@ pub fn Ranked.extensions(
 
   // The loops are kept apart so that the processor can overlap many passes of each.
   places = ranks.map(rank => @blocks.follow(@blocks.place_of_rank(rank), undoings, move))
-  marks = places.map(place => @shape.mark(@marks_of(place.block), place.member))
+  marks = places.map(place => @format.mark(@marks_of(place.block), place.member))
   var extended = List<u32>()
   for at, place in places {
     invariant every rank: Int { lists(extended, rank) == @extends(rank, move, ranks[..at]) }
@@ -324,17 +324,17 @@ pub fn Ranked.add_level(edit self, depth: ProofOnly<Size>) -> Bool {
   claim if not result { @size < @blocks.chain.rank_count() }
 
   var sources = replace(edit @level, Level {})
-  if not @is_roomy(sources) { sources.listing.pack() }
+  if not @is_roomy(sources) { sources.roster.pack() }
   var first_move = 0
   proof graph.level_begins(@marks, sources, @level, depth)
   while first_move < @steps.factors and @unfound() > 0 {
     invariant @size == graph.marked(@marks, graph.blocks.count) and @size >= old @size
     invariant @size > old @size or graph.is_empty(@level)
     invariant first_move == @steps.factors or @can_add_sheet(sources)
-    invariant sources.listing.is_packed() or first_move == 0 or first_move == @steps.factors
+    invariant sources.roster.is_packed() or first_move == 0 or first_move == @steps.factors
 
     vacancies = @capacity - @size
-    move_count = if sources.listing.is_packed() {
+    move_count = if sources.roster.is_packed() {
       min(@moves_that_fit(sources, first_move), max_deliveries_per_block.ceil_div(sources.sheets))
     } else {
       @steps.factors
@@ -390,7 +390,7 @@ fn Ranked.is_roomy(self, sources: Level) -> Bool {
 }
 
 fn Ranked.most_new(self, sources: Level, move_count: Size) -> Int {
-  min(sources.listing.size * move_count, @unfound())
+  min(sources.roster.size * move_count, @unfound())
 }
 
 fn Ranked.unfound(self) -> Int { @blocks.count * @blocks.size - @size }
@@ -401,7 +401,7 @@ fn Ranked.moves_that_fit(self, sources: Level, first_move: Size) -> Size {
   require first_move < @steps.factors
 
   (unfound, vacancies) = (@unfound(), @capacity - @size)
-  width = max(sources.listing.size, 1)
+  width = max(sources.roster.size, 1)
   most_per_move = min(width, unfound)
 
   // Like its members, the new sheet's starts may be in a second list too.
@@ -419,7 +419,7 @@ fn Ranked.moves_that_fit(self, sources: Level, first_move: Size) -> Size {
 
 // Returns the size that a move's sheet would have. No two of its products are the same.
 fn Ranked.count_new(self, sources: Level, move: Size) -> Int {
-  part_blocks = @shape.part_blocks()
+  part_blocks = @format.part_blocks()
   counts = parallel.filled_by(@blocks.count.ceil_div(part_blocks), at => {
     var count = 0
     for block in at * part_blocks..min((at + 1) * part_blocks, @blocks.count) {
@@ -427,7 +427,7 @@ fn Ranked.count_new(self, sources: Level, move: Size) -> Int {
       (marks, times) = (@marks_of(block), @blocks.times(@blocks.inverses[step.member]))
       for sheet in 0..sources.sheets {
         arriving = sources.members(@blocks.count, sheet, step.block)
-        count += arriving.count(member => @shape.mark(marks, times[member]) == 0)
+        count += arriving.count(member => @format.mark(marks, times[member]) == 0)
       }
     }
 
@@ -443,44 +443,44 @@ fn Ranked.add_sheet(edit self, sources: Level, first_move: Size, end_move: Size)
   spec shorter = old @level
   proved require end_move <= @moves.size, @can_add_sheet(sources)
   claim wave.graph.is_closed() and wave.has_marked_all(old @marks, @marks, shorter, @level)
-  claim result == @level.listing.size - shorter.listing.size
-  claim if sources.listing.is_packed() { @can_add_sheet(sources) }
+  claim result == @level.roster.size - shorter.roster.size
+  claim if sources.roster.is_packed() { @can_add_sheet(sources) }
 
   proof @steps_stay_inside()
-  pass = Pass { blocks: @blocks, steps: @steps, shape: @shape, sources, first_move, end_move }
-  earlier_size = @level.listing.size
+  pass = Pass { blocks: @blocks, steps: @steps, format: @format, sources, first_move, end_move }
+  earlier_size = @level.roster.size
   spec var sheet: [List<Member>] = []
-  if sources.listing.is_packed() {
+  if sources.roster.is_packed() {
     rounds = max(@most_new(sources, end_move - first_move).ceil_div(round_members), 1)
     part_log = u32((@blocks.count - 1) / (rounds * max_parts)).bit_width()
-    while @level.listing.count < (@level.sheets + 1) * @blocks.count {
-      invariant @level.listing.is_packed() and @level.sheets == shorter.sheets
-      invariant @level.listing.entries() == shorter.listing.entries() + sheet
+    while @level.roster.count < (@level.sheets + 1) * @blocks.count {
+      invariant @level.roster.is_packed() and @level.sheets == shorter.sheets
+      invariant @level.roster.entries() == shorter.roster.entries() + sheet
       invariant sheet.size <= @blocks.count and wave.has_marked_run(0, old @marks, @marks, sheet)
 
-      first = @level.listing.count - @level.sheets * @blocks.count
+      first = @level.roster.count - @level.sheets * @blocks.count
       count = min(max_parts << part_log, @blocks.count - first)
       spec before = @marks
       round = pass.mark_parts(edit @marks, first, count, part_log)
       proof wave.one_more_run(old @marks, before, @marks, sheet, round.entries())
       spec sheet = sheet + round.entries()
-      @level.listing.append(round)
+      @level.roster.append(round)
     }
   } else {
-    @level.listing = pass.mark_parts(edit @marks, 0, @blocks.count, @shape.part_log)
-    spec sheet = @level.listing.entries()
+    @level.roster = pass.mark_parts(edit @marks, 0, @blocks.count, @format.part_log)
+    spec sheet = @level.roster.entries()
   }
 
   @level.sheets += 1
   proof wave.makes_a_sheet(old @marks, @marks, shorter, @level, sheet)
-  @level.listing.size - earlier_size
+  @level.roster.size - earlier_size
 }
 
 // What the cores share while each marks its own parts.
 type Pass {
   blocks: read Blocks,
   steps: read Steps,
-  shape: Shape,
+  format: MarkFormat,
   sources: read Level,
   first_move: Size,
   end_move: Size,
@@ -497,19 +497,19 @@ const max_deliveries_per_turn = 1024
 const max_deliveries_per_block = 1 << 16
 
 // Marks a run of blocks on all cores, and lists what's new in each.
-fn Pass.mark_parts(self, edit marks: [u64], first: Size, count: Size, part_log: Int) -> Listing {
+fn Pass.mark_parts(self, edit marks: [u64], first: Size, count: Size, part_log: Int) -> Roster {
   spec wave = @wave()
   require 0 <= part_log <= 32
-  proved require wave.is_valid(), (first + count) * @shape.block_words <= marks.size
+  proved require wave.is_valid(), (first + count) * @format.block_words <= marks.size
   claim result.count == count and wave.has_marked_run(first, old marks, marks, result.entries())
 
   edges =
     List.filled_by(count.ceil_div(1 << part_log) + 1, at => first + min(at << part_log, count))
-  bounds = edges.map(block => block * @shape.block_words)
+  bounds = edges.map(block => block * @format.block_words)
   proof wave.parts_are_in_order(first, count, part_log, edges, bounds, marks.size)
   parts = @mark_each_part(edit marks, edges, bounds)
   proof wave.parts_make_a_run(first, count, part_log, edges, bounds, old marks, marks, parts)
-  Listing.of(parts, part_log, count)
+  Roster.of(parts, part_log, count)
 }
 
 fn Pass.mark_each_part(self, edit marks: [u64], edges: [Int], bounds: [Int]) -> List<Part> {
@@ -542,14 +542,14 @@ simd fn Pass.mark_part(self, first_block: Size, edit marks: [u64]) -> Part {
   proved require wave.is_valid()
   claim wave.has_marked_part(first_block, old marks, marks, result)
 
-  count = marks.size / @shape.block_words
+  count = marks.size / @format.block_words
   var starts: List<u32> = [0], members = List<Member>(), size: Size = 0
   starts.reserve_exact(count)
   var deliveries = List<Delivery>(), bounds = List<Size>(), ends = List<Size>(), first = 0
   per_block = (@end_move - @first_move) * @sources.sheets
   blocks_per_turn = (max_deliveries_per_turn / per_block).clamp(1, max_blocks_per_turn)
   while first < count {
-    invariant every word in first * @shape.block_words..marks.size {
+    invariant every word in first * @format.block_words..marks.size {
       marks[word] == (old marks)[word]
     }
 
@@ -561,7 +561,7 @@ simd fn Pass.mark_part(self, first_block: Size, edit marks: [u64]) -> Part {
     // Each product is written after the new ones, whether or not it's one of them.
     arriving = deliveries.sum(delivery => delivery.members.size)
     members.grow_to(size + min(arriving, turn_size * @blocks.size + 1), 0)
-    (start, end) = (first * @shape.block_words, (first + turn_size) * @shape.block_words)
+    (start, end) = (first * @format.block_words, (first + turn_size) * @format.block_words)
     spec (before, listed) = (marks, members[..size])
     @mark_blocks(
       first_block + first,
@@ -584,8 +584,8 @@ simd fn Pass.mark_part(self, first_block: Size, edit marks: [u64]) -> Part {
 
       spec (from, to) = (ends[bounds[turn]], ends[bounds[turn + 1]])
       proof {
-        @shape.block_of_a_part(old marks, first, first + turn_size, turn)
-        @shape.block_of_a_part(marks, first, first + turn_size, turn)
+        @format.block_of_a_part(old marks, first, first + turn_size, turn)
+        @format.block_of_a_part(marks, first, first + turn_size, turn)
         prove from <= to and members[..size + to][size + from..] == members[size..][from..to]
         wave.one_more_block(
           first_block,
@@ -670,7 +670,7 @@ inline fn Pass.add_deliveries(self, block: Size, edit deliveries: List<Delivery>
 inline fn Level.members(self, block_count: Size, sheet: Size, block: Size) -> [Member] {
   claim result == @members_in(block_count, sheet, block)
 
-  @listing.members(sheet * block_count + block)
+  @roster.members(sheet * block_count + block)
 }
 
 // Makes some blocks' deliveries. It lists the new members in `added`, and in `ends` how many there
@@ -690,8 +690,8 @@ inline fn Pass.mark_blocks(
   claim every block in 0.._bounds.size - 1 {
     @wave().has_marked(
       first_block + block,
-      @shape.block_in(old marks, block),
-      @shape.block_in(marks, block),
+      @format.block_in(old marks, block),
+      @format.block_in(marks, block),
       added[ends[_bounds[block]]..ends[_bounds[block + 1]]],
     )
   }
@@ -705,16 +705,16 @@ inline fn Pass.mark_blocks(
     invariant route.has_made(deliveries, old marks, marks, added[..count], ends)
 
     if deliveries.get(at + 3) is some(later) {
-      prefetch_block(marks, later.block - first_block, @shape.block_words)
+      prefetch_block(marks, later.block - first_block, @format.block_words)
     }
 
     spec (before, listed) = (marks, added[..count])
     proof route.goes_to_its_block(deliveries, at, _bounds.size - 1)
     times = @blocks.times(delivery.factor)
-    count += @shape.deliver(
+    count += @format.deliver(
       delivery,
       times,
-      edit marks.chunk(delivery.block - first_block, @shape.block_words),
+      edit marks.chunk(delivery.block - first_block, @format.block_words),
       edit added[count..],
     )
     proof route.makes_one_more(
@@ -733,8 +733,8 @@ inline fn Pass.mark_blocks(
   prove every block in 0.._bounds.size - 1 {
     @wave().has_marked(
       first_block + block,
-      @shape.block_in(old marks, block),
-      @shape.block_in(marks, block),
+      @format.block_in(old marks, block),
+      @format.block_in(marks, block),
       added[ends[_bounds[block]]..ends[_bounds[block + 1]]],
     )
   } by {
@@ -744,7 +744,7 @@ inline fn Pass.mark_blocks(
 
 // Marks the products that are new, lists them in `added`, and returns how many there are. There's
 // no branch on whether one is new, since that can't be predicted.
-simd fn Shape.deliver(
+simd fn MarkFormat.deliver(
   self,
   delivery: Delivery,
   times_factor: [Member],
@@ -787,7 +787,7 @@ simd fn Shape.deliver(
 }
 
 // `marks` is a word that's filled with the mark. Returns 1 if the member had none, and 0 if it did.
-inline fn Shape.mark_if_new(
+inline fn MarkFormat.mark_if_new(
   self,
   edit block: [u64],
   member: Member,
@@ -823,10 +823,10 @@ type Tied {
 // It compares their recipes a move at a time. Only those that tie with the first one to go need
 // another look, so few are left after a few moves.
 fn Ranked.unmark_after(edit self, first_move: Size, count: Size) {
-  claim @shape.only_clears(old @marks, @marks)
+  claim @format.only_clears(old @marks, @marks)
 
-  part_count = @blocks.count.ceil_div(@shape.part_blocks())
-  var parts = List.filled_by(part_count, at => @last_sheet_tied(at << @shape.part_log))
+  part_count = @blocks.count.ceil_div(@format.part_blocks())
+  var parts = List.filled_by(part_count, at => @last_sheet_tied(at << @format.part_log))
   var to_keep = count, move: Int = first_move
   @level = Level {}
   loop {
@@ -842,13 +842,13 @@ fn Ranked.unmark_after(edit self, first_move: Size, count: Size) {
     }
 
     is_decided = to_keep == 0
-    @shape.narrow_all(edit parts, edit @marks, u16(pivot))
+    @format.narrow_all(edit parts, edit @marks, u16(pivot))
     if is_decided { return }
     move = pivot - 1
   }
 }
 
-fn Shape.narrow_all(self, edit parts: [Tied], edit marks: [u64], pivot: u16) {
+fn MarkFormat.narrow_all(self, edit parts: [Tied], edit marks: [u64], pivot: u16) {
   claim @only_clears(old marks, marks)
 
   part_words = @block_words << @part_log
@@ -860,7 +860,7 @@ fn Shape.narrow_all(self, edit parts: [Tied], edit marks: [u64], pivot: u16) {
 // Returns the part of the last sheet that begins at that block.
 fn Ranked.last_sheet_tied(self, first_block: Size) -> Tied {
   var ties = List<Tie>(), members = List<Member>()
-  for block in first_block..min(first_block + @shape.part_blocks(), @blocks.count) {
+  for block in first_block..min(first_block + @format.part_blocks(), @blocks.count) {
     listed = @level.members(@blocks.count, @level.sheets - 1, block)
     if listed.is_empty() { continue }
     rest = Place { block: u32(block), member: 0 }
@@ -882,7 +882,7 @@ simd fn Ranked.read_next_marks(self, move: Size, edit tied: Tied) {
     (marks, times_rest) = (@marks_of(tie.rest.block), @blocks.times(tie.rest.member))
     edit next_marks = tied.next_marks[start..][..tie.size]
     for at, member in tied.members[start..][..tie.size] {
-      next_marks[at] = @shape.mark(marks, times_rest[member])
+      next_marks[at] = @format.mark(marks, times_rest[member])
     }
 
     start += tie.size
@@ -894,13 +894,13 @@ simd fn Ranked.read_next_marks(self, move: Size, edit tied: Tied) {
 
 // Unmarks the elements whose next mark is above the pivot, and leaves only those that have it tied.
 // A pivot of 0 unmarks them all.
-simd fn Tied.narrow(edit self, shape: Shape, edit marks: [u64], pivot: u16) {
-  claim shape.only_clears(old marks, marks)
+simd fn Tied.narrow(edit self, format: MarkFormat, edit marks: [u64], pivot: u16) {
+  claim format.only_clears(old marks, marks)
 
   var start = 0, kept = 0, dropped = [Member(0); blocks.max_members]
   edit members = @members[..]
   for edit tie in @ties {
-    edit block = marks.chunk(tie.block, shape.block_words)
+    edit block = marks.chunk(tie.block, format.block_words)
     kept_before = kept
     var dropped_count = 0
     for at, next in @next_marks[start..][..tie.size] {
@@ -910,7 +910,7 @@ simd fn Tied.narrow(edit self, shape: Shape, edit marks: [u64], pivot: u16) {
       dropped_count += Int(next > pivot)
     }
 
-    shape.unmark(edit block, dropped[..dropped_count])
+    format.unmark(edit block, dropped[..dropped_count])
     start += tie.size
     tie.size = u16(kept - kept_before)
   }
@@ -919,7 +919,7 @@ simd fn Tied.narrow(edit self, shape: Shape, edit marks: [u64], pivot: u16) {
   @ties.retain(tie => tie.size > 0)
 }
 
-inline fn Shape.unmark(self, edit block: [u64], members: [Member]) {
+inline fn MarkFormat.unmark(self, edit block: [u64], members: [Member]) {
   claim @only_clears(old block, block)
 
   for member in members {
@@ -933,11 +933,11 @@ inline fn Shape.unmark(self, edit block: [u64], members: [Member]) {
 // Visits the members of a block that have been found.
 pub inline fn Ranked.each_found(self, block: Size, visit: fn(Size)) {
   // Adding ones to the lower bits of a mark carries into its top bit, unless they're all 0.
-  top_bits = @shape.units * (@shape.mask - @shape.mask / 2)
+  top_bits = @format.units * (@format.mask - @format.mask / 2)
   for word, marks in @marks_of(block) {
     var bits = (marks | ((marks & ~top_bits) +% ~top_bits)) & top_bits
     while bits != 0 {
-      visit((64 * word + bits.trailing_zeros()) >> @shape.mark_log)
+      visit((64 * word + bits.trailing_zeros()) >> @format.mark_log)
       bits &= bits - 1
     }
   }

@@ -1,6 +1,6 @@
 import random
 import tasks
-import ./conjugates
+import ./families
 import ./fixtures { Width, narrow, pack, settled_chain }
 import ./model
 import ./plain { PlainSearch }
@@ -40,7 +40,7 @@ fn check_contents(ranked: Ranked, did_fit: Bool, moves: [model.Images], expected
   }
 
   expect marked == ranked.size and recipes.is_sorted()
-  expect conjugates.census(ranked, Layout(degree), moves.map(move => pack(move)))
+  expect families.census(ranked, Layout(degree), moves.map(move => pack(move)))
     == fixtures.plain_census(expected.elements)
 }
 
@@ -96,7 +96,7 @@ test "a move's new elements are counted just as they're then marked" (seed: u32)
   var ranked = Ranked(tables, moves.map(move => narrow(move)), 720, 1 << 30)
   for _ in 0..8 {
     var sources = replace(edit ranked.level, Level {})
-    sources.listing.pack()
+    sources.roster.pack()
     for move in 0..3 {
       count = ranked.count_new(sources, move)
       expect ranked.add_sheet(sources, move, move + 1) == count
@@ -118,7 +118,7 @@ test "blocks are larger than usual if that saves more steps than it adds product
   budget = chain.Budget { elements: 1 << 25, senders: 100 }
   group = Chain.of(u16(degree), moves, chain.identity(u16(degree - 2)), budget)
     else panic("all but two points settle the key of an alternating group")
-  expect group.size_fixing(split_for(group, move_count)) == size
+  expect group.size_fixing(choose_split(group, move_count)) == size
 }
 
 // The runtime stops work whose lists take more than its limit, spare room and all.
@@ -161,7 +161,7 @@ test "a table and its census stay within their memory" {
   counted = tasks.isolated(limits: tasks.Limits { memory: memory + scratch }, () => {
     var ranked = Ranked(Blocks(group, split), images, capacity, memory)
     _ = fill(edit ranked)
-    conjugates.census(ranked, Layout(degree), rows).sum(entry => entry.count)
+    families.census(ranked, Layout(degree), rows).sum(entry => entry.count)
   })
 
   expect counted == capacity or (memory < most and counted < capacity)

@@ -9,7 +9,7 @@
 // far it gets, but no answer about the elements that it finds.
 import ./blocks { Blocks }
 import ./chain { Budget, Chain }
-import ./conjugates
+import ./families
 import ./elements { Capacity, Elements, Pricing }
 import ./groups { AnyRecipe, are_inverses, composed, is_reachable, is_within, makes }
 import ./orders { OrderCount }
@@ -235,7 +235,7 @@ fn Search.plan_to_move(self) -> Plan? {
   key_points = hashed.key.points.map(point => u16(point))
   group = try Chain.of(u16(@layout.degree), @move_images(), key_points, budget)
 
-  split = ranked.split_for(group, @moves.size)
+  split = ranked.choose_split(group, @moves.size)
   block_size = group.size_fixing(split)
   block_count = group.size_fixing(0) / block_size
   final_size = min(group.size_fixing(0), @max_size())
@@ -337,7 +337,7 @@ pub fn Search.census(self) -> List<OrderCount> {
 
   counts = match @current {
     :hashed(hashed) => hashed.found.census()
-    :ranked(marked) => conjugates.census(marked, @layout, @moves)
+    :ranked(marked) => families.census(marked, @layout, @moves)
   }
 
   if counts.sum(entry => entry.count) != @size { panic("the census counts each element once") }

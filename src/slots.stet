@@ -203,18 +203,18 @@ pub fn Slots.clear(edit self) {
 }
 
 // What a lookup is for.
-pub trait Target {
+pub trait Query {
   spec is_named_by(self, number: Int) -> Bool
   matches(self, number: Size) -> Bool
     claim result == @is_named_by(number)
 }
 
-// Returns a number that was entered and names the target. It finds one if any has the hash.
-pub fn Slots.find<T: Target>(self, hash: u64, target: T) -> Size? {
-  claim if result is some(number) { target.is_named_by(number) and has_number(@entered, number) }
+// Returns a number that was entered and answers the query. It finds one if any has the hash.
+pub fn Slots.find<T: Query>(self, hash: u64, query: T) -> Size? {
+  claim if result is some(number) { query.is_named_by(number) and has_number(@entered, number) }
   claim if result is none {
     every number: Size {
-      if @entered.has(arrival(number, hash)) { not target.is_named_by(number) }
+      if @entered.has(arrival(number, hash)) { not query.is_named_by(number) }
     }
   }
 
@@ -224,7 +224,7 @@ pub fn Slots.find<T: Target>(self, hash: u64, target: T) -> Size? {
   proof @shape.probing(shard, at, @entered, hash)
   for step in 0..shard.size {
     invariant every number: Size {
-      if @shape.is_met(shard, home, tag, number, step) { not target.is_named_by(number) }
+      if @shape.is_met(shard, home, tag, number, step) { not query.is_named_by(number) }
     }
 
     bucket = shard[probed(home, step, shard.size)]
@@ -232,12 +232,12 @@ pub fn Slots.find<T: Target>(self, hash: u64, target: T) -> Size? {
       invariant every earlier in 0..slot {
         earlier < bucket_slots
           and if @shape.is_tagged(bucket, earlier, tag) {
-            not target.is_named_by(@shape.number(bucket, earlier))
+            not query.is_named_by(@shape.number(bucket, earlier))
           }
       }
 
       number = @shape.number(bucket, slot)
-      if @shape.is_tagged(bucket, slot, tag) and target.matches(number) { return number }
+      if @shape.is_tagged(bucket, slot, tag) and query.matches(number) { return number }
     }
 
     proof @shape.one_more_step(shard, home, tag, step)

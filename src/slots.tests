@@ -13,7 +13,7 @@ ByHash is Judge {
 
 type Wanted { first: Size, hashes: [u64], hash: u64 }
 
-Wanted is Target {
+Wanted is Query {
   spec fn is_named_by(self, number: Int) -> Bool { @hashes.get(number - @first) == @hash }
   fn matches(self, number: Size) -> Bool { @hashes[number - @first] == @hash }
 }

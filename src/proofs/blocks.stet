@@ -1,7 +1,7 @@
 // What the tables of products and steps hold.
 part of blocks
 
-spec fn row_of(products: [Member], size: Int, second: Int) -> [Member] {
+spec fn products_with(products: [Member], size: Int, second: Int) -> [Member] {
   opaque
 
   if size >= 0 and second >= 0 and second * size + size <= products.size {

@@ -1,7 +1,7 @@
 // What a pass does to the marks: of a word, of a block, of a part, and of the whole table.
 part of ranked
 
-spec fn Shape.shift(self, member: Int) -> Int {
+spec fn MarkFormat.shift(self, member: Int) -> Int {
   opaque
 
   claim 0 <= result < 64
@@ -9,9 +9,9 @@ spec fn Shape.shift(self, member: Int) -> Int {
   (max(member, 0) << @mark_log) % 64
 }
 
-spec fn Shape.word_of(self, member: Int) -> Int { (member << @mark_log) / 64 }
+spec fn MarkFormat.word_of(self, member: Int) -> Int { (member << @mark_log) / 64 }
 
-spec fn Shape.mark_of(self, word: u64, member: Int) -> Int {
+spec fn MarkFormat.mark_of(self, word: u64, member: Int) -> Int {
   opaque
 
   claim result >= 0 and (word != 0 or result == 0)
@@ -19,7 +19,7 @@ spec fn Shape.mark_of(self, word: u64, member: Int) -> Int {
   Int((word >> @shift(member)) & @mask)
 }
 
-spec fn Shape.mark_in(self, block: [u64], member: Int) -> Int {
+spec fn MarkFormat.mark_in(self, block: [u64], member: Int) -> Int {
   opaque
 
   claim result >= 0
@@ -27,7 +27,7 @@ spec fn Shape.mark_in(self, block: [u64], member: Int) -> Int {
   @mark_of(block.get(@word_of(member)) else 0, member)
 }
 
-spec fn Shape.block_in(self, marks: [u64], block: Int) -> [u64] {
+spec fn MarkFormat.block_in(self, marks: [u64], block: Int) -> [u64] {
   opaque
 
   start = block * @block_words
@@ -39,7 +39,7 @@ spec fn Shape.block_in(self, marks: [u64], block: Int) -> [u64] {
 }
 
 // How many of the first members are marked.
-spec fn Shape.count_in(self, block: [u64], members: Int) -> Int {
+spec fn MarkFormat.count_in(self, block: [u64], members: Int) -> Int {
   claim 0 <= result <= max(members, 0)
 
   if members <= 0 {
@@ -49,13 +49,13 @@ spec fn Shape.count_in(self, block: [u64], members: Int) -> Int {
   }
 }
 
-spec fn Shape.is_set_to(self, before: [u64], after: [u64], member: Int, mark: Int) -> Bool {
+spec fn MarkFormat.is_set_to(self, before: [u64], after: [u64], member: Int, mark: Int) -> Bool {
   every other: Size {
     @mark_in(after, other) == if other == member { mark } else { @mark_in(before, other) }
   }
 }
 
-spec fn Shape.only_clears(self, before: [u64], after: [u64]) -> Bool {
+spec fn MarkFormat.only_clears(self, before: [u64], after: [u64]) -> Bool {
   after.size == before.size and every at in 0..before.size {
     every member in 0..blocks.max_members {
       @mark_of(after[at], member) == 0
@@ -64,7 +64,7 @@ spec fn Shape.only_clears(self, before: [u64], after: [u64]) -> Bool {
   }
 }
 
-proof fn Shape.fields_are_apart(self, a: Int, b: Int) {
+proof fn MarkFormat.fields_are_apart(self, a: Int, b: Int) {
   spec width = 1 << @mark_log
 
   require a >= 0, b >= 0
@@ -74,7 +74,7 @@ proof fn Shape.fields_are_apart(self, a: Int, b: Int) {
   claim a == b or @shift(a) != @shift(b) or @word_of(a) != @word_of(b)
 }
 
-proof fn Shape.one_of_the_marks(self, mark: u16, shift: Int) {
+proof fn MarkFormat.one_of_the_marks(self, mark: u16, shift: Int) {
   require mark <= @mask, 0 <= shift < 64, shift % (1 << @mark_log) == 0
   claim (@units *% u64(mark)) & (@mask <<% shift) == u64(mark) <<% shift
 
@@ -109,7 +109,7 @@ proof fn a_field_is_zero(word: u64, mask: u16, shift: Int) {
   claim (word & (u64(mask) <<% shift) == 0) == ((word >> shift) & u64(mask) == 0) by bits
 }
 
-proof fn Shape.setting_in_a_word(self, word: u64, member: Int, other: Int, mark: u16) {
+proof fn MarkFormat.setting_in_a_word(self, word: u64, member: Int, other: Int, mark: u16) {
   spec placed = u64(mark) <<% @shift(member)
 
   require member >= 0, other >= 0, mark <= @mask, @mark_of(word, member) == 0
@@ -122,7 +122,7 @@ proof fn Shape.setting_in_a_word(self, word: u64, member: Int, other: Int, mark:
   rows.shifted_field(mark, 1 << @mark_log, @mask, @shift(member), @shift(other))
 }
 
-proof fn Shape.setting_a_mark(self, block: [u64], member: Int, mark: u16) {
+proof fn MarkFormat.setting_a_mark(self, block: [u64], member: Int, mark: u16) {
   spec (at, field) = (@word_of(member), @mask <<% @shift(member))
 
   require member >= 0, at < block.size, mark <= @mask
@@ -152,7 +152,7 @@ proof fn Shape.setting_a_mark(self, block: [u64], member: Int, mark: u16) {
   }
 }
 
-proof fn Shape.clearing_a_mark(self, word: u64, member: Int) {
+proof fn MarkFormat.clearing_a_mark(self, word: u64, member: Int) {
   spec field = @mask <<% ((member << @mark_log) % 64)
 
   require member >= 0
@@ -162,7 +162,7 @@ proof fn Shape.clearing_a_mark(self, word: u64, member: Int) {
   }
 }
 
-proof fn Shape.one_more_mark(
+proof fn MarkFormat.one_more_mark(
   self,
   before: [u64],
   after: [u64],
@@ -180,7 +180,7 @@ proof fn Shape.one_more_mark(
 }
 
 // The first `count` members have been delivered.
-spec fn Shape.is_delivered(
+spec fn MarkFormat.is_delivered(
   self,
   delivery: Delivery,
   times: [Member],
@@ -206,7 +206,7 @@ spec fn Shape.is_delivered(
     }
 }
 
-proof fn Shape.one_more_is_delivered(
+proof fn MarkFormat.one_more_is_delivered(
   self,
   delivery: Delivery,
   times: [Member],
@@ -243,14 +243,14 @@ spec data Wave { graph: Graph, sources: Level, first_move: Int, end_move: Int }
 
 spec fn Pass.wave(self) -> Wave {
   Wave {
-    graph: Graph { blocks: @blocks, steps: @steps, shape: @shape },
+    graph: Graph { blocks: @blocks, steps: @steps, format: @format },
     sources: @sources,
     first_move: @first_move,
     end_move: @end_move,
   }
 }
 
-spec fn Wave.is_valid(self) -> Bool { 0 <= @first_move and @end_move <= @graph.shape.mask }
+spec fn Wave.is_valid(self) -> Bool { 0 <= @first_move and @end_move <= @graph.format.mask }
 
 // The move leads from this member of the block to one in the last level.
 spec fn Wave.arrives(self, block: Int, member: Int, move: Int) -> Bool {
@@ -305,15 +305,15 @@ spec fn Wave.are_deliveries(self, block: Int, deliveries: [Delivery]) -> Bool {
 // The members that were added had no mark, and now have that of a move that brings them. No other
 // mark has changed.
 spec fn Wave.has_added(self, block: Int, before: [u64], after: [u64], added: [Member]) -> Bool {
-  (shape, size) = (@graph.shape, @graph.blocks.size)
-  shape.count_in(after, size) == shape.count_in(before, size) + added.size
+  (format, size) = (@graph.format, @graph.blocks.size)
+  format.count_in(after, size) == format.count_in(before, size) + added.size
     and (every member in added {
-      shape.mark_in(before, member) == 0
-        and @first_move < shape.mark_in(after, member) <= @end_move
-        and @arrives(block, member, shape.mark_in(after, member) - 1)
+      format.mark_in(before, member) == 0
+        and @first_move < format.mark_in(after, member) <= @end_move
+        and @arrives(block, member, format.mark_in(after, member) - 1)
     })
     and every member: Member {
-      added.has(member) or shape.mark_in(after, member) == shape.mark_in(before, member)
+      added.has(member) or format.mark_in(after, member) == format.mark_in(before, member)
     }
 }
 
@@ -329,7 +329,7 @@ spec fn Wave.has_taken(
 
   @has_added(block, before, after, added) and every delivery in deliveries {
     every member in delivery.members {
-      @graph.shape.mark_in(after, @graph.blocks.product(member, delivery.factor)) != 0
+      @graph.format.mark_in(after, @graph.blocks.product(member, delivery.factor)) != 0
     }
   }
 }
@@ -338,13 +338,13 @@ spec fn Wave.has_marked(self, block: Int, before: [u64], after: [u64], added: [M
   opaque
 
   claim if result {
-    @graph.shape.count_in(after, @graph.blocks.size)
-      == @graph.shape.count_in(before, @graph.blocks.size) + added.size
+    @graph.format.count_in(after, @graph.blocks.size)
+      == @graph.format.count_in(before, @graph.blocks.size) + added.size
   }
 
   @has_added(block, before, after, added) and every member in 0..@graph.blocks.size {
     every move in @first_move..@end_move {
-      if @arrives(block, member, move) { @graph.shape.mark_in(after, member) != 0 }
+      if @arrives(block, member, move) { @graph.format.mark_in(after, member) != 0 }
     }
   }
 }
@@ -386,7 +386,7 @@ proof fn Wave.takes_one_more(
   require times.size == @graph.blocks.size,
     every member, product in times { product == @graph.blocks.product(member, delivery.factor) }
   require @has_taken(block, deliveries[..at], first, before, listed)
-  require @graph.shape.is_delivered(
+  require @graph.format.is_delivered(
     delivery,
     times,
     delivery.members.size,
@@ -428,7 +428,7 @@ proof fn Wave.has_taken_all(
 
   prove every member in 0..@graph.blocks.size {
     every move in @first_move..@end_move {
-      if @arrives(block, member, move) { @graph.shape.mark_in(after, member) != 0 }
+      if @arrives(block, member, move) { @graph.format.mark_in(after, member) != 0 }
     }
   } by {
     step = @graph.steps.step(block, move)
@@ -444,7 +444,7 @@ proof fn Wave.has_taken_all(
 spec fn Level.members_in(self, block_count: Int, sheet: Int, block: Int) -> [Member] {
   opaque
 
-  @listing.entries().get(sheet * block_count + block) else []
+  @roster.entries().get(sheet * block_count + block) else []
 }
 
 spec fn Wave.has_marked_first(
@@ -460,7 +460,7 @@ spec fn Wave.has_marked_first(
 
   claim if count == 0 and after == before and starts == [0] and members.is_empty() { result }
 
-  shape = @graph.shape
+  format = @graph.format
   count >= 0
     and starts.size == count + 1
     and starts[0] == 0
@@ -469,8 +469,8 @@ spec fn Wave.has_marked_first(
       starts[block] <= starts[block + 1] <= members.size
         and @has_marked(
           first_block + block,
-          shape.block_in(before, block),
-          shape.block_in(after, block),
+          format.block_in(before, block),
+          format.block_in(after, block),
           members_between(starts, members, block),
         )
     }
@@ -485,7 +485,7 @@ spec fn Wave.has_marked_part(
 ) -> Bool {
   @has_marked_first(
     first_block,
-    before.size / @graph.shape.block_words,
+    before.size / @graph.format.block_words,
     before,
     after,
     part.starts,
@@ -503,11 +503,11 @@ proof fn Wave.keeps_the_first(
   starts: [u32],
   members: [Member],
 ) {
-  spec shape = @graph.shape
+  spec format = @graph.format
 
   require @has_marked_first(first_block, count, first, before, starts, members),
     after.size == before.size
-  require every at in 0..before.size { at >= count * shape.block_words or after[at] == before[at] }
+  require every at in 0..before.size { at >= count * format.block_words or after[at] == before[at] }
 
   claim @has_marked_first(first_block, count, first, after, starts, members)
 }
@@ -522,14 +522,14 @@ proof fn Wave.one_more_block(
   listed: [Member],
   members: [Member],
 ) {
-  spec shape = @graph.shape
+  spec format = @graph.format
 
   require @has_marked_first(first_block, block, before, after, starts, listed),
     listed.is_prefix_of(members)
   require @has_marked(
     first_block + block,
-    shape.block_in(before, block),
-    shape.block_in(after, block),
+    format.block_in(before, block),
+    format.block_in(after, block),
     members[listed.size..],
   )
 
@@ -564,7 +564,7 @@ spec fn Route.has_made_to(
 ) -> Bool {
   opaque
 
-  shape = @wave.graph.shape
+  format = @wave.graph.format
   (from, to) = (
     min(@bounds.get(block) else 0, ends.size - 1),
     min(@bounds.get(block + 1) else 0, ends.size - 1),
@@ -574,8 +574,8 @@ spec fn Route.has_made_to(
     and @wave.has_taken(
       @first_block + block,
       deliveries[from..to],
-      shape.block_in(before, block),
-      shape.block_in(after, block),
+      format.block_in(before, block),
+      format.block_in(after, block),
       added[ends[from]..ends[to]],
     )
 }
@@ -627,10 +627,10 @@ proof fn Route.makes_one_more(
   added: [Member],
   ends: [Int],
 ) {
-  spec (at, shape) = (ends.size - 1, @wave.graph.shape)
+  spec (at, format) = (ends.size - 1, @wave.graph.format)
   spec delivery = deliveries[at]
   spec own = delivery.block - @first_block
-  spec (start, end) = (own * shape.block_words, (own + 1) * shape.block_words)
+  spec (start, end) = (own * format.block_words, (own + 1) * format.block_words)
 
   require @is_for(deliveries),
     @has_made(deliveries, first, before, listed, ends),
@@ -645,7 +645,7 @@ proof fn Route.makes_one_more(
     end <= before.size,
     after.size == before.size,
     every word in 0..before.size { start <= word < end or after[word] == before[word] }
-  require shape.is_delivered(
+  require format.is_delivered(
     delivery,
     times,
     delivery.members.size,
@@ -660,7 +660,7 @@ proof fn Route.makes_one_more(
   prove every block in 0..@bounds.size - 1 {
     block == own or @has_made_to(block, deliveries, first, after, added, ends + [added.size])
   } by {
-    prove shape.block_in(after, block) == shape.block_in(before, block)
+    prove format.block_in(after, block) == format.block_in(before, block)
   }
 
   @delivers_to(own, deliveries, times, first, before, after, listed, added, ends)
@@ -678,7 +678,7 @@ proof fn Route.delivers_to(
   added: [Member],
   ends: [Int],
 ) {
-  spec (at, shape) = (ends.size - 1, @wave.graph.shape)
+  spec (at, format) = (ends.size - 1, @wave.graph.format)
   spec delivery = deliveries[at]
 
   require @is_for(deliveries),
@@ -692,12 +692,12 @@ proof fn Route.delivers_to(
       product == @wave.graph.blocks.product(member, delivery.factor)
     }
 
-  require shape.is_delivered(
+  require format.is_delivered(
     delivery,
     times,
     delivery.members.size,
-    shape.block_in(before, block),
-    shape.block_in(after, block),
+    format.block_in(before, block),
+    format.block_in(after, block),
     added[listed.size..],
   )
 
@@ -709,9 +709,9 @@ proof fn Route.delivers_to(
     own,
     at - from,
     times,
-    shape.block_in(first, block),
-    shape.block_in(before, block),
-    shape.block_in(after, block),
+    format.block_in(first, block),
+    format.block_in(before, block),
+    format.block_in(after, block),
     listed[ends[from]..],
     added[ends[from]..],
   )
@@ -726,7 +726,7 @@ proof fn Route.has_made_all(
   ends: [Int],
   block: Int,
 ) {
-  spec shape = @wave.graph.shape
+  spec format = @wave.graph.format
   spec own = added[ends[@bounds[block]]..ends[@bounds[block + 1]]]
 
   require @is_for(deliveries),
@@ -736,26 +736,26 @@ proof fn Route.has_made_all(
 
   claim @wave.has_marked(
     @first_block + block,
-    shape.block_in(before, block),
-    shape.block_in(after, block),
+    format.block_in(before, block),
+    format.block_in(after, block),
     own,
   )
 
   @wave.has_taken_all(
     @first_block + block,
     deliveries[@bounds[block]..@bounds[block + 1]],
-    shape.block_in(before, block),
-    shape.block_in(after, block),
+    format.block_in(before, block),
+    format.block_in(after, block),
     own,
   )
 }
 
 spec fn Wave.has_marked_block(self, block: Int, before: [u64], after: [u64], level: Level) -> Bool {
-  shape = @graph.shape
+  format = @graph.format
   @has_marked(
     block,
-    shape.block_in(before, block),
-    shape.block_in(after, block),
+    format.block_in(before, block),
+    format.block_in(after, block),
     @graph.members_in(level, level.sheets - 1, block),
   )
 }
@@ -770,7 +770,7 @@ spec fn Wave.has_marked_all(
 ) -> Bool {
   count = @graph.blocks.count
   level.sheets == shorter.sheets + 1
-    and @graph.gained(before, after, count) == level.listing.size - shorter.listing.size
+    and @graph.gained(before, after, count) == level.roster.size - shorter.roster.size
     and every block in 0..count {
       @has_marked_block(block, before, after, level) and every sheet in 0..shorter.sheets {
         @graph.members_in(level, sheet, block) == @graph.members_in(shorter, sheet, block)
@@ -778,7 +778,7 @@ spec fn Wave.has_marked_all(
     }
 }
 
-proof fn Shape.block_of_a_part(self, marks: [u64], start: Int, end: Int, block: Int) {
+proof fn MarkFormat.block_of_a_part(self, marks: [u64], start: Int, end: Int, block: Int) {
   require 0 <= start, 0 <= block < end - start, end * @block_words <= marks.size
   claim @block_in(marks[start * @block_words..end * @block_words], block)
     == @block_in(marks, start + block)
@@ -796,12 +796,12 @@ spec fn Wave.has_marked_run(
 
   claim if entries.is_empty() and after == before { result }
 
-  shape = @graph.shape
+  format = @graph.format
   every block in 0..@graph.blocks.count {
     if entries.get(block - first) is some(added) {
-      @has_marked(block, shape.block_in(before, block), shape.block_in(after, block), added)
+      @has_marked(block, format.block_in(before, block), format.block_in(after, block), added)
     } else {
-      shape.block_in(after, block) == shape.block_in(before, block)
+      format.block_in(after, block) == format.block_in(before, block)
     }
   }
 }
@@ -816,11 +816,11 @@ spec fn Wave.are_edges(
 ) -> Bool {
   first >= 0
     and count >= 0
-    and edges.size == count.ceil_div(listings.per_part(part_log)) + 1
+    and edges.size == count.ceil_div(rosters.per_part(part_log)) + 1
     and bounds.size == edges.size
     and every at, edge in edges {
-      edge == first + listings.edge(part_log, count, at)
-        and bounds[at] == edge * @graph.shape.block_words
+      edge == first + rosters.edge(part_log, count, at)
+        and bounds[at] == edge * @graph.format.block_words
     }
 }
 
@@ -834,7 +834,7 @@ proof fn Wave.parts_are_in_order(
   words: Int,
 ) {
   require @are_edges(first, count, part_log, edges, bounds)
-  require (first + count) * @graph.shape.block_words <= words
+  require (first + count) * @graph.format.block_words <= words
   claim jobs.are_bounds(bounds, words)
 }
 
@@ -849,7 +849,7 @@ proof fn Wave.parts_make_a_run(
   after: [u64],
   parts: [Part],
 ) {
-  spec shape = @graph.shape
+  spec format = @graph.format
 
   require @are_edges(first, count, part_log, edges, bounds), parts.size == bounds.size - 1
   require jobs.are_bounds(bounds, before.size), after.size == before.size
@@ -866,21 +866,21 @@ proof fn Wave.parts_make_a_run(
     bounds[0] <= word < bounds[bounds.size - 1] or after[word] == before[word]
   }
 
-  claim listings.are_parts(parts, part_log, count)
+  claim rosters.are_parts(parts, part_log, count)
   claim every block in 0..@graph.blocks.count {
     if first <= block < first + count {
       @has_marked(
         block,
-        shape.block_in(before, block),
-        shape.block_in(after, block),
-        listings.entry_in(parts, part_log, block - first),
+        format.block_in(before, block),
+        format.block_in(after, block),
+        rosters.entry_in(parts, part_log, block - first),
       )
     } else {
-      shape.block_in(after, block) == shape.block_in(before, block)
+      format.block_in(after, block) == format.block_in(before, block)
     }
   } by {
     if first <= block < first + count {
-      at = (block - first) / listings.per_part(part_log)
+      at = (block - first) / rosters.per_part(part_log)
       @one_block_of_a_part(edges[at], edges[at + 1], before, after, parts[at], block)
     }
   }
@@ -901,7 +901,7 @@ proof fn Wave.one_block_of_a_part(
   part: Part,
   block: Int,
 ) {
-  spec (shape, words) = (@graph.shape, Int(@graph.shape.block_words))
+  spec (format, words) = (@graph.format, Int(@graph.format.block_words))
 
   require 0 <= start <= block < end, end * words <= before.size, after.size == before.size
   require @has_marked_part(
@@ -914,8 +914,8 @@ proof fn Wave.one_block_of_a_part(
   claim part.is_whole() and part.starts.size - 1 == end - start
   claim @has_marked(
     block,
-    shape.block_in(before, block),
-    shape.block_in(after, block),
+    format.block_in(before, block),
+    format.block_in(after, block),
     members_between(part.starts, part.members, block - start),
   )
 }
@@ -951,8 +951,8 @@ proof fn Wave.makes_a_sheet(
   sheet: [List<Member>],
 ) {
   require @has_marked_run(0, before, after, sheet), sheet.size == @graph.blocks.count
-  require shorter.listing.count == shorter.sheets * sheet.size, level.sheets == shorter.sheets + 1
-  require level.listing.entries() == shorter.listing.entries() + sheet
+  require shorter.roster.count == shorter.sheets * sheet.size, level.sheets == shorter.sheets + 1
+  require level.roster.entries() == shorter.roster.entries() + sheet
   claim @has_marked_all(before, after, shorter, level)
 
   @entries_add_up(before, after, sheet, sheet.size)
@@ -960,6 +960,6 @@ proof fn Wave.makes_a_sheet(
 
 // The level has whole sheets, and is packed if its sources are. Otherwise it has none yet.
 spec fn Ranked.can_add_sheet(self, sources: Level) -> Bool {
-  @level.listing.count == @level.sheets * @blocks.count
-    and if sources.listing.is_packed() { @level.listing.is_packed() } else { @level.sheets == 0 }
+  @level.roster.count == @level.sheets * @blocks.count
+    and if sources.roster.is_packed() { @level.roster.is_packed() } else { @level.sheets == 0 }
 }

@@ -2,9 +2,11 @@
 part of ranked
 
 // The places, and where the moves lead from them.
-pub spec data Graph { blocks: Blocks, steps: Steps, shape: Shape }
+pub spec data Graph { blocks: Blocks, steps: Steps, format: MarkFormat }
 
-pub spec fn Ranked.graph(self) -> Graph { Graph { blocks: @blocks, steps: @steps, shape: @shape } }
+pub spec fn Ranked.graph(self) -> Graph {
+  Graph { blocks: @blocks, steps: @steps, format: @format }
+}
 
 spec fn is_origin(place: Place) -> Bool { place.block == 0 and place.member == 0 }
 
@@ -40,7 +42,7 @@ spec fn Graph.is_nearer(self, a: Place, b: Place) -> Bool {
 }
 
 spec fn Graph.mark_at(self, marks: [u64], place: Place) -> Int {
-  @shape.mark_in(@shape.block_in(marks, place.block), place.member)
+  @format.mark_in(@format.block_in(marks, place.block), place.member)
 }
 
 // How many marks the first blocks have.
@@ -50,7 +52,7 @@ spec fn Graph.marked(self, marks: [u64], count: Int) -> Int {
   if count <= 0 {
     0
   } else {
-    @marked(marks, count - 1) + @shape.count_in(@shape.block_in(marks, count - 1), @blocks.size)
+    @marked(marks, count - 1) + @format.count_in(@format.block_in(marks, count - 1), @blocks.size)
   }
 }
 
@@ -156,7 +158,7 @@ proof fn Graph.stays_within(self, place: Place, depth: Int, deeper: Int) {
   }
 }
 
-proof fn Shape.counts_the_first(self, block: [u64], marked: Int, members: Int) {
+proof fn MarkFormat.counts_the_first(self, block: [u64], marked: Int, members: Int) {
   require marked >= 0,
     members >= 0,
     every member in 0..members { (@mark_in(block, member) != 0) == (member < marked) }
@@ -165,7 +167,7 @@ proof fn Shape.counts_the_first(self, block: [u64], marked: Int, members: Int) {
   if members > 0 { @counts_the_first(block, marked, members - 1) }
 }
 
-proof fn Shape.only_the_first_mark(self, marks: [u64], block: Int, member: Int) {
+proof fn MarkFormat.only_the_first_mark(self, marks: [u64], block: Int, member: Int) {
   require block >= 0,
     member >= 0,
     marks.size >= @block_words,
@@ -174,11 +176,11 @@ proof fn Shape.only_the_first_mark(self, marks: [u64], block: Int, member: Int) 
 }
 
 proof fn Graph.begins(self, marks: [u64], level: Level) {
-  require marks.size == @blocks.count * @shape.block_words,
+  require marks.size == @blocks.count * @format.block_words,
     every at, word in marks { word == Int(at == 0) }
   require level.sheets == 1,
     every block in 0..@blocks.count {
-      level.listing.entries().get(block) is some(members)
+      level.roster.entries().get(block) is some(members)
         and members == if block == 0 { [Member(0)] } else { [] }
     }
 
@@ -186,16 +188,16 @@ proof fn Graph.begins(self, marks: [u64], level: Level) {
 
   prove every block in 0..@blocks.count {
     every member in 0..@blocks.size {
-      (@shape.mark_in(@shape.block_in(marks, block), member) != 0) == (block == 0 and member == 0)
+      (@format.mark_in(@format.block_in(marks, block), member) != 0) == (block == 0 and member == 0)
     }
   } by {
-    @shape.only_the_first_mark(marks, block, member)
+    @format.only_the_first_mark(marks, block, member)
   }
 
   prove every block in 0..@blocks.count {
-    @shape.count_in(@shape.block_in(marks, block), @blocks.size) == Int(block == 0)
+    @format.count_in(@format.block_in(marks, block), @blocks.size) == Int(block == 0)
   } by {
-    @shape.counts_the_first(@shape.block_in(marks, block), Int(block == 0), @blocks.size)
+    @format.counts_the_first(@format.block_in(marks, block), Int(block == 0), @blocks.size)
   }
 
   prove every count in 0..@blocks.count + 1 { @marked(marks, count) == min(count, 1) }
@@ -276,9 +278,7 @@ proof fn Graph.one_more_sheet(
     @is_partway(before, wave.sources, shorter, depth, wave.first_move),
     wave.has_marked_all(before, after, shorter, level)
   claim @leads_back(after) and @is_partway(after, wave.sources, level, depth, wave.end_move)
-  claim if @is_empty(shorter) and level.listing.size == shorter.listing.size {
-    @is_empty(level)
-  } by {
+  claim if @is_empty(shorter) and level.roster.size == shorter.roster.size { @is_empty(level) } by {
     wave.gains_what_it_lists(before, after, level, @blocks.count)
   }
 
@@ -306,7 +306,7 @@ proof fn Graph.level_ends(
   claim @is_level(marks, level, depth + 1)
 }
 
-proof fn Shape.counts_only_marks(self, block: [u64], members: Int) {
+proof fn MarkFormat.counts_only_marks(self, block: [u64], members: Int) {
   require @count_in(block, members) == members
   claim every member in 0..members { @mark_in(block, member) != 0 }
 
@@ -316,12 +316,12 @@ proof fn Shape.counts_only_marks(self, block: [u64], members: Int) {
 proof fn Graph.fills_its_blocks(self, marks: [u64], count: Int) {
   require @marked(marks, count) == count * @blocks.size
   claim every block in 0..count {
-    every member in 0..@blocks.size { @shape.mark_in(@shape.block_in(marks, block), member) != 0 }
+    every member in 0..@blocks.size { @format.mark_in(@format.block_in(marks, block), member) != 0 }
   }
 
   if count > 0 {
     @fills_its_blocks(marks, count - 1)
-    @shape.counts_only_marks(@shape.block_in(marks, count - 1), @blocks.size)
+    @format.counts_only_marks(@format.block_in(marks, count - 1), @blocks.size)
   }
 }
 
@@ -342,7 +342,7 @@ proof fn Graph.has_no_more(
 }
 
 proof fn Graph.still_leads_back(self, before: [u64], after: [u64]) {
-  require @leads_back(before), @shape.only_clears(before, after)
+  require @leads_back(before), @format.only_clears(before, after)
   claim @leads_back(after)
 
   prove every place: Place {
@@ -546,12 +546,12 @@ proof fn Graph.counts_them_all(self, marks: [u64], count: Int) {
   claim @marked(marks, count) == count * @blocks.size
 
   if count > 0 {
-    block = @shape.block_in(marks, count - 1)
+    block = @format.block_in(marks, count - 1)
     @counts_them_all(marks, count - 1)
-    prove every member in 0..@blocks.size { @shape.mark_in(block, member) != 0 } by {
+    prove every member in 0..@blocks.size { @format.mark_in(block, member) != 0 } by {
       prove @mark_at(marks, Place { block: u32(count - 1), member: u16(member) }) != 0
     }
 
-    @shape.counts_the_first(block, @blocks.size, @blocks.size)
+    @format.counts_the_first(block, @blocks.size, @blocks.size)
   }
 }

@@ -1,5 +1,5 @@
-// Which members a listing's parts have for each entry.
-part of listings
+// Which members a roster's parts have for each entry.
+part of rosters
 
 pub spec fn members_between(starts: [u32], members: [Member], entry: Int) -> [Member] {
   opaque
