@@ -109,7 +109,7 @@ fn shortest_recipe(
 ) -> (Recipe, Row) {
   spec degree = search.layout.degree
   spec element = search.layout.unpacked(target)
-  proved require search.layout.is_row(target), search.is_at(element, target_position.0)
+  proved require search.layout.is_row(target), search.is_at(element, target_position.remoteness())
   claim search.layout.is_row(result.1)
     and (result.1 == search.layout.identity() or known.has(result.1))
   claim every other: AnyRecipe {
@@ -126,9 +126,9 @@ fn shortest_recipe(
   layout = search.layout
   inverses = search.moves.map(move => layout.inverse(move))
   identity = layout.identity()
-  var recipe: Recipe = [], remaining = target, position = target_position.0
+  var recipe: Recipe = [], remaining = target, remoteness = target_position.remoteness()
   while remaining != identity and not known.has(remaining) {
-    invariant layout.is_row(remaining) and search.is_at(layout.unpacked(remaining), position)
+    invariant layout.is_row(remaining) and search.is_at(layout.unpacked(remaining), remoteness)
 
     // No move has been wasted: what remains can be made in time to tie with any other recipe.
     invariant every other: AnyRecipe {
@@ -144,7 +144,7 @@ fn shortest_recipe(
 
     step = earliest_step(search, inverses, remaining)
       else panic("every element but the identity comes from another")
-    if step.position.0 >= position {
+    if step.position.remoteness() >= remoteness {
       panic("every element but the identity comes from an earlier one")
     }
 
@@ -161,15 +161,15 @@ fn shortest_recipe(
       search.earliest_is_nearer(
         layout.all_unpacked(inverses),
         layout.unpacked(remaining),
-        position,
+        remoteness,
         layout.unpacked(step.rest),
-        step.position.0,
+        step.position.remoteness(),
         other.moves.size - recipe.size,
       )
     }
 
     recipe.push(step.move)
-    (remaining, position) = (step.rest, step.position.0)
+    (remaining, remoteness) = (step.rest, step.position.remoteness())
   }
 
   (recipe, remaining)
@@ -183,28 +183,29 @@ fn earliest_step(search: Search, inverses: [Row], target: Row) -> Step? {
   proved require layout.are_rows(inverses), layout.is_row(target)
   claim if result is some(step) {
     layout.is_row(step.rest)
-      and search.is_at(layout.unpacked(step.rest), step.position.0)
+      and search.is_at(layout.unpacked(step.rest), step.position.remoteness())
       and every inverse in layout.all_unpacked(inverses) {
-        search.is_no_earlier(composed(inverse, layout.unpacked(target)), step.position.0)
+        search.is_no_earlier(composed(inverse, layout.unpacked(target)), step.position.remoteness())
       }
   }
 
   var earliest: Step? = none
   for move, inverse in inverses {
     invariant if earliest is some(best) {
-      layout.is_row(best.rest) and search.is_at(layout.unpacked(best.rest), best.position.0)
+      layout.is_row(best.rest)
+        and search.is_at(layout.unpacked(best.rest), best.position.remoteness())
     }
 
     invariant every done in 0..move {
       search.is_no_earlier(
         composed(layout.unpacked(inverses[done]), layout.unpacked(target)),
-        if earliest is some(best) { Int(best.position.0) } else { Int.max_value() },
+        if earliest is some(best) { Int(best.position.remoteness()) } else { Int.max_value() },
       )
     }
 
     rest = search.layout.product(inverse, target)
     position = search.position(rest) else continue
-    if earliest is some(best) and best.position <= position { continue }
+    if earliest is some(best) and not position.is_before(best.position) { continue }
     earliest = Step { move, rest, position }
   }
 

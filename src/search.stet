@@ -304,15 +304,34 @@ pub fn Search.key_points(self) -> List<Degree> {
   }
 }
 
-// Sorts the elements that were found into their order: a number, or else a first recipe after its
-// length.
-pub type Position = (Size, List<Size>)
+// Where an element is among those that were found, as the hash table or the ranked table tells it.
+pub type Position = number(Size) | first_recipe(List<Size>)
+
+// An element that takes fewer moves than another is less remote.
+pub fn Position.remoteness(self) -> Size {
+  match self {
+    :number(number) => number
+    :first_recipe(recipe) => recipe.size
+  }
+}
+
+// Returns whether `--list` would print this element before the other.
+pub fn Position.is_before(self, other: Position) -> Bool {
+  claim if result {
+    @remoteness() <= other.remoteness()
+  } else {
+    @remoteness() >= other.remoteness()
+  }
+
+  if @remoteness() != other.remoteness() { return @remoteness() < other.remoteness() }
+  self is :first_recipe(own) and other is :first_recipe(others) and own < others
+}
 
 // Returns none if the permutation wasn't found.
 pub fn Search.position(self, row: [u64]) -> Position? {
   spec element = @layout.unpacked(row)
   proved require @layout.is_row(row)
-  claim if result is some(found) { @is_at(element, found.0) }
+  claim if result is some(found) { @is_at(element, found.remoteness()) }
   claim if result is none { @lacks(element) }
   claim if result is none and @progress is :complete { not @can_reach(element) }
 
@@ -322,12 +341,9 @@ pub fn Search.position(self, row: [u64]) -> Position? {
         turns.finds_what_is_reachable(hashed.found.turns, hashed.turn(), element)
       }
 
-      (try hashed.find(row), [])
+      :number(try hashed.find(row))
     }
-    :ranked(marked) => {
-      recipe = try marked.first_recipe(images_of(@layout, row))
-      (recipe.size, recipe)
-    }
+    :ranked(marked) => :first_recipe(try marked.first_recipe(images_of(@layout, row)))
   }
 }
 

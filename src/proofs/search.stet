@@ -48,28 +48,28 @@ proof fn Search.lists_them_all(self, element: [Int]) {
   }
 }
 
-// The first part of the element's position is its number, or else its distance.
-pub spec fn Search.is_at(self, element: [Int], position: Int) -> Bool {
+// The element's remoteness is its number in the hash table, and its distance in the ranked table.
+pub spec fn Search.is_at(self, element: [Int], remoteness: Int) -> Bool {
   opaque
 
   match @current {
-    :hashed(hashed) => hashed.index_of(position) is some(index)
+    :hashed(hashed) => hashed.index_of(remoteness) is some(index)
       and 0 <= index < @size
       and hashed.found.turns.element(index) == element
-    :ranked(_) => is_within(@layout.degree, @generators(), element, position)
-      and not is_within(@layout.degree, @generators(), element, position - 1)
+    :ranked(_) => is_within(@layout.degree, @generators(), element, remoteness)
+      and not is_within(@layout.degree, @generators(), element, remoteness - 1)
   }
 }
 
-// Nothing is claimed of what a ranked table lacks, since its positions are exact distances.
+// Nothing is claimed of what a ranked table lacks, since it gives exact distances.
 pub spec fn Search.lacks(self, element: [Int]) -> Bool {
   opaque
 
   if @current is :hashed(hashed) { not hashed.found.turns.is_among_first(@size, element) }
 }
 
-pub spec fn Search.is_no_earlier(self, element: [Int], position: Int) -> Bool {
-  @lacks(element) or any own: Size { own >= position and @is_at(element, own) }
+pub spec fn Search.is_no_earlier(self, element: [Int], remoteness: Int) -> Bool {
+  @lacks(element) or any own: Size { own >= remoteness and @is_at(element, own) }
 }
 
 // Of what the possible first moves leave to be made, the earliest is a move nearer than the whole.
@@ -77,32 +77,34 @@ pub proof fn Search.earliest_is_nearer(
   self,
   inverses: [List<Int>],
   whole: [Int],
-  whole_position: Int,
+  whole_remoteness: Int,
   rest: [Int],
-  rest_position: Int,
+  rest_remoteness: Int,
   distance: Int,
 ) {
   spec (degree, moves) = (Int(@layout.degree), @generators())
 
   require inverses.size == moves.size,
     every at, undo in inverses { are_inverses(degree, moves[at], undo) }
-  require @is_at(whole, whole_position), @is_at(rest, rest_position), rest_position < whole_position
-  require every undo in inverses { @is_no_earlier(composed(undo, whole), rest_position) }
+  require @is_at(whole, whole_remoteness),
+    @is_at(rest, rest_remoteness),
+    rest_remoteness < whole_remoteness
+  require every undo in inverses { @is_no_earlier(composed(undo, whole), rest_remoteness) }
   require is_within(degree, moves, whole, distance)
 
   claim is_within(degree, moves, rest, distance - 1)
 
-  unfold @is_at(rest, rest_position)
+  unfold @is_at(rest, rest_remoteness)
   if @current is :hashed(hashed)
-      and hashed.index_of(rest_position) is some(index)
-      and hashed.index_of(whole_position) is some(whole_index) {
+      and hashed.index_of(rest_remoteness) is some(index)
+      and hashed.index_of(whole_remoteness) is some(whole_index) {
     plain = hashed.found.turns
     turns.elements_differ(plain, hashed.turn(), 0, whole_index)
     prove every recipe: AnyRecipe {
       if makes(degree, moves, recipe.moves, whole) { plain.recipe(index).size < recipe.moves.size }
     } by {
       groups.without_the_first_move(degree, moves, recipe.moves, inverses[recipe.moves[0]])
-      @is_not_among_the_earlier(hashed, plain.made(recipe.moves[1..]), rest_position, index)
+      @is_not_among_the_earlier(hashed, plain.made(recipe.moves[1..]), rest_remoteness, index)
       turns.nearer_is_earlier(plain, hashed.turn(), index, recipe.moves[1..])
     }
   }
@@ -112,16 +114,18 @@ proof fn Search.is_not_among_the_earlier(
   self,
   hashed: Elements,
   element: [Int],
-  position: Int,
+  remoteness: Int,
   index: Int,
 ) {
   require @current is :hashed(own) and identical(own, hashed)
-  require @is_no_earlier(element, position), hashed.index_of(position) == index, index < @size
+  require @is_no_earlier(element, remoteness), hashed.index_of(remoteness) == index, index < @size
   claim every earlier in 0..index { hashed.found.turns.element(earlier) != element } by {
     prove every own: Size {
-      if own >= position and @is_at(element, own) { hashed.found.turns.element(earlier) != element }
+      if own >= remoteness and @is_at(element, own) {
+        hashed.found.turns.element(earlier) != element
+      }
     } by {
-      elements.numbers_keep_the_order(hashed, own, position)
+      elements.numbers_keep_the_order(hashed, own, remoteness)
       turns.elements_differ(hashed.found.turns, hashed.turn(), earlier, hashed.index_of(own) else 0)
     }
   }
