@@ -8,6 +8,7 @@ import ./found { Found, Number }
 import ./groups { composed }
 import ./jobs
 import ./key { KeyPoints }
+import ./limits { Capacity, Limit }
 import ./litters { Litter, bits_of, brood_size, lists, rises }
 import ./orders
 import ./rows { Layout, Row }
@@ -16,8 +17,6 @@ import ./turns { Turns }
 
 part proofs/elements, proofs/numbers
 
-const word_bytes = 8
-
 // This covers what the runtime adds to a list of broods.
 const brood_bytes = 8
 
@@ -25,12 +24,6 @@ const initial_room = 64
 
 // A round has several batches for each core.
 const batches_per_round = 32
-
-pub type Capacity = slots.Room
-
-// The memory limit charges either the *full price* for each element, which is the most that one may
-// need, or what the table really takes. A *capacity* is how many fit at the full price.
-pub type Pricing = full | real
 
 // Each rise of the ceiling costs a rehash, so it has to add more than this fraction.
 const min_rise_divisor = 16
@@ -44,8 +37,7 @@ const min_rise_divisor = 16
 pub type Elements {
   pub readonly found: Found,
   pub readonly key: KeyPoints,
-  pub readonly capacity: Capacity,
-  pub readonly pricing: Pricing,
+  pub readonly limit: Limit,
   ceiling: Capacity,
   census_price: Size = 0,
   first_refused: Number? = none,
@@ -53,8 +45,8 @@ pub type Elements {
   batches: List<Litter>,
   arrivals: List<Arrivals>,
 }
-  claim @found.size <= @ceiling and @capacity <= @ceiling
-  claim @pricing is :real or @ceiling == @capacity
+  claim @found.size <= @ceiling and @limit.capacity <= @ceiling
+  claim @limit.pricing is :real or @ceiling == @limit.capacity
   claim suits(@key, @found)
 
 // The table is just where the plain search is when some turn begins. The size counts what that has
@@ -85,63 +77,34 @@ pub spec fn Elements.index_of(self, number: Int) -> Int? {
   if is_element { @numbers().index_of(number) } else { none }
 }
 
-// Returns how many elements fit in that much memory, or none if not even one does. Each may come to
-// need a row.
-pub fn capacity_within(layout: Layout, bytes: Int) -> Capacity? {
-  claim if result is some(count) { table_bytes(layout, count) <= bytes }
-  claim result == slots.max_room or table_bytes(layout, (result else 0) + 1) > bytes
-
-  count = bytes / bytes_per_element(layout)
-  Capacity.of(min(count, slots.max_room))
-}
-
-pub fn bytes_per_element(layout: Layout) -> Size {
-  word_bytes * layout.words + slots.bytes_per_element
-}
-
-spec fn table_bytes(layout: Layout, count: Int) -> Int {
-  (rows.row_bytes(layout.degree) + 8) * count
-}
-
-fn Elements.memory(self) -> Int { @capacity * bytes_per_element(@found.layout) }
-
 pub fn Elements.bytes(self) -> Int { @bytes_with(@found.stored, @slots.room) }
 
 // Returns what the table would take with that many rows, and that much room in the slots. An
 // element that's waiting for its row has at most a brood.
 fn Elements.bytes_with(self, row_count: Size, room: Size) -> Int {
-  word_bytes * @found.layout.words * row_count
+  rows.word_bytes * @found.layout.words * row_count
     + brood_bytes * (@found.size - row_count)
     + slots.bytes_per_element * room
     + @census_price * @found.size
 }
 
 // Starts with the identity.
-pub fn Elements.new(
-  layout: Layout,
-  moves: [Row],
-  capacity: Capacity,
-  pricing: Pricing = :full,
-) -> Elements {
+pub fn Elements.new(layout: Layout, moves: [Row], limit: Limit) -> Elements {
   proved require layout.are_rows(moves)
   claim result.is_sound() and not result.is_full() and result.found.size == 1
-  claim result.found.layout == layout
-    and result.found.moves == moves
-    and result.capacity == capacity
-    and result.pricing == pricing
+  claim result.found.layout == layout and result.found.moves == moves and result.limit == limit
 
   var elements = Elements {
     found: Found(layout, moves),
     key: KeyPoints(layout, moves),
-    capacity,
-    pricing,
-    ceiling: capacity,
+    limit,
+    ceiling: limit.capacity,
     slots: Slots(1, 0, 0),
     batches: List.filled(batches_per_round, Litter {}),
     arrivals: List.filled(batches_per_round, Arrivals()),
   }
 
-  elements.resize(min(initial_room, capacity))
+  elements.resize(min(initial_room, limit.capacity))
   elements
 }
 
@@ -183,8 +146,11 @@ pub fn Elements.add_level(edit self, expected: Size) -> Bool {
   claim @is_sound() and @continues(old self)
 
   // It only stops if the group has more elements than the capacity.
-  claim if not result { @is_full() or @found.size > @capacity }
-  claim if @is_full() { @found.size >= @capacity and @found.turns.is_new(@turn()) }
+  claim if not result { @is_full() or @found.size > @limit.capacity }
+  claim if @is_full() {
+    @found.size >= @limit.capacity and @found.turns.is_new(@turn())
+  }
+
   claim if result {
     not @is_full() and @turn() >= old @found.size * @found.stride
   }
@@ -196,12 +162,13 @@ pub fn Elements.add_level(edit self, expected: Size) -> Bool {
   end = @found.size
   while @found.multiplied < end and @first_refused is none {
     @make_room(max(end + expected, @found.size + 1))
-    if @found.size > @capacity and @bytes_with(@rows_after_round(end), @slots.room) > @memory() {
+    if @found.size > @limit.capacity
+        and @bytes_with(@rows_after_round(end), @slots.room) > @limit.bytes {
       return false
     }
 
     @add_round(end)
-    if @pricing is :real { @raise_ceiling(end) }
+    if @limit.pricing is :real { @raise_ceiling(end) }
   }
 
   @first_refused is none
@@ -221,13 +188,13 @@ fn Elements.rows_ahead(self) -> Size { @found.rows_per_job() * batches_per_round
 // If an element was refused, this makes room for as many as would fit at the average price so far.
 // The search then goes on from that one.
 fn Elements.raise_ceiling(edit self, level_end: Size) {
-  proved require @is_sound(), @pricing is :real
+  proved require @is_sound(), @limit.pricing is :real
   claim @is_sound() and @continues(old self) and @found.size == old @found.size
 
   refused = @first_refused else return
   size = @found.size
   @census_price = orders.census_price(@found.layout, @found.moves, slots.max_room)
-  affordable = size.mul_div(@memory(), @bytes_with(@rows_after_round(level_end), size), :floor)
+  affordable = size.mul_div(@limit.bytes, @bytes_with(@rows_after_round(level_end), size), :floor)
     else panic("each element takes some bytes")
   if affordable <= size + size / min_rise_divisor or size == slots.max_room { return }
 

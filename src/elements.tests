@@ -11,7 +11,7 @@ fn swap_row(layout: Layout, a: Int, b: Int) -> Row {
 
 // The first level adds each of the moves in turn.
 fn table_of(layout: Layout, moves: [Row], capacity: Capacity) -> (Elements, Bool) {
-  var elements = Elements(layout, moves, capacity)
+  var elements = Elements(layout, moves, Limit(layout, capacity))
   did_fit = elements.add_level(0)
   (elements, did_fit)
 }
@@ -60,18 +60,11 @@ test "the table agrees with a plain list, and no two keys are the same" (seed: u
   expect Set.of(keys).size == expected.size
 }
 
-test "an element costs its row and 8 bytes of slots" {
-  expect capacity_within(Layout(16), 15) is none
-  expect capacity_within(Layout(16), 16) == 1
-  expect capacity_within(Layout(17), 100) == 3
-  expect capacity_within(Layout(16), 1 << 50) == slots.max_room
-}
-
 // A batch has only three parents here, and finds about four new elements.
 test "waiting elements share litters, even if nearly every product is a repeat" {
   generators = [model.rotation(16, 0, 2), model.rotation(16, 0, 16)]
-  var elements =
-    Elements(Layout(16), List.filled_by(3000, at => fixtures.pack(generators[at % 2])), 3000)
+  moves = List.filled_by(3000, at => fixtures.pack(generators[at % 2]))
+  var elements = Elements(Layout(16), moves, Limit(Layout(16), 3000))
   while elements.add_level(0) {}
   expect elements.found.size - elements.found.stored > 400 and elements.found.waiting.size <= 5
 
@@ -87,12 +80,13 @@ test "with real pricing, the table holds the plain search's first elements, with
   degree = [10, 19, 70, 257][rng.below(4)]
   moves = model.larger_generators(degree, edit rng)
   capacity = rng.below(300) + 1
-  var elements = Elements(Layout(degree), moves.map(move => fixtures.pack(move)), capacity, :real)
+  limit = Limit(Layout(degree), capacity, :real)
+  var elements = Elements(Layout(degree), moves.map(move => fixtures.pack(move)), limit)
   var did_fit = true, last_size = 0
   while did_fit and elements.found.size > last_size {
     last_size = elements.found.size
     did_fit = elements.add_level(rng.below(500))
-    expect elements.bytes() <= elements.memory()
+    expect elements.bytes() <= limit.bytes
   }
 
   var listed = List<Row>()

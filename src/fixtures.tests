@@ -2,7 +2,7 @@
 import big { Nat }
 import random
 import ./chain { Budget, Chain }
-import ./elements { Capacity }
+import ./limits { Capacity, Limit, Pricing }
 import ./model { Images }
 import ./orders { OrderCount }
 import ./plain { PlainSearch }
@@ -25,15 +25,20 @@ pub fn unpack(layout: Layout, row: [u64]) -> Images {
   List.filled_by(layout.degree, point => Int(layout.image(row, point)))
 }
 
+pub fn new_search(degree: Degree, moves: [Images], capacity: Capacity, pricing: Pricing) -> Search {
+  layout = Layout(degree)
+  Search(layout, moves.map(move => pack(move)), Limit(layout, capacity, pricing))
+}
+
 pub fn finished_search(degree: Degree, moves: [Images], capacity: Capacity) -> Search {
-  var search = Search(Layout(degree), moves.map(move => pack(move)), capacity)
+  var search = new_search(degree, moves, capacity, :full)
   search.run()
   search
 }
 
 // Returns a complete, compacted search. It's in the ranked table if that's asked for and pays.
 pub fn whole_search(degree: Degree, moves: [Images], prefers_ranked: Bool) -> Search {
-  var search = Search(Layout(degree), moves.map(move => pack(move)), 1_000_000, :real)
+  var search = new_search(degree, moves, 1_000_000, :real)
   search.run(if prefers_ranked { 2 } else { 1_000_000 })
   search.compact()
   search

@@ -4,8 +4,8 @@ import io
 import settings
 import system
 import ./classes { Classes }
-import ./elements { Pricing }
 import ./indexes { Indexes }
+import ./limits { Limit, Pricing }
 import ./moves { BadArgument, Moves }
 import ./report
 import ./search { Search }
@@ -45,16 +45,15 @@ fn start_search(moves: Moves, memory: Str, pricing: Pricing) -> Search {
   claim if succeeds {
     result.layout == moves.numbering.layout
       and result.moves == moves.rows
-      and result.pricing == pricing
-      and settings.SizeBase.binary.parse_size(memory) is some(limit)
-      and elements.capacity_within(result.layout, limit) == result.capacity
+      and settings.SizeBase.binary.parse_size(memory) is some(size)
+      and Limit.within(result.layout, size, pricing) == result.limit
   }
 
   bytes = settings.SizeBase.binary.parse_size(memory)
     else fail BadArgument { message: "--memory has to be a size, such as 500M or 8G" }
-  capacity = elements.capacity_within(moves.numbering.layout, bytes)
+  limit = Limit.within(moves.numbering.layout, bytes, pricing)
     else fail BadArgument { message: "--memory is too small for even one element" }
-  Search(moves.numbering.layout, moves.rows, capacity, pricing)
+  Search(moves.numbering.layout, moves.rows, limit)
 }
 
 // Returns none if the memory limit is reached, or already has been.

@@ -1,7 +1,6 @@
 import random
 import ./fixtures { Width, finished_search, pack }
 import ./model
-import ./search { Search }
 
 fn nat(number: Int) -> Nat { Nat.from_u64(u64(number)) }
 
@@ -86,7 +85,7 @@ fn reflections(sides: [Int]) -> List<model.Images> {
 fn check_census(moves: [model.Images]) {
   degree = moves[0].size
   elements = model.distances(degree, moves).keys()
-  var search = Search(Layout(degree), moves.map(move => pack(move)), 100_000)
+  var search = fixtures.new_search(degree, moves, 100_000, :full)
   search.run(each(1, 100_000))  // The first size lets it move to a ranked table.
   expect search.census() == fixtures.plain_census(elements)
 }

@@ -66,7 +66,7 @@ type MarkFormat {
 
 // A *sheet* is the elements of a level that begin with some range of moves. The roster has an
 // entry for each block of each sheet. A level is one loose sheet, which is quicker to make, until
-// the search first comes near its limit or its capacity. From then on, each is packed.
+// the search first comes near its limit on memory or size. From then on, each is packed.
 type Level { sheets: Size = 0, roster: Roster = Roster.empty() }
 
 // `level` is the deepest. `sheet_memory` is what the marks, the lookups and the chain leave of the
@@ -74,7 +74,7 @@ type Level { sheets: Size = 0, roster: Roster = Roster.empty() }
 pub type Ranked {
   pub readonly blocks: Blocks,
   pub readonly size: Size = 1,
-  pub readonly capacity: Size,
+  pub readonly max_size: Size,
   sheet_memory: Int,
   steps: Steps,
   format: MarkFormat,
@@ -82,7 +82,7 @@ pub type Ranked {
   level: Level,
   pub readonly moves: ProofOnly<List<List<Int>>>,
 }
-  claim @size <= @capacity
+  claim @size <= @max_size
   claim @blocks.chain.is_for(@moves)
     and @steps.are_for(@blocks, @moves)
     and @moves.size <= @format.mask
@@ -104,12 +104,12 @@ pub spec fn Ranked.is_complete(self) -> Bool {
 }
 
 // Starts with the identity.
-pub fn Ranked.new(take blocks: Blocks, moves: [Images], capacity: Size, memory: Int) -> Ranked {
-  require moves.size <= max_moves, capacity >= 1
+pub fn Ranked.new(take blocks: Blocks, moves: [Images], max_size: Size, memory: Int) -> Ranked {
+  require moves.size <= max_moves, max_size >= 1
   proved require blocks.chain.is_for(moves)
   claim result.moves == moves
     and result.blocks == blocks
-    and result.capacity == capacity
+    and result.max_size == max_size
     and result.size == 1
   claim result.is_sound() and result.has_reached(0)
 
@@ -139,7 +139,7 @@ pub fn Ranked.new(take blocks: Blocks, moves: [Images], capacity: Size, memory: 
     steps: blocks.steps(moves),
     sheet_memory: memory - fixed_bytes(blocks.chain, blocks.split, moves.size),
     blocks,
-    capacity,
+    max_size,
     format,
     marks,
     level: Level { sheets: 1, roster },
@@ -313,7 +313,7 @@ pub fn Ranked.add_level(edit self, depth: ProofOnly<Size>) -> Bool {
   proved require @is_sound(), @has_reached(depth)
   claim @is_sound()
     and @size >= old @size
-    and @capacity == old @capacity
+    and @max_size == old @max_size
     and @moves == old @moves
     and @blocks == old @blocks
   claim if result {
@@ -333,7 +333,7 @@ pub fn Ranked.add_level(edit self, depth: ProofOnly<Size>) -> Bool {
     invariant first_move == @steps.factors or @can_add_sheet(sources)
     invariant sources.roster.is_packed() or first_move == 0 or first_move == @steps.factors
 
-    vacancies = @capacity - @size
+    vacancies = @max_size - @size
     move_count = if sources.roster.is_packed() {
       min(@moves_that_fit(sources, first_move), max_deliveries_per_block.ceil_div(sources.sheets))
     } else {
@@ -361,7 +361,7 @@ pub fn Ranked.add_level(edit self, depth: ProofOnly<Size>) -> Bool {
       spec all = @marks
       @unmark_after(first_move, vacancies)
       proof graph.still_leads_back(all, @marks)
-      @size = @capacity
+      @size = @max_size
       return false
     }
 
@@ -386,7 +386,7 @@ pub fn Ranked.add_level(edit self, depth: ProofOnly<Size>) -> Bool {
 fn Ranked.is_roomy(self, sources: Level) -> Bool {
   most = @most_new(sources, @steps.factors)
   loose = @bytes_of(sources) + 2 * empty_sheet_bytes(@blocks.count) + listed_bytes * most
-  most <= @capacity - @size and loose + loose / 2 + listed_bytes * most <= @sheet_memory
+  most <= @max_size - @size and loose + loose / 2 + listed_bytes * most <= @sheet_memory
 }
 
 fn Ranked.most_new(self, sources: Level, move_count: Size) -> Int {
@@ -396,11 +396,11 @@ fn Ranked.most_new(self, sources: Level, move_count: Size) -> Int {
 fn Ranked.unfound(self) -> Int { @blocks.count * @blocks.size - @size }
 
 // Returns how many moves the next sheet may cover, or 0 if there's no memory for it. Only a sheet
-// of one move can go past the capacity.
+// of one move can go past the maximum size.
 fn Ranked.moves_that_fit(self, sources: Level, first_move: Size) -> Size {
   require first_move < @steps.factors
 
-  (unfound, vacancies) = (@unfound(), @capacity - @size)
+  (unfound, vacancies) = (@unfound(), @max_size - @size)
   width = max(sources.roster.size, 1)
   most_per_move = min(width, unfound)
 

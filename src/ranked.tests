@@ -17,12 +17,12 @@ fn fill(edit ranked: Ranked) -> Bool {
   did_fit
 }
 
-fn check_against_plain(degree: Size, moves: [model.Images], capacity: Size, block_size: Size) {
+fn check_against_plain(degree: Size, moves: [model.Images], max_size: Size, block_size: Size) {
   group = settled_chain(degree, moves)
   split = blocks.split_for(group, block_size)
-  var ranked = Ranked(Blocks(group, split), moves.map(move => narrow(move)), capacity, 1 << 30)
+  var ranked = Ranked(Blocks(group, split), moves.map(move => narrow(move)), max_size, 1 << 30)
   did_fit = fill(edit ranked)
-  check_contents(ranked, did_fit, moves, PlainSearch(degree, moves, capacity))
+  check_contents(ranked, did_fit, moves, PlainSearch(degree, moves, max_size))
 }
 
 fn check_contents(ranked: Ranked, did_fit: Bool, moves: [model.Images], expected: PlainSearch) {
@@ -123,7 +123,7 @@ test "blocks are larger than usual if that saves more steps than it adds product
 
 // The runtime stops work whose lists take more than its limit, spare room and all.
 test "a table and its census stay within their memory" {
-  (degree, move_count, capacity, max_block_size) = each(
+  (degree, move_count, max_size, max_block_size) = each(
     (8, 2, 40_320, 2),
     (8, 2, 10_000, 24),
     (8, 16, 40_320, 2),
@@ -154,15 +154,15 @@ test "a table and its census stay within their memory" {
   // The most has room for a sheet of each move in two levels, and for ties.
   block_count = group.size_fixing(0) / block_size
   least = memory_for(group, split, move_count, 1)
-  most = memory_for(group, split, move_count, capacity)
+  most = memory_for(group, split, move_count, max_size)
     + 2 * move_count * empty_sheet_bytes(block_count)
     + tie_bytes * block_count
   memory = each(least, least + (most - least) / 4, most)
   counted = tasks.isolated(limits: tasks.Limits { memory: memory + scratch }, () => {
-    var ranked = Ranked(Blocks(group, split), images, capacity, memory)
+    var ranked = Ranked(Blocks(group, split), images, max_size, memory)
     _ = fill(edit ranked)
     families.census(ranked, Layout(degree), rows).sum(entry => entry.count)
   })
 
-  expect counted == capacity or (memory < most and counted < capacity)
+  expect counted == max_size or (memory < most and counted < max_size)
 }

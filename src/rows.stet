@@ -10,6 +10,8 @@ part proofs/rows
 
 pub type Row = List<u64>
 
+pub const word_bytes = 8
+
 // How many points are permuted.
 pub type Degree = Int where 0 <= it <= 1 << 32
 

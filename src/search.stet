@@ -10,12 +10,12 @@
 import ./blocks { Blocks }
 import ./chain { Budget, Chain }
 import ./families
-import ./elements { Capacity, Elements, Pricing }
+import ./elements { Elements }
 import ./groups { AnyRecipe, are_inverses, composed, is_reachable, is_within, makes }
+import ./limits { Limit }
 import ./orders { OrderCount }
 import ./ranked { Ranked }
 import ./rows { Degree, Layout, Row }
-import ./slots
 import ./turns
 
 part proofs/search
@@ -46,27 +46,22 @@ pub type Search {
   width: Size = 1,
   last_width: Size = 1,
   pub readonly moves: List<Row>,
-  pub readonly capacity: Capacity,
-  pub readonly pricing: Pricing,
+  pub readonly limit: Limit,
   pub readonly current: Table,
   moved_at_size: Size? = none,
 }
   claim @layout.are_rows(@moves)
   claim every method {
-    @layout == old @layout
-      and @moves == old @moves
-      and @capacity == old @capacity
-      and @pricing == old @pricing
+    @layout == old @layout and @moves == old @moves and @limit == old @limit
   }
   claim if @current is :hashed(hashed) {
     hashed.is_sound()
       and hashed.found.layout == @layout
       and hashed.found.moves == @moves
       and hashed.found.size == @size
-      and hashed.capacity == @capacity
-      and hashed.pricing == @pricing
+      and hashed.limit == @limit
       and (if @progress is :out_of_memory {
-        hashed.is_full() or @size > @capacity
+        hashed.is_full() or @size > @limit.capacity
       } else {
         not hashed.is_full()
       })
@@ -78,11 +73,11 @@ pub type Search {
       and marked.blocks.chain.degree == @layout.degree
       and marked.moves == @layout.all_unpacked(@moves)
       and marked.size == @size
-      and (@pricing is :real or marked.capacity == @capacity)
+      and marked.max_size == @limit.max_size()
       and match @progress {
         :searching => marked.has_reached(@depth)
         :complete => marked.is_complete()
-        :out_of_memory => @size >= @capacity and @size < marked.blocks.chain.rank_count()
+        :out_of_memory => @size >= @limit.capacity and @size < marked.blocks.chain.rank_count()
       }
   }
 
@@ -112,10 +107,10 @@ pub proof fn size_is_right(search: Search) {
 
   claim sure >= search.size
   claim if search.progress is :out_of_memory {
-    search.size >= search.capacity and sure > search.capacity
+    search.size >= search.limit.capacity and sure > search.limit.capacity
   }
 
-  claim if search.pricing is :full { search.size <= search.capacity }
+  claim if search.limit.pricing is :full { search.size <= search.limit.capacity }
 
   prove every index in 0..sure { search.can_reach(search.listed(index)) } by {
     search.lists_what_is_reachable(index)
@@ -136,25 +131,11 @@ pub proof fn size_is_right(search: Search) {
   }
 }
 
-pub fn Search.new(
-  layout: Layout,
-  moves: [Row],
-  capacity: Capacity,
-  pricing: Pricing = :full,
-) -> Search {
+pub fn Search.new(layout: Layout, moves: [Row], limit: Limit) -> Search {
   proved require layout.are_rows(moves)
-  claim result.layout == layout
-    and result.moves == moves
-    and result.capacity == capacity
-    and result.pricing == pricing
+  claim result.layout == layout and result.moves == moves and result.limit == limit
 
-  Search {
-    layout,
-    moves,
-    capacity,
-    pricing,
-    current: :hashed(Elements(layout, moves, capacity, pricing)),
-  }
+  Search { layout, moves, limit, current: :hashed(Elements(layout, moves, limit)) }
 }
 
 // Searches until there's nothing new or no room for it. It first tries to change tables at the
@@ -186,8 +167,6 @@ pub fn Search.run_and_visit<E>(edit self, visit: fn(Size, [u64]) fails E) {
   }
 }
 
-fn Search.memory(self) -> Int { @capacity * elements.bytes_per_element(@layout) }
-
 // Makes the table of a complete search as small as it can be.
 pub fn Search.compact(edit self) {
   proved require @progress is :complete
@@ -198,13 +177,9 @@ pub fn Search.compact(edit self) {
 // Returns what the table leaves of the memory limit.
 pub fn Search.spare_bytes(self) -> Int {
   match @current {
-    :hashed(hashed) => @memory() - hashed.bytes()
+    :hashed(hashed) => @limit.bytes - hashed.bytes()
     :ranked(marked) => marked.spare_bytes()
   }
-}
-
-fn Search.max_size(self) -> Capacity {
-  if @pricing is :real { slots.max_room } else { @capacity }
 }
 
 // The first `split` key points will pick a block.
@@ -214,8 +189,7 @@ type Plan { chain: Chain, split: Size }
 // Whether it's quicker mustn't depend on the memory, or a search could miss the table that it fits.
 fn Search.plan_to_move(self) -> Plan? {
   claim if result is some(plan) {
-    ranked.memory_for(plan.chain, plan.split, @moves.size, @capacity)
-      <= @capacity * elements.bytes_per_element(@layout)
+    ranked.memory_for(plan.chain, plan.split, @moves.size, @limit.capacity) <= @limit.bytes
   }
 
   claim if result is some(plan) {
@@ -225,7 +199,7 @@ fn Search.plan_to_move(self) -> Plan? {
   :hashed(hashed) = @current else return none
   if @layout.degree > max_ranked_degree or @moves.size > ranked.max_moves { return none }
 
-  bytes = @memory()
+  bytes = @limit.bytes
   chain_bytes = min_chain_bytes + max(bytes - hashed.bytes(), 0) / 4 * 3
   budget = Budget {
     elements: 8 * bytes,
@@ -238,10 +212,10 @@ fn Search.plan_to_move(self) -> Plan? {
   split = ranked.choose_split(group, @moves.size)
   block_size = group.size_fixing(split)
   block_count = group.size_fixing(0) / block_size
-  final_size = min(group.size_fixing(0), @max_size())
+  final_size = min(group.size_fixing(0), @limit.max_size())
   if block_count > min(max_blocks_per_word * @width * @layout.words, final_size / 2)
       or final_size > max_levels * @width
-      or ranked.memory_for(group, split, @moves.size, @capacity) > bytes {
+      or ranked.memory_for(group, split, @moves.size, @limit.capacity) > bytes {
     return none
   }
 
@@ -253,8 +227,10 @@ fn Search.restart_ranked(edit self, take plan: Plan) {
   proved require plan.chain.degree == @layout.degree,
     plan.chain.is_for(@layout.all_unpacked(@moves))
 
-  (moves, max_size, memory) = (@move_images(), @max_size(), @memory())
-  @current = :hashed(Elements(@layout, [], 1))  // Both tables might not fit in memory together.
+  (moves, max_size, memory) = (@move_images(), @limit.max_size(), @limit.bytes)
+
+  // Both tables might not fit in memory together.
+  @current = :hashed(Elements(@layout, [], Limit(@layout, 1)))
   @current = :ranked(Ranked(Blocks(plan.chain, plan.split), moves, max_size, memory))
   @moved_at_size = @size
   (@size, @depth, @width, @last_width) = (1, 0, 1, 1)
@@ -283,8 +259,8 @@ fn Search.add_level(edit self) {
   }
 
   // If the marks leave little memory for wide levels, the hash table would have counted more.
-  if not did_fit and @current is :ranked(_) and size < max(@capacity, @moved_at_size else 0) {
-    @current = :hashed(Elements(@layout, @moves, @capacity, @pricing))
+  if not did_fit and @current is :ranked(_) and size < max(@limit.capacity, @moved_at_size else 0) {
+    @current = :hashed(Elements(@layout, @moves, @limit))
     (@size, @depth, @width, @last_width) = (1, 0, 1, 1)
     return
   }

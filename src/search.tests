@@ -1,5 +1,6 @@
 import random
-import ./fixtures { Width, finished_search, pack, unpack }
+import ./fixtures { Width, finished_search, new_search, pack, unpack }
+import ./limits { Capacity, Pricing }
 import ./model { Images }
 import ./plain { PlainSearch }
 import ./recipes
@@ -8,7 +9,7 @@ fn check_against_model(degree: Size, moves: [Images], capacity: Capacity) {
   layout = Layout(degree)
   var unseen = model.distances(degree, moves)
   group_size = unseen.size
-  var search = Search(layout, moves.map(move => pack(move)), capacity)
+  var search = new_search(degree, moves, capacity, :full)
   var found = List<Images>()
   search.run_and_visit((depth, row) => {
     expect unseen.swap_remove(unpack(layout, row)) == depth
@@ -64,8 +65,7 @@ fn check_against_plain(
   first_try_size: Size,
   edit rng: random.Rng,
 ) -> Search {
-  rows = moves.map(move => pack(move))
-  var search = Search(Layout(degree), rows, capacity, pricing)
+  var search = new_search(degree, moves, capacity, pricing)
   search.run(first_try_size)
   expected =
     PlainSearch(degree, moves, if pricing is :full { capacity } else { max(search.size, capacity) })
@@ -169,7 +169,7 @@ test "the last key point may go to more places than a usual block has members" {
   set_time_limit(120s)
   long = blocks.usual_members + 1
   moves = [model.rotation(long + 9, 0, 9), model.rotation(long + 9, 9, long + 9)]
-  var search = Search(Layout(long + 9), moves.map(move => pack(move)), 20_000, :real)
+  var search = new_search(long + 9, moves, 20_000, :real)
   search.run()
   :ranked(marked) = search.current else panic("it stayed in the hash table")
   expect marked.blocks.size == long and search.size == 9 * long and search.depth == long + 7

@@ -14,8 +14,7 @@ spec fn Elements.is_counted(self) -> Bool {
 }
 
 pub spec fn Elements.continues(self, earlier: Elements) -> Bool {
-  @capacity == earlier.capacity
-    and @pricing == earlier.pricing
+  @limit == earlier.limit
     and @found.turns == earlier.found.turns
     and @found.layout == earlier.found.layout
     and @found.moves == earlier.found.moves

@@ -11,7 +11,7 @@ pub spec fn Search.listed(self, index: Int) -> [Int] {
 
 // How many of those are known to be there.
 pub spec fn Search.listed_count(self) -> Int {
-  if @progress is :out_of_memory { max(@size, @capacity + 1) } else { @size }
+  if @progress is :out_of_memory { max(@size, @limit.capacity + 1) } else { @size }
 }
 
 proof fn Search.lists_what_is_reachable(self, index: Int) {
