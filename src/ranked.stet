@@ -1,10 +1,10 @@
 // The table that a large search moves to once its key is settled. The key's hash is perfect then,
 // so each element of the group has a slot of its own, and needs no row.
 //
-// A slot is a *mark* of a few bits: 0 until its element is found, and then one more than the first
-// move of its first recipe. The search puts each move in turn before the last level's recipes, so
-// the first mark is the right one, whatever order the level is in. Blocks multiply on the other
-// side, so each element is filed under its inverse's key.
+// A slot is a mark (src/marks.stet), which gives the first move of its element's first recipe. The
+// search puts each move in turn before the last level's recipes, so the first mark is the right
+// one, whatever order the level is in. Blocks multiply on the other side, so each element is filed
+// under its inverse's key.
 import parallel
 import ./allowance { lists }
 import ./blocks { Blocks, Member, Place, Steps }
@@ -13,13 +13,10 @@ import ./groups {
   AnyRecipe, are_inverses, composed, is_reachable, is_recipe, made_by, makes, permutes, unmoved,
 }
 import ./jobs
+import ./marks { MarkFormat, mark_log_for, max_moves, words_per_block }
 import ./rosters { Roster, Part, PartLog, members_between, size_of }
-import ./rows
 
-part proofs/extensions, proofs/marks, proofs/ranked
-
-// The widest mark has a value for each.
-pub const max_moves = 65_535
+part proofs/extensions, proofs/passes, proofs/ranked
 
 // Blocks are shared out among the cores in at most this many parts.
 const max_parts = 64
@@ -39,30 +36,6 @@ const listing_bytes = 2 * listed_bytes
 
 // A tie takes half of this, in a list that may have doubled.
 const tie_bytes = 32
-
-// A mark is 2 to this power bits wide.
-type MarkLog = Int where 0 <= it <= 4
-
-type BlockWords = Int where 1 <= it <= blocks.max_members / 4
-
-table mark_log_for(move_count: Size) -> MarkLog {
-  0..=1    => 0
-  2..=3    => 1
-  4..=15   => 2
-  16..=255 => 3
-  else     => 4
-}
-
-// `mask` covers the lowest mark in a word, and `units` has a 1 in each. A part has 2^part_log
-// blocks.
-type MarkFormat {
-  mark_log: MarkLog,
-  mask: u64,
-  units: u64,
-  block_words: BlockWords,
-  part_log: Int where 0 <= it <= 32,
-}
-  claim @mask == (1 << (1 << @mark_log)) - 1 and @units == u64.max_value() / @mask
 
 // A *sheet* is the elements of a level that begin with some range of moves. The roster has an
 // entry for each block of each sheet. A level is one loose sheet, which is quicker to make, until
@@ -120,17 +93,7 @@ pub fn Ranked.new(take blocks: Blocks, moves: [Images], max_size: Size, memory: 
   }
 
   prove blocks.chain.rank_count() / blocks.size == blocks.count
-  mark_log = mark_log_for(moves.size)
-  part_log = u32((blocks.count - 1) / max_parts).bit_width()
-  mask = (u64(1) << (1 << mark_log)) - 1
-  format = MarkFormat {
-    mark_log,
-    mask,
-    units: u64.max_value() / mask,
-    block_words: block_words(blocks.size, moves.size),
-    part_log,
-  }
-
+  format = MarkFormat(blocks.size, moves.size)
   var marks = List.filled(blocks.count * format.block_words, u64(0))
   marks[0] = 1
   starts = List.filled_by(blocks.count + 1, block => u32(min(block, 1)))
@@ -197,7 +160,7 @@ fn fixed_bytes(group: Chain, split: Size, move_count: Size) -> Int {
       * (8 * (members << mark_log_for(move_count)).ceil_div(64) + 8 * move_count)
 
   block_size = group.size_fixing(split)
-  per_block = 8 * block_words(block_size, move_count) + 8 * move_count
+  per_block = 8 * words_per_block(block_size, move_count) + 8 * move_count
 
   // Each sender has a returner.
   written_out = group.links.sum(link => 2 * link.senders.size + link.generators.size)
@@ -214,32 +177,7 @@ fn images_bytes(group: Chain) -> Size { 2 * Int(group.degree) + list_bytes }
 // A sheet has a start for each block, and two lists for each part.
 fn empty_sheet_bytes(block_count: Size) -> Int { 4 * block_count + max_parts * 2 * list_bytes }
 
-fn block_words(block_size: Size, move_count: Size) -> Size {
-  (block_size << mark_log_for(move_count)).ceil_div(64)
-}
-
-inline fn MarkFormat.part_blocks(self) -> Size { 1 << @part_log }
-
-inline fn MarkFormat.mark(self, block: [u64], member: Member) -> u16 {
-  claim result == @mark_in(block, member)
-
-  bit = Int(member) << @mark_log
-  u16.wrap((block[bit / 64] >> (bit % 64)) & @mask)
-}
-
-// Returns which of a block's words has the member's mark, and a mask of it.
-inline fn MarkFormat.field(self, member: Member) -> (Size, u64) {
-  bit = Int(member) << @mark_log
-  (bit / 64, @mask <<% (bit % 64))
-}
-
-pub inline fn Ranked.prefetch(self, block: Size) {
-  prefetch_block(@marks, block, @format.block_words)
-}
-
-inline fn prefetch_block(marks: [u64], block: Size, block_words: BlockWords) {
-  for word in 0..Int(block_words) + 7 by 8 { marks.prefetch(block * block_words + word) }
-}
+pub inline fn Ranked.prefetch(self, block: Size) { @format.prefetch(@marks, block) }
 
 inline fn Ranked.marks_of(self, block: Size) -> [u64] { @marks.chunk(block, @format.block_words) }
 
@@ -393,6 +331,8 @@ fn Ranked.most_new(self, sources: Level, move_count: Size) -> Int {
   min(sources.roster.size * move_count, @unfound())
 }
 
+fn Ranked.part_log(self) -> Int { u32((@blocks.count - 1) / max_parts).bit_width() }
+
 fn Ranked.unfound(self) -> Int { @blocks.count * @blocks.size - @size }
 
 // Returns how many moves the next sheet may cover, or 0 if there's no memory for it. Only a sheet
@@ -419,7 +359,7 @@ fn Ranked.moves_that_fit(self, sources: Level, first_move: Size) -> Size {
 
 // Returns the size that a move's sheet would have. No two of its products are the same.
 fn Ranked.count_new(self, sources: Level, move: Size) -> Int {
-  part_blocks = @format.part_blocks()
+  part_blocks = 1 << @part_log()
   counts = parallel.filled_by(@blocks.count.ceil_div(part_blocks), at => {
     var count = 0
     for block in at * part_blocks..min((at + 1) * part_blocks, @blocks.count) {
@@ -467,7 +407,7 @@ fn Ranked.add_sheet(edit self, sources: Level, first_move: Size, end_move: Size)
       @level.roster.append(round)
     }
   } else {
-    @level.roster = pass.mark_parts(edit @marks, 0, @blocks.count, @format.part_log)
+    @level.roster = pass.mark_parts(edit @marks, 0, @blocks.count, @part_log())
     spec sheet = @level.roster.entries()
   }
 
@@ -704,14 +644,13 @@ inline fn Pass.mark_blocks(
     invariant count <= added.size and ends.size == at + 1 and ends[0] == 0
     invariant route.has_made(deliveries, old marks, marks, added[..count], ends)
 
-    if deliveries.get(at + 3) is some(later) {
-      prefetch_block(marks, later.block - first_block, @format.block_words)
-    }
+    if deliveries.get(at + 3) is some(later) { @format.prefetch(marks, later.block - first_block) }
 
     spec (before, listed) = (marks, added[..count])
     proof route.goes_to_its_block(deliveries, at, _bounds.size - 1)
     times = @blocks.times(delivery.factor)
-    count += @format.deliver(
+    count += deliver(
+      @format,
       delivery,
       times,
       edit marks.chunk(delivery.block - first_block, @format.block_words),
@@ -744,17 +683,18 @@ inline fn Pass.mark_blocks(
 
 // Marks the products that are new, lists them in `added`, and returns how many there are. There's
 // no branch on whether one is new, since that can't be predicted.
-simd fn MarkFormat.deliver(
-  self,
+simd fn deliver(
+  format: MarkFormat,
   delivery: Delivery,
   times_factor: [Member],
   edit block: [u64],
   edit added: [Member],
 ) -> Size {
-  proved require 1 <= delivery.mark <= @mask,
+  proved require 1 <= delivery.mark <= format.mask,
     every product in times_factor { product < times_factor.size }
   claim result <= added.size
-    and @is_delivered(
+    and is_delivered(
+      format,
       delivery,
       times_factor,
       delivery.members.size,
@@ -763,15 +703,16 @@ simd fn MarkFormat.deliver(
       added[..result],
     )
 
-  marks = @units *% u64(delivery.mark)
+  marks = format.units *% u64(delivery.mark)
   var count = 0
   for turn, member in delivery.members {
     spec (before, listed) = (block, added[..count])
     product = times_factor[member]
-    is_new = @mark_if_new(edit block, product, marks, proof_only(delivery.mark))
+    is_new = format.mark_if_new(edit block, product, marks, proof_only(delivery.mark))
     added[count] = product
     count += is_new
-    proof @one_more_is_delivered(
+    proof one_more_is_delivered(
+      format,
       delivery,
       times_factor,
       turn,
@@ -784,25 +725,6 @@ simd fn MarkFormat.deliver(
   }
 
   count
-}
-
-// `marks` is a word that's filled with the mark. Returns 1 if the member had none, and 0 if it did.
-inline fn MarkFormat.mark_if_new(
-  self,
-  edit block: [u64],
-  member: Member,
-  marks: u64,
-  mark: ProofOnly<u16>,
-) -> Int {
-  proved require mark <= @mask, marks == @units *% u64(mark)
-  claim result == Int(@mark_in(old block, member) == 0)
-  claim if result == 0 { block == old block } else { @is_set_to(old block, block, member, mark) }
-
-  (at, field) = @field(member)
-  is_new = Int(block[at] & field == 0)
-  block[at] |= marks & field & u64.wrap(-is_new)
-  proof @setting_a_mark(old block, member, mark)
-  is_new
 }
 
 // The next `size` of a part's members are in this block. Undoing the moves that they all begin with
@@ -825,8 +747,8 @@ type Tied {
 fn Ranked.unmark_after(edit self, first_move: Size, count: Size) {
   claim @format.only_clears(old @marks, @marks)
 
-  part_count = @blocks.count.ceil_div(@format.part_blocks())
-  var parts = List.filled_by(part_count, at => @last_sheet_tied(at << @format.part_log))
+  part_count = @blocks.count.ceil_div(1 << @part_log())
+  var parts = List.filled_by(part_count, at => @last_sheet_tied(at << @part_log()))
   var to_keep = count, move: Int = first_move
   @level = Level {}
   loop {
@@ -842,25 +764,31 @@ fn Ranked.unmark_after(edit self, first_move: Size, count: Size) {
     }
 
     is_decided = to_keep == 0
-    @format.narrow_all(edit parts, edit @marks, u16(pivot))
+    narrow_all(@format, @part_log(), edit parts, edit @marks, u16(pivot))
     if is_decided { return }
     move = pivot - 1
   }
 }
 
-fn MarkFormat.narrow_all(self, edit parts: [Tied], edit marks: [u64], pivot: u16) {
-  claim @only_clears(old marks, marks)
+fn narrow_all(
+  format: MarkFormat,
+  part_log: Int,
+  edit parts: [Tied],
+  edit marks: [u64],
+  pivot: u16,
+) {
+  claim format.only_clears(old marks, marks)
 
-  part_words = @block_words << @part_log
+  part_words = format.block_words << part_log
   parallel.each_index(parts.size, at => {
-    parts[at].narrow(self, edit marks.chunk_up_to(at, part_words), pivot)
+    parts[at].narrow(format, edit marks.chunk_up_to(at, part_words), pivot)
   })
 }
 
 // Returns the part of the last sheet that begins at that block.
 fn Ranked.last_sheet_tied(self, first_block: Size) -> Tied {
   var ties = List<Tie>(), members = List<Member>()
-  for block in first_block..min(first_block + @format.part_blocks(), @blocks.count) {
+  for block in first_block..min(first_block + (1 << @part_log()), @blocks.count) {
     listed = @level.members(@blocks.count, @level.sheets - 1, block)
     if listed.is_empty() { continue }
     rest = Place { block: u32(block), member: 0 }
@@ -919,26 +847,7 @@ simd fn Tied.narrow(edit self, format: MarkFormat, edit marks: [u64], pivot: u16
   @ties.retain(tie => tie.size > 0)
 }
 
-inline fn MarkFormat.unmark(self, edit block: [u64], members: [Member]) {
-  claim @only_clears(old block, block)
-
-  for member in members {
-    (at, field) = @field(member)
-    word = block[at]
-    proof @clearing_a_mark(word, member)
-    block[at] = word & ~field
-  }
-}
-
 // Visits the members of a block that have been found.
 pub inline fn Ranked.each_found(self, block: Size, visit: fn(Size)) {
-  // Adding ones to the lower bits of a mark carries into its top bit, unless they're all 0.
-  top_bits = @format.units * (@format.mask - @format.mask / 2)
-  for word, marks in @marks_of(block) {
-    var bits = (marks | ((marks & ~top_bits) +% ~top_bits)) & top_bits
-    while bits != 0 {
-      visit((64 * word + bits.trailing_zeros()) >> @format.mark_log)
-      bits &= bits - 1
-    }
-  }
+  @format.each_marked(@marks_of(block), visit)
 }

@@ -13,6 +13,7 @@ import ./families
 import ./elements { Elements }
 import ./groups { AnyRecipe, are_inverses, composed, is_reachable, is_within, makes }
 import ./limits { Limit }
+import ./marks
 import ./orders { OrderCount }
 import ./ranked { Ranked }
 import ./rows { Degree, Layout, Row }
@@ -197,7 +198,7 @@ fn Search.plan_to_move(self) -> Plan? {
   }
 
   :hashed(hashed) = @current else return none
-  if @layout.degree > max_ranked_degree or @moves.size > ranked.max_moves { return none }
+  if @layout.degree > max_ranked_degree or @moves.size > marks.max_moves { return none }
 
   bytes = @limit.bytes
   chain_bytes = min_chain_bytes + max(bytes - hashed.bytes(), 0) / 4 * 3

@@ -158,23 +158,6 @@ proof fn Graph.stays_within(self, place: Place, depth: Int, deeper: Int) {
   }
 }
 
-proof fn MarkFormat.counts_the_first(self, block: [u64], marked: Int, members: Int) {
-  require marked >= 0,
-    members >= 0,
-    every member in 0..members { (@mark_in(block, member) != 0) == (member < marked) }
-  claim @count_in(block, members) == min(marked, members)
-
-  if members > 0 { @counts_the_first(block, marked, members - 1) }
-}
-
-proof fn MarkFormat.only_the_first_mark(self, marks: [u64], block: Int, member: Int) {
-  require block >= 0,
-    member >= 0,
-    marks.size >= @block_words,
-    every at, word in marks { word == Int(at == 0) }
-  claim (@mark_in(@block_in(marks, block), member) != 0) == (block == 0 and member == 0)
-}
-
 proof fn Graph.begins(self, marks: [u64], level: Level) {
   require marks.size == @blocks.count * @format.block_words,
     every at, word in marks { word == Int(at == 0) }
@@ -304,13 +287,6 @@ proof fn Graph.level_ends(
 ) {
   require @is_partway(marks, sources, level, depth, moves), moves >= @steps.factors, depth >= 0
   claim @is_level(marks, level, depth + 1)
-}
-
-proof fn MarkFormat.counts_only_marks(self, block: [u64], members: Int) {
-  require @count_in(block, members) == members
-  claim every member in 0..members { @mark_in(block, member) != 0 }
-
-  if members > 0 { @counts_only_marks(block, members - 1) }
 }
 
 proof fn Graph.fills_its_blocks(self, marks: [u64], count: Int) {
