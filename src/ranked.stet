@@ -13,13 +13,11 @@ import ./groups {
   AnyRecipe, are_inverses, composed, is_reachable, is_recipe, made_by, makes, permutes, unmoved,
 }
 import ./jobs
+import ./levels { Level, max_parts }
 import ./marks { MarkFormat, mark_log_for, max_moves, words_per_block }
 import ./rosters { Roster, Part, PartLog, members_between, size_of }
 
 part proofs/extensions, proofs/passes, proofs/ranked
-
-// Blocks are shared out among the cores in at most this many parts.
-const max_parts = 64
 
 // A packed sheet is made in rounds, which are meant to find about this many members at most.
 const round_members = 1 << 19
@@ -36,11 +34,6 @@ const listing_bytes = 2 * listed_bytes
 
 // A tie takes half of this, in a list that may have doubled.
 const tie_bytes = 32
-
-// A *sheet* is the elements of a level that begin with some range of moves. The roster has an
-// entry for each block of each sheet. A level is one loose sheet, which is quicker to make, until
-// the search first comes near its limit on memory or size. From then on, each is packed.
-type Level { sheets: Size = 0, roster: Roster = Roster.empty() }
 
 // `level` is the deepest. `sheet_memory` is what the marks, the lookups and the chain leave of the
 // limit.
@@ -96,16 +89,14 @@ pub fn Ranked.new(take blocks: Blocks, moves: [Images], max_size: Size, memory: 
   format = MarkFormat(blocks.size, moves.size)
   var marks = List.filled(blocks.count * format.block_words, u64(0))
   marks[0] = 1
-  starts = List.filled_by(blocks.count + 1, block => u32(min(block, 1)))
-  roster = Roster.of([Part { starts, members: [0] }], 32, blocks.count)
   ranked = Ranked {
+    level: Level.first(blocks.count),
     steps: blocks.steps(moves),
     sheet_memory: memory - fixed_bytes(blocks.chain, blocks.split, moves.size),
     blocks,
     max_size,
     format,
     marks,
-    level: Level { sheets: 1, roster },
     moves: proof_only(moves),
   }
 
@@ -331,8 +322,6 @@ fn Ranked.most_new(self, sources: Level, move_count: Size) -> Int {
   min(sources.roster.size * move_count, @unfound())
 }
 
-fn Ranked.part_log(self) -> Int { u32((@blocks.count - 1) / max_parts).bit_width() }
-
 fn Ranked.unfound(self) -> Int { @blocks.count * @blocks.size - @size }
 
 // Returns how many moves the next sheet may cover, or 0 if there's no memory for it. Only a sheet
@@ -359,7 +348,7 @@ fn Ranked.moves_that_fit(self, sources: Level, first_move: Size) -> Size {
 
 // Returns the size that a move's sheet would have. No two of its products are the same.
 fn Ranked.count_new(self, sources: Level, move: Size) -> Int {
-  part_blocks = 1 << @part_log()
+  part_blocks = 1 << levels.part_log(@blocks.count)
   counts = parallel.filled_by(@blocks.count.ceil_div(part_blocks), at => {
     var count = 0
     for block in at * part_blocks..min((at + 1) * part_blocks, @blocks.count) {
@@ -392,7 +381,7 @@ fn Ranked.add_sheet(edit self, sources: Level, first_move: Size, end_move: Size)
   spec var sheet: [List<Member>] = []
   if sources.roster.is_packed() {
     rounds = max(@most_new(sources, end_move - first_move).ceil_div(round_members), 1)
-    part_log = u32((@blocks.count - 1) / (rounds * max_parts)).bit_width()
+    part_log = rosters.part_log_for(@blocks.count, rounds * max_parts)
     while @level.roster.count < (@level.sheets + 1) * @blocks.count {
       invariant @level.roster.is_packed() and @level.sheets == shorter.sheets
       invariant @level.roster.entries() == shorter.roster.entries() + sheet
@@ -407,7 +396,7 @@ fn Ranked.add_sheet(edit self, sources: Level, first_move: Size, end_move: Size)
       @level.roster.append(round)
     }
   } else {
-    @level.roster = pass.mark_parts(edit @marks, 0, @blocks.count, @part_log())
+    @level.roster = pass.mark_parts(edit @marks, 0, @blocks.count, levels.part_log(@blocks.count))
     spec sheet = @level.roster.entries()
   }
 
@@ -437,11 +426,11 @@ const max_deliveries_per_turn = 1024
 const max_deliveries_per_block = 1 << 16
 
 // Marks a run of blocks on all cores, and lists what's new in each.
-fn Pass.mark_parts(self, edit marks: [u64], first: Size, count: Size, part_log: Int) -> Roster {
+fn Pass.mark_parts(self, edit marks: [u64], first: Size, count: Size, part_log: PartLog) -> Roster {
   spec wave = @wave()
-  require 0 <= part_log <= 32
   proved require wave.is_valid(), (first + count) * @format.block_words <= marks.size
-  claim result.count == count and wave.has_marked_run(first, old marks, marks, result.entries())
+  claim result.count == count and not result.is_packed()
+  claim wave.has_marked_run(first, old marks, marks, result.entries())
 
   edges =
     List.filled_by(count.ceil_div(1 << part_log) + 1, at => first + min(at << part_log, count))
@@ -449,7 +438,7 @@ fn Pass.mark_parts(self, edit marks: [u64], first: Size, count: Size, part_log: 
   proof wave.parts_are_in_order(first, count, part_log, edges, bounds, marks.size)
   parts = @mark_each_part(edit marks, edges, bounds)
   proof wave.parts_make_a_run(first, count, part_log, edges, bounds, old marks, marks, parts)
-  Roster.of(parts, part_log, count)
+  Roster.loose(parts, part_log, count)
 }
 
 fn Pass.mark_each_part(self, edit marks: [u64], edges: [Int], bounds: [Int]) -> List<Part> {
@@ -607,12 +596,6 @@ inline fn Pass.add_deliveries(self, block: Size, edit deliveries: List<Delivery>
   }
 }
 
-inline fn Level.members(self, block_count: Size, sheet: Size, block: Size) -> [Member] {
-  claim result == @members_in(block_count, sheet, block)
-
-  @roster.members(sheet * block_count + block)
-}
-
 // Makes some blocks' deliveries. It lists the new members in `added`, and in `ends` how many there
 // are before and after each delivery. It's one loop, since a block's count can't be predicted.
 inline fn Pass.mark_blocks(
@@ -747,8 +730,9 @@ type Tied {
 fn Ranked.unmark_after(edit self, first_move: Size, count: Size) {
   claim @format.only_clears(old @marks, @marks)
 
-  part_count = @blocks.count.ceil_div(1 << @part_log())
-  var parts = List.filled_by(part_count, at => @last_sheet_tied(at << @part_log()))
+  part_count = @blocks.count.ceil_div(1 << levels.part_log(@blocks.count))
+  var parts =
+    List.filled_by(part_count, at => @last_sheet_tied(at << levels.part_log(@blocks.count)))
   var to_keep = count, move: Int = first_move
   @level = Level {}
   loop {
@@ -764,7 +748,7 @@ fn Ranked.unmark_after(edit self, first_move: Size, count: Size) {
     }
 
     is_decided = to_keep == 0
-    narrow_all(@format, @part_log(), edit parts, edit @marks, u16(pivot))
+    narrow_all(@format, levels.part_log(@blocks.count), edit parts, edit @marks, u16(pivot))
     if is_decided { return }
     move = pivot - 1
   }
@@ -788,7 +772,10 @@ fn narrow_all(
 // Returns the part of the last sheet that begins at that block.
 fn Ranked.last_sheet_tied(self, first_block: Size) -> Tied {
   var ties = List<Tie>(), members = List<Member>()
-  for block in first_block..min(first_block + (1 << @part_log()), @blocks.count) {
+  for block in first_block..min(
+    first_block + (1 << levels.part_log(@blocks.count)),
+    @blocks.count,
+  ) {
     listed = @level.members(@blocks.count, @level.sheets - 1, block)
     if listed.is_empty() { continue }
     rest = Place { block: u32(block), member: 0 }

@@ -1,57 +1,69 @@
 // Lists some members for each of a run of *entries*, such as blocks.
 //
-// Each core lists what it finds in a part of its own. But the runtime may add a fifth to lists of
-// that size, and keep their pages once they're dropped. So a roster can be *packed* into one part,
-// whose lists grow in place, and take next to nothing more than their items.
+// Each core lists what it finds in a part of its own, which makes a *loose* roster. But the runtime
+// may add a fifth to lists of that size, and keep their pages once they're dropped. So a roster can
+// be *packed* into one part, whose lists grow in place, and take next to nothing more than their
+// items.
 import ./blocks { Member }
 
 part proofs/rosters
 
-// A packed roster's part has room for any count of entries.
-const packed_log = 56
-
-pub type PartLog = Int where 0 <= it <= packed_log
+pub type PartLog = Int where 0 <= it <= 32
 
 // The members of entry e run from starts[e] to starts[e + 1].
 pub data Part { starts: List<u32>, members: List<Member> }
 
-// Each part but the last has 2^part_log of the `count` entries. `size` counts the members.
-pub type Roster {
-  pub readonly count: Size,
-  pub readonly size: Size,
-  part_log: PartLog,
-  parts: List<Part>,
-}
-  claim are_parts(@parts, @part_log, @count)
+// Each loose part but the last has 2^part_log entries.
+type Form = loose(parts: List<Part>, part_log: PartLog) | packed(Part)
+
+// It has `count` entries, which have `size` members in all.
+pub type Roster { pub readonly count: Size, pub readonly size: Size, form: Form }
+  claim match @form {
+    :loose(parts, part_log) => are_parts(parts, part_log, @count)
+    :packed(whole) => whole.is_whole()
+  }
+
   claim @count == @entries().size and @size == size_of(@entries())
-  claim if @is_packed() { @parts.size == 1 }
 
-pub spec fn Roster.entries(self) -> [List<Member>] { entries_of(@parts) }
+pub spec fn Roster.entries(self) -> [List<Member>] {
+  match @form {
+    :loose(parts, _) => entries_of(parts)
+    :packed(whole) => whole.entries()
+  }
+}
 
-pub fn Roster.is_packed(self) -> Bool { @part_log == packed_log }
+pub fn Roster.is_packed(self) -> Bool { @form is :packed(_) }
 
-pub fn Roster.of(take parts: List<Part>, part_log: PartLog, count: Size) -> Roster {
-  proved require are_parts(parts, part_log, count), part_log < packed_log or parts.size == 1
-  claim result.count == count and result.is_packed() == (part_log == packed_log)
+// Returns the least PartLog that cuts the entries into at most that many parts.
+pub fn part_log_for(count: Size, max_parts: Size) -> PartLog {
+  u32((count - 1) / max_parts).bit_width()
+}
+
+pub fn Roster.loose(take parts: List<Part>, part_log: PartLog, count: Size) -> Roster {
+  proved require are_parts(parts, part_log, count)
+  claim result.count == count and not result.is_packed()
   claim every at, members in result.entries() { members == entry_in(parts, part_log, at) }
 
   proof parts_add_up(parts, part_log, count)
-  Roster { count, size: parts.sum(part => part.members.size), part_log, parts }
+  Roster { count, size: parts.sum(part => part.members.size), form: :loose(parts, part_log) }
 }
 
 pub fn Roster.empty() -> Roster {
   claim result.is_packed() and result.count == 0
 
-  Roster.of([Part { starts: [0], members: [] }], packed_log, 0)
+  Roster { count: 0, size: 0, form: :packed(Part { starts: [0], members: [] }) }
 }
 
 pub inline fn Roster.members(self, entry: Size) -> [Member] {
   claim @entries().get(entry) == result
 
-  proof parts_add_up(@parts, @part_log, @count)
-  part = @parts[entry >> @part_log]
-  at = entry & ((1 << @part_log) - 1)
-  part.members[part.starts[at]..part.starts[at + 1]]
+  match @form {
+    :loose(parts, part_log) => {
+      proof parts_add_up(parts, part_log, @count)
+      parts[entry >> part_log].members_of(entry & ((1 << part_log) - 1))
+    }
+    :packed(whole) => whole.members_of(entry)
+  }
 }
 
 pub fn Roster.pack(edit self) {
@@ -63,21 +75,25 @@ pub fn Roster.pack(edit self) {
 }
 
 pub fn Roster.append(edit self, later: Roster) {
-  proved require @is_packed()
+  proved require @is_packed(), not later.is_packed()
   claim @is_packed() and @entries() == (old self).entries() + later.entries()
 
-  edit whole = @parts[0]
+  :packed(whole) = edit @form else never
+  :loose(parts, _) = later.form else never
   whole.starts.reserve_exact(later.count)
   whole.members.reserve_exact(later.size)
-  for at, part in later.parts {
-    invariant whole.is_whole()
-      and whole.entries() == (old self).entries() + entries_of(later.parts[..at])
+  for at, part in parts {
+    invariant whole.is_whole() and whole.entries() == (old self).entries() + entries_of(parts[..at])
 
     whole.append(part)
   }
 
   @count += later.count
   @size += later.size
+}
+
+inline fn Part.members_of(self, entry: Size) -> [Member] {
+  @members[@starts[entry]..@starts[entry + 1]]
 }
 
 fn Part.append(edit self, later: Part) {

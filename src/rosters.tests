@@ -12,7 +12,7 @@ fn drawn_roster(edit rng: random.Rng) -> (List<List<Member>>, Roster) {
     members: own.flat_map(members => members),
   })
 
-  (entries, Roster.of(parts, part_log, entries.size))
+  (entries, Roster.loose(parts, part_log, entries.size))
 }
 
 fn expect_entries(roster: Roster, entries: [List<Member>]) {
@@ -31,6 +31,6 @@ test "a roster keeps its entries as it's packed and added to" (seed: u32) {
     roster.append(later)
     entries.extend(more)
     expect_entries(roster, entries)
-    expect roster.parts.size == 1
+    expect roster.is_packed()
   }
 }

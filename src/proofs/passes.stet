@@ -264,12 +264,6 @@ proof fn Wave.has_taken_all(
   }
 }
 
-spec fn Level.members_in(self, block_count: Int, sheet: Int, block: Int) -> [Member] {
-  opaque
-
-  @roster.entries().get(sheet * block_count + block) else []
-}
-
 spec fn Wave.has_marked_first(
   self,
   first_block: Int,
