@@ -9,15 +9,16 @@ import parallel
 import ./allowance { lists }
 import ./blocks { Blocks, Member, Place, Steps }
 import ./chain { Chain, Images }
+import ./graphs { Graph, is_origin }
 import ./groups {
   AnyRecipe, are_inverses, composed, is_reachable, is_recipe, made_by, makes, permutes, unmoved,
 }
-import ./jobs
 import ./levels { Level, max_parts }
 import ./marks { MarkFormat, mark_log_for, max_moves, words_per_block }
-import ./rosters { Roster, Part, PartLog, members_between, size_of }
+import ./passes { Pass, Wave, max_deliveries_per_block }
+import ./rosters
 
-part proofs/extensions, proofs/passes, proofs/ranked
+part proofs/extensions, proofs/ranked
 
 // A packed sheet is made in rounds, which are meant to find about this many members at most.
 const round_members = 1 << 19
@@ -277,13 +278,8 @@ pub fn Ranked.add_level(edit self, depth: ProofOnly<Size>) -> Bool {
     end_move = min(first_move + move_count, @steps.factors)
     spec (before, shorter) = (@marks, @level)
     added = @add_sheet(sources, first_move, end_move)
-    proof graph.one_more_sheet(
-      Wave { graph, sources, first_move, end_move },
-      before,
-      @marks,
-      shorter,
-      @level,
-      depth,
+    proof Wave { graph, sources, first_move, end_move }.one_more_sheet(
+      before, @marks, shorter, @level, depth,
     )
     if added > vacancies {
       sources = Level {}  // This makes room for the work below.
@@ -403,311 +399,6 @@ fn Ranked.add_sheet(edit self, sources: Level, first_move: Size, end_move: Size)
   @level.sheets += 1
   proof wave.makes_a_sheet(old @marks, @marks, shorter, @level, sheet)
   @level.roster.size - earlier_size
-}
-
-// What the cores share while each marks its own parts.
-type Pass {
-  blocks: read Blocks,
-  steps: read Steps,
-  format: MarkFormat,
-  sources: read Level,
-  first_move: Size,
-  end_move: Size,
-}
-
-// Some of the last level, which all lands in one block once it's multiplied by `factor`.
-type Delivery { members: [Member], block: u32, factor: Member, mark: u16 }
-
-// Deliveries are listed for this many blocks at a time, so that their members can be prefetched.
-// A block may have one for each move and each sheet of the sources, and they take scratch space. So
-// many of those make a turn shorter, and limit the moves that a sheet covers.
-const max_blocks_per_turn = 64
-const max_deliveries_per_turn = 1024
-const max_deliveries_per_block = 1 << 16
-
-// Marks a run of blocks on all cores, and lists what's new in each.
-fn Pass.mark_parts(self, edit marks: [u64], first: Size, count: Size, part_log: PartLog) -> Roster {
-  spec wave = @wave()
-  proved require wave.is_valid(), (first + count) * @format.block_words <= marks.size
-  claim result.count == count and not result.is_packed()
-  claim wave.has_marked_run(first, old marks, marks, result.entries())
-
-  edges =
-    List.filled_by(count.ceil_div(1 << part_log) + 1, at => first + min(at << part_log, count))
-  bounds = edges.map(block => block * @format.block_words)
-  proof wave.parts_are_in_order(first, count, part_log, edges, bounds, marks.size)
-  parts = @mark_each_part(edit marks, edges, bounds)
-  proof wave.parts_make_a_run(first, count, part_log, edges, bounds, old marks, marks, parts)
-  Roster.loose(parts, part_log, count)
-}
-
-fn Pass.mark_each_part(self, edit marks: [u64], edges: [Int], bounds: [Int]) -> List<Part> {
-  proved require @wave().is_valid(), jobs.are_bounds(bounds, marks.size)
-  claim result.size == bounds.size - 1
-  claim every at, part in result {
-    @wave().has_marked_part(
-      edges[at],
-      (old marks)[bounds[at]..bounds[at + 1]],
-      marks[bounds[at]..bounds[at + 1]],
-      part,
-    )
-  }
-
-  claim every word in 0..marks.size {
-    bounds[0] <= word < bounds[bounds.size - 1] or marks[word] == (old marks)[word]
-  }
-
-  spec var done: [Part] = []
-  parallel.map_parts(edit marks, bounds, (at, edit own) => {
-    part = @mark_part(edges[at], edit own)
-    spec done = done + [part]
-    part
-  })
-}
-
-// Each block fetches what lands in it, so no two cores write to the same marks.
-simd fn Pass.mark_part(self, first_block: Size, edit marks: [u64]) -> Part {
-  spec wave = @wave()
-  proved require wave.is_valid()
-  claim wave.has_marked_part(first_block, old marks, marks, result)
-
-  count = marks.size / @format.block_words
-  var starts: List<u32> = [0], members = List<Member>(), size: Size = 0
-  starts.reserve_exact(count)
-  var deliveries = List<Delivery>(), bounds = List<Size>(), ends = List<Size>(), first = 0
-  per_block = (@end_move - @first_move) * @sources.sheets
-  blocks_per_turn = (max_deliveries_per_turn / per_block).clamp(1, max_blocks_per_turn)
-  while first < count {
-    invariant every word in first * @format.block_words..marks.size {
-      marks[word] == (old marks)[word]
-    }
-
-    invariant wave.has_marked_first(first_block, first, old marks, marks, starts, members[..size])
-
-    turn_size = min(blocks_per_turn, count - first)
-    @list_deliveries(first_block + first, turn_size, edit deliveries, edit bounds)
-
-    // Each product is written after the new ones, whether or not it's one of them.
-    arriving = deliveries.sum(delivery => delivery.members.size)
-    members.grow_to(size + min(arriving, turn_size * @blocks.size + 1), 0)
-    (start, end) = (first * @format.block_words, (first + turn_size) * @format.block_words)
-    spec (before, listed) = (marks, members[..size])
-    @mark_blocks(
-      first_block + first,
-      deliveries,
-      bounds,
-      edit marks[start..end],
-      edit members[size..],
-      edit ends,
-    )
-    proof wave.keeps_the_first(first_block, first, old marks, before, marks, starts, listed)
-    for turn in 0..turn_size {
-      invariant wave.has_marked_first(
-        first_block,
-        first + turn,
-        old marks,
-        marks,
-        starts,
-        members[..size + ends[bounds[turn]]],
-      )
-
-      spec (from, to) = (ends[bounds[turn]], ends[bounds[turn + 1]])
-      proof {
-        @format.block_of_a_part(old marks, first, first + turn_size, turn)
-        @format.block_of_a_part(marks, first, first + turn_size, turn)
-        prove from <= to and members[..size + to][size + from..] == members[size..][from..to]
-        wave.one_more_block(
-          first_block,
-          first + turn,
-          old marks,
-          marks,
-          starts,
-          members[..size + from],
-          members[..size + to],
-        )
-      }
-
-      starts.push(u32(size + ends[bounds[turn + 1]]))
-    }
-
-    size += ends[bounds[turn_size]]
-    first += turn_size
-  }
-
-  members.truncate(size)
-  members.shrink_to_fit()
-  Part { starts, members }
-}
-
-// Lists the deliveries for some blocks, and where each block's start and end.
-inline fn Pass.list_deliveries(
-  self,
-  first_block: Size,
-  count: Size,
-  edit deliveries: List<Delivery>,
-  edit bounds: List<Size>,
-) {
-  from self
-
-  proved require @wave().is_valid()
-  claim bounds.size == count + 1 and bounds[0] == 0 and bounds[count] == deliveries.size
-  claim jobs.are_bounds(bounds, deliveries.size)
-  claim every at in 0..count {
-    @wave().are_deliveries(first_block + at, deliveries[bounds[at]..bounds[at + 1]])
-  }
-
-  deliveries.clear()
-  bounds.clear()
-  bounds.push(0)
-  for at in 0..count {
-    invariant bounds.size == at + 1
-      and bounds[at] == deliveries.size
-      and jobs.are_bounds(bounds, deliveries.size)
-
-    @add_deliveries(first_block + at, edit deliveries)
-
-    bounds.push(deliveries.size)
-  }
-}
-
-inline fn Pass.add_deliveries(self, block: Size, edit deliveries: List<Delivery>) {
-  from self
-
-  spec wave = @wave()
-  claim (old deliveries).is_prefix_of(deliveries)
-    and wave.are_deliveries(block, deliveries[old deliveries.size..])
-
-  steps = @steps.from(block)
-  spec var added: [Delivery] = []
-  for move in @first_move..@end_move {
-    for sheet in 0..@sources.sheets {
-      invariant deliveries == old deliveries + added
-        and wave.has_delivered(block, added, move, sheet)
-
-      arriving = @sources.members(@blocks.count, sheet, steps[move].block)
-      if arriving.is_empty() { continue }
-      arriving.prefetch(0)
-      arriving.prefetch(arriving.size - 1)
-      factor = @blocks.inverses[steps[move].member]
-      delivery = Delivery { members: arriving, block: u32(block), factor, mark: u16(move + 1) }
-      spec added = added + [delivery]
-      deliveries.push(delivery)
-    }
-  }
-}
-
-// Makes some blocks' deliveries. It lists the new members in `added`, and in `ends` how many there
-// are before and after each delivery. It's one loop, since a block's count can't be predicted.
-inline fn Pass.mark_blocks(
-  self,
-  first_block: Size,
-  deliveries: [Delivery],
-  _bounds: [Size],
-  edit marks: [u64],
-  edit added: [Member],
-  edit ends: List<Size>,
-) {
-  spec route = Route { wave: @wave(), first_block, bounds: _bounds }
-  proved require route.is_for(deliveries)
-  claim ends.size == deliveries.size + 1 and ends[0] == 0 and jobs.are_bounds(ends, added.size)
-  claim every block in 0.._bounds.size - 1 {
-    @wave().has_marked(
-      first_block + block,
-      @format.block_in(old marks, block),
-      @format.block_in(marks, block),
-      added[ends[_bounds[block]]..ends[_bounds[block + 1]]],
-    )
-  }
-
-  var count: Size = 0
-  ends.clear()
-  ends.push(0)
-  proof route.begins(deliveries, marks)
-  for at, delivery in deliveries {
-    invariant count <= added.size and ends.size == at + 1 and ends[0] == 0
-    invariant route.has_made(deliveries, old marks, marks, added[..count], ends)
-
-    if deliveries.get(at + 3) is some(later) { @format.prefetch(marks, later.block - first_block) }
-
-    spec (before, listed) = (marks, added[..count])
-    proof route.goes_to_its_block(deliveries, at, _bounds.size - 1)
-    times = @blocks.times(delivery.factor)
-    count += deliver(
-      @format,
-      delivery,
-      times,
-      edit marks.chunk(delivery.block - first_block, @format.block_words),
-      edit added[count..],
-    )
-    proof route.makes_one_more(
-      deliveries,
-      times,
-      old marks,
-      before,
-      marks,
-      listed,
-      added[..count],
-      ends,
-    )
-    ends.push(count)
-  }
-
-  prove every block in 0.._bounds.size - 1 {
-    @wave().has_marked(
-      first_block + block,
-      @format.block_in(old marks, block),
-      @format.block_in(marks, block),
-      added[ends[_bounds[block]]..ends[_bounds[block + 1]]],
-    )
-  } by {
-    route.has_made_all(deliveries, old marks, marks, added[..count], ends, block)
-  }
-}
-
-// Marks the products that are new, lists them in `added`, and returns how many there are. There's
-// no branch on whether one is new, since that can't be predicted.
-simd fn deliver(
-  format: MarkFormat,
-  delivery: Delivery,
-  times_factor: [Member],
-  edit block: [u64],
-  edit added: [Member],
-) -> Size {
-  proved require 1 <= delivery.mark <= format.mask,
-    every product in times_factor { product < times_factor.size }
-  claim result <= added.size
-    and is_delivered(
-      format,
-      delivery,
-      times_factor,
-      delivery.members.size,
-      old block,
-      block,
-      added[..result],
-    )
-
-  marks = format.units *% u64(delivery.mark)
-  var count = 0
-  for turn, member in delivery.members {
-    spec (before, listed) = (block, added[..count])
-    product = times_factor[member]
-    is_new = format.mark_if_new(edit block, product, marks, proof_only(delivery.mark))
-    added[count] = product
-    count += is_new
-    proof one_more_is_delivered(
-      format,
-      delivery,
-      times_factor,
-      turn,
-      old block,
-      before,
-      block,
-      listed,
-      added[..count],
-    )
-  }
-
-  count
 }
 
 // The next `size` of a part's members are in this block. Undoing the moves that they all begin with

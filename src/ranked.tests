@@ -3,6 +3,7 @@ import tasks
 import ./families
 import ./fixtures { Width, narrow, pack, settled_chain }
 import ./model
+import ./passes
 import ./plain { PlainSearch }
 import ./rows { Layout }
 
@@ -149,7 +150,7 @@ test "a table and its census stay within their memory" {
 
   // The members' products, and one turn's deliveries in a list that may have doubled.
   block_size = group.size_fixing(split)
-  scratch = 2 * block_size * (block_size + 2 * min(max_deliveries_per_turn, 64 * move_count))
+  scratch = 2 * block_size * (block_size + 2 * min(passes.max_deliveries_per_turn, 64 * move_count))
 
   // The most has room for a sheet of each move in two levels, and for ties.
   block_count = group.size_fixing(0) / block_size

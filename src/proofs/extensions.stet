@@ -139,31 +139,6 @@ pub proof fn Ranked.stays_near(self, rank: Int, depth: Int, deeper: Int) {
   @graph().stays_within(@place_at(rank), depth, deeper)
 }
 
-// A recipe that leads from the place to the identity's.
-spec fn Graph.way_home(self, place: Place, depth: Int) -> [Int] {
-  decreases max(depth, 0)
-
-  if is_origin(place) or depth <= 0 { return [] }
-  moves = range_list(0, @steps.factors)
-  move = moves.find_where(move => @is_within(@next(place, move), depth - 1)) else return []
-  [move] + @way_home(@next(place, move), depth - 1)
-}
-
-proof fn Graph.finds_the_way_home(self, place: Place, depth: Int) {
-  spec way = @way_home(place, depth)
-
-  require @is_within(place, depth)
-  decreases max(depth, 0)
-
-  claim is_recipe(@steps.factors, way) and way.size <= depth and is_origin(@walk(place, way))
-
-  moves = range_list(0, @steps.factors)
-  if not is_origin(place)
-      and moves.find_where(move => @is_within(@next(place, move), depth - 1)) is some(move) {
-    @finds_the_way_home(@next(place, move), depth - 1)
-  }
-}
-
 pub proof fn Ranked.nearness_counts_moves(self, rank: Int, depth: Int) {
   spec degree = Int(@blocks.chain.degree)
   spec element = groups.inverse_of(@blocks.chain.with_rank(rank))

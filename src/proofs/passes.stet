@@ -1,5 +1,5 @@
 // What a pass does to the marks: of a block, of a part, and of the whole table.
-part of ranked
+part of passes
 
 // The first `count` members have been delivered.
 spec fn is_delivered(
@@ -61,7 +61,7 @@ proof fn one_more_is_delivered(
 }
 
 // A pass, as a value that proofs can keep.
-spec data Wave { graph: Graph, sources: Level, first_move: Int, end_move: Int }
+pub spec data Wave { graph: Graph, sources: Level, first_move: Int, end_move: Int }
 
 spec fn Pass.wave(self) -> Wave {
   Wave {
@@ -580,7 +580,7 @@ spec fn Wave.has_marked_block(self, block: Int, before: [u64], after: [u64], lev
 }
 
 // The level has gained a sheet, which lists what was marked.
-spec fn Wave.has_marked_all(
+pub spec fn Wave.has_marked_all(
   self,
   before: [u64],
   after: [u64],
@@ -598,7 +598,7 @@ spec fn Wave.has_marked_all(
 }
 
 // A run of blocks has been marked, with an entry for each, and no other block has changed.
-spec fn Wave.has_marked_run(
+pub spec fn Wave.has_marked_run(
   self,
   first: Int,
   before: [u64],
@@ -733,7 +733,7 @@ proof fn Wave.one_block_of_a_part(
   )
 }
 
-proof fn Wave.one_more_run(
+pub proof fn Wave.one_more_run(
   self,
   first: [u64],
   before: [u64],
@@ -755,7 +755,7 @@ proof fn Wave.entries_add_up(self, before: [u64], after: [u64], sheet: [List<Mem
   if count > 0 { @entries_add_up(before, after, sheet, count - 1) }
 }
 
-proof fn Wave.makes_a_sheet(
+pub proof fn Wave.makes_a_sheet(
   self,
   before: [u64],
   after: [u64],
@@ -771,8 +771,77 @@ proof fn Wave.makes_a_sheet(
   @entries_add_up(before, after, sheet, sheet.size)
 }
 
-// The level has whole sheets, and is packed if its sources are. Otherwise it has none yet.
-spec fn Ranked.can_add_sheet(self, sources: Level) -> Bool {
-  @level.roster.count == @level.sheets * @blocks.count
-    and if sources.roster.is_packed() { @level.roster.is_packed() } else { @level.sheets == 0 }
+proof fn Wave.one_place(
+  self,
+  before: [u64],
+  after: [u64],
+  shorter: Level,
+  level: Level,
+  depth: Size,
+  place: Place,
+) {
+  spec mark = @graph.mark_at(after, place)
+
+  require @graph.is_closed(),
+    0 <= @first_move <= @end_move <= @graph.steps.factors,
+    @graph.blocks.has(place)
+  require @graph.is_partway(before, @sources, shorter, depth, @first_move),
+    @has_marked_all(before, after, shorter, level)
+
+  claim @graph.is_partway_at(after, @sources, level, depth, @end_move, place)
+  claim mark == @graph.mark_at(before, place)
+    or (mark <= @graph.steps.factors and @graph.is_nearer(@graph.next(place, mark - 1), place))
+
+  added = @graph.members_in(level, shorter.sheets, place.block)
+  prove @graph.is_partway_at(before, @sources, shorter, depth, @first_move, place)
+
+  prove every move in 0..@graph.steps.factors {
+    @arrives(place.block, place.member, move) == @graph.is_at_depth(@graph.next(place, move), depth)
+  }
+
+  if added.has(place.member) {
+    prove @graph.is_within(@graph.next(place, mark - 1), depth)
+      and not @graph.is_within(place, depth)
+  }
+}
+
+proof fn Wave.gains_what_it_lists(self, before: [u64], after: [u64], level: Level, count: Int) {
+  require every block in 0..count { @has_marked_block(block, before, after, level) }
+  claim @graph.gained(before, after, count) >= 0
+  claim every block in 0..count {
+    @graph.members_in(level, level.sheets - 1, block).size <= @graph.gained(before, after, count)
+  }
+
+  if count > 0 { @gains_what_it_lists(before, after, level, count - 1) }
+}
+
+pub proof fn Wave.one_more_sheet(
+  self,
+  before: [u64],
+  after: [u64],
+  shorter: Level,
+  level: Level,
+  depth: Size,
+) {
+  require @graph.is_closed(), 0 <= @first_move <= @end_move <= @graph.steps.factors
+  require @graph.leads_back(before),
+    @graph.is_partway(before, @sources, shorter, depth, @first_move),
+    @has_marked_all(before, after, shorter, level)
+  claim @graph.leads_back(after) and @graph.is_partway(after, @sources, level, depth, @end_move)
+  claim if @graph.is_empty(shorter) and level.roster.size == shorter.roster.size {
+    @graph.is_empty(level)
+  } by {
+    @gains_what_it_lists(before, after, level, @graph.blocks.count)
+  }
+
+  prove every place: Place {
+    if @graph.blocks.has(place) {
+      @graph.is_partway_at(after, @sources, level, depth, @end_move, place)
+        and (@graph.mark_at(after, place) == @graph.mark_at(before, place)
+          or (@graph.mark_at(after, place) <= @graph.steps.factors
+            and @graph.is_nearer(@graph.next(place, @graph.mark_at(after, place) - 1), place)))
+    }
+  } by {
+    @one_place(before, after, shorter, level, depth, place)
+  }
 }
