@@ -9,6 +9,7 @@ import parallel
 import ./allowance { lists }
 import ./blocks { Blocks, Member, Place, Steps }
 import ./chain { Chain, Images }
+import ./cuts { Cut }
 import ./graphs { Graph, is_origin }
 import ./groups {
   AnyRecipe, are_inverses, composed, is_reachable, is_recipe, made_by, makes, permutes, unmoved,
@@ -284,7 +285,8 @@ pub fn Ranked.add_level(edit self, depth: ProofOnly<Size>) -> Bool {
     if added > vacancies {
       sources = Level {}  // This makes room for the work below.
       spec all = @marks
-      @unmark_after(first_move, vacancies)
+      cut = Cut { blocks: @blocks, steps: @steps, format: @format }
+      cut.unmark_after(edit @marks, replace(edit @level, Level {}), first_move, vacancies)
       proof graph.still_leads_back(all, @marks)
       @size = @max_size
       return false
@@ -399,130 +401,6 @@ fn Ranked.add_sheet(edit self, sources: Level, first_move: Size, end_move: Size)
   @level.sheets += 1
   proof wave.makes_a_sheet(old @marks, @marks, shorter, @level, sheet)
   @level.roster.size - earlier_size
-}
-
-// The next `size` of a part's members are in this block. Undoing the moves that they all begin with
-// takes the block's leader to `rest`.
-type Tie { block: u32, size: u16, rest: Place }
-
-// The elements of a part whose recipes have matched so far, with each one's next mark.
-type Tied {
-  ties: List<Tie>,
-  members: List<Member>,
-  next_marks: List<u16> = [],
-  counts: List<Int> = [],
-}
-
-// Unmarks all but the first `count` elements of the level's last sheet, which all begin with the
-// given move, and drops the level.
-//
-// It compares their recipes a move at a time. Only those that tie with the first one to go need
-// another look, so few are left after a few moves.
-fn Ranked.unmark_after(edit self, first_move: Size, count: Size) {
-  claim @format.only_clears(old @marks, @marks)
-
-  part_count = @blocks.count.ceil_div(1 << levels.part_log(@blocks.count))
-  var parts =
-    List.filled_by(part_count, at => @last_sheet_tied(at << levels.part_log(@blocks.count)))
-  var to_keep = count, move: Int = first_move
-  @level = Level {}
-  loop {
-    parts.parallel_each((_, edit tied) => @read_next_marks(move, edit tied))
-
-    // Any whose next mark is lower than the pivot stay. With none left to keep, all are higher.
-    var pivot = 0
-    while to_keep > 0 {
-      pivot += 1
-      matching = parts.sum(tied => tied.counts[pivot])
-      if matching > to_keep { break }
-      to_keep -= matching
-    }
-
-    is_decided = to_keep == 0
-    narrow_all(@format, levels.part_log(@blocks.count), edit parts, edit @marks, u16(pivot))
-    if is_decided { return }
-    move = pivot - 1
-  }
-}
-
-fn narrow_all(
-  format: MarkFormat,
-  part_log: Int,
-  edit parts: [Tied],
-  edit marks: [u64],
-  pivot: u16,
-) {
-  claim format.only_clears(old marks, marks)
-
-  part_words = format.block_words << part_log
-  parallel.each_index(parts.size, at => {
-    parts[at].narrow(format, edit marks.chunk_up_to(at, part_words), pivot)
-  })
-}
-
-// Returns the part of the last sheet that begins at that block.
-fn Ranked.last_sheet_tied(self, first_block: Size) -> Tied {
-  var ties = List<Tie>(), members = List<Member>()
-  for block in first_block..min(
-    first_block + (1 << levels.part_log(@blocks.count)),
-    @blocks.count,
-  ) {
-    listed = @level.members(@blocks.count, @level.sheets - 1, block)
-    if listed.is_empty() { continue }
-    rest = Place { block: u32(block), member: 0 }
-    ties.push(Tie { block: u32(block - first_block), size: u16(listed.size), rest })
-    members.extend(listed)
-  }
-
-  members.shrink_to_fit()
-  Tied { ties, members }
-}
-
-simd fn Ranked.read_next_marks(self, move: Size, edit tied: Tied) {
-  tied.next_marks = List.filled(tied.members.size, u16(0))
-  for edit tie in tied.ties { tie.rest = @blocks.follow(tie.rest, @steps, move) }
-  var start = 0
-  for turn, tie in tied.ties {
-    if tied.ties.get(turn + 4) is some(later) { @prefetch(later.rest.block) }
-
-    (marks, times_rest) = (@marks_of(tie.rest.block), @blocks.times(tie.rest.member))
-    edit next_marks = tied.next_marks[start..][..tie.size]
-    for at, member in tied.members[start..][..tie.size] {
-      next_marks[at] = @format.mark(marks, times_rest[member])
-    }
-
-    start += tie.size
-  }
-
-  tied.counts = List.filled(@steps.factors + 1, 0)
-  for next in tied.next_marks { tied.counts[next] += 1 }
-}
-
-// Unmarks the elements whose next mark is above the pivot, and leaves only those that have it tied.
-// A pivot of 0 unmarks them all.
-simd fn Tied.narrow(edit self, format: MarkFormat, edit marks: [u64], pivot: u16) {
-  claim format.only_clears(old marks, marks)
-
-  var start = 0, kept = 0, dropped = [Member(0); blocks.max_members]
-  edit members = @members[..]
-  for edit tie in @ties {
-    edit block = marks.chunk(tie.block, format.block_words)
-    kept_before = kept
-    var dropped_count = 0
-    for at, next in @next_marks[start..][..tie.size] {
-      member = members[start + at]
-      (members[kept], dropped[dropped_count]) = (member, member)
-      kept += Int(next == pivot)
-      dropped_count += Int(next > pivot)
-    }
-
-    format.unmark(edit block, dropped[..dropped_count])
-    start += tie.size
-    tie.size = u16(kept - kept_before)
-  }
-
-  @members.truncate(kept)
-  @ties.retain(tie => tie.size > 0)
 }
 
 // Visits the members of a block that have been found.
