@@ -3,6 +3,7 @@
 // Any that generate the group will do, and one that commutes with the others can be left out.
 import random
 import ./chain { Budget, Chain }
+import ./estimates
 import ./groups { generate_alike, give_all_conjugates, is_central, is_reachable }
 import ./indexes { Conjugator, Index, Indexes }
 import ./rows { Layout, Row }
@@ -99,7 +100,7 @@ fn those_needed(group: Indexes, drawn: [Index]) -> List<Row>? {
   claim if result is some(rows) { generate(group, rows) }
 
   layout = group.search.layout
-  if layout.degree > search.max_ranked_degree { return none }
+  senders = try estimates.sender_budget(layout.degree, spare_bytes: 0)
   images =
     drawn.map(index => search.images_of(layout, group.row(index))) + group.search.move_images()
   prove every at, element in images {
@@ -113,11 +114,7 @@ fn those_needed(group: Indexes, drawn: [Index]) -> List<Row>? {
   }
 
   key_points = group.search.key_points().map(point => u16(point))
-  budget = Budget {
-    elements: group.search.size,
-    senders: search.min_chain_bytes / (4 * layout.degree),
-  }
-
+  budget = Budget { elements: group.search.size, senders }
   made = try Chain.of(u16(layout.degree), images, key_points, budget)
   generators = made.links[0].generators
   proof chain.has_its_generators(made, images)

@@ -29,6 +29,29 @@ const max_blocks_per_turn = 64
 pub const max_deliveries_per_turn = 1024
 pub const max_deliveries_per_block = 1 << 16
 
+// Returns how many elements a pass of one move would mark. No two of its products are the same.
+pub fn Pass.count_new(self, marks: [u64]) -> Int {
+  require @end_move == @first_move + 1
+
+  part_blocks = 1 << levels.part_log(@blocks.count)
+  counts = parallel.filled_by(@blocks.count.ceil_div(part_blocks), at => {
+    var count = 0
+    for block in at * part_blocks..min((at + 1) * part_blocks, @blocks.count) {
+      step = @steps.from(block)[@first_move]
+      own = marks.chunk(block, @format.block_words)
+      times = @blocks.times(@blocks.inverses[step.member])
+      for sheet in 0..@sources.sheets {
+        arriving = @sources.members(@blocks.count, sheet, step.block)
+        count += arriving.count(member => @format.mark(own, times[member]) == 0)
+      }
+    }
+
+    count
+  })
+
+  counts.sum()
+}
+
 // Marks a run of blocks on all cores, and lists what's new in each.
 pub fn Pass.mark_parts(
   self,

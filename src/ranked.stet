@@ -5,17 +5,17 @@
 // search puts each move in turn before the last level's recipes, so the first mark is the right
 // one, whatever order the level is in. Blocks multiply on the other side, so each element is filed
 // under its inverse's key.
-import parallel
 import ./allowance { lists }
 import ./blocks { Blocks, Member, Place, Steps }
 import ./chain { Chain, Images }
 import ./cuts { Cut }
+import ./estimates { Headroom, fixed_bytes, memory_for }
 import ./graphs { Graph, is_origin }
 import ./groups {
   AnyRecipe, are_inverses, composed, is_reachable, is_recipe, made_by, makes, permutes, unmoved,
 }
 import ./levels { Level, max_parts }
-import ./marks { MarkFormat, mark_log_for, max_moves, words_per_block }
+import ./marks { MarkFormat, max_moves }
 import ./passes { Pass, Wave, max_deliveries_per_block }
 import ./rosters
 
@@ -23,19 +23,6 @@ part proofs/extensions, proofs/ranked
 
 // A packed sheet is made in rounds, which are meant to find about this many members at most.
 const round_members = 1 << 19
-
-// About what a list costs, apart from its items.
-const list_bytes = 48
-
-// This much of the members' products, and of what the runtime adds to a chain, is scratch space.
-const scratch_bytes = 6 << 20
-
-// A member takes two bytes in a sheet. While that's made, it may be in a second list too.
-const listed_bytes = 2
-const listing_bytes = 2 * listed_bytes
-
-// A tie takes half of this, in a list that may have doubled.
-const tie_bytes = 32
 
 // `level` is the deepest. `sheet_memory` is what the marks, the lookups and the chain leave of the
 // limit.
@@ -116,59 +103,8 @@ pub fn choose_split(group: Chain, move_count: Size) -> Size {
   if usual_size == 1 or (usual_size < move_count and saves_memory) { large } else { usual }
 }
 
-// Returns the memory that makes a table worth starting, if a hash table would hold `size` elements.
-// It covers the chain, the census, and listing that many at once. That's sure to finish a group
-// that's no larger, and usually finds far more. It leaves out scratch space, which is a few
-// megabytes however large the group is.
-pub fn memory_for(group: Chain, split: Size, move_count: Size, size: Size) -> Int {
-  claim if fixed_bytes(group, split, move_count) returns fixed {
-    result >= fixed + 2 * min(group.rank_count(), size)
-  }
-
-  (order, block_size) = (group.size_fixing(0), group.size_fixing(split))
-  block_count = order / block_size
-  (fixed, sheet) = (fixed_bytes(group, split, move_count), empty_sheet_bytes(block_count))
-
-  // The census writes out the members, and a block has a step for each of their generators, a
-  // relative, and perhaps a family.
-  member_generators = group.links.get(split)?.generators.size else 0
-  census = block_size * images_bytes(group) + block_count * (8 * member_generators + 32)
-
-  // The census begins when the sheets are gone.
-  fixed + max(census, 3 * sheet + listing_bytes * min(order, size))
-}
-
 // Returns what the table leaves of the memory that it was given.
-pub fn Ranked.spare_bytes(self) -> Int { @sheet_memory - @bytes_of(@level) }
-
-fn Ranked.bytes_of(self, level: Level) -> Int {
-  level.sheets * empty_sheet_bytes(@blocks.count) + listed_bytes * level.roster.size
-}
-
-// Returns what the marks, the steps, the chain and the members' products take.
-fn fixed_bytes(group: Chain, split: Size, move_count: Size) -> Int {
-  spec members = chain.count_from(group.links, split)
-  claim result
-    >= group.rank_count() / members
-      * (8 * (members << mark_log_for(move_count)).ceil_div(64) + 8 * move_count)
-
-  block_size = group.size_fixing(split)
-  per_block = 8 * words_per_block(block_size, move_count) + 8 * move_count
-
-  // Each sender has a returner.
-  written_out = group.links.sum(link => 2 * link.senders.size + link.generators.size)
-
-  // The runtime may add a third to each of those, and to the members that the census writes out.
-  extra = (written_out + block_size) * images_bytes(group) / 3 + 2 * block_size * block_size
-  group.size_fixing(0) / block_size * per_block
-    + written_out * images_bytes(group)
-    + max(extra - scratch_bytes, 0)
-}
-
-fn images_bytes(group: Chain) -> Size { 2 * Int(group.degree) + list_bytes }
-
-// A sheet has a start for each block, and two lists for each part.
-fn empty_sheet_bytes(block_count: Size) -> Int { 4 * block_count + max_parts * 2 * list_bytes }
+pub fn Ranked.spare_bytes(self) -> Int { @sheet_memory - @headroom().bytes_of(@level) }
 
 pub inline fn Ranked.prefetch(self, block: Size) { @format.prefetch(@marks, block) }
 
@@ -255,7 +191,7 @@ pub fn Ranked.add_level(edit self, depth: ProofOnly<Size>) -> Bool {
   claim if not result { @size < @blocks.chain.rank_count() }
 
   var sources = replace(edit @level, Level {})
-  if not @is_roomy(sources) { sources.roster.pack() }
+  if not @headroom().fits_loose_sheet(sources, @steps.factors) { sources.roster.pack() }
   var first_move = 0
   proof graph.level_begins(@marks, sources, @level, depth)
   while first_move < @steps.factors and @unfound() > 0 {
@@ -266,7 +202,9 @@ pub fn Ranked.add_level(edit self, depth: ProofOnly<Size>) -> Bool {
 
     vacancies = @max_size - @size
     move_count = if sources.roster.is_packed() {
-      min(@moves_that_fit(sources, first_move), max_deliveries_per_block.ceil_div(sources.sheets))
+      fitting = @headroom()
+        .moves_that_fit(sources, @level, @steps.factors, () => @count_new(sources, first_move))
+      min(fitting, max_deliveries_per_block.ceil_div(sources.sheets))
     } else {
       @steps.factors
     }
@@ -308,61 +246,28 @@ pub fn Ranked.add_level(edit self, depth: ProofOnly<Size>) -> Bool {
   true
 }
 
-// Returns whether the next level is sure to fit in one loose sheet, with all that the runtime adds,
-// and to leave room for packing it.
-fn Ranked.is_roomy(self, sources: Level) -> Bool {
-  most = @most_new(sources, @steps.factors)
-  loose = @bytes_of(sources) + 2 * empty_sheet_bytes(@blocks.count) + listed_bytes * most
-  most <= @max_size - @size and loose + loose / 2 + listed_bytes * most <= @sheet_memory
+fn Ranked.headroom(self) -> Headroom {
+  Headroom {
+    block_count: @blocks.count,
+    sheet_memory: @sheet_memory,
+    vacancies: @max_size - @size,
+    unfound: @unfound(),
+  }
 }
 
-fn Ranked.most_new(self, sources: Level, move_count: Size) -> Int {
-  min(sources.roster.size * move_count, @unfound())
+// Returns the size that a move's sheet would have.
+fn Ranked.count_new(self, sources: Level, move: Size) -> Int {
+  Pass {
+    blocks: @blocks,
+    steps: @steps,
+    format: @format,
+    sources,
+    first_move: move,
+    end_move: move + 1,
+  }.count_new(@marks)
 }
 
 fn Ranked.unfound(self) -> Int { @blocks.count * @blocks.size - @size }
-
-// Returns how many moves the next sheet may cover, or 0 if there's no memory for it. Only a sheet
-// of one move can go past the maximum size.
-fn Ranked.moves_that_fit(self, sources: Level, first_move: Size) -> Size {
-  require first_move < @steps.factors
-
-  (unfound, vacancies) = (@unfound(), @max_size - @size)
-  width = max(sources.roster.size, 1)
-  most_per_move = min(width, unfound)
-
-  // Like its members, the new sheet's starts may be in a second list too.
-  taken = @bytes_of(sources)
-    + @bytes_of(@level)
-    + 2 * empty_sheet_bytes(@blocks.count)
-    + if most_per_move > vacancies { tie_bytes * @blocks.count } else { 0 }
-  room = (@sheet_memory - taken).floor_div(listing_bytes)
-
-  sure_room = min(max(room, 0), vacancies)
-  if unfound <= sure_room { return @steps.factors }
-  if most_per_move > room and @count_new(sources, first_move) > room { return 0 }
-  max(sure_room / width, 1)
-}
-
-// Returns the size that a move's sheet would have. No two of its products are the same.
-fn Ranked.count_new(self, sources: Level, move: Size) -> Int {
-  part_blocks = 1 << levels.part_log(@blocks.count)
-  counts = parallel.filled_by(@blocks.count.ceil_div(part_blocks), at => {
-    var count = 0
-    for block in at * part_blocks..min((at + 1) * part_blocks, @blocks.count) {
-      step = @steps.from(block)[move]
-      (marks, times) = (@marks_of(block), @blocks.times(@blocks.inverses[step.member]))
-      for sheet in 0..sources.sheets {
-        arriving = sources.members(@blocks.count, sheet, step.block)
-        count += arriving.count(member => @format.mark(marks, times[member]) == 0)
-      }
-    }
-
-    count
-  })
-
-  counts.sum()
-}
 
 // Marks what some moves make of the sources, and returns how many are new. Those join the level.
 fn Ranked.add_sheet(edit self, sources: Level, first_move: Size, end_move: Size) -> Size {
@@ -378,7 +283,7 @@ fn Ranked.add_sheet(edit self, sources: Level, first_move: Size, end_move: Size)
   earlier_size = @level.roster.size
   spec var sheet: [List<Member>] = []
   if sources.roster.is_packed() {
-    rounds = max(@most_new(sources, end_move - first_move).ceil_div(round_members), 1)
+    rounds = max(@headroom().most_new(sources, end_move - first_move).ceil_div(round_members), 1)
     part_log = rosters.part_log_for(@blocks.count, rounds * max_parts)
     while @level.roster.count < (@level.sheets + 1) * @blocks.count {
       invariant @level.roster.is_packed() and @level.sheets == shorter.sheets

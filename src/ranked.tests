@@ -1,5 +1,6 @@
 import random
 import tasks
+import ./estimates { empty_sheet_bytes, tie_bytes }
 import ./families
 import ./fixtures { Width, narrow, pack, settled_chain }
 import ./model

@@ -9,6 +9,7 @@
 // far it gets, but no answer about the elements that it finds.
 import ./blocks { Blocks }
 import ./chain { Budget, Chain }
+import ./estimates
 import ./families
 import ./elements { Elements }
 import ./groups { AnyRecipe, are_inverses, composed, is_reachable, is_within, makes }
@@ -21,12 +22,11 @@ import ./turns
 
 part proofs/search
 
-// A block can then have a member for each place that the last key point goes.
-pub const max_ranked_degree = blocks.max_members
+// A mark takes at least a bit.
+const max_marks_per_byte = 8
 
-// A chain is made beside the hash table. It may take this much scratch space, and three quarters of
-// the memory that's left, since the runtime may add a third to its lists.
-pub const min_chain_bytes = 4 << 20
+// A chain is given up if it would take long, compared with the search so far.
+const min_elements_per_sender = 4
 
 // A ranked table visits every block at each level, and follows a recipe to compare two elements. So
 // it only pays if levels are wide and few.
@@ -190,7 +190,7 @@ type Plan { chain: Chain, split: Size }
 // Whether it's quicker mustn't depend on the memory, or a search could miss the table that it fits.
 fn Search.plan_to_move(self) -> Plan? {
   claim if result is some(plan) {
-    ranked.memory_for(plan.chain, plan.split, @moves.size, @limit.capacity) <= @limit.bytes
+    estimates.memory_for(plan.chain, plan.split, @moves.size, @limit.capacity) <= @limit.bytes
   }
 
   claim if result is some(plan) {
@@ -198,13 +198,14 @@ fn Search.plan_to_move(self) -> Plan? {
   }
 
   :hashed(hashed) = @current else return none
-  if @layout.degree > max_ranked_degree or @moves.size > marks.max_moves { return none }
+  if @moves.size > marks.max_moves { return none }
 
+  // The chain is made beside the hash table.
   bytes = @limit.bytes
-  chain_bytes = min_chain_bytes + max(bytes - hashed.bytes(), 0) / 4 * 3
+  senders = try estimates.sender_budget(@layout.degree, max(bytes - hashed.bytes(), 0))
   budget = Budget {
-    elements: 8 * bytes,
-    senders: min(@size / 4, chain_bytes / (4 * @layout.degree)),
+    elements: max_marks_per_byte * bytes,
+    senders: min(senders, @size / min_elements_per_sender),
   }
 
   key_points = hashed.key.points.map(point => u16(point))
@@ -216,7 +217,7 @@ fn Search.plan_to_move(self) -> Plan? {
   final_size = min(group.size_fixing(0), @limit.max_size())
   if block_count > min(max_blocks_per_word * @width * @layout.words, final_size / 2)
       or final_size > max_levels * @width
-      or ranked.memory_for(group, split, @moves.size, @limit.capacity) > bytes {
+      or estimates.memory_for(group, split, @moves.size, @limit.capacity) > bytes {
     return none
   }
 
