@@ -36,9 +36,9 @@ pub fn sender_budget(degree: Size, spare_bytes: Size) -> Size? {
 }
 
 // Returns the memory that makes a table worth starting, if a hash table would hold `size` elements.
-// It covers the chain, the census, and a sheet of that many. That's sure to finish a group that's no
-// larger, and usually finds far more. It leaves out scratch space, which is a few megabytes however
-// large the group is.
+// It covers the chain, the census, and a sheet of that many. That's sure to finish a group that's
+// no larger, and usually finds far more. It leaves out scratch space, which is a few megabytes
+// however large the group is.
 pub fn memory_for(group: Chain, split: Size, move_count: Size, size: Size) -> Int {
   claim if fixed_bytes(group, split, move_count) returns fixed {
     result >= fixed + 2 * min(group.rank_count(), size)
@@ -104,11 +104,12 @@ pub fn Headroom.most_new(self, sources: Level, move_count: Size) -> Int {
 }
 
 // Returns whether the next level is sure to fit in one loose sheet, with all that the runtime adds,
-// and to leave room for packing it.
-pub fn Headroom.fits_loose_sheet(self, sources: Level, move_count: Size) -> Bool {
+// and to leave room for packing it. Once a level has been packed, so are all that follow it.
+pub fn Headroom.can_stay_loose(self, sources: Level, move_count: Size) -> Bool {
   most = @most_new(sources, move_count)
   loose = @bytes_of(sources) + @new_sheet_bytes() + member_bytes * most
-  most <= @vacancies
+  not sources.roster.is_packed()
+    and most <= @vacancies
     and loose + overheads.of_loose_lists(loose) + member_bytes * most <= @sheet_memory
 }
 

@@ -16,6 +16,10 @@ pub spec fn Level.members_in(self, block_count: Int, sheet: Int, block: Int) -> 
   @roster.entries().get(sheet * block_count + block) else []
 }
 
+pub spec fn Level.has_packed_sheets(self, block_count: Int) -> Bool {
+  @roster.is_packed() and @roster.count == @sheets * block_count
+}
+
 // Returns the loose level that has just the identity, which is member 0 of block 0.
 pub fn Level.first(block_count: Size) -> Level {
   require 1 <= block_count <= 1 << 32

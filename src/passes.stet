@@ -3,7 +3,7 @@ import parallel
 import ./blocks { Blocks, Member, Place, Steps }
 import ./graphs { Graph }
 import ./jobs
-import ./levels { Level }
+import ./levels { Level, max_parts }
 import ./marks { MarkFormat }
 import ./rosters { Part, PartLog, Roster, members_between, size_of }
 
@@ -29,6 +29,52 @@ const max_blocks_per_turn = 64
 pub const max_deliveries_per_turn = 1024
 pub const max_deliveries_per_block = 1 << 16
 
+// A packed sheet is made in rounds, which are meant to find about this many members at most.
+const round_members = 1 << 19
+
+// Marks all of the blocks at once, and returns a level whose only sheet lists what's new.
+pub fn Pass.loose_level(self, edit marks: [u64]) -> Level {
+  spec wave = @wave()
+  proved require wave.is_valid(), marks.size == @blocks.count * @format.block_words
+  claim wave.has_marked_all(old marks, marks, Level {}, result)
+
+  roster = @mark_parts(edit marks, 0, @blocks.count, levels.part_log(@blocks.count))
+  level = Level { sheets: 1, roster }
+  proof wave.makes_a_sheet(old marks, marks, Level {}, level, level.roster.entries())
+  level
+}
+
+// Marks a round of blocks at a time, and adds a sheet of what's new to a packed level. It will have
+// at most `most_new` members.
+pub fn Pass.add_packed_sheet(self, edit marks: [u64], edit level: Level, most_new: Int) {
+  spec wave = @wave()
+  spec shorter = old level
+  proved require wave.is_valid(), marks.size == @blocks.count * @format.block_words
+  proved require level.has_packed_sheets(@blocks.count)
+  claim wave.has_marked_all(old marks, marks, shorter, level)
+    and level.has_packed_sheets(@blocks.count)
+
+  rounds = max(most_new.ceil_div(round_members), 1)
+  part_log = rosters.part_log_for(@blocks.count, rounds * max_parts)
+  spec var sheet: [List<Member>] = []
+  while level.roster.count < (level.sheets + 1) * @blocks.count {
+    invariant level.roster.is_packed() and level.sheets == shorter.sheets
+    invariant level.roster.entries() == shorter.roster.entries() + sheet
+    invariant sheet.size <= @blocks.count and wave.has_marked_run(0, old marks, marks, sheet)
+
+    first = level.roster.count - level.sheets * @blocks.count
+    count = min(max_parts << part_log, @blocks.count - first)
+    spec before = marks
+    round = @mark_parts(edit marks, first, count, part_log)
+    proof wave.one_more_run(old marks, before, marks, sheet, round.entries())
+    spec sheet = sheet + round.entries()
+    level.roster.append(round)
+  }
+
+  level.sheets += 1
+  proof wave.makes_a_sheet(old marks, marks, shorter, level, sheet)
+}
+
 // Returns how many elements a pass of one move would mark. No two of its products are the same.
 pub fn Pass.count_new(self, marks: [u64]) -> Int {
   require @end_move == @first_move + 1
@@ -53,13 +99,7 @@ pub fn Pass.count_new(self, marks: [u64]) -> Int {
 }
 
 // Marks a run of blocks on all cores, and lists what's new in each.
-pub fn Pass.mark_parts(
-  self,
-  edit marks: [u64],
-  first: Size,
-  count: Size,
-  part_log: PartLog,
-) -> Roster {
+fn Pass.mark_parts(self, edit marks: [u64], first: Size, count: Size, part_log: PartLog) -> Roster {
   spec wave = @wave()
   proved require wave.is_valid(), (first + count) * @format.block_words <= marks.size
   claim result.count == count and not result.is_packed()

@@ -14,15 +14,11 @@ import ./graphs { Graph, is_origin }
 import ./groups {
   AnyRecipe, are_inverses, composed, is_reachable, is_recipe, made_by, makes, permutes, unmoved,
 }
-import ./levels { Level, max_parts }
+import ./levels { Level }
 import ./marks { MarkFormat, max_moves }
 import ./passes { Pass, Wave, max_deliveries_per_block }
-import ./rosters
 
 part proofs/extensions, proofs/ranked
-
-// A packed sheet is made in rounds, which are meant to find about this many members at most.
-const round_members = 1 << 19
 
 // `level` is the deepest. `sheet_memory` is what the marks, the lookups and the chain leave of the
 // limit.
@@ -56,6 +52,13 @@ pub spec fn Ranked.has_reached(self, depth: Int) -> Bool {
 // It has marked every element of the group, and `size` counts them.
 pub spec fn Ranked.is_complete(self) -> Bool {
   @graph().has_all(@marks) and @size == @blocks.chain.rank_count()
+}
+
+pub spec fn Ranked.continues(self, earlier: Ranked) -> Bool {
+  @size >= earlier.size
+    and @max_size == earlier.max_size
+    and @moves == earlier.moves
+    and @blocks == earlier.blocks
 }
 
 // Starts with the identity.
@@ -176,13 +179,8 @@ pub fn Ranked.extensions(
 
 // Adds the next level, or as much of it as fits. Returns false if that isn't all of it.
 pub fn Ranked.add_level(edit self, depth: ProofOnly<Size>) -> Bool {
-  spec graph = (old self).graph()
   proved require @is_sound(), @has_reached(depth)
-  claim @is_sound()
-    and @size >= old @size
-    and @max_size == old @max_size
-    and @moves == old @moves
-    and @blocks == old @blocks
+  claim @is_sound() and @continues(old self)
   claim if result {
     @has_reached(depth + 1) and (@size > old @size or @is_complete())
   }
@@ -190,25 +188,75 @@ pub fn Ranked.add_level(edit self, depth: ProofOnly<Size>) -> Bool {
   // It only stops if the group has more.
   claim if not result { @size < @blocks.chain.rank_count() }
 
-  var sources = replace(edit @level, Level {})
-  if not @headroom().fits_loose_sheet(sources, @steps.factors) { sources.roster.pack() }
-  var first_move = 0
-  proof graph.level_begins(@marks, sources, @level, depth)
+  if @unfound() == 0 {
+    @add_empty_level(depth)
+  } else if @headroom().can_stay_loose(@level, @steps.factors) {
+    @add_loose_level(depth)
+  } else if not @add_packed_level(depth) {
+    return false
+  }
+
+  proof if @graph().is_empty(@level) { @has_run_out(depth) }
+  true
+}
+
+// Once every element has been found, the moves can bring nothing.
+fn Ranked.add_empty_level(edit self, _depth: ProofOnly<Size>) {
+  spec graph = (old self).graph()
+  spec sources = old @level
+  proved require @is_sound(), @has_reached(_depth), @unfound() == 0
+  claim @is_sound() and @continues(old self) and @has_added_level(old self, _depth)
+
+  @level = Level {}
+  proof {
+    graph.level_begins(@marks, sources, @level, _depth)
+    graph.has_no_more(@marks, sources, @level, _depth, 0)
+    graph.level_ends(@marks, sources, @level, _depth, @steps.factors)
+  }
+}
+
+// Adds the whole level in one pass.
+fn Ranked.add_loose_level(edit self, _depth: ProofOnly<Size>) {
+  spec graph = (old self).graph()
+  proved require @is_sound(), @has_reached(_depth)
+  claim @is_sound() and @continues(old self) and @has_added_level(old self, _depth)
+
+  sources = replace(edit @level, Level {})
+  proof @steps_stay_inside()
+  proof graph.level_begins(@marks, sources, Level {}, _depth)
+  pass = Pass {
+    blocks: @blocks,
+    steps: @steps,
+    format: @format,
+    sources,
+    first_move: 0,
+    end_move: @steps.factors,
+  }
+
+  @level = pass.loose_level(edit @marks)
+  proof pass.wave().one_more_sheet(old @marks, @marks, Level {}, @level, _depth)
+  proof graph.level_ends(@marks, sources, @level, _depth, @steps.factors)
+
+  if @level.roster.size > @max_size - @size { panic("a level is only loose if it's sure to fit") }
+  @size += @level.roster.size
+}
+
+// Adds the level a few moves at a time, for as long as those fit. Returns false if some didn't.
+fn Ranked.add_packed_level(edit self, _depth: ProofOnly<Size>) -> Bool {
+  spec graph = (old self).graph()
+  proved require @is_sound(), @has_reached(_depth)
+  claim @is_sound() and @continues(old self)
+  claim if result { @has_added_level(old self, _depth) } else { @size < @blocks.chain.rank_count() }
+
+  var sources = replace(edit @level, Level {}), first_move = 0
+  sources.roster.pack()
+  proof graph.level_begins(@marks, sources, @level, _depth)
   while first_move < @steps.factors and @unfound() > 0 {
     invariant @size == graph.marked(@marks, graph.blocks.count) and @size >= old @size
     invariant @size > old @size or graph.is_empty(@level)
-    invariant first_move == @steps.factors or @can_add_sheet(sources)
-    invariant sources.roster.is_packed() or first_move == 0 or first_move == @steps.factors
+    invariant @level.has_packed_sheets(@blocks.count)
 
-    vacancies = @max_size - @size
-    move_count = if sources.roster.is_packed() {
-      fitting = @headroom()
-        .moves_that_fit(sources, @level, @steps.factors, () => @count_new(sources, first_move))
-      min(fitting, max_deliveries_per_block.ceil_div(sources.sheets))
-    } else {
-      @steps.factors
-    }
-
+    move_count = @moves_in_next_sheet(sources, first_move)
     if move_count == 0 {
       @level = Level {}  // This makes room for the census.
       return false
@@ -216,17 +264,12 @@ pub fn Ranked.add_level(edit self, depth: ProofOnly<Size>) -> Bool {
 
     end_move = min(first_move + move_count, @steps.factors)
     spec (before, shorter) = (@marks, @level)
-    added = @add_sheet(sources, first_move, end_move)
-    proof Wave { graph, sources, first_move, end_move }.one_more_sheet(
-      before, @marks, shorter, @level, depth,
-    )
-    if added > vacancies {
-      sources = Level {}  // This makes room for the work below.
-      spec all = @marks
-      cut = Cut { blocks: @blocks, steps: @steps, format: @format }
-      cut.unmark_after(edit @marks, replace(edit @level, Level {}), first_move, vacancies)
-      proof graph.still_leads_back(all, @marks)
-      @size = @max_size
+    added = @add_packed_sheet(sources, first_move, end_move)
+    spec wave = Wave { graph, sources, first_move, end_move }
+    proof wave.one_more_sheet(before, @marks, shorter, @level, _depth)
+    if added > @max_size - @size {
+      sources = Level {}  // This makes room for the cut.
+      @cut_to_max_size(first_move)
       return false
     }
 
@@ -236,14 +279,50 @@ pub fn Ranked.add_level(edit self, depth: ProofOnly<Size>) -> Bool {
 
   proof {
     if @unfound() == 0 {
-      graph.has_no_more(@marks, sources, @level, depth, first_move)
+      graph.has_no_more(@marks, sources, @level, _depth, first_move)
     }
 
-    graph.level_ends(@marks, sources, @level, depth, @steps.factors)
-    if graph.is_empty(@level) { @has_run_out(depth) }
+    graph.level_ends(@marks, sources, @level, _depth, @steps.factors)
   }
 
   true
+}
+
+// Returns 0 if there's no memory for another sheet.
+fn Ranked.moves_in_next_sheet(self, sources: Level, first_move: Size) -> Size {
+  fitting = @headroom()
+    .moves_that_fit(sources, @level, @steps.factors, () => { @count_new(sources, first_move) })
+
+  min(fitting, max_deliveries_per_block.ceil_div(sources.sheets))
+}
+
+// Marks what some moves make of the sources, and returns how many are new. Those join the level.
+fn Ranked.add_packed_sheet(edit self, sources: Level, first_move: Size, end_move: Size) -> Size {
+  spec wave = Wave { graph: (old self).graph(), sources, first_move, end_move }
+  spec shorter = old @level
+  proved require end_move <= @moves.size, @level.has_packed_sheets(@blocks.count)
+  claim wave.graph.is_closed() and wave.has_marked_all(old @marks, @marks, shorter, @level)
+  claim result == @level.roster.size - shorter.roster.size
+  claim @level.has_packed_sheets(@blocks.count)
+
+  proof @steps_stay_inside()
+  (earlier_size, most_new) =
+    (@level.roster.size, @headroom().most_new(sources, end_move - first_move))
+  pass = Pass { blocks: @blocks, steps: @steps, format: @format, sources, first_move, end_move }
+  pass.add_packed_sheet(edit @marks, edit @level, most_new)
+  @level.roster.size - earlier_size
+}
+
+// Keeps as much of the last sheet, which is for that move, as brings the table to its maximum size.
+// The command only gets here at 4,294,967,295 elements.
+fn Ranked.cut_to_max_size(edit self, move: Size) {
+  proved require @is_sound()
+  claim @is_sound() and @size == @max_size
+
+  cut = Cut { blocks: @blocks, steps: @steps, format: @format }
+  cut.unmark_after(edit @marks, replace(edit @level, Level {}), move, @max_size - @size)
+  proof @graph().still_leads_back(old @marks, @marks)
+  @size = @max_size
 }
 
 fn Ranked.headroom(self) -> Headroom {
@@ -268,45 +347,6 @@ fn Ranked.count_new(self, sources: Level, move: Size) -> Int {
 }
 
 fn Ranked.unfound(self) -> Int { @blocks.count * @blocks.size - @size }
-
-// Marks what some moves make of the sources, and returns how many are new. Those join the level.
-fn Ranked.add_sheet(edit self, sources: Level, first_move: Size, end_move: Size) -> Size {
-  spec wave = Wave { graph: (old self).graph(), sources, first_move, end_move }
-  spec shorter = old @level
-  proved require end_move <= @moves.size, @can_add_sheet(sources)
-  claim wave.graph.is_closed() and wave.has_marked_all(old @marks, @marks, shorter, @level)
-  claim result == @level.roster.size - shorter.roster.size
-  claim if sources.roster.is_packed() { @can_add_sheet(sources) }
-
-  proof @steps_stay_inside()
-  pass = Pass { blocks: @blocks, steps: @steps, format: @format, sources, first_move, end_move }
-  earlier_size = @level.roster.size
-  spec var sheet: [List<Member>] = []
-  if sources.roster.is_packed() {
-    rounds = max(@headroom().most_new(sources, end_move - first_move).ceil_div(round_members), 1)
-    part_log = rosters.part_log_for(@blocks.count, rounds * max_parts)
-    while @level.roster.count < (@level.sheets + 1) * @blocks.count {
-      invariant @level.roster.is_packed() and @level.sheets == shorter.sheets
-      invariant @level.roster.entries() == shorter.roster.entries() + sheet
-      invariant sheet.size <= @blocks.count and wave.has_marked_run(0, old @marks, @marks, sheet)
-
-      first = @level.roster.count - @level.sheets * @blocks.count
-      count = min(max_parts << part_log, @blocks.count - first)
-      spec before = @marks
-      round = pass.mark_parts(edit @marks, first, count, part_log)
-      proof wave.one_more_run(old @marks, before, @marks, sheet, round.entries())
-      spec sheet = sheet + round.entries()
-      @level.roster.append(round)
-    }
-  } else {
-    @level.roster = pass.mark_parts(edit @marks, 0, @blocks.count, levels.part_log(@blocks.count))
-    spec sheet = @level.roster.entries()
-  }
-
-  @level.sheets += 1
-  proof wave.makes_a_sheet(old @marks, @marks, shorter, @level, sheet)
-  @level.roster.size - earlier_size
-}
 
 // Visits the members of a block that have been found.
 pub inline fn Ranked.each_found(self, block: Size, visit: fn(Size)) {

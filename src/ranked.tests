@@ -101,7 +101,7 @@ test "a move's new elements are counted just as they're then marked" (seed: u32)
     sources.roster.pack()
     for move in 0..3 {
       count = ranked.count_new(sources, move)
-      expect ranked.add_sheet(sources, move, move + 1) == count
+      expect ranked.add_packed_sheet(sources, move, move + 1) == count
     }
   }
 }

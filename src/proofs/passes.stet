@@ -63,7 +63,7 @@ proof fn one_more_is_delivered(
 // A pass, as a value that proofs can keep.
 pub spec data Wave { graph: Graph, sources: Level, first_move: Int, end_move: Int }
 
-spec fn Pass.wave(self) -> Wave {
+pub spec fn Pass.wave(self) -> Wave {
   Wave {
     graph: Graph { blocks: @blocks, steps: @steps, format: @format },
     sources: @sources,
@@ -72,7 +72,7 @@ spec fn Pass.wave(self) -> Wave {
   }
 }
 
-spec fn Wave.is_valid(self) -> Bool { 0 <= @first_move and @end_move <= @graph.format.mask }
+pub spec fn Wave.is_valid(self) -> Bool { 0 <= @first_move and @end_move <= @graph.format.mask }
 
 // The move leads from this member of the block to one in the last level.
 spec fn Wave.arrives(self, block: Int, member: Int, move: Int) -> Bool {
@@ -598,7 +598,7 @@ pub spec fn Wave.has_marked_all(
 }
 
 // A run of blocks has been marked, with an entry for each, and no other block has changed.
-pub spec fn Wave.has_marked_run(
+spec fn Wave.has_marked_run(
   self,
   first: Int,
   before: [u64],
@@ -733,7 +733,7 @@ proof fn Wave.one_block_of_a_part(
   )
 }
 
-pub proof fn Wave.one_more_run(
+proof fn Wave.one_more_run(
   self,
   first: [u64],
   before: [u64],
@@ -755,7 +755,7 @@ proof fn Wave.entries_add_up(self, before: [u64], after: [u64], sheet: [List<Mem
   if count > 0 { @entries_add_up(before, after, sheet, count - 1) }
 }
 
-pub proof fn Wave.makes_a_sheet(
+proof fn Wave.makes_a_sheet(
   self,
   before: [u64],
   after: [u64],

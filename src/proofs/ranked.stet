@@ -125,8 +125,7 @@ proof fn Ranked.has_run_out(self, depth: Int) {
   graph.counts_them_all(@marks, @blocks.count)
 }
 
-// The level has whole sheets, and is packed if its sources are. Otherwise it has none yet.
-spec fn Ranked.can_add_sheet(self, sources: Level) -> Bool {
-  @level.roster.count == @level.sheets * @blocks.count
-    and if sources.roster.is_packed() { @level.roster.is_packed() } else { @level.sheets == 0 }
+// It has added the whole level after that depth, which is empty unless the size has grown.
+spec fn Ranked.has_added_level(self, earlier: Ranked, depth: Int) -> Bool {
+  @has_reached(depth + 1) and (@size > earlier.size or @graph().is_empty(@level))
 }
