@@ -5,6 +5,7 @@
 // method checks that. It makes a link for each key point, which lists where that point can be sent
 // while the earlier ones stay put. An element's *rank* has a digit for each link.
 import ./groups { all_permute, are_inverses, composed, is_reachable, permutes, unmoved }
+import ./rows { Layout, Row }
 
 part proofs/chain
 
@@ -136,6 +137,25 @@ pub fn identity(degree: u16) -> Images {
   claim result == unmoved(degree)
 
   List.filled_by(degree, point => u16(point))
+}
+
+pub fn images_of(layout: Layout, row: [u64]) -> Images {
+  claim result == layout.unpacked(row)
+
+  List.filled_by(layout.degree, point => u16(layout.image(row, point)))
+}
+
+pub fn images_of_all(layout: Layout, all: [Row]) -> List<Images> {
+  claim result == layout.all_unpacked(all)
+
+  all.map(row => images_of(layout, row))
+}
+
+pub fn row_of(layout: Layout, images: [u16]) -> Row {
+  proved require permutes(layout.degree, images)
+  claim layout.is_row(result) and layout.unpacked(result) == images
+
+  layout.pack(images.map(point => Int(point)))
 }
 
 pub fn product(first: [u16], second: [u16]) -> Images {

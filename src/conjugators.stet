@@ -7,7 +7,6 @@ import ./estimates
 import ./groups { generate_alike, give_all_conjugates, is_central, is_reachable }
 import ./indexes { Conjugator, Index, Indexes }
 import ./rows { Layout, Row }
-import ./search
 
 // Most groups are generated by two random elements, at least some of the time.
 const fewest = 2
@@ -102,7 +101,7 @@ fn those_needed(group: Indexes, drawn: [Index]) -> List<Row>? {
   layout = group.search.layout
   senders = try estimates.sender_budget(layout.degree, spare_bytes: 0)
   images =
-    drawn.map(index => search.images_of(layout, group.row(index))) + group.search.move_images()
+    drawn.map(index => chain.images_of(layout, group.row(index))) + group.search.move_images()
   prove every at, element in images {
     groups.permutes(group.degree(), element) and group.search.can_reach(element)
   } by {
@@ -126,7 +125,7 @@ fn those_needed(group: Indexes, drawn: [Index]) -> List<Row>? {
     prove images[drawn.size + at] == move
   }
 
-  rows = generators.map(generator => indexes.row_of(layout, generator))
+  rows = generators.map(generator => chain.row_of(layout, generator))
   prove layout.all_unpacked(rows) == generators
   rows
 }

@@ -76,7 +76,7 @@ pub fn Indexes.row(self, index: Index) -> Row {
       proof @has_as_listed(index)
       images = chain.inverse(filed)
       proof groups.only_one_inverse(@degree(), filed, images)
-      row_of(@search.layout, images)
+      chain.row_of(@search.layout, images)
     }
   }
 }
@@ -97,7 +97,7 @@ pub fn Indexes.find(self, row: [u64]) -> Index? {
       Index(try hashed.find(row))
     }
     :ranked(marked) => {
-      undo = chain.inverse(search.images_of(@search.layout, row))
+      undo = chain.inverse(chain.images_of(@search.layout, row))
       proof {
         groups.only_one_inverse(@degree(), undo, element)
         chain.has_what_is_reachable(marked.blocks.chain, marked.moves, undo)
@@ -209,11 +209,4 @@ pub fn Indexes.turns_into(self, index: Index, from: [u64], to: [u64]) -> Bool {
       points[0] == layout.image(from, points[1])
     })
   }
-}
-
-pub fn row_of(layout: Layout, images: [u16]) -> Row {
-  proved require permutes(layout.degree, images)
-  claim layout.is_row(result) and layout.unpacked(result) == images
-
-  layout.pack(images.map(point => Int(point)))
 }

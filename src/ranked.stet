@@ -7,9 +7,9 @@
 // under its inverse's key.
 import ./allowance { lists }
 import ./blocks { Blocks, Member, Place, Steps }
-import ./chain { Chain, Images }
+import ./chain { Images }
 import ./cuts { Cut }
-import ./estimates { Headroom, fixed_bytes, memory_for }
+import ./estimates { Headroom, fixed_bytes }
 import ./graphs { Graph, is_origin }
 import ./groups {
   AnyRecipe, are_inverses, composed, is_reachable, is_recipe, made_by, makes, permutes, unmoved,
@@ -94,16 +94,6 @@ pub fn Ranked.new(take blocks: Blocks, moves: [Images], max_size: Size, memory: 
 
   proof ranked.graph().begins(ranked.marks, ranked.level)
   ranked
-}
-
-// Returns how many key points should pick a block. Blocks are only larger than usual if they'd
-// otherwise have one member each, or if they'd have more steps than members and it saves memory.
-pub fn choose_split(group: Chain, move_count: Size) -> Size {
-  usual = blocks.split_for(group, blocks.usual_members)
-  large = blocks.split_for(group, blocks.max_members)
-  usual_size = group.size_fixing(usual)
-  saves_memory = memory_for(group, large, move_count, 1) < memory_for(group, usual, move_count, 1)
-  if usual_size == 1 or (usual_size < move_count and saves_memory) { large } else { usual }
 }
 
 // Returns what the table leaves of the memory that it was given.

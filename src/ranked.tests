@@ -1,6 +1,6 @@
 import random
 import tasks
-import ./estimates { empty_sheet_bytes, tie_bytes }
+import ./estimates { empty_sheet_bytes, memory_for, tie_bytes }
 import ./families
 import ./fixtures { Width, narrow, pack, settled_chain }
 import ./model
@@ -114,15 +114,6 @@ test "the memory for a whole group is enough, even with one move" {
   expect fill(edit ranked)
 }
 
-test "blocks are larger than usual if that saves more steps than it adds products" {
-  (degree, move_count, size) = each((11, 360, 360), (11, 361, 2520), (9, 1000, 360))
-  moves = List.filled_by(degree - 2, at => narrow(model.rotation(degree, at, at + 3)))
-  budget = chain.Budget { elements: 1 << 25, senders: 100 }
-  group = Chain.of(u16(degree), moves, chain.identity(u16(degree - 2)), budget)
-    else panic("all but two points settle the key of an alternating group")
-  expect group.size_fixing(choose_split(group, move_count)) == size
-}
-
 // The runtime stops work whose lists take more than its limit, spare room and all.
 test "a table and its census stay within their memory" {
   (degree, move_count, max_size, max_block_size) = each(
@@ -145,7 +136,7 @@ test "a table and its census stay within their memory" {
 
   (images, rows) = (moves.map(move => narrow(move)), moves.map(move => pack(move)))
   budget = chain.Budget { elements: 362_880, senders: 50 }
-  group = Chain.of(u16(degree), images, chain.identity(u16(moved - 1)), budget)
+  group = chain.Chain.of(u16(degree), images, chain.identity(u16(moved - 1)), budget)
     else panic("all but one point settle the key")
   split = blocks.split_for(group, max_block_size)
 

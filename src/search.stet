@@ -8,30 +8,18 @@
 // one moves to the far quicker and smaller table of src/ranked.stet when it can. That decides how
 // far it gets, but no answer about the elements that it finds.
 import ./blocks { Blocks }
-import ./chain { Budget, Chain }
-import ./estimates
+import ./chain
 import ./families
 import ./elements { Elements }
 import ./groups { AnyRecipe, are_inverses, composed, is_reachable, is_within, makes }
 import ./limits { Limit }
-import ./marks
 import ./orders { OrderCount }
+import ./plans { Plan }
 import ./ranked { Ranked }
 import ./rows { Degree, Layout, Row }
 import ./turns
 
 part proofs/search
-
-// A mark takes at least a bit.
-const max_marks_per_byte = 8
-
-// A chain is given up if it would take long, compared with the search so far.
-const min_elements_per_sender = 4
-
-// A ranked table visits every block at each level, and follows a recipe to compare two elements. So
-// it only pays if levels are wide and few.
-const max_blocks_per_word = 64
-const max_levels = 4096
 
 pub type Progress = searching | complete | out_of_memory
 
@@ -148,7 +136,9 @@ pub fn Search.run(edit self, first_try_size: Size = 4096) {
   while @progress is :searching {
     if @size >= next_try and @moved_at_size is none {
       next_try = 2 * @size
-      if @plan_to_move() is some(plan) { @restart_ranked(plan) }
+      if @current is :hashed(hashed) and Plan.after(hashed, @width) is some(plan) {
+        @restart_ranked(plan)
+      }
     }
 
     @add_level()
@@ -183,47 +173,6 @@ pub fn Search.spare_bytes(self) -> Int {
   }
 }
 
-// The first `split` key points will pick a block.
-type Plan { chain: Chain, split: Size }
-
-// Returns a plan for a ranked table, if the key is settled, and one would fit and be quicker.
-// Whether it's quicker mustn't depend on the memory, or a search could miss the table that it fits.
-fn Search.plan_to_move(self) -> Plan? {
-  claim if result is some(plan) {
-    estimates.memory_for(plan.chain, plan.split, @moves.size, @limit.capacity) <= @limit.bytes
-  }
-
-  claim if result is some(plan) {
-    plan.chain.degree == @layout.degree and plan.chain.is_for(@layout.all_unpacked(@moves))
-  }
-
-  :hashed(hashed) = @current else return none
-  if @moves.size > marks.max_moves { return none }
-
-  // The chain is made beside the hash table.
-  bytes = @limit.bytes
-  senders = try estimates.sender_budget(@layout.degree, max(bytes - hashed.bytes(), 0))
-  budget = Budget {
-    elements: max_marks_per_byte * bytes,
-    senders: min(senders, @size / min_elements_per_sender),
-  }
-
-  key_points = hashed.key.points.map(point => u16(point))
-  group = try Chain.of(u16(@layout.degree), @move_images(), key_points, budget)
-
-  split = ranked.choose_split(group, @moves.size)
-  block_size = group.size_fixing(split)
-  block_count = group.size_fixing(0) / block_size
-  final_size = min(group.size_fixing(0), @limit.max_size())
-  if block_count > min(max_blocks_per_word * @width * @layout.words, final_size / 2)
-      or final_size > max_levels * @width
-      or estimates.memory_for(group, split, @moves.size, @limit.capacity) > bytes {
-    return none
-  }
-
-  Plan { chain: group, split }
-}
-
 fn Search.restart_ranked(edit self, take plan: Plan) {
   proved require @progress is :searching
   proved require plan.chain.degree == @layout.degree,
@@ -241,13 +190,7 @@ fn Search.restart_ranked(edit self, take plan: Plan) {
 pub fn Search.move_images(self) -> List<chain.Images> {
   claim result == @layout.all_unpacked(@moves)
 
-  @moves.map(move => images_of(@layout, move))
-}
-
-pub fn images_of(layout: Layout, row: [u64]) -> chain.Images {
-  claim result == layout.unpacked(row)
-
-  List.filled_by(layout.degree, point => u16(layout.image(row, point)))
+  chain.images_of_all(@layout, @moves)
 }
 
 fn Search.add_level(edit self) {
@@ -321,7 +264,7 @@ pub fn Search.position(self, row: [u64]) -> Position? {
 
       :number(try hashed.find(row))
     }
-    :ranked(marked) => :first_recipe(try marked.first_recipe(images_of(@layout, row)))
+    :ranked(marked) => :first_recipe(try marked.first_recipe(chain.images_of(@layout, row)))
   }
 }
 
