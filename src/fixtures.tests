@@ -7,7 +7,7 @@ import ./model { Images }
 import ./orders { OrderCount }
 import ./plain { PlainSearch }
 import ./rows { Degree, Layout, Row }
-import ./search { Search }
+import ./search { Search, run_trying_at }
 
 // Degrees that between them take each path through the code, apart from 32-bit fields.
 pub table Width | degree: Degree {
@@ -39,7 +39,7 @@ pub fn finished_search(degree: Degree, moves: [Images], capacity: Capacity) -> S
 // Returns a complete, compacted search. It's in the ranked table if that's asked for and pays.
 pub fn whole_search(degree: Degree, moves: [Images], prefers_ranked: Bool) -> Search {
   var search = new_search(degree, moves, 1_000_000, :real)
-  search.run(if prefers_ranked { 2 } else { 1_000_000 })
+  run_trying_at(edit search, if prefers_ranked { 2 } else { 1_000_000 })
   search.compact()
   search
 }

@@ -1,6 +1,7 @@
 import random
 import ./fixtures { Width, finished_search, pack }
 import ./model
+import ./search { run_trying_at }
 
 fn nat(number: Int) -> Nat { Nat.from_u64(u64(number)) }
 
@@ -86,7 +87,7 @@ fn check_census(moves: [model.Images]) {
   degree = moves[0].size
   elements = model.distances(degree, moves).keys()
   var search = fixtures.new_search(degree, moves, 100_000, :full)
-  search.run(each(1, 100_000))  // The first size lets it move to a ranked table.
+  run_trying_at(edit search, each(1, 100_000))  // The first size lets it move to a ranked table.
   expect search.census() == fixtures.plain_census(elements)
 }
 

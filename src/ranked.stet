@@ -167,8 +167,28 @@ pub fn Ranked.extensions(
   extended
 }
 
+// How far a table got. `depth` is that of its farthest element.
+pub data Reach { depth: Size, is_complete: Bool }
+
+// Adds levels to a new table, until it has the whole group or no room for more.
+pub fn Ranked.fill(edit self) -> Reach {
+  proved require @is_sound(), @has_reached(0)
+  claim @is_sound() and @continues(old self)
+  claim if result.is_complete { @is_complete() } else { @size < @blocks.chain.rank_count() }
+
+  var depth: Size = 0
+  loop {
+    invariant @is_sound() and @continues(old self) and @has_reached(depth)
+
+    earlier_size = @size
+    did_fit = @add_level(proof_only(depth))
+    if @size > earlier_size { depth += 1 }
+    if not did_fit or @size == earlier_size { return Reach { depth, is_complete: did_fit } }
+  }
+}
+
 // Adds the next level, or as much of it as fits. Returns false if that isn't all of it.
-pub fn Ranked.add_level(edit self, depth: ProofOnly<Size>) -> Bool {
+fn Ranked.add_level(edit self, depth: ProofOnly<Size>) -> Bool {
   proved require @is_sound(), @has_reached(depth)
   claim @is_sound() and @continues(old self)
   claim if result {

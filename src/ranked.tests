@@ -8,22 +8,11 @@ import ./passes
 import ./plain { PlainSearch }
 import ./rows { Layout }
 
-// Returns whether the whole group fit.
-fn fill(edit ranked: Ranked) -> Bool {
-  var did_fit = true, last_size = 0
-  while did_fit and ranked.size > last_size {
-    last_size = ranked.size
-    did_fit = ranked.add_level(proof_only(0))
-  }
-
-  did_fit
-}
-
 fn check_against_plain(degree: Size, moves: [model.Images], max_size: Size, block_size: Size) {
   group = settled_chain(degree, moves)
   split = blocks.split_for(group, block_size)
   var ranked = Ranked(Blocks(group, split), moves.map(move => narrow(move)), max_size, 1 << 30)
-  did_fit = fill(edit ranked)
+  did_fit = ranked.fill().is_complete
   check_contents(ranked, did_fit, moves, PlainSearch(degree, moves, max_size))
 }
 
@@ -85,7 +74,7 @@ test "wherever memory runs out, the table has the nearest elements" (seed: u32) 
     + (rng.below(2 * moves.size) + 3) * empty_sheet_bytes(tables.count)
     + rng.below(4 * order)
   var ranked = Ranked(tables, moves.map(move => narrow(move)), 720, memory)
-  did_fit = fill(edit ranked)
+  did_fit = ranked.fill().is_complete
   check_contents(ranked, did_fit, moves, PlainSearch(6, moves, ranked.size))
   expect did_fit or memory < memory_for(group, tables.split, moves.size, order)
 }
@@ -111,7 +100,7 @@ test "the memory for a whole group is enough, even with one move" {
   group = settled_chain(6, moves)
   tables = Blocks(group, 0)
   var ranked = Ranked(tables, moves.map(move => narrow(move)), 6, memory_for(group, 0, 1, 6))
-  expect fill(edit ranked)
+  expect ranked.fill().is_complete
 }
 
 // The runtime stops work whose lists take more than its limit, spare room and all.
@@ -153,7 +142,7 @@ test "a table and its census stay within their memory" {
   memory = each(least, least + (most - least) / 4, most)
   counted = tasks.isolated(limits: tasks.Limits { memory: memory + scratch }, () => {
     var ranked = Ranked(Blocks(group, split), images, max_size, memory)
-    _ = fill(edit ranked)
+    _ = ranked.fill()
     families.census(ranked, Layout(degree), rows).sum(entry => entry.count)
   })
 

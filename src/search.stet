@@ -21,6 +21,9 @@ import ./turns
 
 part proofs/search
 
+// A smaller group is quickest in the hash table.
+const first_try_size = 4096
+
 pub type Progress = searching | complete | out_of_memory
 
 pub type Table = hashed(Elements) | ranked(Ranked)
@@ -29,15 +32,17 @@ pub type Search {
   pub readonly layout: Layout,
   pub readonly progress: Progress = :searching,
   pub readonly size: Size = 1,
-
-  // The deepest level has `width` elements, and the one before it had `last_width`.
   pub readonly depth: Size = 0,
+
+  // The hash table's deepest level has `width` elements, and the one before it had `last_width`.
   width: Size = 1,
   last_width: Size = 1,
   pub readonly moves: List<Row>,
   pub readonly limit: Limit,
   pub readonly current: Table,
-  moved_at_size: Size? = none,
+
+  // It will next try to change tables at this size, unless it already has.
+  next_try: Size? = first_try_size,
 }
   claim @layout.are_rows(@moves)
   claim every method {
@@ -57,6 +62,7 @@ pub type Search {
       and if @progress is :complete { hashed.found.turns.is_over(hashed.turn()) }
   }
 
+  // A search only keeps a ranked table once that has gone as far as it can.
   claim if @current is :ranked(marked) {
     marked.is_sound()
       and marked.blocks.chain.degree == @layout.degree
@@ -64,7 +70,7 @@ pub type Search {
       and marked.size == @size
       and marked.max_size == @limit.max_size()
       and match @progress {
-        :searching => marked.has_reached(@depth)
+        :searching => false
         :complete => marked.is_complete()
         :out_of_memory => @size >= @limit.capacity and @size < marked.blocks.chain.rank_count()
       }
@@ -127,25 +133,23 @@ pub fn Search.new(layout: Layout, moves: [Row], limit: Limit) -> Search {
   Search { layout, moves, limit, current: :hashed(Elements(layout, moves, limit)) }
 }
 
-// Searches until there's nothing new or no room for it. It first tries to change tables at the
-// given size, and again whenever it has doubled.
-pub fn Search.run(edit self, first_try_size: Size = 4096) {
+// Searches until there's nothing new or no room for it. It tries to change tables whenever its size
+// has doubled.
+pub fn Search.run(edit self) {
   claim @progress is not :searching
 
-  var next_try = first_try_size
   while @progress is :searching {
-    if @size >= next_try and @moved_at_size is none {
-      next_try = 2 * @size
-      if @current is :hashed(hashed) and Plan.after(hashed, @width) is some(plan) {
-        @restart_ranked(plan)
-      }
+    if @next_try is some(size) and @size >= size and @current is :hashed(hashed) {
+      plan = Plan.after(hashed, @width)
+      @next_try = if plan is none { 2 * @size } else { none }
+      if take plan is some(chosen) { @finish_ranked_or_fall_back(chosen) }
+    } else {
+      @add_level()
     }
-
-    @add_level()
   }
 }
 
-// Does the same, and visits each element in order, with its depth.
+// Searches in the hash table alone, and visits each element in order, with its depth.
 pub fn Search.run_and_visit<E>(edit self, visit: fn(Size, [u64]) fails E) {
   claim if succeeds { @progress is not :searching }
 
@@ -173,18 +177,32 @@ pub fn Search.spare_bytes(self) -> Int {
   }
 }
 
-fn Search.restart_ranked(edit self, take plan: Plan) {
+// Starts again in a ranked table, and takes that as far as it goes. If its marks leave little
+// memory for wide levels, it may count fewer elements than the hash table would. The search then
+// falls back to a new hash table.
+fn Search.finish_ranked_or_fall_back(edit self, take plan: Plan) {
   proved require @progress is :searching
   proved require plan.chain.degree == @layout.degree,
     plan.chain.is_for(@layout.all_unpacked(@moves))
 
-  (moves, max_size, memory) = (@move_images(), @limit.max_size(), @limit.bytes)
-
   // Both tables might not fit in memory together.
   @current = :hashed(Elements(@layout, [], Limit(@layout, 1)))
-  @current = :ranked(Ranked(Blocks(plan.chain, plan.split), moves, max_size, memory))
-  @moved_at_size = @size
-  (@size, @depth, @width, @last_width) = (1, 0, 1, 1)
+  var marked = Ranked(
+    Blocks(plan.chain, plan.split),
+    chain.images_of_all(@layout, @moves),
+    @limit.max_size(),
+    @limit.bytes,
+  )
+
+  reach = marked.fill()
+  if reach.is_complete or marked.size >= max(@limit.capacity, @size) {
+    @progress = if reach.is_complete { :complete } else { :out_of_memory }
+    (@size, @depth) = (marked.size, reach.depth)
+    @current = :ranked(marked)
+  } else {
+    @current = :hashed(Elements(@layout, @moves, @limit))
+    (@size, @depth, @width, @last_width) = (1, 0, 1, 1)
+  }
 }
 
 pub fn Search.move_images(self) -> List<chain.Images> {
@@ -196,20 +214,11 @@ pub fn Search.move_images(self) -> List<chain.Images> {
 fn Search.add_level(edit self) {
   proved require @progress is :searching
 
+  :hashed(hashed) = edit @current else never
+
   // The next level will probably grow as this one did.
-  expected = @width * (16 * @width / @last_width) / 16
-  (did_fit, size) = match edit @current {
-    :hashed(hashed) => (hashed.add_level(expected), hashed.found.size)
-    :ranked(marked) => (marked.add_level(proof_only(@depth)), marked.size)
-  }
-
-  // If the marks leave little memory for wide levels, the hash table would have counted more.
-  if not did_fit and @current is :ranked(_) and size < max(@limit.capacity, @moved_at_size else 0) {
-    @current = :hashed(Elements(@layout, @moves, @limit))
-    (@size, @depth, @width, @last_width) = (1, 0, 1, 1)
-    return
-  }
-
+  did_fit = hashed.add_level(@width * (16 * @width / @last_width) / 16)
+  size = hashed.found.size
   if not did_fit { @progress = :out_of_memory } else if size == @size { @progress = :complete }
 
   if size > @size {

@@ -5,6 +5,12 @@ import ./model { Images }
 import ./plain { PlainSearch }
 import ./recipes
 
+// Runs a search that first tries to change tables at the given size, and not at the usual one.
+pub fn run_trying_at(edit search: Search, size: Size) {
+  search.next_try = size
+  search.run()
+}
+
 fn check_against_model(degree: Size, moves: [Images], capacity: Capacity) {
   layout = Layout(degree)
   var unseen = model.distances(degree, moves)
@@ -62,11 +68,11 @@ fn check_against_plain(
   moves: [Images],
   capacity: Capacity,
   pricing: Pricing,
-  first_try_size: Size,
+  first_try: Size,
   edit rng: random.Rng,
 ) -> Search {
   var search = new_search(degree, moves, capacity, pricing)
-  search.run(first_try_size)
+  run_trying_at(edit search, first_try)
   expected =
     PlainSearch(degree, moves, if pricing is :full { capacity } else { max(search.size, capacity) })
   expect search.size == expected.elements.size and search.depth == expected.depths.last()
@@ -136,7 +142,7 @@ test "a ranked table that stops short of the capacity gives way to the hash tabl
     List.filled_by(9, _ => model.shuffled(9, edit rng)).flat_map(move => List.filled(10, move))
   (capacity, gives_way) = each((64_000, true), (75_000, false))
   search = check_against_plain(9, moves, capacity, :real, 500, edit rng)
-  expect search.moved_at_size is not none and search.progress is :out_of_memory
+  expect search.next_try is none and search.progress is :out_of_memory
   expect (search.current is :hashed(_)) == gives_way
 }
 
@@ -145,8 +151,8 @@ fn check_larger_group(seed: u32, pricing: Pricing) -> Bool {
   degree = [10, 16, 19, 70][rng.below(4)]
   moves = model.larger_generators(degree, edit rng)
   capacity = if rng.below(2) == 0 { 40_320 } else { rng.below(15_000) + 1 }
-  first_try_size = [1, 300, 4096, 50_000][rng.below(4)]
-  search = check_against_plain(degree, moves, capacity, pricing, first_try_size, edit rng)
+  first_try = [1, 300, 4096, 50_000][rng.below(4)]
+  search = check_against_plain(degree, moves, capacity, pricing, first_try, edit rng)
   search.current is :ranked(_)
 }
 
@@ -181,4 +187,10 @@ test "any count of moves up to 1,000 gets the plain answers from a ranked table"
   moves = [model.rotation(5, 0, 2), model.rotation(5, 0, 5)]
     + List.filled_by(rng.below(999), _ => model.shuffled(5, edit rng))
   expect check_against_plain(5, moves, 50_000, :real, 1, edit rng).current is :ranked(_)
+}
+
+test "a search that moves no point stays in the hash table, however early it tries to change" {
+  var search = new_search(0, [[]], 10, each(Pricing.all))
+  run_trying_at(edit search, 1)
+  expect search.size == 1 and search.progress is :complete and search.current is :hashed(_)
 }
