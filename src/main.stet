@@ -100,15 +100,17 @@ fn explore(options: Options) {
 
     if not targets.is_empty() { print("\nShortest recipes:\n") }
     for target in targets {
-      answer = target.answer(given, search)
-      print("  {target.text(given)}: {report.answer_text(given, answer)}\n")
+      finding = target.look_up(given, search)
+      print(
+        "  {report.target_text(given, target, finding.row)}: {report.verdict_text(given, finding.verdict)}\n"
+      )
     }
 
     if found is some(known) and not targets.is_empty() {
       print("\nClasses of the targets:\n")
       for at, target in targets {
         conjugation = report.conjugation_text(given, Indexes(search), known.targets[at])
-        print("  {target.text(given)}: {conjugation}\n")
+        print("  {report.target_text(given, target, target.row(given))}: {conjugation}\n")
       }
     }
   })

@@ -6,16 +6,14 @@ import ./search { Position, Search }
 // Indexes into the list of moves, in the order that they're made.
 pub type Recipe = List<Size>
 
-// The last two mean that the memory limit came first. A target that's too far is sure to be
-// reachable, though its shortest recipe wasn't found.
-pub type Answer = reached(Recipe) | unreachable | undecided | too_far
+// A target is undecided if the memory limit came first.
+pub type Answer = reached(Recipe) | unreachable | undecided
 
 // The target is none if it moves a point outside the layout.
 pub fn answer(search: Search, target: Row?) -> Answer {
   spec layout = search.layout
   proved require search.progress is not :searching
   proved require if target is some(row) { layout.is_row(row) }
-  claim result is not :too_far
   claim if result is :unreachable { search.progress is :complete }
   claim if result is :undecided { search.progress is :out_of_memory }
   claim if result is :undecided and target is some(row) { search.lacks(layout.unpacked(row)) }

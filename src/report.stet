@@ -4,7 +4,9 @@ import ./indexes { Index, Indexes }
 import ./moves { Moves }
 import ./orders
 import ./recipes { Answer, Cookbook, Run }
+import ./rows { Row }
 import ./search { Search }
+import ./targets { Target, Verdict }
 
 pub fn moves_text(moves: Moves) -> Text {
   var text = "Moves, applied from left to right:\n"
@@ -133,14 +135,33 @@ pub fn conjugation_text(moves: Moves, group: Indexes, conjugation: Conjugation?)
   "{start} {moves.numbering.cycles_text(group.row(class.nearest))} conjugated by {recipe}"
 }
 
-pub fn answer_text(moves: Moves, answer: Answer) -> Text {
+// Returns how a line about the target begins. The row is the target's own.
+pub fn target_text(moves: Moves, target: Target, row: Row?) -> Text {
+  match target {
+    :permutation(permutation) => permutation.cycles_text()
+    :recipe(words) => {
+      cycles = moves.numbering.cycles_text(row else panic("a recipe makes a row"))
+      "{words.map(word => word.text).join(" ")} = {cycles}"
+    }
+  }
+}
+
+pub fn verdict_text(moves: Moves, verdict: Verdict) -> Text {
+  claim (result == "unreachable") == (verdict is :answered(:unreachable))
+
+  match verdict {
+    :answered(answer) => answer_text(moves, answer)
+    :too_far => "reachable, but the memory limit was reached before a shortest recipe was found"
+  }
+}
+
+fn answer_text(moves: Moves, answer: Answer) -> Text {
   claim (result == "unreachable") == (answer is :unreachable)
 
   match answer {
     :reached(recipe) => recipe_text(moves, recipes.runs_of(recipe))
     :unreachable => "unreachable"
     :undecided => "unknown, since the memory limit was reached before it was found"
-    :too_far => "reachable, but the memory limit was reached before a shortest recipe was found"
   }
 }
 

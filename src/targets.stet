@@ -88,37 +88,36 @@ fn multiply_out(moves: Moves, words: [Word]) -> Row {
   row
 }
 
+// A target that's too far is sure to be reachable, but the memory limit came before its shortest
+// recipe was found.
+pub type Verdict = answered(Answer) | too_far
+
+// The row is as `Target.row` gives it.
+pub data Finding { row: Row?, verdict: Verdict }
+
 // A target's own words show that it's reachable. But they may not be a shortest recipe, so they're
 // never given as the answer.
-pub fn Target.answer(self, moves: Moves, search: Search) -> Answer {
+pub fn Target.look_up(self, moves: Moves, search: Search) -> Finding {
   proved require search.progress is not :searching
   proved require search.layout == moves.numbering.layout and search.moves == moves.rows
+  claim result.row == @row(moves)
   claim if self is :permutation(permutation) {
-    result == recipes.answer(search, moves.numbering.pack(permutation))
+    result.verdict == :answered(recipes.answer(search, moves.numbering.pack(permutation)))
   }
 
   claim if self is :recipe(words) {
-    match result {
-      :reached(recipe) =>
+    match result.verdict {
+      :answered(:reached(recipe)) =>
         is_shortest(search.layout.degree, search.generators(), recipe, made_by_words(moves, words))
       :too_far => search.progress is :out_of_memory
         and search.can_reach(made_by_words(moves, words))
         and search.lacks(made_by_words(moves, words))
-      :unreachable | :undecided => false
+      :answered(:unreachable | :undecided) => false
     }
   }
 
-  found = recipes.answer(search, @row(moves))
-  if self is :recipe(_) and found is :undecided { :too_far } else { found }
-}
-
-// Returns how the report begins a line about the target.
-pub fn Target.text(self, moves: Moves) -> Text {
-  match self {
-    :permutation(permutation) => permutation.cycles_text()
-    :recipe(words) => {
-      cycles = moves.numbering.cycles_text(multiply_out(moves, words))
-      "{words.map(word => word.text).join(" ")} = {cycles}"
-    }
-  }
+  row = @row(moves)
+  answer = recipes.answer(search, row)
+  is_too_far = self is :recipe(_) and answer is :undecided
+  Finding { row, verdict: if is_too_far { :too_far } else { :answered(answer) } }
 }

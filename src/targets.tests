@@ -1,5 +1,6 @@
 import ./moves { BadArgument }
 import ./notation
+import ./report
 
 // With inverses, r^-1 is among the moves' names.
 fn square() -> Moves {
@@ -9,7 +10,8 @@ fn square() -> Moves {
 }
 
 fn shown(moves: Moves, text: Str) -> Text {
-  Target.parse(moves, text).text(moves) catch error { error.message }
+  target = Target.parse(moves, text) catch error { return error.message }
+  report.target_text(moves, target, target.row(moves))
 }
 
 test "a recipe's words are done from left to right, and shown as they were typed" {
