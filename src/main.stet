@@ -3,7 +3,7 @@ import cli
 import io
 import settings
 import system
-import ./classes { Classes }
+import ./classes
 import ./indexes { Indexes }
 import ./limits { Limit, Pricing }
 import ./moves { BadArgument, Moves }
@@ -56,18 +56,6 @@ fn start_search(moves: Moves, memory: Str, pricing: Pricing) -> Search {
   Search(moves.numbering.layout, moves.rows, limit)
 }
 
-// Returns none if the memory limit is reached, or already has been.
-fn find_classes(moves: Moves, edit search: Search, targets: [Target], max_rows: Size) -> Classes? {
-  proved require search.layout == moves.numbering.layout
-  claim search.progress == old search.progress and search.layout == old search.layout
-  claim if result is not none { search.progress is :complete }
-
-  if search.progress is not :complete { return none }
-  search.compact()
-  group = Indexes(search)
-  classes.find(group, targets.map(target => group.find(try target.row(moves))), max_rows)
-}
-
 fn explore(options: Options) {
   var given = Moves.parse(options.permutations)
   if options.inverses { given.add_inverses() }
@@ -78,42 +66,48 @@ fn explore(options: Options) {
   io.with_stdout(print => {
     print(report.moves_text(given))
     if options.list {
-      print("\n{report.list_heading}")
+      print(report.list_heading)
       search.run_and_visit((depth, row) => print(report.list_line(given, depth, row)))
     } else {
       search.run()
     }
 
-    print("\n{report.summary(given, search)}\n{report.order_table(search)}")
-
-    var found: Classes? = none
+    print(report.search_text(given, search))
     if options.classes {
       max_rows = if options.list { search.size } else { report.max_class_rows }
-      found = find_classes(given, edit search, targets, max_rows)
-      if found is some(known) {
-        print("\n{report.class_summary(known)}")
-        report.print_class_table(given, Indexes(search), known, max_rows, line => print(line))
-      } else {
-        print("\n{report.unknown_classes}")
-      }
-    }
-
-    if not targets.is_empty() { print("\nShortest recipes:\n") }
-    for target in targets {
-      finding = target.look_up(given, search)
-      print(
-        "  {report.target_text(given, target, finding.row)}: {report.verdict_text(given, finding.verdict)}\n"
-      )
-    }
-
-    if found is some(known) and not targets.is_empty() {
-      print("\nClasses of the targets:\n")
-      for at, target in targets {
-        conjugation = report.conjugation_text(given, Indexes(search), known.targets[at])
-        print("  {report.target_text(given, target, target.row(given))}: {conjugation}\n")
-      }
+      print_classes_and_recipes(given, edit search, targets, max_rows, text => print(text))
+    } else {
+      report.print_recipes(given, search, targets, text => print(text))
     }
   })
+}
+
+// The classes are unknown if the memory limit is reached, or already has been.
+fn print_classes_and_recipes<E>(
+  moves: Moves,
+  edit search: Search,
+  targets: [Target],
+  max_rows: Size,
+  print: fn(Str) fails E,
+) {
+  proved require search.progress is not :searching
+  proved require search.layout == moves.numbering.layout and search.moves == moves.rows
+  claim search.progress == old search.progress and search.layout == old search.layout
+
+  if search.progress is :complete {
+    search.compact()
+    group = Indexes(search)
+    wanted = targets.map(target => group.find(try target.row(moves)))
+    if classes.find(group, wanted, max_rows) is some(found) {
+      report.print_classes(moves, group, found, max_rows, print)
+      report.print_recipes(moves, search, targets, print)
+      report.print_target_classes(moves, group, targets, wanted, found.targets, print)
+      return
+    }
+  }
+
+  print(report.unknown_classes)
+  report.print_recipes(moves, search, targets, print)
 }
 
 fn main() -> u8 {

@@ -1,4 +1,4 @@
-// The words that the command prints.
+// The words that the command prints. Each section but the first begins with an empty line.
 import ./classes { Classes, Conjugation }
 import ./indexes { Index, Indexes }
 import ./moves { Moves }
@@ -17,14 +17,20 @@ pub fn moves_text(moves: Moves) -> Text {
   text
 }
 
-pub const list_heading = "moves  order  element\n"
+pub const list_heading = "\nmoves  order  element\n"
 
 pub fn list_line(moves: Moves, depth: Size, row: [u64]) -> Text {
   order = orders.order_of(moves.numbering.layout, row).decimal()
   "{"{depth}".pad_start(5)}  {order.pad_start(5)}  {moves.numbering.cycles_text(row)}\n"
 }
 
-pub fn summary(moves: Moves, search: Search) -> Text {
+pub fn search_text(moves: Moves, search: Search) -> Text {
+  proved require search.progress is not :searching
+
+  "\n{summary(moves, search)}\n{order_table(search)}"
+}
+
+fn summary(moves: Moves, search: Search) -> Text {
   proved require search.progress is not :searching
   claim result.starts_with(size_line(search))
 
@@ -49,7 +55,7 @@ fn size_line(search: Search) -> Text {
   "Size (lower bound): at least {count}, since the memory limit was reached\n"
 }
 
-pub fn order_table(search: Search) -> Text {
+fn order_table(search: Search) -> Text {
   var lines: List<(Text, Text)> = [("order", "elements")]
   for entry in search.census() {
     lines.push((entry.order.decimal(), entry.count.with_commas()))
@@ -72,9 +78,20 @@ pub fn order_table(search: Search) -> Text {
 
 pub const max_class_rows = 200
 
-pub const unknown_classes = "Conjugacy classes: unknown, since the memory limit was reached\n"
+pub const unknown_classes = "\nConjugacy classes: unknown, since the memory limit was reached\n"
 
-pub fn class_summary(found: Classes) -> Text {
+pub fn print_classes<E>(
+  moves: Moves,
+  group: Indexes,
+  found: Classes,
+  max_rows: Size,
+  print: fn(Str) fails E,
+) {
+  print("\n{class_summary(found)}")
+  print_class_table(moves, group, found, max_rows, print)
+}
+
+fn class_summary(found: Classes) -> Text {
   var counts = Map<Size, Int>()
   for kind in found.kinds { counts.get_or_insert(kind.size, 0) += kind.count }
   terms = counts.keys().sorted().map(size => {
@@ -91,7 +108,7 @@ pub fn class_summary(found: Classes) -> Text {
 }
 
 // Prints a line at a time, since a listing may have millions of classes.
-pub fn print_class_table<E>(
+fn print_class_table<E>(
   moves: Moves,
   group: Indexes,
   found: Classes,
@@ -126,7 +143,35 @@ pub fn print_class_table<E>(
   }
 }
 
-pub fn conjugation_text(moves: Moves, group: Indexes, conjugation: Conjugation?) -> Text {
+// Looks each target up as its line is printed, since there may be many, and rows may be wide.
+pub fn print_recipes<E>(moves: Moves, search: Search, targets: [Target], print: fn(Str) fails E) {
+  proved require search.progress is not :searching
+  proved require search.layout == moves.numbering.layout and search.moves == moves.rows
+
+  if not targets.is_empty() { print("\nShortest recipes:\n") }
+  for target in targets {
+    finding = target.look_up(moves, search)
+    print("  {target_text(moves, target, finding.row)}: {verdict_text(moves, finding.verdict)}\n")
+  }
+}
+
+// Each target has an index and a conjugation, unless it's unreachable.
+pub fn print_target_classes<E>(
+  moves: Moves,
+  group: Indexes,
+  targets: [Target],
+  wanted: [Index?],
+  conjugations: [Conjugation?],
+  print: fn(Str) fails E,
+) {
+  if not targets.is_empty() { print("\nClasses of the targets:\n") }
+  for at, target in targets {
+    start = target_text(moves, target, wanted[at].map(index => group.row(index)))
+    print("  {start}: {conjugation_text(moves, group, conjugations[at])}\n")
+  }
+}
+
+fn conjugation_text(moves: Moves, group: Indexes, conjugation: Conjugation?) -> Text {
   some(Conjugation { class, by }) = conjugation else return "unreachable"
   start = "in a class of {class.size.with_commas()}, as"
   row = group.row(by)
@@ -146,7 +191,7 @@ pub fn target_text(moves: Moves, target: Target, row: Row?) -> Text {
   }
 }
 
-pub fn verdict_text(moves: Moves, verdict: Verdict) -> Text {
+fn verdict_text(moves: Moves, verdict: Verdict) -> Text {
   claim (result == "unreachable") == (verdict is :answered(:unreachable))
 
   match verdict {

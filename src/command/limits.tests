@@ -276,7 +276,7 @@ test "a search that reaches the limit has unknown classes" with scenarios {
 test "a group that just fits has no room for its classes" with scenarios {
   expect_output("-c -m 384 '(1 2)' '(1 2 3 4)' -t '(1 2)'", output => {
     output.contains("Size: 24\n")
-      and output.ends_with("\n\n{report.unknown_classes}\nShortest recipes:\n  (1 2): a (1 move)\n")
+      and output.ends_with("\n{report.unknown_classes}\nShortest recipes:\n  (1 2): a (1 move)\n")
   })
 }
 
