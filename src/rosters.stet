@@ -25,12 +25,7 @@ pub type Roster { pub readonly count: Size, pub readonly size: Size, form: Form 
 
   claim @count == @entries().size and @size == size_of(@entries())
 
-pub spec fn Roster.entries(self) -> [List<Member>] {
-  match @form {
-    :loose(parts, _) => entries_of(parts)
-    :packed(whole) => whole.entries()
-  }
-}
+pub spec fn Roster.entries(self) -> [List<Member>] { entries_of(@form.all_parts()) }
 
 pub fn Roster.is_packed(self) -> Bool { @form is :packed(_) }
 

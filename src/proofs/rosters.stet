@@ -28,6 +28,13 @@ spec fn Part.entries(self) -> [List<Member>] {
   range_list(0, @starts.size - 1).map(entry => members_between(@starts, @members, entry))
 }
 
+spec fn Form.all_parts(self) -> [Part] {
+  match self {
+    :loose(parts, _) => parts
+    :packed(whole) => [whole]
+  }
+}
+
 spec fn entries_of(parts: [Part]) -> [List<Member>] {
   last = parts.last() else return []
   entries_of(parts[..parts.size - 1]) + last.entries()
