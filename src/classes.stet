@@ -31,8 +31,8 @@ pub data Kind { order: Size, size: Size, count: Size = 0, nearest: List<Index> =
 
 pub data Class { nearest: Index, size: Size }
 
-// `by` is the first element that conjugates the class's nearest member into some target.
-pub data Conjugation { class: Class, by: Index }
+// `by` is the first element that conjugates the class's nearest member into the target.
+pub data Conjugation { target: Index, class: Class, by: Index }
 
 // The kinds go by order, and then by size. A target that's unreachable has no conjugation.
 pub data Classes { kinds: List<Kind>, targets: List<Conjugation?> = [] }
@@ -62,7 +62,8 @@ spec fn is_for(group: Indexes, conjugation: Conjugation?, target: Index?) -> Boo
 
   index = target else return conjugation is none
   known = conjugation else return false
-  is_nearest(group, known.class.nearest)
+  known.target == index
+    and is_nearest(group, known.class.nearest)
     and is_nearest_conjugator(group, known.by, known.class.nearest, group.element(index))
 }
 
@@ -135,7 +136,7 @@ fn work_out(
     if target is some(index) {
       class = target_classes[at] else panic("every element is in a class")
       by = first_conjugator(group, class.nearest, group.row(index), edit tour, edit allowance)
-      conjugations.push(Conjugation { class, by })
+      conjugations.push(Conjugation { target: index, class, by })
     } else {
       conjugations.push(none)
     }

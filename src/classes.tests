@@ -17,7 +17,7 @@ fn check_classes(degree: Size, moves: [Images], prefers_ranked: Bool, max_rows: 
   for at, target in targets {
     conjugation = classes.targets[at]
     expect (conjugation is none) == (plain.find(target) is none)
-    some(Conjugation { class, by }) = conjugation else continue
+    some(Conjugation { class, by, .. }) = conjugation else continue
     own = expected.first_where(other => other.members.has(target)) else panic("it has a class")
     expect class.size == own.members.size
     expect unpack(search.layout, group.row(class.nearest)) == own.nearest

@@ -7,7 +7,7 @@ import ./classes
 import ./indexes { Indexes }
 import ./limits { Limit, Pricing }
 import ./moves { BadArgument, Moves }
-import ./report
+import ./report { FoundClasses }
 import ./search { Search }
 import ./targets { Target }
 
@@ -56,6 +56,20 @@ fn start_search(moves: Moves, memory: Str, pricing: Pricing) -> Search {
   Search(moves.numbering.layout, moves.rows, limit)
 }
 
+// Returns none if the work doesn't fit in what the table leaves of the limit.
+fn find_classes(
+  moves: Moves,
+  group: Indexes,
+  targets: [Target],
+  is_listing: Bool,
+) -> FoundClasses? {
+  proved require group.search.layout == moves.numbering.layout
+
+  max_rows = if is_listing { group.search.size } else { report.max_class_rows }
+  wanted = targets.map(target => group.find(try target.row(moves)))
+  FoundClasses { group, classes: try classes.find(group, wanted, max_rows), max_rows }
+}
+
 fn explore(options: Options) {
   var given = Moves.parse(options.permutations)
   if options.inverses { given.add_inverses() }
@@ -73,41 +87,23 @@ fn explore(options: Options) {
     }
 
     print(report.search_text(given, search))
-    if options.classes {
-      max_rows = if options.list { search.size } else { report.max_class_rows }
-      print_classes_and_recipes(given, edit search, targets, max_rows, text => print(text))
-    } else {
-      report.print_recipes(given, search, targets, text => print(text))
+
+    var found: FoundClasses? = none
+    if options.classes and search.progress is :complete {
+      search.compact()
+      found = find_classes(given, Indexes(search), targets, options.list)
+    }
+
+    if options.classes { report.print_classes(given, found, text => print(text)) }
+    if not targets.is_empty() { print(report.recipes_heading) }
+    for target in targets {
+      print(report.recipe_line(given, target, target.look_up(given, search)))
+    }
+
+    if found is some(known) {
+      report.print_target_classes(given, known, targets, text => print(text))
     }
   })
-}
-
-// The classes are unknown if the memory limit is reached, or already has been.
-fn print_classes_and_recipes<E>(
-  moves: Moves,
-  edit search: Search,
-  targets: [Target],
-  max_rows: Size,
-  print: fn(Str) fails E,
-) {
-  proved require search.progress is not :searching
-  proved require search.layout == moves.numbering.layout and search.moves == moves.rows
-  claim search.progress == old search.progress and search.layout == old search.layout
-
-  if search.progress is :complete {
-    search.compact()
-    group = Indexes(search)
-    wanted = targets.map(target => group.find(try target.row(moves)))
-    if classes.find(group, wanted, max_rows) is some(found) {
-      report.print_classes(moves, group, found, max_rows, print)
-      report.print_recipes(moves, search, targets, print)
-      report.print_target_classes(moves, group, targets, wanted, found.targets, print)
-      return
-    }
-  }
-
-  print(report.unknown_classes)
-  report.print_recipes(moves, search, targets, print)
 }
 
 fn main() -> u8 {

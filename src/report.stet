@@ -6,7 +6,7 @@ import ./orders
 import ./recipes { Answer, Cookbook, Run }
 import ./rows { Row }
 import ./search { Search }
-import ./targets { Target, Verdict }
+import ./targets { Finding, Target, Verdict }
 
 pub fn moves_text(moves: Moves) -> Text {
   var text = "Moves, applied from left to right:\n"
@@ -80,15 +80,16 @@ pub const max_class_rows = 200
 
 pub const unknown_classes = "\nConjugacy classes: unknown, since the memory limit was reached\n"
 
-pub fn print_classes<E>(
-  moves: Moves,
-  group: Indexes,
-  found: Classes,
-  max_rows: Size,
-  print: fn(Str) fails E,
-) {
-  print("\n{class_summary(found)}")
-  print_class_table(moves, group, found, max_rows, print)
+// The classes of a group, of which at most `max_rows` are shown.
+pub data FoundClasses { group: Indexes, classes: Classes, max_rows: Size }
+
+pub fn print_classes<E>(moves: Moves, found: FoundClasses?, print: fn(Str) fails E) {
+  if found is some(known) {
+    print("\n{class_summary(known.classes)}")
+    print_class_table(moves, known.group, known.classes, known.max_rows, print)
+  } else {
+    print(unknown_classes)
+  }
 }
 
 fn class_summary(found: Classes) -> Text {
@@ -143,36 +144,27 @@ fn print_class_table<E>(
   }
 }
 
-// Looks each target up as its line is printed, since there may be many, and rows may be wide.
-pub fn print_recipes<E>(moves: Moves, search: Search, targets: [Target], print: fn(Str) fails E) {
-  proved require search.progress is not :searching
-  proved require search.layout == moves.numbering.layout and search.moves == moves.rows
+pub const recipes_heading = "\nShortest recipes:\n"
 
-  if not targets.is_empty() { print("\nShortest recipes:\n") }
-  for target in targets {
-    finding = target.look_up(moves, search)
-    print("  {target_text(moves, target, finding.row)}: {verdict_text(moves, finding.verdict)}\n")
-  }
+pub fn recipe_line(moves: Moves, target: Target, finding: Finding) -> Text {
+  "  {target_text(moves, target, finding.row)}: {verdict_text(moves, finding.verdict)}\n"
 }
 
-// Each target has an index and a conjugation, unless it's unreachable.
 pub fn print_target_classes<E>(
   moves: Moves,
-  group: Indexes,
+  found: FoundClasses,
   targets: [Target],
-  wanted: [Index?],
-  conjugations: [Conjugation?],
   print: fn(Str) fails E,
 ) {
   if not targets.is_empty() { print("\nClasses of the targets:\n") }
-  for at, target in targets {
-    start = target_text(moves, target, wanted[at].map(index => group.row(index)))
-    print("  {start}: {conjugation_text(moves, group, conjugations[at])}\n")
+  for at, conjugation in found.classes.targets {
+    start = target_text(moves, targets[at], conjugation.map(known => found.group.row(known.target)))
+    print("  {start}: {conjugation_text(moves, found.group, conjugation)}\n")
   }
 }
 
 fn conjugation_text(moves: Moves, group: Indexes, conjugation: Conjugation?) -> Text {
-  some(Conjugation { class, by }) = conjugation else return "unreachable"
+  some(Conjugation { class, by, .. }) = conjugation else return "unreachable"
   start = "in a class of {class.size.with_commas()}, as"
   row = group.row(by)
   if row == group.search.layout.identity() { return "{start} its nearest member" }
