@@ -1,4 +1,4 @@
-// Helpers for the tests in command/, which run the real main on a simulated machine.
+// Helpers for command_*.tests, which run the real main on a simulated machine.
 import server/scenarios { CommandResult, run_command }
 
 pub const too_far = "reachable, but the memory limit was reached before a shortest recipe was found"

@@ -1,6 +1,6 @@
 // The shortest recipes for targets that are written out.
 import server/scenarios
-import ../main { expect_output }
+import ./main { expect_output }
 
 test "recipes read from left to right" with scenarios {
   expected = """

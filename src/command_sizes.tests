@@ -1,6 +1,6 @@
 // The size, the farthest element, the key and the orders of groups that fit.
 import server/scenarios { run_command }
-import ../main { as_cycles, expect_output }
+import ./main { as_cycles, expect_output }
 
 test "the symmetries of a square" with scenarios {
   expected = """

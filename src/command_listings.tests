@@ -1,9 +1,9 @@
 // What --list prints.
 import random
 import server/scenarios { run_command }
-import ../main { as_cycles, expect_output, with_command }
-import ../model
-import ../plain { PlainSearch }
+import ./main { as_cycles, expect_output, with_command }
+import ./model
+import ./plain { PlainSearch }
 
 test "--list writes out each element, nearest first" with scenarios {
   expected = """

@@ -1,7 +1,7 @@
 // What the report says when the memory limit is reached, or nearly is.
 import server/scenarios
-import ../main { expect_output, too_far }
-import ../report
+import ./main { expect_output, too_far }
+import ./report
 
 // These are parts of the report on S4 with -m 100, which has room for six elements.
 const s4_moves = """

@@ -1,8 +1,8 @@
 // Targets that are written as recipes.
 import random
 import server/scenarios { CommandResult, run_command }
-import ../main { as_cycles, expect_output, too_far, with_command }
-import ../model
+import ./main { as_cycles, expect_output, too_far, with_command }
+import ./model
 
 test "the square's targets can be written as recipes" with scenarios {
   expected = """

@@ -1,6 +1,6 @@
 // What the command accepts and refuses, and how it ends.
 import server/scenarios { start_command }
-import ../main { expect_output, expect_refusal, with_command }
+import ./main { expect_output, expect_refusal, with_command }
 
 test "bad arguments are refused before anything is printed" with scenarios {
   (arguments, message) = each(

@@ -1,8 +1,8 @@
-// What --classes prints when there's room for it. limits.tests has the cases where there isn't.
+// What --classes prints if there is room. command_limits.tests has the cases where there is not.
 import server/scenarios
-import ../main { as_cycles, expect_output }
-import ../model { Images }
-import ../plain { PlainSearch }
+import ./main { as_cycles, expect_output }
+import ./model { Images }
+import ./plain { PlainSearch }
 
 test "the group that moves nothing has one class" with scenarios {
   expected = """
