@@ -95,13 +95,6 @@ pub proof fn has_what_is_reachable(chain: Chain, moves: [List<Int>], element: [I
   }
 }
 
-pub proof fn has_products(chain: Chain, a: [Int], b: [Int]) {
-  require chain.is_finished(), chain.has(a), chain.has(b)
-  claim chain.has(composed(a, b))
-
-  groups.product_is_reachable(chain.degree, generators_at(chain.links, 0), a, b)
-}
-
 // Each element has a rank of its own, so two are never merged.
 pub proof fn each_element_has_a_rank(chain: Chain, element: [Int]) {
   require chain.is_finished(), chain.has(element)
@@ -121,16 +114,6 @@ pub proof fn each_rank_has_an_element(chain: Chain, rank: Int) {
   claim chain.rank_of(chain.with_rank(rank)) == rank
 
   element_leads_back(chain.degree, chain.links, 0, rank)
-}
-
-// No two elements share a key.
-pub proof fn key_is_settled(chain: Chain, a: [Int], b: [Int]) {
-  require chain.is_finished(), chain.has(a), chain.has(b)
-  require composed(chain.key_points(), a) == composed(chain.key_points(), b)
-  claim a == b
-
-  each_element_has_a_rank(chain, a)
-  each_element_has_a_rank(chain, b)
 }
 
 pub fn identity(degree: u16) -> Images {

@@ -53,11 +53,6 @@ spec fn code_of(point: Int) -> u64 {
   if 0 <= point <= 1 << 32 { code(point) } else { 0 }
 }
 
-pub proof fn equal_keys_hash_alike(points: [Int], a: [Int], b: [Int]) {
-  require composed(points, a) == composed(points, b)
-  claim hash_of(points, a) == hash_of(points, b)
-}
-
 pub fn KeyPoints.new(layout: Layout, moves: [Row]) -> KeyPoints {
   claim result.layout == layout
     and result.points.is_empty()

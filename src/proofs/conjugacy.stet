@@ -89,20 +89,6 @@ pub proof fn one_more_conjugation(degree: Int, moves: [List<Int>], a: [Int], b: 
   }
 }
 
-pub proof fn conjugacy_goes_on(degree: Int, moves: [List<Int>], a: [Int], b: [Int], c: [Int]) {
-  require all_permute(degree, moves), permutes(degree, a)
-  require are_conjugate(degree, moves, a, b), are_conjugate(degree, moves, b, c)
-  claim are_conjugate(degree, moves, a, c)
-
-  prove every by: AnyElement {
-    if is_reachable(degree, moves, by.images) and conjugated(b, by.images) == c {
-      are_conjugate(degree, moves, a, c)
-    }
-  } by {
-    one_more_conjugation(degree, moves, a, b, by.images)
-  }
-}
-
 pub proof fn conjugacy_goes_back(degree: Int, moves: [List<Int>], a: [Int], b: [Int]) {
   require all_permute(degree, moves), permutes(degree, a), are_conjugate(degree, moves, a, b)
   claim are_conjugate(degree, moves, b, a)

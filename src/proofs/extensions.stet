@@ -127,18 +127,6 @@ pub proof fn Ranked.is_a_move_from_its_rest(self, rank: Int, depth: Int) {
   }
 }
 
-pub proof fn Ranked.only_the_identity_is_here(self, rank: Int, depth: Int) {
-  require @is_complete(), depth >= 0
-  claim @is_near(0, depth) and (rank == 0 or not @is_near(rank, 0))
-}
-
-pub proof fn Ranked.stays_near(self, rank: Int, depth: Int, deeper: Int) {
-  require depth <= deeper
-  claim if @is_near(rank, depth) { @is_near(rank, deeper) }
-
-  @graph().stays_within(@place_at(rank), depth, deeper)
-}
-
 pub proof fn Ranked.nearness_counts_moves(self, rank: Int, depth: Int) {
   spec degree = Int(@blocks.chain.degree)
   spec element = groups.inverse_of(@blocks.chain.with_rank(rank))

@@ -254,10 +254,6 @@ pub proof fn precedes_in_turn(a: [Int], b: [Int], c: [Int]) {
   }
 }
 
-pub proof fn precedes_with_one_more(a: [Int], a_last: Int, b: [Int], b_last: Int) {
-  claim precedes(a + [a_last], b + [b_last]) == (precedes(a, b) or (a == b and a_last < b_last))
-}
-
 proof fn precedes_after(start: [Int], a: [Int], b: [Int]) {
   require precedes(a, b)
   claim precedes(start + a, start + b)
@@ -271,25 +267,6 @@ proof fn precedes_after(start: [Int], a: [Int], b: [Int]) {
 pub proof fn made_before(degree: Int, moves: [List<Int>], earlier: AnyRecipe, later: [Int]) {
   require is_recipe(moves.size, earlier.moves), precedes(earlier.moves, later)
   claim is_made_before(degree, moves, made_by(degree, moves, earlier.moves), later)
-}
-
-pub proof fn made_before_later_ones(
-  degree: Int,
-  moves: [List<Int>],
-  element: [Int],
-  a: [Int],
-  b: [Int],
-) {
-  require is_made_before(degree, moves, element, a), precedes(a, b)
-  claim is_made_before(degree, moves, element, b)
-
-  prove every earlier: AnyRecipe {
-    if makes(degree, moves, earlier.moves, element) and precedes(earlier.moves, a) {
-      is_made_before(degree, moves, element, b)
-    }
-  } by {
-    precedes_in_turn(earlier.moves, a, b)
-  }
 }
 
 // A recipe is a repeat if its end is.
@@ -329,17 +306,6 @@ pub proof fn has_an_inverse(degree: Int, element: [Int]) {
 pub proof fn within_its_length(degree: Int, moves: [List<Int>], recipe: AnyRecipe, distance: Int) {
   require is_recipe(moves.size, recipe.moves), recipe.moves.size <= distance
   claim is_within(degree, moves, made_by(degree, moves, recipe.moves), distance)
-}
-
-pub proof fn shortest_is_the_distance(
-  degree: Int,
-  moves: [List<Int>],
-  recipe: [Int],
-  element: [Int],
-) {
-  require is_shortest(degree, moves, recipe, element)
-  claim is_within(degree, moves, element, recipe.size)
-    and not is_within(degree, moves, element, recipe.size - 1)
 }
 
 // Undoing a recipe's first move leaves what the others make.

@@ -139,14 +139,6 @@ pub proof fn Indexes.classes_are_shared_back(self, a: Int, b: Int) {
   groups.conjugacy_goes_back(@degree(), @search.generators(), @element(a), @element(b))
 }
 
-pub proof fn Indexes.classes_are_shared_on(self, a: Int, b: Int, c: Int) {
-  require @share_a_class(a, b), @share_a_class(b, c)
-  claim @share_a_class(a, c)
-
-  @has_an_element(a)
-  groups.conjugacy_goes_on(@degree(), @search.generators(), @element(a), @element(b), @element(c))
-}
-
 pub spec fn Indexes.is_closed(self, members: [Index], chosen: [List<Int>]) -> Bool {
   every member in members {
     every by in chosen { lists(members, @after(member, by)) }

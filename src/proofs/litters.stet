@@ -37,17 +37,6 @@ pub spec fn turns_of(first_parent: Int, stride: Int, broods: [Brood]) -> [Int] {
 
 spec fn shifted(bits: [Int], first: Int) -> [Int] { bits.map(bit => first + bit) }
 
-pub proof fn setting_a_bit(bits: u16, bit: Int) {
-  require 0 <= bit < brood_size
-  claim every other in 0..brood_size {
-    is_set(bits | (u16(1) <<% bit), other) == (other == bit or is_set(bits, other))
-  }
-
-  claim every other in 0..brood_size {
-    is_set(bits & ~(u16(1) <<% bit), other) == (other != bit and is_set(bits, other))
-  }
-}
-
 proof fn lowest_bit(bits: u16) {
   spec (lowest, rest) = (bits.trailing_zeros(), bits & (bits -% 1))
 

@@ -7,16 +7,6 @@ pub proof fn turn_of(turns: Turns, parent: Int, move: Int) {
   claim turns.move(parent * turns.stride + move) == move
 }
 
-pub proof fn parts_of(turns: Turns, turn: Int) {
-  require turn >= 0
-  claim turn == turns.parent(turn) * turns.stride + turns.move(turn)
-}
-
-pub proof fn parent_is_before(turns: Turns, turn: Int, parent: Int) {
-  require turn >= 0
-  claim (turns.parent(turn) < parent) == (turn < parent * turns.stride)
-}
-
 proof fn recipes_are_kept(turns: Turns, earlier: Int, later: Int) {
   require 0 <= earlier <= later
   claim turns.recipes_after(earlier).is_prefix_of(turns.recipes_after(later))
