@@ -9,8 +9,8 @@
 // far it gets, but no answer about the elements that it finds.
 import ./blocks { Blocks }
 import ./chain
-import ./families
 import ./elements { Elements }
+import ./families
 import ./groups { AnyRecipe, are_inverses, composed, is_reachable, is_within, makes }
 import ./limits { Limit }
 import ./orders { OrderCount }
@@ -33,13 +33,13 @@ pub type Search {
   pub readonly progress: Progress = :searching,
   pub readonly size: Size = 1,
   pub readonly depth: Size = 0,
+  pub readonly moves: List<Row>,
+  pub readonly limit: Limit,
+  pub readonly current: Table,
 
   // The hash table's deepest level has `width` elements, and the one before it had `last_width`.
   width: Size = 1,
   last_width: Size = 1,
-  pub readonly moves: List<Row>,
-  pub readonly limit: Limit,
-  pub readonly current: Table,
 
   // It will next try to change tables at this size, unless it already has.
   next_try: Size? = first_try_size,
