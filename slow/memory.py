@@ -6,13 +6,12 @@ import sys
 from pathlib import Path
 
 sys.path.insert(0, str(Path(__file__).parent.parent / "test"))
-from runs import cycle, expect, four_cycles, pancake_flips, run_within
-
-swaps = [cycle([point, point + 1]) for point in range(1, 60, 2)]
+from checks import expect, run_within
+from moves import four_cycles, pancake_flips, separate_swaps
 
 for name, limit, arguments, cores, line in [
-    ("29 swaps", 1024, swaps[:29], 2, "Size (lower bound): at least 345,994,216"),
-    ("30 swaps", 2048, swaps, 2, "Size (lower bound): "),
+    ("29 swaps", 1024, separate_swaps(29), 2, "Size (lower bound): at least 345,994,216"),
+    ("30 swaps", 2048, separate_swaps(30), 2, "Size (lower bound): "),
     ("the flips and a swap", 1800, pancake_flips(12) + ["(13 14)"], 2, "Size: 958,003,200"),
     ("the flips' classes", 900, ["--classes"] + pancake_flips(12), 4, "Size: 479,001,600"),
     # This stays in the hash table, where it just fits, and nearly every product is a repeat.

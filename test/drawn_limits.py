@@ -8,7 +8,8 @@ import random
 import re
 import sys
 
-from runs import cycle, expect, run, run_within, sending
+from checks import expect, run, run_within
+from moves import cycle, sending
 
 
 def shuffles(rng, count, points):
