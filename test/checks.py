@@ -1,5 +1,6 @@
 """Runs the built program, $PROGRAM, and checks its reports and its memory, for the scripts."""
 import os
+import re
 import subprocess
 import sys
 import zlib
@@ -58,6 +59,13 @@ def expect_twice_is_enough(name, ample, arguments):
     """A run gives the same report in twice the memory that it took when that was ample."""
     twice = run_within(name, int(2 * ample.megabytes), arguments)
     expect(twice.report == ample.report, f"{name} didn't finish in twice its memory")
+
+
+def expect_lines(result, *patterns):
+    """Each regular expression has to match a whole line of the report."""
+    for pattern in patterns:
+        expect(any(re.fullmatch(pattern, line) for line in result.report.splitlines()),
+               f"expected a line '{pattern}', but got: {excerpt(result)}")
 
 
 def expect_report(name, result, checksum):

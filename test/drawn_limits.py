@@ -9,7 +9,7 @@ import re
 import sys
 
 from checks import expect, run, run_within
-from moves import cycle, sending
+from moves import sending, swap_and_cycle
 
 
 def shuffles(rng, count, points):
@@ -39,7 +39,7 @@ def waiting_elements(rng):
 
 def wide_rows(rng):
     points = rng.randrange(17, 200)
-    return points, ["(1 2)", cycle(range(1, points + 1))], rng.randrange(100, 300)
+    return points, swap_and_cycle(points), rng.randrange(100, 300)
 
 
 def full_price(points):
