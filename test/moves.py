@@ -35,6 +35,10 @@ def separate_swaps(count):
     return [cycle([point, point + 1]) for point in range(1, 2 * count, 2)]
 
 
+def neighbor_swaps(points):
+    return [turn(point, point + 1) for point in range(1, points)]
+
+
 def swap_and_cycle(points):
     """These make the symmetric group."""
     return ["(1 2)", turn(1, points)]

@@ -1,14 +1,14 @@
 #!/usr/bin/env python3
 """Checks whole reports on large groups, where the work is really spread over the cores."""
 from checks import expect, expect_report, run
-from moves import CUBE, M24, projective_moves, sending, swap_and_cycle, targets, turn
-
-neighbor_swaps = [turn(point, point + 1) for point in range(1, 10)]
+from moves import (
+    CUBE, M24, neighbor_swaps, projective_moves, sending, swap_and_cycle, targets, turn,
+)
 
 # The checksums are of what earlier versions printed, with room for as many elements as now fit.
 for name, checksum, arguments in [
     ("S11", 3138740665, swap_and_cycle(11) + targets("(1 11)(2 10)", "(3 5 7)")),
-    ("S10", 3333548011, neighbor_swaps + targets(sending(reversed(range(10))))),
+    ("S10", 3333548011, neighbor_swaps(10) + targets(sending(reversed(range(10))))),
     ("M24", 1791160393, M24 + targets(turn(23, 1), "(1 2)")),
     ("PSL(2,199)", 4005033792, projective_moves(199, zero=1) + targets(turn(199, 1), "(1 2)")),
     ("PSL(2,307)", 642766774, projective_moves(307, zero=1) + targets("(1 2)")),
