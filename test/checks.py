@@ -9,6 +9,9 @@ from typing import NamedTuple
 # NOTES.md allows this many megabytes beyond the limit on two cores, and a few more on four.
 SCRATCH = {2: 20, 4: 25}
 
+# With hundreds of moves, it allows this many on two cores.
+MANY_MOVES_SCRATCH = 30
+
 # A child's peak memory starts at its parent's, and Python's is larger than a small search's. So a
 # shell starts the program, and only turns into Python afterward, to say what its child took.
 MEASURE = """"$@" && exec "$0" -c '
@@ -39,10 +42,10 @@ def run(arguments, cores=None):
     return Run(child.stdout, peak * PEAK_UNIT_BYTES / 2**20, cpu_seconds)
 
 
-def run_within(name, limit, arguments, cores=2):
+def run_within(name, limit, arguments, cores=2, scratch=None):
     """Runs with a limit of that many megabytes, and checks the process's real memory."""
     result = run(["--memory", f"{limit}M", *arguments], cores)
-    expect(result.megabytes <= limit + SCRATCH[cores],
+    expect(result.megabytes <= limit + (scratch or SCRATCH[cores]),
            f"{name} took {result.megabytes:.0f} MB with --memory {limit}M")
     return result
 
