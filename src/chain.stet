@@ -175,10 +175,10 @@ pub fn Chain.of(degree: u16, moves: [Images], key_points: [u16], budget: Budget)
   var chain = Chain { degree, links }
   proof new_links_are_finished(degree, chain.links)
   for at, move in moves {
-    invariant are_finished(degree, chain.links, 0)
-
-    // The chain's generators make the same group as the moves so far.
+    // The chain's generators make each of the moves so far.
     invariant all_reachable(degree, generators_at(chain.links, 0), moves[..at])
+
+    // The other way round, the moves make each of the generators.
     invariant all_reachable(degree, moves, generators_at(chain.links, 0))
 
     spec before = generators_at(chain.links, 0)

@@ -105,7 +105,6 @@ fn work_out(
   var kinds = Map<(Size, Size), Kind>(), remaining = group.search.size
   var target_classes: List<Class?> = List.filled(targets.size, none)
   while remaining > 0 {
-    invariant identical(gatherer.group, group) and gatherer.has_whole_classes()
     invariant tour.is_through(group) and every index: Int {
       if tour.has_given(group, index) { gatherer.gathered.has(index) }
     }

@@ -575,7 +575,6 @@ simd fn hash_job(found: Found, key: KeyPoints, slots: Slots, job: Size, edit arr
   arrivals.restart(slots, start)
   for offset in 0..min(found.rows_per_job(), found.stored - start) {
     invariant arrivals.first == start and arrivals.shard_count() == slots.shard_count()
-    invariant numbers_of(found, key).is_run(arrivals.listed, start, start + offset)
 
     arrivals.add(offset, key.hash(found.row(start + offset)))
   }

@@ -178,6 +178,7 @@ pub fn Ranked.fill(edit self) -> Reach {
 
   var depth: Size = 0
   loop {
+    // It has just the elements that take at most `depth` moves.
     invariant @is_sound() and @continues(old self) and @has_reached(depth)
 
     earlier_size = @size

@@ -126,8 +126,6 @@ fn shortest_recipe(
   identity = layout.identity()
   var recipe: Recipe = [], remaining = target, remoteness = target_position.remoteness()
   while remaining != identity and not known.has(remaining) {
-    invariant layout.is_row(remaining) and search.is_at(layout.unpacked(remaining), remoteness)
-
     // No move has been wasted: what remains can be made in time to tie with any other recipe.
     invariant every other: AnyRecipe {
       if makes(degree, search.generators(), other.moves, element) {

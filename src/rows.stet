@@ -225,7 +225,6 @@ fn Layout.cycle_length(self, row: [u64], start: Degree) -> Int {
   while point != start {
     invariant length > 0 and point < @degree and point == raised(element, length)[start]
 
-    proof groups.next_power(@degree, element, length)
     point = @image(row, point)
     length += 1
   }

@@ -72,7 +72,6 @@ fn multiply_out(moves: Moves, words: [Word]) -> Row {
 
   layout = moves.numbering.layout
   var row = layout.identity()
-  proof groups.identity_is_reachable(degree, generators)
   for word in words {
     power = layout.power(moves.rows[word.move], word.power)
     proof groups.power_is_reachable(degree, generators, word.move, word.power)

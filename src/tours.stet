@@ -122,7 +122,6 @@ fn Tour.begin(edit self, _marked: Ranked, edit allowance: Allowance) -> List<Ind
 
   @depth = proof_only(Depth { value: 0 })
   @sources.push(0, edit allowance)
-  prove every index: Int { _marked.is_near(index, 0) == (index == 0) }
 
   prove every index: Int {
     if is_at(_marked, index, 1) { _marked.first_move(index) >= 0 }

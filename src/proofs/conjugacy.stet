@@ -241,7 +241,6 @@ proof fn skipping_central_ones(
     most = recipe[..recipe.size - 1]
     (start, by) = (made_by(degree, generators, most), generators[last])
     skipping_central_ones(degree, generators, chosen, element, most)
-    recipe_permutes(degree, generators, most)
     conjugating_twice(degree, element, start, by)
     if chosen.find(by) is some(at) {
       move_is_reachable(degree, chosen, at)

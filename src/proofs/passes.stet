@@ -700,8 +700,6 @@ proof fn Wave.parts_make_a_run(
 
   prove every at, part in parts {
     part.is_whole() and part.starts.size - 1 == edges[at + 1] - edges[at]
-  } by {
-    @one_block_of_a_part(edges[at], edges[at + 1], before, after, part, edges[at])
   }
 }
 
