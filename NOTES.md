@@ -6,9 +6,9 @@
 3. Following a recipe gives its target, and no shorter recipe does.
 4. An element's order is the fewest repetitions that put every point back.
 5. If the memory limit is reached, the count is labeled a lower bound, and no target is called unreachable.
-6. Apart from the moves and the report, the process's real memory stays within the limit and its scratch space. That holds at any limit, whether or not the search finishes, while the table grows or changes form, and with the work on classes. Scratch space may take 20 MB on two cores, or a few more on four. With hundreds of moves, it may take about 30 MB on two cores.
+6. Apart from the moves and the report, the process's real memory stays within the limit and its scratch space. That holds at any limit, whether or not the search finishes, while the table grows or changes form, and with the work on classes. Scratch space may take 20 MB on two cores, or a few more on four. A group that fits at the full price that README.md gives finishes, even if it only just fits, and with hundreds of moves its scratch space may take about 30 MB on two cores.
 7. A search that finishes under an ample limit, with the process peaking at P, gives the same report under any limit of 2P or more. So does a run that gives classes.
-8. A group that fits at the full price that README.md gives has an exact size, even if it only just fits. A search that's cut short has counted the nearest elements, and at least as many as fit at that price. Its farthest element, orders and recipes are true of just those.
+8. A search that's cut short has counted the nearest elements, and at least as many as fit at the full price. Its farthest element, orders and recipes are true of just those.
 9. The same arguments give the same report every time, on any number of cores.
 10. Two elements are in one class exactly when some element of the group conjugates one into the other. Classes are given exactly or called unknown.
 11. No member of a class takes fewer moves than its nearest member. A conjugating recipe works, and no shorter one does.
@@ -18,13 +18,9 @@
 ## Other rules
 - The moves and the report have no bound on their memory, though a search only goes past the full price if there seems to be room for its table of orders. Moves take about 16 bytes times their count times the count of points, or more if they're few: 40 MB for 1,000 separate swaps, and 70 MB for ten cycles of 18,000 points. A recipe takes 8 to 30 bytes for each of its moves while it's printed, and a target that's written as one takes about 70 for each word.
 - Without `--list`, a lower bound may happen to be the whole size, if memory ran out before the search could tell.
-- The classes only get the memory that the finished table leaves, so a group that just fits has unknown classes. For their recipes, 16 bytes for each move of the farthest element count against the limit.
-- In `--memory`, K, M and G are powers of 1,024.
-- The classes and the targets' lines are given together or not at all, so adding a target can make the classes unknown.
-- The table holds at most 4,294,967,295 elements. Reaching that counts as reaching the memory limit.
+- The classes are unknown for a group that only just fits, and adding a target can make them unknown, since its class counts against the limit too. So do 16 bytes for each move of the farthest element, for the classes' recipes.
 - After the limit, even a target that moves a point which no move touches is "unknown".
 - Only adding an element can give the key a point. Looking up a target compares whole rows, and leaves the key alone.
-- Each target is answered on its own. So after the limit, one that's written as a recipe is "reachable, but the memory limit was reached before a shortest recipe was found", while the same permutation in cycles may be "unknown".
 - In cycles, a point is any whole number from 0 to 2^63 - 1. Cycles that overlap are refused, and so are `(123)` and `(01)`, which could mean one point or several.
 - A name is a letter, and then letters, digits or `_`. Any visible character outside ASCII counts as a letter, as in `σ₁`. Spaces of any kind around a name are dropped.
 - Spaces of any kind separate the words of a target. A target of only spaces is refused as empty.

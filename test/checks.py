@@ -9,7 +9,7 @@ from typing import NamedTuple
 # NOTES.md allows this many megabytes beyond the limit on two cores, and a few more on four.
 SCRATCH = {2: 20, 4: 25}
 
-# With hundreds of moves, it allows this many on two cores.
+# It allows this many on two cores if a group fits at the full price, and has hundreds of moves.
 MANY_MOVES_SCRATCH = 30
 
 # A child's peak memory starts at its parent's, and Python's is larger than a small search's. So a
